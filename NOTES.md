@@ -13,3 +13,8 @@
 5. A record is never signed off with a standard that's rejected, off its target, or without a passing reading.
 6. What's been recorded is never rewritten, and a signed record never changes.
 7. Only a laboratory's own staff see or change its work.
+
+## Other rules
+- Anyone can sign up and found a laboratory. A manager can appoint any account by its name, without asking its owner, and so can tell which names exist.
+- Managers can't change their own role, so a laboratory always has one.
+- Accounts can't be renamed or deleted, since records say by name who did what.

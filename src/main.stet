@@ -7,10 +7,16 @@ import server/auth
 import server/config
 import server/http
 import server/members
+import server/private_rows
 import server/saved_state
+import ./access
 import ./accounts
 import ./labs
 import ./state { database }
+
+// A laboratory's rows can only be read for its staff. That takes this claim and those in
+// access.stet.
+claim never uses private_rows.read_as except [access.viewer_for, access.writer_for]
 
 fn add_routes(edit router: http.Router<Text>) {
   accounts.add_routes(edit router)
@@ -28,7 +34,7 @@ fn main() {
   host = settings.host("HOST") else "127.0.0.1"
   port = settings.port("PORT") else 8080
 
-  http_config = http.Config { max_body: 65_536 }
+  http_config = http.Config { max_body: 65_536, logged_params: ["lab"] }
 
   // Check the settings first, since opening the data may upgrade it, and that can't be undone.
   http_config.validate(host)

@@ -12,26 +12,52 @@ pub LabIndexes is store.Indexes<Text, Private<Lab>> {
   }
 }
 
+pub type Role = manager | technician
+pub data StaffIndexes { member: store.Index<Text> }
+
+pub StaffIndexes is store.Indexes<(Text, Text), Role> {
+  fn add_keys(edit self, key: (Text, Text), _role: Role) { @member.add(key.1) }
+}
+
 // The owner of each private row is its laboratory.
 pub type State {
   pub labs: store.Table<Text, Private<Lab>, store.InMemory, LabIndexes> = store.Table(),
+  // By laboratory and member.
+  pub staff: store.Table<(Text, Text), Role, store.InMemory, StaffIndexes> = store.Table(),
 }
 
 pub State is store.Tables
 
 pub const database = saved_state.Database<State>.new()
 
+pub fn State.role(self, lab: Str, member: Str) -> Role? { @staff.get((lab, member)) }
+
 pub State is saved_state.Stored {
   keeps_members = true
 
   fn rules(before: State, after: State, edit tx: Tx) {
-    State { labs } = after
+    State { labs, staff } = after
 
     tx.guard_rule("a laboratory is never replaced", labs.all_old_rows(before.labs, _ => false))
     tx.guard_rule(
       "a member founds at most 20 laboratories",
       labs.count_by(it => it.founder, tx.user_id) <= 20,
       message: "You have founded too many laboratories.",
+    )
+
+    by_manager = staff.all_changes(before.staff, ((lab, member), _, role) => {
+      if member == tx.user_id {
+        role == :manager and labs.has(lab) and not before.labs.has(lab)
+      } else {
+        before.role(lab, tx.user_id) == :manager
+      }
+    })
+
+    tx.guard_rule("a role comes from founding a laboratory, or from another manager", by_manager)
+    tx.guard_rule(
+      "a laboratory has at most 500 staff",
+      staff.all_changes(before.staff, ((lab, _), _, _) => staff.count_under(lab) <= 500),
+      message: "This laboratory has too many staff.",
     )
   }
 }
