@@ -7,6 +7,7 @@ import server/saved_state { Tx }
 import server/verbs { Verbs }
 import ./access
 import ./paging
+import ./setup { Name }
 import ./state { database, Lab, Role }
 
 pub fn add_routes(edit router: http.Router<Text>) {
@@ -17,8 +18,7 @@ pub fn add_routes(edit router: http.Router<Text>) {
   router.write("DELETE /labs/:lab/staff/:name", dismiss)
 }
 
-type LabName = Text where not it.is_blank() and it.size <= 200, "must have 1 to 200 bytes"
-data NewLab is Json { name: LabName }
+data NewLab is Json { name: Name }
 data LabView is Json { id: Text, name: Text, role: Role }
 data LabsView is Json { labs: List<LabView>, next: Text? }
 

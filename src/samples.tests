@@ -1,0 +1,34 @@
+// What several modules' tests share.
+import json
+import ./setup { Setup, Strength, Target }
+
+pub const lead_json = """
+  \{
+    "unit": "mg/L",
+    "stock": \{"name": "Lead, lot 7", "strength": 1000, "uncertainty_percent": 0.2, "volume_ml": 50},
+    "pipettes": [
+      \{"name": "P1000", "min_ml": 0.1, "max_ml": 1, "step_ml": 0.002, "tolerance_ml": 0.008},
+      \{"name": "5 mL", "min_ml": 5, "max_ml": 5, "tolerance_ml": 0.015},
+      \{"name": "10 mL", "min_ml": 10, "max_ml": 10, "tolerance_ml": 0.02}
+    ],
+    "flasks": [
+      \{"size_ml": 50, "count": 2, "tolerance_ml": 0.06},
+      \{"size_ml": 100, "count": 6, "tolerance_ml": 0.1}
+    ],
+    "targets": [
+      \{"strength": 10, "volume_ml": 60},
+      \{"strength": 0.2, "volume_ml": 60},
+      \{"strength": 0.1, "volume_ml": 60}
+    ],
+    "target_tolerance_percent": 1,
+    "reading_tolerance_percent": 5
+  }
+  """
+
+pub fn lead() -> Setup {
+  json.try_decode<Setup>(lead_json) else panic("the sample is valid")
+}
+
+pub fn lead_for(strengths: [Strength]) -> Setup {
+  Setup { ..lead(), targets: strengths.map(strength => Target { strength, volume_ml: 60 }) }
+}
