@@ -1,5 +1,6 @@
 // What several modules' tests share.
 import json
+import ./bench { Action, Bench, Draw, Rejection, Transfer }
 import ./setup { Setup, Strength, Target }
 
 pub const lead_json = """
@@ -32,3 +33,18 @@ pub fn lead() -> Setup {
 pub fn lead_for(strengths: [Strength]) -> Setup {
   Setup { ..lead(), targets: strengths.map(strength => Target { strength, volume_ml: 60 }) }
 }
+
+// Returns the transfer that takes 10 mL of `source` up to 100 mL.
+pub fn tenfold(bench: Bench, source: Size) -> Transfer {
+  draws: List<Draw> = [Draw { pipette: "10 mL", volume_ml: 10 }]
+  Transfer { solution: bench.solutions.size, source, draws, flask_ml: 100, filled_ml: 100 }
+}
+
+// Returns a bench on which each of `sources` has been diluted tenfold, in turn.
+pub fn bench_from(sources: [Size]) -> Bench {
+  var bench = Bench(lead())
+  for source in sources { bench.apply(:transfer(tenfold(bench, source))) }
+  bench
+}
+
+pub fn rejection(solution: Size) -> Action { :reject(Rejection { solution, reason: "cloudy" }) }
