@@ -1,0 +1,90 @@
+// Each solution's exact strength and its uncertainty, from the amounts that were recorded. Neither
+// is stored, so neither can drift from those amounts.
+import ./bench { Bench, Draw, Transfer }
+import ./fraction { Fraction }
+import ./setup { Milliliters, Setup }
+
+// A strength is the stock's, times each volume that was drawn on the way down from it...
+pub spec fn numerator(bench: Bench, number: Size) -> Int {
+  decreases number
+
+  if bench.solutions.get(number)?.made_by is some(transfer) and transfer.source < number {
+    return numerator(bench, transfer.source) * transfer.draws.sum(draw => draw.volume_ml).units
+  }
+
+  bench.setup.stock.strength.units
+}
+
+// ...over each volume that it was filled to.
+pub spec fn denominator(bench: Bench, number: Size) -> Int {
+  decreases number
+
+  if bench.solutions.get(number)?.made_by is some(transfer) and transfer.source < number {
+    return denominator(bench, transfer.source) * transfer.filled_ml.units
+  }
+
+  1_000_000_000
+}
+
+pub fn exact(bench: Bench) -> List<Fraction> {
+  claim result.size == bench.solutions.size
+  claim every number, strength in result {
+    strength.numerator.value() == numerator(bench, number)
+      and strength.denominator.value() == denominator(bench, number)
+  }
+
+  var strengths = List<Fraction>()
+  for solution in bench.solutions {
+    strengths.push(match solution.made_by {
+      none => Fraction(bench.setup.stock.strength)
+      some(transfer) =>
+        strengths[transfer.source].scaled(transfer.drawn_ml().units, transfer.filled_ml.units)
+    })
+  }
+
+  strengths
+}
+
+// An expanded uncertainty is this many standard ones, which covers about 95%.
+pub const coverage_factor = 2.0
+
+// Returns the square of each solution's relative standard uncertainty. A strength is a product, so
+// those of its independent factors add up.
+pub fn variances(bench: Bench) -> List<F64> {
+  var found = List<F64>()
+  for solution in bench.solutions {
+    found.push(match solution.made_by {
+      none => (F64(bench.setup.stock.uncertainty_percent) / 100 / coverage_factor).powi(2)
+      some(transfer) => found[transfer.source]
+        + pipetting_variance(bench.setup, transfer.draws)
+        + filling_variance(bench.setup, transfer)
+    })
+  }
+
+  found
+}
+
+pub fn expanded_percent(variance: F64) -> F64 { 100 * coverage_factor * variance.sqrt() }
+
+// A maker's tolerance is taken as a rectangular distribution.
+pub fn relative_variance(tolerance_ml: F64, volume_ml: F64) -> F64 {
+  (tolerance_ml / volume_ml).powi(2) / 3
+}
+
+// A pipette repeats its error each time that it's filled, so its tolerances add up before they're
+// squared.
+pub fn pipetting_variance(setup: Setup, draws: [Draw]) -> F64 {
+  drawn_ml = F64(draws.sum(draw => draw.volume_ml))
+  setup.pipettes.sum(pipette => {
+    fillings = draws.count(draw => draw.pipette == pipette.name)
+    relative_variance(F64(pipette.tolerance_ml * fillings), drawn_ml)
+  })
+}
+
+// A flask is only calibrated at its mark, and any other level is judged by eye. So the distance
+// from the mark counts as more tolerance.
+fn filling_variance(setup: Setup, transfer: Transfer) -> F64 {
+  flask = setup.flask(transfer.flask_ml) else panic("a transfer's flask is in the setup")
+  off_mark: Milliliters = transfer.filled_ml - flask.size_ml
+  relative_variance(F64(flask.tolerance_ml + off_mark.abs()), F64(transfer.filled_ml))
+}

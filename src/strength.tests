@@ -1,0 +1,42 @@
+import ./bench { Discard, Spill, stock }
+import ./samples { bench_from, tenfold }
+
+fn uncertainties(bench: Bench) -> List<Text> {
+  variances(bench).map(variance => expanded_percent(variance).to_fixed(3))
+}
+
+test "an overfill carries down to what's made from it, and a spill changes no strength" {
+  var bench = bench_from([])
+  bench.apply(:transfer(Transfer { ..tenfold(bench, stock), filled_ml: 101 }))
+  bench.apply(:spill(Spill { solution: 1, left_ml: 20 }))
+  bench.apply(:transfer(tenfold(bench, 1)))
+  expect exact(bench).map(it => it.lowest_terms()) == ["1000", "10000/101", "1000/101"]
+}
+
+test "a long series stays exact" {
+  var bench = bench_from([])
+  for source in 0..50 {
+    bench.apply(:transfer(tenfold(bench, source)))
+    bench.apply(:discard(Discard { solution: source }))
+  }
+
+  expect exact(bench)[50].lowest_terms() == "1/1{"0".repeat(47)}"
+}
+
+// These figures were worked out apart from this code.
+test "uncertainty grows with each dilution" {
+  expect uncertainties(bench_from([stock, 1])) == ["0.200", "0.327", "0.416"]
+}
+
+test "filling past the mark adds uncertainty" {
+  var bench = bench_from([])
+  bench.apply(:transfer(Transfer { ..tenfold(bench, stock), filled_ml: 101 }))
+  expect uncertainties(bench)[1] == "1.294"
+}
+
+test "one pipette's errors add up, and different pipettes' are independent" {
+  var bench = bench_from([])
+  (ten, five) = (Draw { pipette: "10 mL", volume_ml: 10 }, Draw { pipette: "5 mL", volume_ml: 5 })
+  bench.apply(:transfer(Transfer { ..tenfold(bench, stock), draws: [ten, five, ten] }))
+  expect uncertainties(bench)[1] == "0.304"
+}
