@@ -90,6 +90,19 @@ pub fn Solution.flask_in_use(self) -> PositiveVolume? {
   if @is_rejected or @left_ml == 0 { none } else { @made_by?.flask_ml }
 }
 
+pub fn Bench.numbers(self) -> List<Size> { List.filled_by(@solutions.size, number => Size(number)) }
+
+// Returns what a solution was made from, what that was made from, and so on back to the stock.
+pub fn Bench.ancestors(self, number: Size) -> List<Size> {
+  var found = List<Size>(), at = number
+  while @solutions[at].made_by is some(transfer) {
+    at = transfer.source
+    found.push(at)
+  }
+
+  found
+}
+
 pub fn Bench.apply(edit self, action: Action) {
   claim if fails { identical(self, old self) }
 
