@@ -25,18 +25,20 @@ pub fn Fraction.scaled(self, part: Int, total: Int) -> Fraction {
   Fraction { numerator: @numerator.mul_int(part), denominator: @denominator.mul_int(total) }
 }
 
-// True if this is between `reference` less `tolerance`, and `reference` plus `tolerance`.
-pub spec fn Fraction.lies_near(self, reference: Fraction, tolerance: Percent) -> Bool {
-  actual = @numerator.value() * reference.denominator.value()
-  expected = reference.numerator.value() * @denominator.value()
+// True if `actual` is between `expected` less `tolerance`, and `expected` plus `tolerance`. To
+// compare two fractions, multiply each by the other's denominator.
+pub spec fn is_near(actual: Int, expected: Int, tolerance: Percent) -> Bool {
   hundred = Percentage(100).units
-  expected * (hundred - tolerance.units)
-    <= actual * hundred
-    <= expected * (hundred + tolerance.units)
+  expected * (hundred - tolerance.units) <= actual * hundred
+    and actual * hundred <= expected * (hundred + tolerance.units)
 }
 
 pub fn Fraction.is_within(self, tolerance: Percent, reference: Fraction) -> Bool {
-  claim result == @lies_near(reference, tolerance)
+  claim result == is_near(
+    @numerator.value() * reference.denominator.value(),
+    reference.numerator.value() * @denominator.value(),
+    tolerance,
+  )
 
   expected = reference.numerator.mul(@denominator)
   gap = @numerator.mul(reference.denominator).sub(expected).abs()

@@ -1,6 +1,6 @@
 // What several modules' tests share.
 import json
-import ./bench { Action, Bench, Draw, Rejection, Transfer }
+import ./bench { Action, Bench, Draw, Measured, Reading, Rejection, Transfer }
 import ./setup { Setup, Strength, Target }
 
 pub const lead_json = """
@@ -48,3 +48,7 @@ pub fn bench_from(sources: [Size]) -> Bench {
 }
 
 pub fn rejection(solution: Size) -> Action { :reject(Rejection { solution, reason: "cloudy" }) }
+
+pub fn reading(solution: Size, strength: Measured) -> Action {
+  :reading(Reading { solution, strength })
+}

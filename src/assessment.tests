@@ -1,0 +1,43 @@
+import ./bench { Spill, Transfer, stock }
+import ./samples { bench_from, reading, rejection, tenfold }
+
+// The first target is 60 mL of 10 mg/L, which is two tenfold dilutions of the stock.
+fn first_standard(bench: Bench) -> Size? { assess(bench).standards[0] }
+
+test "a standard is lost to a spill, a failed reading or a rejection" {
+  var bench = bench_from([stock, 1])
+  bench.apply(:spill(Spill { solution: 2, left_ml: 60 }))
+  expect assess(bench).standards == [2, none, none]
+  bench.apply(
+    each(
+      :spill(Spill { solution: 2, left_ml: 59.9 }),
+      reading(2, 12),
+      reading(1, 120),
+      rejection(1),
+    )
+  )
+  expect first_standard(bench) is none
+}
+
+test "a small overfill still meets the target, and a large one doesn't" {
+  var bench = bench_from([stock])
+  bench.apply(:transfer(Transfer { ..tenfold(bench, 1), filled_ml: 101.1 }))
+  expect first_standard(bench) is none
+  bench.apply(:transfer(Transfer { ..tenfold(bench, 1), filled_ml: 101 }))
+  expect first_standard(bench) == 3
+}
+
+test "a reading is compared with the calculated strength, and the latest one counts" {
+  var bench = bench_from([])
+  bench.apply(:transfer(Transfer { ..tenfold(bench, stock), filled_ml: 110 }))
+  bench.apply(reading(1, 100))
+  expect assess(bench).verdicts == [:unread, :failed]
+  bench.apply(reading(1, 91))
+  expect assess(bench).verdicts == [:unread, :passed]
+}
+
+test "a solution that has passed is preferred to one that hasn't been read" {
+  var bench = bench_from([stock, 1, 1])
+  bench.apply(reading(3, 10))
+  expect first_standard(bench) == 3
+}
