@@ -1,0 +1,114 @@
+// How to measure out a volume with the pipettes at hand.
+import ./bench { Draw, max_draws }
+import ./setup { Milliliters, Pipette, PositiveVolume }
+import ./strength
+
+// Equal fillings of one pipette, which is given by its position in the setup.
+data Fillings { pipette: Size, setting_ml: Milliliters, times: Size }
+
+// What one transfer draws. It uses two pipettes at most, so that it's easy to follow.
+pub type Aliquot {
+  bulk: Fillings?,
+  rest: Fillings,
+  pub readonly volume_ml: Milliliters,
+  pub readonly draw_count: Int,
+}
+
+fn Aliquot.new(bulk: Fillings?, rest: Fillings) -> Aliquot {
+  Aliquot {
+    bulk,
+    rest,
+    volume_ml: (bulk?.volume_ml() else 0) + rest.volume_ml(),
+    draw_count: (bulk?.times else 0) + rest.times,
+  }
+}
+
+pub fn Aliquot.variance(self, pipettes: [Pipette]) -> F64 {
+  (@bulk?.variance(pipettes, @volume_ml) else 0) + @rest.variance(pipettes, @volume_ml)
+}
+
+pub fn Aliquot.draws(self, pipettes: [Pipette]) -> List<Draw> {
+  (@bulk?.draws(pipettes) else []) + @rest.draws(pipettes)
+}
+
+fn Fillings.volume_ml(self) -> Milliliters { @setting_ml * @times }
+
+fn Fillings.variance(self, pipettes: [Pipette], total_ml: Milliliters) -> F64 {
+  strength.relative_variance(F64(pipettes[@pipette].tolerance_ml * @times), F64(total_ml))
+}
+
+fn Fillings.draws(self, pipettes: [Pipette]) -> List<Draw> {
+  draw = Draw { pipette: pipettes[@pipette].name, volume_ml: PositiveVolume(@setting_ml) }
+  List.filled(@times, draw)
+}
+
+// The volume that's wanted, and the least and the most that would do.
+pub data Need { ideal_ml: Milliliters, low_ml: Milliliters, high_ml: Milliliters }
+
+// Offers aliquots that meet the need: from each pipette alone, and from one that's filled to the
+// top for the bulk of it, with another for the rest.
+pub fn each_meeting(pipettes: [Pipette], need: Need, offer: fn(Aliquot)) {
+  require need.low_ml > 0
+
+  if need.low_ml > need.high_ml { return }
+  for first, pipette in pipettes {
+    if complete(pipettes, none, first, need) is some(aliquot) { offer(aliquot) }
+
+    // One filling fewer than fits can leave a rest that's easier to measure.
+    top_ml = top_setting(pipette)
+    most = (need.low_ml.units - 1) / top_ml.units
+    for times in max(most - 1, 1)..=min(most, max_draws - 1) {
+      bulk = Fillings { pipette: first, setting_ml: top_ml, times }
+      for second in 0..pipettes.size {
+        if second == first { continue }
+        if complete(pipettes, bulk, second, need) is some(aliquot) { offer(aliquot) }
+      }
+    }
+  }
+}
+
+// Makes up the rest of the need with as few fillings of one pipette as can reach it.
+fn complete(pipettes: [Pipette], bulk: Fillings?, pipette: Size, need: Need) -> Aliquot? {
+  bulk_ml = bulk?.volume_ml() else 0
+  if bulk_ml + pipettes[pipette].min_ml > need.high_ml { return none }
+
+  top_ml = top_setting(pipettes[pipette])
+  times = (need.low_ml - bulk_ml).units.ceil_div(top_ml.units)
+  if (bulk?.times else 0) + times > max_draws { return none }
+
+  each_ml = (need.ideal_ml - bulk_ml).div(times, :half_even)
+  setting_ml = min(nearest_setting(pipettes[pipette], each_ml), top_ml)
+  aliquot = Aliquot(bulk, Fillings { pipette, setting_ml, times })
+  if need.low_ml <= aliquot.volume_ml <= need.high_ml { aliquot } else { none }
+}
+
+// Returns a few simple aliquots from each pipette, for solutions whose strength is free to choose.
+pub fn handy(pipettes: [Pipette]) -> List<Aliquot> {
+  var found = List<Aliquot>()
+  for at, pipette in pipettes {
+    top_ml = top_setting(pipette)
+    half_ml = nearest_setting(pipette, top_ml.div(2, :half_even))
+    for setting_ml in [pipette.min_ml, half_ml, top_ml] {
+      found.push_unique(Aliquot(none, Fillings { pipette: at, setting_ml, times: 1 }))
+    }
+
+    for times in 2..=3 {
+      found.push(Aliquot(none, Fillings { pipette: at, setting_ml: top_ml, times }))
+    }
+  }
+
+  found
+}
+
+fn top_setting(pipette: Pipette) -> Milliliters {
+  step_ml = pipette.step_ml else return pipette.max_ml
+  pipette.min_ml + step_ml * ((pipette.max_ml - pipette.min_ml).units / step_ml.units)
+}
+
+// The result may be over the pipette's top setting.
+fn nearest_setting(pipette: Pipette, wanted_ml: Milliliters) -> Milliliters {
+  step_ml = pipette.step_ml else return pipette.min_ml
+  if wanted_ml <= pipette.min_ml { return pipette.min_ml }
+  steps = ((wanted_ml - pipette.min_ml).units + step_ml.units / 2) / step_ml.units
+  pipette.min_ml + step_ml * steps
+}

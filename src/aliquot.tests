@@ -1,0 +1,56 @@
+import ./samples { lead }
+import ./setup { Pipettes }
+
+fn meeting(pipettes: [Pipette], ideal_ml: Milliliters, slack_ml: Milliliters) -> List<Aliquot> {
+  var found = List<Aliquot>()
+  need = Need { ideal_ml, low_ml: ideal_ml - slack_ml, high_ml: ideal_ml + slack_ml }
+  each_meeting(pipettes, need, aliquot => found.push(aliquot))
+  found
+}
+
+// Returns the volumes of the fewest draws that the sample's pipettes offer.
+fn fewest(ideal_ml: Milliliters, slack_ml: Milliliters = 0) -> List<Milliliters>? {
+  pipettes = lead().pipettes
+  offers = meeting(pipettes, ideal_ml, slack_ml)
+  best = try offers.min_by(aliquot => aliquot.draw_count)
+  best.draws(pipettes).map(draw => Milliliters(draw.volume_ml))
+}
+
+test "a volume is measured with one pipette, or with two" {
+  expect fewest(10) == [10]
+  expect fewest(30) == [10, 10, 10]
+  expect fewest(1.5) == [0.75, 0.75]
+  expect fewest(10.37) == [10, 0.37]
+  expect fewest(11.5) == [10, 0.75, 0.75]
+}
+
+test "a pipette is only set to one of its steps" {
+  expect fewest(0.3333) is none
+  expect fewest(0.3333, slack_ml: 0.001) == [0.334]
+}
+
+test "nothing is offered below every range, or beyond ten draws" {
+  expect fewest(0.09) is none
+  expect fewest(110) is none
+}
+
+fn expect_measurable(pipettes: [Pipette], aliquot: Aliquot) {
+  draws = aliquot.draws(pipettes)
+  expect draws.size == aliquot.draw_count and draws.size <= max_draws
+  expect draws.sum(draw => draw.volume_ml) == aliquot.volume_ml
+  for draw in draws {
+    pipette = pipettes.first_where(it => it.name == draw.pipette) else panic("it's one of them")
+    expect pipette.min_ml <= draw.volume_ml <= pipette.max_ml
+    expect (draw.volume_ml - pipette.min_ml).units % (pipette.step_ml?.units else 1) == 0
+  }
+}
+
+test "any pipettes can measure what's offered" (pipettes: Pipettes, ideal_ml: PositiveVolume) {
+  slack_ml = ideal_ml.div(10, :floor)
+  for aliquot in meeting(pipettes, ideal_ml, slack_ml) {
+    expect (aliquot.volume_ml - ideal_ml).abs() <= slack_ml
+    expect_measurable(pipettes, aliquot)
+  }
+
+  for aliquot in handy(pipettes) { expect_measurable(pipettes, aliquot) }
+}
