@@ -1,0 +1,119 @@
+// Plans the steps that are left. The search only proposes them: a plan is rehearsed on a copy of
+// the bench, under the same rules and exact arithmetic as recorded work, to learn what it achieves.
+import ./assessment { assess }
+import ./bench { Action, Bench }
+import ./draft { Draft }
+import ./route { Goal, Route }
+import ./setup { Setup, Target }
+
+// Far more than any route should cost.
+const missed_target_cost = 1e12
+
+pub data Plan {
+  steps: List<Action>,
+  missed: List<Size>,  // the positions of the targets that would still have no standard
+}
+
+// Fails with the bench's refusal if one of the steps can't be taken.
+pub fn rehearse(take bench: Bench, take steps: List<Action>) -> Plan {
+  for step in steps { bench.apply(step) }
+  var missed = List<Size>()
+  for at, standard in assess(bench).standards {
+    if standard is none { missed.push(at) }
+  }
+
+  Plan { steps, missed }
+}
+
+// Keeps the standards that are on the bench, and makes as many of the others as it finds a way to.
+pub fn plan(bench: Bench) -> Plan {
+  assessed = assess(bench)
+  var wanted = List<Target>()
+  for at, target in bench.setup.targets {
+    if assessed.standards[at] is none { wanted.push(target) }
+  }
+
+  // It's best to begin with the strongest, so that weaker ones can be drawn from its surplus.
+  wanted.sort_by(target => -target.strength.units)
+  start = Draft(bench, assessed)
+  downward = plan_in_order(bench, start, wanted)
+  if downward.missed.is_empty() or wanted.size == 1 { return downward }
+
+  // But if flasks are few, the weakest has to be made while there are some for its intermediates.
+  upward = plan_in_order(bench, start, wanted.reversed())
+  if upward.missed.size < downward.missed.size { upward } else { downward }
+}
+
+fn plan_in_order(bench: Bench, start: Draft, wanted: [Target]) -> Plan {
+  steps = propose(bench.setup, start, wanted)
+  rehearse(bench, steps) catch refusal { panic("a planned step was refused: {refusal}") }
+}
+
+data Candidate { draft: Draft, cost: F64 }
+
+// A way to go on from a candidate. With no route, it leaves the target out.
+data Move { candidate: Size, route: Route?, cost: F64 }
+
+// The cheapest route to one target may not suit the next, so several drafts are kept side by side.
+fn propose(setup: Setup, take start: Draft, wanted: [Target]) -> List<Action> {
+  var candidates: List<Candidate> = [Candidate { draft: start, cost: 0 }]
+  for position, target in wanted {
+    width = 48.ceil_div(wanted.size)
+    var moves = List<Move>()
+    for at, candidate in candidates {
+      later = wanted[position + 1..]
+      goal = Goal {
+        target,
+        flask_costs: flask_costs(setup, candidate.draft, later),
+        route_count: width,
+      }
+
+      for found in route.search(setup, candidate.draft, goal) {
+        moves.push(Move { candidate: at, route: found, cost: candidate.cost + found.cost })
+      }
+
+      moves.push(Move { candidate: at, route: none, cost: candidate.cost + missed_target_cost })
+    }
+
+    moves.sort_by(move => move.cost)
+    candidates = moves.first_items(width).map(move => {
+      var draft = copy candidates[move.candidate].draft
+      if move.route is some(found) { follow(edit draft, setup, found, target) }
+      Candidate { draft, cost: move.cost }
+    })
+  }
+
+  candidates[0].draft.steps
+}
+
+fn follow(edit draft: Draft, setup: Setup, found: Route, target: Target) {
+  var number = found.source
+  for dilution in found.dilutions { number = draft.dilute(setup, number, dilution) }
+  draft.reserve(number, target)
+}
+
+// Keeping a flask is nearly as bad as a missed target, if it leaves a later one without any.
+fn flask_costs(setup: Setup, draft: Draft, later: [Target]) -> List<F64> {
+  homeless = count_homeless(setup, draft.usable_flasks, later)
+  List.filled_by(setup.flasks.size, flask => {
+    var left = copy draft.usable_flasks
+    left[flask] -= 1
+    if count_homeless(setup, left, later) > homeless { missed_target_cost / 2 } else { 0 }
+  })
+}
+
+// Counts the targets that get no flask, if each takes the smallest that it fits.
+fn count_homeless(setup: Setup, take counts: List<Int>, targets: [Target]) -> Int {
+  by_size = List.filled_by(counts.size, at => at).sorted_by(at => setup.flasks[at].size_ml)
+  var homeless = 0
+  for target in targets {
+    match by_size.first_where(
+      at => counts[at] > 0 and setup.flasks[at].size_ml >= target.volume_ml
+    ) {
+      some(at) => counts[at] -= 1
+      none => homeless += 1
+    }
+  }
+
+  homeless
+}

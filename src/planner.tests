@@ -1,0 +1,152 @@
+import random
+import ./bench { Draw, Spill, Transfer, stock }
+import ./samples { bench_from, lead, lead_for, reading, rejection }
+import ./setup { Concentration, Flask, Milliliters, Pipette, PositiveVolume }
+import ./strength
+
+fn transfers(planned: Plan) -> List<Transfer> {
+  planned.steps.filter_map(step => if step is :transfer(transfer) { transfer } else { none })
+}
+
+test "weak targets share an intermediate" {
+  planned = plan(Bench(lead()))
+  expect planned.missed == []
+  expect transfers(planned).map(it => (it.source, it.drawn_ml(), it.flask_ml))
+    == [(0, 10, 100), (1, 10, 100), (2, 10, 50), (3, 10, 100), (3, 5, 100)]
+}
+
+test "a target that can't be made is named, and the others are still planned" {
+  planned = plan(Bench(lead_for([100, 2000, 50])))
+  expect planned.missed == [1] and planned.steps.size == 2
+}
+
+test "an overfilled solution is less certain, but is used at its real strength if need be" {
+  var bench = Bench(lead_for([10]))
+  bench.apply(:transfer(Transfer { ..samples.tenfold(bench, stock), filled_ml: 105 }))
+  expect transfers(plan(bench)).all(it => it.source != 1)
+
+  bench.apply(:spill(Spill { solution: stock, left_ml: 0 }))
+  [step] = transfers(plan(bench)) else panic("one step is enough")
+  expect step.source == 1 and step.drawn_ml() == 10.5
+}
+
+test "nothing is drawn from a solution that's in doubt or rejected" {
+  var bench = bench_from([stock, 1])
+  bench.apply(each(reading(1, 120), rejection(1)))
+  planned = plan(bench)
+  expect planned.missed == [] and transfers(planned).all(it => it.source != 1 and it.source != 2)
+}
+
+test "a spill of the stock is worked around" {
+  var bench = Bench(lead())
+  bench.apply(:spill(Spill { solution: stock, left_ml: 1 }))
+  expect plan(bench).missed == []
+}
+
+test "with only as many flasks as targets, the weakest is made first, and flasks are rinsed" {
+  setup = Setup {
+    ..lead(),
+    pipettes: [lead().pipettes[2]],
+    flasks: [Flask { size_ml: 100, count: 2, tolerance_ml: 0.1 }],
+    targets: [Target { strength: 100, volume_ml: 100 }, Target { strength: 1, volume_ml: 100 }],
+  }
+
+  planned = plan(Bench(setup))
+  expect planned.missed == [] and planned.steps.count(step => step is :discard(_)) == 2
+}
+
+fn pick<T: Copy>(edit rng: random.Rng, choices: [T]) -> T { choices[rng.below(choices.size)] }
+
+fn random_setup(edit rng: random.Rng) -> Setup {
+  var setup = lead()
+  var pipettes = List<Pipette>(), flasks = List<Flask>()
+  volumes: List<PositiveVolume> = [0.5, 1, 2, 3, 5, 10, 20, 25]
+  for _ in 0..=rng.below(5) {
+    ml = pick(edit rng, volumes)
+    pipettes.push_unique(Pipette {
+      name: "{ml}",
+      min_ml: ml,
+      max_ml: ml,
+      step_ml: none,
+      tolerance_ml: 0.01,
+    })
+  }
+
+  if rng.below(3) == 0 { pipettes.push(setup.pipettes[0]) }
+  sizes: List<PositiveVolume> = [10, 25, 50, 100, 200, 250, 500, 1000]
+  for _ in 0..=rng.below(5) {
+    size_ml = pick(edit rng, sizes)
+    if flasks.any(flask => flask.size_ml == size_ml) { continue }
+    flasks.push(Flask { size_ml, count: 1 + rng.below(6), tolerance_ml: 0.1 })
+  }
+
+  Setup { ..setup, pipettes, flasks }
+}
+
+// Makes some solutions at random, and returns a setup that asks for about half of them. So it can
+// be done, though the planner isn't told how.
+fn feasible_setup(seed: Int) -> Setup? {
+  var rng = random.new(seed)
+  var bench = Bench(random_setup(edit rng))
+  for _ in 0..10 {
+    pipette = pick(edit rng, bench.setup.pipettes)
+    flask_ml = pick(edit rng, bench.setup.flasks).size_ml
+    solution = bench.solutions.size
+    draws = List.filled(1 + rng.below(2), Draw { pipette: pipette.name, volume_ml: pipette.max_ml })
+    transfer = Transfer {
+      solution,
+      source: rng.below(solution),
+      draws,
+      flask_ml,
+      filled_ml: flask_ml,
+    }
+
+    bench.apply(:transfer(transfer)) catch _ { continue }
+  }
+
+  var targets = List<Target>()
+  for number, exact in strength.exact(bench) {
+    volume_ml = bench.solutions[number].left_ml.div(1 + rng.below(2), :floor)
+    wanted = Concentration.from_float(exact.to_float(), :half_even) else continue
+    if number == stock or volume_ml == 0 or wanted < 0.000001 or rng.below(2) == 0 { continue }
+    targets.push(Target { strength: wanted, volume_ml })
+  }
+
+  if targets.is_empty() { return none }
+  setup = Setup { ..bench.setup, targets }
+  if setup.has_overlapping_targets() { none } else { setup }
+}
+
+// The search isn't exhaustive, so this uses fixed seeds, to notice if it gets worse.
+test "targets that are known to be feasible are all planned" {
+  set_time_limit(120s)
+  for seed in 0..200 {
+    setup = feasible_setup(seed) else continue
+    expect plan(Bench(setup)).missed == []
+  }
+}
+
+// `plan` panics if the bench refuses one of its steps.
+test "a plan can be made after any slip, and loses no standard" (seed: Int) {
+  set_time_limit(120s)
+  var rng = random.new(seed), bench = Bench(feasible_setup(seed) else return)
+  steps = plan(bench).steps
+  for step in steps.first_items(rng.below(steps.size + 1)) { bench.apply(step) }
+
+  solution = rng.below(bench.solutions.size)
+  left_ml = bench.solutions[solution].left_ml.div(1 + rng.below(40), :floor)
+  slips: List<Action> = [
+    :spill(Spill { solution, left_ml }),
+    reading(solution, 0),
+    rejection(solution),
+  ]
+  bench.apply(pick(edit rng, slips))
+
+  standards = assess(bench).standards
+  expect plan(bench).missed.all(at => standards[at] is none)
+}
+
+test "any setup at all can be planned" (setup: Setup) {
+  set_time_limit(120s)
+  _ = plan(Bench(setup))
+}

@@ -1,0 +1,197 @@
+// Searches for ways to make one target, either directly or through intermediate solutions.
+//
+// There are far too many chains of dilutions to try. So the strengths between the stock's and the
+// target's are cut into bands, and only the cheapest way into each band is followed further. A
+// dilution always leads to a weaker band, so one pass over them is enough.
+import ./aliquot { Aliquot, Need }
+import ./bench { stock }
+import ./draft { Dilution, Draft, Vessel }
+import ./setup { Milliliters, Setup, Target }
+import ./strength
+
+// Costs are counted in transfers. A standard costs as much as one more if its uncertainty, or its
+// distance from the target, takes up the whole tolerance.
+const transfer_cost = 1.0
+const extra_draw_cost = 0.3
+const rinse_cost = 0.5
+const whole_source_cost = 0.5
+
+// A tolerance that's finer than glassware can be is weighed as if it were this one.
+const finest_percent = 0.25
+
+const max_dilutions = 8
+
+// Allows for the rounding of floats, so that an exact hit isn't missed.
+const rounding = 1e-13
+
+// With no dilutions, the source itself becomes the standard.
+pub data Route { source: Size, dilutions: List<Dilution> = [], cost: F64 = 0 }
+
+fn Route.extended(self, dilution: Dilution, cost: F64) -> Route {
+  Route { source: @source, dilutions: @dilutions + [dilution], cost }
+}
+
+// `flask_costs` is what it would cost the other targets if this one kept a flask of each size.
+pub data Goal { target: Target, flask_costs: List<F64>, route_count: Size }
+
+// A solution that a route leads to.
+data Stop { route: Route, vessel: Vessel }
+
+type Search {
+  setup: read Setup,
+  draft: read Draft,
+  goal: read Goal,
+  handy: List<Aliquot>,
+  slots: List<Stop?>,       // two for each band
+  found: List<Route> = [],  // cheapest first
+}
+
+// Returns the cheapest routes that it finds, in order.
+pub fn search(setup: Setup, draft: Draft, goal: Goal) -> List<Route> {
+  handy = aliquot.handy(setup.pipettes)
+  slots = List<Stop?>.filled(2 * band_count(setup), none)
+  var it = Search { setup, draft, goal, handy, slots }
+  for source, vessel in draft.vessels {
+    if vessel.spare_ml == 0 { continue }
+    start = Stop { route: Route { source }, vessel }
+    it.adopt(start)
+    it.finish_from(start)
+    it.go_on_from(start)
+  }
+
+  for slot in 0..it.slots.size {
+    stop = it.slots[slot].take() else continue
+    it.finish_from(stop)
+    it.go_on_from(stop)
+  }
+
+  it.found
+}
+
+// More glassware makes each band slower to search, but also reaches a target from more of them.
+fn band_count(setup: Setup) -> Size {
+  pipettes = setup.pipettes.size
+  min(100_000 / (setup.flasks.size * pipettes * (pipettes + 4)), 400)
+}
+
+// Offers a solution as it is, if it already meets the target.
+fn Search.adopt(edit self, stop: Stop) {
+  is_near = @deviation_percent(stop.vessel) <= F64(@setup.target_tolerance_percent) + 100 * rounding
+  if is_near and stop.vessel.spare_ml >= @goal.target.volume_ml {
+    @keep(Route { ..stop.route, cost: @standard_cost(stop.vessel) })
+  }
+}
+
+// Offers each way to reach the target with one more transfer.
+fn Search.finish_from(edit self, stop: Stop) {
+  if not @would_keep(@outlook(stop.route.cost, stop.vessel)) { return }
+
+  setup = @setup
+  for at, flask in setup.flasks {
+    if flask.size_ml < @goal.target.volume_ml or not @draft.has_flask_for(stop.vessel, at) {
+      continue
+    }
+
+    need = @need(stop.vessel, flask.size_ml) else continue
+    var best: (Dilution, F64)? = none
+    aliquot.each_meeting(setup.pipettes, need, measured => {
+      dilution = Dilution { aliquot: measured, flask: at }
+      cost = @cost_after(stop, dilution) + @standard_cost(stop.vessel.diluted(setup, dilution))
+      if cost < (best?.1 else F64.infinity()) { best = (dilution, cost) }
+    })
+
+    if best is some((dilution, cost)) { @keep(stop.route.extended(dilution, cost)) }
+  }
+}
+
+// Returns how much of `source` would make the target in this flask, if that much can be drawn.
+fn Search.need(self, source: Vessel, flask_ml: Milliliters) -> Need? {
+  ideal = F64(flask_ml) * F64(@goal.target.strength) / source.strength
+  slack = ideal * (F64(@setup.target_tolerance_percent) / 100 + rounding)
+  most_ml = min(source.spare_ml, flask_ml)
+  if ideal - slack > F64(most_ml) { return none }
+
+  Need {
+    ideal_ml: milliliters(ideal, :half_even),
+    low_ml: milliliters(ideal - slack, :ceiling),
+    high_ml: min(milliliters(ideal + slack, :floor), most_ml),
+  }
+}
+
+fn milliliters(amount: F64, way: Round) -> Milliliters {
+  Milliliters.from_float(amount, way) else panic("it's within tolerance of what a flask holds")
+}
+
+// Tries each handy dilution as an intermediate.
+fn Search.go_on_from(edit self, stop: Stop) {
+  if stop.route.dilutions.size + 2 > max_dilutions { return }
+  if not @would_keep(@outlook(stop.route.cost + transfer_cost, stop.vessel)) { return }
+
+  setup = @setup
+  for at, flask in setup.flasks {
+    if not @draft.has_flask_for(stop.vessel, at) { continue }
+    for choice in 0..@handy.size {
+      dilution = Dilution { aliquot: @handy[choice], flask: at }
+      if dilution.aliquot.volume_ml > min(stop.vessel.spare_ml, flask.size_ml) { continue }
+      vessel = stop.vessel.diluted(setup, dilution)
+      slot = @slot_for(vessel, at) else continue
+      cost = @cost_after(stop, dilution)
+      if @slots[slot] is some(rival)
+          and @outlook(rival.route.cost, rival.vessel) <= @outlook(cost, vessel) {
+        continue
+      }
+
+      @slots[slot] = Stop { route: stop.route.extended(dilution, cost), vessel }
+    }
+  }
+}
+
+// An intermediate in the last flask of a size may be in the target's way, so it has its own slot.
+// Returns none if it's too weak to be of use.
+fn Search.slot_for(self, vessel: Vessel, flask: Size) -> Size? {
+  (top, bottom) = (@draft.vessels[stock].strength, F64(@goal.target.strength))
+  if vessel.strength <= bottom { return none }
+
+  bands = @slots.size / 2
+  depth = (top / vessel.strength).ln() / (top / bottom).ln()
+  is_in_the_way =
+    @draft.usable_flasks[flask] == 1 and @setup.flasks[flask].size_ml >= @goal.target.volume_ml
+
+  2 * (depth * F64(bands)).to_int_clamped(0, bands - 1) + if is_in_the_way { 1 } else { 0 }
+}
+
+fn Search.cost_after(self, stop: Stop, dilution: Dilution) -> F64 {
+  stop.route.cost
+    + transfer_cost
+    + extra_draw_cost * F64(dilution.aliquot.draw_count - 1)
+    + whole_source_cost * F64(dilution.aliquot.volume_ml) / F64(stop.vessel.spare_ml)
+    + if @draft.clean_flasks[dilution.flask] == 0 { rinse_cost } else { 0 }
+}
+
+// The least that a route can cost in the end, if it goes through this vessel.
+fn Search.outlook(self, cost: F64, vessel: Vessel) -> F64 {
+  cost + transfer_cost + @error_cost(strength.expanded_percent(vessel.variance))
+}
+
+fn Search.standard_cost(self, vessel: Vessel) -> F64 {
+  @error_cost(strength.expanded_percent(vessel.variance))
+    + @error_cost(@deviation_percent(vessel))
+    + (vessel.flask.map(flask => @goal.flask_costs[flask]) else 0)
+}
+
+fn Search.error_cost(self, percent: F64) -> F64 {
+  (percent / max(F64(@setup.target_tolerance_percent), finest_percent)).powi(2)
+}
+
+fn Search.deviation_percent(self, vessel: Vessel) -> F64 {
+  100 * (vessel.strength / F64(@goal.target.strength) - 1).abs()
+}
+
+fn Search.would_keep(self, cost: F64) -> Bool {
+  @found.size < @goal.route_count or @found.any(route => cost < route.cost)
+}
+
+fn Search.keep(edit self, take route: Route) {
+  @found.insert(@found.partition_point(other => other.cost <= route.cost), route)
+  @found.truncate(@goal.route_count)
+}

@@ -1,0 +1,48 @@
+import ./assessment { assess }
+import ./bench { Bench }
+import ./samples { lead, lead_for }
+import ./setup { Flask }
+
+// Returns the best route to the first target, as each volume that's drawn and its flask's size.
+fn best(setup: Setup) -> List<(Milliliters, Milliliters)>? {
+  bench = Bench(setup)
+  goal = Goal { target: setup.targets[0], flask_costs: setup.flasks.map(_ => 0.0), route_count: 1 }
+  routes = search(setup, Draft(bench, assess(bench)), goal)
+  (try routes.first()).dilutions.map(dilution => {
+    (dilution.aliquot.volume_ml, Milliliters(setup.flasks[dilution.flask].size_ml))
+  })
+}
+
+test "a strong target is made straight from the stock" {
+  expect best(lead_for([50])) == [(5, 100)]
+  expect best(lead_for([107])) == [(10.7, 100)]
+}
+
+test "a small draw is avoided where the tolerance is tight" {
+  expect best(Setup { ..lead_for([2]), target_tolerance_percent: 10 }) == [(0.2, 100)]
+  expect best(lead_for([2]))?.size == 2
+}
+
+test "a very weak target takes several intermediates" {
+  expect best(lead_for([0.000001])) is some(steps) and steps.size >= 4
+}
+
+test "a tolerance of zero is met exactly, or not at all" {
+  expect best(Setup { ..lead_for([2.5]), target_tolerance_percent: 0 }) == [(5, 100), (5, 100)]
+  expect best(Setup { ..lead_for([3.333333333]), target_tolerance_percent: 0 }) is none
+}
+
+test "an intermediate keeps out of the only flask that the target fits" {
+  flasks = lead().flasks.map(flask => Flask { ..flask, count: 1 })
+  expect best(Setup { ..lead_for([5]), flasks }) == [(5, 50), (5, 100)]
+}
+
+test "there's no route to a target that's stronger than the stock" {
+  expect best(lead_for([1011])) is none
+}
+
+test "a route has at most eight dilutions" {
+  (pipette, flask) = (lead().pipettes[2], lead().flasks[1])
+  expect best(Setup { ..lead_for([0.00001]), pipettes: [pipette], flasks: [flask] })?.size == 8
+  expect best(Setup { ..lead_for([0.000001]), pipettes: [pipette], flasks: [flask] }) is none
+}

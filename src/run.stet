@@ -1,0 +1,72 @@
+// One preparation: its bench, and the plan that the technician is following.
+import ./assessment { assess }
+import ./bench { Action, Bench }
+import ./planner { Plan }
+import ./setup { Setup }
+
+pub const max_transfers = 200
+pub const max_entries = 2000
+
+pub type RunRefusal = overlapping_targets | run_is_full
+
+pub type Run {
+  pub readonly bench: Bench,
+  pub readonly plan: Plan,
+  pub readonly entry_count: Int = 0,
+}
+
+pub fn Run.new(take setup: Setup) -> Run {
+  if setup.has_overlapping_targets() { fail RunRefusal.overlapping_targets }
+  bench = Bench(setup)
+  Run { bench, plan: planner.plan(bench) }
+}
+
+// Takes what was really done, whether or not it was planned, and reworks the plan if need be.
+pub fn Run.record(edit self, action: Action) {
+  claim if fails { identical(self, old self) }
+
+  if not @has_room_for(action) { fail RunRefusal.run_is_full }
+  doubted = in_doubt(@bench)
+  @bench.apply(action)
+  @entry_count += 1
+
+  kept = if in_doubt(@bench) == doubted { @rest_of_plan(action) } else { none }
+  @plan = kept else planner.plan(@bench)
+}
+
+// There's always room to reject a solution, which can only happen once to each.
+fn Run.has_room_for(self, action: Action) -> Bool {
+  match action {
+    :reject(_) => true
+    :transfer(_) if @bench.solutions.size > max_transfers => false
+    else => @entry_count < max_entries
+  }
+}
+
+fn in_doubt(bench: Bench) -> List<Size> {
+  found = assess(bench).diagnosis
+  bench.numbers().filter(number => found.in_doubt[number])
+}
+
+// Returns what's left of the plan after `done`, if it still achieves as much as it did. The
+// technician may have read ahead, so steps don't change without a reason.
+fn Run.rest_of_plan(self, done: Action) -> Plan? {
+  var steps = copy @plan.steps
+  if steps.first() is some(next) and carries_out(done, next) {
+    _ = steps.remove(0)
+  } else if done is :transfer(_) {
+    return none
+  }
+
+  rest = planner.rehearse(@bench, steps) catch _ { return none }
+  if rest.missed == @plan.missed { rest } else { none }
+}
+
+// A transfer carries out its step even if the amounts were off.
+fn carries_out(done: Action, step: Action) -> Bool {
+  match (done, step) {
+    (:transfer(made), :transfer(planned)) =>
+      made.source == planned.source and made.flask_ml == planned.flask_ml
+    else => done == step
+  }
+}

@@ -1,0 +1,83 @@
+import ./bench { Spill, Transfer, stock }
+import ./samples { lead, lead_for, reading, rejection, tenfold }
+import ./setup { Flask, PositiveVolume }
+
+// The sample's plan makes 100 mg/L as solution 1, and from that 10 (2), then 2 (3), and from that
+// both 0.2 (4) and 0.1 (5).
+fn after_steps(count: Size) -> Run {
+  var run = Run(lead())
+  for _ in 0..count { run.record(copy run.plan.steps[0]) }
+  run
+}
+
+fn finish(edit run: Run) {
+  for step in copy run.plan.steps { run.record(step) }
+  expect run.plan.steps == []
+}
+
+fn overfill_next(edit run: Run, filled_ml: PositiveVolume) {
+  :transfer(planned) = copy run.plan.steps[0] else panic("the sample needs no rinsing")
+  run.record(:transfer(Transfer { ..planned, filled_ml }))
+}
+
+test "following the plan makes every standard" {
+  var run = Run(lead())
+  finish(edit run)
+  expect assess(run.bench).standards == [2, 4, 5] and run.entry_count == 5
+}
+
+test "harmless slips and passing readings leave the steps alone" {
+  var run = Run(lead())
+  overfill_next(edit run, 100.2)
+  run.record(:spill(Spill { solution: 1, left_ml: 10 }))
+  run.record(reading(1, 99))
+  expect run.plan == after_steps(1).plan
+}
+
+test "the steps are reworked after a slip that matters" {
+  var run = after_steps(3)
+  match each(0..5) {
+    0 => overfill_next(edit run, 103)
+    1 => run.record(:spill(Spill { solution: 3, left_ml: 2 }))
+    2 => run.record(:spill(Spill { solution: 2, left_ml: 59 }))
+    3 => run.record(reading(3, 2.5))
+    else => run.record(rejection(1))
+  }
+
+  finish(edit run)
+  expect assess(run.bench).standards.all(standard => standard is not none)
+}
+
+test "a solution isn't remade once a second reading clears it" {
+  var run = after_steps(5)
+  run.record(reading(4, 0.3))
+  expect run.plan.steps.size == 1
+  run.record(reading(4, 0.2))
+  expect run.plan.steps == []
+}
+
+test "a transfer that wasn't planned counts toward the targets" {
+  var run = Run(lead_for([200, 100]))
+  run.record(:transfer(tenfold(run.bench, stock)))
+  finish(edit run)
+  expect assess(run.bench).standards == [2, 1]
+}
+
+test "targets that one solution could both meet are refused" {
+  expect Run(lead_for([10, 10.1])) fails :overlapping_targets
+}
+
+test "a full run takes only rejections" {
+  var run = Run { ..after_steps(1), entry_count: max_entries }
+  expect run.record(reading(1, 100)) fails :run_is_full
+  run.record(rejection(1))
+}
+
+test "a run has a limited number of transfers" {
+  flask = Flask { size_ml: 100, count: 1000, tolerance_ml: 0.1 }
+  var bench = Bench(Setup { ..lead(), flasks: [flask] })
+  for source in 0..max_transfers - 1 { bench.apply(:transfer(tenfold(bench, source))) }
+  var run = Run { bench, plan: planner.plan(bench) }
+  run.record(:transfer(tenfold(run.bench, stock)))
+  expect run.record(:transfer(tenfold(run.bench, stock))) fails :run_is_full
+}
