@@ -55,6 +55,16 @@ test "with only as many flasks as targets, the weakest is made first, and flasks
   expect planned.missed == [] and planned.steps.count(step => step is :discard(_)) == 2
 }
 
+test "a solution that's too weak for a float doesn't stop the search" {
+  var bench = Bench(Setup { ..lead(), flasks: [Flask { ..lead().flasks[1], count: 200 }] })
+  draws: List<Draw> = [Draw { pipette: "P1000", volume_ml: 0.1 }]
+  for source in 0..120 {
+    bench.apply(:transfer(Transfer { ..samples.tenfold(bench, source), draws }))
+  }
+
+  expect plan(bench).missed == []
+}
+
 fn pick<T: Copy>(edit rng: random.Rng, choices: [T]) -> T { choices[rng.below(choices.size)] }
 
 fn random_setup(edit rng: random.Rng) -> Setup {

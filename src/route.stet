@@ -106,15 +106,16 @@ fn Search.finish_from(edit self, stop: Stop) {
 
 // Returns how much of `source` would make the target in this flask, if that much can be drawn.
 fn Search.need(self, source: Vessel, flask_ml: Milliliters) -> Need? {
-  ideal = F64(flask_ml) * F64(@goal.target.strength) / source.strength
-  slack = ideal * (F64(@setup.target_tolerance_percent) / 100 + rounding)
+  solute = F64(flask_ml) * F64(@goal.target.strength)
+  slack = F64(@setup.target_tolerance_percent) / 100 + rounding
   most_ml = min(source.spare_ml, flask_ml)
-  if ideal - slack > F64(most_ml) { return none }
+  if F64(most_ml) * source.strength < solute * (1 - slack) { return none }
 
+  ideal = solute / source.strength
   Need {
     ideal_ml: milliliters(ideal, :half_even),
-    low_ml: milliliters(ideal - slack, :ceiling),
-    high_ml: min(milliliters(ideal + slack, :floor), most_ml),
+    low_ml: milliliters(ideal * (1 - slack), :ceiling),
+    high_ml: min(milliliters(ideal * (1 + slack), :floor), most_ml),
   }
 }
 

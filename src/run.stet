@@ -2,23 +2,28 @@
 import ./assessment { assess }
 import ./bench { Action, Bench }
 import ./planner { Plan }
-import ./setup { Setup }
+import ./setup { Name, Setup }
 
 pub const max_transfers = 200
 pub const max_entries = 2000
 
 pub type RunRefusal = overlapping_targets | run_is_full
 
+// Who did something, by name, and when.
+pub data Stamp { by: Text, at: Moment }
+
 pub type Run {
+  pub readonly name: Name,
+  pub readonly created: Stamp,
   pub readonly bench: Bench,
   pub readonly plan: Plan,
   pub readonly entry_count: Int = 0,
 }
 
-pub fn Run.new(take setup: Setup) -> Run {
+pub fn Run.new(take name: Name, take setup: Setup, take created: Stamp) -> Run {
   if setup.has_overlapping_targets() { fail RunRefusal.overlapping_targets }
   bench = Bench(setup)
-  Run { bench, plan: planner.plan(bench) }
+  Run { name, created, bench, plan: planner.plan(bench) }
 }
 
 // Takes what was really done, whether or not it was planned, and reworks the plan if need be.

@@ -1,11 +1,13 @@
 import ./bench { Spill, Transfer, stock }
-import ./samples { lead, lead_for, reading, rejection, tenfold }
+import ./samples { lead, lead_for, reading, rejection, stamp, tenfold }
 import ./setup { Flask, PositiveVolume }
+
+fn start(setup: Setup) -> Run { Run("Lead", setup, stamp()) }
 
 // The sample's plan makes 100 mg/L as solution 1, and from that 10 (2), then 2 (3), and from that
 // both 0.2 (4) and 0.1 (5).
 fn after_steps(count: Size) -> Run {
-  var run = Run(lead())
+  var run = start(lead())
   for _ in 0..count { run.record(copy run.plan.steps[0]) }
   run
 }
@@ -21,13 +23,13 @@ fn overfill_next(edit run: Run, filled_ml: PositiveVolume) {
 }
 
 test "following the plan makes every standard" {
-  var run = Run(lead())
+  var run = start(lead())
   finish(edit run)
   expect assess(run.bench).standards == [2, 4, 5] and run.entry_count == 5
 }
 
 test "harmless slips and passing readings leave the steps alone" {
-  var run = Run(lead())
+  var run = start(lead())
   overfill_next(edit run, 100.2)
   run.record(:spill(Spill { solution: 1, left_ml: 10 }))
   run.record(reading(1, 99))
@@ -57,14 +59,14 @@ test "a solution isn't remade once a second reading clears it" {
 }
 
 test "a transfer that wasn't planned counts toward the targets" {
-  var run = Run(lead_for([200, 100]))
+  var run = start(lead_for([200, 100]))
   run.record(:transfer(tenfold(run.bench, stock)))
   finish(edit run)
   expect assess(run.bench).standards == [2, 1]
 }
 
 test "targets that one solution could both meet are refused" {
-  expect Run(lead_for([10, 10.1])) fails :overlapping_targets
+  expect start(lead_for([10, 10.1])) fails :overlapping_targets
 }
 
 test "a full run takes only rejections" {
@@ -77,7 +79,7 @@ test "a run has a limited number of transfers" {
   flask = Flask { size_ml: 100, count: 1000, tolerance_ml: 0.1 }
   var bench = Bench(Setup { ..lead(), flasks: [flask] })
   for source in 0..max_transfers - 1 { bench.apply(:transfer(tenfold(bench, source))) }
-  var run = Run { bench, plan: planner.plan(bench) }
+  var run = Run { ..start(lead()), bench, plan: planner.plan(bench) }
   run.record(:transfer(tenfold(run.bench, stock)))
   expect run.record(:transfer(tenfold(run.bench, stock))) fails :run_is_full
 }

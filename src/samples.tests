@@ -1,6 +1,7 @@
 // What several modules' tests share.
 import json
 import ./bench { Action, Bench, Draw, Measured, Reading, Rejection, Transfer }
+import ./run { Stamp }
 import ./setup { Setup, Strength, Target }
 
 pub const lead_json = """
@@ -52,3 +53,5 @@ pub fn rejection(solution: Size) -> Action { :reject(Rejection { solution, reaso
 pub fn reading(solution: Size, strength: Measured) -> Action {
   :reading(Reading { solution, strength })
 }
+
+pub fn stamp() -> Stamp { Stamp { by: "ann", at: Moment.epoch() } }

@@ -1,0 +1,97 @@
+// What a technician sees of a run: where each target stands, what's suspect, and what to do next.
+import json { Json }
+import ./assessment { Assessment, assess }
+import ./bench { Action, Draw, Transfer, stock }
+import ./diagnosis { Cause }
+import ./run { Run }
+import ./setup { Milliliters, PositiveVolume, Strength }
+
+pub data Guide {
+  id: Text,
+  name: Text,
+  unit: Text,
+  targets: List<TargetView>,
+  suspects: List<SuspectView>,
+  steps: List<Step>,
+}
+
+pub Guide is Json
+
+pub type Progress = no_plan_found | planned | awaiting_reading | confirmed
+
+pub data TargetView {
+  strength: Strength,
+  volume_ml: PositiveVolume,
+  progress: Progress,
+  solution: Size?,
+}
+
+pub data SuspectView {
+  solution: Size,
+  cause: Cause,
+  advice: Text,
+  explains: List<Size>,
+  not_ruled_out: List<Size>,
+}
+
+// `entry` is what to record once the step is done, with any amounts that differed put right.
+pub data Step { instruction: Text, entry: Action }
+
+pub fn Guide.new(id: Str, run: Run) -> Guide {
+  assessed = assess(run.bench)
+  setup = run.bench.setup
+  Guide {
+    id,
+    name: run.name,
+    unit: setup.unit,
+    targets: List.filled_by(setup.targets.size, at => TargetView {
+      strength: setup.targets[at].strength,
+      volume_ml: setup.targets[at].volume_ml,
+      progress: progress(run, assessed, at),
+      solution: assessed.standards[at],
+    }),
+    suspects: assessed.diagnosis.suspects.map(suspect => SuspectView {
+      solution: suspect.solution,
+      cause: suspect.cause,
+      advice: suspect.cause.advice,
+      explains: suspect.explains,
+      not_ruled_out: suspect.not_ruled_out,
+    }),
+    steps: run.plan.steps.map(entry => Step { instruction: instruction(entry), entry }),
+  }
+}
+
+fn progress(run: Run, assessed: Assessment, target: Size) -> Progress {
+  match assessed.standards[target] {
+    some(number) if assessed.verdicts[number] is :passed => :confirmed
+    some(_) => :awaiting_reading
+    none if run.plan.missed.has(target) => :no_plan_found
+    none => :planned
+  }
+}
+
+fn instruction(step: Action) -> Text {
+  match step {
+    :transfer(transfer) => transfer_instruction(transfer)
+    :discard(discard) => "Pour away {label(discard.solution)}, and rinse its flask."
+    else => panic("only transfers and discards are planned")
+  }
+}
+
+fn transfer_instruction(transfer: Transfer) -> Text {
+  amounts = transfer.draws.chunks_by(draw => copy draw).map(same => fillings(same[0], same.size))
+  "From {label(transfer.source)}, pipette {amounts.join(" and ")} "
+    + "into a clean {volume(transfer.flask_ml)} flask. "
+    + "Fill it to the mark, mix, and label it {label(transfer.solution)}."
+}
+
+fn fillings(draw: Draw, times: Size) -> Text {
+  one = "{volume(draw.volume_ml)} ({draw.pipette})"
+  if times == 1 { one } else { "{times} × {one}" }
+}
+
+fn label(solution: Size) -> Text {
+  if solution == stock { "the stock" } else { "solution {solution}" }
+}
+
+fn volume(ml: Milliliters) -> Text { "{ml.text().without_trailing_zeros()} mL" }
