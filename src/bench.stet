@@ -1,6 +1,7 @@
 // The solutions on a bench, and everything that can be done to them. Recorded and planned actions
 // both go through `Bench.apply`, so the same rules hold for each.
 import json { Json }
+import server/store
 import ./setup { Concentration, Milliliters, Name, PositiveVolume, Setup, Volume }
 
 // Solutions are numbered in the order that they're made, after the stock.
@@ -73,6 +74,8 @@ pub type Bench { pub readonly setup: Setup, pub readonly solutions: List<Solutio
         and (solution.is_rejected or not @solutions[transfer.source].is_rejected)
     }
   }
+
+pub Bench is store.Row
 
 pub fn Bench.new(take setup: Setup) -> Bench {
   bottle = Solution { made_by: none, left_ml: setup.stock.volume_ml }

@@ -12,6 +12,7 @@ import server/saved_state
 import ./access
 import ./accounts
 import ./labs
+import ./runs
 import ./state { database }
 
 // A laboratory's rows can only be read for its staff. That takes this claim and those in
@@ -21,6 +22,7 @@ claim never uses private_rows.read_as except [access.viewer_for, access.writer_f
 fn add_routes(edit router: http.Router<Text>) {
   accounts.add_routes(edit router)
   labs.add_routes(edit router)
+  runs.add_routes(edit router)
   router.health("/healthz", () => true)
 }
 
@@ -34,7 +36,7 @@ fn main() {
   host = settings.host("HOST") else "127.0.0.1"
   port = settings.port("PORT") else 8080
 
-  http_config = http.Config { max_body: 65_536, logged_params: ["lab"] }
+  http_config = http.Config { max_body: 65_536, logged_params: ["lab", "id"] }
 
   // Check the settings first, since opening the data may upgrade it, and that can't be undone.
   http_config.validate(host)

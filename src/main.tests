@@ -3,6 +3,8 @@ import json
 import server/access_test { Customer }
 import server/request_search
 import server/scenarios { TestClient, anonymous, as_user }
+import ./samples { lead, lead_for }
+import ./setup { Setup }
 
 fn with_server(scenario: fn()) { scenarios.run(main, scenario) }
 
@@ -45,10 +47,43 @@ test "a manager appoints and dismisses staff, and a technician can't" with scena
   })
 }
 
+fn new_run(name: Str, setup: Setup) -> Text {
+  json.object().put("name", name).put("setup", setup).finish()
+}
+
+// Returns the new run's path.
+fn start_run(manager: TestClient, lab: Str, name: Str = "Lead") -> Text {
+  reply = manager.post("{lab}/runs", new_run(name, lead()))
+  expect reply.status() == 201
+  "{lab}/runs/{reply.text_at("id")}"
+}
+
+test "a manager starts a run, and a technician gets its steps" with scenarios {
+  with_server(() => {
+    ann = sign_up("ann")
+    lab = found_lab(ann, "Water")
+    tom = hire(ann, lab, "tom")
+    expect tom.post("{lab}/runs", new_run("Lead", lead())).status() == 403
+
+    overlapping = ann.post("{lab}/runs", new_run("Lead", lead_for([10, 10])))
+    expect overlapping.status() == 422 and overlapping.text_at("error") == "overlapping_targets"
+
+    guide = tom.get(start_run(ann, lab))
+    expect guide.text_at("targets.0.progress") == "planned" and guide.int_at("steps.size") == 5
+    expect guide.text_at("steps.0.instruction").starts_with("From the stock, pipette 10 mL")
+
+    _ = start_run(ann, lab, "Newer")
+    page = tom.get("{lab}/runs?limit=1")
+    expect page.text_at("runs.0.name") == "Newer" and page.text_at("runs.0.created.by") == "ann"
+    expect tom.get("{lab}/runs?from={page.text_at("next")}").text_at("runs.0.name") == "Lead"
+  })
+}
+
 fn set_up_customer(name: Str) -> Customer {
   (manager, spare) = (sign_up(name), log_in(name))
   lab = found_lab(manager, "{name}'s laboratory")
   (technician, leaver) = (hire(manager, lab, "{name}-tech"), hire(manager, lab, "{name}-leaver"))
+  _ = start_run(manager, lab, "{name}'s run")
   Customer {
     people: [manager, technician],
     leavers: [

@@ -1,4 +1,5 @@
 // One preparation: its bench, and the plan that the technician is following.
+import server/store
 import ./assessment { assess }
 import ./bench { Action, Bench }
 import ./planner { Plan }
@@ -19,6 +20,8 @@ pub type Run {
   pub readonly plan: Plan,
   pub readonly entry_count: Int = 0,
 }
+
+pub Run is store.Row
 
 pub fn Run.new(take name: Name, take setup: Setup, take created: Stamp) -> Run {
   if setup.has_overlapping_targets() { fail RunRefusal.overlapping_targets }

@@ -2,6 +2,7 @@
 import server/private_rows { Private }
 import server/saved_state { Tx }
 import server/store
+import ./run { Run }
 
 pub data Lab { name: Text, founder: Text }
 pub data LabIndexes { founder: store.Index<Text> }
@@ -24,6 +25,8 @@ pub type State {
   pub labs: store.Table<Text, Private<Lab>, store.InMemory, LabIndexes> = store.Table(),
   // By laboratory and member.
   pub staff: store.Table<(Text, Text), Role, store.InMemory, StaffIndexes> = store.Table(),
+  // By laboratory and id.
+  pub runs: store.Table<(Text, Text), Private<Run>> = store.Table(),
 }
 
 pub State is store.Tables
@@ -36,7 +39,7 @@ pub State is saved_state.Stored {
   keeps_members = true
 
   fn rules(before: State, after: State, edit tx: Tx) {
-    State { labs, staff } = after
+    State { labs, staff, runs } = after
 
     tx.guard_rule("a laboratory is never replaced", labs.all_old_rows(before.labs, _ => false))
     tx.guard_rule(
@@ -58,6 +61,18 @@ pub State is saved_state.Stored {
       "a laboratory has at most 500 staff",
       staff.all_changes(before.staff, ((lab, _), _, _) => staff.count_under(lab) <= 500),
       message: "This laboratory has too many staff.",
+    )
+
+    by_staff = runs.all_changes(before.runs, ((lab, _), was, now) => {
+      role = before.role(lab, tx.user_id)
+      now?.owner == lab and if was is none { role == :manager } else { role is not none }
+    })
+
+    tx.guard_rule("a manager starts a run, only staff change it, and it stays with them", by_staff)
+    tx.guard_rule(
+      "a laboratory has at most 10,000 runs",
+      runs.all_changes(before.runs, ((lab, _), _, _) => runs.count_under(lab) <= 10_000),
+      message: "This laboratory has too many runs.",
     )
   }
 }

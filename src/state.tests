@@ -1,13 +1,16 @@
 // These tests break each rule in `State.rules` on purpose. The routes never do, so nothing else
 // would notice if a rule were weakened or removed.
+import ./samples { lead_for, stamp }
+import ./setup { Name }
 
 // Returns whether the rules let `user_id` make this edit to a State in which Ann manages a
-// laboratory, and Tom is its technician.
+// laboratory with one run, and Tom is its technician.
 fn is_allowed(user_id: Str, make_edit: fn(edit State)) -> Bool {
   var before = State {}
   add_lab(edit before, "lab", "ann")
   before.staff.put(("lab", "ann"), :manager)
   before.staff.put(("lab", "tom"), :technician)
+  before.runs.put(("lab", "run"), Private("lab", new_run()))
   var after = copy before, tx = saved_state.fake_tx(user_id, Moment.epoch())
   make_edit(edit after)
   saved_state.run_rules(before, after, edit tx)
@@ -16,6 +19,13 @@ fn is_allowed(user_id: Str, make_edit: fn(edit State)) -> Bool {
 
 fn add_lab(edit state: State, id: Str, founder: Str) {
   state.labs.put(id, Private(id, Lab { name: "Water", founder }))
+}
+
+// Its only target is met by the stock itself.
+fn new_run(name: Name = "Lead") -> Run {
+  var setup = lead_for([1000])
+  setup.stock.volume_ml = 100
+  Run(name, setup, stamp())
 }
 
 test "a laboratory is never replaced" {
@@ -40,4 +50,20 @@ test "a laboratory has at most 500 staff" {
     "ann",
     state => for i in 2..501 { state.staff.put(("lab", "{i}"), :manager) },
   )
+}
+
+test "a manager starts a run, only staff change it, and it stays with them" {
+  run = Private("lab", new_run("Changed"))
+  expect is_allowed("ann", state => state.runs.put(("lab", "new"), run))
+  expect not is_allowed("tom", state => state.runs.put(("lab", "new"), run))
+  expect is_allowed("tom", state => state.runs.put(("lab", "run"), run))
+  expect not is_allowed("bo", state => state.runs.put(("lab", "run"), run))
+  expect not is_allowed("ann", state => state.runs.put(("lab", "run"), Private("other", new_run())))
+  expect not is_allowed("ann", state => state.runs.remove(("lab", "run")))
+}
+
+test "a laboratory has at most 10,000 runs" {
+  run = Private("lab", new_run())
+  expect is_allowed("ann", state => for i in 1..10_000 { state.runs.put(("lab", "{i}"), run) })
+  expect not is_allowed("ann", state => for i in 1..10_001 { state.runs.put(("lab", "{i}"), run) })
 }
