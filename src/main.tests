@@ -1,9 +1,10 @@
 // These tests run the real server on a simulated network, disk and clock.
 import json
+import tasks
 import server/access_test { Customer }
 import server/request_search
-import server/scenarios { TestClient, anonymous, as_user }
-import ./samples { lead, lead_for }
+import server/scenarios { TestClient, anonymous, as_user, power_loss, start }
+import ./samples { lead, lead_for, reading, rejection }
 import ./setup { Setup }
 
 fn with_server(scenario: fn()) { scenarios.run(main, scenario) }
@@ -79,11 +80,95 @@ test "a manager starts a run, and a technician gets its steps" with scenarios {
   })
 }
 
+fn next_step(person: TestClient, run: Str) -> Text { person.get(run).json_at("steps.0.entry") }
+
+fn follow_plan(person: TestClient, run: Str) {
+  for _ in 0..person.get(run).int_at("steps.size") {
+    expect person.post("{run}/entries", next_step(person, run)).status() == 201
+  }
+}
+
+test "failed readings lead to a shared parent, and rejecting it has its family remade"
+    with scenarios {
+  with_server(() => {
+    ann = sign_up("ann")
+    lab = found_lab(ann, "Water")
+    (tom, run) = (hire(ann, lab, "tom"), start_run(ann, lab))
+    follow_plan(tom, run)
+    for entry in [reading(2, 10.1), reading(4, 0.24), reading(5, 0.12)] {
+      expect tom.post("{run}/entries", json.encode(entry)).status() == 201
+    }
+
+    guide = tom.get(run)
+    expect guide.text_at("targets.0.progress") == "confirmed"
+    expect guide.int_at("suspects.size") == 1 and guide.int_at("suspects.0.solution") == 3
+    expect guide.text_at("suspects.0.cause") == "shared_parent"
+
+    expect tom.post("{run}/entries", json.encode(rejection(3))).int_at("suspects.size") == 0
+    late = tom.post("{run}/entries", json.encode(reading(5, 0.1)))
+    expect late.status() == 409 and late.text_at("error") == "rejected_solution"
+
+    follow_plan(tom, run)
+    expect tom.get(run).int_at("targets.2.solution") > 5
+
+    log = ann.get("{run}/entries")
+    expect log.json_at("entries.8.entry") == json.encode(rejection(3))
+    expect log.text_at("entries.8.recorded.by") == "tom"
+  })
+}
+
+test "an impossible step is refused with its reason, and leaves no trace" with scenarios {
+  with_server(() => {
+    ann = sign_up("ann")
+    run = start_run(ann, found_lab(ann, "Water"))
+    before = ann.get(run).body
+    reply = ann.post("{run}/entries", next_step(ann, run).replace("10 mL", "P1000"))
+    expect reply.status() == 422 and reply.text_at("error") == "outside_pipette_range"
+    expect ann.get(run).body == before and ann.get("{run}/entries").int_at("entries.size") == 0
+  })
+}
+
+test "when several people record the same step at once, it counts once" with scenarios {
+  with_server(() => {
+    ann = sign_up("ann")
+    lab = found_lab(ann, "Water")
+    people = [ann, hire(ann, lab, "tom"), hire(ann, lab, "uma")]
+    run = start_run(ann, lab)
+    step = next_step(ann, run)
+    simulate(only: [], () => {
+      statuses = tasks.map_index(3, at => people[at].post("{run}/entries", step).status())
+      expect statuses.sorted() == [201, 409, 409]
+    })
+
+    expect ann.get("{run}/entries").int_at("entries.size") == 1
+  })
+}
+
+test "an acknowledged step survives a crash, and a retried one counts once" with scenarios {
+  with_server(() => {
+    ann = sign_up("ann")
+    run = start_run(ann, found_lab(ann, "Water"))
+    step = next_step(ann, run)
+    retrying = ann.with_header("idempotency-key", "first-step")
+    reply = simulate(() => retrying.post("{run}/entries", step))
+
+    power_loss()
+    start([])
+    saved = ann.get("{run}/entries").int_at("entries.size")
+    expect ann.get(run).int_at("steps.size") == 5 - saved
+    if reply.end is :status(201) { expect saved == 1 }
+
+    expect retrying.post("{run}/entries", step).status() == 201
+    expect ann.get("{run}/entries").int_at("entries.size") == 1
+  })
+}
+
 fn set_up_customer(name: Str) -> Customer {
   (manager, spare) = (sign_up(name), log_in(name))
   lab = found_lab(manager, "{name}'s laboratory")
   (technician, leaver) = (hire(manager, lab, "{name}-tech"), hire(manager, lab, "{name}-leaver"))
-  _ = start_run(manager, lab, "{name}'s run")
+  run = start_run(manager, lab, "{name}'s run")
+  expect technician.post("{run}/entries", next_step(technician, run)).status() == 201
   Customer {
     people: [manager, technician],
     leavers: [

@@ -1,6 +1,7 @@
 // What a client is told when a run refuses something. It's 422 if the request could never be right,
 // and 409 if it doesn't fit the bench as it is now.
 import error { Error, Sentence }
+import ./bench { Refusal }
 import ./run { RunRefusal }
 
 pub fn from_run(refusal: RunRefusal) -> Error {
@@ -9,5 +10,23 @@ pub fn from_run(refusal: RunRefusal) -> Error {
     :overlapping_targets =>
       error.new(422, "Two targets are so close that one solution would meet both.", code)
     :run_is_full => error.conflict("This run has no room for that. Start another.", code)
+  }
+}
+
+pub fn from_bench(refusal: Refusal) -> Error {
+  code: Sentence = "{refusal}"
+  match refusal {
+    :unknown_pipette => error.new(422, "The run has no pipette of that name.", code)
+    :outside_pipette_range => error.new(422, "That volume is outside its pipette's range.", code)
+    :unknown_flask => error.new(422, "The run has no flask of that size.", code)
+    :flask_too_small => error.new(422, "The draws come to more than the flask holds.", code)
+    :impossible_fill =>
+      error.new(422, "The fill has to be between the volume drawn and a tenth over the mark.", code)
+    :unknown_solution => error.conflict("No solution has that number yet.", code)
+    :rejected_solution => error.conflict("That solution has been rejected.", code)
+    :wrong_number =>
+      error.conflict("That isn't the next solution's number. Look at the guide again.", code)
+    :no_free_flask => error.conflict("Every flask of that size is in use.", code)
+    :not_enough_left => error.conflict("That's more than is left of the solution.", code)
   }
 }

@@ -5,17 +5,20 @@ import server/private_rows { Private }
 import server/saved_state { Tx }
 import server/verbs { Verbs }
 import ./access
+import ./bench { Action, Refusal }
 import ./guide { Guide }
 import ./paging
 import ./refusals
-import ./run { Run, Stamp }
+import ./run { Run, RunRefusal, Stamp }
 import ./setup { Name, Setup }
-import ./state { database }
+import ./state { database, Entry }
 
 pub fn add_routes(edit router: http.Router<Text>) {
   router.write("POST /labs/:lab/runs", create)
   router.read("GET /labs/:lab/runs", list)
   router.read("GET /labs/:lab/runs/:id", show_guide)
+  router.write("POST /labs/:lab/runs/:id/entries", add_entry)
+  router.read("GET /labs/:lab/runs/:id/entries", list_entries)
 }
 
 data NewRun is Json { name: Name, setup: Setup }
@@ -50,6 +53,56 @@ fn list(caller: SignedIn<Text>, request: Request, lab: Str, wanted: paging.Wante
 fn show_guide(caller: SignedIn<Text>, request: Request, lab: Str, id: Str) -> Guide {
   database.read(request, state => {
     Guide(id, access.viewer_for(state, caller, lab).open(state.runs.get((lab, id))))
+  })
+}
+
+// Responds with the guide as it is afterward.
+fn add_entry(
+  caller: SignedIn<Text>,
+  request: Request,
+  lab: Str,
+  id: Str,
+  action: Action,
+) -> Response {
+  database.write(request, caller, (state, tx) => {
+    var run = access.writer_for(state, tx, lab).open(state.runs.get((lab, id)))
+    run.record(action) catch failure {
+      fail match failure {
+        Refusal(refusal) => refusals.from_bench(refusal)
+        RunRefusal(refusal) => refusals.from_run(refusal)
+      }
+    }
+
+    state.entries.insert((lab, id, run.entry_count), Private(lab, Entry {
+      action,
+      recorded: stamp(tx),
+    }))
+
+    state.runs.put((lab, id), Private(lab, run))
+    Created(Guide(id, run)).respond()
+  })
+}
+
+data EntryView { number: Int, recorded: Stamp, entry: Action }
+data EntriesView is Json { entries: List<EntryView>, next: Text? }
+
+fn list_entries(
+  caller: SignedIn<Text>,
+  request: Request,
+  lab: Str,
+  id: Str,
+  wanted: paging.Wanted,
+) -> EntriesView {
+  database.read(request, state => {
+    viewer = access.viewer_for(state, caller, lab)
+    _ = viewer.open(state.runs.get((lab, id)))
+    walk = state.entries.all().under((lab, id))
+    page = walk.page(wanted.from, wanted.limit, ((_, _, number), stored) => {
+      entry = viewer.open(stored)
+      EntryView { number, recorded: entry.recorded, entry: entry.action }
+    })
+
+    EntriesView { entries: page.items, next: page.next }
   })
 }
 

@@ -2,7 +2,8 @@
 import server/private_rows { Private }
 import server/saved_state { Tx }
 import server/store
-import ./run { Run }
+import ./bench { Action }
+import ./run { Run, Stamp }
 
 pub data Lab { name: Text, founder: Text }
 pub data LabIndexes { founder: store.Index<Text> }
@@ -20,6 +21,8 @@ pub StaffIndexes is store.Indexes<(Text, Text), Role> {
   fn add_keys(edit self, key: (Text, Text), _role: Role) { @member.add(key.1) }
 }
 
+pub data Entry { action: Action, recorded: Stamp }
+
 // The owner of each private row is its laboratory.
 pub type State {
   pub labs: store.Table<Text, Private<Lab>, store.InMemory, LabIndexes> = store.Table(),
@@ -27,6 +30,8 @@ pub type State {
   pub staff: store.Table<(Text, Text), Role, store.InMemory, StaffIndexes> = store.Table(),
   // By laboratory and id.
   pub runs: store.Table<(Text, Text), Private<Run>> = store.Table(),
+  // By laboratory, run and number, from 1.
+  pub entries: store.Table<(Text, Text, Int), Private<Entry>> = store.Table(),
 }
 
 pub State is store.Tables
@@ -39,7 +44,7 @@ pub State is saved_state.Stored {
   keeps_members = true
 
   fn rules(before: State, after: State, edit tx: Tx) {
-    State { labs, staff, runs } = after
+    State { labs, staff, runs, entries } = after
 
     tx.guard_rule("a laboratory is never replaced", labs.all_old_rows(before.labs, _ => false))
     tx.guard_rule(
@@ -73,6 +78,14 @@ pub State is saved_state.Stored {
       "a laboratory has at most 10,000 runs",
       runs.all_changes(before.runs, ((lab, _), _, _) => runs.count_under(lab) <= 10_000),
       message: "This laboratory has too many runs.",
+    )
+
+    tx.guard_rule("an entry is never rewritten", entries.all_old_rows(before.entries, _ => false))
+    tx.guard_rule(
+      "only staff add entries, and only to their own runs",
+      entries.all_changes(before.entries, ((lab, id, _), _, now) => {
+        now?.owner == lab and runs.has((lab, id)) and before.role(lab, tx.user_id) is not none
+      }),
     )
   }
 }

@@ -1,6 +1,6 @@
 // These tests break each rule in `State.rules` on purpose. The routes never do, so nothing else
 // would notice if a rule were weakened or removed.
-import ./samples { lead_for, stamp }
+import ./samples { lead_for, reading, rejection, stamp }
 import ./setup { Name }
 
 // Returns whether the rules let `user_id` make this edit to a State in which Ann manages a
@@ -11,6 +11,7 @@ fn is_allowed(user_id: Str, make_edit: fn(edit State)) -> Bool {
   before.staff.put(("lab", "ann"), :manager)
   before.staff.put(("lab", "tom"), :technician)
   before.runs.put(("lab", "run"), Private("lab", new_run()))
+  before.entries.put(("lab", "run", 1), entry(reading(0, 1000)))
   var after = copy before, tx = saved_state.fake_tx(user_id, Moment.epoch())
   make_edit(edit after)
   saved_state.run_rules(before, after, edit tx)
@@ -27,6 +28,8 @@ fn new_run(name: Name = "Lead") -> Run {
   setup.stock.volume_ml = 100
   Run(name, setup, stamp())
 }
+
+fn entry(action: Action) -> Private<Entry> { Private("lab", Entry { action, recorded: stamp() }) }
 
 test "a laboratory is never replaced" {
   expect not is_allowed("bo", state => add_lab(edit state, "lab", "bo"))
@@ -66,4 +69,16 @@ test "a laboratory has at most 10,000 runs" {
   run = Private("lab", new_run())
   expect is_allowed("ann", state => for i in 1..10_000 { state.runs.put(("lab", "{i}"), run) })
   expect not is_allowed("ann", state => for i in 1..10_001 { state.runs.put(("lab", "{i}"), run) })
+}
+
+test "an entry is never rewritten" {
+  expect not is_allowed("ann", state => state.entries.put(("lab", "run", 1), entry(rejection(0))))
+  expect not is_allowed("ann", state => state.entries.remove(("lab", "run", 1)))
+}
+
+test "only staff add entries, and only to their own runs" {
+  added = entry(rejection(0))
+  expect is_allowed("tom", state => state.entries.put(("lab", "run", 2), added))
+  expect not is_allowed("bo", state => state.entries.put(("lab", "run", 2), added))
+  expect not is_allowed("tom", state => state.entries.put(("lab", "other", 1), added))
 }
