@@ -111,6 +111,10 @@ test "failed readings lead to a shared parent, and rejecting it has its family r
     follow_plan(tom, run)
     expect tom.get(run).int_at("targets.2.solution") > 5
 
+    record = ann.get("{run}/record")
+    expect record.json_at("solutions.5.ancestry") == "[3,2,1,0]"
+    expect record.text_at("solutions.5.standing") == "rejected"
+
     log = ann.get("{run}/entries")
     expect log.json_at("entries.8.entry") == json.encode(rejection(3))
     expect log.text_at("entries.8.recorded.by") == "tom"

@@ -8,6 +8,7 @@ import ./access
 import ./bench { Action, Refusal }
 import ./guide { Guide }
 import ./paging
+import ./record { Record }
 import ./refusals
 import ./run { Run, RunRefusal, Stamp }
 import ./setup { Name, Setup }
@@ -19,6 +20,7 @@ pub fn add_routes(edit router: http.Router<Text>) {
   router.read("GET /labs/:lab/runs/:id", show_guide)
   router.write("POST /labs/:lab/runs/:id/entries", add_entry)
   router.read("GET /labs/:lab/runs/:id/entries", list_entries)
+  router.read("GET /labs/:lab/runs/:id/record", show_record)
 }
 
 data NewRun is Json { name: Name, setup: Setup }
@@ -103,6 +105,12 @@ fn list_entries(
     })
 
     EntriesView { entries: page.items, next: page.next }
+  })
+}
+
+fn show_record(caller: SignedIn<Text>, request: Request, lab: Str, id: Str) -> Record {
+  database.read(request, state => {
+    Record(access.viewer_for(state, caller, lab).open(state.runs.get((lab, id))))
   })
 }
 

@@ -1,0 +1,72 @@
+// A run's record: every solution that was made, with its ancestry and its uncertainty.
+import json { Json }
+import ./assessment { assess }
+import ./bench { Measured, Transfer }
+import ./diagnosis { Verdict }
+import ./run { Run, Stamp }
+import ./setup { Setup, Strength, Volume }
+import ./strength
+
+pub data Record {
+  name: Text,
+  created: Stamp,
+  setup: Setup,
+  coverage_factor: F64,
+  standards: List<Standard>,
+  solutions: List<SolutionView>,
+}
+
+pub Record is Json
+
+pub data Standard { target: Strength, solution: Size? }
+
+pub type Standing = trusted | in_doubt | rejected
+
+pub data SolutionView {
+  solution: Size,
+  standing: Standing,
+  made_by: Transfer?,
+  ancestry: List<Size>,  // from its parent back to the stock
+  exact_strength: Text,
+  approximate_strength: F64,
+  uncertainty_percent: F64,  // expanded by the coverage factor
+  left_ml: Volume,
+  reading: Measured?,
+  verdict: Verdict,
+}
+
+pub fn Record.new(run: Run) -> Record {
+  bench = run.bench
+  assessed = assess(bench)
+  variances = strength.variances(bench)
+  solutions = bench.numbers().map(number => {
+    solution = bench.solutions[number]
+    SolutionView {
+      solution: number,
+      standing: standing(solution.is_rejected, assessed.diagnosis.in_doubt[number]),
+      made_by: solution.made_by,
+      ancestry: bench.ancestors(number),
+      exact_strength: assessed.strengths[number].lowest_terms(),
+      approximate_strength: assessed.strengths[number].to_float(),
+      uncertainty_percent: strength.expanded_percent(variances[number]),
+      left_ml: solution.left_ml,
+      reading: solution.reading,
+      verdict: assessed.verdicts[number],
+    }
+  })
+
+  Record {
+    name: run.name,
+    created: run.created,
+    setup: bench.setup,
+    coverage_factor: strength.coverage_factor,
+    standards: List.filled_by(bench.setup.targets.size, at => {
+      Standard { target: bench.setup.targets[at].strength, solution: assessed.standards[at] }
+    }),
+    solutions,
+  }
+}
+
+fn standing(is_rejected: Bool, is_in_doubt: Bool) -> Standing {
+  if is_rejected { :rejected } else if is_in_doubt { :in_doubt } else { :trusted }
+}
