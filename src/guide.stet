@@ -3,12 +3,13 @@ import json { Json }
 import ./assessment { Assessment, assess }
 import ./bench { Action, Draw, Transfer, stock }
 import ./diagnosis { Cause }
-import ./run { Run }
+import ./run { Run, Stamp }
 import ./setup { Milliliters, PositiveVolume, Strength }
 
 pub data Guide {
   id: Text,
   name: Text,
+  signed: Stamp?,
   unit: Text,
   targets: List<TargetView>,
   suspects: List<SuspectView>,
@@ -43,6 +44,7 @@ pub fn Guide.new(id: Str, run: Run) -> Guide {
   Guide {
     id,
     name: run.name,
+    signed: run.signed,
     unit: setup.unit,
     targets: List.filled_by(setup.targets.size, at => TargetView {
       strength: setup.targets[at].strength,

@@ -17,7 +17,7 @@ import ./state { database }
 
 // A laboratory's rows can only be read for its staff. That takes this claim and those in
 // access.stet.
-claim never uses private_rows.read_as except [access.viewer_for, access.writer_for]
+claim never uses private_rows.read_as except [access.viewer_for, access.writer_for, state.is_signed]
 
 fn add_routes(edit router: http.Router<Text>) {
   accounts.add_routes(edit router)

@@ -3,7 +3,7 @@ import json
 import tasks
 import server/access_test { Customer }
 import server/request_search
-import server/scenarios { TestClient, anonymous, as_user, power_loss, start }
+import server/scenarios { TestClient, anonymous, as_user, kill, power_loss, start }
 import ./samples { lead, lead_for, reading, rejection }
 import ./setup { Setup }
 
@@ -118,6 +118,28 @@ test "failed readings lead to a shared parent, and rejecting it has its family r
     log = ann.get("{run}/entries")
     expect log.json_at("entries.8.entry") == json.encode(rejection(3))
     expect log.text_at("entries.8.recorded.by") == "tom"
+  })
+}
+
+test "a manager signs a run off once its standards have passed" with scenarios {
+  with_server(() => {
+    ann = sign_up("ann")
+    lab = found_lab(ann, "Water")
+    (tom, run) = (hire(ann, lab, "tom"), start_run(ann, lab))
+    follow_plan(tom, run)
+    for entry in [reading(2, 10), reading(4, 0.2), reading(5, 0.1)] {
+      expect ann.post("{run}/sign-off", "").text_at("error") == "not_confirmed"
+      expect tom.post("{run}/entries", json.encode(entry)).status() == 201
+    }
+
+    expect tom.post("{run}/sign-off", "").status() == 403
+    signed = ann.post("{run}/sign-off", "")
+    expect signed.text_at("signed.by") == "ann"
+
+    kill()
+    start([])
+    expect tom.post("{run}/entries", json.encode(rejection(1))).text_at("error") == "signed_off"
+    expect tom.get("{run}/record").body == signed.body
   })
 }
 

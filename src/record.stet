@@ -10,6 +10,7 @@ import ./strength
 pub data Record {
   name: Text,
   created: Stamp,
+  signed: Stamp?,  // until then, the record is a draft
   setup: Setup,
   coverage_factor: F64,
   standards: List<Standard>,
@@ -58,6 +59,7 @@ pub fn Record.new(run: Run) -> Record {
   Record {
     name: run.name,
     created: run.created,
+    signed: run.signed,
     setup: bench.setup,
     coverage_factor: strength.coverage_factor,
     standards: List.filled_by(bench.setup.targets.size, at => {

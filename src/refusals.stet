@@ -10,6 +10,8 @@ pub fn from_run(refusal: RunRefusal) -> Error {
     :overlapping_targets =>
       error.new(422, "Two targets are so close that one solution would meet both.", code)
     :run_is_full => error.conflict("This run has no room for that. Start another.", code)
+    :not_confirmed => error.conflict("Every target needs a standard with a passing reading.", code)
+    :signed_off => error.conflict("This run has been signed off.", code)
   }
 }
 

@@ -8,7 +8,7 @@ import ./setup { Name, Setup }
 pub const max_transfers = 200
 pub const max_entries = 2000
 
-pub type RunRefusal = overlapping_targets | run_is_full
+pub type RunRefusal = overlapping_targets | run_is_full | not_confirmed | signed_off
 
 // Who did something, by name, and when.
 pub data Stamp { by: Text, at: Moment }
@@ -19,6 +19,7 @@ pub type Run {
   pub readonly bench: Bench,
   pub readonly plan: Plan,
   pub readonly entry_count: Int = 0,
+  pub readonly signed: Stamp? = none,
 }
 
 pub Run is store.Row
@@ -32,7 +33,9 @@ pub fn Run.new(take name: Name, take setup: Setup, take created: Stamp) -> Run {
 // Takes what was really done, whether or not it was planned, and reworks the plan if need be.
 pub fn Run.record(edit self, action: Action) {
   claim if fails { identical(self, old self) }
+  claim if (old @signed) is not none { fails }
 
+  if @signed is not none { fail RunRefusal.signed_off }
   if not @has_room_for(action) { fail RunRefusal.run_is_full }
   doubted = in_doubt(@bench)
   @bench.apply(action)
@@ -40,6 +43,30 @@ pub fn Run.record(edit self, action: Action) {
 
   kept = if in_doubt(@bench) == doubted { @rest_of_plan(action) } else { none }
   @plan = kept else planner.plan(@bench)
+}
+
+// Makes the record final.
+pub fn Run.sign_off(edit self, take stamp: Stamp) {
+  claim if fails { identical(self, old self) }
+  claim if (old @signed) is not none { fails }
+
+  // Every target has a solution that meets it, and whose latest reading passed.
+  claim if succeeds {
+    every target in @bench.setup.targets {
+      any number in 0..@bench.solutions.size {
+        assessment.meets(@bench, number, target) and assessment.reads_true(@bench, number)
+      }
+    }
+  }
+
+  if @signed is not none { fail RunRefusal.signed_off }
+  assessed = assess(@bench)
+  for standard in assessed.standards {
+    number = standard else fail RunRefusal.not_confirmed
+    if assessed.verdicts[number] is not :passed { fail RunRefusal.not_confirmed }
+  }
+
+  @signed = stamp
 }
 
 // There's always room to reject a solution, which can only happen once to each.

@@ -65,6 +65,32 @@ test "a transfer that wasn't planned counts toward the targets" {
   expect assess(run.bench).standards == [2, 1]
 }
 
+fn confirmed() -> Run {
+  var run = after_steps(5)
+  for entry in [reading(2, 10.1), reading(4, 0.2), reading(5, 0.098)] { run.record(entry) }
+  run
+}
+
+test "a run can't be signed off until every standard has been read" {
+  var run = after_steps(each(0, 5))
+  expect run.sign_off(stamp()) fails :not_confirmed
+}
+
+test "a standard that's lost after its reading stops the sign-off" {
+  var run = confirmed()
+  run.record(
+    each(rejection(1), reading(3, 3), reading(5, 0.2), :spill(Spill { solution: 4, left_ml: 59 }))
+  )
+  expect run.sign_off(stamp()) fails :not_confirmed
+}
+
+test "a signed run takes nothing more" {
+  var run = confirmed()
+  run.sign_off(stamp())
+  expect run.record(rejection(1)) fails :signed_off
+  expect run.sign_off(stamp()) fails :signed_off
+}
+
 test "targets that one solution could both meet are refused" {
   expect start(lead_for([10, 10.1])) fails :overlapping_targets
 }

@@ -21,6 +21,7 @@ pub fn add_routes(edit router: http.Router<Text>) {
   router.write("POST /labs/:lab/runs/:id/entries", add_entry)
   router.read("GET /labs/:lab/runs/:id/entries", list_entries)
   router.read("GET /labs/:lab/runs/:id/record", show_record)
+  router.write("POST /labs/:lab/runs/:id/sign-off", sign_off)
 }
 
 data NewRun is Json { name: Name, setup: Setup }
@@ -35,7 +36,7 @@ fn create(caller: SignedIn<Text>, request: Request, lab: Str, new: NewRun) -> Re
   })
 }
 
-data Summary { id: Text, name: Text, created: Stamp }
+data Summary { id: Text, name: Text, created: Stamp, signed: Stamp? }
 data RunsView is Json { runs: List<Summary>, next: Text? }
 
 // The newest come first.
@@ -45,7 +46,7 @@ fn list(caller: SignedIn<Text>, request: Request, lab: Str, wanted: paging.Wante
     walk = state.runs.all().under(lab).reversed()
     page = walk.page(wanted.from, wanted.limit, ((_, id), stored) => {
       run = viewer.open(stored)
-      Summary { id, name: run.name, created: run.created }
+      Summary { id, name: run.name, created: run.created, signed: run.signed }
     })
 
     RunsView { runs: page.items, next: page.next }
@@ -111,6 +112,18 @@ fn list_entries(
 fn show_record(caller: SignedIn<Text>, request: Request, lab: Str, id: Str) -> Record {
   database.read(request, state => {
     Record(access.viewer_for(state, caller, lab).open(state.runs.get((lab, id))))
+  })
+}
+
+// Responds with the final record.
+fn sign_off(caller: SignedIn<Text>, request: Request, lab: Str, id: Str) -> Response {
+  database.write(request, caller, (state, tx) => {
+    viewer = access.writer_for(state, tx, lab)
+    viewer.require_manager()
+    var run = viewer.open(state.runs.get((lab, id)))
+    run.sign_off(stamp(tx)) catch refusal { fail refusals.from_run(refusal) }
+    state.runs.put((lab, id), Private(lab, run))
+    http.json_of(200, Record(run))
   })
 }
 

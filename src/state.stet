@@ -40,6 +40,11 @@ pub const database = saved_state.Database<State>.new()
 
 pub fn State.role(self, lab: Str, member: Str) -> Role? { @staff.get((lab, member)) }
 
+// This is all that the rules need to know of a run's contents.
+pub fn is_signed(stored: Private<Run>?) -> Bool {
+  stored is some(row) and row.read(private_rows.read_as(row.owner))?.signed is not none
+}
+
 pub State is saved_state.Stored {
   keeps_members = true
 
@@ -87,5 +92,20 @@ pub State is saved_state.Stored {
         now?.owner == lab and runs.has((lab, id)) and before.role(lab, tx.user_id) is not none
       }),
     )
+
+    tx.guard_rule(
+      "only a manager signs a run off",
+      runs.all_changes(before.runs, ((lab, _), _, now) => {
+        not is_signed(now) or before.role(lab, tx.user_id) == :manager
+      }),
+    )
+
+    is_frozen = runs.all_old_rows(before.runs, was => not is_signed(was))
+      and entries.all_changes(
+        before.entries,
+        ((lab, id, _), _, _) => not is_signed(runs.get((lab, id))),
+      )
+
+    tx.guard_rule("a signed run never changes", is_frozen)
   }
 }

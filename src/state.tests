@@ -4,13 +4,14 @@ import ./samples { lead_for, reading, rejection, stamp }
 import ./setup { Name }
 
 // Returns whether the rules let `user_id` make this edit to a State in which Ann manages a
-// laboratory with one run, and Tom is its technician.
+// laboratory with an open run and a signed one, and Tom is its technician.
 fn is_allowed(user_id: Str, make_edit: fn(edit State)) -> Bool {
   var before = State {}
   add_lab(edit before, "lab", "ann")
   before.staff.put(("lab", "ann"), :manager)
   before.staff.put(("lab", "tom"), :technician)
   before.runs.put(("lab", "run"), Private("lab", new_run()))
+  before.runs.put(("lab", "signed"), signed_run())
   before.entries.put(("lab", "run", 1), entry(reading(0, 1000)))
   var after = copy before, tx = saved_state.fake_tx(user_id, Moment.epoch())
   make_edit(edit after)
@@ -27,6 +28,13 @@ fn new_run(name: Name = "Lead") -> Run {
   var setup = lead_for([1000])
   setup.stock.volume_ml = 100
   Run(name, setup, stamp())
+}
+
+fn signed_run() -> Private<Run> {
+  var run = new_run()
+  run.record(reading(0, 1000))
+  run.sign_off(stamp())
+  Private("lab", run)
 }
 
 fn entry(action: Action) -> Private<Entry> { Private("lab", Entry { action, recorded: stamp() }) }
@@ -67,8 +75,8 @@ test "a manager starts a run, only staff change it, and it stays with them" {
 
 test "a laboratory has at most 10,000 runs" {
   run = Private("lab", new_run())
-  expect is_allowed("ann", state => for i in 1..10_000 { state.runs.put(("lab", "{i}"), run) })
-  expect not is_allowed("ann", state => for i in 1..10_001 { state.runs.put(("lab", "{i}"), run) })
+  expect is_allowed("ann", state => for i in 2..10_000 { state.runs.put(("lab", "{i}"), run) })
+  expect not is_allowed("ann", state => for i in 2..10_001 { state.runs.put(("lab", "{i}"), run) })
 }
 
 test "an entry is never rewritten" {
@@ -81,4 +89,20 @@ test "only staff add entries, and only to their own runs" {
   expect is_allowed("tom", state => state.entries.put(("lab", "run", 2), added))
   expect not is_allowed("bo", state => state.entries.put(("lab", "run", 2), added))
   expect not is_allowed("tom", state => state.entries.put(("lab", "other", 1), added))
+}
+
+test "only a manager signs a run off" {
+  expect is_allowed("ann", state => state.runs.put(("lab", "run"), signed_run()))
+  expect not is_allowed("tom", state => state.runs.put(("lab", "run"), signed_run()))
+}
+
+test "a signed run never changes" {
+  expect not is_allowed(
+    "ann",
+    state => state.runs.put(("lab", "signed"), Private("lab", new_run())),
+  )
+  expect not is_allowed(
+    "ann",
+    state => state.entries.put(("lab", "signed", 2), entry(rejection(0))),
+  )
 }
