@@ -189,12 +189,24 @@ test "an acknowledged step survives a crash, and a retried one counts once" with
   })
 }
 
+// Returns a run that's ready to be signed off, since the stock itself meets its only target.
+fn confirmed_run(manager: TestClient, lab: Str, name: Str) -> Text {
+  var setup = lead_for([1000])
+  setup.stock.volume_ml = 100
+  run = "{lab}/runs/{manager.post("{lab}/runs", new_run(name, setup)).text_at("id")}"
+  expect manager.post("{run}/entries", json.encode(reading(0, 1000))).status() == 201
+  run
+}
+
 fn set_up_customer(name: Str) -> Customer {
   (manager, spare) = (sign_up(name), log_in(name))
   lab = found_lab(manager, "{name}'s laboratory")
   (technician, leaver) = (hire(manager, lab, "{name}-tech"), hire(manager, lab, "{name}-leaver"))
   run = start_run(manager, lab, "{name}'s run")
   expect technician.post("{run}/entries", next_step(technician, run)).status() == 201
+  signed = confirmed_run(manager, lab, "{name}'s signed run")
+  expect manager.post("{signed}/sign-off", "").status() == 200
+  _ = confirmed_run(manager, lab, "{name}'s confirmed run")
   Customer {
     people: [manager, technician],
     leavers: [
