@@ -12,7 +12,7 @@ test "weak targets share an intermediate" {
   planned = plan(Bench(lead()))
   expect planned.missed == []
   expect transfers(planned).map(it => (it.source, it.drawn_ml(), it.flask_ml))
-    == [(0, 10, 100), (1, 10, 100), (2, 10, 50), (3, 10, 100), (3, 5, 100)]
+    == [(0, 10, 50), (1, 5, 100), (2, 10, 50), (3, 10, 100), (3, 5, 100)]
 }
 
 test "a target that can't be made is named, and the others are still planned" {

@@ -15,6 +15,7 @@ const transfer_cost = 1.0
 const extra_draw_cost = 0.3
 const rinse_cost = 0.5
 const whole_source_cost = 0.5
+const oversize_cost = 0.25  // for a flask that's ten times the volume that's wanted
 
 // A tolerance that's finer than glassware can be is weighed as if it were this one.
 const finest_percent = 0.25
@@ -42,15 +43,21 @@ type Search {
   draft: read Draft,
   goal: read Goal,
   handy: List<Aliquot>,
-  slots: List<Stop?>,       // two for each band
-  found: List<Route> = [],  // cheapest first
+  filling_costs: List<F64>,  // by flask
+  slots: List<Stop?>,        // two for each band
+  found: List<Route> = [],   // cheapest first
 }
 
 // Returns the cheapest routes that it finds, in order.
 pub fn search(setup: Setup, draft: Draft, goal: Goal) -> List<Route> {
   handy = aliquot.handy(setup.pipettes)
   slots = List<Stop?>.filled(2 * band_count(setup), none)
-  var it = Search { setup, draft, goal, handy, slots }
+  filling_costs = List.filled_by(setup.flasks.size, at => {
+    oversize = max(F64(setup.flasks[at].size_ml) / F64(goal.target.volume_ml), 1)
+    oversize_cost * oversize.log10() + if draft.clean_flasks[at] == 0 { rinse_cost } else { 0 }
+  })
+
+  var it = Search { setup, draft, goal, handy, filling_costs, slots }
   for source, vessel in draft.vessels {
     if vessel.spare_ml == 0 { continue }
     start = Stop { route: Route { source }, vessel }
@@ -166,7 +173,7 @@ fn Search.cost_after(self, stop: Stop, dilution: Dilution) -> F64 {
     + transfer_cost
     + extra_draw_cost * F64(dilution.aliquot.draw_count - 1)
     + whole_source_cost * F64(dilution.aliquot.volume_ml) / F64(stop.vessel.spare_ml)
-    + if @draft.clean_flasks[dilution.flask] == 0 { rinse_cost } else { 0 }
+    + @filling_costs[dilution.flask]
 }
 
 // The least that a route can cost in the end, if it goes through this vessel.

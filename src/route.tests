@@ -46,3 +46,8 @@ test "a route has at most eight dilutions" {
   expect best(Setup { ..lead_for([0.00001]), pipettes: [pipette], flasks: [flask] })?.size == 8
   expect best(Setup { ..lead_for([0.000001]), pipettes: [pipette], flasks: [flask] }) is none
 }
+
+test "a liter of solvent isn't spent on a little more precision" {
+  flasks = lead().flasks + [Flask { size_ml: 1000, count: 1, tolerance_ml: 0.4 }]
+  expect best(Setup { ..lead_for([10]), flasks, target_tolerance_percent: 3 }) == [(1, 100)]
+}

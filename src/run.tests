@@ -4,7 +4,7 @@ import ./setup { Flask, PositiveVolume }
 
 fn start(setup: Setup) -> Run { Run("Lead", setup, stamp()) }
 
-// The sample's plan makes 100 mg/L as solution 1, and from that 10 (2), then 2 (3), and from that
+// The sample's plan makes 200 mg/L as solution 1, and from that 10 (2), then 2 (3), and from that
 // both 0.2 (4) and 0.1 (5).
 fn after_steps(count: Size) -> Run {
   var run = start(lead())
@@ -30,9 +30,9 @@ test "following the plan makes every standard" {
 
 test "harmless slips and passing readings leave the steps alone" {
   var run = start(lead())
-  overfill_next(edit run, 100.2)
+  overfill_next(edit run, 50.1)
   run.record(:spill(Spill { solution: 1, left_ml: 10 }))
-  run.record(reading(1, 99))
+  run.record(reading(1, 199))
   expect run.plan == after_steps(1).plan
 }
 
