@@ -5,10 +5,15 @@ import json { Json }
 import settings
 import unix
 import web
+import /src/bench { Action, Draw, Transfer }
+import /src/setup { Concentration, Flask, Milliliters, Pipette, Setup, Stock, Target }
 
 data Login is Json { name: Text, password: Text }
 data Joined is Json { token: Text }
 data Created is Json { id: Text }
+data NewRun is Json { name: Text, setup: Setup }
+data Solution { ancestry: List<Int>, exact_strength: Text }
+data Record is Json { solutions: List<Solution> }
 
 // Starts the server, and waits until it says that it's ready.
 fn start() -> exec.Child {
@@ -19,13 +24,65 @@ fn start() -> exec.Child {
   server
 }
 
+// As many pipettes, flasks and targets as are allowed. The last target is stronger than the stock,
+// so the planner has to try everything that it can.
+fn largest_setup() -> Setup {
+  Setup {
+    unit: "mg/L",
+    stock: Stock { name: "Lead", strength: 1000, uncertainty_percent: 0.2, volume_ml: 100_000 },
+    pipettes: List.filled_by(16, at => Pipette {
+      name: "{at}".pad_start(200),
+      min_ml: 0.01,
+      max_ml: Milliliters(9 + at),
+      step_ml: 0.0001,
+      tolerance_ml: 0.01,
+    }),
+    flasks: List.filled_by(12, at => {
+      Flask { size_ml: Milliliters(100 + 10 * at), count: 10_000, tolerance_ml: 0.1 }
+    }),
+    targets: List.filled_by(20, at => {
+      Target { strength: Concentration(0.002) * (1 << at), volume_ml: 50 }
+    }),
+    target_tolerance_percent: 0.01,
+    reading_tolerance_percent: 5,
+  }
+}
+
+// Starts a run, and records a chain of unplanned transfers, with amounts that don't cancel.
+fn record_chain(api: web.Client, lab: Str, setup: Setup, length: Size) -> Text {
+  run = api.post_json<Created>("/labs/{lab}/runs", json.encode(NewRun { name: "Lead", setup })).id
+  draws = List.filled(10, Draw { pipette: "0".pad_start(200), volume_ml: 4.9999 })
+  for source in 0..length {
+    transfer = Transfer { solution: source + 1, source, draws, flask_ml: 100, filled_ml: 100.0003 }
+    entry = json.encode(Action.transfer(transfer))
+    _ = api.post_json<Created>("/labs/{lab}/runs/{run}/entries", entry)
+  }
+
+  run
+}
+
 fn main() {
   url = settings.url("URL") else panic("URL isn't set")
   var api = web.Client { site: web.site(url) }, server = start()
   login = Login { name: "ann", password: "a long password" }
   token = api.post_json<Joined>("/join", json.encode(login)).token
   api.auth = web.bearer_from_secret(copy token, url)
-  _ = api.post_json<Created>("/labs", `{"name":"Water"}`)
+  lab = api.post_json<Created>("/labs", `{"name":"Water"}`).id
+
+  // Each transfer has every target planned again, so the longest chain gets just one.
+  setup = largest_setup()
+  _ = record_chain(api, lab, setup, 20)
+  run = record_chain(api, lab, Setup { ..setup, targets: [setup.targets[19]] }, 200)
+
+  record = api.get_json<Record>("/labs/{lab}/runs/{run}/record")
+  if record.solutions[1].exact_strength != "499990000/1000003" { panic("a strength is wrong") }
+  if record.solutions[200].ancestry.size != 200 { panic("an ancestry is wrong") }
+
+  _ = exec.stop(server, :kill, 10s)
+  server = start()
+  if api.get_json<Record>("/labs/{lab}/runs/{run}/record") != record {
+    panic("the record changed when the server was killed")
+  }
 
   // On Windows, :term is a kill.
   stopped = exec.stop(server, :term, 10s)
