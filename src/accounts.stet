@@ -27,3 +27,7 @@ fn log_in(_: Anyone<NoLimit>, request: Request) -> Response {
 fn log_out(caller: SignedIn<Text>, request: Request) -> Response {
   members.log_out(request, caller, database)
 }
+
+pub fn name_of(accounts: members.Members, id: Str) -> Text {
+  accounts.get(id)?.name else panic("accounts are never deleted")
+}

@@ -6,6 +6,7 @@ import server/private_rows { Private }
 import server/saved_state { Tx }
 import server/verbs { Verbs }
 import ./access
+import ./accounts
 import ./paging
 import ./setup { Name }
 import ./state { database, Lab, Role }
@@ -53,11 +54,8 @@ fn list_staff(caller: SignedIn<Text>, request: Request, lab: Str) -> StaffView {
     state.staff.all().under(lab).to_list()
   })
 
-  accounts = database.members()
-  staff = roles.map((((_, id), role)) => {
-    Colleague { name: accounts.get(id)?.name else panic("accounts are never deleted"), role }
-  })
-
+  members = database.members()
+  staff = roles.map((((_, id), role)) => Colleague { name: accounts.name_of(members, id), role })
   StaffView { staff }
 }
 

@@ -170,6 +170,26 @@ test "when several people record the same step at once, it counts once" with sce
   })
 }
 
+test "a rejection isn't lost to a transfer that's recorded at the same time" with scenarios {
+  with_server(() => {
+    ann = sign_up("ann")
+    run = start_run(ann, found_lab(ann, "Water"))
+    expect ann.post("{run}/entries", next_step(ann, run)).status() == 201
+    entries: List<Text> = [next_step(ann, run), json.encode(rejection(1))]
+    statuses = simulate(only: [], () => {
+      tasks.map_index(2, at => ann.post("{run}/entries", entries[at]).status())
+    })
+
+    record = ann.get("{run}/record")
+    expect statuses[1] == 201 and record.text_at("solutions.1.standing") == "rejected"
+    if statuses[0] == 201 {
+      expect record.text_at("solutions.2.standing") == "rejected"
+    } else {
+      expect statuses[0] == 409 and record.int_at("solutions.size") == 2
+    }
+  })
+}
+
 test "an acknowledged step survives a crash, and a retried one counts once" with scenarios {
   with_server(() => {
     ann = sign_up("ann")

@@ -1,10 +1,12 @@
-// The routes for a laboratory's runs.
+// The routes for a laboratory's runs. Planning can take a fifth of a second, and every writer waits
+// for a change, so it's done before the change begins.
 import json { Json }
 import server/http { Created, Reply, Request, Response, SignedIn }
 import server/private_rows { Private }
 import server/saved_state { Tx }
 import server/verbs { Verbs }
 import ./access
+import ./accounts
 import ./bench { Action, Refusal }
 import ./guide { Guide }
 import ./paging
@@ -27,9 +29,14 @@ pub fn add_routes(edit router: http.Router<Text>) {
 data NewRun is Json { name: Name, setup: Setup }
 
 fn create(caller: SignedIn<Text>, request: Request, lab: Str, new: NewRun) -> Response {
+  database.read(request, state => access.viewer_for(state, caller, lab).require_manager())
+  created = Stamp { by: accounts.name_of(database.members(), caller.id), at: Clock.now() }
+  run = request.compute(() => {
+    Run(new.name, new.setup, created) catch refusal { fail refusals.from_run(refusal) }
+  })
+
   database.write(request, caller, (state, tx) => {
     access.writer_for(state, tx, lab).require_manager()
-    run = Run(new.name, new.setup, stamp(tx)) catch refusal { fail refusals.from_run(refusal) }
     id = tx.new_id()
     state.runs.insert((lab, id), Private(lab, run))
     Created(Guide(id, run)).respond()
@@ -54,9 +61,7 @@ fn list(caller: SignedIn<Text>, request: Request, lab: Str, wanted: paging.Wante
 }
 
 fn show_guide(caller: SignedIn<Text>, request: Request, lab: Str, id: Str) -> Guide {
-  database.read(request, state => {
-    Guide(id, access.viewer_for(state, caller, lab).open(state.runs.get((lab, id))))
-  })
+  Guide(id, load(caller, request, lab, id))
 }
 
 // Responds with the guide as it is afterward.
@@ -67,15 +72,13 @@ fn add_entry(
   id: Str,
   action: Action,
 ) -> Response {
-  database.write(request, caller, (state, tx) => {
-    var run = access.writer_for(state, tx, lab).open(state.runs.get((lab, id)))
-    run.record(action) catch failure {
-      fail match failure {
-        Refusal(refusal) => refusals.from_bench(refusal)
-        RunRefusal(refusal) => refusals.from_run(refusal)
-      }
-    }
+  seen = load(caller, request, lab, id)
 
+  // A refusal is left to the change, which first looks for a stored response to a retried request.
+  prepared: Run? = request.compute(() => after(seen, action) catch _ { none })
+  database.write(request, caller, (state, tx) => {
+    current = access.writer_for(state, tx, lab).open(state.runs.get((lab, id)))
+    run = if current == seen and prepared is some(ready) { ready } else { after(current, action) }
     state.entries.insert((lab, id, run.entry_count), Private(lab, Entry {
       action,
       recorded: stamp(tx),
@@ -84,6 +87,17 @@ fn add_entry(
     state.runs.put((lab, id), Private(lab, run))
     Created(Guide(id, run)).respond()
   })
+}
+
+fn after(take run: Run, action: Action) -> Run {
+  run.record(action) catch failure {
+    fail match failure {
+      Refusal(refusal) => refusals.from_bench(refusal)
+      RunRefusal(refusal) => refusals.from_run(refusal)
+    }
+  }
+
+  run
 }
 
 data EntryView { number: Int, recorded: Stamp, entry: Action }
@@ -110,9 +124,7 @@ fn list_entries(
 }
 
 fn show_record(caller: SignedIn<Text>, request: Request, lab: Str, id: Str) -> Record {
-  database.read(request, state => {
-    Record(access.viewer_for(state, caller, lab).open(state.runs.get((lab, id))))
-  })
+  Record(load(caller, request, lab, id))
 }
 
 // Responds with the final record.
@@ -127,7 +139,12 @@ fn sign_off(caller: SignedIn<Text>, request: Request, lab: Str, id: Str) -> Resp
   })
 }
 
+fn load(caller: SignedIn<Text>, request: Request, lab: Str, id: Str) -> Run {
+  database.read(request, state => {
+    access.viewer_for(state, caller, lab).open(state.runs.get((lab, id)))
+  })
+}
+
 fn stamp(tx: Tx) -> Stamp {
-  by = tx.members.get(tx.user_id)?.name else panic("accounts are never deleted")
-  Stamp { by, at: tx.now }
+  Stamp { by: accounts.name_of(tx.members, tx.user_id), at: tx.now }
 }
