@@ -4,6 +4,7 @@ import tasks
 import server/access_test { Customer }
 import server/request_search
 import server/scenarios { TestClient, anonymous, as_user, kill, power_loss, start }
+import server/two_worlds
 import ./samples { lead, lead_for, reading, rejection }
 import ./setup { Setup }
 
@@ -243,6 +244,19 @@ test "each route keeps customers apart" with scenarios {
   access_test.run(with_server, set_up_customer, [
     :shared_input("PUT /labs/:lab/staff/:name", "name"),
   ])
+}
+
+test "an outsider can't tell that a laboratory has started a run" with scenarios {
+  two_worlds.run(with_server, worlds => {
+    (ann, bo) = (sign_up("ann"), sign_up("bo"))
+    lab = found_lab(ann, "Water")
+    _ = found_lab(bo, "Soil")
+    _ = worlds.secretly(
+      owner: ann,
+      outsiders: [bo, anonymous()],
+      () => ann.post("{lab}/runs", new_run("Lead", lead())),
+    )
+  })
 }
 
 test "no sequence of requests breaks a rule" (seed: request_search.Seed) with scenarios {
