@@ -247,10 +247,14 @@ test "each route keeps customers apart" with scenarios {
 }
 
 test "an outsider can't tell that a laboratory has started a run" with scenarios {
+  set_time_limit(5m)
   two_worlds.run(with_server, worlds => {
     (ann, bo) = (sign_up("ann"), sign_up("bo"))
     lab = found_lab(ann, "Water")
-    _ = found_lab(bo, "Soil")
+
+    // Bo's own run shows the test which writes to try against Ann's.
+    own = confirmed_run(bo, found_lab(bo, "Soil"), "Zinc")
+    expect bo.post("{own}/sign-off", "").status() == 200
     _ = worlds.secretly(
       owner: ann,
       outsiders: [bo, anonymous()],
