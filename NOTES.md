@@ -3,6 +3,7 @@
 ## Open questions
 - **What is a reading?** It's taken to be a strength, in the stock's unit, and is compared with the strength that was calculated. If analyzers give only a raw signal, a curve has to be fitted first, and readings could then never point to the stock.
 - **How far can a flask be overfilled?** Up to a tenth over its mark is accepted. More is taken for a typing mistake, since later steps would count on liquid that the flask can't hold.
+- **Can a mistyped amount be corrected?** Not today, since entries are never rewritten. The solution has to be rejected and made again. A mistyped reading is put right by sending another.
 - **Can a record be withdrawn?** Not today. A solution that's found to be wrong after its run was signed off can't be rejected there.
 
 ## Rules that must always hold
@@ -18,3 +19,19 @@
 - Anyone can sign up and found a laboratory. A manager can appoint any account by its name, without asking its owner, and so can tell which names exist.
 - Managers can't change their own role, so a laboratory always has one.
 - Accounts can't be renamed or deleted, since records say by name who did what.
+- A run's setup can't be edited, and a run can't be deleted. Each run has its own stock and flasks, and doesn't know what another has used.
+- Targets are refused if one solution could be within tolerance of two of them.
+- A target's volume is what has to be left once everything else is made. A reading uses none of it up.
+- The stock itself is the standard for a target that it meets.
+- A transfer takes one source into one clean flask, in at most 10 draws. It has to give the next solution's number, so a step can't be recorded twice.
+- A plan sets a pipette to its minimum plus whole steps. A recorded draw can be any volume in its range.
+- A plan uses at most two pipettes in a transfer, and at most 8 new transfers for a target. It favors few steps, low uncertainty and small flasks, and pours a solution away only when it needs the flask.
+- The steps stay as they are while they still reach the same targets. They're planned again after an unplanned transfer, and when a solution falls into doubt or is cleared.
+- A solution's latest reading is the one that counts. A passing one vouches for its ancestors. A parent is suspected if two of its branches have failed and nothing from it has passed.
+- A rejected solution's failed reading still counts against its parent, and its passing one no longer counts for it.
+- A suspect and everything made from it are in doubt. No plan draws from them and none is a standard, but only a person rejects them. The stock is only in doubt if its own reading failed.
+- Any of the staff can reject a solution. It then counts as poured away, and its flask as free.
+- A large uncertainty is reported, and doesn't stop a sign-off.
+- Volumes have up to 4 decimal places and are at most 100,000 mL. Strengths have up to 9, and are at most 1,000,000,000. Names and reasons have up to 200 bytes.
+- A setup has at most 16 pipettes, 12 sizes of flask and 20 targets. A run has at most 200 transfers and 2,000 entries, though there's always room for a rejection.
+- An account founds at most 20 laboratories. A laboratory has at most 500 staff and 10,000 runs.
