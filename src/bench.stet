@@ -2,6 +2,7 @@
 // both go through `Bench.apply`, so the same rules hold for each.
 import json { Json }
 import server/store
+import ./bench_rules { allows, comes_from, leads_to }
 import ./setup { Concentration, Milliliters, Name, PositiveVolume, Setup, Volume }
 
 // Solutions are numbered in the order that they're made, after the stock.
@@ -107,6 +108,8 @@ pub fn Bench.ancestors(self, number: Size) -> List<Size> {
 }
 
 pub fn Bench.apply(edit self, action: Action) {
+  claim succeeds == allows(old self, action)
+  claim if succeeds { leads_to(old self, action, self) }
   claim if fails { identical(self, old self) }
 
   // How a solution was made is never rewritten, liquid never comes back, and nor does a solution
@@ -136,36 +139,8 @@ fn Bench.check_usable(self, number: Size) {
 }
 
 fn Bench.transfer(edit self, transfer: Transfer) {
-  spec drawn = transfer.draws.sum(draw => draw.volume_ml)
-
-  // No step draws more than its source has left, and what it draws is gone from there.
-  claim if succeeds {
-    drawn <= (old @solutions)[transfer.source].left_ml
-      and @solutions[transfer.source].left_ml == (old @solutions)[transfer.source].left_ml - drawn
-  }
-
-  // No step draws more than the receiving flask holds.
-  claim if succeeds {
-    any flask in @setup.flasks {
-      flask.size_ml == transfer.flask_ml and drawn <= flask.size_ml
-    }
-  }
-
-  // No step falls outside its pipette's range.
-  claim if succeeds {
-    every draw in transfer.draws {
-      any pipette in @setup.pipettes {
-        pipette.name == draw.pipette and pipette.min_ml <= draw.volume_ml <= pipette.max_ml
-      }
-    }
-  }
-
-  // The new solution keeps the amounts as they were given.
-  claim if succeeds {
-    @solutions.size == transfer.solution + 1
-      and @solutions[transfer.solution]
-        == Solution { made_by: transfer, left_ml: transfer.filled_ml }
-  }
+  claim succeeds == allows(old self, :transfer(transfer))
+  claim if succeeds { leads_to(old self, :transfer(transfer), self) }
 
   // This stops two people from recording the same step, or one from following an old plan.
   if transfer.solution != @solutions.size { fail Refusal.wrong_number }
@@ -197,15 +172,6 @@ fn Bench.reduce(edit self, number: Size, left_ml: Volume) {
   @check_usable(number)
   if left_ml > @solutions[number].left_ml { fail Refusal.not_enough_left }
   @solutions[number].left_ml = left_ml
-}
-
-// True if `number` is `ancestor`, or was made from it by any number of transfers.
-spec fn comes_from(solutions: [Solution], number: Size, ancestor: Size) -> Bool {
-  decreases number
-
-  if number == ancestor { return true }
-  transfer = solutions.get(number)?.made_by else return false
-  transfer.source < number and comes_from(solutions, transfer.source, ancestor)
 }
 
 fn Bench.reject(edit self, wrong: Size) {

@@ -1,0 +1,105 @@
+// Which actions a bench accepts, and what each does to it. These are only for claims. They call
+// none of the bench's code, so that a slip there can't change them too.
+import ./bench { Action, Bench, Measured, Solution, Transfer }
+import ./setup { Milliliters, Setup }
+
+pub spec fn allows(bench: Bench, action: Action) -> Bool {
+  match action {
+    :transfer(transfer) => transfer.solution == bench.solutions.size
+      and is_usable(bench, transfer.source)
+      and drawn_ml(transfer) <= bench.solutions[transfer.source].left_ml
+      and fits_glassware(bench.setup, transfer)
+      and has_free_flask(bench, transfer.flask_ml)
+    :spill(spill) =>
+      is_usable(bench, spill.solution) and spill.left_ml <= bench.solutions[spill.solution].left_ml
+    :discard(discard) => is_usable(bench, discard.solution)
+    :reading(reading) => is_usable(bench, reading.solution)
+    :reject(rejection) => is_usable(bench, rejection.solution)
+  }
+}
+
+pub spec fn is_usable(bench: Bench, number: Size) -> Bool {
+  number < bench.solutions.size and not bench.solutions[number].is_rejected
+}
+
+pub spec fn drawn_ml(transfer: Transfer) -> Milliliters {
+  transfer.draws.sum(draw => draw.volume_ml)
+}
+
+// Each draw is in its pipette's range, and the flask holds them all. The fill is between what was
+// drawn and a tenth over the mark.
+pub spec fn fits_glassware(setup: Setup, transfer: Transfer) -> Bool {
+  is_in_range = every draw in transfer.draws {
+    any pipette in setup.pipettes {
+      pipette.name == draw.pipette and pipette.min_ml <= draw.volume_ml <= pipette.max_ml
+    }
+  }
+
+  is_in_range
+    and drawn_ml(transfer) <= transfer.flask_ml
+    and drawn_ml(transfer) <= transfer.filled_ml
+    and (transfer.filled_ml - transfer.flask_ml) * 10 <= transfer.flask_ml
+}
+
+spec fn has_free_flask(bench: Bench, size_ml: Milliliters) -> Bool {
+  any flask in bench.setup.flasks {
+    flask.size_ml == size_ml and flasks_in_use(bench.solutions, size_ml) < flask.count
+  }
+}
+
+pub spec fn flasks_in_use(solutions: [Solution], size_ml: Milliliters) -> Int {
+  solutions.count(solution => {
+    solution.made_by is some(transfer)
+      and transfer.flask_ml == size_ml
+      and solution.left_ml > 0
+      and not solution.is_rejected
+  })
+}
+
+// True if `after` is `before` with this action carried out, and with no other change.
+pub spec fn leads_to(before: Bench, action: Action, after: Bench) -> Bool {
+  count = before.solutions.size
+  has_what_was_made = if action is :transfer(transfer) {
+    after.solutions.size == count + 1
+      and after.solutions[count] == Solution { made_by: transfer, left_ml: transfer.filled_ml }
+  } else {
+    after.solutions.size == count
+  }
+
+  after.setup == before.setup and has_what_was_made and every number, was in before.solutions {
+    now = after.solutions[number]
+    now.made_by == was.made_by
+      and now.left_ml == left_after(action, number, was)
+      and now.reading == reading_after(action, number, was)
+      and now.is_rejected == (was.is_rejected or rejects(action, before.solutions, number))
+  }
+}
+
+spec fn left_after(action: Action, number: Size, was: Solution) -> Milliliters {
+  match action {
+    :transfer(transfer) if transfer.source == number => was.left_ml - drawn_ml(transfer)
+    :spill(spill) if spill.solution == number => spill.left_ml
+    :discard(discard) if discard.solution == number => 0
+    else => was.left_ml
+  }
+}
+
+spec fn reading_after(action: Action, number: Size, was: Solution) -> Measured? {
+  match action {
+    :reading(reading) if reading.solution == number => reading.strength
+    else => was.reading
+  }
+}
+
+spec fn rejects(action: Action, solutions: [Solution], number: Size) -> Bool {
+  action is :reject(rejection) and comes_from(solutions, number, rejection.solution)
+}
+
+// True if `number` is `ancestor`, or was made from it by any number of transfers.
+pub spec fn comes_from(solutions: [Solution], number: Size, ancestor: Size) -> Bool {
+  decreases number
+
+  if number == ancestor { return true }
+  transfer = solutions.get(number)?.made_by else return false
+  transfer.source < number and comes_from(solutions, transfer.source, ancestor)
+}
