@@ -2,7 +2,7 @@
 // both go through `Bench.apply`, so the same rules hold for each.
 import json { Json }
 import server/store
-import ./bench_rules { allows, comes_from, leads_to }
+import ./bench_rules { allows, comes_from, is_possible, leads_to }
 import ./setup { Concentration, Milliliters, Name, PositiveVolume, Setup, Volume }
 
 // Solutions are numbered in the order that they're made, after the stock.
@@ -76,9 +76,18 @@ pub type Bench { pub readonly setup: Setup, pub readonly solutions: List<Solutio
     }
   }
 
+  // No series of actions leads to a bench that couldn't exist. As a plain claim, this would be
+  // tested each time that a run is read.
+  claim every method {
+    if is_possible(old self) { is_possible(self) }
+  }
+
 pub Bench is store.Row
 
 pub fn Bench.new(take setup: Setup) -> Bench {
+  claim result.setup == old setup and is_possible(result)
+  claim result.solutions == [Solution { made_by: none, left_ml: result.setup.stock.volume_ml }]
+
   bottle = Solution { made_by: none, left_ml: setup.stock.volume_ml }
   Bench { setup, solutions: [bottle] }
 }

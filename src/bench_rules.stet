@@ -103,3 +103,32 @@ pub spec fn comes_from(solutions: [Solution], number: Size, ancestor: Size) -> B
   transfer = solutions.get(number)?.made_by else return false
   transfer.source < number and comes_from(solutions, transfer.source, ancestor)
 }
+
+// True if a real bench could be in this state, whatever the rules for single actions say.
+pub spec fn is_possible(bench: Bench) -> Bool {
+  no_liquid_is_invented(bench) and no_flask_is_shared(bench) and every solution in bench.solutions {
+    if solution.made_by is some(transfer) { fits_glassware(bench.setup, transfer) }
+  }
+}
+
+// All that was ever drawn from a solution, and what's left of it, is no more than there was.
+spec fn no_liquid_is_invented(bench: Bench) -> Bool {
+  every number, solution in bench.solutions {
+    made_ml = solution.made_by?.filled_ml else bench.setup.stock.volume_ml
+    drawn_from(bench.solutions, number) + solution.left_ml <= made_ml
+  }
+}
+
+spec fn drawn_from(solutions: [Solution], source: Size) -> Milliliters {
+  solutions.sum(solution => {
+    if solution.made_by is some(transfer) and transfer.source == source {
+      drawn_ml(transfer)
+    } else {
+      0
+    }
+  })
+}
+
+spec fn no_flask_is_shared(bench: Bench) -> Bool {
+  every flask in bench.setup.flasks { flasks_in_use(bench.solutions, flask.size_ml) <= flask.count }
+}
