@@ -2,6 +2,7 @@
 import server/store
 import ./assessment { assess }
 import ./bench { Action, Bench }
+import ./bench_rules { allows, leads_to }
 import ./planner { Plan }
 import ./setup { Name, Setup }
 
@@ -32,8 +33,16 @@ pub fn Run.new(take name: Name, take setup: Setup, take created: Stamp) -> Run {
 
 // Takes what was really done, whether or not it was planned, and reworks the plan if need be.
 pub fn Run.record(edit self, action: Action) {
+  claim succeeds
+    == ((old @signed) is none and is_within_limits(old self, action) and allows(old @bench, action))
   claim if fails { identical(self, old self) }
-  claim if (old @signed) is not none { fails }
+
+  // It carries out this very action, and counts it.
+  claim if succeeds {
+    leads_to(old @bench, action, @bench) and @entry_count == old @entry_count + 1
+  }
+
+  claim @name == old @name and @created == old @created and @signed == old @signed
 
   if @signed is not none { fail RunRefusal.signed_off }
   if not @has_room_for(action) { fail RunRefusal.run_is_full }
@@ -43,6 +52,12 @@ pub fn Run.record(edit self, action: Action) {
 
   kept = if in_doubt(@bench) == doubted { @rest_of_plan(action) } else { none }
   @plan = kept else planner.plan(@bench)
+}
+
+spec fn is_within_limits(run: Run, action: Action) -> Bool {
+  transfers = run.bench.solutions.size - 1
+  action is :reject(_)
+    or (run.entry_count < 2000 and (transfers < 200 or action is not :transfer(_)))
 }
 
 // Makes the record final.
