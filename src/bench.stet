@@ -2,7 +2,7 @@
 // both go through `Bench.apply`, so the same rules hold for each.
 import json { Json }
 import server/store
-import ./bench_rules { allows, comes_from, is_possible, leads_to }
+import ./bench_rules { allows, ancestry, comes_from, is_possible, leads_to }
 import ./setup { Concentration, Milliliters, Name, PositiveVolume, Setup, Volume }
 
 // Solutions are numbered in the order that they're made, after the stock.
@@ -107,8 +107,12 @@ pub fn Bench.numbers(self) -> List<Size> { List.filled_by(@solutions.size, numbe
 
 // Returns what a solution was made from, what that was made from, and so on back to the stock.
 pub fn Bench.ancestors(self, number: Size) -> List<Size> {
+  claim result == ancestry(@solutions, number)
+
   var found = List<Size>(), at = number
   while @solutions[at].made_by is some(transfer) {
+    invariant found + ancestry(@solutions, at) == ancestry(@solutions, number)
+
     at = transfer.source
     found.push(at)
   }

@@ -104,6 +104,37 @@ pub spec fn comes_from(solutions: [Solution], number: Size, ancestor: Size) -> B
   transfer.source < number and comes_from(solutions, transfer.source, ancestor)
 }
 
+pub proof fn descent_is_transitive(solutions: [Solution], number: Size) {
+  decreases number
+  claim every parent: Size {
+    every ancestor: Size {
+      if comes_from(solutions, number, parent) and comes_from(solutions, parent, ancestor) {
+        comes_from(solutions, number, ancestor)
+      }
+    }
+  }
+
+  if solutions.get(number)?.made_by is some(transfer) and transfer.source < number {
+    descent_is_transitive(solutions, transfer.source)
+  }
+}
+
+// A solution's source, then that one's, and so on back to the stock.
+pub spec fn ancestry(solutions: [Solution], number: Size) -> [Size] {
+  decreases number
+  claim every ancestor in result { ancestor < number }
+  claim every other: Size {
+    comes_from(solutions, number, other) == (other == number or result.has(other))
+  }
+
+  transfer = solutions.get(number)?.made_by else return []
+  if transfer.source < number {
+    [transfer.source] + ancestry(solutions, transfer.source)
+  } else {
+    []
+  }
+}
+
 // True if a real bench could be in this state, whatever the rules for single actions say.
 pub spec fn is_possible(bench: Bench) -> Bool {
   no_liquid_is_invented(bench) and no_flask_is_shared(bench) and every solution in bench.solutions {

@@ -2,6 +2,7 @@
 // everything that's made from it. So a passing reading vouches for all of a solution's ancestors,
 // and failures on separate branches point to the parent that they share.
 import ./bench { Bench, stock }
+import ./bench_rules { ancestry, comes_from, descent_is_transitive }
 
 pub type Verdict = unread | passed | failed
 
@@ -25,8 +26,28 @@ pub data Diagnosis { suspects: List<Suspect>, in_doubt: List<Bool> }
 // What the readings of a solution and of everything made from it come to.
 data Evidence { has_pass: Bool = false, failing_branches: Int = 0 }
 
+// The solution's own reading failed, or that of one which it comes from.
+pub spec fn inherits_failure(bench: Bench, verdicts: [Verdict], number: Size) -> Bool {
+  any other, verdict in verdicts {
+    verdict is :failed and comes_from(bench.solutions, number, other)
+  }
+}
+
 pub fn diagnose(bench: Bench, verdicts: [Verdict]) -> Diagnosis {
   require verdicts.size == bench.solutions.size
+  claim result.in_doubt.size == bench.solutions.size
+
+  // A failure puts everything that comes from it in doubt.
+  claim every number, is_doubted in result.in_doubt {
+    if inherits_failure(bench, verdicts, number) { is_doubted }
+  }
+
+  // Nothing else can put a solution that has passed in doubt.
+  claim every number, is_doubted in result.in_doubt {
+    if is_doubted and verdicts[number] is :passed and not bench.solutions[number].is_rejected {
+      inherits_failure(bench, verdicts, number)
+    }
+  }
 
   evidence = gather(bench, verdicts)
   causes = List.filled_by(verdicts.size, number => cause_of(verdicts[number], evidence[number]))
@@ -34,7 +55,13 @@ pub fn diagnose(bench: Bench, verdicts: [Verdict]) -> Diagnosis {
 
   var suspects = List<Suspect>(), in_doubt = List<Bool>()
   for number, solution in bench.solutions {
+    invariant every earlier, is_doubted in in_doubt {
+      if is_doubted and evidence[earlier].has_pass { inherits_failure(bench, verdicts, earlier) }
+    }
+
     ancestors = bench.ancestors(number)
+    proof descent_is_transitive(bench.solutions, number)
+    proof pass_reaches_ancestors(bench, evidence, number)
 
     // Nothing can be remade without the stock, so it's only set aside for a reading of its own.
     is_doubted = if number == stock {
@@ -61,8 +88,19 @@ pub fn diagnose(bench: Bench, verdicts: [Verdict]) -> Diagnosis {
 // A rejected solution vouches for nothing. Its failure still counts, or remaking it again and again
 // would never lead to a bad parent.
 fn gather(bench: Bench, verdicts: [Verdict]) -> List<Evidence> {
+  require verdicts.size == bench.solutions.size
+  claim result.size == verdicts.size
+  claim every number, solution in bench.solutions {
+    if verdicts[number] is :passed and not solution.is_rejected { result[number].has_pass }
+  }
+
+  claim passes_reach_sources(bench, result, 0)
+
   var evidence = List.filled(verdicts.size, Evidence {})
   for number, solution in reverse bench.solutions {
+    invariant evidence.size == verdicts.size
+    invariant passes_reach_sources(bench, evidence, number)
+
     if verdicts[number] is :passed and not solution.is_rejected { evidence[number].has_pass = true }
     source = solution.made_by?.source else continue
     if evidence[number].has_pass { evidence[source].has_pass = true }
@@ -72,6 +110,27 @@ fn gather(bench: Bench, verdicts: [Verdict]) -> List<Evidence> {
   }
 
   evidence
+}
+
+// From solution `first` on, each pass has been handed to the solution's source.
+spec fn passes_reach_sources(bench: Bench, evidence: [Evidence], first: Size) -> Bool {
+  evidence.size == bench.solutions.size and every number in first..evidence.size {
+    if evidence[number].has_pass and bench.solutions[number].made_by is some(transfer) {
+      evidence[transfer.source].has_pass
+    }
+  }
+}
+
+proof fn pass_reaches_ancestors(bench: Bench, evidence: [Evidence], number: Size) {
+  require passes_reach_sources(bench, evidence, 0), number < evidence.size
+  decreases number
+  claim if evidence[number].has_pass {
+    every ancestor in ancestry(bench.solutions, number) { evidence[ancestor].has_pass }
+  }
+
+  if bench.solutions[number].made_by is some(transfer) {
+    pass_reaches_ancestors(bench, evidence, transfer.source)
+  }
 }
 
 fn cause_of(verdict: Verdict, evidence: Evidence) -> Cause? {
