@@ -1,6 +1,7 @@
 // Where a bench stands: which readings passed, what's suspect, and which solution is the standard
 // for each target.
 import ./bench { Bench }
+import ./bench_rules { comes_from }
 import ./diagnosis { Diagnosis, Verdict }
 import ./fraction { Fraction }
 import ./setup { Target }
@@ -32,32 +33,88 @@ pub spec fn reads_true(bench: Bench, number: Size) -> Bool {
   fraction.is_near(measured, calculated, bench.setup.reading_tolerance_percent)
 }
 
+// Neither the solution nor any that it comes from has a latest reading that's out of tolerance.
+pub spec fn has_clean_line(bench: Bench, number: Size) -> Bool {
+  every other, solution in bench.solutions {
+    if comes_from(bench.solutions, number, other) and solution.reading is not none {
+      reads_true(bench, other)
+    }
+  }
+}
+
+// The solution is fit to be the target's standard in a signed record.
+pub spec fn confirms(bench: Bench, number: Size, target: Target) -> Bool {
+  meets(bench, number, target) and reads_true(bench, number) and has_clean_line(bench, number)
+}
+
+pub spec fn is_confirmed(bench: Bench, target: Target) -> Bool {
+  any number in 0..bench.solutions.size { confirms(bench, number, target) }
+}
+
 pub fn assess(bench: Bench) -> Assessment {
   claim result.standards.size == bench.setup.targets.size
   claim every at, standard in result.standards {
-    if standard is some(number) { meets(bench, number, bench.setup.targets[at]) }
+    if standard is some(number) {
+      meets(bench, number, bench.setup.targets[at])
+        and has_clean_line(bench, number)
+        and not result.diagnosis.in_doubt[number]
+    }
+  }
+
+  // If some solution confirms a target, then its standard does.
+  claim every at, target in bench.setup.targets {
+    if is_confirmed(bench, target) {
+      result.standards[at] is some(number) and reads_true(bench, number)
+    }
   }
 
   claim result.verdicts.size == bench.solutions.size
   claim every number, verdict in result.verdicts {
     (verdict is :passed) == reads_true(bench, number)
+      and (verdict is :unread) == (bench.solutions[number].reading is none)
   }
 
   strengths = strength.exact(bench)
   verdicts = List.filled_by(strengths.size, number => verdict_on(bench, number, strengths[number]))
   found = diagnosis.diagnose(bench, verdicts)
-  var standards = List<Size?>()
-  for target in bench.setup.targets {
-    var chosen: Size? = none
-    for number, calculated in strengths {
-      if found.in_doubt[number] or not can_serve(bench, number, calculated, target) { continue }
-      if chosen is none or verdicts[number] is :passed { chosen = number }
-    }
-
-    standards.push(chosen)
+  prove every number, _ in verdicts {
+    has_clean_line(bench, number) != diagnosis.inherits_failure(bench, verdicts, number)
   }
 
+  standards = bench.setup.targets.map(
+    target => standard_for(bench, target, strengths, verdicts, found.in_doubt)
+  )
   Assessment { strengths, verdicts, diagnosis: found, standards }
+}
+
+// A solution that has passed is preferred to one that hasn't been read.
+fn standard_for(
+  bench: Bench,
+  target: Target,
+  strengths: [Fraction],
+  verdicts: [Verdict],
+  in_doubt: [Bool],
+) -> Size? {
+  proved require strengths.size == verdicts.size == in_doubt.size == bench.solutions.size
+  proved require every number, calculated in strengths {
+    calculated.numerator.value() == strength.numerator(bench, number)
+      and calculated.denominator.value() == strength.denominator(bench, number)
+  }
+
+  claim if result is some(number) { meets(bench, number, target) and not in_doubt[number] }
+  claim every other, verdict in verdicts {
+    if meets(bench, other, target) and not in_doubt[other] {
+      result is some(number) and (verdicts[number] is :passed or verdict is not :passed)
+    }
+  }
+
+  var chosen: Size? = none
+  for number, calculated in strengths {
+    if in_doubt[number] or not can_serve(bench, number, calculated, target) { continue }
+    if chosen is none or verdicts[number] is :passed { chosen = number }
+  }
+
+  chosen
 }
 
 fn can_serve(bench: Bench, number: Size, calculated: Fraction, target: Target) -> Bool {

@@ -2,6 +2,7 @@
 import json { Json }
 import ./assessment { assess }
 import ./bench { Measured, Transfer }
+import ./bench_rules { ancestry }
 import ./diagnosis { Verdict }
 import ./run { Run, Stamp }
 import ./setup { Setup, Strength, Volume }
@@ -37,6 +38,28 @@ pub data SolutionView {
 }
 
 pub fn Record.new(run: Run) -> Record {
+  claim result.setup == run.bench.setup and result.signed == run.signed
+  claim result.standards.size == run.bench.setup.targets.size
+  claim every at, standard in result.standards {
+    standard.target == run.bench.setup.targets[at].strength
+      and standard.solution == assess(run.bench).standards[at]
+  }
+
+  // Every solution is shown as it is on the bench.
+  claim result.solutions.size == run.bench.solutions.size
+  claim every number, shown in result.solutions {
+    solution = run.bench.solutions[number]
+    shown.solution == number
+      and shown.made_by == solution.made_by
+      and shown.ancestry == ancestry(run.bench.solutions, number)
+      and shown.left_ml == solution.left_ml
+      and shown.reading == solution.reading
+      and shown.verdict == assess(run.bench).verdicts[number]
+      and (shown.standing is :rejected) == solution.is_rejected
+      and (shown.standing is :trusted)
+        == not (solution.is_rejected or assess(run.bench).diagnosis.in_doubt[number])
+  }
+
   bench = run.bench
   assessed = assess(bench)
   variances = strength.variances(bench)

@@ -4,6 +4,7 @@ import ./assessment { assess }
 import ./bench { Action, Bench }
 import ./bench_rules { allows, leads_to }
 import ./planner { Plan }
+import ./record { Record }
 import ./setup { Name, Setup }
 
 pub const max_transfers = 200
@@ -62,15 +63,19 @@ spec fn is_within_limits(run: Run, action: Action) -> Bool {
 
 // Makes the record final.
 pub fn Run.sign_off(edit self, take stamp: Stamp) {
+  claim succeeds
+    == ((old @signed) is none
+      and every target in @bench.setup.targets { assessment.is_confirmed(@bench, target) })
+  claim if succeeds { identical(self, Run { ..old self, signed: old stamp }) }
   claim if fails { identical(self, old self) }
-  claim if (old @signed) is not none { fails }
 
-  // Every target has a solution that meets it, and whose latest reading passed.
-  claim if succeeds {
-    every target in @bench.setup.targets {
-      any number in 0..@bench.solutions.size {
-        assessment.meets(@bench, number, target) and assessment.reads_true(@bench, number)
-      }
+  // The very solution that the record names for each target confirms it, and is shown as trusted.
+  claim if succeeds and Record(self) returns record {
+    every at, target in @bench.setup.targets {
+      record.standards[at].solution is some(number)
+        and assessment.confirms(@bench, number, target)
+        and record.solutions[number].standing is :trusted
+        and record.solutions[number].verdict is :passed
     }
   }
 
