@@ -24,6 +24,13 @@ pub spec fn meets(bench: Bench, number: Size, target: Target) -> Bool {
     and fraction.is_near(actual, wanted, bench.setup.target_tolerance_percent)
 }
 
+// No solution is counted as the standard for two targets.
+pub proof fn meets_one_target_at_most(bench: Bench, number: Size, one: Size, other: Size) {
+  require setup.keeps_targets_apart(bench.setup), one < other < bench.setup.targets.size
+  claim not (meets(bench, number, bench.setup.targets[one])
+    and meets(bench, number, bench.setup.targets[other]))
+}
+
 // The solution's latest reading is within tolerance of its exact strength.
 pub spec fn reads_true(bench: Bench, number: Size) -> Bool {
   solution = bench.solutions.get(number) else return false

@@ -5,7 +5,7 @@ import ./bench { Action, Bench }
 import ./bench_rules { allows, leads_to }
 import ./planner { Plan }
 import ./record { Record }
-import ./setup { Name, Setup }
+import ./setup { Name, Setup, keeps_targets_apart }
 
 pub const max_transfers = 200
 pub const max_entries = 2000
@@ -27,6 +27,11 @@ pub type Run {
 pub Run is store.Row
 
 pub fn Run.new(take name: Name, take setup: Setup, take created: Stamp) -> Run {
+  claim succeeds == keeps_targets_apart(old setup)
+  claim if succeeds {
+    result.bench == Bench(old setup) and result.entry_count == 0 and result.signed is none
+  }
+
   if setup.has_overlapping_targets() { fail RunRefusal.overlapping_targets }
   bench = Bench(setup)
   Run { name, created, bench, plan: planner.plan(bench) }

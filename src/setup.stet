@@ -69,10 +69,34 @@ pub data Setup {
 
 pub Setup is Json
 
+// Of any two targets, the top of one's tolerance is below the bottom of the other's.
+pub spec fn keeps_targets_apart(setup: Setup) -> Bool {
+  are_apart(
+    setup.targets.map(target => target.strength.units),
+    setup.target_tolerance_percent.units,
+  )
+}
+
+spec fn are_apart(strengths: [Int], tolerance: Int) -> Bool {
+  every i, one in strengths {
+    every j, other in strengths {
+      i == j or is_below(one, other, tolerance) or is_below(other, one, tolerance)
+    }
+  }
+}
+
+spec fn is_below(weak: Int, strong: Int, tolerance: Int) -> Bool {
+  hundred = Percentage(100).units
+  weak * (hundred + tolerance) < strong * (hundred - tolerance)
+}
+
 // Returns true if one solution could be within tolerance of two targets, and so be counted twice.
 pub fn Setup.has_overlapping_targets(self) -> Bool {
+  claim result != keeps_targets_apart(self)
+
   strengths = @targets.map(target => target.strength.units).sorted()
   tolerance = @target_tolerance_percent.units
+  prove are_apart(strengths, tolerance) == keeps_targets_apart(self)
   any i in 1..strengths.size {
     i128(strengths[i - 1]) * (whole + tolerance) >= i128(strengths[i]) * (whole - tolerance)
   }

@@ -18,6 +18,7 @@ pub spec fn numerator(bench: Bench, number: Size) -> Int {
 // ...over each volume that it was filled to.
 pub spec fn denominator(bench: Bench, number: Size) -> Int {
   decreases number
+  claim result > 0
 
   if bench.solutions.get(number)?.made_by is some(transfer) and transfer.source < number {
     return denominator(bench, transfer.source) * transfer.filled_ml.units
