@@ -59,6 +59,7 @@ pub spec fn is_confirmed(bench: Bench, target: Target) -> Bool {
 }
 
 pub fn assess(bench: Bench) -> Assessment {
+  claim result.strengths == strength.exact(bench)
   claim result.standards.size == bench.setup.targets.size
   claim every at, standard in result.standards {
     if standard is some(number) {

@@ -51,11 +51,32 @@ pub fn Fraction.to_float(self) -> F64 {
 
 // Returns it in its lowest terms, as "1000/101", or as "10" if it's whole.
 pub fn Fraction.lowest_terms(self) -> Text {
-  common = @numerator.magnitude.gcd(@denominator.magnitude).to_integer()
-  (top, bottom) = (cancel(@numerator, common), cancel(@denominator, common))
-  if bottom.to_int() == 1 { "{top}" } else { "{top}/{bottom}" }
+  spec top = signed_decimal(@reduced().numerator.value())
+  spec bottom = @reduced().denominator.value()
+  claim result == if bottom == 1 { top } else { top + "/" + signed_decimal(bottom) }
+
+  Fraction { numerator, denominator } = @reduced()
+  if denominator.to_int() == 1 {
+    numerator.decimal()
+  } else {
+    "{numerator.decimal()}/{denominator.decimal()}"
+  }
 }
 
+fn Fraction.reduced(self) -> Fraction {
+  claim result.numerator.value() * @denominator.value()
+    == @numerator.value() * result.denominator.value()
+
+  common = @numerator.magnitude.gcd(@denominator.magnitude).to_integer()
+  Fraction { numerator: cancel(@numerator, common), denominator: cancel(@denominator, common) }
+}
+
+// The library's `gcd` isn't proved, so this checks that nothing is rounded away.
 fn cancel(number: Integer, factor: Integer) -> Integer {
-  number.div_rem_floor(factor)?.quotient else panic("a denominator's factor isn't zero")
+  claim result.value() * factor.value() == number.value()
+
+  match number.div_rem_floor(factor) {
+    some(division) if division.remainder.is_zero() => division.quotient
+    else => panic("a common factor divides exactly")
+  }
 }

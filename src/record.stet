@@ -52,6 +52,7 @@ pub fn Record.new(run: Run) -> Record {
     shown.solution == number
       and shown.made_by == solution.made_by
       and shown.ancestry == ancestry(run.bench.solutions, number)
+      and shown.exact_strength == assess(run.bench).strengths[number].lowest_terms()
       and shown.left_ml == solution.left_ml
       and shown.reading == solution.reading
       and shown.verdict == assess(run.bench).verdicts[number]
