@@ -146,6 +146,12 @@ pub fn Bench.apply(edit self, action: Action) {
   }
 }
 
+// Returns the bench as the action would leave it, or none if it's refused.
+pub fn Bench.after(take self, action: Action) -> Bench? {
+  @apply(action) catch _ { return none }
+  self
+}
+
 fn Bench.check_usable(self, number: Size) {
   if number >= @solutions.size { fail Refusal.unknown_solution }
   if @solutions[number].is_rejected { fail Refusal.rejected_solution }

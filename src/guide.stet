@@ -39,6 +39,9 @@ pub data SuspectView {
 pub data Step { instruction: Text, entry: Action }
 
 pub fn Guide.new(id: Str, run: Run) -> Guide {
+  claim result.steps.size == run.plan.steps.size
+  claim every at, step in result.steps { step.entry == run.plan.steps[at] }
+
   assessed = assess(run.bench)
   setup = run.bench.setup
   Guide {

@@ -1,7 +1,9 @@
 // Plans the steps that are left. The search only proposes them: a plan is rehearsed on a copy of
 // the bench, under the same rules and exact arithmetic as recorded work, to learn what it achieves.
+import server/store
 import ./assessment { assess }
 import ./bench { Action, Bench }
+import ./bench_rules { allows }
 import ./draft { Draft }
 import ./route { Goal, Route }
 import ./setup { Setup, Target }
@@ -9,14 +11,48 @@ import ./setup { Setup, Target }
 // Far more than any route should cost.
 const missed_target_cost = 1e12
 
-pub data Plan {
-  steps: List<Action>,
-  missed: List<Size>,  // the positions of the targets that would still have no standard
+// Only `rehearse` makes one.
+pub type Plan {
+  pub readonly steps: List<Action>,
+  // the positions of the targets that would still have no standard
+  pub readonly missed: List<Size>,
+}
+
+pub Plan is store.Row
+
+// The bench after these steps, or none if it refuses one of them.
+pub spec fn after_steps(bench: Bench, steps: [Action]) -> Bench? {
+  last = steps.last() else return bench
+  (try after_steps(bench, steps[..steps.size - 1])).after(last)
+}
+
+// This bench accepts each step in turn, and then has a standard for just the targets that aren't
+// listed as missed.
+pub spec fn Plan.works_on(self, bench: Bench) -> Bool {
+  end = after_steps(bench, @steps) else return false
+  if assess(end) returns assessed {
+    every at, standard in assessed.standards { @missed.has(at) == (standard is none) }
+  }
+}
+
+// So no step overdraws a solution, overfills a flask or is outside its pipette's range.
+pub proof fn each_step_is_allowed(bench: Bench, steps: [Action], at: Size) {
+  require after_steps(bench, steps) is not none, at < steps.size
+  claim after_steps(bench, steps[..at]) is some(reached) and allows(reached, steps[at])
+
+  if at < steps.size - 1 { each_step_is_allowed(bench, steps[..steps.size - 1], at) }
 }
 
 // Fails with the bench's refusal if one of the steps can't be taken.
 pub fn rehearse(take bench: Bench, take steps: List<Action>) -> Plan {
-  for step in steps { bench.apply(step) }
+  claim if succeeds { result.steps == old steps and result.works_on(old bench) }
+
+  for done, step in steps {
+    invariant after_steps(old bench, steps[..done]) == bench
+
+    bench.apply(step)
+  }
+
   var missed = List<Size>()
   for at, standard in assess(bench).standards {
     if standard is none { missed.push(at) }
@@ -27,6 +63,8 @@ pub fn rehearse(take bench: Bench, take steps: List<Action>) -> Plan {
 
 // Keeps the standards that are on the bench, and makes as many of the others as it finds a way to.
 pub fn plan(bench: Bench) -> Plan {
+  claim result.works_on(bench)
+
   assessed = assess(bench)
   var wanted = List<Target>()
   for at, target in bench.setup.targets {

@@ -23,6 +23,11 @@ pub type Run {
   pub readonly entry_count: Int = 0,
   pub readonly signed: Stamp? = none,
 }
+  // The plan is always for the bench as it is now. As a plain claim, this would be tested each time
+  // that a run is read.
+  claim every method {
+    if (old @plan).works_on(old @bench) { @plan.works_on(@bench) }
+  }
 
 pub Run is store.Row
 
@@ -31,6 +36,8 @@ pub fn Run.new(take name: Name, take setup: Setup, take created: Stamp) -> Run {
   claim if succeeds {
     result.bench == Bench(old setup) and result.entry_count == 0 and result.signed is none
   }
+
+  claim if succeeds { result.plan.works_on(result.bench) }
 
   if setup.has_overlapping_targets() { fail RunRefusal.overlapping_targets }
   bench = Bench(setup)
@@ -49,6 +56,7 @@ pub fn Run.record(edit self, action: Action) {
   }
 
   claim @name == old @name and @created == old @created and @signed == old @signed
+  claim if succeeds { @plan.works_on(@bench) }
 
   if @signed is not none { fail RunRefusal.signed_off }
   if not @has_room_for(action) { fail RunRefusal.run_is_full }
