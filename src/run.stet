@@ -1,11 +1,11 @@
 // One preparation: its bench, and the plan that the technician is following.
 import server/store
-import ./assessment { assess }
+import ./assessment { Assessment, assess }
 import ./bench { Action, Bench }
 import ./bench_rules { allows, leads_to }
 import ./planner { Plan }
 import ./record { Record }
-import ./setup { Name, Setup, keeps_targets_apart }
+import ./setup { Milliliters, Name, Setup, keeps_targets_apart }
 
 pub const max_transfers = 200
 pub const max_entries = 2000
@@ -60,12 +60,10 @@ pub fn Run.record(edit self, action: Action) {
 
   if @signed is not none { fail RunRefusal.signed_off }
   if not @has_room_for(action) { fail RunRefusal.run_is_full }
-  doubted = in_doubt(@bench)
+  doubted = in_doubt(assess(@bench))
   @bench.apply(action)
   @entry_count += 1
-
-  kept = if in_doubt(@bench) == doubted { @rest_of_plan(action) } else { none }
-  @plan = kept else planner.plan(@bench)
+  @plan = @next_plan(action, doubted)
 }
 
 spec fn is_within_limits(run: Run, action: Action) -> Bool {
@@ -111,9 +109,46 @@ fn Run.has_room_for(self, action: Action) -> Bool {
   }
 }
 
-fn in_doubt(bench: Bench) -> List<Size> {
-  found = assess(bench).diagnosis
-  bench.numbers().filter(number => found.in_doubt[number])
+fn in_doubt(assessed: Assessment) -> List<Size> {
+  var numbers = List<Size>()
+  for number, is_doubted in assessed.diagnosis.in_doubt {
+    if is_doubted { numbers.push(number) }
+  }
+
+  numbers
+}
+
+// `doubted` is the solutions that were in doubt before `done`.
+fn Run.next_plan(self, done: Action, doubted: [Size]) -> Plan {
+  claim result.works_on(@bench)
+
+  assessed = assess(@bench)
+  if in_doubt(assessed) != doubted { return planner.plan(@bench) }
+  kept = @rest_of_plan(done) else return planner.plan(@bench)
+  if not uses_up_confirmed_standard(kept, @bench, assessed) { return kept }
+
+  // Having to confirm a target again is better than missing another.
+  fresh = planner.plan(@bench)
+  if fresh.missed.size <= kept.missed.size { fresh } else { kept }
+}
+
+// A passing reading can make a standard of a solution that the plan took for a spare.
+fn uses_up_confirmed_standard(plan: Plan, bench: Bench, assessed: Assessment) -> Bool {
+  any at, standard in assessed.standards {
+    standard is some(number)
+      and assessed.verdicts[number] is :passed
+      and left_after(plan, bench, number) < bench.setup.targets[at].volume_ml
+  }
+}
+
+fn left_after(plan: Plan, bench: Bench, number: Size) -> Milliliters {
+  var left_ml: Milliliters = bench.solutions[number].left_ml
+  for step in plan.steps {
+    if step is :discard(discard) and discard.solution == number { return 0 }
+    if step is :transfer(transfer) and transfer.source == number { left_ml -= transfer.drawn_ml() }
+  }
+
+  left_ml
 }
 
 // Returns what's left of the plan after `done`, if it still achieves as much as it did. The

@@ -1,6 +1,6 @@
 import ./bench { Spill, Transfer, stock }
 import ./samples { lead, lead_for, reading, rejection, stamp, tenfold }
-import ./setup { Flask, PositiveVolume }
+import ./setup { Flask, FlaskCount, PositiveVolume, Strength, Target }
 
 fn start(setup: Setup) -> Run { Run("Lead", setup, stamp()) }
 
@@ -63,6 +63,34 @@ test "a transfer that wasn't planned counts toward the targets" {
   run.record(:transfer(tenfold(run.bench, stock)))
   finish(edit run)
   expect assess(run.bench).standards == [2, 1]
+}
+
+test "the steps stop counting on a spare solution once its reading makes it the standard" {
+  // With two flasks the spare is to be poured away, and with three it's to be drawn from.
+  flasks = each(2, 3)
+  var run = start(tenfold_only(flasks, [100, if flasks == 2 { 200 } else { 10 }]))
+  for _ in 0..2 { run.record(:transfer(tenfold(run.bench, stock))) }
+  run.record(reading(2, 100))
+  finish(edit run)
+  expect assess(run.bench).standards == [2, 3]
+}
+
+test "a confirmed standard is still used up if another target can't be made otherwise" {
+  var run = start(tenfold_only(2, [100, 1]))
+  run.record(copy run.plan.steps[0])
+  run.record(reading(1, 100))
+  finish(edit run)
+  expect assess(run.bench).standards == [4, 3]
+}
+
+// One 10 mL pipette, some 100 mL flasks, and targets that each need a whole flask.
+fn tenfold_only(flasks: FlaskCount, strengths: [Strength]) -> Setup {
+  Setup {
+    ..lead(),
+    pipettes: [lead().pipettes[2]],
+    flasks: [Flask { size_ml: 100, count: flasks, tolerance_ml: 0.1 }],
+    targets: strengths.map(strength => Target { strength, volume_ml: 100 }),
+  }
 }
 
 fn confirmed() -> Run {
