@@ -1,5 +1,9 @@
-import ./bench { Discard }
-import ./samples { bench_from, lead_for, reading, stamp, tenfold }
+import random
+import ./bench { Discard, Measured, Spill }
+import ./planner
+import ./random_setups { feasible_setup, pick }
+import ./samples { bench_from, lead_for, reading, rejection, stamp, tenfold }
+import ./setup { Concentration }
 
 test "an instruction names each pipette once" {
   (bulk, rest) =
@@ -18,4 +22,77 @@ test "each target shows how far it has got" {
   run.record(reading(1, 200))
   expect Guide("id", run).targets.map(target => (target.progress, target.solution))
     == [(:no_plan_found, none), (:confirmed, 1), (:awaiting_reading, 2), (:planned, none)]
+}
+
+// A technician mostly follows the guide, but may do anything. The run may refuse some of it.
+fn random_entry(edit rng: random.Rng, run: Run) -> Action {
+  solutions = run.bench.solutions
+  solution = rng.below(solutions.size)
+  exact = assess(run.bench).strengths[solution].to_float()
+  true_reading =
+    reading(solution, Concentration.from_float(exact, :half_even) else panic("it fits"))
+  next = run.plan.steps.first() else true_reading
+
+  // Losing the stock ends most runs, so that's rare.
+  if solution == stock and rng.below(8) > 0 { return next }
+  match rng.below(16) {
+    0 => rejection(solution)
+    1 => :discard(Discard { solution })
+    2 => :spill(Spill {
+      solution,
+      left_ml: solutions[solution].left_ml.div(1 + rng.below(4), :floor),
+    })
+    3 => reading(solution, 0)
+    4..=6 => true_reading
+    7 | 8 if solutions[solution].made_by is some(again) =>
+      :transfer(Transfer { ..again, solution: solutions.size })
+    9 | 10 if next is :transfer(planned) => {
+      extra_ml = planned.flask_ml.div(500, :floor) * pick(edit rng, [-1, 1, 10, 50])
+      :transfer(Transfer { ..planned, filled_ml: planned.flask_ml + extra_ml })
+    }
+    11 if next is :transfer(planned) =>
+      :transfer(Transfer { ..planned, draws: List.filled(1 + rng.below(3), planned.draws[0]) })
+    12 if not run.plan.steps.is_empty() => pick(edit rng, run.plan.steps)
+    else => next
+  }
+}
+
+// A run would accept more than this, but a plan shouldn't ask for it.
+fn expect_sensible(run: Run, transfer: Transfer) {
+  expect not assess(run.bench).diagnosis.in_doubt[transfer.source]
+  expect transfer.filled_ml == transfer.flask_ml
+  expect Set.of(transfer.draws.map(draw => Text(draw.pipette))).size <= 2
+}
+
+// Follows the guide to its end, on a copy of the run.
+fn expect_sound_guide(start: Run) {
+  guide = Guide("id", start)
+  var run = copy start, kept_its_steps = true
+  for done, step in guide.steps {
+    if step.entry is :transfer(transfer) { expect_sensible(run, transfer) }
+    expect run.record(step.entry) succeeds
+    if Guide("id", run).steps != guide.steps[done + 1..] { kept_its_steps = false }
+  }
+
+  reached = Guide("id", run).targets
+  for at, promised in guide.targets {
+    expect (reached[at].solution is none) == (promised.progress is :no_plan_found)
+  }
+
+  if every at, target in guide.targets {
+    target.progress is not :confirmed or reached[at] == target
+  } {
+    expect kept_its_steps
+  } else {
+    expect planner.plan(start.bench).missed.size > start.plan.missed.size
+  }
+}
+
+test "the guide can be followed to its end after each of many mixed entries" (seed: Int) {
+  set_time_limit(120s)
+  var rng = random.new(seed), run = Run("Lead", feasible_setup(seed) else return, stamp())
+  for _ in 0..40 {
+    run.record(random_entry(edit rng, run)) catch _ { continue }
+    expect_sound_guide(run)
+  }
 }

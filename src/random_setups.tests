@@ -1,0 +1,68 @@
+// Realistic setups for the tests that draw their input.
+import random
+import ./bench { Bench, Draw, Transfer, stock }
+import ./samples { lead }
+import ./setup { Concentration, Flask, Pipette, PositiveVolume, Setup, Target }
+import ./strength
+
+pub fn pick<T: Copy>(edit rng: random.Rng, choices: [T]) -> T { choices[rng.below(choices.size)] }
+
+fn random_setup(edit rng: random.Rng) -> Setup {
+  var setup = lead()
+  var pipettes = List<Pipette>(), flasks = List<Flask>()
+  volumes: List<PositiveVolume> = [0.5, 1, 2, 3, 5, 10, 20, 25]
+  for _ in 0..=rng.below(5) {
+    ml = pick(edit rng, volumes)
+    pipettes.push_unique(Pipette {
+      name: "{ml}",
+      min_ml: ml,
+      max_ml: ml,
+      step_ml: none,
+      tolerance_ml: 0.01,
+    })
+  }
+
+  if rng.below(3) == 0 { pipettes.push(setup.pipettes[0]) }
+  sizes: List<PositiveVolume> = [10, 25, 50, 100, 200, 250, 500, 1000]
+  for _ in 0..=rng.below(5) {
+    size_ml = pick(edit rng, sizes)
+    if flasks.any(flask => flask.size_ml == size_ml) { continue }
+    flasks.push(Flask { size_ml, count: 1 + rng.below(6), tolerance_ml: 0.1 })
+  }
+
+  Setup { ..setup, pipettes, flasks }
+}
+
+// Makes some solutions at random, and returns a setup that asks for about half of them. So it can
+// be done, though the planner isn't told how.
+pub fn feasible_setup(seed: Int) -> Setup? {
+  var rng = random.new(seed)
+  var bench = Bench(random_setup(edit rng))
+  for _ in 0..10 {
+    pipette = pick(edit rng, bench.setup.pipettes)
+    flask_ml = pick(edit rng, bench.setup.flasks).size_ml
+    solution = bench.solutions.size
+    draws = List.filled(1 + rng.below(2), Draw { pipette: pipette.name, volume_ml: pipette.max_ml })
+    transfer = Transfer {
+      solution,
+      source: rng.below(solution),
+      draws,
+      flask_ml,
+      filled_ml: flask_ml,
+    }
+
+    bench.apply(:transfer(transfer)) catch _ { continue }
+  }
+
+  var targets = List<Target>()
+  for number, exact in strength.exact(bench) {
+    volume_ml = bench.solutions[number].left_ml.div(1 + rng.below(2), :floor)
+    wanted = Concentration.from_float(exact.to_float(), :half_even) else continue
+    if number == stock or volume_ml == 0 or wanted < 0.000001 or rng.below(2) == 0 { continue }
+    targets.push(Target { strength: wanted, volume_ml })
+  }
+
+  if targets.is_empty() { return none }
+  setup = Setup { ..bench.setup, targets }
+  if setup.has_overlapping_targets() { none } else { setup }
+}
