@@ -15,9 +15,13 @@ import ./labs
 import ./runs
 import ./state { database }
 
-// A laboratory's rows can only be read for its staff. That takes this claim and those in
-// access.stet.
-claim never uses private_rows.read_as except [access.viewer_for, access.writer_for, state.is_signed]
+// A laboratory's rows can only be read for its staff, or by the store's rules. That takes this
+// claim and those in access.stet.
+claim never uses private_rows.read_as except [
+  access.viewer_for,
+  access.writer_for,
+  state.State.rules,
+]
 
 fn add_routes(edit router: http.Router<Text>) {
   accounts.add_routes(edit router)

@@ -2,7 +2,7 @@
 import server/private_rows { Private }
 import server/saved_state { Tx }
 import server/store
-import ./bench { Action }
+import ./bench { Action, Bench }
 import ./run { Run, Stamp }
 
 pub data Lab { name: Text, founder: Text }
@@ -40,9 +40,26 @@ pub const database = saved_state.Database<State>.new()
 
 pub fn State.role(self, lab: Str, member: Str) -> Role? { @staff.get((lab, member)) }
 
-// This is all that the rules need to know of a run's contents.
-pub fn is_signed(stored: Private<Run>?) -> Bool {
-  stored is some(row) and row.read(private_rows.read_as(row.owner))?.signed is not none
+// Only the rules may call this, as main.stet claims.
+fn contents<T: Copy>(stored: Private<T>?) -> T? {
+  row = try stored
+  row.read(private_rows.read_as(row.owner))
+}
+
+fn is_signed(stored: Private<Run>?) -> Bool { contents(stored)?.signed is not none }
+
+fn entry_count(stored: Private<Run>?) -> Int { contents(stored)?.entry_count else 0 }
+
+// True if replaying the entries that a run has gained turns its old bench into its new one.
+fn State.explains(self, lab: Str, id: Str, was: Run?, now: Run) -> Bool {
+  var bench = was?.bench else Bench(now.bench.setup)
+  replayed = was?.entry_count else 0
+  for last in replayed..now.entry_count {
+    entry = contents(@entries.get((lab, id, last + 1))) else return false
+    bench = bench.after(entry.action) else return false
+  }
+
+  now.entry_count >= replayed and now.bench == bench
 }
 
 pub State is saved_state.Stored {
@@ -107,5 +124,28 @@ pub State is saved_state.Stored {
       )
 
     tx.guard_rule("a signed run never changes", is_frozen)
+
+    keeps_heading = runs.all_changes(before.runs, (_, was, now) => {
+      match (contents(was), contents(now)) {
+        (some(first), some(second)) => first.name == second.name and first.created == second.created
+        else => true
+      }
+    })
+
+    tx.guard_rule("a run keeps its name, and who started it when", keeps_heading)
+
+    is_explained = runs.all_changes(before.runs, ((lab, id), was, now) => {
+      run = contents(now) else return true
+      after.explains(lab, id, contents(was), run)
+    })
+
+    tx.guard_rule("a run's bench changes only as its new entries say", is_explained)
+
+    is_counted = entries.all_changes(before.entries, ((lab, id, number), was, _) => {
+      was is not none
+        or entry_count(before.runs.get((lab, id))) < number <= entry_count(runs.get((lab, id)))
+    })
+
+    tx.guard_rule("each new entry is carried out on its run", is_counted)
   }
 }

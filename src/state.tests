@@ -1,22 +1,27 @@
 // These tests break each rule in `State.rules` on purpose. The routes never do, so nothing else
 // would notice if a rule were weakened or removed.
+import ./bench { Spill }
 import ./samples { lead_for, reading, rejection, stamp }
 import ./setup { Name }
 
-// Returns whether the rules let `user_id` make this edit to a State in which Ann manages a
+// Names the first rule that `user_id` would break by this edit, or returns "". Ann manages a
 // laboratory with an open run and a signed one, and Tom is its technician.
-fn is_allowed(user_id: Str, make_edit: fn(edit State)) -> Bool {
+fn broken_rule(user_id: Str, make_edit: fn(edit State)) -> Text {
   var before = State {}
   add_lab(edit before, "lab", "ann")
   before.staff.put(("lab", "ann"), :manager)
   before.staff.put(("lab", "tom"), :technician)
-  before.runs.put(("lab", "run"), Private("lab", new_run()))
+  before.runs.put(("lab", "run"), Private("lab", open_run()))
   before.runs.put(("lab", "signed"), signed_run())
   before.entries.put(("lab", "run", 1), entry(reading(0, 1000)))
   var after = copy before, tx = saved_state.fake_tx(user_id, Moment.epoch())
   make_edit(edit after)
   saved_state.run_rules(before, after, edit tx)
-  tx.broken_rule is none
+  tx.broken_rule.map(rule => "{rule}") else ""
+}
+
+fn is_allowed(user_id: Str, make_edit: fn(edit State)) -> Bool {
+  broken_rule(user_id, make_edit).is_empty()
 }
 
 fn add_lab(edit state: State, id: Str, founder: Str) {
@@ -30,9 +35,24 @@ fn new_run(name: Name = "Lead") -> Run {
   Run(name, setup, stamp())
 }
 
-fn signed_run() -> Private<Run> {
+// The run after its first entry, and then these.
+fn open_run(later: [Action] = []) -> Run {
   var run = new_run()
   run.record(reading(0, 1000))
+  for action in later { run.record(action) }
+  run
+}
+
+// Saves the open run, and entries that follow its first.
+fn save(edit state: State, run: Run, logged: [Action]) {
+  state.runs.put(("lab", "run"), Private("lab", run))
+  for at, action in logged { state.entries.put(("lab", "run", at + 2), entry(action)) }
+}
+
+fn reject_stock(edit state: State) { save(edit state, open_run([rejection(0)]), [rejection(0)]) }
+
+fn signed_run() -> Private<Run> {
+  var run = open_run()
   run.sign_off(stamp())
   Private("lab", run)
 }
@@ -67,9 +87,13 @@ test "a manager starts a run, only staff change it, and it stays with them" {
   run = Private("lab", new_run("Changed"))
   expect is_allowed("ann", state => state.runs.put(("lab", "new"), run))
   expect not is_allowed("tom", state => state.runs.put(("lab", "new"), run))
-  expect is_allowed("tom", state => state.runs.put(("lab", "run"), run))
-  expect not is_allowed("bo", state => state.runs.put(("lab", "run"), run))
-  expect not is_allowed("ann", state => state.runs.put(("lab", "run"), Private("other", new_run())))
+  expect is_allowed("tom", state => reject_stock(edit state))
+  expect broken_rule("bo", state => reject_stock(edit state))
+    .contains("a manager starts a run, only staff change it, and it stays with them")
+  expect not is_allowed(
+    "ann",
+    state => state.runs.put(("lab", "run"), Private("other", open_run())),
+  )
   expect not is_allowed("ann", state => state.runs.remove(("lab", "run")))
 }
 
@@ -86,9 +110,50 @@ test "an entry is never rewritten" {
 
 test "only staff add entries, and only to their own runs" {
   added = entry(rejection(0))
-  expect is_allowed("tom", state => state.entries.put(("lab", "run", 2), added))
-  expect not is_allowed("bo", state => state.entries.put(("lab", "run", 2), added))
-  expect not is_allowed("tom", state => state.entries.put(("lab", "other", 1), added))
+  rule = "only staff add entries, and only to their own runs"
+  expect is_allowed("tom", state => reject_stock(edit state))
+  expect broken_rule("bo", state => state.entries.put(("lab", "run", 2), added)).contains(rule)
+  expect broken_rule("tom", state => state.entries.put(("lab", "other", 1), added)).contains(rule)
+}
+
+test "a run keeps its name, and who started it when" {
+  var run =
+    each(new_run("Changed"), Run("Lead", new_run().bench.setup, Stamp { ..stamp(), by: "tom" }))
+  run.record(reading(0, 1000))
+  expect broken_rule("ann", state => save(edit state, run, []))
+    .contains("a run keeps its name, and who started it when")
+}
+
+fn is_unexplained(make_edit: fn(edit State)) -> Bool {
+  broken_rule("ann", make_edit).contains("a run's bench changes only as its new entries say")
+}
+
+test "a run's bench changes only as its new entries say" {
+  spill: Action = :spill(Spill { solution: 0, left_ml: 70 })
+  both = open_run([spill, rejection(0)])
+  expect is_allowed("tom", state => save(edit state, both, [spill, rejection(0)]))
+  expect is_unexplained(state => save(edit state, both, []))
+  expect is_unexplained(state => save(edit state, both, [spill]))
+  expect is_unexplained(state => save(edit state, both, [rejection(0), spill]))
+  expect is_unexplained(state => save(edit state, open_run([spill]), [rejection(0)]))
+}
+
+test "a run can't go back, or swap its past for another" {
+  var other_past = new_run(), other_setup = Run("Lead", lead_for([1000]), stamp())
+  other_past.record(reading(0, 999))
+  other_setup.record(reading(0, 1000))
+  run = each(new_run(), other_past, other_setup)
+  expect is_unexplained(state => save(edit state, run, []))
+}
+
+test "a new run can't come with a past" {
+  expect is_unexplained(state => state.runs.put(("lab", "new"), Private("lab", open_run())))
+}
+
+test "each new entry is carried out on its run" {
+  key = ("lab", "run", each(0, 2, 3))
+  expect broken_rule("tom", state => state.entries.put(key, entry(rejection(0))))
+    .contains("each new entry is carried out on its run")
 }
 
 test "only a manager signs a run off" {
@@ -97,12 +162,9 @@ test "only a manager signs a run off" {
 }
 
 test "a signed run never changes" {
-  expect not is_allowed(
-    "ann",
-    state => state.runs.put(("lab", "signed"), Private("lab", new_run())),
-  )
-  expect not is_allowed(
-    "ann",
-    state => state.entries.put(("lab", "signed", 2), entry(rejection(0))),
-  )
+  rule = "a signed run never changes"
+  reopened = Private("lab", open_run())
+  expect broken_rule("ann", state => state.runs.put(("lab", "signed"), reopened)).contains(rule)
+  expect broken_rule("ann", state => state.entries.put(("lab", "signed", 2), entry(rejection(0))))
+    .contains(rule)
 }
