@@ -23,7 +23,11 @@ pub Plan is store.Row
 // The bench after these steps, or none if it refuses one of them.
 pub spec fn after_steps(bench: Bench, steps: [Action]) -> Bench? {
   last = steps.last() else return bench
-  (try after_steps(bench, steps[..steps.size - 1])).after(last)
+  reached = try after_steps(bench, steps[..steps.size - 1])
+
+  // The proofs about the store can't assume that a call returns, so this asks.
+  if reached.after(last) returns some(next) { return next }
+  none
 }
 
 // This bench accepts each step in turn, and then has a standard for just the targets that aren't

@@ -2,7 +2,7 @@
 import server/store
 import ./assessment { Assessment, assess }
 import ./bench { Action, Bench }
-import ./bench_rules { allows, leads_to }
+import ./bench_rules { allows, is_possible, leads_to }
 import ./planner { Plan }
 import ./record { Record }
 import ./setup { Milliliters, Name, Setup, keeps_targets_apart }
@@ -23,25 +23,40 @@ pub type Run {
   pub readonly entry_count: Int = 0,
   pub readonly signed: Stamp? = none,
 }
-  // The plan is always for the bench as it is now. As a plain claim, this would be tested each time
-  // that a run is read.
+  // As a plain claim, this would be tested each time that a run is read.
   claim every method {
-    if (old @plan).works_on(old @bench) { @plan.works_on(@bench) }
+    if (old self).is_sound() { @is_sound() }
   }
 
 pub Run is store.Row
 
+// What's proved of every run that a route saves.
+pub spec fn Run.is_sound(self) -> Bool {
+  opaque
+
+  is_possible(@bench)
+    and keeps_targets_apart(@bench.setup)
+    and @plan.works_on(@bench)
+    and (@signed is none or @is_confirmed())
+}
+
+spec fn Run.is_confirmed(self) -> Bool {
+  every target in @bench.setup.targets { assessment.is_confirmed(@bench, target) }
+}
+
 pub fn Run.new(take name: Name, take setup: Setup, take created: Stamp) -> Run {
   claim succeeds == keeps_targets_apart(old setup)
   claim if succeeds {
-    result.bench == Bench(old setup) and result.entry_count == 0 and result.signed is none
+    result.is_new() and result.is_sound() and result.bench.setup == old setup
   }
-
-  claim if succeeds { result.plan.works_on(result.bench) }
 
   if setup.has_overlapping_targets() { fail RunRefusal.overlapping_targets }
   bench = Bench(setup)
   Run { name, created, bench, plan: planner.plan(bench) }
+}
+
+pub spec fn Run.is_new(self) -> Bool {
+  @bench == Bench(@bench.setup) and @entry_count == 0 and @signed is none
 }
 
 // Takes what was really done, whether or not it was planned, and reworks the plan if need be.
@@ -49,14 +64,7 @@ pub fn Run.record(edit self, action: Action) {
   claim succeeds
     == ((old @signed) is none and is_within_limits(old self, action) and allows(old @bench, action))
   claim if fails { identical(self, old self) }
-
-  // It carries out this very action, and counts it.
-  claim if succeeds {
-    leads_to(old @bench, action, @bench) and @entry_count == old @entry_count + 1
-  }
-
-  claim @name == old @name and @created == old @created and @signed == old @signed
-  claim if succeeds { @plan.works_on(@bench) }
+  claim if succeeds { @follows(old self, action) }
 
   if @signed is not none { fail RunRefusal.signed_off }
   if not @has_room_for(action) { fail RunRefusal.run_is_full }
@@ -64,6 +72,19 @@ pub fn Run.record(edit self, action: Action) {
   @bench.apply(action)
   @entry_count += 1
   @plan = @next_plan(action, doubted)
+}
+
+// This is `was` with the action carried out and counted, and with a plan for what's left.
+pub spec fn Run.follows(self, was: Run, action: Action) -> Bool {
+  was.bench.after(action) == @bench
+    and leads_to(was.bench, action, @bench)
+    and @entry_count == was.entry_count + 1
+    and @plan.works_on(@bench)
+    and @name == was.name
+    and @created == was.created
+    and was.signed is none
+    and @signed is none
+    and (@is_sound() or not was.is_sound())
 }
 
 spec fn is_within_limits(run: Run, action: Action) -> Bool {
@@ -74,9 +95,7 @@ spec fn is_within_limits(run: Run, action: Action) -> Bool {
 
 // Makes the record final.
 pub fn Run.sign_off(edit self, take stamp: Stamp) {
-  claim succeeds
-    == ((old @signed) is none
-      and every target in @bench.setup.targets { assessment.is_confirmed(@bench, target) })
+  claim succeeds == ((old @signed) is none and @is_confirmed())
   claim if succeeds { identical(self, Run { ..old self, signed: old stamp }) }
   claim if fails { identical(self, old self) }
 

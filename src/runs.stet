@@ -10,6 +10,7 @@ import ./accounts
 import ./bench { Action, Refusal }
 import ./guide { Guide }
 import ./paging
+import ./prepared { PreparedEntry, PreparedRun }
 import ./record { Record }
 import ./refusals
 import ./run { Run, RunRefusal, Stamp }
@@ -31,13 +32,14 @@ data NewRun is Json { name: Name, setup: Setup }
 fn create(caller: SignedIn<Text>, request: Request, lab: Str, new: NewRun) -> Response {
   database.read(request, state => access.viewer_for(state, caller, lab).require_manager())
   created = Stamp { by: accounts.name_of(database.members(), caller.id), at: Clock.now() }
-  run = request.compute(() => {
-    Run(new.name, new.setup, created) catch refusal { fail refusals.from_run(refusal) }
+  prepared = request.compute(() => {
+    PreparedRun(new.name, new.setup, created) catch refusal { fail refusals.from_run(refusal) }
   })
 
   database.write(request, caller, (state, tx) => {
     access.writer_for(state, tx, lab).require_manager()
     id = tx.new_id()
+    run = prepared.result()
     state.runs.insert((lab, id), Private(lab, run))
     Created(Guide(id, run)).respond()
   })
@@ -75,10 +77,10 @@ fn add_entry(
   seen = load(caller, request, lab, id)
 
   // A refusal is left to the change, which first looks for a stored response to a retried request.
-  prepared: Run? = request.compute(() => after(seen, action) catch _ { none })
+  prepared = request.compute(() => PreparedEntry.of(seen, action))
   database.write(request, caller, (state, tx) => {
     current = access.writer_for(state, tx, lab).open(state.runs.get((lab, id)))
-    run = if current == seen and prepared is some(ready) { ready } else { after(current, action) }
+    run = prepared?.result_for(current, action) else after(current, action)
     state.entries.insert((lab, id, run.entry_count), Private(lab, Entry {
       action,
       recorded: stamp(tx),

@@ -52,9 +52,17 @@ fn entry_count(stored: Private<Run>?) -> Int { contents(stored)?.entry_count els
 
 // True if replaying the entries that a run has gained turns its old bench into its new one.
 fn State.explains(self, lab: Str, id: Str, was: Run?, now: Run) -> Bool {
+  spec start = was?.bench else Bench(now.bench.setup)
+  spec gained = now.entry_count - (was?.entry_count else 0)
+  spec latest = contents(@entries.row((lab, id, now.entry_count)))
+  spec is_one_step = gained == 1 and latest is some(only) and start.after(only.action) == now.bench
+  claim if is_one_step or (gained == 0 and now.bench == start) { result }
+
   var bench = was?.bench else Bench(now.bench.setup)
   replayed = was?.entry_count else 0
   for last in replayed..now.entry_count {
+    invariant if last == replayed { bench == start } else if is_one_step { bench == now.bench }
+
     entry = contents(@entries.get((lab, id, last + 1))) else return false
     bench = bench.after(entry.action) else return false
   }
@@ -62,13 +70,29 @@ fn State.explains(self, lab: Str, id: Str, was: Run?, now: Run) -> Bool {
   now.entry_count >= replayed and now.bench == bench
 }
 
+spec fn State.has_sound_runs(self) -> Bool {
+  every lab: Text {
+    every id: Text {
+      if @runs.row((lab, id)) is some(row)
+          and row.read(private_rows.read_as(row.owner)) is some(run) {
+        run.is_sound()
+      }
+    }
+  }
+}
+
+pub proof fn new_state_has_sound_runs() { claim State {}.has_sound_runs() }
+
 pub State is saved_state.Stored {
   keeps_members = true
 
   fn rules(before: State, after: State, edit tx: Tx) {
     State { labs, staff, runs, entries } = after
 
-    tx.guard_rule("a laboratory is never replaced", labs.all_old_rows(before.labs, _ => false))
+    kept_labs =
+      tx.keeps_rule("a laboratory is never replaced", labs.all_old_rows(before.labs, _ => false))
+    proved require kept_labs
+
     tx.guard_rule(
       "a member founds at most 20 laboratories",
       labs.count_by(it => it.founder, tx.user_id) <= 20,
@@ -83,7 +107,10 @@ pub State is saved_state.Stored {
       }
     })
 
-    tx.guard_rule("a role comes from founding a laboratory, or from another manager", by_manager)
+    kept_by_manager =
+      tx.keeps_rule("a role comes from founding a laboratory, or from another manager", by_manager)
+    proved require kept_by_manager
+
     tx.guard_rule(
       "a laboratory has at most 500 staff",
       staff.all_changes(before.staff, ((lab, _), _, _) => staff.count_under(lab) <= 500),
@@ -95,27 +122,37 @@ pub State is saved_state.Stored {
       now?.owner == lab and if was is none { role == :manager } else { role is not none }
     })
 
-    tx.guard_rule("a manager starts a run, only staff change it, and it stays with them", by_staff)
+    kept_by_staff = tx.keeps_rule(
+      "a manager starts a run, only staff change it, and it stays with them",
+      by_staff,
+    )
+    proved require kept_by_staff
+
     tx.guard_rule(
       "a laboratory has at most 10,000 runs",
       runs.all_changes(before.runs, ((lab, _), _, _) => runs.count_under(lab) <= 10_000),
       message: "This laboratory has too many runs.",
     )
 
-    tx.guard_rule("an entry is never rewritten", entries.all_old_rows(before.entries, _ => false))
-    tx.guard_rule(
+    kept_entries =
+      tx.keeps_rule("an entry is never rewritten", entries.all_old_rows(before.entries, _ => false))
+    proved require kept_entries
+
+    kept_entries_by_staff = tx.keeps_rule(
       "only staff add entries, and only to their own runs",
       entries.all_changes(before.entries, ((lab, id, _), _, now) => {
         now?.owner == lab and runs.has((lab, id)) and before.role(lab, tx.user_id) is not none
       }),
     )
+    proved require kept_entries_by_staff
 
-    tx.guard_rule(
+    kept_signed_by_manager = tx.keeps_rule(
       "only a manager signs a run off",
       runs.all_changes(before.runs, ((lab, _), _, now) => {
         not is_signed(now) or before.role(lab, tx.user_id) == :manager
       }),
     )
+    proved require kept_signed_by_manager
 
     is_frozen = runs.all_old_rows(before.runs, was => not is_signed(was))
       and entries.all_changes(
@@ -123,7 +160,8 @@ pub State is saved_state.Stored {
         ((lab, id, _), _, _) => not is_signed(runs.get((lab, id))),
       )
 
-    tx.guard_rule("a signed run never changes", is_frozen)
+    kept_is_frozen = tx.keeps_rule("a signed run never changes", is_frozen)
+    proved require kept_is_frozen
 
     keeps_heading = runs.all_changes(before.runs, (_, was, now) => {
       match (contents(was), contents(now)) {
@@ -132,20 +170,29 @@ pub State is saved_state.Stored {
       }
     })
 
-    tx.guard_rule("a run keeps its name, and who started it when", keeps_heading)
+    kept_heading = tx.keeps_rule("a run keeps its name, and who started it when", keeps_heading)
+    proved require kept_heading
 
     is_explained = runs.all_changes(before.runs, ((lab, id), was, now) => {
       run = contents(now) else return true
       after.explains(lab, id, contents(was), run)
     })
 
-    tx.guard_rule("a run's bench changes only as its new entries say", is_explained)
+    kept_is_explained =
+      tx.keeps_rule("a run's bench changes only as its new entries say", is_explained)
+    proved require kept_is_explained
 
     is_counted = entries.all_changes(before.entries, ((lab, id, number), was, _) => {
       was is not none
         or entry_count(before.runs.get((lab, id))) < number <= entry_count(runs.get((lab, id)))
     })
 
-    tx.guard_rule("each new entry is carried out on its run", is_counted)
+    kept_is_counted = tx.keeps_rule("each new entry is carried out on its run", is_counted)
+    proved require kept_is_counted
+
+    // This is only proved, since testing it would mean rehearsing the plan again.
+    if not tx.skips_proof {
+      proved require if before.has_sound_runs() { after.has_sound_runs() }
+    }
   }
 }

@@ -1,0 +1,35 @@
+// Runs that are worked out before a change begins. A proof about the change doesn't see where they
+// came from, so their types carry what it needs to know.
+import ./bench { Action }
+import ./run { Run, Stamp }
+import ./setup { Name, Setup }
+
+pub type PreparedRun { run: Run }
+  claim @run.is_new() and @run.is_sound()
+
+pub fn PreparedRun.new(take name: Name, take setup: Setup, take created: Stamp) -> PreparedRun {
+  PreparedRun { run: Run(name, setup, created) }
+}
+
+pub fn PreparedRun.result(self) -> Run {
+  claim result.is_new() and result.is_sound()
+
+  @run
+}
+
+pub type PreparedEntry { before: Run, action: Action, after: Run }
+  claim @after.follows(@before, @action)
+
+// Returns none if the run refuses the action.
+pub fn PreparedEntry.of(take before: Run, take action: Action) -> PreparedEntry? {
+  var after = copy before
+  after.record(action) catch _ { return none }
+  PreparedEntry { before, action, after }
+}
+
+// Returns the run after the entry, or none if it has changed since the entry was prepared.
+pub fn PreparedEntry.result_for(self, current: Run, action: Action) -> Run? {
+  claim if result is some(run) { run.follows(current, action) }
+
+  if current == @before and action == @action { @after } else { none }
+}
