@@ -12,6 +12,7 @@ import server/saved_state
 import ./access
 import ./accounts
 import ./labs
+import ./privacy
 import ./runs
 import ./state { database }
 

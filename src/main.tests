@@ -263,6 +263,24 @@ test "an outsider can't tell that a laboratory has started a run" with scenarios
   })
 }
 
+test "an outsider can't tell that an entry has been recorded" with scenarios {
+  set_time_limit(5m)
+  two_worlds.run(with_server, worlds => {
+    (ann, bo) = (sign_up("ann"), sign_up("bo"))
+    lab = found_lab(ann, "Water")
+    (leaver, run) = (hire(ann, lab, "tom"), confirmed_run(ann, lab, "Lead"))
+    expect ann.delete("{lab}/staff/tom").status() == 204
+
+    own = confirmed_run(bo, found_lab(bo, "Soil"), "Zinc")
+    expect bo.post("{own}/sign-off", "").status() == 200
+    _ = worlds.secretly(
+      owner: ann,
+      outsiders: [bo, leaver],
+      () => ann.post("{run}/entries", json.encode(rejection(0))),
+    )
+  })
+}
+
 test "no sequence of requests breaks a rule" (seed: request_search.Seed) with scenarios {
   request_search.run(with_server, seed, set_up_customer)
 }

@@ -15,7 +15,7 @@ import ./record { Record }
 import ./refusals
 import ./run { Run, RunRefusal, Stamp }
 import ./setup { Name, Setup }
-import ./state { database, Entry }
+import ./state { database, Entry, State }
 
 pub fn add_routes(edit router: http.Router<Text>) {
   router.write("POST /labs/:lab/runs", create)
@@ -142,9 +142,12 @@ fn sign_off(caller: SignedIn<Text>, request: Request, lab: Str, id: Str) -> Resp
 }
 
 fn load(caller: SignedIn<Text>, request: Request, lab: Str, id: Str) -> Run {
-  database.read(request, state => {
-    access.viewer_for(state, caller, lab).open(state.runs.get((lab, id)))
-  })
+  database.read(request, state => find(state, caller, lab, id))
+}
+
+// A guide or a record is made from this alone, so privacy.stet's proof covers both.
+pub fn find(state: State, caller: SignedIn<Text>, lab: Str, id: Str) -> Run {
+  access.viewer_for(state, caller, lab).open(state.runs.get((lab, id)))
 }
 
 fn stamp(tx: Tx) -> Stamp {

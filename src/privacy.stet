@@ -1,0 +1,32 @@
+// Proves that a run is hidden from outsiders. Nothing calls this code.
+import error
+import server/http { SignedIn }
+import server/private_rows { Private }
+import ./run { Run }
+import ./runs
+import ./state { State }
+
+type Outcome = found(Run) | refused(error.Error)
+
+fn outcome_of(state: State, caller: SignedIn<Text>, lab: Str, id: Str) -> Outcome {
+  :found(runs.find(state, caller, lab, id) catch refusal { return :refused(refusal) })
+}
+
+// Adding or changing a laboratory's run makes no difference to an outsider, whichever guide or
+// record they ask for. `fails nothing` makes sure that refusals are compared too.
+pub fn run_is_hidden_from_outsiders(
+  edit state: State,
+  caller: SignedIn<Text>,
+  asked: (Text, Text),
+  lab: Str,
+  id: Str,
+  secret: Run,
+) -> ProofOnly<Bool> fails nothing {
+  claim result
+
+  if state.staff.has((lab, caller.id)) { return proof_only(true) }
+  before = outcome_of(state, caller, asked.0, asked.1)
+  state.runs.put((lab, id), Private(lab, secret))
+  after = outcome_of(state, caller, asked.0, asked.1)
+  proof_only(identical(before, after))
+}
