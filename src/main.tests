@@ -5,8 +5,9 @@ import server/access_test { Customer }
 import server/request_search
 import server/scenarios { TestClient, anonymous, as_user, kill, power_loss, start }
 import server/two_worlds
+import ./record { Record }
 import ./samples { lead, lead_for, reading, rejection }
-import ./setup { Setup }
+import ./setup { Setup, Target }
 
 fn with_server(scenario: fn()) { scenarios.run(main, scenario) }
 
@@ -144,6 +145,41 @@ test "a manager signs a run off once its standards have passed" with scenarios {
   })
 }
 
+// A record is worked out again each time that it's read, so a change to the code that alters these
+// figures would also alter records that have been signed. They were worked out apart from it.
+test "each kind of entry reaches the signed record as it was sent" with scenarios {
+  entries = [
+    `{"action":"transfer","solution":1,"source":0,"draws":[{"pipette":"10 mL","volume_ml":10},{"pipette":"P1000","volume_ml":0.137}],"flask_ml":100,"filled_ml":100.3}`,
+    `{"action":"transfer","solution":2,"source":1,"draws":[{"pipette":"5 mL","volume_ml":5}],"flask_ml":50,"filled_ml":50.9}`,
+    `{"action":"transfer","solution":3,"source":2,"draws":[{"pipette":"5 mL","volume_ml":5}],"flask_ml":50,"filled_ml":50}`,
+    `{"action":"spill","solution":2,"left_ml":41.5}`,
+    `{"action":"discard","solution":1}`,
+    `{"action":"reject","solution":3,"reason":"cloudy"}`,
+    `{"action":"reading","solution":2,"strength":9.87}`,
+  ]
+
+  with_server(() => {
+    ann = sign_up("ann")
+    lab = found_lab(ann, "Water")
+    setup = Setup { ..lead(), targets: [Target { strength: 10, volume_ml: 40 }] }
+    run = "{lab}/runs/{ann.post("{lab}/runs", new_run("Lead", setup)).text_at("id")}"
+    for entry in entries { expect ann.post("{run}/entries", entry).status() == 201 }
+
+    record = json.decode<Record>(ann.post("{run}/sign-off", "").body)
+    made = record.solutions
+    expect record.standards[0].solution == 2 and record.coverage_factor == 2
+    expect made.map(it => it.standing) == [:trusted, :trusted, :trusted, :rejected]
+    expect made.map(it => it.left_ml) == [39.863, 0, 41.5, 50]
+    expect made.map(it => it.reading) == [none, none, 9.87, none]
+    expect made.map(it => it.exact_strength)
+      == ["1000", "101370/1003", "5068500/510527", "506850/510527"]
+    expect made.map(it => it.approximate_strength.to_fixed(6))
+      == ["1000.000000", "101.066800", "9.927976", "0.992798"]
+    expect made.map(it => it.uncertainty_percent.to_fixed(6))
+      == ["0.200000", "0.558807", "2.274903", "2.305295"]
+  })
+}
+
 test "an impossible step is refused with its reason, and leaves no trace" with scenarios {
   with_server(() => {
     ann = sign_up("ann")
@@ -217,6 +253,24 @@ fn confirmed_run(manager: TestClient, lab: Str, name: Str) -> Text {
   run = "{lab}/runs/{manager.post("{lab}/runs", new_run(name, setup)).text_at("id")}"
   expect manager.post("{run}/entries", json.encode(reading(0, 1000))).status() == 201
   run
+}
+
+test "of a sign-off and a rejection at the same time, only one is accepted" with scenarios {
+  with_server(() => {
+    ann = sign_up("ann")
+    run = confirmed_run(ann, found_lab(ann, "Water"), "Lead")
+    posts: List<(Text, Text)> = [("sign-off", ""), ("entries", json.encode(rejection(0)))]
+    statuses = simulate(only: [], () => {
+      tasks.map_index(2, at => ann.post("{run}/{posts[at].0}", posts[at].1).status())
+    })
+
+    record = json.decode<Record>(ann.get("{run}/record").body)
+    if record.signed is none {
+      expect statuses == [409, 201] and record.solutions[0].standing is :rejected
+    } else {
+      expect statuses == [200, 409] and record.solutions[0].standing is :trusted
+    }
+  })
 }
 
 fn set_up_customer(name: Str) -> Customer {
