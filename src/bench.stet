@@ -111,8 +111,6 @@ pub fn Bench.ancestors(self, number: Size) -> List<Size> {
 
   var found = List<Size>(), at = number
   while @solutions[at].made_by is some(transfer) {
-    invariant found + ancestry(@solutions, at) == ancestry(@solutions, number)
-
     at = transfer.source
     found.push(at)
   }

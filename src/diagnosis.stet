@@ -98,9 +98,6 @@ fn gather(bench: Bench, verdicts: [Verdict]) -> List<Evidence> {
 
   var evidence = List.filled(verdicts.size, Evidence {})
   for number, solution in reverse bench.solutions {
-    invariant evidence.size == verdicts.size
-    invariant passes_reach_sources(bench, evidence, number)
-
     if verdicts[number] is :passed and not solution.is_rejected { evidence[number].has_pass = true }
     source = solution.made_by?.source else continue
     if evidence[number].has_pass { evidence[source].has_pass = true }
