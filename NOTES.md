@@ -11,9 +11,11 @@
 2. No step uses a pipette outside its range.
 3. A solution's strength is the exact fraction that follows from the amounts that were actually recorded.
 4. Rejecting a solution also rejects everything made from it, and nothing else.
-5. A record is never signed off with a standard that's rejected, off its target, or without a passing reading.
+5. A record is never signed off with a standard that's rejected, in doubt, off its target, or without a passing reading.
 6. What's been recorded is never rewritten, and a signed record never changes.
 7. Only a laboratory's own staff see or change its work.
+8. A run's solutions change only as its entries say.
+9. The steps in a guide have been rehearsed on the bench as it is now.
 
 ## Other rules
 - Anyone can sign up and found a laboratory. A manager can appoint any account by its name, without asking its owner, and so can tell which names exist.
@@ -34,5 +36,5 @@
 - Any of the staff can reject a solution. It then counts as poured away, and its flask as free.
 - A large uncertainty is reported, and doesn't stop a sign-off.
 - Volumes have up to 4 decimal places and are at most 100,000 mL. Strengths have up to 9, and are at most 1,000,000,000. Names and reasons have up to 200 bytes.
-- A setup has at most 16 pipettes, 12 sizes of flask and 20 targets. A run has at most 200 transfers and 2,000 entries, though there's always room for a rejection.
+- A setup has at most 16 pipettes, 12 sizes of flask and 20 targets. A run has at most 200 transfers and 2,000 entries, though there's always room for a rejection. Its guide may list steps that it has no room for.
 - An account founds at most 20 laboratories. A laboratory has at most 500 staff and 10,000 runs.

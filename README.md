@@ -58,18 +58,36 @@ Solutions are numbered as they're made, and the stock is 0. Each step in the gui
 **Uncertainty** is expanded, with k = 2. It combines the stock's certificate with the tolerance of each pipette and flask in the solution's ancestry, taken as rectangular distributions. Within one transfer, a pipette's error is taken to repeat with each filling. A fill's distance from the mark counts as more tolerance.
 
 ## How it's checked
-**Proved,** of the function that does each job. That a request reaches the right function is only tested.
-- No transfer is accepted that draws more than its source has left, or more than the receiving flask holds, or outside a pipette's range. What it draws is deducted, and its amounts are kept as they were given.
-- Each strength is the exact fraction that follows from those amounts. Reducing it to lowest terms and printing it are only tested.
+The proofs are about calls that return, so they don't rule out a panic, which fails one request and saves nothing. They take the store's library on trust.
+
+**Proved of recording an action.** [src/bench_rules.stet](src/bench_rules.stet) states the bench's rules apart from its code.
+- A transfer is accepted exactly when it has the next number, its source isn't rejected and has enough left, each draw is in its pipette's range, a flask that holds them all is free, and the fill is between what was drawn and a tenth over the mark. Any other action needs only a solution that exists and isn't rejected, and a spill can't add liquid. But a signed run refuses everything, and a run's limits on transfers and entries apply to all but rejections.
+- An accepted action is carried out with the amounts as they were given, and changes no other volume or reading. A refused one changes nothing.
 - Rejecting a solution rejects everything made from it, and nothing else. It's never undone.
-- A run is only signed off if every target has enough of a solution that isn't rejected, is within tolerance, and passed its latest reading. A signed run refuses every action.
-- A refused action changes nothing, and no action changes how a solution was made.
-- A laboratory's runs and entries can only be opened for a member of its staff, except that the store's rules ask whether a run is signed.
+
+**Proved of the record,** up to where it's turned into JSON.
+- It shows each solution's amounts, ancestry, latest reading and rejection as they are on the bench.
+- Each strength is the exact fraction that follows from those amounts. That it's in its *lowest* terms is only tested.
+- An unsigned run can be signed off exactly when every target has enough of a solution that isn't rejected, is within tolerance, passed its latest reading, and has no ancestor whose latest reading failed. The standard that the record names is then such a solution, and isn't in doubt. No solution is the standard for two targets.
+
+**Proved of every route that saves,** including any that's added later. All but the last are also checked on each write.
+- Only managers start and sign runs, and only staff add to them. A role comes from founding a laboratory, or from another manager.
+- A run's solutions change only as its new entries say, and each new entry is carried out. Its name and setup never change.
+- An entry is never rewritten, and a signed run never changes.
+- In every saved run, all that was drawn from a solution plus what's left is no more than there was, every transfer fits its glassware, and no more flasks are in use than there are. Its plan works on its bench as it is now, and if it's signed, it meets the condition for a sign-off. This one starts from an empty store, so it says nothing of a run that another version saved.
+
+**Proved of privacy.** Rows are only opened for a member of the laboratory's staff, or by the store's rules. Adding or changing a run makes no difference to the run or the refusal that an outsider's request for a guide or a record finds. That trusts the handlers to pass the real caller, and says nothing of timing.
 
 **Checked at run time:**
-- Every plan is rehearsed on a copy of the bench before it's shown, so its steps obey the same limits as recorded ones.
-- On every write: only managers start and sign runs, only staff add to them, entries are never rewritten, and a signed run never changes.
+- Each plan is rehearsed on a copy of the bench, which is how it's known to work. What's proved is that this is never skipped, and not that the search is right. A rehearsal doesn't count the run's limits on transfers and entries, so a run that's nearly full may refuse a step in its guide.
+- Cancelling a fraction leaves no remainder, which is how it's known to keep its value.
+- The limits on laboratories, staff and runs.
 
-**Only tested:** that valid work is accepted, that the planner finds a plan, which solutions are suspected, the uncertainties, the count of free flasks, the routes and their JSON, what outsiders can learn, simultaneous entries, and recovery from crashes.
+**Only tested:**
+- That a route saves the action that was sent, and replies with the right guide or record as JSON.
+- That the planner finds a plan, draws from nothing in doubt, and spares confirmed standards. One test takes random runs through 40 mixed entries, and follows the guide to its end after each.
+- The guide's wording and each target's `progress`, which solutions are named as suspects, and when a shared parent is in doubt.
+- The uncertainties and approximate strengths. A signed record is worked out afresh from its run on each read, so one test pins a record's figures.
+- What outsiders can learn from the other routes, simultaneous requests, and recovery from crashes.
 
 The planner doesn't try every chain of dilutions. So its plan may not be the best, and `no_plan_found` doesn't show that a target is impossible. The largest setup takes it about a fifth of a second.
