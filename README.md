@@ -76,7 +76,7 @@ The proofs are about calls that return, so they don't rule out a panic, which fa
 - An entry is never rewritten, and a signed run never changes.
 - In every saved run, all that was drawn from a solution plus what's left is no more than there was, every transfer fits its glassware, and no more flasks are in use than there are. Its plan works on its bench as it is now, and if it's signed, it meets the condition for a sign-off. This one starts from an empty store, so it says nothing of a run that another version saved.
 
-**Proved of privacy.** Rows are only opened for a member of the laboratory's staff, or by the store's rules. Adding or changing a run makes no difference to the run or the refusal that an outsider's request for a guide or a record finds. That trusts the handlers to pass the real caller, and says nothing of timing.
+**Proved of privacy.** A laboratory's runs and entries are only opened for a member of its staff, or by the store's rules. Adding or changing a run makes no difference to the run or the refusal that an outsider's request for a guide or a record finds. That trusts the handlers to pass the real caller, and says nothing of timing.
 
 **Checked at run time:**
 - Each plan is rehearsed on a copy of the bench, which is how it's known to work. What's proved is that this is never skipped, and not that the search is right. A rehearsal doesn't count the run's limits on transfers and entries, so a run that's nearly full may refuse a step in its guide.
