@@ -50,6 +50,17 @@ test "a manager appoints and dismisses staff, and a technician can't" with scena
   })
 }
 
+fn join_as(name: Str) -> scenarios.Reply {
+  anonymous().post("/join", json.object().put("name", name).put("password", "a long one").finish())
+}
+
+test "an email address is refused as a name, since no manager could appoint it" with scenarios {
+  with_server(() => {
+    reply = join_as("tom@lab.org")
+    expect reply.status() == 400 and reply.text_at("error") == "bad_name"
+  })
+}
+
 fn new_run(name: Str, setup: Setup) -> Text {
   json.object().put("name", name).put("setup", setup).finish()
 }
