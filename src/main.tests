@@ -61,6 +61,22 @@ test "an email address is refused as a name, since no manager could appoint it" 
   })
 }
 
+test "whoever can sign up can be appointed and dismissed by that name" with scenarios {
+  set_time_limit(120s)
+  with_server(() => {
+    ann = sign_up("ann")
+    lab = found_lab(ann, "Water")
+    for mark in " !\"#$%&'()*+,-./:;<=>?@[\\]^_`\{|}~éß李".chars {
+      for name in [Text("{mark}tom"), "tom{mark}lab.org"] {
+        if join_as(name).status() == 400 { continue }
+        post = "{lab}/staff/{name.percent_encode()}"
+        expect ann.put(post, `{"role":"technician"}`).status() == 204
+        expect ann.delete(post).status() == 204
+      }
+    }
+  })
+}
+
 fn new_run(name: Str, setup: Setup) -> Text {
   json.object().put("name", name).put("setup", setup).finish()
 }
