@@ -5,6 +5,7 @@
 - **How far can a flask be overfilled?** Up to a tenth over its mark is accepted. More is taken for a typing mistake, since later steps would count on liquid that the flask can't hold.
 - **Can a mistyped amount be corrected?** Not today, since entries are never rewritten. The solution has to be rejected and made again. A mistyped reading is put right by sending another.
 - **Can a record be withdrawn?** Not today. A solution that's found to be wrong after its run was signed off can't be rejected there.
+- **Should an email address be allowed as a name?** It's refused, as is any name with an @ after its first character. Nothing here can confirm an address, so a stranger could take a colleague's and be appointed in their place. An account that already has such a name can log in, but can't be appointed.
 
 ## Rules that must always hold
 1. No step draws more than is left in the flask that it draws from, or more than the receiving flask holds.
