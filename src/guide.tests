@@ -2,8 +2,8 @@ import random
 import ./bench { Discard, Measured, Spill }
 import ./planner
 import ./random_setups { feasible_setup, pick }
-import ./samples { bench_from, lead_for, reading, rejection, stamp, tenfold }
-import ./setup { Concentration }
+import ./samples { bench_from, lead, lead_for, reading, rejection, stamp, tenfold }
+import ./setup { Concentration, Setup }
 
 test "an instruction names each pipette once" {
   (bulk, rest) =
@@ -22,6 +22,18 @@ test "each target shows how far it has got" {
   run.record(reading(1, 200))
   expect Guide("id", run).targets.map(target => (target.progress, target.solution))
     == [(:no_plan_found, none), (:confirmed, 1), (:awaiting_reading, 2), (:planned, none)]
+}
+
+test "a target isn't shown as confirmed if the steps use its standard up for good" {
+  // All of the stock goes into solution 1, and the two weaker targets have to be drawn from it.
+  var setup = Setup { ..lead_for([100, 10, 1]), pipettes: [lead().pipettes[2]] }
+  setup.stock.volume_ml = 10
+  setup.targets[0].volume_ml = 100
+
+  var run = Run("Lead", setup, stamp())
+  run.record(:transfer(tenfold(run.bench, stock)))
+  run.record(reading(1, 100))
+  expect Guide("id", run).targets.map(it => it.progress) == [:no_plan_found, :planned, :planned]
 }
 
 // A technician mostly follows the guide, but may do anything. The run may refuse some of it.
