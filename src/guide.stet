@@ -3,6 +3,7 @@ import json { Json }
 import ./assessment { Assessment, assess }
 import ./bench { Action, Draw, Transfer, stock }
 import ./diagnosis { Cause }
+import ./planner
 import ./run { Run, Stamp }
 import ./setup { Milliliters, PositiveVolume, Strength }
 
@@ -41,6 +42,18 @@ pub data Step { instruction: Text, entry: Action }
 pub fn Guide.new(id: Str, run: Run) -> Guide {
   claim result.steps.size == run.plan.steps.size
   claim every at, step in result.steps { step.entry == run.plan.steps[at] }
+
+  // It warns of just the targets that will have no standard once its steps are done.
+  claim result.targets.size == run.bench.setup.targets.size
+  claim if run.plan.works_on(run.bench)
+      and planner.after_steps(run.bench, run.plan.steps) is some(end)
+      and assess(end) returns reached {
+    every at, standard in reached.standards {
+      if result.targets.get(at) is some(shown) {
+        (shown.progress is :no_plan_found) == (standard is none)
+      }
+    }
+  }
 
   assessed = assess(run.bench)
   setup = run.bench.setup
