@@ -31,6 +31,7 @@
 - A plan uses at most two pipettes in a transfer, and at most 8 new transfers for a target. It favors few steps, low uncertainty and small flasks, and pours a solution away only when it needs the flask.
 - The steps stay as they are while they still reach the same targets. They're planned again after an unplanned transfer, and when a solution falls into doubt or is cleared. So a step may ask for a flask to be poured out that's already empty.
 - The steps don't use up a confirmed standard, unless planning around it would miss more targets.
+- A target is `no_plan_found` whenever the steps would leave it without a standard, even if it has one now.
 - A solution's latest reading is the one that counts. A passing one vouches for its ancestors. A parent is suspected if two of its branches have failed and nothing from it has passed.
 - A rejected solution's failed reading still counts against its parent, and its passing one no longer counts for it.
 - A suspect and everything made from it are in doubt. No plan draws from them and none is a standard, but only a person rejects them. The stock is only in doubt if its own reading failed.

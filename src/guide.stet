@@ -80,10 +80,11 @@ pub fn Guide.new(id: Str, run: Run) -> Guide {
 }
 
 fn progress(run: Run, assessed: Assessment, target: Size) -> Progress {
+  // A standard that's on the bench now may be used up to make others.
+  if run.plan.missed.has(target) { return :no_plan_found }
   match assessed.standards[target] {
     some(number) if assessed.verdicts[number] is :passed => :confirmed
     some(_) => :awaiting_reading
-    none if run.plan.missed.has(target) => :no_plan_found
     none => :planned
   }
 }
