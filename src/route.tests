@@ -1,7 +1,7 @@
 import ./assessment { assess }
 import ./bench { Bench }
 import ./samples { lead, lead_for }
-import ./setup { Flask }
+import ./setup { Flask, Pipette, Strength }
 
 // Returns the best route to the first target, as each volume that's drawn and its flask's size.
 fn best(setup: Setup) -> List<(Milliliters, Milliliters)>? {
@@ -16,6 +16,25 @@ fn best(setup: Setup) -> List<(Milliliters, Milliliters)>? {
 test "a strong target is made straight from the stock" {
   expect best(lead_for([50])) == [(5, 100)]
   expect best(lead_for([107])) == [(10.7, 100)]
+}
+
+// One graduated pipette and one flask, so that there's no room for an intermediate.
+fn one_transfer_to(strength: Strength) -> Setup {
+  Setup {
+    ..lead_for([strength]),
+    pipettes: [Pipette { name: "G10", min_ml: 1, max_ml: 10, step_ml: 0.1, tolerance_ml: 0.05 }],
+    flasks: [Flask { size_ml: 100, count: 1, tolerance_ml: 0.1 }],
+  }
+}
+
+test "a volume is found even if equal fillings can't make it up" {
+  expect best(Setup { ..one_transfer_to(125), target_tolerance_percent: 0.5 }) == [(12.5, 100)]
+}
+
+test "a source that's a little short is used, if that's within tolerance" {
+  var setup = one_transfer_to(200)
+  setup.stock.volume_ml = 19.8
+  expect best(setup) == [(19.8, 100)]
 }
 
 test "a small draw is avoided where the tolerance is tight" {
