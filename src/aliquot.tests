@@ -1,3 +1,4 @@
+import random
 import ./samples { lead }
 import ./setup { Pipettes }
 
@@ -53,4 +54,42 @@ test "any pipettes can measure what's offered" (pipettes: Pipettes, ideal_ml: Po
   }
 
   for aliquot in handy(pipettes) { expect_measurable(pipettes, aliquot) }
+}
+
+// Returns the fewest fillings that come to a volume in the need, by trying every total.
+fn fewest_fillings(pipette: Pipette, step_ml: Milliliters, need: Need) -> Int? {
+  settings = (pipette.max_ml - pipette.min_ml).units / step_ml.units
+  for times in 1..=max_draws {
+    for steps in 0..=settings * times {
+      if need.low_ml <= pipette.min_ml * times + step_ml * steps <= need.high_ml { return times }
+    }
+  }
+
+  none
+}
+
+test "whatever one pipette can measure is offered" (seed: Int) {
+  var rng = random.new(seed)
+  hundredth = Milliliters(0.01)
+  for _ in 0..100 {
+    (min_ml, step_ml) = (hundredth * (1 + rng.below(100)), hundredth * (1 + rng.below(20)))
+    max_ml = min_ml + hundredth * rng.below(300)
+    pipette = Pipette { name: "P", min_ml, max_ml, step_ml, tolerance_ml: 0.01 }
+
+    // A source that's short can put the top of the need below its ideal.
+    low_ml = hundredth * (1 + rng.below(2000))
+    need = Need {
+      low_ml,
+      ideal_ml: low_ml + hundredth * rng.below(20),
+      high_ml: low_ml + hundredth * rng.below(20),
+    }
+
+    var offers = List<Aliquot>()
+    each_meeting([pipette], need, aliquot => offers.push(aliquot))
+    expect offers.map(it => it.draw_count).min() == fewest_fillings(pipette, step_ml, need)
+    for aliquot in offers {
+      expect need.low_ml <= aliquot.volume_ml <= need.high_ml
+      expect_measurable([pipette], aliquot)
+    }
+  }
 }
