@@ -28,7 +28,7 @@
 - The stock itself is the standard for a target that it meets.
 - A transfer takes one source into one clean flask, in at most 10 draws. It has to give the next solution's number, so a step can't be recorded twice.
 - A plan sets a pipette to its minimum plus whole steps. A recorded draw can be any volume in its range.
-- A plan uses at most two pipettes in a transfer, and at most 8 new transfers for a target. It favors few steps, low uncertainty and small flasks, and pours a solution away only when it needs the flask.
+- A plan uses at most two pipette settings in a transfer, and at most 8 new transfers for a target. It favors few steps, low uncertainty and small flasks, and pours a solution away only when it needs the flask.
 - The steps stay as they are while they still reach the same targets. They're planned again after an unplanned transfer, and when a solution falls into doubt or is cleared. So a step may ask for a flask to be poured out that's already empty.
 - The steps don't use up a confirmed standard, unless planning around it would miss more targets.
 - A target is `no_plan_found` whenever the steps would leave it without a standard, even if it has one now.

@@ -6,7 +6,7 @@ import ./strength
 // Equal fillings of one pipette, which is given by its position in the setup.
 data Fillings { pipette: Size, setting_ml: Milliliters, times: Size }
 
-// What one transfer draws. It uses two pipettes at most, so that it's easy to follow.
+// What one transfer draws. It uses two settings at most, so that it's easy to follow.
 pub type Aliquot {
   bulk: Fillings?,
   rest: Fillings,
@@ -24,6 +24,11 @@ fn Aliquot.new(bulk: Fillings?, rest: Fillings) -> Aliquot {
 }
 
 pub fn Aliquot.variance(self, pipettes: [Pipette]) -> F64 {
+  // A pipette repeats its error, whatever it's set to.
+  if @bulk?.pipette == @rest.pipette {
+    return Fillings { ..@rest, times: @draw_count }.variance(pipettes, @volume_ml)
+  }
+
   (@bulk?.variance(pipettes, @volume_ml) else 0) + @rest.variance(pipettes, @volume_ml)
 }
 
@@ -52,7 +57,8 @@ pub fn each_meeting(pipettes: [Pipette], need: Need, offer: fn(Aliquot)) {
 
   if need.low_ml > need.high_ml { return }
   for first, pipette in pipettes {
-    if complete(pipettes, none, first, need) is some(aliquot) { offer(aliquot) }
+    alone = complete(pipettes, none, first, need) else uneven(pipettes, first, need)
+    if alone is some(aliquot) { offer(aliquot) }
 
     // One filling fewer than fits can leave a rest that's easier to measure.
     top_ml = top_setting(pipette)
@@ -76,10 +82,36 @@ fn complete(pipettes: [Pipette], bulk: Fillings?, pipette: Size, need: Need) -> 
   times = (need.low_ml - bulk_ml).units.ceil_div(top_ml.units)
   if (bulk?.times else 0) + times > max_draws { return none }
 
+  // If the source is short, the most that would do can be less than the ideal.
   each_ml = (need.ideal_ml - bulk_ml).div(times, :half_even)
-  setting_ml = min(nearest_setting(pipettes[pipette], each_ml), top_ml)
+  most_ml = highest_setting(pipettes[pipette], (need.high_ml - bulk_ml).div(times, :floor))
+  setting_ml = min(nearest_setting(pipettes[pipette], each_ml), most_ml)
   aliquot = Aliquot(bulk, Fillings { pipette, setting_ml, times })
   if need.low_ml <= aliquot.volume_ml <= need.high_ml { aliquot } else { none }
+}
+
+// Equal fillings can skip over the need. So this sets some of them one step higher than the others,
+// which reaches every volume that the pipette can measure.
+fn uneven(pipettes: [Pipette], at: Size, need: Need) -> Aliquot? {
+  pipette = pipettes[at]
+  step_ml = pipette.step_ml else return none
+  top_ml = top_setting(pipette)
+  for times in need.low_ml.units.ceil_div(top_ml.units)..=max_draws {
+    // Steps are counted up from the minimum, for all of the fillings together.
+    base_ml = pipette.min_ml * times
+    fewest = max((need.low_ml - base_ml).units.ceil_div(step_ml.units), 0)
+    most = (min(need.high_ml, top_ml * times) - base_ml).units.floor_div(step_ml.units)
+    if fewest > most { continue }
+
+    steps =
+      ((need.ideal_ml - base_ml + step_ml.div(2, :floor)).units / step_ml.units).clamp(fewest, most)
+    (setting_ml, raised) = (pipette.min_ml + step_ml * (steps / times), steps % times)
+    higher = Fillings { pipette: at, setting_ml: setting_ml + step_ml, times: raised }
+    lower = Fillings { pipette: at, setting_ml, times: times - raised }
+    return Aliquot(if raised > 0 { higher } else { none }, lower)
+  }
+
+  none
 }
 
 // Returns a few simple aliquots from each pipette, for solutions whose strength is free to choose.
@@ -100,9 +132,13 @@ pub fn handy(pipettes: [Pipette]) -> List<Aliquot> {
   found
 }
 
-fn top_setting(pipette: Pipette) -> Milliliters {
-  step_ml = pipette.step_ml else return pipette.max_ml
-  pipette.min_ml + step_ml * ((pipette.max_ml - pipette.min_ml).units / step_ml.units)
+fn top_setting(pipette: Pipette) -> Milliliters { highest_setting(pipette, pipette.max_ml) }
+
+// Returns the pipette's minimum if even that is over the limit.
+fn highest_setting(pipette: Pipette, limit_ml: Milliliters) -> Milliliters {
+  step_ml = pipette.step_ml else return pipette.min_ml
+  span_ml = limit_ml.clamp(pipette.min_ml, pipette.max_ml) - pipette.min_ml
+  pipette.min_ml + step_ml * (span_ml.units / step_ml.units)
 }
 
 // The result may be over the pipette's top setting.

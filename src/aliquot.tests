@@ -30,6 +30,14 @@ test "a pipette is only set to one of its steps" {
   expect fewest(0.3333, slack_ml: 0.001) == [0.334]
 }
 
+test "a pipette that's used at two settings repeats its error" {
+  setup = lead()
+  [aliquot] = meeting(setup.pipettes, 1.502, 0) else panic("only the P1000 can measure that")
+  draws = aliquot.draws(setup.pipettes)
+  expect draws.map(draw => Milliliters(draw.volume_ml)) == [0.752, 0.75]
+  expect aliquot.variance(setup.pipettes) == strength.pipetting_variance(setup, draws)
+}
+
 test "nothing is offered below every range, or beyond ten draws" {
   expect fewest(0.09) is none
   expect fewest(110) is none
