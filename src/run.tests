@@ -83,6 +83,34 @@ test "a confirmed standard is still used up if another target can't be made othe
   expect assess(run.bench).standards == [4, 3]
 }
 
+test "a mistyped reading that's put right doesn't cost a target" {
+  var run = start(tenfold_only(2, [100, 1]))
+  run.record(copy run.plan.steps[0])
+  run.record(reading(1, 10))
+  run.record(reading(1, 100))
+  expect run.plan.missed == []
+}
+
+test "a target that was missed is planned once a way to it turns up" {
+  var setup = Setup {
+    ..lead(),
+    pipettes: lead().pipettes[1..],
+    flasks: [
+      Flask { size_ml: 1000, count: 1, tolerance_ml: 0.4 },
+      Flask { size_ml: 25, count: 3, tolerance_ml: 0.04 },
+    ],
+    targets: [Target { strength: 0.1, volume_ml: 20 }, Target { strength: 1, volume_ml: 100 }],
+    target_tolerance_percent: 0.5,
+  }
+
+  // The search only finds the weaker target once the first intermediate is on the bench.
+  setup.stock.volume_ml = 5
+  var run = start(setup)
+  expect run.plan.missed == [0]
+  run.record(copy run.plan.steps[0])
+  expect run.plan.missed == []
+}
+
 // One 10 mL pipette, some 100 mL flasks, and targets that each need a whole flask.
 fn tenfold_only(flasks: FlaskCount, strengths: [Strength]) -> Setup {
   Setup {
