@@ -66,6 +66,11 @@ pub fn Run.record(edit self, action: Action) {
   claim if fails { identical(self, old self) }
   claim if succeeds { @follows(old self, action) }
 
+  // The guide never gives up on more targets than planning afresh would.
+  claim if succeeds and planner.plan(@bench) returns fresh {
+    @plan.missed.size <= fresh.missed.size
+  }
+
   if @signed is not none { fail RunRefusal.signed_off }
   if not @has_room_for(action) { fail RunRefusal.run_is_full }
   doubted = in_doubt(assess(@bench))
@@ -140,6 +145,7 @@ fn in_doubt(assessed: Assessment) -> List<Size> {
 // `doubted` is the solutions that were in doubt before `done`.
 fn Run.next_plan(self, done: Action, doubted: [Size]) -> Plan {
   claim result.works_on(@bench)
+  claim if planner.plan(@bench) returns fresh { result.missed.size <= fresh.missed.size }
 
   assessed = assess(@bench)
   if in_doubt(assessed) != doubted { return planner.plan(@bench) }

@@ -1,6 +1,6 @@
 import ./bench { Spill, Transfer, stock }
 import ./samples { lead, lead_for, reading, rejection, stamp, tenfold }
-import ./setup { Flask, FlaskCount, PositiveVolume, Strength, Target }
+import ./setup { Concentration, Flask, FlaskCount, PositiveVolume, Strength, Target }
 
 fn start(setup: Setup) -> Run { Run("Lead", setup, stamp()) }
 
@@ -89,6 +89,27 @@ test "a mistyped reading that's put right doesn't cost a target" {
   run.record(reading(1, 10))
   run.record(reading(1, 100))
   expect run.plan.missed == []
+}
+
+test "at any step, mistyping any solution's reading and putting it right costs no target" {
+  set_time_limit(120s)
+  strengths = List<Strength>.filled_by(4, at => Concentration(0.1) * 10.pow(at))
+  var run = start(tenfold_only(each(2, 3, 4), strengths.filter(_ => each(true, false)) + [0.01]))
+  missed = run.plan.missed.size
+  while run.plan.steps.first() is some(step) {
+    run.record(copy step)
+    for number, exact in assess(run.bench).strengths {
+      var mistyped = copy run
+      mistyped.record(reading(number, 0))
+      mistyped.record(
+        reading(
+          number,
+          Concentration.from_float(exact.to_float(), :half_even) else panic("it fits"),
+        )
+      )
+      expect mistyped.plan.missed.size <= missed
+    }
+  }
 }
 
 test "a target that was missed is planned once a way to it turns up" {
