@@ -83,7 +83,10 @@ fn expect_sound_guide(start: Run) {
   for done, step in guide.steps {
     if step.entry is :transfer(transfer) { expect_sensible(run, transfer) }
     expect run.record(step.entry) succeeds
-    if Guide("id", run).steps != guide.steps[done + 1..] { kept_its_steps = false }
+    if Guide("id", run).steps != guide.steps[done + 1..]
+        and run.plan.missed.size >= start.plan.missed.size {
+      kept_its_steps = false
+    }
   }
 
   reached = Guide("id", run).targets
@@ -96,7 +99,8 @@ fn expect_sound_guide(start: Run) {
   } {
     expect kept_its_steps
   } else {
-    expect planner.plan(start.bench).missed.size > start.plan.missed.size
+    sparing = planner.plan_around(start.bench, assess(start.bench))
+    expect sparing.missed.size > start.plan.missed.size
   }
 }
 

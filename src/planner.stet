@@ -1,7 +1,7 @@
 // Plans the steps that are left. The search only proposes them: a plan is rehearsed on a copy of
 // the bench, under the same rules and exact arithmetic as recorded work, to learn what it achieves.
 import server/store
-import ./assessment { assess }
+import ./assessment { Assessment, assess }
 import ./bench { Action, Bench }
 import ./bench_rules { allows }
 import ./draft { Draft }
@@ -65,11 +65,25 @@ pub fn rehearse(take bench: Bench, take steps: List<Action>) -> Plan {
   Plan { steps, missed }
 }
 
-// Keeps the standards that are on the bench, and makes as many of the others as it finds a way to.
+// Reaches as many targets as it finds a way to. It keeps the standards that are on the bench,
+// unless that would miss more.
 pub fn plan(bench: Bench) -> Plan {
   claim result.works_on(bench)
 
   assessed = assess(bench)
+  sparing = plan_around(bench, assessed)
+  if sparing.missed.is_empty() or assessed.standards.all(it => it is none) { return sparing }
+
+  // A standard may hold the flask or the liquid that another target needs, and can be made again.
+  no_standards = List<Size?>.filled(assessed.standards.size, none)
+  remaking = plan_around(bench, Assessment { ..assessed, standards: no_standards })
+  if remaking.missed.size < sparing.missed.size { remaking } else { sparing }
+}
+
+// Spares the standards that `assessed` names, and plans the other targets.
+pub fn plan_around(bench: Bench, assessed: Assessment) -> Plan {
+  claim result.works_on(bench)
+
   var wanted = List<Target>()
   for at, target in bench.setup.targets {
     if assessed.standards[at] is none { wanted.push(target) }

@@ -146,15 +146,43 @@ fn in_doubt(assessed: Assessment) -> List<Size> {
 fn Run.next_plan(self, done: Action, doubted: [Size]) -> Plan {
   claim result.works_on(@bench)
   claim if planner.plan(@bench) returns fresh { result.missed.size <= fresh.missed.size }
+  claim if @rest_of_plan(done) returns some(rest)
+      and assess(@bench) returns now
+      and not draws_from_doubt(rest, now) {
+    result.missed.size <= rest.missed.size
+  }
 
   assessed = assess(@bench)
-  if in_doubt(assessed) != doubted { return planner.plan(@bench) }
   kept = @rest_of_plan(done) else return planner.plan(@bench)
-  if not uses_up_confirmed_standard(kept, @bench, assessed) { return kept }
+  if draws_from_doubt(kept, assessed) { return planner.plan(@bench) }
 
-  // Having to confirm a target again is better than missing another.
+  // The technician may have read ahead, so steps don't change without a reason.
+  is_upset = in_doubt(assessed) != doubted
+  flaws = Flaws(kept, @bench, assessed)
+  if flaws == Flaws {} and not is_upset { return kept }
+
   fresh = planner.plan(@bench)
-  if fresh.missed.size <= kept.missed.size { fresh } else { kept }
+  fresh_flaws = Flaws(fresh, @bench, assessed)
+  if fresh_flaws < flaws or (fresh_flaws == flaws and is_upset) { fresh } else { kept }
+}
+
+fn draws_from_doubt(plan: Plan, assessed: Assessment) -> Bool {
+  doubted = in_doubt(assessed)
+  plan.steps.any(step => step is :transfer(transfer) and doubted.has(transfer.source))
+}
+
+// What's wrong with a plan, worst first. Having to confirm a target again is better than missing
+// another.
+data Flaws { misses: Int = 0, uses_up_standard: Bool = false }
+Flaws is Ordered
+
+fn Flaws.new(plan: Plan, bench: Bench, assessed: Assessment) -> Flaws {
+  claim result.misses == plan.missed.size
+
+  Flaws {
+    misses: plan.missed.size,
+    uses_up_standard: uses_up_confirmed_standard(plan, bench, assessed),
+  }
 }
 
 // A passing reading can make a standard of a solution that the plan took for a spare.
@@ -176,8 +204,7 @@ fn left_after(plan: Plan, bench: Bench, number: Size) -> Milliliters {
   left_ml
 }
 
-// Returns what's left of the plan after `done`, if it still achieves as much as it did. The
-// technician may have read ahead, so steps don't change without a reason.
+// Returns what's left of the plan after `done`, if its steps can still be taken.
 fn Run.rest_of_plan(self, done: Action) -> Plan? {
   var steps = copy @plan.steps
   if steps.first() is some(next) and carries_out(done, next) {
@@ -186,8 +213,7 @@ fn Run.rest_of_plan(self, done: Action) -> Plan? {
     return none
   }
 
-  rest = planner.rehearse(@bench, steps) catch _ { return none }
-  if rest.missed == @plan.missed { rest } else { none }
+  planner.rehearse(@bench, steps) catch _ { return none }
 }
 
 // A transfer carries out its step even if the amounts were off.
