@@ -1,4 +1,4 @@
-import ./bench { Spill, Transfer, stock }
+import ./bench { Draw, Spill, Transfer, stock }
 import ./samples { lead, lead_for, reading, rejection, stamp, tenfold }
 import ./setup { Concentration, Flask, FlaskCount, PositiveVolume, Strength, Target }
 
@@ -63,6 +63,14 @@ test "a transfer that wasn't planned counts toward the targets" {
   run.record(:transfer(tenfold(run.bench, stock)))
   finish(edit run)
   expect assess(run.bench).standards == [2, 1]
+}
+
+test "a slip that hits the target leaves nothing more to make" {
+  // The first step is meant to make an intermediate in a 50 mL flask.
+  var run = start(Setup { ..lead(), targets: [Target { strength: 2, volume_ml: 20 }] })
+  :transfer(planned) = copy run.plan.steps[0] else panic("the sample needs no rinsing")
+  run.record(:transfer(Transfer { ..planned, draws: [Draw { pipette: "P1000", volume_ml: 0.1 }] }))
+  expect assess(run.bench).standards == [1] and run.plan.steps == []
 }
 
 test "the steps stop counting on a spare solution once its reading makes it the standard" {
