@@ -3,7 +3,7 @@ import ./bench { Discard, Measured, Spill }
 import ./planner
 import ./random_setups { feasible_setup, pick }
 import ./samples { bench_from, lead, lead_for, reading, rejection, stamp, tenfold }
-import ./setup { Concentration, Setup }
+import ./setup { Concentration, Setup, Strength, Target }
 
 test "an instruction names each pipette once" {
   (bulk, rest) =
@@ -110,5 +110,37 @@ test "the guide can be followed to its end after each of many mixed entries" (se
   for _ in 0..40 {
     run.record(random_entry(edit rng, run)) catch _ { continue }
     expect_sound_guide(run)
+  }
+}
+
+test "whatever is drawn by mistake, each solution in the steps is a source or a standard" {
+  set_time_limit(120s)
+  strengths: List<Strength> = [each(200, 20, 2), each(10, 1, 0.2)]
+  var run = Run(
+    "Lead",
+    Setup { ..lead(), targets: strengths.map(strength => Target { strength, volume_ml: 20 }) },
+    stamp(),
+  )
+
+  while run.plan.steps.first() is some(:transfer(planned)) {
+    for pipette in lead().pipettes {
+      for volume_ml in [pipette.min_ml, pipette.max_ml] {
+        var slipped = copy run
+        draws: List<Draw> = [Draw { pipette: pipette.name, volume_ml }]
+        slipped.record(:transfer(Transfer { ..planned, draws }))
+        expect_each_step_needed(slipped)
+      }
+    }
+
+    run.record(:transfer(copy planned))
+  }
+}
+
+fn expect_each_step_needed(start: Run) {
+  var bench = copy start.bench
+  for step in Guide("id", start).steps { bench.apply(step.entry) }
+  standards = assess(bench).standards
+  for number in start.bench.solutions.size..bench.solutions.size {
+    expect standards.has(number) or bench.solutions.any(it => it.made_by?.source == number)
   }
 }
