@@ -30,7 +30,7 @@
 - A plan sets a pipette to its minimum plus whole steps. A recorded draw can be any volume in its range.
 - A plan uses at most two pipette settings in a transfer, and at most 8 new transfers for a target. It favors few steps, low uncertainty and small flasks, and pours a solution away only when it needs the flask.
 - The steps are planned again when they can't be taken or would draw from a solution in doubt, and after an unplanned transfer. Otherwise they stay, unless a fresh plan is better, or is as good and a solution has just fallen into doubt or been cleared. So a step may ask for a flask to be poured out and rinsed that's already empty.
-- The better plan is the one that misses fewer targets, and then the one that spares the confirmed standards. So one of those is only used up if planning around it would miss more targets.
+- The better plan is the one that misses fewer targets, then the one that spares the confirmed standards, and then the one that makes no needless solution. So a confirmed standard is only used up if planning around it would miss more targets.
 - A target is `no_plan_found` whenever the steps would leave it without a standard, even if it has one now.
 - A solution's latest reading is the one that counts. A passing one vouches for its ancestors. A parent is suspected if two of its branches have failed and nothing from it has passed.
 - A rejected solution's failed reading still counts against its parent, and its passing one no longer counts for it.

@@ -173,7 +173,7 @@ fn draws_from_doubt(plan: Plan, assessed: Assessment) -> Bool {
 
 // What's wrong with a plan, worst first. Having to confirm a target again is better than missing
 // another.
-data Flaws { misses: Int = 0, uses_up_standard: Bool = false }
+data Flaws { misses: Int = 0, uses_up_standard: Bool = false, has_needless_step: Bool = false }
 Flaws is Ordered
 
 fn Flaws.new(plan: Plan, bench: Bench, assessed: Assessment) -> Flaws {
@@ -182,7 +182,22 @@ fn Flaws.new(plan: Plan, bench: Bench, assessed: Assessment) -> Flaws {
   Flaws {
     misses: plan.missed.size,
     uses_up_standard: uses_up_confirmed_standard(plan, bench, assessed),
+    has_needless_step: makes_needless_solution(plan, bench),
   }
+}
+
+// A slip can hit a target early, or put a later solution off its mark. That one is then no
+// standard, and nothing is drawn from it.
+fn makes_needless_solution(plan: Plan, take bench: Bench) -> Bool {
+  for step in plan.steps {
+    bench.apply(step) catch _ { panic("a plan has been rehearsed") }
+  }
+
+  standards = assess(bench).standards
+  transfers = plan.steps.filter_map(step => if step is :transfer(it) { it } else { none })
+  transfers.any(made => {
+    not standards.has(made.solution) and not transfers.any(it => it.source == made.solution)
+  })
 }
 
 // A passing reading can make a standard of a solution that the plan took for a spare.
