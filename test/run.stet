@@ -10,13 +10,13 @@ import /src/setup { Concentration, Flask, Milliliters, Pipette, Setup, Stock, Ta
 
 data Login is Json { name: Text, password: Text }
 data Joined is Json { token: Text }
-data Created is Json { id: Text }
+pub data Created is Json { id: Text }
 data NewRun is Json { name: Text, setup: Setup }
 data Solution { ancestry: List<Int>, exact_strength: Text }
 data Record is Json { solutions: List<Solution> }
 
 // Starts the server, and waits until it says that it's ready.
-fn start() -> exec.Child {
+pub fn start() -> exec.Child {
   program = settings.program("PROGRAM") else panic("PROGRAM isn't set")
   options = exec.Start { output: :pipe, error: :inherit, overrides: exec.any_environment() }
   :started(server) = exec.start(program, options) else panic("the server didn't start")
@@ -26,7 +26,7 @@ fn start() -> exec.Child {
 
 // As many pipettes, flasks and targets as are allowed. The last target is stronger than the stock,
 // so the planner has to try everything that it can.
-fn largest_setup() -> Setup {
+pub fn largest_setup() -> Setup {
   Setup {
     unit: "mg/L",
     stock: Stock { name: "Lead", strength: 1000, uncertainty_percent: 0.2, volume_ml: 100_000 },
@@ -49,7 +49,7 @@ fn largest_setup() -> Setup {
 }
 
 // Starts a run, and records a chain of unplanned transfers, with amounts that don't cancel.
-fn record_chain(api: web.Client, lab: Str, setup: Setup, length: Size) -> Text {
+pub fn record_chain(api: web.Client, lab: Str, setup: Setup, length: Size) -> Text {
   run = api.post_json<Created>("/labs/{lab}/runs", json.encode(NewRun { name: "Lead", setup })).id
   draws = List.filled(10, Draw { pipette: "0".pad_start(200), volume_ml: 4.9999 })
   for source in 0..length {
@@ -61,12 +61,18 @@ fn record_chain(api: web.Client, lab: Str, setup: Setup, length: Size) -> Text {
   run
 }
 
-fn main() {
+pub fn sign_up() -> web.Client {
   url = settings.url("URL") else panic("URL isn't set")
-  var api = web.Client { site: web.site(url) }, server = start()
+  var api = web.Client { site: web.site(url) }
   login = Login { name: "ann", password: "a long password" }
   token = api.post_json<Joined>("/join", json.encode(login)).token
   api.auth = web.bearer_from_secret(copy token, url)
+  api
+}
+
+fn main() {
+  var server = start()
+  api = sign_up()
   lab = api.post_json<Created>("/labs", `{"name":"Water"}`).id
 
   // Each transfer has every target planned again, so the longest chain gets just one.
