@@ -12,6 +12,7 @@ import server/saved_state
 import ./access
 import ./accounts
 import ./labs
+import ./planner
 import ./privacy
 import ./runs
 import ./state { database }
@@ -23,6 +24,10 @@ claim never uses private_rows.read_as except [
   access.writer_for,
   state.State.rules,
 ]
+
+// Planning is slow, and every writer waits for a change. These two plan by `request.compute`, which
+// a change can't call.
+claim never uses planner.plan_around except [runs.prepare_run, runs.prepare_entry]
 
 fn add_routes(edit router: http.Router<Text>) {
   accounts.add_routes(edit router)

@@ -32,16 +32,19 @@ data NewRun is Json { name: Name, setup: Setup }
 fn create(caller: SignedIn<Text>, request: Request, lab: Str, new: NewRun) -> Response {
   database.read(request, state => access.viewer_for(state, caller, lab).require_manager())
   created = Stamp { by: accounts.name_of(database.members(), caller.id), at: Clock.now() }
-  prepared = request.compute(() => {
-    PreparedRun(new.name, new.setup, created) catch refusal { fail refusals.from_run(refusal) }
-  })
-
+  prepared = prepare_run(request, new.name, new.setup, created)
   database.write(request, caller, (state, tx) => {
     access.writer_for(state, tx, lab).require_manager()
     id = tx.new_id()
     run = prepared.result()
     state.runs.insert((lab, id), Private(lab, run))
     Created(Guide(id, run)).respond()
+  })
+}
+
+pub fn prepare_run(request: Request, name: Name, setup: Setup, created: Stamp) -> PreparedRun {
+  request.compute(() => {
+    PreparedRun(name, setup, created) catch refusal { fail refusals.from_run(refusal) }
   })
 }
 
@@ -77,7 +80,7 @@ fn add_entry(
   seen = load(caller, request, lab, id)
 
   // A refusal is left to the change, which first looks for a stored response to a retried request.
-  prepared = request.compute(() => PreparedEntry.of(seen, action))
+  prepared = prepare_entry(request, seen, action)
   database.write(request, caller, (state, tx) => {
     current = access.writer_for(state, tx, lab).open(state.runs.get((lab, id)))
     run = prepared?.result_for(current, action) else after(current, action)
@@ -89,6 +92,10 @@ fn add_entry(
     state.runs.put((lab, id), Private(lab, run))
     Created(Guide(id, run)).respond()
   })
+}
+
+pub fn prepare_entry(request: Request, seen: Run, action: Action) -> PreparedEntry? {
+  request.compute(() => PreparedEntry.of(seen, action))
 }
 
 fn after(take run: Run, action: Action) -> Run {
