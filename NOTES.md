@@ -27,6 +27,7 @@
 - A target's volume is what has to be left once everything else is made. A reading uses none of it up.
 - The stock itself is the standard for a target that it meets.
 - A transfer takes one source into one clean flask, in at most 10 draws. It has to give the next solution's number, so a step can't be recorded twice.
+- A run takes one entry at a time. One that waits 20 seconds for its turn gets 429 `busy`, and isn't recorded.
 - A plan sets a pipette to its minimum plus whole steps. A recorded draw can be any volume in its range.
 - A plan uses at most two pipette settings in a transfer, and at most 8 new transfers for a target. It favors few steps, low uncertainty and small flasks, and pours a solution away only when it needs the flask.
 - The steps are planned again when they can't be taken or would draw from a solution in doubt, and after an unplanned transfer. Otherwise they stay, unless a fresh plan is better, or is as good and a solution has just fallen into doubt or been cleared. So a step may ask for a flask to be poured out and rinsed that's already empty.

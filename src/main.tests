@@ -234,6 +234,23 @@ test "when several people record the same step at once, it counts once" with sce
   })
 }
 
+test "different entries that are sent at once are all recorded" with scenarios {
+  with_server(() => {
+    ann = sign_up("ann")
+    run = start_run(ann, found_lab(ann, "Water"))
+    follow_plan(ann, run)
+    entries = [reading(2, 10), reading(4, 0.3), reading(5, 0.1)]
+    simulate(only: [], () => {
+      statuses =
+        tasks.map_index(3, at => ann.post("{run}/entries", json.encode(entries[at])).status())
+      expect statuses == [201, 201, 201]
+    })
+
+    record = json.decode<Record>(ann.get("{run}/record").body)
+    expect record.solutions.map(it => it.reading) == [none, none, 10, none, 0.3, 0.1]
+  })
+}
+
 test "a rejection isn't lost to a transfer that's recorded at the same time" with scenarios {
   with_server(() => {
     ann = sign_up("ann")

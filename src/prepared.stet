@@ -20,10 +20,10 @@ pub fn PreparedRun.result(self) -> Run {
 pub type PreparedEntry { before: Run, action: Action, after: Run }
   claim @after.follows(@before, @action)
 
-// Returns none if the run refuses the action.
-pub fn PreparedEntry.of(take before: Run, take action: Action) -> PreparedEntry? {
+// Fails if the run refuses the action.
+pub fn PreparedEntry.new(take before: Run, take action: Action) -> PreparedEntry {
   var after = copy before
-  after.record(action) catch _ { return none }
+  after.record(action)
   PreparedEntry { before, action, after }
 }
 

@@ -32,3 +32,7 @@ pub fn from_bench(refusal: Refusal) -> Error {
     :not_enough_left => error.conflict("That's more than is left of the solution.", code)
   }
 }
+
+pub fn busy() -> Error {
+  error.new(429, "This run is busy with other entries. Send yours again.", code: "busy")
+}

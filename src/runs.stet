@@ -1,9 +1,11 @@
-// The routes for a laboratory's runs. Planning can take a fifth of a second, and every writer waits
+// The routes for a laboratory's runs. Planning can take a second or more, and every writer waits
 // for a change, so it's done before the change begins.
+import error
 import json { Json }
 import server/http { Created, Reply, Request, Response, SignedIn }
 import server/private_rows { Private }
 import server/saved_state { Tx }
+import server/slots
 import server/verbs { Verbs }
 import ./access
 import ./accounts
@@ -77,36 +79,52 @@ fn add_entry(
   id: Str,
   action: Action,
 ) -> Response {
-  seen = load(caller, request, lab, id)
+  // A run takes one entry at a time, so that none overtakes another that's being planned. Only its
+  // staff can wait for a turn.
+  database.read(request, state => { _ = access.viewer_for(state, caller, lab) })
+  response = slots.run_when_free("run {lab} {id}", () => 1, 20s, () => {
+    outcome = prepare_entry(request, load(caller, request, lab, id), action)
+    database.write(request, caller, (state, tx) => {
+      current = access.writer_for(state, tx, lab).open(state.runs.get((lab, id)))
+      run = outcome.result_for(current, action)
+      state.entries.insert((lab, id, run.entry_count), Private(lab, Entry {
+        action,
+        recorded: stamp(tx),
+      }))
 
-  // A refusal is left to the change, which first looks for a stored response to a retried request.
-  prepared = prepare_entry(request, seen, action)
-  database.write(request, caller, (state, tx) => {
-    current = access.writer_for(state, tx, lab).open(state.runs.get((lab, id)))
-    run = prepared?.result_for(current, action) else after(current, action)
-    state.entries.insert((lab, id, run.entry_count), Private(lab, Entry {
-      action,
-      recorded: stamp(tx),
-    }))
+      state.runs.put((lab, id), Private(lab, run))
+      Created(Guide(id, run)).respond()
+    })
+  })
 
-    state.runs.put((lab, id), Private(lab, run))
-    Created(Guide(id, run)).respond()
+  response else fail refusals.busy()
+}
+
+// A refusal is left to the change, which first looks for a stored response to a retried request.
+pub type Outcome = accepted(PreparedEntry) | refused(error.Error)
+
+pub fn prepare_entry(request: Request, seen: Run, action: Action) -> Outcome {
+  request.compute(() => {
+    prepared = PreparedEntry(seen, action) catch failure {
+      return Outcome.refused(match failure {
+        Refusal(refusal) => refusals.from_bench(refusal)
+        RunRefusal(refusal) => refusals.from_run(refusal)
+      })
+    }
+
+    Outcome.accepted(prepared)
   })
 }
 
-pub fn prepare_entry(request: Request, seen: Run, action: Action) -> PreparedEntry? {
-  request.compute(() => PreparedEntry.of(seen, action))
-}
+// A sign-off doesn't wait for a turn, so it may have come since the entry was prepared.
+fn Outcome.result_for(self, current: Run, action: Action) -> Run {
+  claim if succeeds { result.follows(current, action) }
 
-fn after(take run: Run, action: Action) -> Run {
-  run.record(action) catch failure {
-    fail match failure {
-      Refusal(refusal) => refusals.from_bench(refusal)
-      RunRefusal(refusal) => refusals.from_run(refusal)
-    }
+  if current.signed is not none { fail refusals.from_run(:signed_off) }
+  match self {
+    :accepted(prepared) => prepared.result_for(current, action) else fail refusals.busy()
+    :refused(refusal) => fail refusal
   }
-
-  run
 }
 
 data EntryView { number: Int, recorded: Stamp, entry: Action }
