@@ -5,6 +5,12 @@
 - **How far can a flask be overfilled?** Up to a tenth over its mark is accepted. More is taken for a typing mistake, since later steps would count on liquid that the flask can't hold.
 - **Can a mistyped amount be corrected?** Not today, since entries are never rewritten. The solution has to be rejected and made again. A mistyped reading is put right by sending another.
 - **Can a record be withdrawn?** Not today. A solution that's found to be wrong after its run was signed off can't be rejected there.
+- **Does a pipette's error repeat from one transfer to the next?** It's taken not to, which understates the uncertainty of a serial dilution. Three tenfold steps with one 10 mL bulb are reported as 0.49%, and would be 0.75% if it did. A change would alter signed records too, since they're worked out on each read, so those would have to be stored first.
+- **Should a record show earlier readings?** It shows only the latest, so a standard that failed and then passed is signed as passed. The others are in the run's entries. A reading can't be withdrawn either, even if it was sent for the wrong solution, and one is accepted for a solution that's been poured away.
+- **Should a suspect be kept until it's been read again?** If a plan needs a flask, it first pours away a solution that's in doubt, even while the advice is to read it again. Keeping it would cost a good solution, or hold up the run.
+- **What should the guide of a full run say?** It still lists steps, though after 200 transfers or 2,000 entries they can't be recorded. It could show their targets as `no_plan_found`.
+- **Is a blank a target?** A strength of 0 is refused, so a calibration's blank isn't in the record.
+- **Should sign-up be open to anyone?** It is, and nothing is ever deleted. The limits below still let one account store enough runs to fill the server's memory, which would stop every laboratory's writes.
 - **Should an email address be allowed as a name?** It's refused, as is any name with an @ after its first character. Nothing here can confirm an address, so a stranger could take a colleague's and be appointed in their place. An account that already has such a name can log in, but can't be appointed.
 
 ## Rules that must always hold

@@ -30,7 +30,7 @@ api $run/sign-off '{}'  # Solution 2 has "ancestry":[1,0] and "exact_strength":"
 ## Routes
 | Route | What it does |
 |-|-|
-| `POST /join`, `/login`, `/logout` | Accounts. The first two take `name` and `password`, and return a bearer `token`. |
+| `POST /join`, `/login`, `/logout` | Accounts. The first two take `name` (not an email address) and `password`, and return a bearer `token`. |
 | `POST /labs`, `GET /labs` | Founds a laboratory, with you as its manager, or lists yours. |
 | `GET /labs/:lab/staff` | Lists its staff. |
 | `PUT`, `DELETE /labs/:lab/staff/:name` | A manager appoints someone, with a `role` of `manager` or `technician`, or dismisses them. |
@@ -55,7 +55,7 @@ Solutions are numbered as they're made, and the stock is 0. Each step in the gui
 | `reading` | `strength` | The analyzer measured this, in the run's unit. |
 | `reject` | `reason` | It was wrongly made, and so was everything made from it. |
 
-**Uncertainty** is expanded, with k = 2. It combines the stock's certificate with the tolerance of each pipette and flask in the solution's ancestry, taken as rectangular distributions. Within one transfer, a pipette's error is taken to repeat with each filling. A fill's distance from the mark counts as more tolerance.
+**Uncertainty** is expanded, with k = 2. It combines the stock's certificate with the tolerance of each pipette and flask in the solution's ancestry, taken as rectangular distributions. Within one transfer, a pipette's error is taken to repeat with each filling, but separate transfers are taken to be independent. A fill's distance from the mark counts as more tolerance.
 
 ## How it's checked
 The proofs are about calls that return, so they don't rule out a panic, which fails one request and saves nothing. They take the store's library on trust.
@@ -69,6 +69,10 @@ The proofs are about calls that return, so they don't rule out a panic, which fa
 - It shows each solution's amounts, ancestry, latest reading and rejection as they are on the bench.
 - Each strength is the exact fraction that follows from those amounts. That it's in its *lowest* terms is only tested.
 - An unsigned run can be signed off exactly when every target has enough of a solution that isn't rejected, is within tolerance, passed its latest reading, and has no ancestor whose latest reading failed. The standard that the record names is then such a solution, and isn't in doubt. No solution is the standard for two targets.
+
+**Proved of the guide,** up to where it's turned into JSON.
+- It shows `no_plan_found` for just the targets that its steps would leave without a standard.
+- After an entry, it misses no more targets than a fresh plan would. Whether a fresh plan misses any that could be made is only tested.
 
 **Proved of every route that saves,** including any that's added later. All but the last are also checked on each write.
 - Only managers start and sign runs, and only staff add to them. A role comes from founding a laboratory, or from another manager.
@@ -86,8 +90,10 @@ The proofs are about calls that return, so they don't rule out a panic, which fa
 **Only tested:**
 - That a route saves the action that was sent, and replies with the right guide or record as JSON.
 - That the planner finds a plan, draws from nothing in doubt, and spares confirmed standards. One test takes random runs through 40 mixed entries, and follows the guide to its end after each.
-- The guide's wording and each target's `progress`, which solutions are named as suspects, and when a shared parent is in doubt.
+- That any volume which one pipette can measure is found, that correcting a reading costs no target, and that a slip leaves no needless step.
+- The guide's wording and the other kinds of `progress`, which solutions are named as suspects, and when a shared parent is in doubt.
 - The uncertainties and approximate strengths. A signed record is worked out afresh from its run on each read, so one test pins a record's figures.
 - What outsiders can learn from the other routes, simultaneous requests, and recovery from crashes.
+- That whoever can sign up can be appointed.
 
-The planner doesn't try every chain of dilutions. So its plan may not be the best, and `no_plan_found` doesn't show that a target is impossible. The largest setup takes it about a fifth of a second.
+The planner doesn't try every chain of dilutions. So its plan may not be the best, and `no_plan_found` doesn't show that a target is impossible. It can also, rarely, fail to find its way back to a plan that it had before a mistyped reading. The largest setup takes it about a tenth of a second, and a second or so with 200 solutions on the bench. The compiler checks that planning is never done while other writes wait, and [slow/crowd.stet](slow/crowd.stet) times them.
