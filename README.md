@@ -90,10 +90,10 @@ The proofs are about calls that return, so they don't rule out a panic, which fa
 **Only tested:**
 - That a route saves the action that was sent, and replies with the right guide or record as JSON.
 - That the planner finds a plan, draws from nothing in doubt, and spares confirmed standards. One test takes random runs through 40 mixed entries, and follows the guide to its end after each.
-- That any volume which one pipette can measure is found, that correcting a reading costs no target, and that a slip leaves no needless step.
+- That any volume which one pipette can measure is found, that tenfold series survive a mistyped reading, and that a slip leaves no needless step.
 - The guide's wording and the other kinds of `progress`, which solutions are named as suspects, and when a shared parent is in doubt.
 - The uncertainties and approximate strengths. A signed record is worked out afresh from its run on each read, so one test pins a record's figures.
 - What outsiders can learn from the other routes, simultaneous requests, and recovery from crashes.
 - That whoever can sign up can be appointed.
 
-The planner doesn't try every chain of dilutions. So its plan may not be the best, and `no_plan_found` doesn't show that a target is impossible. It can also, rarely, fail to find its way back to a plan that it had before a mistyped reading. The largest setup takes it about a tenth of a second, and a second or so with 200 solutions on the bench. The compiler checks that planning is never done while other writes wait, and [slow/crowd.stet](slow/crowd.stet) times them.
+The planner doesn't try every chain of dilutions. So its plan may not be the best, and `no_plan_found` doesn't show that a target is impossible. It can also, rarely, fail to find its way back to a plan that it had before a mistyped reading. The largest setup takes it about a tenth of a second, and a second or so with 200 solutions on the bench. The compiler checks that planning is never done inside a change to the store, where it would hold up every write. [slow/crowd.stet](slow/crowd.stet) times that.
