@@ -61,11 +61,13 @@ pub fn record_chain(api: web.Client, lab: Str, setup: Setup, length: Size) -> Te
   run
 }
 
-pub fn sign_up() -> web.Client {
+pub fn sign_up() -> web.Client { enter_by("/join") }
+
+pub fn enter_by(route: Url) -> web.Client {
   url = settings.url("URL") else panic("URL isn't set")
   var api = web.Client { site: web.site(url) }
   login = Login { name: "ann", password: "a long password" }
-  token = api.post_json<Joined>("/join", json.encode(login)).token
+  token = api.post_json<Joined>(route, json.encode(login)).token
   api.auth = web.bearer_from_secret(copy token, url)
   api
 }
