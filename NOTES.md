@@ -19,7 +19,7 @@
 3. A solution's strength is the exact fraction that follows from the amounts that were actually recorded.
 4. Rejecting a solution also rejects everything made from it, and nothing else.
 5. A record is never signed off with a standard that's rejected, in doubt, off its target, or without a passing reading.
-6. What's been recorded is never rewritten, and a signed record never changes.
+6. What's been recorded is never rewritten, and a signed record never changes, even when the program does.
 7. Only a laboratory's own staff see or change its work.
 8. A run's solutions change only as its entries say.
 9. The steps in a guide have been rehearsed on the bench as it is now.

@@ -172,8 +172,7 @@ test "a manager signs a run off once its standards have passed" with scenarios {
   })
 }
 
-// A record is worked out again each time that it's read, so a change to the code that alters these
-// figures would also alter records that have been signed. They were worked out apart from it.
+// These figures were worked out apart from the code.
 test "each kind of entry reaches the signed record as it was sent" with scenarios {
   entries = [
     `{"action":"transfer","solution":1,"source":0,"draws":[{"pipette":"10 mL","volume_ml":10},{"pipette":"P1000","volume_ml":0.137}],"flask_ml":100,"filled_ml":100.3}`,

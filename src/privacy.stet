@@ -3,17 +3,19 @@ import error
 import server/http { SignedIn }
 import server/private_rows { Private }
 import ./run { Run }
-import ./runs
+import ./runs { FoundRecord }
 import ./state { State }
 
-type Outcome = found(Run) | refused(error.Error)
+type Outcome = found(Run, FoundRecord) | refused(error.Error)
 
 fn outcome_of(state: State, caller: SignedIn<Text>, lab: Str, id: Str) -> Outcome {
-  :found(runs.find(state, caller, lab, id) catch refusal { return :refused(refusal) })
+  run = runs.find(state, caller, lab, id) catch refusal { return :refused(refusal) }
+  record = runs.find_record(state, caller, lab, id) catch refusal { return :refused(refusal) }
+  :found(run, record)
 }
 
-// Adding or changing a laboratory's run makes no difference to an outsider, whichever guide or
-// record they ask for. `fails nothing` makes sure that refusals are compared too.
+// Adding, changing or signing a laboratory's run makes no difference to an outsider, whichever
+// guide or record they ask for. `fails nothing` makes sure that refusals are compared too.
 pub fn run_is_hidden_from_outsiders(
   edit state: State,
   caller: SignedIn<Text>,
@@ -21,12 +23,14 @@ pub fn run_is_hidden_from_outsiders(
   lab: Str,
   id: Str,
   secret: Run,
+  signed_record: Text?,
 ) -> ProofOnly<Bool> fails nothing {
   claim result
 
   if state.staff.has((lab, caller.id)) { return proof_only(true) }
   before = outcome_of(state, caller, asked.0, asked.1)
   state.runs.put((lab, id), Private(lab, secret))
+  if signed_record is some(text) { state.signed_records.put((lab, id), Private(lab, text)) }
   after = outcome_of(state, caller, asked.0, asked.1)
   proof_only(identical(before, after))
 }

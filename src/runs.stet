@@ -11,6 +11,7 @@ import ./access
 import ./accounts
 import ./bench { Action, Refusal }
 import ./guide { Guide }
+import ./old_record
 import ./paging
 import ./prepared { PreparedEntry, PreparedRun }
 import ./record { Record }
@@ -150,19 +151,25 @@ fn list_entries(
   })
 }
 
-fn show_record(caller: SignedIn<Text>, request: Request, lab: Str, id: Str) -> Record {
-  Record(load(caller, request, lab, id))
+fn show_record(caller: SignedIn<Text>, request: Request, lab: Str, id: Str) -> Response {
+  match database.read(request, state => find_record(state, caller, lab, id)) {
+    :draft(run) => http.json_of(200, Record(run))
+    :signed(text) => http.json(200, text)
+    :signed_before_storing(run) => http.json(200, old_record.text(run))
+  }
 }
 
-// Responds with the final record.
+// Responds with the final record. Its text is stored, so that no later release can change it.
 fn sign_off(caller: SignedIn<Text>, request: Request, lab: Str, id: Str) -> Response {
   database.write(request, caller, (state, tx) => {
     viewer = access.writer_for(state, tx, lab)
     viewer.require_manager()
     var run = viewer.open(state.runs.get((lab, id)))
     run.sign_off(stamp(tx)) catch refusal { fail refusals.from_run(refusal) }
+    text = json.encode(Record(run))
     state.runs.put((lab, id), Private(lab, run))
-    http.json_of(200, Record(run))
+    state.signed_records.insert((lab, id), Private(lab, text))
+    http.json(200, text)
   })
 }
 
@@ -170,9 +177,24 @@ fn load(caller: SignedIn<Text>, request: Request, lab: Str, id: Str) -> Run {
   database.read(request, state => find(state, caller, lab, id))
 }
 
-// A guide or a record is made from this alone, so privacy.stet's proof covers both.
+// A guide is made from this alone, so privacy.stet's proof covers it.
 pub fn find(state: State, caller: SignedIn<Text>, lab: Str, id: Str) -> Run {
   access.viewer_for(state, caller, lab).open(state.runs.get((lab, id)))
+}
+
+pub type FoundRecord = draft(Run) | signed(Text) | signed_before_storing(Run)
+
+// The same for a record.
+pub fn find_record(state: State, caller: SignedIn<Text>, lab: Str, id: Str) -> FoundRecord {
+  // Once a record has been stored, that's what is shown.
+  claim if succeeds and state.signed_records.row((lab, id)) is some(row) {
+    result is :signed(text) and row == Private(lab, text)
+  }
+
+  viewer = access.viewer_for(state, caller, lab)
+  if state.signed_records.get((lab, id)) is some(stored) { return :signed(viewer.open(stored)) }
+  run = viewer.open(state.runs.get((lab, id)))
+  if run.signed is none { :draft(run) } else { :signed_before_storing(run) }
 }
 
 fn stamp(tx: Tx) -> Stamp {

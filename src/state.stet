@@ -32,6 +32,8 @@ pub type State {
   pub runs: store.Table<(Text, Text), Private<Run>> = store.Table(),
   // By laboratory, run and number, from 1.
   pub entries: store.Table<(Text, Text, Int), Private<Entry>> = store.Table(),
+  // By laboratory and run: the JSON that was signed. Runs that an early release signed have none.
+  pub signed_records: store.Table<(Text, Text), Private<Text>> = store.Table(),
 }
 
 pub State is store.Tables
@@ -87,7 +89,7 @@ pub State is saved_state.Stored {
   keeps_members = true
 
   fn rules(before: State, after: State, edit tx: Tx) {
-    State { labs, staff, runs, entries } = after
+    State { labs, staff, runs, entries, signed_records } = after
 
     kept_labs =
       tx.keeps_rule("a laboratory is never replaced", labs.all_old_rows(before.labs, _ => false))
@@ -162,6 +164,26 @@ pub State is saved_state.Stored {
 
     kept_is_frozen = tx.keeps_rule("a signed run never changes", is_frozen)
     proved require kept_is_frozen
+
+    kept_records = tx.keeps_rule(
+      "a signed record is never rewritten",
+      signed_records.all_old_rows(before.signed_records, _ => false),
+    )
+    proved require kept_records
+
+    is_stored = runs.all_changes(before.runs, (key, _, now) => {
+      not is_signed(now) or signed_records.has(key)
+    })
+
+    is_newly_signed = signed_records.all_changes(before.signed_records, ((lab, id), _, now) => {
+      now?.owner == lab
+        and is_signed(runs.get((lab, id)))
+        and not is_signed(before.runs.get((lab, id)))
+    })
+
+    kept_is_stored =
+      tx.keeps_rule("a record is stored just when its run is signed", is_stored and is_newly_signed)
+    proved require kept_is_stored
 
     keeps_heading = runs.all_changes(before.runs, (_, was, now) => {
       match (contents(was), contents(now)) {

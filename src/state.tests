@@ -5,7 +5,7 @@ import ./samples { lead_for, reading, rejection, stamp }
 import ./setup { Name }
 
 // Names the first rule that `user_id` would break by this edit, or returns "". Ann manages a
-// laboratory with an open run and a signed one, and Tom is its technician.
+// laboratory with an open run and two signed ones, and Tom is its technician.
 fn broken_rule(user_id: Str, make_edit: fn(edit State)) -> Text {
   var before = State {}
   add_lab(edit before, "lab", "ann")
@@ -13,6 +13,8 @@ fn broken_rule(user_id: Str, make_edit: fn(edit State)) -> Text {
   before.staff.put(("lab", "tom"), :technician)
   before.runs.put(("lab", "run"), Private("lab", open_run()))
   before.runs.put(("lab", "signed"), signed_run())
+  before.signed_records.put(("lab", "signed"), Private("lab", "as signed"))
+  before.runs.put(("lab", "signed long ago"), signed_run())
   before.entries.put(("lab", "run", 1), entry(reading(0, 1000)))
   var after = copy before, tx = saved_state.fake_tx(user_id, Moment.epoch())
   make_edit(edit after)
@@ -99,8 +101,8 @@ test "a manager starts a run, only staff change it, and it stays with them" {
 
 test "a laboratory has at most 10,000 runs" {
   run = Private("lab", new_run())
-  expect is_allowed("ann", state => for i in 2..10_000 { state.runs.put(("lab", "{i}"), run) })
-  expect not is_allowed("ann", state => for i in 2..10_001 { state.runs.put(("lab", "{i}"), run) })
+  expect is_allowed("ann", state => for i in 3..10_000 { state.runs.put(("lab", "{i}"), run) })
+  expect not is_allowed("ann", state => for i in 3..10_001 { state.runs.put(("lab", "{i}"), run) })
 }
 
 test "an entry is never rewritten" {
@@ -156,9 +158,32 @@ test "each new entry is carried out on its run" {
     .contains("each new entry is carried out on its run")
 }
 
+fn sign(edit state: State, record_owner: Str = "lab") {
+  state.runs.put(("lab", "run"), signed_run())
+  state.signed_records.put(("lab", "run"), Private(record_owner, "as signed"))
+}
+
 test "only a manager signs a run off" {
-  expect is_allowed("ann", state => state.runs.put(("lab", "run"), signed_run()))
-  expect not is_allowed("tom", state => state.runs.put(("lab", "run"), signed_run()))
+  expect is_allowed("ann", state => sign(edit state))
+  expect not is_allowed("tom", state => sign(edit state))
+}
+
+test "a signed record is never rewritten" {
+  key = ("lab", "signed")
+  rule = "a signed record is never rewritten"
+  expect broken_rule("ann", state => state.signed_records.put(key, Private("lab", "changed")))
+    .contains(rule)
+  expect broken_rule("ann", state => state.signed_records.remove(key)).contains(rule)
+}
+
+test "a record is stored just when its run is signed" {
+  rule = "a record is stored just when its run is signed"
+  expect broken_rule("ann", state => state.runs.put(("lab", "run"), signed_run())).contains(rule)
+  expect broken_rule("ann", state => sign(edit state, "other")).contains(rule)
+
+  key = ("lab", each("run", "signed long ago", "unknown"))
+  expect broken_rule("ann", state => state.signed_records.put(key, Private("lab", "added")))
+    .contains(rule)
 }
 
 test "a signed run never changes" {
