@@ -2,7 +2,7 @@
 import json
 import ./bench { Action, Bench, Draw, Measured, Reading, Rejection, Transfer }
 import ./run { Stamp }
-import ./setup { Setup, Strength, Target }
+import ./setup { Flask, FlaskCount, Milliliters, Setup, Strength, Target }
 
 pub const lead_json = """
   \{
@@ -33,6 +33,36 @@ pub fn lead() -> Setup {
 
 pub fn lead_for(strengths: [Strength]) -> Setup {
   Setup { ..lead(), targets: strengths.map(strength => Target { strength, volume_ml: 60 }) }
+}
+
+// Just the two fixed pipettes and some 100 mL flasks, with 100 mL of stock.
+pub fn bulbs_for(strengths: [Strength], flasks: FlaskCount = 6) -> Setup {
+  var setup = Setup {
+    ..lead(),
+    pipettes: lead().pipettes[1..],
+    flasks: [Flask { size_ml: 100, count: flasks, tolerance_ml: 0.1 }],
+    targets: strengths.map(strength => Target { strength, volume_ml: 50 }),
+  }
+
+  setup.stock.volume_ml = 100
+  setup
+}
+
+// Returns the transfer that takes one filling of each of these fixed pipettes up to 100 mL.
+pub fn by_bulbs(solution: Size, source: Size, volumes_ml: [Int]) -> Action {
+  draws = volumes_ml.map(ml => Draw { pipette: "{ml} mL", volume_ml: Milliliters(ml) })
+  :transfer(Transfer { solution, source, draws, flask_ml: 100, filled_ml: 100 })
+}
+
+// Three tenfold steps, and a branch that uses both pipettes again.
+pub fn branching_series() -> List<Action> {
+  [
+    by_bulbs(1, 0, [10]),
+    by_bulbs(2, 1, [10]),
+    by_bulbs(3, 2, [10]),
+    by_bulbs(4, 1, [5]),
+    by_bulbs(5, 4, [10, 10, 5]),
+  ]
 }
 
 // Returns the transfer that takes 10 mL of `source` up to 100 mL.

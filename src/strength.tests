@@ -1,5 +1,5 @@
 import ./bench { Discard, Spill, stock }
-import ./samples { bench_from, tenfold }
+import ./samples { bench_from, branching_series, bulbs_for, tenfold }
 
 fn uncertainties(bench: Bench) -> List<Text> {
   variances(bench).map(variance => expanded_percent(variance).to_fixed(3))
@@ -39,4 +39,11 @@ test "one pipette's errors add up, and different pipettes' are independent" {
   (ten, five) = (Draw { pipette: "10 mL", volume_ml: 10 }, Draw { pipette: "5 mL", volume_ml: 5 })
   bench.apply(:transfer(Transfer { ..tenfold(bench, stock), draws: [ten, five, ten] }))
   expect uncertainties(bench)[1] == "0.304"
+}
+
+test "a pipette's error repeats throughout a solution's ancestry" {
+  var bench = Bench(bulbs_for([1]))
+  for transfer in branching_series() { bench.apply(transfer) }
+  expect variances(bench).map(variance => expanded_percent(variance).to_fixed(4))
+    == ["0.2000", "0.3266", "0.5292", "0.7483", "0.4899", "0.6524"]
 }
