@@ -1,5 +1,8 @@
+import random
 import ./bench { Discard, Spill, stock }
-import ./samples { bench_from, branching_series, bulbs_for, tenfold }
+import ./random_setups { pick }
+import ./samples { bench_from, branching_series, bulbs_for, lead, tenfold }
+import ./setup { Flask, Pipette }
 
 fn uncertainties(bench: Bench) -> List<Text> {
   variances(bench).map(variance => expanded_percent(variance).to_fixed(3))
@@ -46,4 +49,61 @@ test "a pipette's error repeats throughout a solution's ancestry" {
   for transfer in branching_series() { bench.apply(transfer) }
   expect variances(bench).map(variance => expanded_percent(variance).to_fixed(4))
     == ["0.2000", "0.3266", "0.5292", "0.7483", "0.4899", "0.6524"]
+}
+
+// One thing that can be wrong. A pipette is the same one, wherever it's used.
+type Fault = pipette(Pipette) | fill(solution: Size)
+
+// The part of the stock's strength that a solution really has, if the fault is this part of its
+// tolerance.
+fn dilution_with(bench: Bench, number: Size, fault: Fault, part: F64) -> F64 {
+  made = bench.solutions[number].made_by else return 1
+  var drawn_ml = F64(made.drawn_ml()), filled_ml = F64(made.filled_ml)
+  match fault {
+    :pipette(pipette) => for draw in made.draws {
+      if draw.pipette == pipette.name { drawn_ml += part * F64(pipette.tolerance_ml) }
+    }
+    :fill(solution) => if solution == number {
+      flask = bench.setup.flask(made.flask_ml) else panic("it was accepted")
+      filled_ml += part * (F64(flask.tolerance_ml) + (filled_ml - F64(flask.size_ml)).abs())
+    }
+  }
+
+  dilution_with(bench, made.source, fault, part) * drawn_ml / filled_ml
+}
+
+fn random_bench(edit rng: random.Rng) -> Bench {
+  var bench = Bench(Setup { ..lead(), flasks: lead().flasks.map(it => Flask { ..it, count: 20 }) })
+  for solution in 1..=12 {
+    draws = List.filled_by(1 + rng.below(4), _ => {
+      pipette = pick(edit rng, bench.setup.pipettes)
+      Draw { pipette: pipette.name, volume_ml: pick(edit rng, [pipette.min_ml, pipette.max_ml]) }
+    })
+
+    flask_ml = pick(edit rng, bench.setup.flasks).size_ml
+    filled_ml = flask_ml + Milliliters(0.4) * pick(edit rng, [0, 0, -1, 3])
+    source = rng.below(solution)
+    bench.apply(:transfer(Transfer { solution, source, draws, flask_ml, filled_ml })) catch _ {
+      break
+    }
+  }
+
+  bench
+}
+
+test "an uncertainty is what each fault in the glassware would do to the strength" (seed: Int) {
+  var rng = random.new(seed)
+  bench = random_bench(edit rng)
+  faults =
+    bench.setup.pipettes.map(it => Fault.pipette(it)) + bench.numbers().map(it => Fault.fill(it))
+
+  for number, variance in variances(bench) {
+    from_glassware = faults.sum(fault => {
+      ratio = dilution_with(bench, number, fault, 1e-4) / dilution_with(bench, number, fault, -1e-4)
+      (ratio.ln() / 2e-4).powi(2) / 3
+    })
+
+    // The stock's 0.2% is two standard uncertainties.
+    expect (variance / (0.001.powi(2) + from_glassware) - 1).abs() < 1e-6
+  }
 }
