@@ -5,7 +5,6 @@
 - **How far can a flask be overfilled?** Up to a tenth over its mark is accepted. More is taken for a typing mistake, since later steps would count on liquid that the flask can't hold.
 - **Can a mistyped amount be corrected?** Not today, since entries are never rewritten. The solution has to be rejected and made again. A mistyped reading is put right by sending another.
 - **Can a record be withdrawn?** Not today. A solution that's found to be wrong after its run was signed off can't be rejected there.
-- **Does a pipette's error repeat from one transfer to the next?** It's taken not to, which understates the uncertainty of a serial dilution. Three tenfold steps with one 10 mL bulb are reported as 0.49%, and would be 0.75% if it did. A change would alter signed records too, since they're worked out on each read, so those would have to be stored first.
 - **Should a record show earlier readings?** It shows only the latest, so a standard that failed and then passed is signed as passed. The others are in the run's entries. A reading can't be withdrawn either, even if it was sent for the wrong solution, and one is accepted for a solution that's been poured away.
 - **Should a suspect be kept until it's been read again?** If a plan needs a flask, it first pours away a solution that's in doubt, even while the advice is to read it again. Keeping it would cost a good solution, or hold up the run.
 - **What should the guide of a full run say?** It still lists steps, though after 200 transfers or 2,000 entries they can't be recorded. It could show their targets as `no_plan_found`.
@@ -43,6 +42,7 @@
 - A rejected solution's failed reading still counts against its parent, and its passing one no longer counts for it.
 - A suspect and everything made from it are in doubt. No plan draws from them and none is a standard, but only a person rejects them. The stock is only in doubt if its own reading failed.
 - Any of the staff can reject a solution. It then counts as poured away, and its flask as free.
+- In comparing plans, each transfer's errors are taken to be independent, so a plan doesn't avoid using a pipette twice.
 - A large uncertainty is reported, and doesn't stop a sign-off.
 - Volumes have up to 4 decimal places and are at most 100,000 mL. Strengths have up to 9, and are at most 1,000,000,000. Names and reasons have up to 200 bytes.
 - A setup has at most 16 pipettes, 12 sizes of flask and 20 targets. A run has at most 200 transfers and 2,000 entries, though there's always room for a rejection. Its guide may list steps that it has no room for.

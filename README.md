@@ -55,7 +55,7 @@ Solutions are numbered as they're made, and the stock is 0. Each step in the gui
 | `reading` | `strength` | The analyzer measured this, in the run's unit. |
 | `reject` | `reason` | It was wrongly made, and so was everything made from it. |
 
-**Uncertainty** is expanded, with k = 2. It combines the stock's certificate with the tolerance of each pipette and flask in the solution's ancestry, taken as rectangular distributions. Within one transfer, a pipette's error is taken to repeat with each filling, but separate transfers are taken to be independent. A fill's distance from the mark counts as more tolerance.
+**Uncertainty** is expanded, with k = 2. It combines the stock's certificate with the tolerance of each pipette and flask in the solution's ancestry, taken as rectangular distributions. A pipette's error is taken to repeat throughout the ancestry. Its share of a transfer is its tolerance, times its fillings, over the whole volume drawn, and its shares are added up before they're squared. Different pipettes, the fills and the stock are independent. A fill's distance from the mark counts as more tolerance.
 
 ## How it's checked
 The proofs are about calls that return, so they don't rule out a panic, which fails one request and saves nothing. They take the store's library on trust.

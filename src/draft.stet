@@ -38,7 +38,7 @@ pub type Draft {
 pub fn Draft.new(bench: Bench, assessed: Assessment) -> Draft {
   flasks = bench.setup.flasks
   counts = flasks.map(flask => Int(flask.count))
-  variances = strength.variances(bench)
+  variances = strength.rough_variances(bench)
   var draft = Draft { vessels: [], clean_flasks: counts, usable_flasks: counts }
   for number, solution in bench.solutions {
     flask = flasks.find_where(it => solution.flask_in_use() == it.size_ml)

@@ -202,7 +202,7 @@ test "each kind of entry reaches the signed record as it was sent" with scenario
     expect made.map(it => it.approximate_strength.to_fixed(6))
       == ["1000.000000", "101.066800", "9.927976", "0.992798"]
     expect made.map(it => it.uncertainty_percent.to_fixed(6))
-      == ["0.200000", "0.558807", "2.274903", "2.305295"]
+      == ["0.200000", "0.558807", "2.274903", "2.356774"]
   })
 }
 

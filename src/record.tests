@@ -8,10 +8,10 @@ test "the record follows the amounts that were really used" {
   record = Record(run)
   expect record.standards.map(standard => standard.solution) == [2, none, none]
 
-  // By hand: 2 × √(0.1² + (0.2² + 0.1² + 0.2² + (0.6 / 1.005)²) / 3).
+  // By hand: 2 × √(0.1² + ((0.2 + 0.2)² + 0.1² + (0.6 / 1.005)²) / 3).
   made = record.solutions[2]
   expect made.ancestry == [1, 0] and made.exact_strength == "2000/201"
-  expect made.uncertainty_percent.to_fixed(3) == "0.797"
+  expect made.uncertainty_percent.to_fixed(3) == "0.861"
 }
 
 test "solutions that are rejected or in doubt stay in the record" {

@@ -2,7 +2,7 @@
 // is stored, so neither can drift from those amounts.
 import ./bench { Bench, Draw, Transfer }
 import ./fraction { Fraction }
-import ./setup { Milliliters, Setup }
+import ./setup { Milliliters, Pipette, Setup }
 
 // A strength is the stock's, times each volume that was drawn on the way down from it...
 pub spec fn numerator(bench: Bench, number: Size) -> Int {
@@ -50,15 +50,48 @@ pub fn exact(bench: Bench) -> List<Fraction> {
 pub const coverage_factor = 2.0
 
 // Returns the square of each solution's relative standard uncertainty. A strength is a product, so
-// those of its independent factors add up.
+// those of its independent factors add up: the stock, each fill and each pipette. A pipette repeats
+// its error whenever it's used, so its shares add up over the ancestry before they're squared.
 pub fn variances(bench: Bench) -> List<F64> {
+  setup = bench.setup
+  var found = List<Errors>()
+  for solution in bench.solutions {
+    found.push(match solution.made_by {
+      none => Errors {
+        variance: stock_variance(setup),
+        shares: List.filled(setup.pipettes.size, 0.0),
+      }
+      some(transfer) => found[transfer.source].after(setup, transfer)
+    })
+  }
+
+  found.map(errors => errors.variance + errors.shares.sum(it => it.powi(2) / 3))
+}
+
+// `variance` is from the stock and the fills, and `shares` is each pipette's relative tolerance.
+data Errors { variance: F64, shares: List<F64> }
+
+fn Errors.after(self, setup: Setup, transfer: Transfer) -> Errors {
+  Errors {
+    variance: @variance + filling_variance(setup, transfer),
+    shares: List.filled_by(
+      @shares.size,
+      at => @shares[at] + share(setup.pipettes[at], transfer.draws),
+    ),
+  }
+}
+
+// Only for comparing plans. The search takes each transfer to be independent, which is quick, so
+// the solutions that are already made have to be weighed in the same way.
+pub fn rough_variances(bench: Bench) -> List<F64> {
+  setup = bench.setup
   var found = List<F64>()
   for solution in bench.solutions {
     found.push(match solution.made_by {
-      none => (F64(bench.setup.stock.uncertainty_percent) / 100 / coverage_factor).powi(2)
+      none => stock_variance(setup)
       some(transfer) => found[transfer.source]
-        + pipetting_variance(bench.setup, transfer.draws)
-        + filling_variance(bench.setup, transfer)
+        + pipetting_variance(setup, transfer.draws)
+        + filling_variance(setup, transfer)
     })
   }
 
@@ -72,14 +105,19 @@ pub fn relative_variance(tolerance_ml: F64, volume_ml: F64) -> F64 {
   (tolerance_ml / volume_ml).powi(2) / 3
 }
 
-// A pipette repeats its error each time that it's filled, so its tolerances add up before they're
-// squared.
+fn stock_variance(setup: Setup) -> F64 {
+  (F64(setup.stock.uncertainty_percent) / 100 / coverage_factor).powi(2)
+}
+
+// A pipette's tolerance for each of its fillings, as a part of all that one transfer draws.
+fn share(pipette: Pipette, draws: [Draw]) -> F64 {
+  fillings = draws.count(draw => draw.pipette == pipette.name)
+  F64(pipette.tolerance_ml * fillings) / F64(draws.sum(draw => draw.volume_ml))
+}
+
+// What the pipettes would add in one transfer, if none had been used before.
 pub fn pipetting_variance(setup: Setup, draws: [Draw]) -> F64 {
-  drawn_ml = F64(draws.sum(draw => draw.volume_ml))
-  setup.pipettes.sum(pipette => {
-    fillings = draws.count(draw => draw.pipette == pipette.name)
-    relative_variance(F64(pipette.tolerance_ml * fillings), drawn_ml)
-  })
+  setup.pipettes.sum(pipette => share(pipette, draws).powi(2) / 3)
 }
 
 // A flask is only calibrated at its mark, and any other level is judged by eye. So the distance

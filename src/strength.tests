@@ -28,7 +28,7 @@ test "a long series stays exact" {
 
 // These figures were worked out apart from this code.
 test "uncertainty grows with each dilution" {
-  expect uncertainties(bench_from([stock, 1])) == ["0.200", "0.327", "0.416"]
+  expect uncertainties(bench_from([stock, 1])) == ["0.200", "0.327", "0.529"]
 }
 
 test "filling past the mark adds uncertainty" {
