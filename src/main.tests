@@ -6,7 +6,7 @@ import server/request_search
 import server/scenarios { TestClient, anonymous, as_user, kill, power_loss, start }
 import server/two_worlds
 import ./record { Record }
-import ./samples { lead, lead_for, reading, rejection }
+import ./samples { branching_series, bulbs_for, lead, lead_for, reading, rejection }
 import ./setup { Setup, Target }
 
 fn with_server(scenario: fn()) { scenarios.run(main, scenario) }
@@ -203,6 +203,38 @@ test "each kind of entry reaches the signed record as it was sent" with scenario
       == ["1000.000000", "101.066800", "9.927976", "0.992798"]
     expect made.map(it => it.uncertainty_percent.to_fixed(6))
       == ["0.200000", "0.558807", "2.274903", "2.356774"]
+  })
+}
+
+test "a record shows the failed readings of a standard that then passed" with scenarios {
+  with_server(() => {
+    ann = sign_up("ann")
+    lab = found_lab(ann, "Water")
+    tom = hire(ann, lab, "tom")
+    run = "{lab}/runs/{ann.post("{lab}/runs", new_run("Lead", bulbs_for([1]))).text_at("id")}"
+    for at, entry in branching_series() + [reading(3, 0.7), reading(3, 1.2), reading(3, 1.01)] {
+      expect [ann, tom][at % 2].post("{run}/entries", json.encode(entry)).status() == 201
+    }
+
+    log = ann.get("{run}/entries")
+    expected: List<(Int, Text, Text)> = [
+      (6, "0.700000000", "failed"),
+      (7, "1.200000000", "failed"),
+      (8, "1.010000000", "passed"),
+    ]
+    readings = expected.map(((entry, strength, verdict)) => {
+      recorded = log.json_at("entries.{entry - 1}.recorded")
+      "\{\"entry\":{entry},\"strength\":{strength},\"verdict\":\"{verdict}\",\"recorded\":{recorded}}"
+    })
+
+    // Before it's signed, as it's signed, and afterward.
+    records = [ann.get("{run}/record"), ann.post("{run}/sign-off", ""), tom.get("{run}/record")]
+    for record in records {
+      expect record.json_at("solutions.3.readings") == "[{readings.join(",")}]"
+      expect record.json_at("solutions.3.reading") == "1.010000000"
+      expect record.text_at("solutions.3.verdict") == "passed"
+      for other in [0, 1, 2, 4, 5] { expect record.json_at("solutions.{other}.readings") == "[]" }
+    }
   })
 }
 

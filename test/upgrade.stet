@@ -14,6 +14,9 @@ const eventful_record: Str = embed "old_release/eventful.json"
 
 data Labs is Json { labs: List<Created> }
 data Runs is Json { runs: List<Created> }
+data Reading { entry: Int, verdict: Text }
+data Solution { uncertainty_percent: F64, readings: List<Reading> }
+data Record is Json { solutions: List<Solution> }
 
 fn record_text(api: web.Client, lab: Str, run: Str) -> Text {
   api.get_json<json.RawJson>("/labs/{lab}/runs/{run}/record").text()
@@ -26,11 +29,24 @@ fn main() {
   api = enter_by("/login")
   lab = api.get_json<Labs>("/labs").labs[0].id
   runs = api.get_json<Runs>("/labs/{lab}/runs").runs
-  [eventful, _unsigned, signed] = runs else panic("a run is lost")
+  [eventful, unsigned, signed] = runs else panic("a run is lost")
 
   if record_text(api, lab, signed.id) != signed_record.trim()
       or record_text(api, lab, eventful.id) != eventful_record.trim() {
     panic("a signed record has changed")
+  }
+
+  // The same entries as in the signed run.
+  draft = json.decode<Record>(record_text(api, lab, unsigned.id))
+  standard = draft.solutions[3]
+  if standard.uncertainty_percent.to_fixed(4) != "0.7483" { panic("an uncertainty is wrong") }
+  if standard.readings.map(it => "{it.entry} {it.verdict}")
+      != ["6 failed", "7 failed", "8 passed"] {
+    panic("the earlier readings aren't shown")
+  }
+
+  if api.post_json<Record>("/labs/{lab}/runs/{unsigned.id}/sign-off", "\{}") != draft {
+    panic("what was signed isn't what was shown")
   }
 
   _ = exec.stop(server, :term, 10s)
