@@ -1,6 +1,6 @@
 // Where a bench stands: which readings passed, what's suspect, and which solution is the standard
 // for each target.
-import ./bench { Bench }
+import ./bench { Bench, Measured }
 import ./bench_rules { comes_from }
 import ./diagnosis { Diagnosis, Verdict }
 import ./fraction { Fraction }
@@ -35,6 +35,10 @@ pub proof fn meets_one_target_at_most(bench: Bench, number: Size, one: Size, oth
 pub spec fn reads_true(bench: Bench, number: Size) -> Bool {
   solution = bench.solutions.get(number) else return false
   reading = solution.reading else return false
+  is_true_reading(bench, number, reading)
+}
+
+pub spec fn is_true_reading(bench: Bench, number: Size, reading: Measured) -> Bool {
   measured = reading.units * strength.denominator(bench, number)
   calculated = strength.numerator(bench, number) * 1_000_000_000
   fraction.is_near(measured, calculated, bench.setup.reading_tolerance_percent)

@@ -4,7 +4,7 @@ import server/http { SignedIn }
 import server/private_rows { Private }
 import ./run { Run }
 import ./runs { FoundRecord }
-import ./state { State }
+import ./state { Entry, State }
 
 type Outcome = found(Run, FoundRecord) | refused(error.Error)
 
@@ -23,6 +23,7 @@ pub fn run_is_hidden_from_outsiders(
   lab: Str,
   id: Str,
   secret: Run,
+  entry: (Int, Entry)?,
   signed_record: Text?,
 ) -> ProofOnly<Bool> fails nothing {
   claim result
@@ -30,6 +31,7 @@ pub fn run_is_hidden_from_outsiders(
   if state.staff.has((lab, caller.id)) { return proof_only(true) }
   before = outcome_of(state, caller, asked.0, asked.1)
   state.runs.put((lab, id), Private(lab, secret))
+  if entry is some((number, it)) { state.entries.put((lab, id, number), Private(lab, it)) }
   if signed_record is some(text) { state.signed_records.put((lab, id), Private(lab, text)) }
   after = outcome_of(state, caller, asked.0, asked.1)
   proof_only(identical(before, after))

@@ -1,11 +1,12 @@
 // A run's record: every solution that was made, with its ancestry and its uncertainty.
 import json { Json }
 import ./assessment { assess }
-import ./bench { Measured, Transfer }
+import ./bench { Bench, Measured, Transfer }
 import ./bench_rules { ancestry }
 import ./diagnosis { Verdict }
 import ./run { Run, Stamp }
 import ./setup { Setup, Strength, Volume }
+import ./state { Entry }
 import ./strength
 
 pub data Record {
@@ -33,11 +34,43 @@ pub data SolutionView {
   approximate_strength: F64,
   uncertainty_percent: F64,  // expanded by the coverage factor
   left_ml: Volume,
-  reading: Measured?,
+  reading: Measured?,  // the latest, which is the one that counts
   verdict: Verdict,
+  readings: List<ReadingView>,  // oldest first
 }
 
-pub fn Record.new(run: Run) -> Record {
+pub data ReadingView { entry: Int, strength: Measured, verdict: Verdict, recorded: Stamp }
+
+// `shown` is every reading of the solution that's in the entries, in order, and nothing else.
+spec fn are_readings_of(
+  bench: Bench,
+  number: Size,
+  entries: [Entry],
+  shown: [ReadingView],
+) -> Bool {
+  are_as_recorded = every view in shown {
+    entries.get(view.entry - 1) is some(entry)
+      and entry.action is :reading(reading)
+      and reading.solution == number
+      and view.strength == reading.strength
+      and view.recorded == entry.recorded
+      and view.verdict is not :unread
+      and (view.verdict is :passed) == assessment.is_true_reading(bench, number, reading.strength)
+  }
+
+  are_complete = every at, entry in entries {
+    if entry.action is :reading(reading) and reading.solution == number {
+      any view in shown { view.entry == at + 1 }
+    }
+  }
+
+  are_as_recorded
+    and are_complete
+    and every at in 1..shown.size { shown[at - 1].entry < shown[at].entry }
+}
+
+// `entries` is all of the run's, oldest first.
+pub fn Record.new(run: Run, entries: [Entry]) -> Record {
   claim result.setup == run.bench.setup and result.signed == run.signed
   claim result.standards.size == run.bench.setup.targets.size
   claim every at, standard in result.standards {
@@ -61,6 +94,10 @@ pub fn Record.new(run: Run) -> Record {
         == not (solution.is_rejected or assess(run.bench).diagnosis.in_doubt[number])
   }
 
+  claim every number, shown in result.solutions {
+    are_readings_of(run.bench, number, entries, shown.readings)
+  }
+
   bench = run.bench
   assessed = assess(bench)
   variances = strength.variances(bench)
@@ -77,6 +114,7 @@ pub fn Record.new(run: Run) -> Record {
       left_ml: solution.left_ml,
       reading: solution.reading,
       verdict: assessed.verdicts[number],
+      readings: [],
     }
   })
 

@@ -6,6 +6,7 @@ import ./bench_rules { allows, is_possible, leads_to }
 import ./planner { Plan }
 import ./record { Record }
 import ./setup { Milliliters, Name, Setup, keeps_targets_apart }
+import ./state { Entry }
 
 pub const max_transfers = 200
 pub const max_entries = 2000
@@ -105,12 +106,14 @@ pub fn Run.sign_off(edit self, take stamp: Stamp) {
   claim if fails { identical(self, old self) }
 
   // The very solution that the record names for each target confirms it, and is shown as trusted.
-  claim if succeeds and Record(self) returns record {
-    every at, target in @bench.setup.targets {
-      record.standards[at].solution is some(number)
-        and assessment.confirms(@bench, number, target)
-        and record.solutions[number].standing is :trusted
-        and record.solutions[number].verdict is :passed
+  claim every entries: List<Entry> {
+    if succeeds and Record(self, entries) returns record {
+      every at, target in @bench.setup.targets {
+        record.standards[at].solution is some(number)
+          and assessment.confirms(@bench, number, target)
+          and record.solutions[number].standing is :trusted
+          and record.solutions[number].verdict is :passed
+      }
     }
   }
 

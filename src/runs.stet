@@ -7,7 +7,7 @@ import server/private_rows { Private }
 import server/saved_state { Tx }
 import server/slots
 import server/verbs { Verbs }
-import ./access
+import ./access { Viewer }
 import ./accounts
 import ./bench { Action, Refusal }
 import ./guide { Guide }
@@ -153,7 +153,7 @@ fn list_entries(
 
 fn show_record(caller: SignedIn<Text>, request: Request, lab: Str, id: Str) -> Response {
   match database.read(request, state => find_record(state, caller, lab, id)) {
-    :draft(run) => http.json_of(200, Record(run))
+    :draft(run, entries) => http.json_of(200, Record(run, entries))
     :signed(text) => http.json(200, text)
     :signed_before_storing(run) => http.json(200, old_record.text(run))
   }
@@ -166,7 +166,7 @@ fn sign_off(caller: SignedIn<Text>, request: Request, lab: Str, id: Str) -> Resp
     viewer.require_manager()
     var run = viewer.open(state.runs.get((lab, id)))
     run.sign_off(stamp(tx)) catch refusal { fail refusals.from_run(refusal) }
-    text = json.encode(Record(run))
+    text = json.encode(Record(run, entries_of(state, viewer, lab, id, run)))
     state.runs.put((lab, id), Private(lab, run))
     state.signed_records.insert((lab, id), Private(lab, text))
     http.json(200, text)
@@ -182,7 +182,7 @@ pub fn find(state: State, caller: SignedIn<Text>, lab: Str, id: Str) -> Run {
   access.viewer_for(state, caller, lab).open(state.runs.get((lab, id)))
 }
 
-pub type FoundRecord = draft(Run) | signed(Text) | signed_before_storing(Run)
+pub type FoundRecord = draft(Run, List<Entry>) | signed(Text) | signed_before_storing(Run)
 
 // The same for a record.
 pub fn find_record(state: State, caller: SignedIn<Text>, lab: Str, id: Str) -> FoundRecord {
@@ -194,7 +194,19 @@ pub fn find_record(state: State, caller: SignedIn<Text>, lab: Str, id: Str) -> F
   viewer = access.viewer_for(state, caller, lab)
   if state.signed_records.get((lab, id)) is some(stored) { return :signed(viewer.open(stored)) }
   run = viewer.open(state.runs.get((lab, id)))
-  if run.signed is none { :draft(run) } else { :signed_before_storing(run) }
+  if run.signed is not none { return :signed_before_storing(run) }
+  :draft(run, entries_of(state, viewer, lab, id, run))
+}
+
+fn entries_of(state: State, viewer: Viewer, lab: Str, id: Str, run: Run) -> List<Entry> {
+  claim result.size == run.entry_count
+  claim every at, entry in result {
+    state.entries.row((lab, id, at + 1)) is some(row) and row == Private(row.owner, entry)
+  }
+
+  List.filled_by(run.entry_count, at => {
+    viewer.open(state.entries.get((lab, id, at + 1))) catch _ { panic("no entry is ever removed") }
+  })
 }
 
 fn stamp(tx: Tx) -> Stamp {
