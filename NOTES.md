@@ -5,7 +5,6 @@
 - **How far can a flask be overfilled?** Up to a tenth over its mark is accepted. More is taken for a typing mistake, since later steps would count on liquid that the flask can't hold.
 - **Can a mistyped amount be corrected?** Not today, since entries are never rewritten. The solution has to be rejected and made again. A mistyped reading is put right by sending another.
 - **Can a record be withdrawn?** Not today. A solution that's found to be wrong after its run was signed off can't be rejected there.
-- **Should a record show earlier readings?** It shows only the latest, so a standard that failed and then passed is signed as passed. The others are in the run's entries. A reading can't be withdrawn either, even if it was sent for the wrong solution, and one is accepted for a solution that's been poured away.
 - **Should a suspect be kept until it's been read again?** If a plan needs a flask, it first pours away a solution that's in doubt, even while the advice is to read it again. Keeping it would cost a good solution, or hold up the run.
 - **What should the guide of a full run say?** It still lists steps, though after 200 transfers or 2,000 entries they can't be recorded. It could show their targets as `no_plan_found`.
 - **Is a blank a target?** A strength of 0 is refused, so a calibration's blank isn't in the record.
@@ -22,6 +21,7 @@
 7. Only a laboratory's own staff see or change its work.
 8. A run's solutions change only as its entries say.
 9. The steps in a guide have been rehearsed on the bench as it is now.
+10. A record shows every reading that was recorded for each solution, in order, and no others, unless it was signed before records had `readings`.
 
 ## Other rules
 - Anyone can sign up and found a laboratory. A manager can appoint any account by its name, without asking its owner, and so can tell which names exist.

@@ -55,6 +55,10 @@ Solutions are numbered as they're made, and the stock is 0. Each step in the gui
 | `reading` | `strength` | The analyzer measured this, in the run's unit. |
 | `reject` | `reason` | It was wrongly made, and so was everything made from it. |
 
+**Readings.** Each solution in the record lists all of its `readings`, oldest first, with the `entry` number, the `strength`, the `verdict`, and who `recorded` it when. Its own `reading` and `verdict` are the latest, which is the one that counts.
+
+**A signed record** is stored as text, and returned as it was signed. One that was signed before records were stored has no `readings`, and keeps its old uncertainties, which are too small if a pipette was used in more than one transfer.
+
 **Uncertainty** is expanded, with k = 2. It combines the stock's certificate with the tolerance of each pipette and flask in the solution's ancestry, taken as rectangular distributions. A pipette's error is taken to repeat throughout the ancestry. Its share of a transfer is its tolerance, times its fillings, over the whole volume drawn, and its shares are added up before they're squared. Different pipettes, the fills and the stock are independent. A fill's distance from the mark counts as more tolerance.
 
 ## How it's checked

@@ -142,6 +142,10 @@ fn can_serve(bench: Bench, number: Size, calculated: Fraction, target: Target) -
 
 fn verdict_on(bench: Bench, number: Size, calculated: Fraction) -> Verdict {
   reading = bench.solutions[number].reading else return :unread
+  judge(bench, reading, calculated)
+}
+
+pub fn judge(bench: Bench, reading: Measured, calculated: Fraction) -> Verdict {
   if Fraction(reading).is_within(bench.setup.reading_tolerance_percent, calculated) {
     :passed
   } else {

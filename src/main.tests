@@ -279,6 +279,8 @@ test "different entries that are sent at once are all recorded" with scenarios {
 
     record = json.decode<Record>(ann.get("{run}/record").body)
     expect record.solutions.map(it => it.reading) == [none, none, 10, none, 0.3, 0.1]
+    expect record.solutions.flat_map(it => it.readings.map(shown => shown.entry)).sorted()
+      == [6, 7, 8]
   })
 }
 

@@ -4,6 +4,7 @@ import ./assessment { assess }
 import ./bench { Bench, Measured, Transfer }
 import ./bench_rules { ancestry }
 import ./diagnosis { Verdict }
+import ./fraction { Fraction }
 import ./run { Run, Stamp }
 import ./setup { Setup, Strength, Volume }
 import ./state { Entry }
@@ -114,7 +115,7 @@ pub fn Record.new(run: Run, entries: [Entry]) -> Record {
       left_ml: solution.left_ml,
       reading: solution.reading,
       verdict: assessed.verdicts[number],
-      readings: [],
+      readings: readings_of(bench, number, assessed.strengths[number], entries),
     }
   })
 
@@ -129,6 +130,26 @@ pub fn Record.new(run: Run, entries: [Entry]) -> Record {
     }),
     solutions,
   }
+}
+
+fn readings_of(bench: Bench, number: Size, exact: Fraction, entries: [Entry]) -> List<ReadingView> {
+  proved require exact.numerator.value() == strength.numerator(bench, number)
+  proved require exact.denominator.value() == strength.denominator(bench, number)
+  claim are_readings_of(bench, number, entries, result)
+
+  var found = List<ReadingView>()
+  for at, entry in entries {
+    if entry.action is :reading(reading) and reading.solution == number {
+      found.push(ReadingView {
+        entry: at + 1,
+        strength: reading.strength,
+        verdict: assessment.judge(bench, reading.strength, exact),
+        recorded: entry.recorded,
+      })
+    }
+  }
+
+  found
 }
 
 fn standing(is_rejected: Bool, is_in_doubt: Bool) -> Standing {
