@@ -2,7 +2,9 @@ import random
 import ./bench { Discard, Measured, Spill }
 import ./planner
 import ./random_setups { feasible_setup, pick }
-import ./samples { bench_from, lead, lead_for, reading, rejection, stamp, tenfold }
+import ./samples {
+  bench_from, bulbs_for, by_bulbs, lead, lead_for, reading, rejection, stamp, tenfold,
+}
 import ./setup { Concentration, Setup, Strength, Target }
 
 test "an instruction names each pipette once" {
@@ -34,6 +36,19 @@ test "a target isn't shown as confirmed if the steps use its standard up for goo
   run.record(:transfer(tenfold(run.bench, stock)))
   run.record(reading(1, 100))
   expect Guide("id", run).targets.map(it => it.progress) == [:no_plan_found, :planned, :planned]
+}
+
+test "a suspect is only to be poured away if it's still in doubt after its advice" {
+  var run = Run("Lead", bulbs_for([100], flasks: 1), stamp())
+  for entry in [by_bulbs(1, stock, [10]), reading(1, 80)] { run.record(entry) }
+  expect Guide("id", run).steps[0] == Step {
+    instruction: "Solution 1 is in doubt. Follow the advice on the suspects first. "
+      + "If it's still in doubt, pour it away, and rinse its flask.",
+    entry: :discard(Discard { solution: 1 }),
+  }
+
+  run.record(reading(1, 100))
+  expect Guide("id", run).steps == [] and Guide("id", run).targets[0].progress is :confirmed
 }
 
 // A technician mostly follows the guide, but may do anything. The run may refuse some of it.
