@@ -51,6 +51,18 @@ test "a suspect is only to be poured away if it's still in doubt after its advic
   expect Guide("id", run).steps == [] and Guide("id", run).targets[0].progress is :confirmed
 }
 
+test "an empty flask is just rinsed, even if what it held is in doubt" {
+  var run = Run("Lead", bulbs_for([10, 100], flasks: 2), stamp())
+  for entry in [by_bulbs(1, stock, [10]), by_bulbs(2, 1, [10]), reading(1, 80)] {
+    run.record(entry)
+  }
+
+  run.record(:spill(Spill { solution: 1, left_ml: 0 }))
+  discards = Guide("id", run).steps.filter(step => step.entry is :discard(_))
+  expect discards.map(step => step.instruction.cut('.').0)
+    == ["Pour away solution 1, and rinse its flask", "Solution 2 is in doubt"]
+}
+
 // A technician mostly follows the guide, but may do anything. The run may refuse some of it.
 fn random_entry(edit rng: random.Rng, run: Run) -> Action {
   solutions = run.bench.solutions
@@ -91,12 +103,24 @@ fn expect_sensible(run: Run, transfer: Transfer) {
   expect Set.of(transfer.draws.map(draw => Text(draw.pipette))).size <= 2
 }
 
+// `run` is as it stands when the step comes to be taken.
+fn expect_fair_warning(run: Run, step: Step) {
+  :discard(discard) = step.entry else return
+  could_be_saved = assess(run.bench).diagnosis.in_doubt[discard.solution]
+    and run.bench.solutions[discard.solution].left_ml > 0
+
+  expect step.instruction.starts_with("Solution {discard.solution} is in doubt.") == could_be_saved
+  expect step.instruction.starts_with("Pour away") != could_be_saved
+  if could_be_saved { expect not Guide("id", run).suspects.is_empty() }
+}
+
 // Follows the guide to its end, on a copy of the run.
 fn expect_sound_guide(start: Run) {
   guide = Guide("id", start)
   var run = copy start, kept_its_steps = true
   for done, step in guide.steps {
     if step.entry is :transfer(transfer) { expect_sensible(run, transfer) }
+    expect_fair_warning(run, step)
     expect run.record(step.entry) succeeds
     if Guide("id", run).steps != guide.steps[done + 1..]
         and run.plan.missed.size >= start.plan.missed.size {
