@@ -5,7 +5,6 @@
 - **How far can a flask be overfilled?** Up to a tenth over its mark is accepted. More is taken for a typing mistake, since later steps would count on liquid that the flask can't hold.
 - **Can a mistyped amount be corrected?** Not today, since entries are never rewritten. The solution has to be rejected and made again. A mistyped reading is put right by sending another.
 - **Can a record be withdrawn?** Not today. A solution that's found to be wrong after its run was signed off can't be rejected there.
-- **Should a suspect be kept until it's been read again?** If a plan needs a flask, it first pours away a solution that's in doubt, even while the advice is to read it again. Keeping it would cost a good solution, or hold up the run.
 - **What should the guide of a full run say?** It still lists steps, though after 200 transfers or 2,000 entries they can't be recorded. It could show their targets as `no_plan_found`.
 - **Is a blank a target?** A strength of 0 is refused, so a calibration's blank isn't in the record.
 - **Should sign-up be open to anyone?** It is, and nothing is ever deleted. The limits below still let one account store enough runs to fill the server's memory, which would stop every laboratory's writes.
@@ -41,6 +40,7 @@
 - A solution's latest reading is the one that counts. A passing one vouches for its ancestors. A parent is suspected if two of its branches have failed and nothing from it has passed.
 - A rejected solution's failed reading still counts against its parent, and its passing one no longer counts for it.
 - A suspect and everything made from it are in doubt. No plan draws from them and none is a standard, but only a person rejects them. The stock is only in doubt if its own reading failed.
+- A plan that needs a flask may take one whose solution is in doubt. Unless it's empty, that step says to follow the advice on the suspects first.
 - Any of the staff can reject a solution. It then counts as poured away, and its flask as free.
 - In comparing plans, each transfer's errors are taken to be independent, so a plan doesn't avoid using a pipette twice.
 - A large uncertainty is reported, and doesn't stop a sign-off.

@@ -57,6 +57,10 @@ pub fn Guide.new(id: Str, run: Run) -> Guide {
 
   assessed = assess(run.bench)
   setup = run.bench.setup
+  salvageable = run.bench.numbers().filter(number => {
+    assessed.diagnosis.in_doubt[number] and run.bench.solutions[number].left_ml > 0
+  })
+
   Guide {
     id,
     name: run.name,
@@ -75,7 +79,10 @@ pub fn Guide.new(id: Str, run: Run) -> Guide {
       explains: suspect.explains,
       not_ruled_out: suspect.not_ruled_out,
     }),
-    steps: run.plan.steps.map(entry => Step { instruction: instruction(entry), entry }),
+    steps: run.plan.steps.map(entry => Step {
+      instruction: instruction(entry, salvageable),
+      entry,
+    }),
   }
 }
 
@@ -89,9 +96,13 @@ fn progress(run: Run, assessed: Assessment, target: Size) -> Progress {
   }
 }
 
-fn instruction(step: Action) -> Text {
+// `salvageable` is the solutions that are in doubt and aren't empty, which a reading might clear.
+fn instruction(step: Action, salvageable: [Size]) -> Text {
   match step {
     :transfer(transfer) => transfer_instruction(transfer)
+    :discard(discard) if salvageable.has(discard.solution) =>
+      "Solution {discard.solution} is in doubt. Follow the advice on the suspects first. "
+        + "If it's still in doubt, pour it away, and rinse its flask."
     :discard(discard) => "Pour away {label(discard.solution)}, and rinse its flask."
     else => panic("only transfers and discards are planned")
   }

@@ -11,10 +11,10 @@ test "an instruction names each pipette once" {
   (bulk, rest) =
     (Draw { pipette: "10 mL", volume_ml: 10 }, Draw { pipette: "P1000", volume_ml: 0.37 })
   transfer = Transfer { ..tenfold(bench_from([]), stock), draws: [bulk, bulk, rest] }
-  expect instruction(:transfer(transfer))
+  expect instruction(:transfer(transfer), [])
     == "From the stock, pipette 2 × 10 mL (10 mL) and 0.37 mL (P1000) into a clean 100 mL flask. "
       + "Fill it to the mark, mix, and label it solution 1."
-  expect instruction(:discard(Discard { solution: 3 }))
+  expect instruction(:discard(Discard { solution: 3 }), [])
     == "Pour away solution 3, and rinse its flask."
 }
 
