@@ -63,6 +63,37 @@ test "an empty flask is just rinsed, even if what it held is in doubt" {
     == ["Pour away solution 1, and rinse its flask", "Solution 2 is in doubt"]
 }
 
+fn outlook(run: Run) -> (Size, List<Progress>) {
+  guide = Guide("id", run)
+  (guide.steps.size, guide.targets.map(target => target.progress))
+}
+
+test "the guide lists no more transfers than the run has room for" {
+  set_time_limit(120s)
+  var setup = bulbs_for([100, 10])
+  setup.stock.volume_ml = 2000
+
+  var run = Run("Lead", setup, stamp())
+  for solution in 1..=200 {
+    run.record(by_bulbs(solution, stock, [5]))
+    run.record(:discard(Discard { solution }))
+    match solution {
+      199 => expect outlook(run) == (1, [:planned, :no_plan_found])
+      200 => expect outlook(run) == (0, [:no_plan_found, :no_plan_found])
+      else => expect outlook(run) == (2, [:planned, :planned])
+    }
+  }
+}
+
+test "the guide lists no more steps than the run has entries left" {
+  set_time_limit(120s)
+  var run = Run("Lead", bulbs_for([100, 10]), stamp())
+  for _ in 0..1999 { run.record(reading(stock, 1000)) }
+  expect outlook(run) == (1, [:planned, :no_plan_found])
+  run.record(Guide("id", run).steps[0].entry)
+  expect outlook(run) == (0, [:awaiting_reading, :no_plan_found])
+}
+
 // A technician mostly follows the guide, but may do anything. The run may refuse some of it.
 fn random_entry(edit rng: random.Rng, run: Run) -> Action {
   solutions = run.bench.solutions
