@@ -43,6 +43,9 @@ pub fn Guide.new(id: Str, run: Run) -> Guide {
   claim result.steps.size == run.plan.steps.size
   claim every at, step in result.steps { step.entry == run.plan.steps[at] }
 
+  // Every step can be recorded, if they're taken in order.
+  claim if run.plan.works_on(run.bench) { run.would_record(result.steps.map(step => step.entry)) }
+
   // It warns of just the targets that will have no standard once its steps are done.
   claim result.targets.size == run.bench.setup.targets.size
   claim if run.plan.works_on(run.bench)

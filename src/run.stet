@@ -63,7 +63,9 @@ pub spec fn Run.is_new(self) -> Bool {
 // Takes what was really done, whether or not it was planned, and reworks the plan if need be.
 pub fn Run.record(edit self, action: Action) {
   claim succeeds
-    == ((old @signed) is none and is_within_limits(old self, action) and allows(old @bench, action))
+    == ((old @signed) is none
+      and is_within_limits(old @bench, old @entry_count, action)
+      and allows(old @bench, action))
   claim if fails { identical(self, old self) }
   claim if succeeds { @follows(old self, action) }
 
@@ -93,10 +95,19 @@ pub spec fn Run.follows(self, was: Run, action: Action) -> Bool {
     and (@is_sound() or not was.is_sound())
 }
 
-spec fn is_within_limits(run: Run, action: Action) -> Bool {
-  transfers = run.bench.solutions.size - 1
-  action is :reject(_)
-    or (run.entry_count < 2000 and (transfers < 200 or action is not :transfer(_)))
+spec fn is_within_limits(bench: Bench, entry_count: Int, action: Action) -> Bool {
+  transfers = bench.solutions.size - 1
+  action is :reject(_) or (entry_count < 2000 and (transfers < 200 or action is not :transfer(_)))
+}
+
+// Each step meets the condition under which `record` succeeds, once those before it are recorded.
+pub spec fn Run.would_record(self, steps: [Action]) -> Bool {
+  every at, step in steps {
+    @signed is none
+      and planner.after_steps(@bench, steps[..at]) is some(reached)
+      and is_within_limits(reached, @entry_count + at, step)
+      and allows(reached, step)
+  }
 }
 
 // Makes the record final.

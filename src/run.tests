@@ -1,5 +1,8 @@
-import ./bench { Draw, Spill, Transfer, stock }
-import ./samples { lead, lead_for, reading, rejection, stamp, tenfold }
+import random
+import ./bench { Discard, Draw, Spill, Transfer, stock }
+import ./guide { Guide }
+import ./random_setups { feasible_setup }
+import ./samples { bulbs_for, by_bulbs, lead, lead_for, reading, rejection, stamp, tenfold }
 import ./setup { Concentration, Flask, FlaskCount, PositiveVolume, Strength, Target }
 
 fn start(setup: Setup) -> Run { Run("Lead", setup, stamp()) }
@@ -193,4 +196,63 @@ test "a run has a limited number of transfers" {
   var run = Run { ..start(lead()), bench, plan: planner.plan(bench) }
   run.record(:transfer(tenfold(run.bench, stock)))
   expect run.record(:transfer(tenfold(run.bench, stock))) fails :run_is_full
+}
+
+// Every step is recorded, and the steps reach just the targets that they promise. If they're only
+// part of the plan, then stopping any earlier would miss more.
+fn expect_guide_fits(start: Run) {
+  guide = Guide("id", start)
+  promised = guide.targets.map(target => target.progress is not :no_plan_found)
+  var run = copy start
+  for step in guide.steps {
+    if guide.steps.size < start.plan.steps.size {
+      expect assess(run.bench).standards.count(it => it is not none) < promised.count(it => it)
+    }
+
+    expect run.record(step.entry) succeeds
+  }
+
+  expect assess(run.bench).standards.map(it => it is not none) == promised
+}
+
+// Its plan takes no account of the limits, like one that an earlier release saved.
+fn saved_earlier(bench: Bench, entry_count: Int) -> Run {
+  Run { name: "Lead", created: stamp(), bench, plan: planner.plan(bench), entry_count }
+}
+
+test "a guide can be followed however few entries are left" (seed: Int) {
+  set_time_limit(120s)
+  var rng = random.new(seed), bench = Bench(feasible_setup(seed) else return)
+  steps = planner.plan(bench).steps
+  for step in steps.first_items(rng.below(steps.size + 1)) { bench.apply(step) }
+  solution = rng.below(bench.solutions.size)
+  slip = [reading(solution, 0), rejection(solution), :discard(Discard { solution })][rng.below(3)]
+
+  for left in -1..=steps.size + 1 {
+    var run = saved_earlier(bench, max_entries - left)
+    expect_guide_fits(run)
+    run.record(slip) catch _ { continue }
+    expect_guide_fits(run)
+  }
+}
+
+test "a guide can be followed however few transfers are left" {
+  set_time_limit(120s)
+  var setup = bulbs_for([100, 1, 0.05], flasks: each(3, 6))
+  setup.stock.volume_ml = 2000
+
+  var bench = Bench(setup)
+  for solution in 1..=max_transfers {
+    bench.apply(by_bulbs(solution, stock, [5]))
+    if solution < max_transfers - 7 {
+      bench.apply(:discard(Discard { solution }))
+      continue
+    }
+
+    var run = saved_earlier(bench, 2 * solution)
+    expect_guide_fits(run)
+    run.record(:discard(Discard { solution }))
+    expect_guide_fits(run)
+    bench = run.bench
+  }
 }
