@@ -5,7 +5,6 @@
 - **How far can a flask be overfilled?** Up to a tenth over its mark is accepted. More is taken for a typing mistake, since later steps would count on liquid that the flask can't hold.
 - **Can a mistyped amount be corrected?** Not today, since entries are never rewritten. The solution has to be rejected and made again. A mistyped reading is put right by sending another.
 - **Can a record be withdrawn?** Not today. A solution that's found to be wrong after its run was signed off can't be rejected there.
-- **What should the guide of a full run say?** It still lists steps, though after 200 transfers or 2,000 entries they can't be recorded. It could show their targets as `no_plan_found`.
 - **Is a blank a target?** A strength of 0 is refused, so a calibration's blank isn't in the record.
 - **Should sign-up be open to anyone?** It is, and nothing is ever deleted. The limits below still let one account store enough runs to fill the server's memory, which would stop every laboratory's writes.
 - **Should an email address be allowed as a name?** It's refused, as is any name with an @ after its first character. Nothing here can confirm an address, so a stranger could take a colleague's and be appointed in their place. An account that already has such a name can log in, but can't be appointed.
@@ -19,7 +18,7 @@
 6. What's been recorded is never rewritten, and a signed record never changes, even when the program does.
 7. Only a laboratory's own staff see or change its work.
 8. A run's solutions change only as its entries say.
-9. The steps in a guide have been rehearsed on the bench as it is now.
+9. The steps in a guide have been rehearsed on the bench as it is now, and each can be recorded if they're taken in order.
 10. A record shows every reading that was recorded for each solution, in order, and no others, unless it was signed before records had `readings`.
 
 ## Other rules
@@ -45,5 +44,6 @@
 - In comparing plans, each transfer's errors are taken to be independent, so a plan doesn't avoid using a pipette twice.
 - A large uncertainty is reported, and doesn't stop a sign-off.
 - Volumes have up to 4 decimal places and are at most 100,000 mL. Strengths have up to 9, and are at most 1,000,000,000. Names and reasons have up to 200 bytes.
-- A setup has at most 16 pipettes, 12 sizes of flask and 20 targets. A run has at most 200 transfers and 2,000 entries, though there's always room for a rejection. Its guide may list steps that it has no room for.
+- A setup has at most 16 pipettes, 12 sizes of flask and 20 targets. A run has at most 200 transfers and 2,000 entries, though there's always room for a rejection.
+- A guide lists only steps that the run has room for, and sets none aside for readings. A plan that doesn't fit stops as soon as it has reached the most targets that it can. So it doesn't end by making an intermediate or rinsing a flask for a step that's left out.
 - An account founds at most 20 laboratories. A laboratory has at most 500 staff and 10,000 runs.

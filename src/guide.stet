@@ -3,7 +3,7 @@ import json { Json }
 import ./assessment { Assessment, assess }
 import ./bench { Action, Draw, Transfer, stock }
 import ./diagnosis { Cause }
-import ./planner
+import ./planner { Plan }
 import ./run { Run, Stamp }
 import ./setup { Milliliters, PositiveVolume, Strength }
 
@@ -40,16 +40,16 @@ pub data SuspectView {
 pub data Step { instruction: Text, entry: Action }
 
 pub fn Guide.new(id: Str, run: Run) -> Guide {
-  claim result.steps.size == run.plan.steps.size
-  claim every at, step in result.steps { step.entry == run.plan.steps[at] }
+  spec shown_steps = result.steps.map(step => step.entry)
+  claim shown_steps == run.plan_that_fits().steps
 
   // Every step can be recorded, if they're taken in order.
-  claim if run.plan.works_on(run.bench) { run.would_record(result.steps.map(step => step.entry)) }
+  claim if run.plan.works_on(run.bench) { run.would_record(shown_steps) }
 
   // It warns of just the targets that will have no standard once its steps are done.
   claim result.targets.size == run.bench.setup.targets.size
   claim if run.plan.works_on(run.bench)
-      and planner.after_steps(run.bench, run.plan.steps) is some(end)
+      and planner.after_steps(run.bench, shown_steps) is some(end)
       and assess(end) returns reached {
     every at, standard in reached.standards {
       if result.targets.get(at) is some(shown) {
@@ -58,6 +58,7 @@ pub fn Guide.new(id: Str, run: Run) -> Guide {
     }
   }
 
+  plan = run.plan_that_fits()
   assessed = assess(run.bench)
   setup = run.bench.setup
   salvageable = run.bench.numbers().filter(number => {
@@ -72,7 +73,7 @@ pub fn Guide.new(id: Str, run: Run) -> Guide {
     targets: List.filled_by(setup.targets.size, at => TargetView {
       strength: setup.targets[at].strength,
       volume_ml: setup.targets[at].volume_ml,
-      progress: progress(run, assessed, at),
+      progress: progress(plan, assessed, at),
       solution: assessed.standards[at],
     }),
     suspects: assessed.diagnosis.suspects.map(suspect => SuspectView {
@@ -82,16 +83,13 @@ pub fn Guide.new(id: Str, run: Run) -> Guide {
       explains: suspect.explains,
       not_ruled_out: suspect.not_ruled_out,
     }),
-    steps: run.plan.steps.map(entry => Step {
-      instruction: instruction(entry, salvageable),
-      entry,
-    }),
+    steps: plan.steps.map(entry => Step { instruction: instruction(entry, salvageable), entry }),
   }
 }
 
-fn progress(run: Run, assessed: Assessment, target: Size) -> Progress {
+fn progress(plan: Plan, assessed: Assessment, target: Size) -> Progress {
   // A standard that's on the bench now may be used up to make others.
-  if run.plan.missed.has(target) { return :no_plan_found }
+  if plan.missed.has(target) { return :no_plan_found }
   match assessed.standards[target] {
     some(number) if assessed.verdicts[number] is :passed => :confirmed
     some(_) => :awaiting_reading

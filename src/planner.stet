@@ -20,6 +20,27 @@ pub type Plan {
 
 pub Plan is store.Row
 
+// What a run can still record: how many entries, and up to which solution's number.
+pub data Room { entries: Int = Int.max_value(), last_solution: Int = Int.max_value() }
+
+pub spec fn Room.holds(self, steps: [Action]) -> Bool {
+  every at, step in steps {
+    at < @entries
+      and (step is not :transfer(_) or step is :transfer(it) and it.solution <= @last_solution)
+  }
+}
+
+fn Room.steps_that_fit(self, steps: [Action]) -> Size {
+  claim result <= steps.size and @holds(steps[..result])
+  claim result == steps.size or not @holds(steps[..result + 1])
+
+  for at, step in steps {
+    if at >= @entries or (step is :transfer(it) and it.solution > @last_solution) { return at }
+  }
+
+  steps.size
+}
+
 // The bench after these steps, or none if it refuses one of them.
 pub spec fn after_steps(bench: Bench, steps: [Action]) -> Bench? {
   last = steps.last() else return bench
@@ -65,24 +86,60 @@ pub fn rehearse(take bench: Bench, take steps: List<Action>) -> Plan {
   Plan { steps, missed }
 }
 
+// Returns as much of the plan as fits. If it has to be cut short, it stops as soon as it has
+// reached the most targets that it can, so that nothing is made or poured away for a step that's
+// left out.
+pub fn Plan.within(self, bench: Bench, room: Room) -> Plan {
+  claim if @works_on(bench) { result.works_on(bench) }
+  claim room.holds(result.steps)
+  claim if room.holds(@steps) { result == self }
+
+  // It gives up no target that more of the steps would have reached in the room that there is.
+  claim every count in 0..@steps.size {
+    if room.holds(@steps[..count])
+        and not room.holds(@steps)
+        and rehearse_planned(bench, @steps[..count]) returns part {
+      result.missed.size <= part.missed.size
+    }
+  }
+
+  fitting = room.steps_that_fit(@steps)
+  if fitting == @steps.size { return self }
+
+  var best = rehearse_planned(bench, [])
+  for count in 1..=fitting {
+    longer = rehearse_planned(bench, @steps[..count])
+    if longer.missed.size < best.missed.size { best = longer }
+  }
+
+  best
+}
+
+fn rehearse_planned(bench: Bench, steps: [Action]) -> Plan {
+  rehearse(bench, steps) catch refusal { panic("a planned step was refused: {refusal}") }
+}
+
 // Reaches as many targets as it finds a way to. It keeps the standards that are on the bench,
 // unless that would miss more.
-pub fn plan(bench: Bench) -> Plan {
-  claim result.works_on(bench)
+pub fn plan(bench: Bench, room: Room = Room {}) -> Plan {
+  claim result.works_on(bench) and room.holds(result.steps)
+
+  // A run that has had all of its transfers still takes readings, which needn't wait for a search.
+  if bench.solutions.size > room.last_solution { return rehearse_planned(bench, []) }
 
   assessed = assess(bench)
-  sparing = plan_around(bench, assessed)
+  sparing = plan_around(bench, assessed, room)
   if sparing.missed.is_empty() or assessed.standards.all(it => it is none) { return sparing }
 
   // A standard may hold the flask or the liquid that another target needs, and can be made again.
   no_standards = List<Size?>.filled(assessed.standards.size, none)
-  remaking = plan_around(bench, Assessment { ..assessed, standards: no_standards })
+  remaking = plan_around(bench, Assessment { ..assessed, standards: no_standards }, room)
   if remaking.missed.size < sparing.missed.size { remaking } else { sparing }
 }
 
 // Spares the standards that `assessed` names, and plans the other targets.
-pub fn plan_around(bench: Bench, assessed: Assessment) -> Plan {
-  claim result.works_on(bench)
+pub fn plan_around(bench: Bench, assessed: Assessment, room: Room = Room {}) -> Plan {
+  claim result.works_on(bench) and room.holds(result.steps)
 
   var wanted = List<Target>()
   for at, target in bench.setup.targets {
@@ -92,17 +149,16 @@ pub fn plan_around(bench: Bench, assessed: Assessment) -> Plan {
   // It's best to begin with the strongest, so that weaker ones can be drawn from its surplus.
   wanted.sort_by(target => -target.strength.units)
   start = Draft(bench, assessed)
-  downward = plan_in_order(bench, start, wanted)
+  downward = plan_in_order(bench, start, wanted, room)
   if downward.missed.is_empty() or wanted.size == 1 { return downward }
 
   // But if flasks are few, the weakest has to be made while there are some for its intermediates.
-  upward = plan_in_order(bench, start, wanted.reversed())
+  upward = plan_in_order(bench, start, wanted.reversed(), room)
   if upward.missed.size < downward.missed.size { upward } else { downward }
 }
 
-fn plan_in_order(bench: Bench, start: Draft, wanted: [Target]) -> Plan {
-  steps = propose(bench.setup, start, wanted)
-  rehearse(bench, steps) catch refusal { panic("a planned step was refused: {refusal}") }
+fn plan_in_order(bench: Bench, start: Draft, wanted: [Target], room: Room) -> Plan {
+  rehearse_planned(bench, propose(bench.setup, start, wanted)).within(bench, room)
 }
 
 data Candidate { draft: Draft, cost: F64 }

@@ -3,7 +3,7 @@ import server/store
 import ./assessment { Assessment, assess }
 import ./bench { Action, Bench }
 import ./bench_rules { allows, is_possible, leads_to }
-import ./planner { Plan }
+import ./planner { Plan, Room }
 import ./record { Record }
 import ./setup { Milliliters, Name, Setup, keeps_targets_apart }
 import ./state { Entry }
@@ -70,9 +70,12 @@ pub fn Run.record(edit self, action: Action) {
   claim if succeeds { @follows(old self, action) }
 
   // The guide never gives up on more targets than planning afresh would.
-  claim if succeeds and planner.plan(@bench) returns fresh {
+  claim if succeeds and planner.plan(@bench, @room()) returns fresh {
     @plan.missed.size <= fresh.missed.size
   }
+
+  // And the guide shows the whole of that plan.
+  claim if succeeds { @room().holds(@plan.steps) }
 
   if @signed is not none { fail RunRefusal.signed_off }
   if not @has_room_for(action) { fail RunRefusal.run_is_full }
@@ -147,6 +150,36 @@ fn Run.has_room_for(self, action: Action) -> Bool {
   }
 }
 
+// Nothing is set aside for the readings that are still to come.
+fn Run.room(self) -> Room {
+  entries = if @signed is none { max_entries - @entry_count } else { 0 }
+  Room { entries, last_solution: max_transfers }
+}
+
+// The plan to follow. One that an earlier release saved may not fit, and so is cut short here.
+pub fn Run.plan_that_fits(self) -> Plan {
+  claim if @plan.works_on(@bench) { result.works_on(@bench) and @would_record(result.steps) }
+  claim if @room().holds(@plan.steps) { result == @plan }
+
+  fitting = @plan.within(@bench, @room())
+  prove if @plan.works_on(@bench) { @would_record(fitting.steps) } by {
+    steps_in_room_are_recorded(self, fitting.steps)
+  }
+
+  fitting
+}
+
+proof fn steps_in_room_are_recorded(run: Run, steps: [Action]) {
+  require planner.after_steps(run.bench, steps) is not none, run.room().holds(steps)
+  claim run.would_record(steps)
+
+  prove every at in 0..steps.size {
+    planner.after_steps(run.bench, steps[..at]) is some(reached) and allows(reached, steps[at])
+  } by {
+    planner.each_step_is_allowed(run.bench, steps, at)
+  }
+}
+
 fn in_doubt(assessed: Assessment) -> List<Size> {
   var numbers = List<Size>()
   for number, is_doubted in assessed.diagnosis.in_doubt {
@@ -158,8 +191,8 @@ fn in_doubt(assessed: Assessment) -> List<Size> {
 
 // `doubted` is the solutions that were in doubt before `done`.
 fn Run.next_plan(self, done: Action, doubted: [Size]) -> Plan {
-  claim result.works_on(@bench)
-  claim if planner.plan(@bench) returns fresh { result.missed.size <= fresh.missed.size }
+  claim result.works_on(@bench) and @room().holds(result.steps)
+  claim if planner.plan(@bench, @room()) returns fresh { result.missed.size <= fresh.missed.size }
   claim if @rest_of_plan(done) returns some(rest)
       and assess(@bench) returns now
       and not draws_from_doubt(rest, now) {
@@ -167,15 +200,15 @@ fn Run.next_plan(self, done: Action, doubted: [Size]) -> Plan {
   }
 
   assessed = assess(@bench)
-  kept = @rest_of_plan(done) else return planner.plan(@bench)
-  if draws_from_doubt(kept, assessed) { return planner.plan(@bench) }
+  kept = @rest_of_plan(done) else return planner.plan(@bench, @room())
+  if draws_from_doubt(kept, assessed) { return planner.plan(@bench, @room()) }
 
   // The technician may have read ahead, so steps don't change without a reason.
   is_upset = in_doubt(assessed) != doubted
   flaws = Flaws(kept, @bench, assessed)
   if flaws == Flaws {} and not is_upset { return kept }
 
-  fresh = planner.plan(@bench)
+  fresh = planner.plan(@bench, @room())
   fresh_flaws = Flaws(fresh, @bench, assessed)
   if fresh_flaws < flaws or (fresh_flaws == flaws and is_upset) { fresh } else { kept }
 }
@@ -242,7 +275,8 @@ fn Run.rest_of_plan(self, done: Action) -> Plan? {
     return none
   }
 
-  planner.rehearse(@bench, steps) catch _ { return none }
+  rest = planner.rehearse(@bench, steps) catch _ { return none }
+  rest.within(@bench, @room())
 }
 
 // A transfer carries out its step even if the amounts were off.

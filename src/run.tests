@@ -256,3 +256,29 @@ test "a guide can be followed however few transfers are left" {
     bench = run.bench
   }
 }
+
+test "nothing is made or poured away for a step that there's no room for" {
+  // With two flasks, the weaker target takes the confirmed standard's, which is then made again.
+  var run = start(tenfold_only(2, [100, 1]))
+  run.record(:transfer(tenfold(run.bench, stock)))
+  run.record(reading(1, 100))
+  whole = run.plan.steps.size
+
+  left = each(0..=whole)
+  run = Run { ..run, entry_count: max_entries - left - 1 }
+  run.record(reading(1, 100))
+  guide = Guide("id", run)
+  if left == whole {
+    expect guide.steps.size == whole and guide.targets[1].progress is :planned
+  } else {
+    expect guide.steps == []
+    expect guide.targets.map(target => target.progress) == [:confirmed, :no_plan_found]
+  }
+}
+
+test "a signed run lists no steps" {
+  var run = confirmed()
+  run.sign_off(stamp())
+  plan = planner.rehearse(run.bench, [:discard(Discard { solution: 1 })])
+  expect Guide("id", Run { ..run, plan }).steps == []
+}
