@@ -5,14 +5,14 @@ import json { Json }
 import settings
 import unix
 import web
-import /src/bench { Action, Draw, Transfer }
+import /src/bench { Action, Draw, Reading, Transfer }
 import /src/setup { Concentration, Flask, Milliliters, Pipette, Setup, Stock, Target }
 
 data Login is Json { name: Text, password: Text }
 data Joined is Json { token: Text }
 pub data Created is Json { id: Text }
 data NewRun is Json { name: Text, setup: Setup }
-data Solution { ancestry: List<Int>, exact_strength: Text }
+data Solution { ancestry: List<Int>, exact_strength: Text, readings: List<json.RawJson> }
 data Record is Json { solutions: List<Solution> }
 
 // Starts the server, and waits until it says that it's ready.
@@ -48,9 +48,21 @@ pub fn largest_setup() -> Setup {
   }
 }
 
-// Starts a run, and records a chain of unplanned transfers, with amounts that don't cancel.
-pub fn record_chain(api: web.Client, lab: Str, setup: Setup, length: Size) -> Text {
+// Starts a run, and records some readings of the stock. Then it records a chain of unplanned
+// transfers, with amounts that don't cancel.
+pub fn record_chain(
+  api: web.Client,
+  lab: Str,
+  setup: Setup,
+  length: Size,
+  readings: Size = 0,
+) -> Text {
   run = api.post_json<Created>("/labs/{lab}/runs", json.encode(NewRun { name: "Lead", setup })).id
+  reading = json.encode(Action.reading(Reading { solution: 0, strength: setup.stock.strength }))
+  for _ in 0..readings {
+    _ = api.post_json<Created>("/labs/{lab}/runs/{run}/entries", reading)
+  }
+
   draws = List.filled(10, Draw { pipette: "0".pad_start(200), volume_ml: 4.9999 })
   for source in 0..length {
     transfer = Transfer { solution: source + 1, source, draws, flask_ml: 100, filled_ml: 100.0003 }
@@ -86,8 +98,18 @@ fn main() {
   if record.solutions[1].exact_strength != "499990000/1000003" { panic("a strength is wrong") }
   if record.solutions[200].ancestry.size != 200 { panic("an ancestry is wrong") }
 
+  // The largest record. The stock meets its target, and all of the other entries are readings.
+  stock_only = Setup { ..setup, targets: [Target { strength: 1000, volume_ml: 50 }] }
+  full = record_chain(api, lab, stock_only, 200, readings: 1800)
+  signed = api.post_json<json.RawJson>("/labs/{lab}/runs/{full}/sign-off", "\{}")
+  if signed.decode<Record>().solutions[0].readings.size != 1800 { panic("a reading is missing") }
+
   _ = exec.stop(server, :kill, 10s)
   server = start()
+  if api.get_json<json.RawJson>("/labs/{lab}/runs/{full}/record").text() != signed.text() {
+    panic("the signed record changed when the server was killed")
+  }
+
   if api.get_json<Record>("/labs/{lab}/runs/{run}/record") != record {
     panic("the record changed when the server was killed")
   }
