@@ -1,13 +1,7 @@
 # Notes
 
 ## Open questions
-- **What is a reading?** It's taken to be a strength, in the stock's unit, and is compared with the strength that was calculated. If analyzers give only a raw signal, a curve has to be fitted first, and readings could then never point to the stock.
-- **How far can a flask be overfilled?** Up to a tenth over its mark is accepted. More is taken for a typing mistake, since later steps would count on liquid that the flask can't hold.
-- **Can a mistyped amount be corrected?** Not today, since entries are never rewritten. The solution has to be rejected and made again. A mistyped reading is put right by sending another.
-- **Can a record be withdrawn?** Not today. A solution that's found to be wrong after its run was signed off can't be rejected there.
-- **Is a blank a target?** A strength of 0 is refused, so a calibration's blank isn't in the record.
-- **Should sign-up be open to anyone?** It is, and nothing is ever deleted. The limits below still let one account store enough runs to fill the server's memory, which would stop every laboratory's writes.
-- **Should an email address be allowed as a name?** It's refused, as is any name with an @ after its first character. Nothing here can confirm an address, so a stranger could take a colleague's and be appointed in their place. An account that already has such a name can log in, but can't be appointed.
+None.
 
 ## Rules that must always hold
 1. No step draws more than is left in the flask that it draws from, or more than the receiving flask holds.
@@ -23,19 +17,24 @@
 
 ## Other rules
 - Anyone can sign up and found a laboratory. A manager can appoint any account by its name, without asking its owner, and so can tell which names exist.
+- An email address isn't a name, and nor is anything else with an @ after its first character. An account that already has such a name can log in, but can't be appointed.
 - Managers can't change their own role, so a laboratory always has one.
 - Accounts can't be renamed or deleted, since records say by name who did what.
 - A run's setup can't be edited, and a run can't be deleted. Each run has its own stock and flasks, and doesn't know what another has used.
+- A blank isn't a target, so a strength of 0 is refused.
 - Targets are refused if one solution could be within tolerance of two of them.
 - A target's volume is what has to be left once everything else is made. A reading uses none of it up.
 - The stock itself is the standard for a target that it meets.
 - A transfer takes one source into one clean flask, in at most 10 draws. It has to give the next solution's number, so a step can't be recorded twice.
+- A flask may be overfilled by up to a tenth. More is taken for a typing mistake.
+- A solution with a mistyped amount is rejected and made again.
 - A run takes one entry at a time. One that waits 20 seconds for its turn gets 429 `busy`, and isn't recorded.
 - A plan sets a pipette to its minimum plus whole steps. A recorded draw can be any volume in its range.
 - A plan uses at most two pipette settings in a transfer, and at most 8 new transfers for a target. It favors few steps, low uncertainty and small flasks, and pours a solution away only when it needs the flask.
 - The steps are planned again when they can't be taken or would draw from a solution in doubt, and after an unplanned transfer. Otherwise they stay, unless a fresh plan is better, or is as good and a solution has just fallen into doubt or been cleared. So a step may ask for a flask to be poured out and rinsed that's already empty.
 - The better plan is the one that misses fewer targets, then the one that spares the confirmed standards, and then the one that makes no needless solution. So a confirmed standard is only used up if planning around it would miss more targets.
 - A target is `no_plan_found` whenever the steps would leave it without a standard, even if it has one now.
+- A reading is a strength, in the stock's unit. It can't be withdrawn, and is accepted for a solution that's been poured away.
 - A solution's latest reading is the one that counts. A passing one vouches for its ancestors. A parent is suspected if two of its branches have failed and nothing from it has passed.
 - A rejected solution's failed reading still counts against its parent, and its passing one no longer counts for it.
 - A suspect and everything made from it are in doubt. No plan draws from them and none is a standard, but only a person rejects them. The stock is only in doubt if its own reading failed.
@@ -43,6 +42,7 @@
 - Any of the staff can reject a solution. It then counts as poured away, and its flask as free.
 - In comparing plans, each transfer's errors are taken to be independent, so a plan doesn't avoid using a pipette twice.
 - A large uncertainty is reported, and doesn't stop a sign-off.
+- A signed record can't be withdrawn.
 - Volumes have up to 4 decimal places and are at most 100,000 mL. Strengths have up to 9, and are at most 1,000,000,000. Names and reasons have up to 200 bytes.
 - A setup has at most 16 pipettes, 12 sizes of flask and 20 targets. A run has at most 200 transfers and 2,000 entries, though there's always room for a rejection.
 - A guide lists only steps that the run has room for, and sets none aside for readings. A plan that doesn't fit stops as soon as it has reached the most targets that it can. So it doesn't end by making an intermediate or rinsing a flask for a step that's left out.

@@ -3,6 +3,8 @@
 An HTTP service that plans a series of dilutions around a laboratory's glassware. A manager lists the pipettes, flasks, stock and target strengths for a *run*. A technician follows its guide and records the amounts that were really used, and the remaining steps are reworked after a spill, an overfill or a failed reading. Readings point to a suspect solution or a shared parent. The record gives each solution's ancestry, exact strength and uncertainty, and is final once a manager signs it off.
 
 ## Running it
+**Put it on a network that only your customers can reach.** Sign-up is open and nothing is ever deleted, so anyone who can reach the service can fill its memory, which stops every laboratory's writes.
+
 ```sh
 stet build -o tmp/calibration
 tmp/calibration
