@@ -9,7 +9,7 @@ An HTTP service that plans a series of dilutions around a laboratory's glassware
 stet build -o tmp/calibration
 tmp/calibration
 ```
-It listens on `HOST` and `PORT` (127.0.0.1 and 8080), and keeps its data in the folder `DATA` (data). In another shell:
+It listens on `HOST` and `PORT` (127.0.0.1 and 8080), and keeps its data in the folder `DATA` (data). Once a record has been signed, a release that didn't store records won't start on that data. In another shell:
 ```sh
 field() { python3 -c "import json, sys; print(json.load(sys.stdin)['$1'])"; }
 api() { curl -s "127.0.0.1:8080$1" ${token:+-H "authorization: Bearer $token"} ${2:+--json "$2"}; }
@@ -71,34 +71,41 @@ The proofs are about calls that return, so they don't rule out a panic, which fa
 - An accepted action is carried out with the amounts as they were given, and changes no other volume or reading. A refused one changes nothing.
 - Rejecting a solution rejects everything made from it, and nothing else. It's never undone.
 
-**Proved of the record,** up to where it's turned into JSON.
+**Proved of the record,** as a draft and as it's signed, up to where it's turned into JSON.
 - It shows each solution's amounts, ancestry, latest reading and rejection as they are on the bench.
+- It shows every reading of each solution that's in the entries, in order, and no others, each with its own verdict and with who recorded it when. That the routes give it the right run's entries is only tested.
+- Once its text has been stored, that's what a request for it finds.
 - Each strength is the exact fraction that follows from those amounts. That it's in its *lowest* terms is only tested.
 - An unsigned run can be signed off exactly when every target has enough of a solution that isn't rejected, is within tolerance, passed its latest reading, and has no ancestor whose latest reading failed. The standard that the record names is then such a solution, and isn't in doubt. No solution is the standard for two targets.
 
 **Proved of the guide,** up to where it's turned into JSON.
+- Each of its steps can be recorded, if they're taken in order, even near a run's limits.
 - It shows `no_plan_found` for just the targets that its steps would leave without a standard.
-- After an entry, it misses no more targets than a fresh plan would. Whether a fresh plan misses any that could be made is only tested.
+- After an entry, it misses no more targets than a fresh plan would in the room that's left. Whether a fresh plan misses any that could be made is only tested.
 
 **Proved of every route that saves,** including any that's added later. All but the last are also checked on each write.
 - Only managers start and sign runs, and only staff add to them. A role comes from founding a laboratory, or from another manager.
 - A run's solutions change only as its new entries say, and each new entry is carried out. Its name and setup never change.
 - An entry is never rewritten, and a signed run never changes.
+- A record's text is stored just when its run is signed, and is never rewritten.
 - In every saved run, all that was drawn from a solution plus what's left is no more than there was, every transfer fits its glassware, and no more flasks are in use than there are. Its plan works on its bench as it is now, and if it's signed, it meets the condition for a sign-off. This one starts from an empty store, so it says nothing of a run that another version saved.
 
-**Proved of privacy.** A laboratory's runs and entries are only opened for a member of its staff, or by the store's rules. Adding or changing a run makes no difference to the run or the refusal that an outsider's request for a guide or a record finds. That trusts the handlers to pass the real caller, and says nothing of timing.
+**Proved of privacy.** A laboratory's runs, entries and signed records are only opened for a member of its staff, or by the store's rules. Adding, changing or signing a run makes no difference to the run, the entries, the signed text or the refusal that an outsider's request for a guide or a record finds. That trusts the handlers to pass the real caller, and says nothing of timing.
 
 **Checked at run time:**
-- Each plan is rehearsed on a copy of the bench, which is how it's known to work. What's proved is that this is never skipped, and not that the search is right. A rehearsal doesn't count the run's limits on transfers and entries, so a run that's nearly full may refuse a step in its guide.
+- Each plan is rehearsed on a copy of the bench, which is how it's known to work. What's proved is that this is never skipped, and not that the search is right.
 - Cancelling a fraction leaves no remainder, which is how it's known to keep its value.
 - The limits on laboratories, staff and runs.
 
 **Only tested:**
-- That a route saves the action that was sent, and replies with the right guide or record as JSON.
+- That a route saves the action that was sent, stores the record that was signed, and replies with the right guide or record as JSON.
 - That the planner finds a plan, draws from nothing in doubt, and spares confirmed standards. One test takes random runs through 40 mixed entries, and follows the guide to its end after each.
 - That any volume which one pipette can measure is found, that tenfold series survive a mistyped reading, and that a slip leaves no needless step.
-- The guide's wording and the other kinds of `progress`, which solutions are named as suspects, and when a shared parent is in doubt.
-- The uncertainties and approximate strengths. A signed record is worked out afresh from its run on each read, so one test pins a record's figures.
+- That a plan which doesn't fit stops as soon as it has reached the most targets that it can.
+- The guide's wording, including its warning before a solution in doubt is poured away.
+- The other kinds of `progress`, which solutions are named as suspects, and when a shared parent is in doubt.
+- The uncertainties and approximate strengths. One test compares the uncertainties on random benches with what each faulty pipette or fill would do.
+- That a record which was signed before records were stored keeps its text. [src/old_record.stet](src/old_record.stet) works it out on each read, in the old form and by the old formula, but by today's rules for verdicts and standards. [test/upgrade.stet](test/upgrade.stet) compares two such records with what the old release returned.
 - What outsiders can learn from the other routes, simultaneous requests, and recovery from crashes.
 - That whoever can sign up can be appointed.
 
