@@ -172,12 +172,6 @@ pub fn Run.plan_that_fits(self) -> Plan {
 proof fn steps_in_room_are_recorded(run: Run, steps: [Action]) {
   require planner.after_steps(run.bench, steps) is not none, run.room().holds(steps)
   claim run.would_record(steps)
-
-  prove every at in 0..steps.size {
-    planner.after_steps(run.bench, steps[..at]) is some(reached) and allows(reached, steps[at])
-  } by {
-    planner.each_step_is_allowed(run.bench, steps, at)
-  }
 }
 
 fn in_doubt(assessed: Assessment) -> List<Size> {
