@@ -8,12 +8,14 @@ None.
 2. No step uses a pipette outside its range.
 3. A solution's strength is the exact fraction that follows from the amounts that were actually recorded.
 4. Rejecting a solution also rejects everything made from it, and nothing else.
-5. A record is never signed off with a standard that's rejected, in doubt, off its target, or without a passing reading.
+5. A record is never signed off with a standard that's rejected, in doubt, off its target, over its target's limit on uncertainty, or without a passing reading.
 6. What's been recorded is never rewritten, and a signed record never changes, even when the program does.
 7. Only a laboratory's own staff see or change its work.
 8. A run's solutions change only as its entries say.
 9. The steps in a guide have been rehearsed on the bench as it is now, and each can be recorded if they're taken in order.
 10. A record shows every reading that was recorded for each solution, in order, and no others, unless it was signed before records had `readings`.
+11. If a guide's steps are recorded as written, the record then has the very figures and standards that the guide expected.
+12. A target that isn't `no_plan_found` has a standard within its limit once the steps are done.
 
 ## Other rules
 - Anyone can sign up and found a laboratory. A manager can appoint any account by its name, without asking its owner, and so can tell which names exist.
@@ -40,8 +42,11 @@ None.
 - A suspect and everything made from it are in doubt. No plan draws from them and none is a standard, but only a person rejects them. The stock is only in doubt if its own reading failed.
 - A plan that needs a flask may take one whose solution is in doubt. Unless it's empty, that step says to follow the advice on the suspects first.
 - Any of the staff can reject a solution. It then counts as poured away, and its flask as free.
-- In comparing plans, each transfer's errors are taken to be independent, so a plan doesn't avoid using a pipette twice.
-- A large uncertainty is reported, and doesn't stop a sign-off.
+- For a target without a limit, routes are compared as if each transfer's errors were independent, so a plan doesn't avoid using a pipette twice. Its uncertainty is reported, and doesn't stop a sign-off however large it is.
+- A plan meets each limit, even if that takes more transfers, larger volumes or another pipette. If the plan that a run would have without its limits meets them all, that's its plan.
+- A slip that would put a standard over its limit has the steps reworked at once. One that the limits can bear changes no more than it would without them.
+- Being over a limit only stops a solution from being that target's standard. It can be recorded, its readings count, and a plan may draw from it or pour it away.
+- A limit is compared with the exact uncertainty, and one that's equal to it is within it.
 - A signed record can't be withdrawn.
 - Volumes have up to 4 decimal places and are at most 100,000 mL. Strengths have up to 9, and are at most 1,000,000,000. Names and reasons have up to 200 bytes.
 - A setup has at most 16 pipettes, 12 sizes of flask and 20 targets. A run has at most 200 transfers and 2,000 entries, though there's always room for a rejection.
