@@ -2,7 +2,7 @@
 import random
 import ./bench { Bench, Draw, Transfer, stock }
 import ./samples { lead }
-import ./setup { Concentration, Flask, Pipette, PositiveVolume, Setup, Target }
+import ./setup { Concentration, Flask, Milliliters, Pipette, PositiveVolume, Setup, Target }
 import ./strength
 
 pub fn pick<T: Copy>(edit rng: random.Rng, choices: [T]) -> T { choices[rng.below(choices.size)] }
@@ -65,4 +65,24 @@ pub fn feasible_setup(seed: Int) -> Setup? {
   if targets.is_empty() { return none }
   setup = Setup { ..bench.setup, targets }
   if setup.has_overlapping_targets() { none } else { setup }
+}
+
+// Up to 12 transfers, with mixed pipettes, and some fills that are off the mark.
+pub fn random_bench(edit rng: random.Rng) -> Bench {
+  var bench = Bench(Setup { ..lead(), flasks: lead().flasks.map(it => Flask { ..it, count: 20 }) })
+  for solution in 1..=12 {
+    draws = List.filled_by(1 + rng.below(4), _ => {
+      pipette = pick(edit rng, bench.setup.pipettes)
+      Draw { pipette: pipette.name, volume_ml: pick(edit rng, [pipette.min_ml, pipette.max_ml]) }
+    })
+
+    flask_ml = pick(edit rng, bench.setup.flasks).size_ml
+    filled_ml = flask_ml + Milliliters(0.4) * pick(edit rng, [0, 0, -1, 3])
+    source = rng.below(solution)
+    bench.apply(:transfer(Transfer { solution, source, draws, flask_ml, filled_ml })) catch _ {
+      break
+    }
+  }
+
+  bench
 }

@@ -8,7 +8,7 @@ import ./fraction { Fraction }
 import ./run { Run, Stamp }
 import ./setup { Setup, Strength, Volume }
 import ./state { Entry }
-import ./strength
+import ./strength { Errors, expanded_percent }
 
 pub data Record {
   name: Text,
@@ -34,11 +34,16 @@ pub data SolutionView {
   exact_strength: Text,
   approximate_strength: F64,
   uncertainty_percent: F64,  // expanded by the coverage factor
+  budget: Budget,
   left_ml: Volume,
   reading: Measured?,  // the latest, which is the one that counts
   verdict: Verdict,
   readings: List<ReadingView>,  // oldest first
 }
+
+// The expanded uncertainty that each part would give alone.
+pub data Budget { stock_percent: F64, fills_percent: F64, pipettes: List<PipettePart> }
+pub data PipettePart { pipette: Text, percent: F64 }
 
 pub data ReadingView { entry: Int, strength: Measured, verdict: Verdict, recorded: Stamp }
 
@@ -102,6 +107,8 @@ pub fn Record.new(run: Run, entries: [Entry]) -> Record {
   bench = run.bench
   assessed = assess(bench)
   variances = strength.variances(bench)
+  errors = strength.errors(bench)
+  used = pipettes_used(bench)
   solutions = bench.numbers().map(number => {
     solution = bench.solutions[number]
     SolutionView {
@@ -111,7 +118,8 @@ pub fn Record.new(run: Run, entries: [Entry]) -> Record {
       ancestry: bench.ancestors(number),
       exact_strength: assessed.strengths[number].lowest_terms(),
       approximate_strength: assessed.strengths[number].to_float(),
-      uncertainty_percent: strength.expanded_percent(variances[number]),
+      uncertainty_percent: expanded_percent(variances[number]),
+      budget: Budget(bench.setup, errors[number], used[number]),
       left_ml: solution.left_ml,
       reading: solution.reading,
       verdict: assessed.verdicts[number],
@@ -130,6 +138,38 @@ pub fn Record.new(run: Run, entries: [Entry]) -> Record {
     }),
     solutions,
   }
+}
+
+fn Budget.new(setup: Setup, errors: Errors, used: [Size]) -> Budget {
+  Budget {
+    stock_percent: F64(setup.stock.uncertainty_percent),
+    fills_percent: expanded_percent(errors.fills),
+    pipettes: used.map(at => PipettePart {
+      pipette: setup.pipettes[at].name,
+      percent: expanded_percent(strength.share_variance(errors.shares[at])),
+    }),
+  }
+}
+
+// Returns the positions of the pipettes in each solution's ancestry. Its errors can't say, since a
+// pipette's tolerance may be 0.
+fn pipettes_used(bench: Bench) -> List<List<Size>> {
+  var found = List<List<Size>>()
+  for solution in bench.solutions {
+    var used = List<Size>()
+    if solution.made_by is some(transfer) {
+      for at, pipette in bench.setup.pipettes {
+        if found[transfer.source].has(at)
+            or transfer.draws.any(draw => draw.pipette == pipette.name) {
+          used.push(at)
+        }
+      }
+    }
+
+    found.push(used)
+  }
+
+  found
 }
 
 fn readings_of(bench: Bench, number: Size, exact: Fraction, entries: [Entry]) -> List<ReadingView> {

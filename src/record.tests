@@ -1,5 +1,7 @@
+import random
 import ./bench { stock }
-import ./samples { lead, reading, rejection, stamp, tenfold }
+import ./random_setups { random_bench }
+import ./samples { branching_series, bulbs_for, lead, reading, rejection, stamp, tenfold }
 
 test "the record follows the amounts that were really used" {
   var run = Run("Lead", lead(), stamp())
@@ -21,4 +23,46 @@ test "solutions that are rejected or in doubt stay in the record" {
   run.record(reading(3, 120))
   expect Record(run, []).solutions.map(solution => solution.standing)
     == [:trusted, :rejected, :rejected, :in_doubt, :in_doubt]
+}
+
+fn budget_of(record: Record, number: Size) -> (Text, Text, List<Text>) {
+  budget = record.solutions[number].budget
+  pipettes = budget.pipettes.map(it => Text("{it.pipette}: {it.percent.to_fixed(4)}"))
+  (budget.stock_percent.to_fixed(4), budget.fills_percent.to_fixed(4), pipettes)
+}
+
+test "a budget has the pipettes in a solution's ancestry, in the setup's order" {
+  var run = Run("Lead", bulbs_for([1]), stamp())
+  for transfer in branching_series() { run.record(transfer) }
+  record = Record(run, [])
+  expect budget_of(record, stock) == ("0.2000", "0.0000", [])
+  expect budget_of(record, 3) == ("0.2000", "0.2000", ["10 mL: 0.6928"])
+  expect budget_of(record, 4) == ("0.2000", "0.1633", ["5 mL: 0.3464", "10 mL: 0.2309"])
+}
+
+test "a pipette with no tolerance is still in the budget" {
+  var setup = bulbs_for([100])
+  setup.pipettes[1].tolerance_ml = 0
+  var run = Run("Lead", setup, stamp())
+  run.record(:transfer(tenfold(run.bench, stock)))
+  expect budget_of(Record(run, []), 1) == ("0.2000", "0.1155", ["10 mL: 0.0000"])
+}
+
+test "the squares in a budget add up to that of the uncertainty" (seed: Int) {
+  var rng = random.new(seed)
+  bench = random_bench(edit rng)
+  var run = Run("Lead", bench.setup, stamp())
+  for solution in bench.solutions { run.record(:transfer(solution.made_by else continue)) }
+
+  for shown in Record(run, []).solutions {
+    Budget { stock_percent, fills_percent, pipettes } = shown.budget
+    squares = stock_percent.powi(2) + fills_percent.powi(2) + pipettes.sum(it => it.percent.powi(2))
+    expect (squares / shown.uncertainty_percent.powi(2) - 1).abs() < 1e-12
+
+    draws = (shown.ancestry + [shown.solution])
+      .filter_map(number => bench.solutions[number].made_by)
+      .flat_map(transfer => transfer.draws)
+    used = bench.setup.pipettes.filter(pipette => draws.any(draw => draw.pipette == pipette.name))
+    expect pipettes.map(it => it.pipette) == used.map(it => Text(it.name))
+  }
 }

@@ -53,6 +53,15 @@ pub const coverage_factor = 2.0
 // those of its independent factors add up: the stock, each fill and each pipette. A pipette repeats
 // its error whenever it's used, so its shares add up over the ancestry before they're squared.
 pub fn variances(bench: Bench) -> List<F64> {
+  errors(bench).map(it => it.variance + it.shares.sum(share_variance))
+}
+
+// `variance` is from the stock and the fills, and `fills` is from the fills alone. `shares` is each
+// pipette's relative tolerance.
+pub data Errors { variance: F64, fills: F64 = 0, shares: List<F64> }
+
+// Returns what each solution's uncertainty is made of.
+pub fn errors(bench: Bench) -> List<Errors> {
   setup = bench.setup
   var found = List<Errors>()
   for solution in bench.solutions {
@@ -65,15 +74,14 @@ pub fn variances(bench: Bench) -> List<F64> {
     })
   }
 
-  found.map(errors => errors.variance + errors.shares.sum(it => it.powi(2) / 3))
+  found
 }
 
-// `variance` is from the stock and the fills, and `shares` is each pipette's relative tolerance.
-data Errors { variance: F64, shares: List<F64> }
-
 fn Errors.after(self, setup: Setup, transfer: Transfer) -> Errors {
+  filling = filling_variance(setup, transfer)
   Errors {
-    variance: @variance + filling_variance(setup, transfer),
+    variance: @variance + filling,
+    fills: @fills + filling,
     shares: List.filled_by(
       @shares.size,
       at => @shares[at] + share(setup.pipettes[at], transfer.draws),
@@ -101,8 +109,10 @@ pub fn rough_variances(bench: Bench) -> List<F64> {
 pub fn expanded_percent(variance: F64) -> F64 { 100 * coverage_factor * variance.sqrt() }
 
 // A maker's tolerance is taken as a rectangular distribution.
+pub fn share_variance(relative_tolerance: F64) -> F64 { relative_tolerance.powi(2) / 3 }
+
 pub fn relative_variance(tolerance_ml: F64, volume_ml: F64) -> F64 {
-  (tolerance_ml / volume_ml).powi(2) / 3
+  share_variance(tolerance_ml / volume_ml)
 }
 
 fn stock_variance(setup: Setup) -> F64 {
@@ -117,7 +127,7 @@ fn share(pipette: Pipette, draws: [Draw]) -> F64 {
 
 // What the pipettes would add in one transfer, if none had been used before.
 pub fn pipetting_variance(setup: Setup, draws: [Draw]) -> F64 {
-  setup.pipettes.sum(pipette => share(pipette, draws).powi(2) / 3)
+  setup.pipettes.sum(pipette => share_variance(share(pipette, draws)))
 }
 
 // A flask is only calibrated at its mark, and any other level is judged by eye. So the distance

@@ -1,8 +1,8 @@
 import random
 import ./bench { Discard, Spill, stock }
-import ./random_setups { pick }
+import ./random_setups { random_bench }
 import ./samples { bench_from, branching_series, bulbs_for, lead, tenfold }
-import ./setup { Flask, Pipette }
+import ./setup { Pipette }
 
 fn uncertainties(bench: Bench) -> List<Text> {
   variances(bench).map(variance => expanded_percent(variance).to_fixed(3))
@@ -70,25 +70,6 @@ fn dilution_with(bench: Bench, number: Size, fault: Fault, part: F64) -> F64 {
   }
 
   dilution_with(bench, made.source, fault, part) * drawn_ml / filled_ml
-}
-
-fn random_bench(edit rng: random.Rng) -> Bench {
-  var bench = Bench(Setup { ..lead(), flasks: lead().flasks.map(it => Flask { ..it, count: 20 }) })
-  for solution in 1..=12 {
-    draws = List.filled_by(1 + rng.below(4), _ => {
-      pipette = pick(edit rng, bench.setup.pipettes)
-      Draw { pipette: pipette.name, volume_ml: pick(edit rng, [pipette.min_ml, pipette.max_ml]) }
-    })
-
-    flask_ml = pick(edit rng, bench.setup.flasks).size_ml
-    filled_ml = flask_ml + Milliliters(0.4) * pick(edit rng, [0, 0, -1, 3])
-    source = rng.below(solution)
-    bench.apply(:transfer(Transfer { solution, source, draws, flask_ml, filled_ml })) catch _ {
-      break
-    }
-  }
-
-  bench
 }
 
 test "an uncertainty is what each fault in the glassware would do to the strength" (seed: Int) {
