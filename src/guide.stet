@@ -3,6 +3,7 @@ import json { Json }
 import ./assessment { Assessment, assess }
 import ./bench { Action, Draw, Transfer, stock }
 import ./diagnosis { Cause }
+import ./forecast { Expected, Forecast }
 import ./planner { Plan }
 import ./run { Run, Stamp }
 import ./setup { Milliliters, PositiveVolume, Strength }
@@ -26,6 +27,7 @@ pub data TargetView {
   volume_ml: PositiveVolume,
   progress: Progress,
   solution: Size?,
+  expected: Expected?,  // its standard, once all of the steps are done
 }
 
 pub data SuspectView {
@@ -37,7 +39,7 @@ pub data SuspectView {
 }
 
 // `entry` is what to record once the step is done, with any amounts that differed put right.
-pub data Step { instruction: Text, entry: Action }
+pub data Step { instruction: Text, entry: Action, expected: Expected? = none }
 
 pub fn Guide.new(id: Str, run: Run) -> Guide {
   spec shown_steps = result.steps.map(step => step.entry)
@@ -59,6 +61,7 @@ pub fn Guide.new(id: Str, run: Run) -> Guide {
   }
 
   plan = run.plan_that_fits()
+  ahead = Forecast(run.bench, plan)
   assessed = assess(run.bench)
   setup = run.bench.setup
   salvageable = run.bench.numbers().filter(number => {
@@ -75,6 +78,7 @@ pub fn Guide.new(id: Str, run: Run) -> Guide {
       volume_ml: setup.targets[at].volume_ml,
       progress: progress(plan, assessed, at),
       solution: assessed.standards[at],
+      expected: ahead.standards[at],
     }),
     suspects: assessed.diagnosis.suspects.map(suspect => SuspectView {
       solution: suspect.solution,
@@ -83,7 +87,11 @@ pub fn Guide.new(id: Str, run: Run) -> Guide {
       explains: suspect.explains,
       not_ruled_out: suspect.not_ruled_out,
     }),
-    steps: plan.steps.map(entry => Step { instruction: instruction(entry, salvageable), entry }),
+    steps: List.filled_by(plan.steps.size, at => Step {
+      instruction: instruction(plan.steps[at], salvageable),
+      entry: plan.steps[at],
+      expected: ahead.steps[at],
+    }),
   }
 }
 

@@ -2,8 +2,10 @@ import random
 import ./bench { Discard, Measured, Spill }
 import ./planner
 import ./random_setups { feasible_setup, pick }
+import ./record { Record }
 import ./samples {
-  bench_from, bulbs_for, by_bulbs, lead, lead_for, reading, rejection, stamp, tenfold,
+  bench_from, bulbs_for, by_bulbs, lead, lead_for, one_bulb, reading, rejection, stamp, target_of,
+  tenfold,
 }
 import ./setup { Concentration, Setup, Strength, Target }
 
@@ -145,6 +147,25 @@ fn expect_fair_warning(run: Run, step: Step) {
   if could_be_saved { expect not Guide("id", run).suspects.is_empty() }
 }
 
+fn as_recorded(record: Record, number: Size?) -> Expected? {
+  shown = record.solutions[try number]
+  Expected {
+    solution: shown.solution,
+    exact_strength: shown.exact_strength,
+    approximate_strength: shown.approximate_strength,
+    uncertainty_percent: shown.uncertainty_percent,
+  }
+}
+
+fn expect_as_forecast(guide: Guide, record: Record) {
+  expect guide.targets.map(it => it.expected)
+    == record.standards.map(it => as_recorded(record, it.solution))
+  for step in guide.steps {
+    made: Size? = if step.entry is :transfer(it) { it.solution } else { none }
+    expect step.expected == as_recorded(record, made)
+  }
+}
+
 // Follows the guide to its end, on a copy of the run.
 fn expect_sound_guide(start: Run) {
   guide = Guide("id", start)
@@ -159,6 +180,7 @@ fn expect_sound_guide(start: Run) {
     }
   }
 
+  expect_as_forecast(guide, Record(run, []))
   reached = Guide("id", run).targets
   for at, promised in guide.targets {
     expect (reached[at].solution is none) == (promised.progress is :no_plan_found)
@@ -213,4 +235,38 @@ fn expect_each_step_needed(start: Run) {
   for number in start.bench.solutions.size..bench.solutions.size {
     expect standards.has(number) or bench.solutions.any(it => it.made_by?.source == number)
   }
+}
+
+fn figures(expected: Expected?) -> Text {
+  it = expected else return "none"
+  "{it.solution}: {it.exact_strength} ± {it.uncertainty_percent.to_fixed(4)}%"
+}
+
+fn step_figures(run: Run) -> List<Text> { Guide("id", run).steps.map(it => figures(it.expected)) }
+
+fn target_figures(run: Run) -> List<Text> {
+  Guide("id", run).targets.map(it => Text("{it.progress} {figures(it.expected)}"))
+}
+
+fn follow_steps(edit run: Run) {
+  for step in Guide("id", run).steps { run.record(step.entry) }
+}
+
+test "the guide shows what each step will make, and each target's standard" {
+  var run = Run("Lead", one_bulb([target_of(1)]), stamp())
+  expect step_figures(run) == ["1: 100 ± 0.3266%", "2: 10 ± 0.5292%", "3: 1 ± 0.7483%"]
+  expect target_figures(run) == ["planned 3: 1 ± 0.7483%"]
+  follow_steps(edit run)
+  expect target_figures(run) == ["awaiting_reading 3: 1 ± 0.7483%"]
+}
+
+test "a standard that's to be used up isn't the one that its target expects" {
+  var setup = one_bulb([Target { strength: 100, volume_ml: 100 }, target_of(1)])
+  setup.flasks[0].count = 2
+  var run = Run("Lead", setup, stamp())
+  run.record(by_bulbs(1, stock, [10]))
+  expect Guide("id", run).targets[0].solution == 1
+  expect target_figures(run) == ["awaiting_reading 4: 100 ± 0.3266%", "planned 3: 1 ± 0.7483%"]
+  expect step_figures(run)
+    == ["2: 10 ± 0.5292%", "none", "3: 1 ± 0.7483%", "none", "4: 100 ± 0.3266%"]
 }

@@ -86,6 +86,15 @@ pub fn rehearse(take bench: Bench, take steps: List<Action>) -> Plan {
   Plan { steps, missed }
 }
 
+// Returns the bench as the steps will leave it.
+pub fn Plan.outcome(self, take bench: Bench) -> Bench {
+  for step in @steps {
+    bench.apply(step) catch _ { panic("a plan has been rehearsed") }
+  }
+
+  bench
+}
+
 // Returns as much of the plan as fits. If it has to be cut short, it stops as soon as it has
 // reached the most targets that it can, so that nothing is made or poured away for a step that's
 // left out.

@@ -229,12 +229,8 @@ fn Flaws.new(plan: Plan, bench: Bench, assessed: Assessment) -> Flaws {
 
 // A slip can hit a target early, or put a later solution off its mark. That one is then no
 // standard, and nothing is drawn from it.
-fn makes_needless_solution(plan: Plan, take bench: Bench) -> Bool {
-  for step in plan.steps {
-    bench.apply(step) catch _ { panic("a plan has been rehearsed") }
-  }
-
-  standards = assess(bench).standards
+fn makes_needless_solution(plan: Plan, bench: Bench) -> Bool {
+  standards = assess(plan.outcome(bench)).standards
   transfers = plan.steps.filter_map(step => if step is :transfer(it) { it } else { none })
   transfers.any(made => {
     not standards.has(made.solution) and not transfers.any(it => it.source == made.solution)

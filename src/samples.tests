@@ -2,7 +2,9 @@
 import json
 import ./bench { Action, Bench, Draw, Measured, Reading, Rejection, Transfer }
 import ./run { Stamp }
-import ./setup { Flask, FlaskCount, Milliliters, Setup, Strength, Target }
+import ./setup {
+  Flask, FlaskCount, Milliliters, Pipette, PositiveVolume, Setup, Strength, Target, Volume,
+}
 
 pub const lead_json = """
   \{
@@ -46,6 +48,22 @@ pub fn bulbs_for(strengths: [Strength], flasks: FlaskCount = 6) -> Setup {
 
   setup.stock.volume_ml = 100
   setup
+}
+
+pub fn bulb(name: Str, ml: PositiveVolume, tolerance_ml: Volume) -> Pipette {
+  Pipette { name, min_ml: ml, max_ml: ml, step_ml: none, tolerance_ml }
+}
+
+pub fn target_of(strength: Strength) -> Target { Target { strength, volume_ml: 50 } }
+
+// The 10 mL bulb and any `others`, eight 100 mL flasks, and a target tolerance of 2%.
+pub fn one_bulb(targets: [Target], others: List<Pipette> = []) -> Setup {
+  Setup {
+    ..bulbs_for([1], flasks: 8),
+    pipettes: lead().pipettes[2..] + others,
+    targets,
+    target_tolerance_percent: 2,
+  }
 }
 
 // Returns the transfer that takes one filling of each of these fixed pipettes up to 100 mL.
