@@ -6,7 +6,7 @@ import ./diagnosis { Cause }
 import ./forecast { Expected, Forecast }
 import ./planner { Plan }
 import ./run { Run, Stamp }
-import ./setup { Milliliters, PositiveVolume, Strength }
+import ./setup { Limit, Milliliters, PositiveVolume, Strength }
 
 pub data Guide {
   id: Text,
@@ -25,6 +25,7 @@ pub type Progress = no_plan_found | planned | awaiting_reading | confirmed
 pub data TargetView {
   strength: Strength,
   volume_ml: PositiveVolume,
+  max_uncertainty_percent: Limit?,
   progress: Progress,
   solution: Size?,
   expected: Expected?,  // its standard, once all of the steps are done
@@ -76,6 +77,7 @@ pub fn Guide.new(id: Str, run: Run) -> Guide {
     targets: List.filled_by(setup.targets.size, at => TargetView {
       strength: setup.targets[at].strength,
       volume_ml: setup.targets[at].volume_ml,
+      max_uncertainty_percent: setup.targets[at].max_uncertainty_percent,
       progress: progress(plan, assessed, at),
       solution: assessed.standards[at],
       expected: ahead.standards[at],

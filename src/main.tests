@@ -6,7 +6,9 @@ import server/request_search
 import server/scenarios { TestClient, anonymous, as_user, kill, power_loss, start }
 import server/two_worlds
 import ./record { Record }
-import ./samples { branching_series, bulbs_for, lead, lead_for, reading, rejection }
+import ./samples {
+  branching_series, bulbs_for, lead, lead_for, one_bulb, reading, rejection, target_of,
+}
 import ./setup { Setup, Target }
 
 fn with_server(scenario: fn()) { scenarios.run(main, scenario) }
@@ -106,6 +108,33 @@ test "a manager starts a run, and a technician gets its steps" with scenarios {
     page = tom.get("{lab}/runs?limit=1")
     expect page.text_at("runs.0.name") == "Newer" and page.text_at("runs.0.created.by") == "ann"
     expect tom.get("{lab}/runs?from={page.text_at("next")}").text_at("runs.0.name") == "Lead"
+  })
+}
+
+test "a limit is repeated in the guide and the record, unless it makes no sense" with scenarios {
+  with_server(() => {
+    ann = sign_up("ann")
+    runs = "{found_lab(ann, "Water")}/runs"
+    body = new_run("Lead", one_bulb([target_of(1000, limit: 7.777)]))
+    for limit in ["0", "-1", "100", "0.2005"] {
+      expect ann.post(runs, body.replace("7.777", limit)).status() == 400
+    }
+
+    too_low = ann.post(runs, body.replace("7.777", "0.199"))
+    expect too_low.status() == 422 and too_low.text_at("error") == "limit_below_stock"
+    both = one_bulb([target_of(10, limit: 0.199), target_of(10)])
+    expect ann.post(runs, new_run("Lead", both)).text_at("error") == "overlapping_targets"
+
+    guide = ann.post(runs, body.replace("7.777", "0.2"))
+    expect guide.json_at("targets.0.max_uncertainty_percent") == "0.200"
+    expect guide.text_at("targets.0.progress") == "awaiting_reading"
+    expect guide.json_at("targets.0.expected")
+      == `{"solution":0,"exact_strength":"1000","approximate_strength":1000,"uncertainty_percent":0.2}`
+
+    record = ann.get("{runs}/{guide.text_at("id")}/record")
+    expect record.json_at("setup.targets.0.max_uncertainty_percent") == "0.200"
+    expect record.json_at("solutions.0.budget")
+      == `{"stock_percent":0.2,"fills_percent":0,"pipettes":[]}`
   })
 }
 

@@ -9,6 +9,8 @@ pub fn from_run(refusal: RunRefusal) -> Error {
   match refusal {
     :overlapping_targets =>
       error.new(422, "Two targets are so close that one solution would meet both.", code)
+    :limit_below_stock =>
+      error.new(422, "A target's limit is below the stock's own uncertainty.", code)
     :run_is_full => error.conflict("This run has no room for that. Start another.", code)
     :not_confirmed => error.conflict("Every target needs a standard with a passing reading.", code)
     :signed_off => error.conflict("This run has been signed off.", code)

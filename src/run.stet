@@ -11,7 +11,12 @@ import ./state { Entry }
 pub const max_transfers = 200
 pub const max_entries = 2000
 
-pub type RunRefusal = overlapping_targets | run_is_full | not_confirmed | signed_off
+pub type RunRefusal =
+  | overlapping_targets
+  | limit_below_stock
+  | run_is_full
+  | not_confirmed
+  | signed_off
 
 // Who did something, by name, and when.
 pub data Stamp { by: Text, at: Moment }
@@ -46,12 +51,13 @@ spec fn Run.is_confirmed(self) -> Bool {
 }
 
 pub fn Run.new(take name: Name, take setup: Setup, take created: Stamp) -> Run {
-  claim succeeds == keeps_targets_apart(old setup)
+  claim succeeds == (keeps_targets_apart(old setup) and not (old setup).has_limit_below_stock())
   claim if succeeds {
     result.is_new() and result.is_sound() and result.bench.setup == old setup
   }
 
   if setup.has_overlapping_targets() { fail RunRefusal.overlapping_targets }
+  if setup.has_limit_below_stock() { fail RunRefusal.limit_below_stock }
   bench = Bench(setup)
   Run { name, created, bench, plan: planner.plan(bench) }
 }

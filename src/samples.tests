@@ -3,7 +3,7 @@ import json
 import ./bench { Action, Bench, Draw, Measured, Reading, Rejection, Transfer }
 import ./run { Stamp }
 import ./setup {
-  Flask, FlaskCount, Milliliters, Pipette, PositiveVolume, Setup, Strength, Target, Volume,
+  Flask, FlaskCount, Limit, Milliliters, Pipette, PositiveVolume, Setup, Strength, Target, Volume,
 }
 
 pub const lead_json = """
@@ -54,7 +54,9 @@ pub fn bulb(name: Str, ml: PositiveVolume, tolerance_ml: Volume) -> Pipette {
   Pipette { name, min_ml: ml, max_ml: ml, step_ml: none, tolerance_ml }
 }
 
-pub fn target_of(strength: Strength) -> Target { Target { strength, volume_ml: 50 } }
+pub fn target_of(strength: Strength, limit: Limit? = none) -> Target {
+  Target { strength, volume_ml: 50, max_uncertainty_percent: limit }
+}
 
 // The 10 mL bulb and any `others`, eight 100 mL flasks, and a target tolerance of 2%.
 pub fn one_bulb(targets: [Target], others: List<Pipette> = []) -> Setup {

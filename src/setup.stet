@@ -14,6 +14,7 @@ pub type Strength = Concentration where 0 < it <= 1_000_000_000
 
 pub type Percentage = Decimal(3)
 pub type Percent = Percentage where 0 <= it < 100
+pub type Limit = Percentage where 0 < it < 100
 
 // 100%, in the units of a Percent.
 pub const whole = 100_000
@@ -43,7 +44,12 @@ pub data Stock {
 }
 
 // `volume_ml` is how much has to be left for the analyzer, once every other solution is made.
-pub data Target { strength: Strength, volume_ml: PositiveVolume }
+// The limit is on its standard's expanded uncertainty.
+pub data Target {
+  strength: Strength,
+  volume_ml: PositiveVolume,
+  max_uncertainty_percent: Limit? = none,
+}
 
 pub type Pipettes = List<Pipette>
   where 1 <= it.size <= 16 and every i in 0..it.size {
@@ -100,6 +106,13 @@ pub fn Setup.has_overlapping_targets(self) -> Bool {
   any i in 1..strengths.size {
     i128(strengths[i - 1]) * (whole + tolerance) >= i128(strengths[i]) * (whole - tolerance)
   }
+}
+
+// No solution is more certain than its stock, so such a limit could never be met.
+pub fn Setup.has_limit_below_stock(self) -> Bool {
+  @targets.any(
+    target => target.max_uncertainty_percent is some(limit) and limit < @stock.uncertainty_percent
+  )
 }
 
 pub fn Setup.pipette(self, name: Str) -> read Pipette? {
