@@ -6,6 +6,7 @@ import ./diagnosis { Diagnosis, Verdict }
 import ./fraction { Fraction }
 import ./setup { Target }
 import ./strength
+import ./uncertainty { Uncertainties, is_within_limit }
 
 pub data Assessment {
   strengths: List<Fraction>,
@@ -55,7 +56,10 @@ pub spec fn has_clean_line(bench: Bench, number: Size) -> Bool {
 
 // The solution is fit to be the target's standard in a signed record.
 pub spec fn confirms(bench: Bench, number: Size, target: Target) -> Bool {
-  meets(bench, number, target) and reads_true(bench, number) and has_clean_line(bench, number)
+  meets(bench, number, target)
+    and is_within_limit(bench, number, target)
+    and reads_true(bench, number)
+    and has_clean_line(bench, number)
 }
 
 pub spec fn is_confirmed(bench: Bench, target: Target) -> Bool {
@@ -68,6 +72,7 @@ pub fn assess(bench: Bench) -> Assessment {
   claim every at, standard in result.standards {
     if standard is some(number) {
       meets(bench, number, bench.setup.targets[at])
+        and is_within_limit(bench, number, bench.setup.targets[at])
         and has_clean_line(bench, number)
         and not result.diagnosis.in_doubt[number]
     }
@@ -93,8 +98,9 @@ pub fn assess(bench: Bench) -> Assessment {
     has_clean_line(bench, number) != diagnosis.inherits_failure(bench, verdicts, number)
   }
 
+  uncertainties = Uncertainties(bench)
   standards = bench.setup.targets.map(
-    target => standard_for(bench, target, strengths, verdicts, found.in_doubt)
+    target => standard_for(bench, target, strengths, uncertainties, verdicts, found.in_doubt)
   )
   Assessment { strengths, verdicts, diagnosis: found, standards }
 }
@@ -104,18 +110,25 @@ fn standard_for(
   bench: Bench,
   target: Target,
   strengths: [Fraction],
+  uncertainties: Uncertainties,
   verdicts: [Verdict],
   in_doubt: [Bool],
 ) -> Size? {
+  proved require uncertainties.are_of(bench), bench.setup.targets.has(target)
   proved require strengths.size == verdicts.size == in_doubt.size == bench.solutions.size
   proved require every number, calculated in strengths {
     calculated.numerator.value() == strength.numerator(bench, number)
       and calculated.denominator.value() == strength.denominator(bench, number)
   }
 
-  claim if result is some(number) { meets(bench, number, target) and not in_doubt[number] }
+  claim if result is some(number) {
+    meets(bench, number, target) and is_within_limit(bench, number, target) and not in_doubt[number]
+  }
+
   claim every other, verdict in verdicts {
-    if meets(bench, other, target) and not in_doubt[other] {
+    if meets(bench, other, target)
+        and is_within_limit(bench, other, target)
+        and not in_doubt[other] {
       result is some(number) and (verdicts[number] is :passed or verdict is not :passed)
     }
   }
@@ -123,10 +136,24 @@ fn standard_for(
   var chosen: Size? = none
   for number, calculated in strengths {
     if in_doubt[number] or not can_serve(bench, number, calculated, target) { continue }
+    if not uncertainties.allow(bench, number, target) { continue }
     if chosen is none or verdicts[number] is :passed { chosen = number }
   }
 
   chosen
+}
+
+// Returns, for each target, the solutions that could be its standard but for its limit.
+pub fn Assessment.too_uncertain(self, bench: Bench) -> List<List<Size>> {
+  proved require @strengths == strength.exact(bench)
+
+  uncertainties = Uncertainties(bench)
+  bench.setup.targets.map(target => bench.numbers().filter(number => {
+    target.max_uncertainty_percent is not none
+      and not @diagnosis.in_doubt[number]
+      and can_serve(bench, number, @strengths[number], target)
+      and not uncertainties.allow(bench, number, target)
+  }))
 }
 
 fn can_serve(bench: Bench, number: Size, calculated: Fraction, target: Target) -> Bool {

@@ -1,5 +1,7 @@
 import ./bench { Spill, Transfer, stock }
-import ./samples { bench_from, reading, rejection, tenfold }
+import ./samples {
+  bench_from, by_bulbs, one_bulb, overfill, reading, rejection, target_of, tenfold,
+}
 
 // The first target is 60 mL of 10 mg/L, which is two tenfold dilutions of the stock.
 fn first_standard(bench: Bench) -> Size? { assess(bench).standards[0] }
@@ -40,4 +42,30 @@ test "a solution that has passed is preferred to one that hasn't been read" {
   var bench = bench_from([stock, 1, 1])
   bench.apply(reading(3, 10))
   expect first_standard(bench) == 3
+}
+
+test "a solution that's over the limit isn't the standard, even if it alone has passed" {
+  var bench = Bench(one_bulb([target_of(100, limit: 0.5), target_of(10)]))
+  for action in [overfill(), reading(1, 100), by_bulbs(2, stock, [10]), by_bulbs(3, 1, [10])] {
+    bench.apply(action)
+  }
+
+  bench.apply(:transfer(Transfer { ..tenfold(bench, stock), filled_ml: 99 }))
+  expect assess(bench).standards == [2, 3]
+  expect assess(bench).too_uncertain(bench) == [[1, 4], []]
+}
+
+test "a solution is only too uncertain if nothing else stops it from being the standard" {
+  var bench = Bench(one_bulb([target_of(100, limit: 0.5)]))
+  bench.apply(overfill())
+  expect assess(bench).too_uncertain(bench) == [[1]]
+  bench.apply(
+    each(
+      :spill(Spill { solution: 1, left_ml: 49 }),
+      reading(1, 80),
+      reading(stock, 800),
+      rejection(1),
+    )
+  )
+  expect assess(bench).too_uncertain(bench) == [[]]
 }

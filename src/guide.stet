@@ -28,6 +28,7 @@ pub data TargetView {
   max_uncertainty_percent: Limit?,
   progress: Progress,
   solution: Size?,
+  too_uncertain: List<Size>,
   expected: Expected?,  // its standard, once all of the steps are done
 }
 
@@ -64,6 +65,7 @@ pub fn Guide.new(id: Str, run: Run) -> Guide {
   plan = run.plan_that_fits()
   ahead = Forecast(run.bench, plan)
   assessed = assess(run.bench)
+  too_uncertain = assessed.too_uncertain(run.bench)
   setup = run.bench.setup
   salvageable = run.bench.numbers().filter(number => {
     assessed.diagnosis.in_doubt[number] and run.bench.solutions[number].left_ml > 0
@@ -80,6 +82,7 @@ pub fn Guide.new(id: Str, run: Run) -> Guide {
       max_uncertainty_percent: setup.targets[at].max_uncertainty_percent,
       progress: progress(plan, assessed, at),
       solution: assessed.standards[at],
+      too_uncertain: too_uncertain[at],
       expected: ahead.standards[at],
     }),
     suspects: assessed.diagnosis.suspects.map(suspect => SuspectView {

@@ -74,6 +74,11 @@ pub fn by_bulbs(solution: Size, source: Size, volumes_ml: [Int]) -> Action {
   :transfer(Transfer { solution, source, draws, flask_ml: 100, filled_ml: 100 })
 }
 
+// Solution 1, with 20000/201 mg/L and an uncertainty of 0.754%.
+pub fn overfill() -> Action {
+  :transfer(Transfer { ..tenfold(Bench(lead()), 0), filled_ml: 100.5 })
+}
+
 // Three tenfold steps, and a branch that uses both pipettes again.
 pub fn branching_series() -> List<Action> {
   [

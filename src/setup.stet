@@ -108,6 +108,10 @@ pub fn Setup.has_overlapping_targets(self) -> Bool {
   }
 }
 
+pub fn Setup.has_limits(self) -> Bool {
+  @targets.any(target => target.max_uncertainty_percent is not none)
+}
+
 // No solution is more certain than its stock, so such a limit could never be met.
 pub fn Setup.has_limit_below_stock(self) -> Bool {
   @targets.any(

@@ -121,8 +121,11 @@ fn stock_variance(setup: Setup) -> F64 {
 
 // A pipette's tolerance for each of its fillings, as a part of all that one transfer draws.
 fn share(pipette: Pipette, draws: [Draw]) -> F64 {
-  fillings = draws.count(draw => draw.pipette == pipette.name)
-  F64(pipette.tolerance_ml * fillings) / F64(draws.sum(draw => draw.volume_ml))
+  F64(draw_tolerance_ml(pipette, draws)) / F64(draws.sum(draw => draw.volume_ml))
+}
+
+pub fn draw_tolerance_ml(pipette: Pipette, draws: [Draw]) -> Milliliters {
+  pipette.tolerance_ml * draws.count(draw => draw.pipette == pipette.name)
 }
 
 // What the pipettes would add in one transfer, if none had been used before.
@@ -130,10 +133,14 @@ pub fn pipetting_variance(setup: Setup, draws: [Draw]) -> F64 {
   setup.pipettes.sum(pipette => share_variance(share(pipette, draws)))
 }
 
+fn filling_variance(setup: Setup, transfer: Transfer) -> F64 {
+  relative_variance(F64(fill_tolerance_ml(setup, transfer)), F64(transfer.filled_ml))
+}
+
 // A flask is only calibrated at its mark, and any other level is judged by eye. So the distance
 // from the mark counts as more tolerance.
-fn filling_variance(setup: Setup, transfer: Transfer) -> F64 {
+pub fn fill_tolerance_ml(setup: Setup, transfer: Transfer) -> Milliliters {
   flask = setup.flask(transfer.flask_ml) else panic("a transfer's flask is in the setup")
   off_mark: Milliliters = transfer.filled_ml - flask.size_ml
-  relative_variance(F64(flask.tolerance_ml + off_mark.abs()), F64(transfer.filled_ml))
+  flask.tolerance_ml + off_mark.abs()
 }
