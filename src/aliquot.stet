@@ -32,14 +32,38 @@ pub fn Aliquot.variance(self, pipettes: [Pipette]) -> F64 {
   (@bulk?.variance(pipettes, @volume_ml) else 0) + @rest.variance(pipettes, @volume_ml)
 }
 
+// What it adds on top of that, if the pipettes already have these shares in the source. That's the
+// middle term of (share + more)².
+pub fn Aliquot.repeat_variance(self, pipettes: [Pipette], shares: [F64]) -> F64 {
+  overlap = (@bulk?.overlap(pipettes, shares) else 0) + @rest.overlap(pipettes, shares)
+  2 * overlap / F64(@volume_ml) / 3
+}
+
+pub fn Aliquot.added_to(self, pipettes: [Pipette], take shares: List<F64>) -> List<F64> {
+  for part in [@bulk, some(@rest)] {
+    fillings = part else continue
+    shares[fillings.pipette] += fillings.tolerance_ml(pipettes) / F64(@volume_ml)
+  }
+
+  shares
+}
+
 pub fn Aliquot.draws(self, pipettes: [Pipette]) -> List<Draw> {
   (@bulk?.draws(pipettes) else []) + @rest.draws(pipettes)
 }
 
 fn Fillings.volume_ml(self) -> Milliliters { @setting_ml * @times }
 
+fn Fillings.tolerance_ml(self, pipettes: [Pipette]) -> F64 {
+  F64(pipettes[@pipette].tolerance_ml * @times)
+}
+
 fn Fillings.variance(self, pipettes: [Pipette], total_ml: Milliliters) -> F64 {
-  strength.relative_variance(F64(pipettes[@pipette].tolerance_ml * @times), F64(total_ml))
+  strength.relative_variance(@tolerance_ml(pipettes), F64(total_ml))
+}
+
+fn Fillings.overlap(self, pipettes: [Pipette], shares: [F64]) -> F64 {
+  shares[@pipette] * @tolerance_ml(pipettes)
 }
 
 fn Fillings.draws(self, pipettes: [Pipette]) -> List<Draw> {

@@ -4,7 +4,7 @@ import ./aliquot { Aliquot }
 import ./assessment { Assessment }
 import ./bench { Action, Bench, Discard, Transfer }
 import ./setup { Milliliters, Setup, Target }
-import ./strength
+import ./strength { Errors }
 
 // Flasks are given by their position in the setup.
 pub data Dilution { aliquot: Aliquot, flask: Size }
@@ -31,6 +31,7 @@ pub fn Vessel.diluted(self, setup: Setup, dilution: Dilution) -> Vessel {
 pub type Draft {
   pub readonly steps: List<Action> = [],
   pub readonly vessels: List<Vessel>,  // by solution
+  pub readonly errors: List<Errors>,   // the same, by the record's formula
   pub readonly clean_flasks: List<Int>,
   pub readonly usable_flasks: List<Int>,  // those that are clean, or that could be rinsed
 }
@@ -39,7 +40,13 @@ pub fn Draft.new(bench: Bench, assessed: Assessment) -> Draft {
   flasks = bench.setup.flasks
   counts = flasks.map(flask => Int(flask.count))
   variances = strength.rough_variances(bench)
-  var draft = Draft { vessels: [], clean_flasks: counts, usable_flasks: counts }
+  var draft = Draft {
+    vessels: [],
+    errors: strength.errors(bench),
+    clean_flasks: counts,
+    usable_flasks: counts,
+  }
+
   for number, solution in bench.solutions {
     flask = flasks.find_where(it => solution.flask_in_use() == it.size_ml)
     if flask is some(at) { draft.clean_flasks[at] -= 1 }
@@ -83,7 +90,9 @@ pub fn Draft.dilute(edit self, setup: Setup, source: Size, dilution: Dilution) -
 
   flask_ml = setup.flasks[dilution.flask].size_ml
   draws = dilution.aliquot.draws(setup.pipettes)
-  @steps.push(:transfer(Transfer { solution, source, draws, flask_ml, filled_ml: flask_ml }))
+  transfer = Transfer { solution, source, draws, flask_ml, filled_ml: flask_ml }
+  @errors.push(@errors[source].after(setup, transfer))
+  @steps.push(:transfer(transfer))
   solution
 }
 

@@ -4,10 +4,10 @@ import ./planner
 import ./random_setups { feasible_setup, pick }
 import ./record { Record }
 import ./samples {
-  bench_from, bulbs_for, by_bulbs, lead, lead_for, one_bulb, reading, rejection, stamp, target_of,
-  tenfold,
+  bench_from, bulb, bulbs_for, by_bulbs, lead, lead_for, one_bulb, overfill, reading, rejection,
+  stamp, target_of, tenfold,
 }
-import ./setup { Concentration, Setup, Strength, Target }
+import ./setup { Concentration, Limit, Pipette, Setup, Strength, Target }
 
 test "an instruction names each pipette once" {
   (bulk, rest) =
@@ -248,12 +248,17 @@ fn target_figures(run: Run) -> List<Text> {
   Guide("id", run).targets.map(it => Text("{it.progress} {figures(it.expected)}"))
 }
 
+fn run_for(targets: [Target], others: List<Pipette> = []) -> Run {
+  Run("Lead", one_bulb(targets, others), stamp())
+}
+
 fn follow_steps(edit run: Run) {
   for step in Guide("id", run).steps { run.record(step.entry) }
 }
 
 test "the guide shows what each step will make, and each target's standard" {
-  var run = Run("Lead", one_bulb([target_of(1)]), stamp())
+  var run = run_for([target_of(1)])
+  expect Guide("id", run).targets[0].too_uncertain == []
   expect step_figures(run) == ["1: 100 ± 0.3266%", "2: 10 ± 0.5292%", "3: 1 ± 0.7483%"]
   expect target_figures(run) == ["planned 3: 1 ± 0.7483%"]
   follow_steps(edit run)
@@ -269,4 +274,72 @@ test "a standard that's to be used up isn't the one that its target expects" {
   expect target_figures(run) == ["awaiting_reading 4: 100 ± 0.3266%", "planned 3: 1 ± 0.7483%"]
   expect step_figures(run)
     == ["2: 10 ± 0.5292%", "none", "3: 1 ± 0.7483%", "none", "4: 100 ± 0.3266%"]
+}
+
+test "a limit is met even if that takes more transfers" {
+  p1000 = lead().pipettes[0]
+  expect step_figures(run_for([target_of(10)], [p1000])) == ["1: 10 ± 0.9522%"]
+  run = run_for([target_of(10, limit: 0.6)], [p1000])
+  expect outlook(run).0 == 2 and target_figures(run) == ["planned 2: 10 ± 0.5292%"]
+}
+
+test "nothing is made for a limit that can't be met, and the other targets are still planned" {
+  (p1000, strict) = (lead().pipettes[0], target_of(10, limit: 0.3))
+  alone = run_for([strict], [p1000])
+  expect outlook(alone).0 == 0 and target_figures(alone) == ["no_plan_found none"]
+  expect outlook(run_for([strict, target_of(100)], [p1000])) == (1, [:no_plan_found, :planned])
+}
+
+test "a second pipette is used so that the first one's error doesn't repeat" {
+  strict = target_of(10, limit: 0.45)
+  expect outlook(run_for([strict])) == (0, [:no_plan_found])
+
+  var run = run_for([strict], [bulb("spare 10", 10, 0.02)])
+  expect outlook(run).0 == 2 and target_figures(run) == ["planned 2: 10 ± 0.4163%"]
+  follow_steps(edit run)
+  draws = run.bench.solutions.filter_map(it => it.made_by).flat_map(it => it.draws)
+  expect draws.map(it => Text(it.pipette)).sorted() == ["10 mL", "spare 10"]
+}
+
+test "an overfilled intermediate is only used if the limit can bear it" {
+  limit: Limit = each(1, 0.6)
+  var run = run_for([target_of(10, limit)])
+  run.record(overfill())
+  expect Guide("id", run).targets[0].too_uncertain == []
+  if limit == 1 {
+    expect run.plan.steps == [by_bulbs(2, 1, [10])]
+    expect target_figures(run) == ["planned 2: 2000/201 ± 0.8613%"]
+  } else {
+    expect run.plan.steps == [by_bulbs(2, stock, [10]), by_bulbs(3, 2, [10])]
+    expect target_figures(run) == ["planned 3: 10 ± 0.5292%"]
+  }
+}
+
+test "a solution that's too uncertain may be drawn from, or poured away" {
+  var setup = one_bulb([target_of(100, limit: 0.5), target_of(10)])
+  setup.stock.volume_ml = 10
+  var short_of_stock = Run("Lead", setup, stamp())
+  short_of_stock.record(overfill())
+  expect short_of_stock.plan.steps == [by_bulbs(2, 1, [10])]
+
+  setup = one_bulb([target_of(100, limit: 0.5)])
+  setup.flasks[0].count = 1
+  var short_of_flasks = Run("Lead", setup, stamp())
+  short_of_flasks.record(overfill())
+  expect short_of_flasks.plan.steps == [:discard(Discard { solution: 1 }), by_bulbs(2, stock, [10])]
+}
+
+test "a long series is planned within its limits" {
+  strengths: List<Strength> = [1, 0.5, 0.1, 0.05, 0.01]
+  others: List<Pipette> = [lead().pipettes[0], bulb("5 mL", 5, 0.015), bulb("2 mL", 2, 0.01)]
+  unlimited = target_figures(run_for(strengths.map(it => target_of(it)), others))
+  expect unlimited[1].ends_with("1.0198%") and unlimited[3].ends_with("0.9452%")
+
+  run = run_for(strengths.map(it => target_of(it, limit: 0.9)), others)
+  for target in Guide("id", run).targets {
+    expect target.progress is :planned
+    expect target.expected is some(it) and it.uncertainty_percent <= 0.9
+  }
+
+  expect_sound_guide(run)
 }

@@ -5,9 +5,10 @@ import server/access_test { Customer }
 import server/request_search
 import server/scenarios { TestClient, anonymous, as_user, kill, power_loss, start }
 import server/two_worlds
+import ./guide { Guide }
 import ./record { Record }
 import ./samples {
-  branching_series, bulbs_for, lead, lead_for, one_bulb, reading, rejection, target_of,
+  branching_series, bulbs_for, lead, lead_for, one_bulb, overfill, reading, rejection, target_of,
 }
 import ./setup { Setup, Target }
 
@@ -198,6 +199,39 @@ test "a manager signs a run off once its standards have passed" with scenarios {
     start([])
     expect tom.post("{run}/entries", json.encode(rejection(1))).text_at("error") == "signed_off"
     expect tom.get("{run}/record").body == signed.body
+  })
+}
+
+test "a standard that's over its limit has to be made again before a sign-off" with scenarios {
+  with_server(() => {
+    ann = sign_up("ann")
+    runs = "{found_lab(ann, "Water")}/runs"
+    setup = one_bulb([target_of(100, limit: 0.5)])
+    run = "{runs}/{ann.post(runs, new_run("Lead", setup)).text_at("id")}"
+    for entry in [overfill(), reading(1, 100)] {
+      expect ann.post("{run}/entries", json.encode(entry)).status() == 201
+    }
+
+    kill()
+    start([])
+    made = json.decode<Record>(ann.get("{run}/record").body).solutions[1]
+    expect made.exact_strength == "20000/201" and made.uncertainty_percent.to_fixed(4) == "0.7540"
+    expect made.standing is :trusted and made.verdict is :passed
+
+    target = json.decode<Guide>(ann.get(run).body).targets[0]
+    expect target.progress is :planned and target.solution is none and target.too_uncertain == [1]
+    expect target.expected is some(it)
+      and it.solution == 2
+      and it.exact_strength == "100"
+      and it.uncertainty_percent.to_fixed(4) == "0.3266"
+    early = ann.post("{run}/sign-off", "")
+    expect early.status() == 409 and early.text_at("error") == "not_confirmed"
+
+    for entry in [next_step(ann, run), json.encode(reading(2, 100))] {
+      expect ann.post("{run}/entries", entry).status() == 201
+    }
+
+    expect ann.post("{run}/sign-off", "").int_at("standards.0.solution") == 2
   })
 }
 

@@ -3,6 +3,9 @@
 // There are far too many chains of dilutions to try. So the strengths between the stock's and the
 // target's are cut into bands, and only the cheapest way into each band is followed further. A
 // dilution always leads to a weaker band, so one pass over them is enough.
+//
+// If the target has a limit, the search uses the record's formula, and drops whatever is over it.
+// The cheapest way into a band may leave too little to spare, so it follows the most certain too.
 import ./aliquot { Aliquot, Need }
 import ./bench { stock }
 import ./draft { Dilution, Draft, Vessel }
@@ -22,6 +25,9 @@ const finest_percent = 0.25
 
 const max_dilutions = 8
 
+// The most certain intermediate may have used the very pipette that the next transfer needs.
+const finest_per_slot = 3
+
 // Allows for the rounding of floats, so that an exact hit isn't missed.
 const rounding = 1e-13
 
@@ -35,8 +41,25 @@ fn Route.extended(self, dilution: Dilution, cost: F64) -> Route {
 // `flask_costs` is what it would cost the other targets if this one kept a flask of each size.
 pub data Goal { target: Target, flask_costs: List<F64>, route_count: Size }
 
-// A solution that a route leads to.
-data Stop { route: Route, vessel: Vessel }
+// A solution that a route leads to. Each pipette's `shares` are only tracked under a limit.
+data Stop { route: Route, vessel: Vessel, shares: List<F64>? = none }
+
+fn Stop.diluted(self, setup: Setup, dilution: Dilution) -> Vessel {
+  var vessel = @vessel.diluted(setup, dilution)
+  if @shares is some(shares) {
+    vessel.variance += dilution.aliquot.repeat_variance(setup.pipettes, shares)
+  }
+
+  vessel
+}
+
+fn Stop.extended(self, setup: Setup, dilution: Dilution, cost: F64) -> Stop {
+  Stop {
+    route: @route.extended(dilution, cost),
+    vessel: @diluted(setup, dilution),
+    shares: @shares.map(shares => dilution.aliquot.added_to(setup.pipettes, shares)),
+  }
+}
 
 type Search {
   setup: read Setup,
@@ -44,7 +67,9 @@ type Search {
   goal: read Goal,
   handy: List<Aliquot>,
   filling_costs: List<F64>,  // by flask
+  max_variance: F64,
   slots: List<Stop?>,        // two for each band
+  finest: List<List<Stop>>,  // by slot, most certain first
   found: List<Route> = [],   // cheapest first
 }
 
@@ -57,10 +82,14 @@ pub fn search(setup: Setup, draft: Draft, goal: Goal) -> List<Route> {
     oversize_cost * oversize.log10() + if draft.clean_flasks[at] == 0 { rinse_cost } else { 0 }
   })
 
-  var it = Search { setup, draft, goal, handy, filling_costs, slots }
-  for source, vessel in draft.vessels {
-    if vessel.spare_ml == 0 { continue }
-    start = Stop { route: Route { source }, vessel }
+  max_variance = goal.target.max_uncertainty_percent.map(
+    limit => strength.variance_of(limit) * (1 + rounding)
+  ) else F64.infinity()
+  finest = List<List<Stop>>.filled(slots.size, [])
+  var it = Search { setup, draft, goal, handy, filling_costs, max_variance, slots, finest }
+  for source in 0..draft.vessels.size {
+    start = it.start_at(source)
+    if start.vessel.spare_ml == 0 or start.vessel.variance > max_variance { continue }
     it.adopt(start)
     it.finish_from(start)
     it.go_on_from(start)
@@ -70,6 +99,11 @@ pub fn search(setup: Setup, draft: Draft, goal: Goal) -> List<Route> {
     stop = it.slots[slot].take() else continue
     it.finish_from(stop)
     it.go_on_from(stop)
+    for other in replace(edit it.finest[slot], []) {
+      if other.route == stop.route { continue }
+      it.finish_from(other)
+      it.go_on_from(other)
+    }
   }
 
   it.found
@@ -79,6 +113,16 @@ pub fn search(setup: Setup, draft: Draft, goal: Goal) -> List<Route> {
 fn band_count(setup: Setup) -> Size {
   pipettes = setup.pipettes.size
   min(100_000 / (setup.flasks.size * pipettes * (pipettes + 4)), 400)
+}
+
+fn Search.has_limit(self) -> Bool { @goal.target.max_uncertainty_percent is not none }
+
+fn Search.start_at(self, source: Size) -> Stop {
+  (route, vessel) = (Route { source }, @draft.vessels[source])
+  if not @has_limit() { return Stop { route, vessel } }
+
+  errors = @draft.errors[source]
+  Stop { route, vessel: Vessel { ..vessel, variance: errors.total() }, shares: errors.shares }
 }
 
 // Offers a solution as it is, if it already meets the target.
@@ -103,7 +147,9 @@ fn Search.finish_from(edit self, stop: Stop) {
     var best: (Dilution, F64)? = none
     aliquot.each_meeting(setup.pipettes, need, measured => {
       dilution = Dilution { aliquot: measured, flask: at }
-      cost = @cost_after(stop, dilution) + @standard_cost(stop.vessel.diluted(setup, dilution))
+      vessel = stop.diluted(setup, dilution)
+      if vessel.variance > @max_variance { return }
+      cost = @cost_after(stop, dilution) + @standard_cost(vessel)
       if cost < (best?.1 else F64.infinity()) { best = (dilution, cost) }
     })
 
@@ -141,17 +187,35 @@ fn Search.go_on_from(edit self, stop: Stop) {
     for choice in 0..@handy.size {
       dilution = Dilution { aliquot: @handy[choice], flask: at }
       if dilution.aliquot.volume_ml > min(stop.vessel.spare_ml, flask.size_ml) { continue }
-      vessel = stop.vessel.diluted(setup, dilution)
+      vessel = stop.diluted(setup, dilution)
+      if vessel.variance > @max_variance { continue }
       slot = @slot_for(vessel, at) else continue
       cost = @cost_after(stop, dilution)
+      if @has_limit() and @is_among_finest(slot, vessel) {
+        @keep_among_finest(slot, stop.extended(setup, dilution, cost))
+      }
+
       if @slots[slot] is some(rival)
           and @outlook(rival.route.cost, rival.vessel) <= @outlook(cost, vessel) {
         continue
       }
 
-      @slots[slot] = Stop { route: stop.route.extended(dilution, cost), vessel }
+      @slots[slot] = stop.extended(setup, dilution, cost)
     }
   }
+}
+
+// The same dilutions in another order give the same variance, and one of them is enough.
+fn Search.is_among_finest(self, slot: Size, vessel: Vessel) -> Bool {
+  rivals = @finest[slot]
+  (rivals.size < finest_per_slot or vessel.variance < rivals[rivals.size - 1].vessel.variance)
+    and rivals.all(it => (it.vessel.variance - vessel.variance).abs() > rounding * vessel.variance)
+}
+
+fn Search.keep_among_finest(edit self, slot: Size, take stop: Stop) {
+  edit rivals = @finest[slot]
+  rivals.insert(rivals.partition_point(it => it.vessel.variance <= stop.vessel.variance), stop)
+  rivals.truncate(finest_per_slot)
 }
 
 // An intermediate in the last flask of a size may be in the target's way, so it has its own slot.

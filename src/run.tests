@@ -2,7 +2,9 @@ import random
 import ./bench { Discard, Draw, Spill, Transfer, stock }
 import ./guide { Guide }
 import ./random_setups { feasible_setup }
-import ./samples { bulbs_for, by_bulbs, lead, lead_for, reading, rejection, stamp, tenfold }
+import ./samples {
+  bulbs_for, by_bulbs, lead, lead_for, one_bulb, reading, rejection, stamp, target_of, tenfold,
+}
 import ./setup { Concentration, Flask, FlaskCount, PositiveVolume, Strength, Target }
 
 fn start(setup: Setup) -> Run { Run("Lead", setup, stamp()) }
@@ -170,6 +172,20 @@ test "a standard that's lost after its reading stops the sign-off" {
     each(rejection(1), reading(3, 3), reading(5, 0.2), :spill(Spill { solution: 4, left_ml: 59 }))
   )
   expect run.sign_off(stamp()) fails :not_confirmed
+}
+
+test "a standard that's exactly at its limit is planned and signed off" {
+  var setup = one_bulb([target_of(100, limit: 0.4)])
+  setup.pipettes[0].tolerance_ml = 0.024
+  setup.flasks[0].tolerance_ml = 0.18
+  var run = start(setup)
+  finish(edit run)
+  run.record(reading(1, 100))
+  expect run.sign_off(stamp()) succeeds
+  expect Record(run, []).solutions[1].uncertainty_percent == 0.4
+
+  stricter = start(Setup { ..setup, targets: [target_of(100, limit: 0.399)] })
+  expect stricter.plan.missed == [0] and stricter.plan.steps == []
 }
 
 test "a signed run takes nothing more" {

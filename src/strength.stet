@@ -2,7 +2,7 @@
 // is stored, so neither can drift from those amounts.
 import ./bench { Bench, Draw, Transfer }
 import ./fraction { Fraction }
-import ./setup { Milliliters, Pipette, Setup }
+import ./setup { Milliliters, Percentage, Pipette, Setup }
 
 // A strength is the stock's, times each volume that was drawn on the way down from it...
 pub spec fn numerator(bench: Bench, number: Size) -> Int {
@@ -52,13 +52,13 @@ pub const coverage_factor = 2.0
 // Returns the square of each solution's relative standard uncertainty. A strength is a product, so
 // those of its independent factors add up: the stock, each fill and each pipette. A pipette repeats
 // its error whenever it's used, so its shares add up over the ancestry before they're squared.
-pub fn variances(bench: Bench) -> List<F64> {
-  errors(bench).map(it => it.variance + it.shares.sum(share_variance))
-}
+pub fn variances(bench: Bench) -> List<F64> { errors(bench).map(it => it.total()) }
 
 // `variance` is from the stock and the fills, and `fills` is from the fills alone. `shares` is each
 // pipette's relative tolerance.
 pub data Errors { variance: F64, fills: F64 = 0, shares: List<F64> }
+
+pub fn Errors.total(self) -> F64 { @variance + @shares.sum(share_variance) }
 
 // Returns what each solution's uncertainty is made of.
 pub fn errors(bench: Bench) -> List<Errors> {
@@ -77,7 +77,7 @@ pub fn errors(bench: Bench) -> List<Errors> {
   found
 }
 
-fn Errors.after(self, setup: Setup, transfer: Transfer) -> Errors {
+pub fn Errors.after(self, setup: Setup, transfer: Transfer) -> Errors {
   filling = filling_variance(setup, transfer)
   Errors {
     variance: @variance + filling,
@@ -89,8 +89,8 @@ fn Errors.after(self, setup: Setup, transfer: Transfer) -> Errors {
   }
 }
 
-// Only for comparing plans. The search takes each transfer to be independent, which is quick, so
-// the solutions that are already made have to be weighed in the same way.
+// Only for comparing routes to a target without a limit. That search takes each transfer to be
+// independent, so the solutions that are already made have to be weighed in the same way.
 pub fn rough_variances(bench: Bench) -> List<F64> {
   setup = bench.setup
   var found = List<F64>()
@@ -115,9 +115,9 @@ pub fn relative_variance(tolerance_ml: F64, volume_ml: F64) -> F64 {
   share_variance(tolerance_ml / volume_ml)
 }
 
-fn stock_variance(setup: Setup) -> F64 {
-  (F64(setup.stock.uncertainty_percent) / 100 / coverage_factor).powi(2)
-}
+pub fn variance_of(expanded: Percentage) -> F64 { (F64(expanded) / 100 / coverage_factor).powi(2) }
+
+fn stock_variance(setup: Setup) -> F64 { variance_of(setup.stock.uncertainty_percent) }
 
 // A pipette's tolerance for each of its fillings, as a part of all that one transfer draws.
 fn share(pipette: Pipette, draws: [Draw]) -> F64 {
