@@ -77,6 +77,22 @@ pub data Need { ideal_ml: Milliliters, low_ml: Milliliters, high_ml: Milliliters
 // Offers aliquots that meet the need: from each pipette alone, and from one that's filled to the
 // top for the bulk of it, with another for the rest.
 pub fn each_meeting(pipettes: [Pipette], need: Need, offer: fn(Aliquot)) {
+  // One filling fewer than fits can leave a rest that's easier to measure.
+  each_split(pipettes, need, fewer: 1, offer)
+}
+
+// Also offers those that are more trouble, but may be more certain: any split between two pipettes,
+// and the most that would do.
+pub fn each_meeting_with_care(pipettes: [Pipette], need: Need, offer: fn(Aliquot)) {
+  each_split(pipettes, need, fewer: max_draws, offer)
+  if need.high_ml > need.low_ml {
+    generous = Need { ..need, low_ml: max(need.low_ml, need.ideal_ml), ideal_ml: need.high_ml }
+    each_split(pipettes, generous, fewer: max_draws, offer)
+  }
+}
+
+// The bulk has as many fillings as fit, or up to `fewer` less.
+fn each_split(pipettes: [Pipette], need: Need, fewer: Size, offer: fn(Aliquot)) {
   require need.low_ml > 0
 
   if need.low_ml > need.high_ml { return }
@@ -84,10 +100,9 @@ pub fn each_meeting(pipettes: [Pipette], need: Need, offer: fn(Aliquot)) {
     alone = complete(pipettes, none, first, need) else uneven(pipettes, first, need)
     if alone is some(aliquot) { offer(aliquot) }
 
-    // One filling fewer than fits can leave a rest that's easier to measure.
     top_ml = top_setting(pipette)
     most = (need.low_ml.units - 1) / top_ml.units
-    for times in max(most - 1, 1)..=min(most, max_draws - 1) {
+    for times in max(most - fewer, 1)..=min(most, max_draws - 1) {
       bulk = Fillings { pipette: first, setting_ml: top_ml, times }
       for second in 0..pipettes.size {
         if second == first { continue }
@@ -151,6 +166,24 @@ pub fn handy(pipettes: [Pipette]) -> List<Aliquot> {
     for times in 2..=3 {
       found.push(Aliquot(none, Fillings { pipette: at, setting_ml: top_ml, times }))
     }
+  }
+
+  found
+}
+
+// Returns more of them, which can be more certain: large ones for large flasks, and ones that two
+// pipettes share.
+pub fn handy_with_care(pipettes: [Pipette]) -> List<Aliquot> {
+  full = List.filled_by(pipettes.size, at => Fillings {
+    pipette: at,
+    setting_ml: top_setting(pipettes[at]),
+    times: 1,
+  })
+
+  var found = handy(pipettes)
+  for at, filling in full {
+    for times in 4..=max_draws { found.push(Aliquot(none, Fillings { ..filling, times })) }
+    for other in full[..at] { found.push(Aliquot(other, filling)) }
   }
 
   found

@@ -64,6 +64,19 @@ test "any pipettes can measure what's offered" (pipettes: Pipettes, ideal_ml: Po
   for aliquot in handy(pipettes) { expect_measurable(pipettes, aliquot) }
 }
 
+test "any pipettes can measure what's offered with care" (
+  pipettes: Pipettes,
+  ideal_ml: PositiveVolume,
+) {
+  slack_ml = ideal_ml.div(10, :floor)
+  need = Need { ideal_ml, low_ml: ideal_ml - slack_ml, high_ml: ideal_ml + slack_ml }
+  var offers = List<Aliquot>()
+  each_meeting_with_care(pipettes, need, aliquot => offers.push(aliquot))
+  expect offers.all(it => need.low_ml <= it.volume_ml <= need.high_ml)
+  expect meeting(pipettes, ideal_ml, slack_ml).all(it => offers.has(it))
+  for aliquot in offers + handy_with_care(pipettes) { expect_measurable(pipettes, aliquot) }
+}
+
 // Returns the fewest fillings that come to a volume in the need, by trying every total.
 fn fewest_fillings(pipette: Pipette, step_ml: Milliliters, need: Need) -> Int? {
   settings = (pipette.max_ml - pipette.min_ml).units / step_ml.units

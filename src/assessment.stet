@@ -149,7 +149,7 @@ pub fn Assessment.too_uncertain(self, bench: Bench) -> List<List<Size>> {
 
   uncertainties = Uncertainties(bench)
   bench.setup.targets.map(target => bench.numbers().filter(number => {
-    target.max_uncertainty_percent is not none
+    target.has_limit()
       and not @diagnosis.in_doubt[number]
       and can_serve(bench, number, @strengths[number], target)
       and not uncertainties.allow(bench, number, target)

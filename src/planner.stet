@@ -187,6 +187,7 @@ fn propose(setup: Setup, take start: Draft, wanted: [Target]) -> List<Action> {
         target,
         flask_costs: flask_costs(setup, candidate.draft, later),
         route_count: width,
+        takes_care: target.has_limit() and 3 * at < width,  // It's too slow for all of them.
       }
 
       for found in route.search(setup, candidate.draft, goal) {

@@ -1,7 +1,7 @@
 import random
 import ./bench { Draw, Spill, Transfer, stock }
 import ./random_setups { feasible_setup, pick }
-import ./samples { bench_from, lead, lead_for, reading, rejection }
+import ./samples { bench_from, bulb, lead, lead_for, one_bulb, reading, rejection, target_of }
 import ./setup { Concentration, Flask, Milliliters, Pipette, PositiveVolume }
 
 fn transfers(planned: Plan) -> List<Transfer> {
@@ -72,6 +72,38 @@ test "targets that are known to be feasible are all planned" {
     setup = feasible_setup(seed) else continue
     expect plan(Bench(setup)).missed == []
   }
+}
+
+test "limits that are known to be feasible are all met" {
+  set_time_limit(120s)
+  for seed in 0..200 {
+    setup = feasible_setup(seed, has_limits: true) else continue
+    expect plan(Bench(setup)).missed == []
+  }
+}
+
+fn volumes(setup: Setup) -> List<(Milliliters, Milliliters)> {
+  planned = plan(Bench(setup))
+  expect planned.missed == []
+  transfers(planned).map(it => (it.drawn_ml(), Milliliters(it.flask_ml)))
+}
+
+test "a limit is met by a larger flask" {
+  var setup = one_bulb([target_of(100)])
+  setup.flasks.push(Flask { size_ml: 1000, count: 1, tolerance_ml: 0.4 })
+  expect volumes(setup) == [(10, 100)]
+  expect volumes(Setup { ..setup, targets: [target_of(100, limit: 0.31)] }) == [(100, 1000)]
+}
+
+test "a limit is met by sharing a transfer evenly between two pipettes" {
+  expect volumes(one_bulb([target_of(600, limit: 0.283)], [bulb("spare 10", 10, 0.02)]))
+    == [(60, 100)]
+}
+
+test "a limit is met by drawing as much as the target's tolerance allows" {
+  var setup = Setup { ..one_bulb([target_of(5, limit: 1.83)]), pipettes: [lead().pipettes[0]] }
+  setup.flasks[0].count = 1
+  expect volumes(setup) == [(0.51, 100)]
 }
 
 // `plan` panics if the bench refuses one of its steps.

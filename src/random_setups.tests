@@ -2,7 +2,9 @@
 import random
 import ./bench { Bench, Draw, Transfer, stock }
 import ./samples { lead }
-import ./setup { Concentration, Flask, Milliliters, Pipette, PositiveVolume, Setup, Target }
+import ./setup {
+  Concentration, Flask, Limit, Milliliters, Percentage, Pipette, PositiveVolume, Setup, Target,
+}
 import ./strength
 
 pub fn pick<T: Copy>(edit rng: random.Rng, choices: [T]) -> T { choices[rng.below(choices.size)] }
@@ -33,9 +35,14 @@ fn random_setup(edit rng: random.Rng) -> Setup {
   Setup { ..setup, pipettes, flasks }
 }
 
+pub fn limit_above(percent: F64) -> Limit? {
+  Limit.of(try Percentage.from_float(percent + 1e-9, :ceiling))
+}
+
 // Makes some solutions at random, and returns a setup that asks for about half of them. So it can
-// be done, though the planner isn't told how.
-pub fn feasible_setup(seed: Int) -> Setup? {
+// be done, though the planner isn't told how. With limits, most targets get the tightest that
+// would do.
+pub fn feasible_setup(seed: Int, has_limits: Bool = false) -> Setup? {
   var rng = random.new(seed)
   var bench = Bench(random_setup(edit rng))
   for _ in 0..10 {
@@ -54,12 +61,19 @@ pub fn feasible_setup(seed: Int) -> Setup? {
     bench.apply(:transfer(transfer)) catch _ { continue }
   }
 
+  variances = strength.variances(bench)
   var targets = List<Target>()
   for number, exact in strength.exact(bench) {
     volume_ml = bench.solutions[number].left_ml.div(1 + rng.below(2), :floor)
     wanted = Concentration.from_float(exact.to_float(), :half_even) else continue
     if number == stock or volume_ml == 0 or wanted < 0.000001 or rng.below(2) == 0 { continue }
-    targets.push(Target { strength: wanted, volume_ml })
+    limit = if has_limits and rng.below(5) > 0 {
+      limit_above(strength.expanded_percent(variances[number]))
+    } else {
+      none
+    }
+
+    targets.push(Target { strength: wanted, volume_ml, max_uncertainty_percent: limit })
   }
 
   if targets.is_empty() { return none }

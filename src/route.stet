@@ -38,8 +38,14 @@ fn Route.extended(self, dilution: Dilution, cost: F64) -> Route {
   Route { source: @source, dilutions: @dilutions + [dilution], cost }
 }
 
-// `flask_costs` is what it would cost the other targets if this one kept a flask of each size.
-pub data Goal { target: Target, flask_costs: List<F64>, route_count: Size }
+// `flask_costs` is what it would cost the other targets if this one kept a flask of each size. A
+// search that takes care tries several times as many aliquots.
+pub data Goal {
+  target: Target,
+  flask_costs: List<F64>,
+  route_count: Size,
+  takes_care: Bool = false,
+}
 
 // A solution that a route leads to. Each pipette's `shares` are only tracked under a limit.
 data Stop { route: Route, vessel: Vessel, shares: List<F64>? = none }
@@ -75,7 +81,12 @@ type Search {
 
 // Returns the cheapest routes that it finds, in order.
 pub fn search(setup: Setup, draft: Draft, goal: Goal) -> List<Route> {
-  handy = aliquot.handy(setup.pipettes)
+  handy = if goal.takes_care {
+    aliquot.handy_with_care(setup.pipettes)
+  } else {
+    aliquot.handy(setup.pipettes)
+  }
+
   slots = List<Stop?>.filled(2 * band_count(setup), none)
   filling_costs = List.filled_by(setup.flasks.size, at => {
     oversize = max(F64(setup.flasks[at].size_ml) / F64(goal.target.volume_ml), 1)
@@ -115,11 +126,9 @@ fn band_count(setup: Setup) -> Size {
   min(100_000 / (setup.flasks.size * pipettes * (pipettes + 4)), 400)
 }
 
-fn Search.has_limit(self) -> Bool { @goal.target.max_uncertainty_percent is not none }
-
 fn Search.start_at(self, source: Size) -> Stop {
   (route, vessel) = (Route { source }, @draft.vessels[source])
-  if not @has_limit() { return Stop { route, vessel } }
+  if not @goal.target.has_limit() { return Stop { route, vessel } }
 
   errors = @draft.errors[source]
   Stop { route, vessel: Vessel { ..vessel, variance: errors.total() }, shares: errors.shares }
@@ -145,7 +154,7 @@ fn Search.finish_from(edit self, stop: Stop) {
 
     need = @need(stop.vessel, flask.size_ml) else continue
     var best: (Dilution, F64)? = none
-    aliquot.each_meeting(setup.pipettes, need, measured => {
+    @each_meeting(need, measured => {
       dilution = Dilution { aliquot: measured, flask: at }
       vessel = stop.diluted(setup, dilution)
       if vessel.variance > @max_variance { return }
@@ -154,6 +163,14 @@ fn Search.finish_from(edit self, stop: Stop) {
     })
 
     if best is some((dilution, cost)) { @keep(stop.route.extended(dilution, cost)) }
+  }
+}
+
+fn Search.each_meeting(self, need: Need, offer: fn(Aliquot)) {
+  if @goal.takes_care {
+    aliquot.each_meeting_with_care(@setup.pipettes, need, offer)
+  } else {
+    aliquot.each_meeting(@setup.pipettes, need, offer)
   }
 }
 
@@ -191,7 +208,7 @@ fn Search.go_on_from(edit self, stop: Stop) {
       if vessel.variance > @max_variance { continue }
       slot = @slot_for(vessel, at) else continue
       cost = @cost_after(stop, dilution)
-      if @has_limit() and @is_among_finest(slot, vessel) {
+      if @goal.target.has_limit() and @is_among_finest(slot, vessel) {
         @keep_among_finest(slot, stop.extended(setup, dilution, cost))
       }
 

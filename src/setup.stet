@@ -51,6 +51,8 @@ pub data Target {
   max_uncertainty_percent: Limit? = none,
 }
 
+pub fn Target.has_limit(self) -> Bool { @max_uncertainty_percent is not none }
+
 pub type Pipettes = List<Pipette>
   where 1 <= it.size <= 16 and every i in 0..it.size {
     every j in 0..i { it[i].name != it[j].name }
@@ -108,9 +110,7 @@ pub fn Setup.has_overlapping_targets(self) -> Bool {
   }
 }
 
-pub fn Setup.has_limits(self) -> Bool {
-  @targets.any(target => target.max_uncertainty_percent is not none)
-}
+pub fn Setup.has_limits(self) -> Bool { @targets.any(target => target.has_limit()) }
 
 // No solution is more certain than its stock, so such a limit could never be met.
 pub fn Setup.has_limit_below_stock(self) -> Bool {
