@@ -92,6 +92,8 @@ pub fn Bench.new(take setup: Setup) -> Bench {
   Bench { setup, solutions: [bottle] }
 }
 
+pub fn Bench.without_limits(self) -> Bench { Bench { ..self, setup: @setup.without_limits() } }
+
 pub fn Transfer.drawn_ml(self) -> Milliliters {
   claim result == @draws.sum(draw => draw.volume_ml) and result > 0
 

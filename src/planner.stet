@@ -137,6 +137,43 @@ pub fn plan(bench: Bench, room: Room = Room {}) -> Plan {
   if bench.solutions.size > room.last_solution { return rehearse_planned(bench, []) }
 
   assessed = assess(bench)
+  if bench.setup.has_limits() {
+    plan_with_limits(bench, assessed, room)
+  } else {
+    search(bench, assessed, room)
+  }
+}
+
+// The search isn't exhaustive, and limits lead it another way. So they could cost a target even if
+// they're loose, unless the plan without them is tried too.
+fn plan_with_limits(bench: Bench, assessed: Assessment, room: Room) -> Plan {
+  claim result.works_on(bench) and room.holds(result.steps)
+
+  // Only the search that heeds the limits can tell whether a confirmed standard has to be used up.
+  has_confirmed =
+    assessed.standards.any(it => it is some(number) and assessed.verdicts[number] is :passed)
+  free = bench.without_limits()
+  unlimited = if has_confirmed {
+    plan_around(free, assessed, room)
+  } else {
+    search(free, assessed, room)
+  }
+
+  usual = rehearse_planned(bench, unlimited.steps)
+  if usual.missed.is_empty() { return usual }
+
+  heeding = search(bench, assessed, room)
+  if usual.missed == unlimited.missed {
+    only_gains = heeding.missed != usual.missed and heeding.missed.all(at => usual.missed.has(at))
+    return if only_gains { heeding } else { usual }
+  }
+
+  heeding
+}
+
+fn search(bench: Bench, assessed: Assessment, room: Room) -> Plan {
+  claim result.works_on(bench) and room.holds(result.steps)
+
   sparing = plan_around(bench, assessed, room)
   if sparing.missed.is_empty() or assessed.standards.all(it => it is none) { return sparing }
 

@@ -1,6 +1,7 @@
 import random
 import ./bench { Draw, Spill, Transfer, stock }
-import ./random_setups { feasible_setup, pick }
+import ./forecast { Forecast }
+import ./random_setups { crowded_setup, feasible_setup, limit_above, pick }
 import ./samples { bench_from, bulb, lead, lead_for, one_bulb, reading, rejection, target_of }
 import ./setup { Concentration, Flask, Milliliters, Pipette, PositiveVolume }
 
@@ -80,6 +81,26 @@ test "limits that are known to be feasible are all met" {
     setup = feasible_setup(seed, has_limits: true) else continue
     expect plan(Bench(setup)).missed == []
   }
+}
+
+// Gives each target the tightest limit that the plan meets.
+fn with_limits_met_by(usual: Plan, take setup: Setup) -> Setup {
+  for at, standard in Forecast(Bench(setup), usual).standards {
+    expected = standard else continue
+    setup.targets[at].max_uncertainty_percent = limit_above(expected.uncertainty_percent)
+  }
+
+  setup
+}
+
+test "limits that the usual plan meets cost no target" (seed: Int) {
+  set_time_limit(120s)
+  var rng = random.new(seed)
+  setup = crowded_setup(edit rng)
+  usual = plan(Bench(setup))
+  limited = plan(Bench(with_limits_met_by(usual, setup)))
+  expect limited.missed.all(at => usual.missed.has(at))
+  if limited.missed == usual.missed { expect limited.steps == usual.steps }
 }
 
 fn volumes(setup: Setup) -> List<(Milliliters, Milliliters)> {

@@ -3,7 +3,8 @@ import random
 import ./bench { Bench, Draw, Transfer, stock }
 import ./samples { lead }
 import ./setup {
-  Concentration, Flask, Limit, Milliliters, Percentage, Pipette, PositiveVolume, Setup, Target,
+  Concentration, Flask, Limit, Milliliters, Percentage, Pipette, PositiveVolume, Setup, Strength,
+  Target,
 }
 import ./strength
 
@@ -79,6 +80,20 @@ pub fn feasible_setup(seed: Int, has_limits: Bool = false) -> Setup? {
   if targets.is_empty() { return none }
   setup = Setup { ..bench.setup, targets }
   if setup.has_overlapping_targets() { none } else { setup }
+}
+
+// Round strengths, which the glassware and the stock may not stretch to.
+pub fn crowded_setup(edit rng: random.Rng) -> Setup {
+  var strengths: List<Strength> = [500, 200, 100, 50, 25, 20, 10, 5, 2, 1, 0.5, 0.2, 0.1, 0.01]
+  rng.shuffle(edit strengths)
+  volumes: List<PositiveVolume> = [5, 10, 25, 50]
+  var setup = random_setup(edit rng)
+  setup.stock.volume_ml = pick(edit rng, volumes)
+  setup.targets = strengths.first_items(2 + rng.below(7)).map(wanted => {
+    Target { strength: wanted, volume_ml: pick(edit rng, volumes) }
+  })
+
+  setup
 }
 
 // Up to 12 transfers, with mixed pipettes, and some fills that are off the mark.

@@ -112,6 +112,13 @@ pub fn Setup.has_overlapping_targets(self) -> Bool {
 
 pub fn Setup.has_limits(self) -> Bool { @targets.any(target => target.has_limit()) }
 
+pub fn Setup.without_limits(self) -> Setup {
+  Setup {
+    ..self,
+    targets: @targets.map(target => Target { ..target, max_uncertainty_percent: none }),
+  }
+}
+
 // No solution is more certain than its stock, so such a limit could never be met.
 pub fn Setup.has_limit_below_stock(self) -> Bool {
   @targets.any(
