@@ -7,6 +7,7 @@ import ./bench_rules { allows }
 import ./draft { Draft }
 import ./route { Goal, Route }
 import ./setup { Setup, Target }
+import ./trim
 
 // Far more than any route should cost.
 const missed_target_cost = 1e12
@@ -124,6 +125,23 @@ pub fn Plan.within(self, bench: Bench, room: Room) -> Plan {
   best
 }
 
+// Returns the plan without the steps that lead to no standard.
+pub fn Plan.trimmed(self, bench: Bench, room: Room) -> Plan {
+  claim if @works_on(bench) { result.works_on(bench) }
+  claim if room.holds(@steps) { room.holds(result.steps) }
+  claim result.missed.size <= @missed.size
+
+  // A solution that's no longer used up may become a standard, and so make another needless.
+  var best = copy self
+  loop {
+    standards = assess(best.outcome(copy bench)).standards.filter_map(it => it)
+    shorter =
+      rehearse_planned(bench, trim.steps_for(copy bench, best.steps, standards)).within(bench, room)
+    if shorter == best or shorter.missed.size > best.missed.size { return best }
+    best = shorter
+  }
+}
+
 fn rehearse_planned(bench: Bench, steps: [Action]) -> Plan {
   rehearse(bench, steps) catch refusal { panic("a planned step was refused: {refusal}") }
 }
@@ -168,7 +186,10 @@ fn plan_with_limits(bench: Bench, assessed: Assessment, room: Room) -> Plan {
     return if only_gains { heeding } else { usual }
   }
 
-  heeding
+  // A limit that can't be met shouldn't cost the other targets either.
+  is_tied = heeding.missed.size == usual.missed.size
+  if heeding.missed.size < usual.missed.size or (is_tied and not has_confirmed) { return heeding }
+  usual.trimmed(bench, room)
 }
 
 fn search(bench: Bench, assessed: Assessment, room: Room) -> Plan {

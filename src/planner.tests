@@ -103,6 +103,24 @@ test "limits that the usual plan meets cost no target" (seed: Int) {
   if limited.missed == usual.missed { expect limited.steps == usual.steps }
 }
 
+test "a limit that can't be met costs one target at most, and leaves no needless step" {
+  set_time_limit(120s)
+  for seed in 0..250 {
+    var rng = random.new(seed), setup = crowded_setup(edit rng)
+    usual = plan(Bench(setup))
+    setup = with_limits_met_by(usual, setup)
+    setup.targets[0].max_uncertainty_percent = 0.2
+    bench = Bench(setup)
+    limited = plan(bench)
+    expect limited.missed.size <= usual.missed.count(at => at != 0) + 1
+
+    (made, standards) = (transfers(limited), assess(limited.outcome(bench)).standards)
+    expect made.all(
+      it => standards.has(it.solution) or made.any(next => next.source == it.solution)
+    )
+  }
+}
+
 fn volumes(setup: Setup) -> List<(Milliliters, Milliliters)> {
   planned = plan(Bench(setup))
   expect planned.missed == []

@@ -155,6 +155,41 @@ fn tenfold_only(flasks: FlaskCount, strengths: [Strength]) -> Setup {
   }
 }
 
+test "after an overfill, no step makes a standard that would be over its limit" {
+  set_time_limit(120s)
+  for seed in 0..100 {
+    var run = start(feasible_setup(seed, has_limits: true) else continue)
+    while run.plan.steps.first() is some(step) {
+      if step is :transfer(planned) {
+        var slipped = copy run
+        overfill_next(edit slipped, planned.flask_ml + planned.flask_ml.div(500, :floor))
+        expect not makes_needless_solution(slipped.plan, slipped.bench)
+      }
+
+      run.record(copy step)
+    }
+  }
+}
+
+test "nor does one in a plan that's better than any fresh one" {
+  // The weak target takes more dilutions than the search tries, and the stock is all used at once.
+  var setup = one_bulb([target_of(20, limit: 0.6), target_of(0.0000001)])
+  setup.stock.volume_ml = 10
+  setup.flasks[0].count = 11
+  var steps: List<Action> = [
+    by_bulbs(1, stock, [10]),
+    by_bulbs(2, 1, [10, 10]),
+    by_bulbs(3, 1, [10]),
+  ]
+  for source in 3..11 { steps.push(by_bulbs(source + 1, source, [10])) }
+
+  var run = Run { ..start(setup), plan: planner.rehearse(Bench(setup), steps) }
+  expect run.plan.missed == []
+  overfill_next(edit run, 100.5)
+  expect run.plan.missed == [0]
+  expect run.plan.steps == List.filled_by(9, at => by_bulbs(at + 2, at + 1, [10]))
+}
+
 fn confirmed() -> Run {
   var run = after_steps(5)
   for entry in [reading(2, 10.1), reading(4, 0.2), reading(5, 0.098)] { run.record(entry) }
