@@ -184,10 +184,15 @@ fn expect_sound_guide(start: Run) {
   reached = Guide("id", run).targets
   for at, promised in guide.targets {
     expect (reached[at].solution is none) == (promised.progress is :no_plan_found)
+    if promised.expected is some(standard) and promised.max_uncertainty_percent is some(limit) {
+      expect standard.uncertainty_percent <= F64(limit) * (1 + 1e-14)
+    }
   }
 
+  // A solution that's too uncertain may be used up, but not a confirmed standard.
   if every at, target in guide.targets {
-    target.progress is not :confirmed or reached[at] == target
+    target.progress is not :confirmed
+      or TargetView { ..reached[at], too_uncertain: target.too_uncertain } == target
   } {
     expect kept_its_steps
   } else {
@@ -200,6 +205,16 @@ test "the guide can be followed to its end after each of many mixed entries" (se
   set_time_limit(120s)
   var rng = random.new(seed), run = Run("Lead", feasible_setup(seed) else return, stamp())
   for _ in 0..40 {
+    run.record(random_entry(edit rng, run)) catch _ { continue }
+    expect_sound_guide(run)
+  }
+}
+
+test "so can one whose targets have tight limits" (seed: Int) {
+  set_time_limit(120s)
+  setup = feasible_setup(seed, has_limits: true) else return
+  var rng = random.new(seed), run = Run("Lead", setup, stamp())
+  for _ in 0..20 {
     run.record(random_entry(edit rng, run)) catch _ { continue }
     expect_sound_guide(run)
   }

@@ -125,11 +125,13 @@ pub fn Plan.within(self, bench: Bench, room: Room) -> Plan {
   best
 }
 
-// Returns the plan without the steps that lead to no standard.
+// If the plan would lose a target to its limit, this drops the steps that lead to no standard.
 pub fn Plan.trimmed(self, bench: Bench, room: Room) -> Plan {
   claim if @works_on(bench) { result.works_on(bench) }
   claim if room.holds(@steps) { room.holds(result.steps) }
   claim result.missed.size <= @missed.size
+
+  if not @breaks_a_limit(bench) { return self }
 
   // A solution that's no longer used up may become a standard, and so make another needless.
   var best = copy self
@@ -140,6 +142,14 @@ pub fn Plan.trimmed(self, bench: Bench, room: Room) -> Plan {
     if shorter == best or shorter.missed.size > best.missed.size { return best }
     best = shorter
   }
+}
+
+// Returns true if the steps would make a missed target's standard, but for its limit.
+fn Plan.breaks_a_limit(self, bench: Bench) -> Bool {
+  if not bench.setup.has_limits() { return false }
+  end = @outcome(bench)
+  too_uncertain = assess(end).too_uncertain(end)
+  @missed.any(at => too_uncertain[at].any(number => number >= bench.solutions.size))
 }
 
 fn rehearse_planned(bench: Bench, steps: [Action]) -> Plan {
@@ -180,7 +190,8 @@ fn plan_with_limits(bench: Bench, assessed: Assessment, room: Room) -> Plan {
   usual = rehearse_planned(bench, unlimited.steps)
   if usual.missed.is_empty() { return usual }
 
-  heeding = search(bench, assessed, room)
+  // The search's floats take a near miss for a tie, which only the rehearsal shows.
+  heeding = search(bench, assessed, room).trimmed(bench, room)
   if usual.missed == unlimited.missed {
     only_gains = heeding.missed != usual.missed and heeding.missed.all(at => usual.missed.has(at))
     return if only_gains { heeding } else { usual }

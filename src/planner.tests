@@ -121,6 +121,20 @@ test "a limit that can't be met costs one target at most, and leaves no needless
   }
 }
 
+test "nothing is made for a limit that it would miss by less than a float can show" {
+  var setup = Setup {
+    ..one_bulb([target_of(0.1, limit: 50)]),
+    pipettes: [bulb("perfect", 10, 0)],
+    flasks: [Flask { size_ml: 100_000, count: 1, tolerance_ml: 0 }],
+  }
+
+  setup.stock.uncertainty_percent = 50
+  expect volumes(setup) == [(10, 100_000)]
+  setup.flasks[0].tolerance_ml = 0.0001
+  planned = plan(Bench(setup))
+  expect planned.missed == [0] and planned.steps == []
+}
+
 fn volumes(setup: Setup) -> List<(Milliliters, Milliliters)> {
   planned = plan(Bench(setup))
   expect planned.missed == []

@@ -211,15 +211,7 @@ fn Run.next_plan(self, done: Action, doubted: [Size]) -> Plan {
   fresh = planner.plan(@bench, @room())
   fresh_flaws = Flaws(fresh, @bench, assessed)
   if fresh_flaws < flaws or (fresh_flaws == flaws and is_upset) { return fresh }
-  if breaks_a_limit(kept, @bench) { kept.trimmed(@bench, @room()) } else { kept }
-}
-
-// Returns true if the steps would make a missed target's standard, but for its limit.
-fn breaks_a_limit(plan: Plan, bench: Bench) -> Bool {
-  if not bench.setup.has_limits() { return false }
-  end = plan.outcome(bench)
-  too_uncertain = assess(end).too_uncertain(end)
-  plan.missed.any(at => too_uncertain[at].any(number => number >= bench.solutions.size))
+  kept.trimmed(@bench, @room())
 }
 
 fn draws_from_doubt(plan: Plan, assessed: Assessment) -> Bool {
