@@ -105,6 +105,13 @@ pub fn assess(bench: Bench) -> Assessment {
   Assessment { strengths, verdicts, diagnosis: found, standards }
 }
 
+spec fn are_strengths_of(bench: Bench, strengths: [Fraction]) -> Bool {
+  strengths.size == bench.solutions.size and every number, calculated in strengths {
+    calculated.numerator.value() == strength.numerator(bench, number)
+      and calculated.denominator.value() == strength.denominator(bench, number)
+  }
+}
+
 // A solution that has passed is preferred to one that hasn't been read.
 fn standard_for(
   bench: Bench,
@@ -115,11 +122,8 @@ fn standard_for(
   in_doubt: [Bool],
 ) -> Size? {
   proved require uncertainties.are_of(bench), bench.setup.targets.has(target)
-  proved require strengths.size == verdicts.size == in_doubt.size == bench.solutions.size
-  proved require every number, calculated in strengths {
-    calculated.numerator.value() == strength.numerator(bench, number)
-      and calculated.denominator.value() == strength.denominator(bench, number)
-  }
+  proved require are_strengths_of(bench, strengths)
+  proved require verdicts.size == in_doubt.size == bench.solutions.size
 
   claim if result is some(number) {
     meets(bench, number, target) and is_within_limit(bench, number, target) and not in_doubt[number]
@@ -143,17 +147,57 @@ fn standard_for(
   chosen
 }
 
-// Returns, for each target, the solutions that could be its standard but for its limit.
+// `listed` is the solutions that could be the target's standard but for its limit, in order.
+pub spec fn Assessment.are_too_uncertain(
+  self,
+  bench: Bench,
+  target: Target,
+  listed: [Size],
+) -> Bool {
+  is_ascending = every at in 1..listed.size { listed[at - 1] < listed[at] }
+  is_ascending and every number: Size {
+    listed.has(number) == @is_too_uncertain(bench, number, target)
+  }
+}
+
+spec fn Assessment.is_too_uncertain(self, bench: Bench, number: Size, target: Target) -> Bool {
+  meets(bench, number, target)
+    and @diagnosis.in_doubt.get(number) == false
+    and not is_within_limit(bench, number, target)
+}
+
+// Returns them for each target.
 pub fn Assessment.too_uncertain(self, bench: Bench) -> List<List<Size>> {
-  proved require @strengths == strength.exact(bench)
+  proved require are_strengths_of(bench, @strengths)
+  claim result.size == bench.setup.targets.size
+  claim every at, listed in result { @are_too_uncertain(bench, bench.setup.targets[at], listed) }
 
   uncertainties = Uncertainties(bench)
-  bench.setup.targets.map(target => bench.numbers().filter(number => {
-    target.has_limit()
-      and not @diagnosis.in_doubt[number]
-      and can_serve(bench, number, @strengths[number], target)
-      and not uncertainties.allow(bench, number, target)
-  }))
+  bench.setup.targets.map(target => @too_uncertain_for(bench, target, uncertainties))
+}
+
+fn Assessment.too_uncertain_for(
+  self,
+  bench: Bench,
+  target: Target,
+  uncertainties: Uncertainties,
+) -> List<Size> {
+  proved require are_strengths_of(bench, @strengths)
+  proved require uncertainties.are_of(bench), bench.setup.targets.has(target)
+  claim @are_too_uncertain(bench, target, result)
+
+  var listed = List<Size>()
+  if not target.has_limit() { return listed }
+  for number, calculated in @strengths {
+    invariant every other: Size {
+      listed.has(other) == (other < number and @is_too_uncertain(bench, other, target))
+    }
+
+    if @diagnosis.in_doubt[number] or not can_serve(bench, number, calculated, target) { continue }
+    if not uncertainties.allow(bench, number, target) { listed.push(number) }
+  }
+
+  listed
 }
 
 fn can_serve(bench: Bench, number: Size, calculated: Fraction, target: Target) -> Bool {

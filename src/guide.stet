@@ -3,10 +3,13 @@ import json { Json }
 import ./assessment { Assessment, assess }
 import ./bench { Action, Draw, Transfer, stock }
 import ./diagnosis { Cause }
-import ./forecast { Expected, Forecast }
+import ./forecast { Expected, Forecast, comes_true, made_by }
 import ./planner { Plan }
+import ./record { Record }
 import ./run { Run, Stamp }
 import ./setup { Limit, Milliliters, PositiveVolume, Strength }
+import ./state { Entry }
+import ./uncertainty { is_within_limit }
 
 pub data Guide {
   id: Text,
@@ -58,6 +61,34 @@ pub fn Guide.new(id: Str, run: Run) -> Guide {
     every at, standard in reached.standards {
       if result.targets.get(at) is some(shown) {
         (shown.progress is :no_plan_found) == (standard is none)
+      }
+    }
+  }
+
+  claim every at, shown in result.targets {
+    assess(run.bench).are_too_uncertain(run.bench, run.bench.setup.targets[at], shown.too_uncertain)
+  }
+
+  // Once its steps are recorded, the record has the figures and the standards that it expected.
+  claim every later: Run {
+    every entries: List<Entry> {
+      if planner.after_steps(run.bench, shown_steps) == later.bench
+          and Record(later, entries) returns record {
+        (every step in result.steps { comes_true(step.expected, made_by(step.entry), record) })
+          and every at, shown in result.targets {
+            comes_true(shown.expected, record.standards[at].solution, record)
+          }
+      }
+    }
+  }
+
+  // And each target that it didn't warn of then has a standard within its limit.
+  claim if run.plan.works_on(run.bench)
+      and planner.after_steps(run.bench, shown_steps) is some(end)
+      and assess(end) returns reached {
+    every at, target in run.bench.setup.targets {
+      if result.targets[at].progress is not :no_plan_found {
+        reached.standards[at] is some(number) and is_within_limit(end, number, target)
       }
     }
   }

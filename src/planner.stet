@@ -44,6 +44,8 @@ fn Room.steps_that_fit(self, steps: [Action]) -> Size {
 
 // The bench after these steps, or none if it refuses one of them.
 pub spec fn after_steps(bench: Bench, steps: [Action]) -> Bench? {
+  claim if result is some(end) { end.setup == bench.setup }
+
   last = steps.last() else return bench
   reached = try after_steps(bench, steps[..steps.size - 1])
 
@@ -89,7 +91,11 @@ pub fn rehearse(take bench: Bench, take steps: List<Action>) -> Plan {
 
 // Returns the bench as the steps will leave it.
 pub fn Plan.outcome(self, take bench: Bench) -> Bench {
-  for step in @steps {
+  claim after_steps(old bench, @steps) == result
+
+  for done, step in @steps {
+    invariant after_steps(old bench, @steps[..done]) == bench
+
     bench.apply(step) catch _ { panic("a plan has been rehearsed") }
   }
 

@@ -92,6 +92,11 @@ pub fn Record.new(run: Run, entries: [Entry]) -> Record {
       and shown.made_by == solution.made_by
       and shown.ancestry == ancestry(run.bench.solutions, number)
       and shown.exact_strength == assess(run.bench).strengths[number].lowest_terms()
+      and identical(shown.approximate_strength, assess(run.bench).strengths[number].to_float())
+      and identical(
+        shown.uncertainty_percent,
+        expanded_percent(strength.variances(run.bench)[number]),
+      )
       and shown.left_ml == solution.left_ml
       and shown.reading == solution.reading
       and shown.verdict == assess(run.bench).verdicts[number]

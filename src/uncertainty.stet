@@ -41,14 +41,17 @@ spec fn fill_squares(bench: Bench, number: Size) -> Int {
   decreases number
 
   if bench.solutions.get(number)?.made_by is some(transfer) and transfer.source < number {
-    flask = bench.setup.flask(transfer.flask_ml) else return 0
-    off_mark = (transfer.filled_ml.units - flask.size_ml.units).abs()
     over_filled = common(bench, transfer.source) * drawn_ml(transfer).units
     return fill_squares(bench, transfer.source) * growth(transfer) * growth(transfer)
-      + square(over_filled * (flask.tolerance_ml.units + off_mark))
+      + square(over_filled * fill_tolerance(bench.setup, transfer))
   }
 
   0
+}
+
+spec fn fill_tolerance(setup: Setup, transfer: Transfer) -> Int {
+  flask = setup.flask(transfer.flask_ml) else return 0
+  flask.tolerance_ml.units + (transfer.filled_ml.units - flask.size_ml.units).abs()
 }
 
 spec fn square(number: Int) -> Int { number * number }
@@ -86,10 +89,20 @@ fn Sums.of_stock(setup: Setup) -> Sums {
   }
 }
 
-fn Sums.after(self, setup: Setup, transfer: Transfer) -> Sums {
+// Returns the sums for solution `number`, given its source's.
+fn Sums.after(self, bench: Bench, number: Size, transfer: Transfer) -> Sums {
+  proved require number < bench.solutions.size and bench.solutions[number].made_by == transfer
+  proved require @are_of(bench, transfer.source)
+  claim result.are_of(bench, number)
+
+  setup = bench.setup
   (drawn, filled) = (transfer.drawn_ml().units, transfer.filled_ml.units)
   factor = drawn * filled
-  fill = @common.mul_int(drawn).mul_int(strength.fill_tolerance_ml(setup, transfer).units)
+  off_by = strength.fill_tolerance_ml(setup, transfer).units
+  prove off_by == fill_tolerance(setup, transfer)
+  fill = @common.mul_int(drawn).mul_int(off_by)
+  prove fill_squares(bench, number)
+    == @fill_squares.value() * factor * factor + square(fill.value())
   over_drawn = @common.mul_int(filled)
   Sums {
     common: @common.mul_int(factor),
@@ -102,12 +115,23 @@ fn Sums.after(self, setup: Setup, transfer: Transfer) -> Sums {
 }
 
 fn Sums.are_within(self, setup: Setup, limit: Limit) -> Bool {
-  var glassware = copy @fill_squares
-  for share in @shares { glassware = glassware.add(share.mul(share)) }
-
+  glassware = @fill_squares.add(sum_of_squares(@shares))
   from_stock = setup.stock.uncertainty_percent.units
   allowed = limit.units * limit.units - from_stock * from_stock
   glassware.mul_int(4 * whole * whole).compare(@common.mul(@common).mul_int(3 * allowed)) <= 0
+}
+
+fn sum_of_squares(numbers: [Integer]) -> Integer {
+  claim result.value() == numbers.sum(it => square(it.value()))
+
+  var total = Integer.from_int(0)
+  for at, it in numbers {
+    invariant total.value() == numbers[..at].sum(each_one => square(each_one.value()))
+
+    total = total.add(it.mul(it))
+  }
+
+  total
 }
 
 // By solution. A run without limits needs none.
@@ -126,10 +150,12 @@ pub fn Uncertainties.new(bench: Bench) -> Uncertainties {
 
   var sums = List<Sums>()
   if not bench.setup.has_limits() { return Uncertainties { sums } }
-  for solution in bench.solutions {
+  for number, solution in bench.solutions {
+    invariant sums.size == number and every earlier, it in sums { it.are_of(bench, earlier) }
+
     sums.push(match solution.made_by {
       none => Sums.of_stock(bench.setup)
-      some(transfer) => sums[transfer.source].after(bench.setup, transfer)
+      some(transfer) => sums[transfer.source].after(bench, number, transfer)
     })
   }
 
@@ -141,5 +167,8 @@ pub fn Uncertainties.allow(self, bench: Bench, number: Size, target: Target) -> 
   claim result == is_within_limit(bench, number, target)
 
   limit = target.max_uncertainty_percent else return true
+  prove @sums[number].are_of(bench, number)
+  prove @sums[number].shares.sum(it => square(it.value()))
+    == bench.setup.pipettes.sum(pipette => square(shares(bench, number, pipette)))
   @sums[number].are_within(bench.setup, limit)
 }
