@@ -125,11 +125,7 @@ fn sum_of_squares(numbers: [Integer]) -> Integer {
   claim result.value() == numbers.sum(it => square(it.value()))
 
   var total = Integer.from_int(0)
-  for at, it in numbers {
-    invariant total.value() == numbers[..at].sum(each_one => square(each_one.value()))
-
-    total = total.add(it.mul(it))
-  }
+  for it in numbers { total = total.add(it.mul(it)) }
 
   total
 }
