@@ -6,7 +6,8 @@ import settings
 import unix
 import web
 import /src/bench { Action, Draw, Reading, Transfer }
-import /src/setup { Concentration, Flask, Milliliters, Pipette, Setup, Stock, Target }
+import /src/guide { Guide }
+import /src/setup { Concentration, Flask, Limit, Milliliters, Pipette, Setup, Stock, Target }
 
 data Login is Json { name: Text, password: Text }
 data Joined is Json { token: Text }
@@ -73,6 +74,19 @@ pub fn record_chain(
   run
 }
 
+// The strong targets can meet this limit and the weak ones can't, so every search is tried.
+fn check_largest_with_limits(api: web.Client, lab: Str) {
+  limit: Limit = 0.25
+  var setup = largest_setup()
+  setup.targets = setup.targets.map(target => Target { ..target, max_uncertainty_percent: limit })
+  guide = api.post_json<Guide>("/labs/{lab}/runs", json.encode(NewRun { name: "Lead", setup }))
+  standards = guide.targets.filter_map(target => target.expected)
+  if standards.size < 12 { panic("a limit that can be met was missed") }
+  if standards.any(it => it.uncertainty_percent > F64(limit)) {
+    panic("a standard is over its limit")
+  }
+}
+
 pub fn sign_up() -> web.Client { enter_by("/join") }
 
 pub fn enter_by(route: Url) -> web.Client {
@@ -89,6 +103,8 @@ fn main() {
   api = sign_up()
   lab = api.post_json<Created>("/labs", `{"name":"Water"}`).id
 
+  check_largest_with_limits(api, lab)
+
   // Each transfer has every target planned again, so the longest chain gets just one.
   setup = largest_setup()
   _ = record_chain(api, lab, setup, 20)
@@ -99,7 +115,11 @@ fn main() {
   if record.solutions[200].ancestry.size != 200 { panic("an ancestry is wrong") }
 
   // The largest record. The stock meets its target, and all of the other entries are readings.
-  stock_only = Setup { ..setup, targets: [Target { strength: 1000, volume_ml: 50 }] }
+  stock_only = Setup {
+    ..setup,
+    targets: [Target { strength: 1000, volume_ml: 50, max_uncertainty_percent: 0.2 }],
+  }
+
   full = record_chain(api, lab, stock_only, 200, readings: 1800)
   signed = api.post_json<json.RawJson>("/labs/{lab}/runs/{full}/sign-off", "\{}")
   if signed.decode<Record>().solutions[0].readings.size != 1800 { panic("a reading is missing") }

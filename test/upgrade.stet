@@ -4,6 +4,7 @@ import exec
 import io
 import json { Json }
 import web
+import /src/guide { Guide }
 import ./run { Created, enter_by, start }
 
 // That release wrote the data, and returned these records from it. Never make them again with a
@@ -43,6 +44,12 @@ fn main() {
   if standard.readings.map(it => "{it.entry} {it.verdict}")
       != ["6 failed", "7 failed", "8 passed"] {
     panic("the earlier readings aren't shown")
+  }
+
+  target = api.get_json<Guide>("/labs/{lab}/runs/{unsigned.id}").targets[0]
+  if target.progress is not :confirmed
+      or target.expected?.uncertainty_percent != standard.uncertainty_percent {
+    panic("a run that was saved earlier has the wrong forecast")
   }
 
   if api.post_json<Record>("/labs/{lab}/runs/{unsigned.id}/sign-off", "\{}") != draft {
