@@ -43,10 +43,12 @@ None.
 - A plan that needs a flask may take one whose solution is in doubt. Unless it's empty, that step says to follow the advice on the suspects first.
 - Any of the staff can reject a solution. It then counts as poured away, and its flask as free.
 - For a target without a limit, routes are compared as if each transfer's errors were independent, so a plan doesn't avoid using a pipette twice. Its uncertainty is reported, and doesn't stop a sign-off however large it is.
-- A plan meets each limit, even if that takes more transfers, larger volumes or another pipette. If the plan that a run would have without its limits meets them all, that's its plan.
+- A plan meets each limit, even if that takes more transfers, larger volumes or another pipette. If the plan that a run would have without its limits meets them all, it's kept, unless the wider search for limits reaches all of its targets and more.
+- A target with a limit counts the same as one without, when there's too little stock or glassware for both.
+- To meet a limit, a plan may put a standard's strength anywhere within the target's tolerance.
 - A slip that would put a standard over its limit has the steps reworked at once. One that the limits can bear changes no more than it would without them.
 - Being over a limit only stops a solution from being that target's standard. It can be recorded, its readings count, and a plan may draw from it or pour it away.
-- A limit is compared with the exact uncertainty, and one that's equal to it is within it.
+- A limit is compared with the exact uncertainty, and one that's equal to it is within it. The figure that's shown is a float, so in a tie its last digit may be over.
 - A signed record can't be withdrawn.
 - Volumes have up to 4 decimal places and are at most 100,000 mL. Strengths have up to 9, and are at most 1,000,000,000. Names and reasons have up to 200 bytes.
 - A setup has at most 16 pipettes, 12 sizes of flask and 20 targets. A run has at most 200 transfers and 2,000 entries, though there's always room for a rejection.

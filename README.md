@@ -9,7 +9,7 @@ An HTTP service that plans a series of dilutions around a laboratory's glassware
 stet build -o tmp/calibration
 tmp/calibration
 ```
-It listens on `HOST` and `PORT` (127.0.0.1 and 8080), and keeps its data in the folder `DATA` (data). Once a record has been signed, a release that didn't store records won't start on that data. In another shell:
+It listens on `HOST` and `PORT` (127.0.0.1 and 8080), and keeps its data in the folder `DATA` (data). Once a record has been signed, a release that didn't store records won't start on that data, and the same goes for limits on uncertainty. In another shell:
 ```sh
 field() { python3 -c "import json, sys; print(json.load(sys.stdin)['$1'])"; }
 api() { curl -s "127.0.0.1:8080$1" ${token:+-H "authorization: Bearer $token"} ${2:+--json "$2"}; }
@@ -38,7 +38,7 @@ api $run/sign-off '{}'  # Solution 2 has "ancestry":[1,0] and "exact_strength":"
 | `PUT`, `DELETE /labs/:lab/staff/:name` | A manager appoints someone, with a `role` of `manager` or `technician`, or dismisses them. |
 | `POST /labs/:lab/runs` | A manager starts a run, as in [examples/lead.json](examples/lead.json). |
 | `GET /labs/:lab/runs` | Lists its runs, newest first. |
-| `GET /labs/:lab/runs/:id` | The guide: each target's `progress`, the `suspects`, and the `steps` that are left. |
+| `GET /labs/:lab/runs/:id` | The guide: each target's `progress`, the `suspects`, the `steps` that are left, and what's `expected` of them. |
 | `POST …/:id/entries` | Records an action, and returns the new guide. |
 | `GET …/:id/entries` | Lists who recorded what, and when. |
 | `GET …/:id/record` | The record so far. |
@@ -63,6 +63,12 @@ Solutions are numbered as they're made, and the stock is 0. Each step in the gui
 
 **Uncertainty** is expanded, with k = 2. It combines the stock's certificate with the tolerance of each pipette and flask in the solution's ancestry, taken as rectangular distributions. A pipette's error is taken to repeat throughout the ancestry. Its share of a transfer is its tolerance, times its fillings, over the whole volume drawn, and its shares are added up before they're squared. Different pipettes, the fills and the stock are independent. A fill's distance from the mark counts as more tolerance.
 
+**Limits.** A target may have a `max_uncertainty_percent`, above 0 and below 100, with up to three decimal places. One that's below the stock's uncertainty gets 422 `limit_below_stock`. A solution that's over the limit isn't the target's standard, and the guide lists it in the target's `too_uncertain` if nothing else is wrong with it. A target is `no_plan_found` if the steps don't meet its limit.
+
+**The forecast.** Each transfer in the guide has `expected`: the `solution`, `exact_strength`, `approximate_strength` and `uncertainty_percent` of what it makes, if the steps are taken as written. Each target has the same for the solution that will then be its standard, unless it's `no_plan_found`.
+
+**The budget.** Each solution in the record has a `budget`, with `stock_percent`, `fills_percent`, and a `percent` for each of the `pipettes` in its ancestry. Each is the uncertainty that its part would give alone, so their squares add up to that of `uncertainty_percent`. A record that was signed before there were budgets has none.
+
 ## How it's checked
 The proofs are about calls that return, so they don't rule out a panic, which fails one request and saves nothing. They take the store's library on trust.
 
@@ -76,11 +82,14 @@ The proofs are about calls that return, so they don't rule out a panic, which fa
 - It shows every reading of each solution that's in the entries, in order, and no others, each with its own verdict and with who recorded it when. That the routes give it the right run's entries is only tested.
 - Once its text has been stored, that's what a request for it finds.
 - Each strength is the exact fraction that follows from those amounts. That it's in its *lowest* terms is only tested.
-- An unsigned run can be signed off exactly when every target has enough of a solution that isn't rejected, is within tolerance, passed its latest reading, and has no ancestor whose latest reading failed. The standard that the record names is then such a solution, and isn't in doubt. No solution is the standard for two targets.
+- An unsigned run can be signed off exactly when every target has enough of a solution that isn't rejected, is within tolerance and within any limit on its uncertainty, passed its latest reading, and has no ancestor whose latest reading failed. The standard that the record names is then such a solution, and isn't in doubt. No solution is the standard for two targets.
+- No standard is over its target's limit, by the formula above in exact fractions, as [src/uncertainty.stet](src/uncertainty.stet) states it. That the figure which is shown agrees with that is only tested.
 
 **Proved of the guide,** up to where it's turned into JSON.
 - Each of its steps can be recorded, if they're taken in order, even near a run's limits.
-- It shows `no_plan_found` for just the targets that its steps would leave without a standard.
+- It shows `no_plan_found` for just the targets that its steps would leave without a standard. Each of the others then has one within its limit.
+- Once its steps have been recorded as written, with nothing else, the record has the very figures and standards that it expected.
+- `too_uncertain` lists, in order, just the solutions that could be the standard but for the limit.
 - After an entry, it misses no more targets than a fresh plan would in the room that's left. Whether a fresh plan misses any that could be made is only tested.
 
 **Proved of every route that saves,** including any that's added later. All but the last are also checked on each write.
@@ -101,12 +110,13 @@ The proofs are about calls that return, so they don't rule out a panic, which fa
 - That a route saves the action that was sent, stores the record that was signed, and replies with the right guide or record as JSON.
 - That the planner finds a plan, draws from nothing in doubt, and spares confirmed standards. One test takes random runs through 40 mixed entries, and follows the guide to its end after each.
 - That any volume which one pipette can measure is found, that tenfold series survive a mistyped reading, and that a slip leaves no needless step.
-- That a plan which doesn't fit stops as soon as it has reached the most targets that it can.
+- That plans meet limits which are known to be feasible, and are reworked after a slip that a limit can't bear. That limits cost a new run no target if its plan without them would meet them, and that one which can't be met costs no more than one.
+ as soon as it has reached the most targets that it can.
 - The guide's wording, including its warning before a solution in doubt is poured away.
 - The other kinds of `progress`, which solutions are named as suspects, and when a shared parent is in doubt.
-- The uncertainties and approximate strengths. One test compares the uncertainties on random benches with what each faulty pipette or fill would do.
+- The uncertainties that are shown, their budgets, and the approximate strengths. One test compares the uncertainties on random benches with what each faulty pipette or fill would do.
 - That a record which was signed before records were stored keeps its text. [src/old_record.stet](src/old_record.stet) works it out on each read, in the old form and by the old formula, but by today's rules for verdicts and standards. [test/upgrade.stet](test/upgrade.stet) compares two such records with what the old release returned.
 - What outsiders can learn from the other routes, simultaneous requests, and recovery from crashes.
 - That whoever can sign up can be appointed.
 
-The planner doesn't try every chain of dilutions. So its plan may not be the best, and `no_plan_found` doesn't show that a target is impossible. It can also, rarely, fail to find its way back to a plan that it had before a mistyped reading. The largest setup takes it about a tenth of a second, and a second or so with 200 solutions on the bench. The compiler checks that planning is never done inside a change to the store, where it would hold up every write. [slow/crowd.stet](slow/crowd.stet) times that.
+The planner doesn't try every chain of dilutions. So its plan may not be the best, and `no_plan_found` doesn't show that a target or its limit is impossible. It can also, rarely, fail to find its way back to a plan that it had before a mistyped reading. The largest setup takes it about a tenth of a second, and a second or so with 200 solutions on the bench. With tight limits on every target, it takes from half a second to three, and about five with 200 solutions. The compiler checks that planning is never done inside a change to the store, where it would hold up every write. [slow/crowd.stet](slow/crowd.stet) times that.
