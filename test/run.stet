@@ -6,7 +6,6 @@ import settings
 import unix
 import web
 import /src/bench { Action, Draw, Reading, Transfer }
-import /src/guide { Guide }
 import /src/setup { Concentration, Flask, Limit, Milliliters, Pipette, Setup, Stock, Target }
 
 data Login is Json { name: Text, password: Text }
@@ -15,6 +14,10 @@ pub data Created is Json { id: Text }
 data NewRun is Json { name: Text, setup: Setup }
 data Solution { ancestry: List<Int>, exact_strength: Text, readings: List<json.RawJson> }
 data Record is Json { solutions: List<Solution> }
+
+pub data Expected { uncertainty_percent: F64 }
+pub data TargetView { progress: Text, expected: Expected? }
+pub data Guide is Json { targets: List<TargetView> }
 
 // Starts the server, and waits until it says that it's ready.
 pub fn start() -> exec.Child {

@@ -4,8 +4,7 @@ import exec
 import io
 import json { Json }
 import web
-import /src/guide { Guide }
-import ./run { Created, enter_by, start }
+import ./run { Created, Guide, enter_by, start }
 
 // That release wrote the data, and returned these records from it. Never make them again with a
 // later one.
@@ -47,7 +46,7 @@ fn main() {
   }
 
   target = api.get_json<Guide>("/labs/{lab}/runs/{unsigned.id}").targets[0]
-  if target.progress is not :confirmed
+  if target.progress != "confirmed"
       or target.expected?.uncertainty_percent != standard.uncertainty_percent {
     panic("a run that was saved earlier has the wrong forecast")
   }
