@@ -198,15 +198,17 @@ fn plan_with_limits(bench: Bench, assessed: Assessment, room: Room) -> Plan {
 
   // The search's floats take a near miss for a tie, which only the rehearsal shows.
   heeding = search(bench, assessed, room).trimmed(bench, room)
-  if usual.missed == unlimited.missed {
-    only_gains = heeding.missed != usual.missed and heeding.missed.all(at => usual.missed.has(at))
-    return if only_gains { heeding } else { usual }
+  gain = usual.missed.size - heeding.missed.size
+  is_better = if has_confirmed {
+    gain > 0
+  } else if usual.missed == unlimited.missed {
+    // The limits have cost nothing so far, so no target is traded for others.
+    gain > 0 and heeding.missed.all(at => usual.missed.has(at))
+  } else {
+    gain >= 0
   }
 
-  // A limit that can't be met shouldn't cost the other targets either.
-  is_tied = heeding.missed.size == usual.missed.size
-  if heeding.missed.size < usual.missed.size or (is_tied and not has_confirmed) { return heeding }
-  usual.trimmed(bench, room)
+  if is_better { heeding } else { usual.trimmed(bench, room) }
 }
 
 fn search(bench: Bench, assessed: Assessment, room: Room) -> Plan {

@@ -135,6 +135,16 @@ test "nothing is made for a limit that it would miss by less than a float can sh
   expect planned.missed == [0] and planned.steps == []
 }
 
+test "with limits too, a confirmed standard is used up if sparing it would miss more" {
+  whole_flask = Target { ..target_of(100, limit: 1), volume_ml: 100 }
+  var setup = one_bulb([whole_flask, target_of(10, limit: 1), target_of(1, limit: 1)])
+  setup.stock.volume_ml = 10
+  var bench = Bench(setup)
+  bench.apply(:transfer(samples.tenfold(bench, stock)))
+  bench.apply(reading(1, 100))
+  expect plan(bench).missed == [0]
+}
+
 fn volumes(setup: Setup) -> List<(Milliliters, Milliliters)> {
   planned = plan(Bench(setup))
   expect planned.missed == []
