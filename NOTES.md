@@ -1,21 +1,24 @@
 # Notes
 
 ## Open questions
-None.
+- Should a correction be accepted if a later entry contradicts it? It's refused for now, since those amounts couldn't have been typed at first. So a fill of 105 can't become 100.5 once a spill has left 102 mL, and a spill can't be corrected.
+- Should a correction spare a standard that hasn't been read? The ticket keeps today's rules for the steps, which only spare confirmed ones. So if they were to pour the mistyped solution away for its flask, they still may until it has passed a reading.
 
 ## Rules that must always hold
 1. No step draws more than is left in the flask that it draws from, or more than the receiving flask holds.
 2. No step uses a pipette outside its range.
-3. A solution's strength is the exact fraction that follows from the amounts that were actually recorded.
+3. A solution's strength is the exact fraction that follows from the amounts that were actually recorded, as last corrected.
 4. Rejecting a solution also rejects everything made from it, and nothing else.
 5. A record is never signed off with a standard that's rejected, in doubt, off its target, over its target's limit on uncertainty, or without a passing reading.
-6. What's been recorded is never rewritten, and a signed record never changes, even when the program does.
+6. What's been recorded is never rewritten, and a signed record never changes, even when the program does. A correction is an entry of its own.
 7. Only a laboratory's own staff see or change its work.
 8. A run's solutions change only as its entries say.
 9. The steps in a guide have been rehearsed on the bench as it is now, and each can be recorded if they're taken in order.
 10. A record shows every reading that was recorded for each solution, in order, and no others, unless it was signed before records had `readings`.
 11. If a guide's steps are recorded as written, the record then has the very figures and standards that the guide expected.
 12. A target that isn't `no_plan_found` has a standard within its limit once the steps are done.
+13. After a correction, every solution has the very figures and verdicts that it would have had if the right amounts had been typed at first.
+14. A record shows every correction of each solution, in order, with the amounts that it replaced.
 
 ## Other rules
 - Anyone can sign up and found a laboratory. A manager can appoint any account by its name, without asking its owner, and so can tell which names exist.
@@ -29,7 +32,10 @@ None.
 - The stock itself is the standard for a target that it meets.
 - A transfer takes one source into one clean flask, in at most 10 draws. It has to give the next solution's number, so a step can't be recorded twice.
 - A flask may be overfilled by up to a tenth. More is taken for a typing mistake.
-- A solution with a mistyped amount is rejected and made again.
+- A correction's amounts are judged as of when the transfer was made. So it's accepted even if the solution or its source has since been poured away.
+- A spill or a discard says what was left, so correcting an earlier transfer doesn't change that.
+- A correction is refused if a later entry couldn't then have been recorded, with that entry's code. That's `not_enough_left` for a draw or a spill, or `no_free_flask` if a flask was used again that would no longer have been empty.
+- Correcting the stock gets `not_a_transfer`, even if it's been rejected.
 - A run takes one entry at a time. One that waits 20 seconds for its turn gets 429 `busy`, and isn't recorded.
 - A plan sets a pipette to its minimum plus whole steps. A recorded draw can be any volume in its range.
 - A plan uses at most two pipette settings in a transfer, and at most 8 new transfers for a target. It favors few steps, low uncertainty and small flasks, and pours a solution away only when it needs the flask.
