@@ -35,6 +35,9 @@ pub data Reading { solution: Size, strength: Measured }
 
 pub data Rejection { solution: Size, reason: Name }
 
+// The amounts that should have been typed in the transfer that made `solution`.
+pub data Correction { solution: Size, draws: Draws, filled_ml: PositiveVolume, reason: Name }
+
 pub type Action =
   | transfer(Transfer)
   | spill(Spill)
@@ -55,6 +58,7 @@ pub type Refusal =
   | not_enough_left
   | flask_too_small
   | impossible_fill
+  | not_a_transfer
 
 // Only the stock wasn't made by a transfer. `reading` is the latest one.
 pub data Solution {
@@ -152,7 +156,7 @@ pub fn Bench.after(take self, action: Action) -> Bench? {
   self
 }
 
-fn Bench.check_usable(self, number: Size) {
+pub fn Bench.check_usable(self, number: Size) {
   if number >= @solutions.size { fail Refusal.unknown_solution }
   if @solutions[number].is_rejected { fail Refusal.rejected_solution }
 }

@@ -26,6 +26,7 @@ pub fn from_bench(refusal: Refusal) -> Error {
     :flask_too_small => error.new(422, "The draws come to more than the flask holds.", code)
     :impossible_fill =>
       error.new(422, "The fill has to be between the volume drawn and a tenth over the mark.", code)
+    :not_a_transfer => error.new(422, "The stock wasn't made by a transfer.", code)
     :unknown_solution => error.conflict("No solution has that number yet.", code)
     :rejected_solution => error.conflict("That solution has been rejected.", code)
     :wrong_number =>

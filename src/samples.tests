@@ -1,6 +1,6 @@
 // What several modules' tests share.
 import json
-import ./bench { Action, Bench, Draw, Measured, Reading, Rejection, Transfer }
+import ./bench { Action, Bench, Correction, Draw, Measured, Reading, Rejection, Transfer }
 import ./run { Stamp }
 import ./setup {
   Flask, FlaskCount, Limit, Milliliters, Pipette, PositiveVolume, Setup, Strength, Target, Volume,
@@ -68,9 +68,13 @@ pub fn one_bulb(targets: [Target], others: List<Pipette> = []) -> Setup {
   }
 }
 
+fn bulb_draws(volumes_ml: [Int]) -> List<Draw> {
+  volumes_ml.map(ml => Draw { pipette: "{ml} mL", volume_ml: Milliliters(ml) })
+}
+
 // Returns the transfer that takes one filling of each of these fixed pipettes up to 100 mL.
 pub fn by_bulbs(solution: Size, source: Size, volumes_ml: [Int]) -> Action {
-  draws = volumes_ml.map(ml => Draw { pipette: "{ml} mL", volume_ml: Milliliters(ml) })
+  draws = bulb_draws(volumes_ml)
   :transfer(Transfer { solution, source, draws, flask_ml: 100, filled_ml: 100 })
 }
 
@@ -107,6 +111,14 @@ pub fn rejection(solution: Size) -> Action { :reject(Rejection { solution, reaso
 
 pub fn reading(solution: Size, strength: Measured) -> Action {
   :reading(Reading { solution, strength })
+}
+
+pub fn correction(
+  solution: Size,
+  volumes_ml: [Int],
+  filled_ml: PositiveVolume = 100,
+) -> Correction {
+  Correction { solution, draws: bulb_draws(volumes_ml), filled_ml, reason: "mistyped" }
 }
 
 pub fn stamp() -> Stamp { Stamp { by: "ann", at: Moment.epoch() } }

@@ -1,0 +1,74 @@
+import sim
+import tasks
+import ./bench { Discard, Spill }
+import ./samples { bulbs_for, by_bulbs, correction, reading, rejection }
+import ./setup { FlaskCount, Volume }
+
+fn left_after(earlier: [Action], fix: Correction, flasks: FlaskCount = 6) -> List<Volume> {
+  corrected(replay(bulbs_for([10], flasks), earlier), fix, earlier).solutions.map(it => it.left_ml)
+}
+
+fn spill(solution: Size, left_ml: Volume) -> Action { :spill(Spill { solution, left_ml }) }
+
+fn discard(solution: Size) -> Action { :discard(Discard { solution }) }
+
+fn two_steps() -> List<Action> { [by_bulbs(1, stock, [10]), by_bulbs(2, 1, [10])] }
+
+test "a correction changes what's left of the solution and of its source" {
+  expect left_after(two_steps(), correction(1, [5], 100.5)) == [95, 90.5, 100]
+  expect left_after(two_steps(), correction(2, [10, 5], 99)) == [90, 85, 99]
+}
+
+test "what a later spill or discard left stays as it was" {
+  fix = correction(1, [10, 5], 105)
+  expect left_after(two_steps() + [spill(stock, 2), spill(1, 40)], fix) == [2, 40, 100]
+  expect left_after(two_steps() + [discard(stock), discard(1)], fix) == [0, 0, 100]
+
+  // Even if it seemed to lose nothing.
+  expect left_after(two_steps() + [spill(1, 90)], fix) == [85, 90, 100]
+}
+
+test "a draw is judged by what its source had at the time" {
+  earlier = [spill(stock, 15), by_bulbs(1, stock, [10])]
+  expect left_after(earlier, correction(1, [10, 5])) == [0, 100]
+  expect left_after(earlier, correction(1, [10, 10])) fails :not_enough_left
+}
+
+test "a correction can't leave too little for a later draw or spill" {
+  expect left_after(two_steps(), correction(1, [5], 10)) == [95, 0, 100]
+  expect left_after(two_steps(), correction(1, [5], 9.9999)) fails :not_enough_left
+  expect left_after(two_steps() + [spill(1, 89)], correction(1, [10], 98)) fails :not_enough_left
+
+  siblings = [spill(stock, 20), by_bulbs(1, stock, [10]), by_bulbs(2, stock, [10]), rejection(2)]
+  expect left_after(siblings, correction(1, [10, 5])) fails :not_enough_left
+}
+
+test "a correction can't leave liquid in a flask that was used again" {
+  emptied: List<Action> = [by_bulbs(1, stock, [10]), spill(1, 10), by_bulbs(2, 1, [10])]
+  expect left_after(emptied, correction(2, [5]), flasks: 2) == [90, 5, 100]
+  expect left_after(
+    emptied + [by_bulbs(3, 2, [10]), discard(3)],
+    correction(2, [5]),
+    flasks: 2,
+  ) fails :no_free_flask
+}
+
+test "corrected amounts have to fit the glassware" {
+  expect left_after(two_steps(), correction(1, [7])) fails :unknown_pipette
+  expect left_after(two_steps(), correction(2, [10], each(9.9999, 110.0001))) fails :impossible_fill
+}
+
+test "only a transfer that isn't rejected can be corrected" {
+  earlier = two_steps() + [rejection(each(stock, 1))]
+  expect left_after(earlier, correction(stock, [10])) fails :not_a_transfer
+  expect left_after(earlier, correction(2, [10])) fails :rejected_solution
+  expect left_after(earlier, correction(3, [10])) fails :unknown_solution
+}
+
+test "a history with something missing isn't trusted" {
+  sim.allow_panics(1)
+  bench = replay(bulbs_for([10]), two_steps() + [reading(2, 0)])
+  expect tasks.isolated(
+    () => corrected(bench, correction(1, [10]), two_steps())
+  ) fails tasks.StopReport { .. }
+}
