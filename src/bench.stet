@@ -1,5 +1,5 @@
 // The solutions on a bench, and everything that can be done to them. Recorded and planned actions
-// both go through `Bench.apply`, so the same rules hold for each.
+// both go through `Bench.apply`, so the same rules hold for each. Corrections are in history.stet.
 import json { Json }
 import server/store
 import ./bench_rules { allows, ancestry, comes_from, is_possible, leads_to }
@@ -44,6 +44,7 @@ pub type Action =
   | discard(Discard)
   | reading(Reading)
   | reject(Rejection)
+  | correct(Correction)
 
 pub Action is Json { tag = :member("action") }
 
@@ -147,6 +148,7 @@ pub fn Bench.apply(edit self, action: Action) {
       @solutions[reading.solution].reading = reading.strength
     }
     :reject(rejection) => @reject(rejection.solution)
+    :correct(_) => panic("a correction goes through history.apply")
   }
 }
 

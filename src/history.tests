@@ -5,7 +5,9 @@ import ./samples { bulbs_for, by_bulbs, correction, reading, rejection }
 import ./setup { FlaskCount, Volume }
 
 fn left_after(earlier: [Action], fix: Correction, flasks: FlaskCount = 6) -> List<Volume> {
-  corrected(replay(bulbs_for([10], flasks), earlier), fix, earlier).solutions.map(it => it.left_ml)
+  var bench = Bench(bulbs_for([10], flasks))
+  for at, action in earlier + [:correct(fix)] { apply(edit bench, action, earlier[..at]) }
+  bench.solutions.map(it => it.left_ml)
 }
 
 fn spill(solution: Size, left_ml: Volume) -> Action { :spill(Spill { solution, left_ml }) }
@@ -17,6 +19,12 @@ fn two_steps() -> List<Action> { [by_bulbs(1, stock, [10]), by_bulbs(2, 1, [10])
 test "a correction changes what's left of the solution and of its source" {
   expect left_after(two_steps(), correction(1, [5], 100.5)) == [95, 90.5, 100]
   expect left_after(two_steps(), correction(2, [10, 5], 99)) == [90, 85, 99]
+}
+
+test "the latest correction of each solution counts" {
+  earlier = two_steps() + [:correct(correction(1, [5], 105)), :correct(correction(2, [5], 99))]
+  expect left_after(earlier, correction(1, [10, 10], 101)) == [80, 96, 99]
+  expect left_after(earlier, correction(1, [5], 105)) == [95, 100, 99]
 }
 
 test "what a later spill or discard left stays as it was" {

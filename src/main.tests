@@ -8,9 +8,10 @@ import server/two_worlds
 import ./guide { Guide }
 import ./record { Record }
 import ./samples {
-  branching_series, bulbs_for, lead, lead_for, one_bulb, overfill, reading, rejection, target_of,
+  branching_series, bulb, bulbs_for, lead, lead_for, one_bulb, overfill, reading, rejection,
+  target_of,
 }
-import ./setup { Setup, Target }
+import ./setup { Limit, Setup, Target }
 
 fn with_server(scenario: fn()) { scenarios.run(main, scenario) }
 
@@ -309,6 +310,177 @@ test "an impossible step is refused with its reason, and leaves no trace" with s
     reply = ann.post("{run}/entries", next_step(ann, run).replace("10 mL", "P1000"))
     expect reply.status() == 422 and reply.text_at("error") == "outside_pipette_range"
     expect ann.get(run).body == before and ann.get("{run}/entries").int_at("entries.size") == 0
+  })
+}
+
+const bulb_10: Str = `[{"pipette":"bulb 10","volume_ml":10.0000}]`
+const bulb_5: Str = `[{"pipette":"bulb 5","volume_ml":5.0000}]`
+
+fn entry_with_amounts(fields: Str, solution: Int, draws: Str, fill: Str) -> Text {
+  "\{{fields},\"solution\":{solution},\"draws\":{draws},\"filled_ml\":{fill}}"
+}
+
+fn transfer_json(solution: Int, source: Int, draws: Str = bulb_10, fill: Str = "100") -> Text {
+  fields = "\"action\":\"transfer\",\"source\":{source},\"flask_ml\":100"
+  entry_with_amounts(fields, solution, draws, fill)
+}
+
+fn correction_json(solution: Int, draws: Str = bulb_10, fill: Str = "100") -> Text {
+  entry_with_amounts(`"action":"correct","reason":"mistyped"`, solution, draws, fill)
+}
+
+fn enter(person: TestClient, run: Str, entry: Str) -> Guide {
+  reply = person.post("{run}/entries", entry)
+  expect reply.status() == 201
+  json.decode<Guide>(reply.body)
+}
+
+// Returns a manager, a technician, and a run with two tenfold steps. The first is typed like this.
+fn mistyped_run(
+  draws: Str = bulb_10,
+  fill: Str = "100",
+  limit: Limit? = none,
+) -> (TestClient, TestClient, Text) {
+  ann = sign_up("ann")
+  lab = found_lab(ann, "Water")
+  tom = hire(ann, lab, "tom")
+  setup = Setup {
+    ..one_bulb([target_of(10, limit)]),
+    pipettes: [bulb("bulb 10", 10, 0.02), bulb("bulb 5", 5, 0.015)],
+  }
+
+  run = "{lab}/runs/{ann.post("{lab}/runs", new_run("Lead", setup)).text_at("id")}"
+  for entry in [transfer_json(1, 0, draws, fill), transfer_json(2, 1)] {
+    _ = enter(tom, run, entry)
+  }
+
+  (ann, tom, run)
+}
+
+fn record_of(person: TestClient, run: Str) -> Record {
+  json.decode<Record>(person.get("{run}/record").body)
+}
+
+fn figures(record: Record, solution: Size) -> Text {
+  it = record.solutions[solution]
+  "{it.exact_strength} ± {it.uncertainty_percent.to_fixed(4)}%, {F64(it.left_ml)} mL"
+}
+
+test "a technician corrects a mistyped fill, and nothing has to be made again" with scenarios {
+  with_server(() => {
+    (ann, tom, run) = mistyped_run(fill: "105")
+    expect record_of(tom, run).solutions[2].exact_strength == "200/21"
+    expect tom.get(run).text_at("targets.0.progress") == "planned"
+
+    guide = enter(tom, run, correction_json(1, fill: "100.5"))
+    expect guide.targets[0].progress is :awaiting_reading and guide.targets[0].solution == 2
+    expect guide.steps == []
+
+    record = record_of(tom, run)
+    expect figures(record, 1) == "20000/201 ± 0.7540%, 90.5 mL"
+    expect figures(record, 2) == "2000/201 ± 0.8613%, 100 mL"
+    expect record.solutions[1].made_by?.filled_ml == 100.5
+
+    _ = enter(ann, run, correction_json(1))
+    expect figures(record_of(tom, run), 2) == "10 ± 0.5292%, 100 mL"
+
+    kill()
+    start([])
+    _ = enter(tom, run, json.encode(reading(2, 10)))
+    signed = json.decode<Record>(ann.post("{run}/sign-off", "").body)
+    expect figures(signed, 2) == "10 ± 0.5292%, 100 mL"
+    expect tom.post("{run}/entries", correction_json(1)).text_at("error") == "signed_off"
+  })
+}
+
+test "correcting a draw clears the solution whose reading it made fail" with scenarios {
+  with_server(() => {
+    (_, tom, run) = mistyped_run(draws: bulb_5)
+    expect enter(tom, run, json.encode(reading(2, 10))).suspects.map(it => it.solution) == [2]
+
+    guide = enter(tom, run, correction_json(1))
+    expect guide.suspects == [] and guide.steps == []
+    expect guide.targets[0].progress is :confirmed and guide.targets[0].solution == 2
+
+    made = record_of(tom, run).solutions
+    expect made[2].readings.map(it => it.verdict) == [:passed] and made[0].left_ml == 90
+    expect made[2].budget.pipettes.map(it => "{it.pipette}: {it.percent.to_fixed(4)}")
+      == ["bulb 10: 0.4619"]
+  })
+}
+
+test "a correction can put a confirmed standard over its limit" with scenarios {
+  with_server(() => {
+    (ann, tom, run) = mistyped_run(limit: 0.6)
+    expect enter(tom, run, json.encode(reading(2, 10))).targets[0].progress is :confirmed
+
+    guide = enter(tom, run, correction_json(1, fill: "100.5"))
+    target = guide.targets[0]
+    expect target.progress is :planned and target.too_uncertain == [2]
+    expect target.expected is some(it) and it.uncertainty_percent <= 0.6
+    expect guide.steps[0].entry is :transfer(first) and first.source == 0
+    expect ann.post("{run}/sign-off", "").text_at("error") == "not_confirmed"
+  })
+}
+
+test "correcting a draw changes its source's volume, and not its sibling" with scenarios {
+  with_server(() => {
+    (_, tom, run) = mistyped_run()
+    _ = enter(tom, run, transfer_json(3, 1))
+    target = enter(tom, run, correction_json(2, bulb_5)).targets[0]
+    expect target.progress is :awaiting_reading and target.solution == 3
+
+    record = record_of(tom, run)
+    expect figures(record, 1) == "100 ± 0.3266%, 85 mL"
+    expect figures(record, 2) == "5 ± 0.4899%, 100 mL"
+    expect figures(record, 3) == "10 ± 0.5292%, 100 mL"
+  })
+}
+
+fn refusal_of(person: TestClient, run: Str, entry: Str) -> Text {
+  reply = person.post("{run}/entries", entry)
+  "{reply.status()} {reply.text_at("error")}"
+}
+
+test "a refused correction changes nothing" with scenarios {
+  with_server(() => {
+    (_, tom, run) = mistyped_run()
+    (guide, record) = (tom.get(run).body, tom.get("{run}/record").body)
+    nine = bulb_10.replace("10.0000", "9")
+    expect refusal_of(tom, run, correction_json(1, nine)) == "422 outside_pipette_range"
+    expect refusal_of(tom, run, correction_json(1, fill: "110.1")) == "422 impossible_fill"
+    expect refusal_of(tom, run, correction_json(1, bulb_5, fill: "9")) == "409 not_enough_left"
+    expect refusal_of(tom, run, correction_json(0)) == "422 not_a_transfer"
+    expect refusal_of(tom, run, correction_json(3)) == "409 unknown_solution"
+    for fields in [
+      "",
+      `,"reason":" "`,
+      `,"reason":"a","source":0`,
+      `,"reason":"a","flask_ml":100`,
+    ] {
+      entry = entry_with_amounts(`"action":"correct"` + fields, 1, bulb_10, "100")
+      expect tom.post("{run}/entries", entry).status() == 400
+    }
+
+    expect tom.get("{run}/entries").int_at("entries.size") == 2
+    expect tom.get(run).body == guide and tom.get("{run}/record").body == record
+
+    _ = enter(tom, run, json.encode(rejection(2)))
+    expect refusal_of(tom, run, correction_json(2)) == "409 rejected_solution"
+  })
+}
+
+test "a correction and a transfer that are recorded at the same time both count" with scenarios {
+  with_server(() => {
+    (ann, tom, run) = mistyped_run(fill: "105")
+    entries = [correction_json(1, fill: "100.5"), transfer_json(3, 1)]
+    simulate(only: [], () => {
+      _ = tasks.map_index(2, at => enter([ann, tom][at], run, entries[at]))
+    })
+
+    record = record_of(tom, run)
+    expect figures(record, 1) == "20000/201 ± 0.7540%, 80.5 mL"
+    expect figures(record, 3) == "2000/201 ± 0.8613%, 100 mL"
   })
 }
 

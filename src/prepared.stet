@@ -17,19 +17,23 @@ pub fn PreparedRun.result(self) -> Run {
   @run
 }
 
-pub type PreparedEntry { before: Run, action: Action, after: Run }
-  claim @after.follows(@before, @action)
+pub type PreparedEntry { before: Run, action: Action, earlier: List<Action>, after: Run }
+  claim @after.follows(@before, @action, @earlier)
 
 // Fails if the run refuses the action.
-pub fn PreparedEntry.new(take before: Run, take action: Action) -> PreparedEntry {
+pub fn PreparedEntry.new(
+  take before: Run,
+  take action: Action,
+  take earlier: List<Action>,
+) -> PreparedEntry {
   var after = copy before
-  after.record(action)
-  PreparedEntry { before, action, after }
+  after.record(action, earlier)
+  PreparedEntry { before, action, earlier, after }
 }
 
 // Returns the run after the entry, or none if it has changed since the entry was prepared.
-pub fn PreparedEntry.result_for(self, current: Run, action: Action) -> Run? {
-  claim if result is some(run) { run.follows(current, action) }
+pub fn PreparedEntry.result_for(self, current: Run, action: Action, earlier: [Action]) -> Run? {
+  claim if result is some(run) { run.follows(current, action, earlier) }
 
-  if current == @before and action == @action { @after } else { none }
+  if current == @before and action == @action and earlier == @earlier { @after } else { none }
 }

@@ -3,6 +3,7 @@ import server/store
 import ./assessment { Assessment, assess }
 import ./bench { Action, Bench }
 import ./bench_rules { allows, is_possible, leads_to }
+import ./history
 import ./planner { Plan, Room }
 import ./record { Record }
 import ./setup { Milliliters, Name, Setup, keeps_targets_apart }
@@ -67,13 +68,14 @@ pub spec fn Run.is_new(self) -> Bool {
 }
 
 // Takes what was really done, whether or not it was planned, and reworks the plan if need be.
-pub fn Run.record(edit self, action: Action) {
+// A correction needs all of the run's `earlier` actions.
+pub fn Run.record(edit self, action: Action, earlier: [Action] = []) {
   claim succeeds
     == ((old @signed) is none
       and is_within_limits(old @bench, old @entry_count, action)
       and allows(old @bench, action))
   claim if fails { identical(self, old self) }
-  claim if succeeds { @follows(old self, action) }
+  claim if succeeds { @follows(old self, action, earlier) }
 
   // The guide never gives up on more targets than planning afresh would.
   claim if succeeds and planner.plan(@bench, @room()) returns fresh {
@@ -86,14 +88,14 @@ pub fn Run.record(edit self, action: Action) {
   if @signed is not none { fail RunRefusal.signed_off }
   if not @has_room_for(action) { fail RunRefusal.run_is_full }
   doubted = in_doubt(assess(@bench))
-  @bench.apply(action)
+  history.apply(edit @bench, action, earlier)
   @entry_count += 1
   @plan = @next_plan(action, doubted)
 }
 
 // This is `was` with the action carried out and counted, and with a plan for what's left.
-pub spec fn Run.follows(self, was: Run, action: Action) -> Bool {
-  was.bench.after(action) == @bench
+pub spec fn Run.follows(self, was: Run, action: Action, earlier: [Action]) -> Bool {
+  history.after(was.bench, action, earlier) == @bench
     and leads_to(was.bench, action, @bench)
     and @entry_count == was.entry_count + 1
     and @plan.works_on(@bench)

@@ -3,7 +3,8 @@ import ./bench { Discard, Draw, Spill, Transfer, stock }
 import ./guide { Guide }
 import ./random_setups { feasible_setup }
 import ./samples {
-  bulbs_for, by_bulbs, lead, lead_for, one_bulb, reading, rejection, stamp, target_of, tenfold,
+  bulbs_for, by_bulbs, correction, lead, lead_for, one_bulb, reading, rejection, stamp, target_of,
+  tenfold,
 }
 import ./setup { Concentration, Flask, FlaskCount, PositiveVolume, Strength, Target }
 
@@ -60,6 +61,28 @@ test "a solution isn't remade once a second reading clears it" {
   run.record(reading(4, 0.3))
   expect run.plan.steps.size == 1
   run.record(reading(4, 0.2))
+  expect run.plan.steps == []
+}
+
+test "a correction leaves the steps alone, unless they would no longer do" {
+  var run = after_steps(1)
+  earlier: List<Action> = [start(lead()).plan.steps[0], :correct(correction(1, [10], 50.1))]
+  run.record(earlier[1], earlier[..1])
+  expect run.plan == after_steps(1).plan
+
+  run.record(:correct(correction(1, [10], 55)), earlier)
+  expect run.plan != after_steps(1).plan
+  finish(edit run)
+  expect assess(run.bench).standards.all(standard => standard is not none)
+}
+
+test "a corrected solution's flask is spared once it has passed a reading" {
+  var run = start(bulbs_for([100], flasks: 1))
+  run.record(by_bulbs(1, stock, [5]))
+  remaking = copy run.plan
+  run.record(:correct(correction(1, [10])), [by_bulbs(1, stock, [5])])
+  expect run.plan == remaking
+  run.record(reading(1, 100))
   expect run.plan.steps == []
 }
 
@@ -237,6 +260,7 @@ test "targets that one solution could both meet are refused" {
 test "a full run takes only rejections" {
   var run = Run { ..after_steps(1), entry_count: max_entries }
   expect run.record(reading(1, 100)) fails :run_is_full
+  expect run.record(:correct(correction(1, [10], 50))) fails :run_is_full
   run.record(rejection(1))
 }
 

@@ -11,6 +11,7 @@ import ./access { Viewer }
 import ./accounts
 import ./bench { Action, Refusal }
 import ./guide { Guide }
+import ./history
 import ./old_record
 import ./paging
 import ./prepared { PreparedEntry, PreparedRun }
@@ -84,10 +85,14 @@ fn add_entry(
   // staff can wait for a turn.
   database.read(request, state => { _ = access.viewer_for(state, caller, lab) })
   response = slots.run_when_free("run {lab} {id}", () => 1, 20s, () => {
-    outcome = prepare_entry(request, load(caller, request, lab, id), action)
+    (seen, earlier) = database.read(request, state => {
+      with_history(state, access.viewer_for(state, caller, lab), lab, id, action)
+    })
+
+    outcome = prepare_entry(request, seen, action, earlier)
     database.write(request, caller, (state, tx) => {
-      current = access.writer_for(state, tx, lab).open(state.runs.get((lab, id)))
-      run = outcome.result_for(current, action)
+      (current, logged) = with_history(state, access.writer_for(state, tx, lab), lab, id, action)
+      run = outcome.result_for(current, action, logged)
       state.entries.insert((lab, id, run.entry_count), Private(lab, Entry {
         action,
         recorded: stamp(tx),
@@ -101,12 +106,31 @@ fn add_entry(
   response else fail refusals.busy()
 }
 
+// Returns the run, and its actions so far if they're needed to record this one.
+fn with_history(
+  state: State,
+  viewer: Viewer,
+  lab: Str,
+  id: Str,
+  action: Action,
+) -> (Run, List<Action>) {
+  run = viewer.open(state.runs.get((lab, id)))
+  if not history.is_needed_for(action) { return (run, []) }
+  earlier = entries_of(state, viewer, lab, id, run).map(entry => entry.action)
+  (run, earlier)
+}
+
 // A refusal is left to the change, which first looks for a stored response to a retried request.
 pub type Outcome = accepted(PreparedEntry) | refused(error.Error)
 
-pub fn prepare_entry(request: Request, seen: Run, action: Action) -> Outcome {
+pub fn prepare_entry(
+  request: Request,
+  seen: Run,
+  action: Action,
+  earlier: List<Action>,
+) -> Outcome {
   request.compute(() => {
-    prepared = PreparedEntry(seen, action) catch failure {
+    prepared = PreparedEntry(seen, action, earlier) catch failure {
       return Outcome.refused(match failure {
         Refusal(refusal) => refusals.from_bench(refusal)
         RunRefusal(refusal) => refusals.from_run(refusal)
@@ -118,12 +142,12 @@ pub fn prepare_entry(request: Request, seen: Run, action: Action) -> Outcome {
 }
 
 // A sign-off doesn't wait for a turn, so it may have come since the entry was prepared.
-fn Outcome.result_for(self, current: Run, action: Action) -> Run {
-  claim if succeeds { result.follows(current, action) }
+fn Outcome.result_for(self, current: Run, action: Action, earlier: [Action]) -> Run {
+  claim if succeeds { result.follows(current, action, earlier) }
 
   if current.signed is not none { fail refusals.from_run(:signed_off) }
   match self {
-    :accepted(prepared) => prepared.result_for(current, action) else fail refusals.busy()
+    :accepted(prepared) => prepared.result_for(current, action, earlier) else fail refusals.busy()
     :refused(refusal) => fail refusal
   }
 }

@@ -3,6 +3,7 @@ import server/private_rows { Private }
 import server/saved_state { Tx }
 import server/store
 import ./bench { Action, Bench }
+import ./history
 import ./run { Run, Stamp }
 
 pub data Lab { name: Text, founder: Text }
@@ -52,12 +53,23 @@ fn is_signed(stored: Private<Run>?) -> Bool { contents(stored)?.signed is not no
 
 fn entry_count(stored: Private<Run>?) -> Int { contents(stored)?.entry_count else 0 }
 
+// Returns a run's first `count` actions, if they're needed to carry out the `next`.
+fn State.history_for(self, lab: Str, id: Str, count: Int, next: Action) -> List<Action> {
+  if not history.is_needed_for(next) { return [] }
+  List.filled_by(count, at => {
+    contents(@entries.get((lab, id, at + 1)))?.action else panic("no entry is ever removed")
+  })
+}
+
 // True if replaying the entries that a run has gained turns its old bench into its new one.
 fn State.explains(self, lab: Str, id: Str, was: Run?, now: Run) -> Bool {
   spec start = was?.bench else Bench(now.bench.setup)
   spec gained = now.entry_count - (was?.entry_count else 0)
   spec latest = contents(@entries.row((lab, id, now.entry_count)))
-  spec is_one_step = gained == 1 and latest is some(only) and start.after(only.action) == now.bench
+  spec is_one_step = gained == 1
+    and latest is some(only)
+    and history.after(start, only.action, @history_for(lab, id, now.entry_count - 1, only.action))
+      == now.bench
   claim if is_one_step or (gained == 0 and now.bench == start) { result }
 
   var bench = was?.bench else Bench(now.bench.setup)
@@ -66,7 +78,8 @@ fn State.explains(self, lab: Str, id: Str, was: Run?, now: Run) -> Bool {
     invariant if last == replayed { bench == start } else if is_one_step { bench == now.bench }
 
     entry = contents(@entries.get((lab, id, last + 1))) else return false
-    bench = bench.after(entry.action) else return false
+    earlier = @history_for(lab, id, last, entry.action)
+    bench = history.after(bench, entry.action, earlier) else return false
   }
 
   now.entry_count >= replayed and now.bench == bench

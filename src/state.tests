@@ -1,7 +1,7 @@
 // These tests break each rule in `State.rules` on purpose. The routes never do, so nothing else
 // would notice if a rule were weakened or removed.
 import ./bench { Spill }
-import ./samples { lead_for, reading, rejection, stamp }
+import ./samples { by_bulbs, correction, lead_for, reading, rejection, stamp }
 import ./setup { Name }
 
 // Names the first rule that `user_id` would break by this edit, or returns "". Ann manages a
@@ -138,6 +138,20 @@ test "a run's bench changes only as its new entries say" {
   expect is_unexplained(state => save(edit state, both, [spill]))
   expect is_unexplained(state => save(edit state, both, [rejection(0), spill]))
   expect is_unexplained(state => save(edit state, open_run([spill]), [rejection(0)]))
+}
+
+test "a correction changes the bench only as its entry and the earlier ones say" {
+  (made, fix) = (by_bulbs(1, 0, [10]), Action.correct(correction(1, [10], 105)))
+  var run = open_run([made])
+  run.record(fix, [reading(0, 1000), made])
+  expect is_allowed("tom", state => save(edit state, run, [made, fix]))
+  expect is_unexplained(state => save(edit state, run, [made, :correct(correction(1, [10], 104))]))
+
+  // This spill leaves no trace on the bench, until the fill is corrected.
+  spill: Action = :spill(Spill { solution: 1, left_ml: 100 })
+  run = open_run([made, spill])
+  run.record(fix, [reading(0, 1000), made])
+  expect is_unexplained(state => save(edit state, run, [made, spill, fix]))
 }
 
 test "a run can't go back, or swap its past for another" {
