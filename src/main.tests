@@ -366,6 +366,13 @@ fn figures(record: Record, solution: Size) -> Text {
   "{it.exact_strength} ± {it.uncertainty_percent.to_fixed(4)}%, {F64(it.left_ml)} mL"
 }
 
+// Returns how a record shows this entry, if it replaced one filling of bulb 10 and this fill.
+fn shown_correction(log: scenarios.Reply, entry: Int, fill: Str) -> Text {
+  recorded = log.json_at("entries.{entry - 1}.recorded")
+  was = "\{\"draws\":{bulb_10},\"filled_ml\":{fill}}"
+  "\{\"entry\":{entry},\"reason\":\"mistyped\",\"recorded\":{recorded},\"was\":{was}}"
+}
+
 test "a technician corrects a mistyped fill, and nothing has to be made again" with scenarios {
   with_server(() => {
     (ann, tom, run) = mistyped_run(fill: "105")
@@ -381,14 +388,25 @@ test "a technician corrects a mistyped fill, and nothing has to be made again" w
     expect figures(record, 2) == "2000/201 ± 0.8613%, 100 mL"
     expect record.solutions[1].made_by?.filled_ml == 100.5
 
+    draft = tom.get("{run}/record")
+    first = shown_correction(tom.get("{run}/entries"), 3, "105.0000")
+    expect draft.json_at("solutions.1.corrections") == "[{first}]"
+    expect draft.text_at("solutions.1.corrections.0.recorded.by") == "tom"
+    for other in [0, 2] {
+      expect draft.json_at("solutions.{other}.corrections") == "[]"
+    }
+
     _ = enter(ann, run, correction_json(1))
     expect figures(record_of(tom, run), 2) == "10 ± 0.5292%, 100 mL"
 
     kill()
     start([])
     _ = enter(tom, run, json.encode(reading(2, 10)))
-    signed = json.decode<Record>(ann.post("{run}/sign-off", "").body)
-    expect figures(signed, 2) == "10 ± 0.5292%, 100 mL"
+    (signed, log) = (ann.post("{run}/sign-off", ""), tom.get("{run}/entries"))
+    expect figures(json.decode<Record>(signed.body), 2) == "10 ± 0.5292%, 100 mL"
+    second = shown_correction(log, 4, "100.5000")
+    expect signed.json_at("solutions.1.corrections") == "[{first},{second}]"
+    expect log.json_at("entries.0.entry.filled_ml") == "105.0000"
     expect tom.post("{run}/entries", correction_json(1)).text_at("error") == "signed_off"
   })
 }
@@ -481,6 +499,24 @@ test "a correction and a transfer that are recorded at the same time both count"
     record = record_of(tom, run)
     expect figures(record, 1) == "20000/201 ± 0.7540%, 80.5 mL"
     expect figures(record, 3) == "2000/201 ± 0.8613%, 100 mL"
+  })
+}
+
+test "of two corrections at the same time, the later one replaces the other" with scenarios {
+  with_server(() => {
+    (ann, tom, run) = mistyped_run(fill: "105")
+    entries = [correction_json(1, fill: "101"), correction_json(1, fill: "102")]
+    simulate(only: [], () => {
+      _ = tasks.map_index(2, at => enter([ann, tom][at], run, entries[at]))
+    })
+
+    made = record_of(tom, run).solutions[1]
+    replaced = made.corrections.map(it => it.was.filled_ml)
+    if made.corrections[0].recorded.by == "ann" {
+      expect replaced == [105, 101] and made.made_by?.filled_ml == 102
+    } else {
+      expect replaced == [105, 102] and made.made_by?.filled_ml == 101
+    }
   })
 }
 

@@ -1,12 +1,12 @@
 // A run's record: every solution that was made, with its ancestry and its uncertainty.
 import json { Json }
 import ./assessment { assess }
-import ./bench { Bench, Measured, Transfer }
+import ./bench { Bench, Draws, Measured, Transfer }
 import ./bench_rules { ancestry }
 import ./diagnosis { Verdict }
 import ./fraction { Fraction }
 import ./run { Run, Stamp }
-import ./setup { Setup, Strength, Volume }
+import ./setup { PositiveVolume, Setup, Strength, Volume }
 import ./state { Entry }
 import ./strength { Errors, expanded_percent }
 
@@ -38,7 +38,8 @@ pub data SolutionView {
   left_ml: Volume,
   reading: Measured?,  // the latest, which is the one that counts
   verdict: Verdict,
-  readings: List<ReadingView>,  // oldest first
+  readings: List<ReadingView>,        // oldest first
+  corrections: List<CorrectionView>,  // the same
 }
 
 // The expanded uncertainty that each part would give alone.
@@ -46,6 +47,9 @@ pub data Budget { stock_percent: F64, fills_percent: F64, pipettes: List<Pipette
 pub data PipettePart { pipette: Text, percent: F64 }
 
 pub data ReadingView { entry: Int, strength: Measured, verdict: Verdict, recorded: Stamp }
+
+pub data CorrectionView { entry: Int, reason: Text, recorded: Stamp, was: Amounts }
+pub data Amounts { draws: Draws, filled_ml: PositiveVolume }
 
 // `shown` is every reading of the solution that's in the entries, in order, and nothing else.
 spec fn are_readings_of(
@@ -129,6 +133,7 @@ pub fn Record.new(run: Run, entries: [Entry]) -> Record {
       reading: solution.reading,
       verdict: assessed.verdicts[number],
       readings: readings_of(bench, number, assessed.strengths[number], entries),
+      corrections: corrections_of(number, entries),
     }
   })
 
@@ -191,6 +196,32 @@ fn readings_of(bench: Bench, number: Size, exact: Fraction, entries: [Entry]) ->
         verdict: assessment.judge(bench, reading.strength, exact),
         recorded: entry.recorded,
       })
+    }
+  }
+
+  found
+}
+
+fn corrections_of(number: Size, entries: [Entry]) -> List<CorrectionView> {
+  var found = List<CorrectionView>(), latest: Amounts? = none
+  for at, entry in entries {
+    match entry.action {
+      :transfer(made) if made.solution == number => latest = Amounts {
+        draws: made.draws,
+        filled_ml: made.filled_ml,
+      }
+      :correct(correction) if correction.solution == number => {
+        was = latest else panic("a solution is made before it's corrected")
+        found.push(CorrectionView {
+          entry: at + 1,
+          reason: correction.reason,
+          recorded: entry.recorded,
+          was,
+        })
+
+        latest = Amounts { draws: correction.draws, filled_ml: correction.filled_ml }
+      }
+      else => {}
     }
   }
 
