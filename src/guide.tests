@@ -1,5 +1,5 @@
 import random
-import ./bench { Discard, Measured, Spill }
+import ./bench { Correction, Discard, Measured, Spill }
 import ./planner
 import ./random_setups { feasible_setup, pick }
 import ./record { Record }
@@ -217,6 +217,60 @@ test "so can one whose targets have tight limits" (seed: Int) {
   for _ in 0..20 {
     run.record(random_entry(edit rng, run)) catch _ { continue }
     expect_sound_guide(run)
+  }
+}
+
+fn random_correction(edit rng: random.Rng, run: Run) -> Correction? {
+  made = try pick(edit rng, run.bench.solutions).made_by
+  pipette = pick(edit rng, run.bench.setup.pipettes)
+  other = List.filled(1 + rng.below(2), Draw { pipette: pipette.name, volume_ml: pipette.max_ml })
+  extra_ml = made.flask_ml.div(500, :floor) * pick(edit rng, [-400, -1, 0, 0, 1, 50, 51])
+  Correction {
+    solution: made.solution,
+    draws: if rng.below(2) == 0 { other } else { made.draws },
+    filled_ml: made.flask_ml + extra_ml,
+    reason: "mistyped",
+  }
+}
+
+// Returns a new run with these entries, or none if it refuses one.
+fn typed_afresh(setup: Setup, actions: [Action]) -> Run? {
+  var run = Run("Lead", setup, stamp())
+  for action in actions {
+    run.record(action) catch _ { return none }
+  }
+
+  run
+}
+
+test "a run with corrections has the record of one that was typed right at first" (seed: Int) {
+  set_time_limit(120s)
+  setup = feasible_setup(seed, has_limits: seed % 4 == 0) else return
+  var rng = random.new(seed), run = Run("Lead", setup, stamp())
+  var recorded = List<Action>(), right = List<Action>()
+  for _ in 0..12 {
+    action = random_entry(edit rng, run)
+    run.record(action) catch _ { continue }
+    recorded.push(action)
+    right.push(action)
+
+    fix = random_correction(edit rng, run) else continue
+    retyped = right.map(it => match it {
+      :transfer(made) if made.solution == fix.solution =>
+        Action.transfer(Transfer { ..made, draws: fix.draws, filled_ml: fix.filled_ml })
+      else => it
+    })
+
+    twin = typed_afresh(setup, retyped)
+    run.record(:correct(fix), recorded) catch _ {
+      expect twin is none or run.bench.solutions[fix.solution].is_rejected
+      continue
+    }
+
+    expect twin is some(it) and Record(run, []) == Record(it, [])
+    expect_sound_guide(run)
+    recorded.push(:correct(fix))
+    right = retyped
   }
 }
 
