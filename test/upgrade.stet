@@ -15,11 +15,33 @@ const eventful_record: Str = embed "old_release/eventful.json"
 data Labs is Json { labs: List<Created> }
 data Runs is Json { runs: List<Created> }
 data Reading { entry: Int, verdict: Text }
-data Solution { uncertainty_percent: F64, readings: List<Reading> }
+data Amounts { filled_ml: F64 }
+data Correction { entry: Int, was: Amounts }
+
+data Solution {
+  exact_strength: Text,
+  uncertainty_percent: F64,
+  readings: List<Reading>,
+  corrections: List<Correction>,
+}
+
 data Record is Json { solutions: List<Solution> }
 
 fn record_text(api: web.Client, lab: Str, run: Str) -> Text {
   api.get_json<json.RawJson>("/labs/{lab}/runs/{run}/record").text()
+}
+
+// Corrects a solution that the standard wasn't made from, and returns the record.
+fn check_correction(api: web.Client, lab: Str, run: Str) -> Record {
+  entry = `{"action":"correct","solution":4,"draws":[{"pipette":"bulb 10","volume_ml":10}],"filled_ml":101,"reason":"mistyped"}`
+  _ = api.post_json<Created>("/labs/{lab}/runs/{run}/entries", entry)
+  record = json.decode<Record>(record_text(api, lab, run))
+  if record.solutions[5].exact_strength != "250/101"
+      or record.solutions[4].corrections.map(it => "{it.entry} {it.was.filled_ml}") != ["9 100"] {
+    panic("a run that was saved earlier wasn't corrected")
+  }
+
+  record
 }
 
 fn main() {
@@ -51,7 +73,8 @@ fn main() {
     panic("a run that was saved earlier has the wrong forecast")
   }
 
-  if api.post_json<Record>("/labs/{lab}/runs/{unsigned.id}/sign-off", "\{}") != draft {
+  corrected = check_correction(api, lab, unsigned.id)
+  if api.post_json<Record>("/labs/{lab}/runs/{unsigned.id}/sign-off", "\{}") != corrected {
     panic("what was signed isn't what was shown")
   }
 
