@@ -79,6 +79,37 @@ spec fn are_readings_of(
     and every at in 1..shown.size { shown[at - 1].entry < shown[at].entry }
 }
 
+// The same for its corrections, each with the amounts that the solution had until then.
+spec fn are_corrections_of(number: Size, entries: [Entry], shown: [CorrectionView]) -> Bool {
+  are_as_recorded = every view in shown {
+    entries.get(view.entry - 1) is some(entry)
+      and entry.action is :correct(correction)
+      and correction.solution == number
+      and view.reason == correction.reason
+      and view.recorded == entry.recorded
+      and latest_amounts(number, entries[..view.entry - 1]) == view.was
+  }
+
+  are_complete = every at, entry in entries {
+    if entry.action is :correct(correction) and correction.solution == number {
+      any view in shown { view.entry == at + 1 }
+    }
+  }
+
+  are_as_recorded
+    and are_complete
+    and every at in 1..shown.size { shown[at - 1].entry < shown[at].entry }
+}
+
+spec fn latest_amounts(number: Size, entries: [Entry]) -> Amounts? {
+  last = try entries.last()
+  match last.action {
+    :transfer(it) if it.solution == number => Amounts { draws: it.draws, filled_ml: it.filled_ml }
+    :correct(it) if it.solution == number => Amounts { draws: it.draws, filled_ml: it.filled_ml }
+    else => latest_amounts(number, entries[..entries.size - 1])
+  }
+}
+
 // `entries` is all of the run's, oldest first.
 pub fn Record.new(run: Run, entries: [Entry]) -> Record {
   claim result.setup == run.bench.setup and result.signed == run.signed
@@ -111,6 +142,7 @@ pub fn Record.new(run: Run, entries: [Entry]) -> Record {
 
   claim every number, shown in result.solutions {
     are_readings_of(run.bench, number, entries, shown.readings)
+      and are_corrections_of(number, entries, shown.corrections)
   }
 
   bench = run.bench
@@ -203,8 +235,12 @@ fn readings_of(bench: Bench, number: Size, exact: Fraction, entries: [Entry]) ->
 }
 
 fn corrections_of(number: Size, entries: [Entry]) -> List<CorrectionView> {
+  claim are_corrections_of(number, entries, result)
+
   var found = List<CorrectionView>(), latest: Amounts? = none
   for at, entry in entries {
+    invariant latest == latest_amounts(number, entries[..at])
+
     match entry.action {
       :transfer(made) if made.solution == number => latest = Amounts {
         draws: made.draws,

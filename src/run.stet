@@ -2,8 +2,9 @@
 import server/store
 import ./assessment { Assessment, assess }
 import ./bench { Action, Bench }
-import ./bench_rules { allows, is_possible, leads_to }
+import ./bench_rules { allows, is_possible }
 import ./history
+import ./history_rules
 import ./planner { Plan, Room }
 import ./record { Record }
 import ./setup { Milliliters, Name, Setup, keeps_targets_apart }
@@ -73,7 +74,7 @@ pub fn Run.record(edit self, action: Action, earlier: [Action] = []) {
   claim succeeds
     == ((old @signed) is none
       and is_within_limits(old @bench, old @entry_count, action)
-      and allows(old @bench, action))
+      and history_rules.allows(old @bench, action, earlier))
   claim if fails { identical(self, old self) }
   claim if succeeds { @follows(old self, action, earlier) }
 
@@ -96,7 +97,7 @@ pub fn Run.record(edit self, action: Action, earlier: [Action] = []) {
 // This is `was` with the action carried out and counted, and with a plan for what's left.
 pub spec fn Run.follows(self, was: Run, action: Action, earlier: [Action]) -> Bool {
   history.after(was.bench, action, earlier) == @bench
-    and leads_to(was.bench, action, @bench)
+    and history_rules.leads_to(was.bench, action, earlier, @bench)
     and @entry_count == was.entry_count + 1
     and @plan.works_on(@bench)
     and @name == was.name

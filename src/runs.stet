@@ -19,7 +19,7 @@ import ./record { Record }
 import ./refusals
 import ./run { Run, RunRefusal, Stamp }
 import ./setup { Name, Setup }
-import ./state { database, Entry, State }
+import ./state { database, Entry, State, history_in }
 
 pub fn add_routes(edit router: http.Router<Text>) {
   router.write("POST /labs/:lab/runs", create)
@@ -93,11 +93,7 @@ fn add_entry(
     database.write(request, caller, (state, tx) => {
       (current, logged) = with_history(state, access.writer_for(state, tx, lab), lab, id, action)
       run = outcome.result_for(current, action, logged)
-      state.entries.insert((lab, id, run.entry_count), Private(lab, Entry {
-        action,
-        recorded: stamp(tx),
-      }))
-
+      state.add_entry(lab, id, current.entry_count, Entry { action, recorded: stamp(tx) })
       state.runs.put((lab, id), Private(lab, run))
       Created(Guide(id, run)).respond()
     })
@@ -114,6 +110,10 @@ fn with_history(
   id: Str,
   action: Action,
 ) -> (Run, List<Action>) {
+  claim if succeeds {
+    result.1 == history_in(state.entries, lab, id, result.0.entry_count, action)
+  }
+
   run = viewer.open(state.runs.get((lab, id)))
   if not history.is_needed_for(action) { return (run, []) }
   earlier = entries_of(state, viewer, lab, id, run).map(entry => entry.action)

@@ -53,23 +53,46 @@ fn is_signed(stored: Private<Run>?) -> Bool { contents(stored)?.signed is not no
 
 fn entry_count(stored: Private<Run>?) -> Int { contents(stored)?.entry_count else 0 }
 
-// Returns a run's first `count` actions, if they're needed to carry out the `next`.
+// A run's first `count` actions, if they're needed to carry out the `next`.
+pub spec fn history_in(
+  entries: store.Table<(Text, Text, Int), Private<Entry>>,
+  lab: Str,
+  id: Str,
+  count: Int,
+  next: Action,
+) -> [Action] {
+  opaque
+
+  if not history.is_needed_for(next) { return [] }
+  range_list(0, count).filter_map(at => {
+    row = try entries.row((lab, id, at + 1))
+    row.read(private_rows.read_as(row.owner))?.action
+  })
+}
+
 fn State.history_for(self, lab: Str, id: Str, count: Int, next: Action) -> List<Action> {
+  claim result == history_in(@entries, lab, id, count, next)
+
   if not history.is_needed_for(next) { return [] }
   List.filled_by(count, at => {
     contents(@entries.get((lab, id, at + 1)))?.action else panic("no entry is ever removed")
   })
 }
 
+// Adds an entry to a run that has `count` of them.
+pub fn State.add_entry(edit self, lab: Str, id: Str, count: Int, entry: Entry) {
+  // An entry leaves its own history alone.
+  claim history_in(@entries, lab, id, count, entry.action)
+    == history_in(old @entries, lab, id, count, entry.action)
+
+  @entries.insert((lab, id, count + 1), Private(lab, entry))
+}
+
 // True if replaying the entries that a run has gained turns its old bench into its new one.
 fn State.explains(self, lab: Str, id: Str, was: Run?, now: Run) -> Bool {
   spec start = was?.bench else Bench(now.bench.setup)
   spec gained = now.entry_count - (was?.entry_count else 0)
-  spec latest = contents(@entries.row((lab, id, now.entry_count)))
-  spec is_one_step = gained == 1
-    and latest is some(only)
-    and history.after(start, only.action, @history_for(lab, id, now.entry_count - 1, only.action))
-      == now.bench
+  spec is_one_step = gained == 1 and @last_entry_leads_to(lab, id, start, now)
   claim if is_one_step or (gained == 0 and now.bench == start) { result }
 
   var bench = was?.bench else Bench(now.bench.setup)
@@ -83,6 +106,12 @@ fn State.explains(self, lab: Str, id: Str, was: Run?, now: Run) -> Bool {
   }
 
   now.entry_count >= replayed and now.bench == bench
+}
+
+spec fn State.last_entry_leads_to(self, lab: Str, id: Str, start: Bench, now: Run) -> Bool {
+  latest = contents(@entries.row((lab, id, now.entry_count))) else return false
+  earlier = history_in(@entries, lab, id, now.entry_count - 1, latest.action)
+  earlier.size <= Size.max_items() and history.after(start, latest.action, earlier) == now.bench
 }
 
 spec fn State.has_sound_runs(self) -> Bool {

@@ -3,7 +3,7 @@
 import exec
 import json { Json }
 import /src/bench { Action, Correction, Draw }
-import /src/setup { Setup, Target }
+import /src/setup { Name, Setup, Target }
 import ./run { Created, largest_setup, record_chain, sign_up, start }
 
 data Shown { entry: Int }
@@ -18,8 +18,9 @@ fn main() {
   run = record_chain(api, lab, setup, 200, readings: 1)
 
   draws = List.filled(10, Draw { pipette: setup.pipettes[15].name, volume_ml: 10 })
+  reason: Name = "a".repeat(200)
   for done in 0..1799 {
-    fix = Correction { solution: done % 200 + 1, draws, filled_ml: 100, reason: "a".repeat(200) }
+    fix = Correction { solution: done % 200 + 1, draws, filled_ml: 100, reason }
     _ = api.post_json<Created>("/labs/{lab}/runs/{run}/entries", json.encode(Action.correct(fix)))
   }
 
