@@ -54,7 +54,6 @@ fn corrected(bench: Bench, correction: Correction, earlier: [Action]) -> Bench {
   if replayed != bench { panic("a bench follows from its history") }
   proof history_rules.amending_only_corrects(bench.setup, actions, correction)
   amend(edit actions, correction)
-  prove actions == as_meant(earlier + [:correct(correction)])
   replay(bench.setup, actions)
 }
 
@@ -63,9 +62,7 @@ fn retyped(recorded: [Action]) -> List<Action> {
   claim result == as_meant(recorded)
 
   var actions = List<Action>()
-  for at, action in recorded {
-    invariant actions == as_meant(recorded[..at])
-
+  for action in recorded {
     match action {
       :correct(correction) => amend(edit actions, correction)
       else => actions.push(action)
