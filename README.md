@@ -1,6 +1,6 @@
 # Preparing calibration solutions
 
-An HTTP service that plans a series of dilutions around a laboratory's glassware. A manager lists the pipettes, flasks, stock and target strengths for a *run*. A technician follows its guide and records the amounts that were really used, and the remaining steps are reworked after a spill, an overfill or a failed reading. Readings point to a suspect solution or a shared parent. The record gives each solution's ancestry, exact strength and uncertainty, and is final once a manager signs it off.
+An HTTP service that plans a series of dilutions around a laboratory's glassware. A manager lists the pipettes, flasks, stock and target strengths for a *run*. A technician follows its guide and records the amounts that were really used, and the remaining steps are reworked after a spill, an overfill or a failed reading. A mistyped amount can be corrected afterward. Readings point to a suspect solution or a shared parent. The record gives each solution's ancestry, exact strength and uncertainty, and is final once a manager signs it off.
 
 ## Running it
 **Put it on a network that only your customers can reach.** Sign-up is open and nothing is ever deleted, so anyone who can reach the service can fill its memory, which stops every laboratory's writes.
@@ -9,7 +9,7 @@ An HTTP service that plans a series of dilutions around a laboratory's glassware
 stet build -o tmp/calibration
 tmp/calibration
 ```
-It listens on `HOST` and `PORT` (127.0.0.1 and 8080), and keeps its data in the folder `DATA` (data). Once a record has been signed, a release that didn't store records won't start on that data, and the same goes for limits on uncertainty. In another shell:
+It listens on `HOST` and `PORT` (127.0.0.1 and 8080), and keeps its data in the folder `DATA` (data). Once a record has been signed, a release that didn't store records won't start on that data, and the same goes for limits on uncertainty, and for corrections. In another shell:
 ```sh
 field() { python3 -c "import json, sys; print(json.load(sys.stdin)['$1'])"; }
 api() { curl -s "127.0.0.1:8080$1" ${token:+-H "authorization: Bearer $token"} ${2:+--json "$2"}; }
@@ -47,7 +47,7 @@ api $run/sign-off '{}'  # Solution 2 has "ancestry":[1,0] and "exact_strength":"
 
 Lists of laboratories, runs and entries take `limit`, and `from`, which is the last page's `next`. An error has a code in `error`, and a `message`. Send an `idempotency-key` header to make a write safe to retry.
 
-Solutions are numbered as they're made, and the stock is 0. Each step in the guide comes with the `entry` to send once it's done. Correct any amounts that differed.
+Solutions are numbered as they're made, and the stock is 0. Each step in the guide comes with the `entry` to send once it's done. Change any amounts that differed.
 
 | `action` | Fields, besides `solution` | Meaning |
 |-|-|-|
@@ -56,6 +56,9 @@ Solutions are numbered as they're made, and the stock is 0. Each step in the gui
 | `discard` | | It was poured away, and its flask rinsed. |
 | `reading` | `strength` | The analyzer measured this, in the run's unit. |
 | `reject` | `reason` | It was wrongly made, and so was everything made from it. |
+| `correct` | `draws`, `filled_ml`, `reason` | Its transfer was mistyped, and these are the real amounts. |
+
+**Corrections.** After one, the solutions are as if those amounts had been typed at first, including their volumes and the verdicts on earlier readings. The latest correction counts. It's refused, with the usual code, if the transfer or a later entry couldn't then have been recorded. The stock gets 422 `not_a_transfer`. In the record, `made_by` has the corrected amounts, and each solution lists its `corrections`, oldest first, with the `entry` number, the `reason`, who `recorded` it when, and what it `was` before. A record that was signed before there were corrections has no such lists. The list of entries still has the transfer as it was typed.
 
 **Readings.** Each solution in the record lists all of its `readings`, oldest first, with the `entry` number, the `strength`, the `verdict`, and who `recorded` it when. Its own `reading` and `verdict` are the latest, which is the one that counts.
 
@@ -72,14 +75,19 @@ Solutions are numbered as they're made, and the stock is 0. Each step in the gui
 ## How it's checked
 The proofs are about calls that return, so they don't rule out a panic, which fails one request and saves nothing. They take the store's library on trust.
 
-**Proved of recording an action.** [src/bench_rules.stet](src/bench_rules.stet) states the bench's rules apart from its code.
+**Proved of recording an action,** other than a correction. [src/bench_rules.stet](src/bench_rules.stet) states the bench's rules apart from its code.
 - A transfer is accepted exactly when it has the next number, its source isn't rejected and has enough left, each draw is in its pipette's range, a flask that holds them all is free, and the fill is between what was drawn and a tenth over the mark. Any other action needs only a solution that exists and isn't rejected, and a spill can't add liquid. But a signed run refuses everything, and a run's limits on transfers and entries apply to all but rejections.
 - An accepted action is carried out with the amounts as they were given, and changes no other volume or reading. A refused one changes nothing.
 - Rejecting a solution rejects everything made from it, and nothing else. It's never undone.
 
+**Proved of a correction.** [src/history_rules.stet](src/history_rules.stet) states its rules apart from its code.
+- It's accepted exactly when its solution exists and is neither rejected nor the stock, and the bench would have accepted all of the run's actions with the right amounts. But a run refuses it if it's signed or has had all of its entries.
+- The bench is then the very one that those actions would have left, and stays so after later entries. The record's figures and verdicts are worked out from that bench. That the two records agree in full is only tested.
+- It gives its solution the new amounts, and changes no volume but that solution's and its source's. No solution, reading or rejection is gained or lost. A refused one changes nothing.
+
 **Proved of the record,** as a draft and as it's signed, up to where it's turned into JSON.
 - It shows each solution's amounts, ancestry, latest reading and rejection as they are on the bench.
-- It shows every reading of each solution that's in the entries, in order, and no others, each with its own verdict and with who recorded it when. That the routes give it the right run's entries is only tested.
+- It shows every reading of each solution that's in the entries, in order, and no others, each with its own verdict and with who recorded it when. The same goes for corrections, each with its reason and the amounts that it replaced. That the routes give it the right run's entries is only tested.
 - Once its text has been stored, that's what a request for it finds.
 - Each strength is the exact fraction that follows from those amounts. That it's in its *lowest* terms is only tested.
 - An unsigned run can be signed off exactly when every target has enough of a solution that isn't rejected, is within tolerance and within any limit on its uncertainty, passed its latest reading, and has no ancestor whose latest reading failed. The standard that the record names is then such a solution, and isn't in doubt. No solution is the standard for two targets.
@@ -103,6 +111,7 @@ The proofs are about calls that return, so they don't rule out a panic, which fa
 
 **Checked at run time:**
 - Each plan is rehearsed on a copy of the bench, which is how it's known to work. What's proved is that this is never skipped, and not that the search is right.
+- Before a correction, the run's entries lead to its bench as it is now.
 - Cancelling a fraction leaves no remainder, which is how it's known to keep its value.
 - The limits on laboratories, staff and runs.
 
@@ -111,7 +120,8 @@ The proofs are about calls that return, so they don't rule out a panic, which fa
 - That the planner finds a plan, draws from nothing in doubt, and spares confirmed standards. One test takes random runs through 40 mixed entries, and follows the guide to its end after each.
 - That any volume which one pipette can measure is found, that tenfold series survive a mistyped reading, and that a slip leaves no needless step.
 - That plans meet limits which are known to be feasible, and are reworked after a slip that a limit can't bear. That limits cost a new run no target if its plan without them would meet them, and that one which can't be met costs no more than one.
- as soon as it has reached the most targets that it can.
+- That a plan which doesn't fit stops as soon as it has reached the most targets that it can.
+- That the steps are kept or reworked after a correction as after any other entry, and that a run which an earlier release saved can be corrected.
 - The guide's wording, including its warning before a solution in doubt is poured away.
 - The other kinds of `progress`, which solutions are named as suspects, and when a shared parent is in doubt.
 - The uncertainties that are shown, their budgets, and the approximate strengths. One test compares the uncertainties on random benches with what each faulty pipette or fill would do.
@@ -119,4 +129,4 @@ The proofs are about calls that return, so they don't rule out a panic, which fa
 - What outsiders can learn from the other routes, simultaneous requests, and recovery from crashes.
 - That whoever can sign up can be appointed.
 
-The planner doesn't try every chain of dilutions. So its plan may not be the best, and `no_plan_found` doesn't show that a target or its limit is impossible. It can also, rarely, fail to find its way back to a plan that it had before a mistyped reading. The largest setup takes it about a tenth of a second, and a second or so with 200 solutions on the bench. With tight limits on every target, it takes from half a second to three, and about five with 200 solutions. The compiler checks that planning is never done inside a change to the store, where it would hold up every write. [slow/crowd.stet](slow/crowd.stet) times that.
+The planner doesn't try every chain of dilutions. So its plan may not be the best, and `no_plan_found` doesn't show that a target or its limit is impossible. It can also, rarely, fail to find its way back to a plan that it had before a mistyped reading. The largest setup takes it about a tenth of a second, and a second or so with 200 solutions on the bench. With tight limits on every target, it takes from half a second to three, and about five with 200 solutions. The compiler checks that planning is never done inside a change to the store, where it would hold up every write. [slow/crowd.stet](slow/crowd.stet) times that. A correction also reads all of its run's entries and carries them out again, which takes under a tenth of a second in the largest run.
