@@ -73,7 +73,7 @@ Solutions are numbered as they're made, and the stock is 0. Each step in the gui
 **The budget.** Each solution in the record has a `budget`, with `stock_percent`, `fills_percent`, and a `percent` for each of the `pipettes` in its ancestry. Each is the uncertainty that its part would give alone, so their squares add up to that of `uncertainty_percent`. A record that was signed before there were budgets has none.
 
 ## How it's checked
-The proofs are about calls that return, so they don't rule out a panic, which fails one request and saves nothing. They take the store's library on trust.
+The proofs are about calls that return, so they don't rule out a panic, which fails one request and saves nothing. They take the store's library on trust. They say when an entry is refused, but not with which code.
 
 **Proved of recording an action,** other than a correction. [src/bench_rules.stet](src/bench_rules.stet) states the bench's rules apart from its code.
 - A transfer is accepted exactly when it has the next number, its source isn't rejected and has enough left, each draw is in its pipette's range, a flask that holds them all is free, and the fill is between what was drawn and a tenth over the mark. Any other action needs only a solution that exists and isn't rejected, and a spill can't add liquid. But a signed run refuses everything, and a run's limits on transfers and entries apply to all but rejections.
@@ -81,8 +81,8 @@ The proofs are about calls that return, so they don't rule out a panic, which fa
 - Rejecting a solution rejects everything made from it, and nothing else. It's never undone.
 
 **Proved of a correction.** [src/history_rules.stet](src/history_rules.stet) states its rules apart from its code.
-- It's accepted exactly when its solution exists and is neither rejected nor the stock, and the bench would have accepted all of the run's actions with the right amounts. But a run refuses it if it's signed or has had all of its entries.
-- The bench is then the very one that those actions would have left, and stays so after later entries. The record's figures and verdicts are worked out from that bench. That the two records agree in full is only tested.
+- It's accepted exactly when its solution exists and is neither rejected nor the stock, and the transfer and all that followed could have been recorded with the new amounts. But a run refuses it if it's signed, or already has 2,000 entries.
+- Every solution is then just as if those amounts had been typed at first, and stays so after later entries. So are its strength, uncertainty, volume and verdicts in the record. That its budget is too is only tested.
 - It gives its solution the new amounts, and changes no volume but that solution's and its source's. No solution, reading or rejection is gained or lost. A refused one changes nothing.
 
 **Proved of the record,** as a draft and as it's signed, up to where it's turned into JSON.
@@ -93,8 +93,8 @@ The proofs are about calls that return, so they don't rule out a panic, which fa
 - An unsigned run can be signed off exactly when every target has enough of a solution that isn't rejected, is within tolerance and within any limit on its uncertainty, passed its latest reading, and has no ancestor whose latest reading failed. The standard that the record names is then such a solution, and isn't in doubt. No solution is the standard for two targets.
 - No standard is over its target's limit, by the formula above in exact fractions, as [src/uncertainty.stet](src/uncertainty.stet) states it. That the figure which is shown agrees with that is only tested.
 
-**Proved of the guide,** up to where it's turned into JSON.
-- Each of its steps can be recorded, if they're taken in order, even near a run's limits.
+**Proved of the guide,** up to where it's turned into JSON. A plan that another version saved is taken on trust until the run's next entry. A solution in doubt is never a standard, and it's only tested that an unread one isn't doubted without cause.
+- Each step's `entry` can be recorded, if they're taken in order, even near a run's limits. That its `instruction` gives the same amounts is only tested.
 - It shows `no_plan_found` for just the targets that its steps would leave without a standard. Each of the others then has one within its limit.
 - Once its steps have been recorded as written, with nothing else, the record has the very figures and standards that it expected.
 - `too_uncertain` lists, in order, just the solutions that could be the standard but for the limit.
@@ -116,9 +116,10 @@ The proofs are about calls that return, so they don't rule out a panic, which fa
 - The limits on laboratories, staff and runs.
 
 **Only tested:**
-- That a route saves the action that was sent, stores the record that was signed, and replies with the right guide or record as JSON.
-- That the planner finds a plan, draws from nothing in doubt, and spares confirmed standards. One test takes random runs through 40 mixed entries, and follows the guide to its end after each.
-- That any volume which one pipette can measure is found, that tenfold series survive a mistyped reading, and that a slip leaves no needless step.
+- That a route saves the action that was sent, stores the record that was signed, and replies with the right guide, record or error code.
+- That an entry or a sign-off is saved with its sender's name.
+- That the planner finds a plan, draws from nothing in doubt, and spares confirmed standards. One test takes random runs through 40 mixed entries, and follows the guide to its end after each. [REVIEWS.md](REVIEWS.md) has a case where a confirmed standard is poured away needlessly.
+- That any volume which one pipette can measure is found, that tenfold series survive a mistyped reading, and that a slip leaves no needless step. REVIEWS.md has a slip that does leave some.
 - That plans meet limits which are known to be feasible, and are reworked after a slip that a limit can't bear. That limits cost a new run no target if its plan without them would meet them, and that one which can't be met costs no more than one.
 - That a plan which doesn't fit stops as soon as it has reached the most targets that it can.
 - That the steps are kept or reworked after a correction as after any other entry, and that a run which an earlier release saved can be corrected.
@@ -129,4 +130,4 @@ The proofs are about calls that return, so they don't rule out a panic, which fa
 - What outsiders can learn from the other routes, simultaneous requests, and recovery from crashes.
 - That whoever can sign up can be appointed.
 
-The planner doesn't try every chain of dilutions. So its plan may not be the best, and `no_plan_found` doesn't show that a target or its limit is impossible. It can also, rarely, fail to find its way back to a plan that it had before a mistyped reading. The largest setup takes it about a tenth of a second, and a second or so with 200 solutions on the bench. With tight limits on every target, it takes from half a second to three, and about five with 200 solutions. The compiler checks that planning is never done inside a change to the store, where it would hold up every write. [slow/crowd.stet](slow/crowd.stet) times that. A correction also reads all of its run's entries and carries them out again, which takes under a tenth of a second in the largest run.
+The planner doesn't try every chain of dilutions. So its plan may not be the best, and `no_plan_found` doesn't show that a target or its limit is impossible. It can also, rarely, fail to find its way back to a plan that it had before a mistyped reading or amount. The largest setup takes it about a tenth of a second, and a second or so with 200 solutions on the bench. With tight limits on every target, it takes from half a second to three, and about five with 200 solutions. The compiler checks that planning is never done inside a change to the store, where it would hold up every write. [slow/crowd.stet](slow/crowd.stet) times that. A correction also reads all of its run's entries and carries them out again, which takes under a tenth of a second in the largest run.
