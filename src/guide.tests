@@ -412,3 +412,26 @@ test "a long series is planned within its limits" {
 
   expect_sound_guide(run)
 }
+
+fn suspects(run: Run) -> List<Text> {
+  Guide("id", run).suspects.map(it => {
+    Text("{it.solution}: {it.cause}, explains {it.explains}, or {it.not_ruled_out}")
+  })
+}
+
+test "an old slip doesn't let the stock hide the parent that's at fault" {
+  var run = run_for([target_of(10), target_of(5)], [bulb("5 mL", 5, 0.015)])
+  for entry in [by_bulbs(1, stock, [10]), reading(1, 80), rejection(1)] { run.record(entry) }
+  for entry in [by_bulbs(2, stock, [10]), by_bulbs(3, 2, [10]), by_bulbs(4, 2, [5])] {
+    run.record(entry)
+  }
+
+  run.record(reading(3, 8))
+  expect suspects(run)
+    == ["0: shared_parent, explains [1, 3], or []", "3: own_reading, explains [3], or [2, 0]"]
+  run.record(reading(4, 4))
+  expect suspects(run)
+    == ["0: shared_parent, explains [1, 3, 4], or []", "2: shared_parent, explains [3, 4], or [0]"]
+  run.record(reading(stock, 800))
+  expect suspects(run) == ["0: own_reading, explains [0, 1, 3, 4], or []"]
+}
