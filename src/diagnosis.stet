@@ -49,6 +49,15 @@ pub fn diagnose(bench: Bench, verdicts: [Verdict]) -> Diagnosis {
     }
   }
 
+  // Whatever is in doubt has advice that can settle it.
+  claim every number, is_doubted in result.in_doubt {
+    if is_doubted and not bench.solutions[number].is_rejected {
+      any suspect in result.suspects {
+        comes_from(bench.solutions, number, suspect.solution) and result.in_doubt[suspect.solution]
+      }
+    }
+  }
+
   evidence = gather(bench, verdicts)
   causes = List.filled_by(verdicts.size, number => cause_of(verdicts[number], evidence[number]))
   failures = bench.numbers().filter(number => verdicts[number] is :failed)
