@@ -19,6 +19,7 @@
 12. A target that isn't `no_plan_found` has a standard within its limit once the steps are done.
 13. After a correction, every solution has the very figures and verdicts that it would have had if the right amounts had been typed at first.
 14. A record shows every correction of each solution, in order, with the amounts that it replaced.
+15. Every unrejected solution in doubt is a listed suspect, or comes from a listed suspect that's itself in doubt.
 
 ## Other rules
 - Anyone can sign up and found a laboratory. A manager can appoint any account by its name, without asking its owner, and so can tell which names exist.
@@ -46,6 +47,7 @@
 - A solution's latest reading is the one that counts. A passing one vouches for its ancestors. A parent is suspected if two of its branches have failed and nothing from it has passed.
 - A rejected solution's failed reading still counts against its parent, and its passing one no longer counts for it.
 - A suspect and everything made from it are in doubt. No plan draws from them and none is a standard, but only a person rejects them. The stock is only in doubt if its own reading failed.
+- A solution isn't listed as a suspect if it comes from one that's in doubt. So the stock only hides other suspects while its own latest reading has failed. As a shared parent it's listed with them, in order of number.
 - A plan that needs a flask may take one whose solution is in doubt. Unless it's empty, that step says to follow the advice on the suspects first.
 - Any of the staff can reject a solution. It then counts as poured away, and its flask as free.
 - For a target without a limit, routes are compared as if each transfer's errors were independent, so a plan doesn't avoid using a pipette twice. Its uncertainty is reported, and doesn't stop a sign-off however large it is.

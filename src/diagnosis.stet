@@ -68,6 +68,15 @@ pub fn diagnose(bench: Bench, verdicts: [Verdict]) -> Diagnosis {
       if is_doubted and evidence[earlier].has_pass { inherits_failure(bench, verdicts, earlier) }
     }
 
+    invariant every suspect in suspects { suspect.solution < number }
+    invariant every earlier, is_doubted in in_doubt {
+      if is_doubted and not bench.solutions[earlier].is_rejected {
+        any suspect in suspects {
+          comes_from(bench.solutions, earlier, suspect.solution) and in_doubt[suspect.solution]
+        }
+      }
+    }
+
     ancestors = bench.ancestors(number)
     proof descent_is_transitive(bench.solutions, number)
     proof pass_reaches_ancestors(bench, evidence, number)
@@ -79,10 +88,11 @@ pub fn diagnose(bench: Bench, verdicts: [Verdict]) -> Diagnosis {
       causes[number] is not none
     }
 
-    in_doubt.push(is_doubted or ancestors.any(ancestor => in_doubt[ancestor]))
+    inherits_doubt = solution.made_by is some(transfer) and in_doubt[transfer.source]
+    in_doubt.push(is_doubted or inherits_doubt)
 
     cause = causes[number] else continue
-    if solution.is_rejected or ancestors.any(ancestor => causes[ancestor] is not none) { continue }
+    if solution.is_rejected or inherits_doubt { continue }
     suspects.push(Suspect {
       solution: number,
       cause,

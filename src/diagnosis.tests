@@ -38,8 +38,14 @@ test "a failed parent with a passing child is a contradiction" {
 
 test "if every branch fails the stock is suspect, but it can still be tried again" {
   found = after(family(), failed: [2, 4], passed: [])
-  expect found.named() == [(stock, :shared_parent)] and not found.in_doubt[stock]
+  expect found.named() == [(stock, :shared_parent), (2, :own_reading), (4, :own_reading)]
+  expect not found.in_doubt[stock]
   expect after(family(), failed: [stock], passed: []).in_doubt.all(it => it)
+}
+
+test "a stock whose own reading failed hides the other suspects" {
+  expect after(family(), failed: [stock, 2, 4], passed: []).named() == [(stock, :own_reading)]
+  expect after(family(), failed: [stock, 2, 4], passed: [5]).named() == [(stock, :contradicted)]
 }
 
 test "a rejected solution's failure still counts against its parent, and its pass doesn't help" {
@@ -53,11 +59,14 @@ test "whatever the readings, each failure is explained once, and nothing that pa
   verdicts = List.filled_by(6, _ => each(Verdict.all))
   found = diagnose(family(), verdicts)
   for number, verdict in verdicts {
-    explanations = found.suspects.count(it => it.explains.has(number))
+    explanations =
+      found.suspects.count(it => found.in_doubt[it.solution] and it.explains.has(number))
     expect explanations == if verdict is :failed { 1 } else { 0 }
     expect found.in_doubt[number] or verdict is not :failed
   }
 
+  // The stock can be listed on top of that.
+  expect found.named().all(it => found.in_doubt[it.0] or it == (stock, :shared_parent))
   expect found.suspects.all(
     it => verdicts[it.solution] is not :passed and not it.explains.is_empty()
   )
