@@ -4,8 +4,8 @@ import ./planner
 import ./random_setups { feasible_setup, pick }
 import ./record { Record }
 import ./samples {
-  bench_from, bulb, bulbs_for, by_bulbs, lead, lead_for, one_bulb, overfill, reading, rejection,
-  stamp, target_of, tenfold,
+  bench_from, bulb, bulbs_for, by_bulbs, dilution, flasks_of, lead, lead_for, one_bulb, overfill,
+  reading, rejection, stamp, target_of, tenfold,
 }
 import ./setup { Concentration, Limit, Pipette, Setup, Strength, Target }
 
@@ -434,4 +434,18 @@ test "an old slip doesn't let the stock hide the parent that's at fault" {
     == ["0: shared_parent, explains [1, 3, 4], or []", "2: shared_parent, explains [3, 4], or [0]"]
   run.record(reading(stock, 800))
   expect suspects(run) == ["0: own_reading, explains [0, 1, 3, 4], or []"]
+}
+
+test "nothing is made for a target that an overfill has put out of reach" {
+  var setup = one_bulb([target_of(50), Target { strength: 10, volume_ml: 100 }])
+  setup.flasks = [flasks_of(4, 50), flasks_of(3, 250), flasks_of(1, 25)]
+  var run = Run("Lead", setup, stamp())
+  for entry in [dilution(1, stock, 30, 50), dilution(2, 1, 20, 25), dilution(3, 2, 20, 50)] {
+    run.record(entry)
+  }
+
+  run.record(:discard(Discard { solution: 2 }))
+  run.record(dilution(4, 3, 20, 25, filled_ml: 25.125))
+  expect Guide("id", run).targets[1].progress is :planned
+  expect_each_step_needed(run)
 }

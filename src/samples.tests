@@ -78,6 +78,22 @@ pub fn by_bulbs(solution: Size, source: Size, volumes_ml: [Int]) -> Action {
   :transfer(Transfer { solution, source, draws, flask_ml: 100, filled_ml: 100 })
 }
 
+// Takes `drawn_ml` with the 10 mL bulb, or with the 5 mL one if that's all that's drawn.
+pub fn dilution(
+  solution: Size,
+  source: Size,
+  drawn_ml: Size,
+  flask_ml: PositiveVolume,
+  filled_ml: PositiveVolume? = none,
+) -> Action {
+  draws = bulb_draws(if drawn_ml == 5 { [5] } else { List.filled(drawn_ml / 10, 10) })
+  :transfer(Transfer { solution, source, draws, flask_ml, filled_ml: filled_ml else flask_ml })
+}
+
+pub fn flasks_of(count: FlaskCount, size_ml: PositiveVolume) -> Flask {
+  Flask { size_ml, count, tolerance_ml: 0.1 }
+}
+
 // Solution 1, with 20000/201 mg/L and an uncertainty of 0.754%.
 pub fn overfill() -> Action {
   :transfer(Transfer { ..tenfold(Bench(lead()), 0), filled_ml: 100.5 })
