@@ -168,6 +168,7 @@ fn expect_as_forecast(guide: Guide, record: Record) {
 
 // Follows the guide to its end, on a copy of the run.
 fn expect_sound_guide(start: Run) {
+  expect_each_step_needed(start)
   guide = Guide("id", start)
   var run = copy start, kept_its_steps = true
   for done, step in guide.steps {
@@ -297,12 +298,11 @@ test "whatever is drawn by mistake, each solution in the steps is a source or a 
   }
 }
 
-fn expect_each_step_needed(start: Run) {
-  var bench = copy start.bench
-  for step in Guide("id", start).steps { bench.apply(step.entry) }
-  standards = assess(bench).standards
-  for number in start.bench.solutions.size..bench.solutions.size {
-    expect standards.has(number) or bench.solutions.any(it => it.made_by?.source == number)
+fn expect_each_step_needed(run: Run) {
+  (guide, end) = (Guide("id", run), run.plan.outcome(run.bench))
+  standards = guide.targets.filter_map(it => it.expected?.solution)
+  for made in guide.steps.filter_map(it => it.expected?.solution) {
+    expect standards.any(it => it == made or end.ancestors(it).has(made))
   }
 }
 

@@ -3,7 +3,7 @@
 import server/store
 import ./assessment { Assessment, assess }
 import ./bench { Action, Bench }
-import ./bench_rules { allows }
+import ./bench_rules { allows, comes_from }
 import ./draft { Draft }
 import ./route { Goal, Route }
 import ./setup { Setup, Target }
@@ -60,6 +60,20 @@ pub spec fn Plan.works_on(self, bench: Bench) -> Bool {
   end = after_steps(bench, @steps) else return false
   if assess(end) returns assessed {
     every at, standard in assessed.standards { @missed.has(at) == (standard is none) }
+  }
+}
+
+// Each transfer makes a solution that's a standard once the steps are done, or an ancestor of one.
+pub spec fn Plan.wastes_nothing(self, bench: Bench) -> Bool {
+  end = after_steps(bench, @steps) else return false
+  if assess(end) returns assessed {
+    every step in @steps {
+      if step is :transfer(made) {
+        any standard in assessed.standards {
+          standard is some(number) and comes_from(end.solutions, number, made.solution)
+        }
+      }
+    }
   }
 }
 

@@ -45,6 +45,7 @@ pub spec fn Run.is_sound(self) -> Bool {
   is_possible(@bench)
     and keeps_targets_apart(@bench.setup)
     and @plan.works_on(@bench)
+    and @plan.wastes_nothing(@bench)
     and (@signed is none or @is_confirmed())
 }
 
@@ -100,6 +101,7 @@ pub spec fn Run.follows(self, was: Run, action: Action, earlier: [Action]) -> Bo
     and history_rules.leads_to(was.bench, action, earlier, @bench)
     and @entry_count == was.entry_count + 1
     and @plan.works_on(@bench)
+    and @plan.wastes_nothing(@bench)
     and @name == was.name
     and @created == was.created
     and was.signed is none
