@@ -218,7 +218,7 @@ fn Bench.reject(edit self, wrong: Size) {
 
 // Returns whether each solution comes from `ancestor`. One pass is enough, since a source always
 // has a lower number than what's made from it.
-fn Bench.descent_from(self, ancestor: Size) -> List<Bool> {
+pub fn Bench.descent_from(self, ancestor: Size) -> List<Bool> {
   claim result.size == @solutions.size
   claim every number, found in result { found == comes_from(@solutions, number, ancestor) }
 

@@ -4,8 +4,8 @@ import ./planner
 import ./random_setups { feasible_setup, pick }
 import ./record { Record }
 import ./samples {
-  bench_from, bulb, bulbs_for, by_bulbs, dilution, flasks_of, lead, lead_for, one_bulb, overfill,
-  reading, rejection, stamp, target_of, tenfold,
+  bench_from, bulb, bulbs_for, by_bulbs, dilution, expect_each_step_needed, flasks_of, lead,
+  lead_for, one_bulb, overfill, reading, rejection, stamp, target_of, tenfold,
 }
 import ./setup { Concentration, Limit, Pipette, Setup, Strength, Target }
 
@@ -295,14 +295,6 @@ test "whatever is drawn by mistake, each solution in the steps is a source or a 
     }
 
     run.record(:transfer(copy planned))
-  }
-}
-
-fn expect_each_step_needed(run: Run) {
-  (guide, end) = (Guide("id", run), run.plan.outcome(run.bench))
-  standards = guide.targets.filter_map(it => it.expected?.solution)
-  for made in guide.steps.filter_map(it => it.expected?.solution) {
-    expect standards.any(it => it == made or end.ancestors(it).has(made))
   }
 }
 

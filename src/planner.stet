@@ -145,31 +145,34 @@ pub fn Plan.within(self, bench: Bench, room: Room) -> Plan {
   best
 }
 
-// If the plan would lose a target to its limit, this drops the steps that lead to no standard.
+// Drops the transfers that lead to no standard, and the rinses that only served those.
 pub fn Plan.trimmed(self, bench: Bench, room: Room) -> Plan {
+  claim result.wastes_nothing(bench)
   claim if @works_on(bench) { result.works_on(bench) }
   claim if room.holds(@steps) { room.holds(result.steps) }
   claim result.missed.size <= @missed.size
 
-  if not @breaks_a_limit(bench) { return self }
-
   // A solution that's no longer used up may become a standard, and so make another needless.
   var best = copy self
   loop {
-    standards = assess(best.outcome(copy bench)).standards.filter_map(it => it)
-    shorter =
-      rehearse_planned(bench, trim.steps_for(copy bench, best.steps, standards)).within(bench, room)
-    if shorter == best or shorter.missed.size > best.missed.size { return best }
+    end = best.outcome(copy bench)
+    standards = assess(end).standards
+    if best.only_leads_to(standards, end) { return best }
+
+    steps = trim.steps_for(copy bench, best.steps, standards.filter_map(it => it))
+    shorter = rehearse_planned(bench, steps).within(bench, room)
+    if shorter.missed.size > best.missed.size { panic("every standard is still made") }
     best = shorter
   }
 }
 
-// Returns true if the steps would make a missed target's standard, but for its limit.
-fn Plan.breaks_a_limit(self, bench: Bench) -> Bool {
-  if not bench.setup.has_limits() { return false }
-  end = @outcome(bench)
-  too_uncertain = assess(end).too_uncertain(end)
-  @missed.any(at => too_uncertain[at].any(number => number >= bench.solutions.size))
+// `end` is the bench as the steps will leave it.
+fn Plan.only_leads_to(self, standards: [Size?], end: Bench) -> Bool {
+  @steps.all(step => {
+    :transfer(made) = step else return true
+    descends = end.descent_from(made.solution)
+    standards.any(standard => standard is some(number) and descends[number])
+  })
 }
 
 fn rehearse_planned(bench: Bench, steps: [Action]) -> Plan {
@@ -179,7 +182,7 @@ fn rehearse_planned(bench: Bench, steps: [Action]) -> Plan {
 // Reaches as many targets as it finds a way to. It keeps the standards that are on the bench,
 // unless that would miss more.
 pub fn plan(bench: Bench, room: Room = Room {}) -> Plan {
-  claim result.works_on(bench) and room.holds(result.steps)
+  claim result.works_on(bench) and result.wastes_nothing(bench) and room.holds(result.steps)
 
   // A run that has had all of its transfers still takes readings, which needn't wait for a search.
   if bench.solutions.size > room.last_solution { return rehearse_planned(bench, []) }
@@ -188,14 +191,14 @@ pub fn plan(bench: Bench, room: Room = Room {}) -> Plan {
   if bench.setup.has_limits() {
     plan_with_limits(bench, assessed, room)
   } else {
-    search(bench, assessed, room)
+    search(bench, assessed, room).trimmed(bench, room)
   }
 }
 
 // The search isn't exhaustive, and limits lead it another way. So they could cost a target even if
 // they're loose, unless the plan without them is tried too.
 fn plan_with_limits(bench: Bench, assessed: Assessment, room: Room) -> Plan {
-  claim result.works_on(bench) and room.holds(result.steps)
+  claim result.works_on(bench) and result.wastes_nothing(bench) and room.holds(result.steps)
 
   // Only the search that heeds the limits can tell whether a confirmed standard has to be used up.
   has_confirmed =
@@ -208,7 +211,7 @@ fn plan_with_limits(bench: Bench, assessed: Assessment, room: Room) -> Plan {
   }
 
   usual = rehearse_planned(bench, unlimited.steps)
-  if usual.missed.is_empty() { return usual }
+  if usual.missed.is_empty() { return usual.trimmed(bench, room) }
 
   // The search's floats take a near miss for a tie, which only the rehearsal shows.
   heeding = search(bench, assessed, room).trimmed(bench, room)

@@ -196,7 +196,7 @@ fn in_doubt(assessed: Assessment) -> List<Size> {
 
 // `doubted` is the solutions that were in doubt before `done`.
 fn Run.next_plan(self, done: Action, doubted: [Size]) -> Plan {
-  claim result.works_on(@bench) and @room().holds(result.steps)
+  claim result.works_on(@bench) and result.wastes_nothing(@bench) and @room().holds(result.steps)
   claim if planner.plan(@bench, @room()) returns fresh { result.missed.size <= fresh.missed.size }
   claim if @rest_of_plan(done) returns some(rest)
       and assess(@bench) returns now
@@ -205,18 +205,20 @@ fn Run.next_plan(self, done: Action, doubted: [Size]) -> Plan {
   }
 
   assessed = assess(@bench)
-  kept = @rest_of_plan(done) else return planner.plan(@bench, @room())
-  if draws_from_doubt(kept, assessed) { return planner.plan(@bench, @room()) }
+  remaining = @rest_of_plan(done) else return planner.plan(@bench, @room())
+  if draws_from_doubt(remaining, assessed) { return planner.plan(@bench, @room()) }
+
+  // A slip can hit a target early, or put a later solution off its mark.
+  kept = remaining.trimmed(@bench, @room())
 
   // The technician may have read ahead, so steps don't change without a reason.
-  is_upset = in_doubt(assessed) != doubted
+  is_upset = kept != remaining or in_doubt(assessed) != doubted
   flaws = Flaws(kept, @bench, assessed)
   if flaws == Flaws {} and not is_upset { return kept }
 
   fresh = planner.plan(@bench, @room())
   fresh_flaws = Flaws(fresh, @bench, assessed)
-  if fresh_flaws < flaws or (fresh_flaws == flaws and is_upset) { return fresh }
-  kept.trimmed(@bench, @room())
+  if fresh_flaws < flaws or (fresh_flaws == flaws and is_upset) { fresh } else { kept }
 }
 
 fn draws_from_doubt(plan: Plan, assessed: Assessment) -> Bool {
@@ -226,7 +228,7 @@ fn draws_from_doubt(plan: Plan, assessed: Assessment) -> Bool {
 
 // What's wrong with a plan, worst first. Having to confirm a target again is better than missing
 // another.
-data Flaws { misses: Int = 0, uses_up_standard: Bool = false, has_needless_step: Bool = false }
+data Flaws { misses: Int = 0, uses_up_standard: Bool = false }
 Flaws is Ordered
 
 fn Flaws.new(plan: Plan, bench: Bench, assessed: Assessment) -> Flaws {
@@ -235,18 +237,7 @@ fn Flaws.new(plan: Plan, bench: Bench, assessed: Assessment) -> Flaws {
   Flaws {
     misses: plan.missed.size,
     uses_up_standard: uses_up_confirmed_standard(plan, bench, assessed),
-    has_needless_step: makes_needless_solution(plan, bench),
   }
-}
-
-// A slip can hit a target early, or put a later solution off its mark. That one is then no
-// standard, and nothing is drawn from it.
-fn makes_needless_solution(plan: Plan, bench: Bench) -> Bool {
-  standards = assess(plan.outcome(bench)).standards
-  transfers = plan.steps.filter_map(step => if step is :transfer(it) { it } else { none })
-  transfers.any(made => {
-    not standards.has(made.solution) and not transfers.any(it => it.source == made.solution)
-  })
 }
 
 // A passing reading can make a standard of a solution that the plan took for a spare.

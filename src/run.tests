@@ -3,8 +3,8 @@ import ./bench { Discard, Draw, Spill, Transfer, stock }
 import ./guide { Guide }
 import ./random_setups { feasible_setup }
 import ./samples {
-  bulbs_for, by_bulbs, correction, lead, lead_for, one_bulb, reading, rejection, stamp, target_of,
-  tenfold,
+  bulbs_for, by_bulbs, correction, expect_each_step_needed, lead, lead_for, one_bulb, reading,
+  rejection, stamp, target_of, tenfold,
 }
 import ./setup { Concentration, Flask, FlaskCount, PositiveVolume, Strength, Target }
 
@@ -186,7 +186,7 @@ test "after an overfill, no step makes a standard that would be over its limit" 
       if step is :transfer(planned) {
         var slipped = copy run
         overfill_next(edit slipped, planned.flask_ml + planned.flask_ml.div(500, :floor))
-        expect not makes_needless_solution(slipped.plan, slipped.bench)
+        expect_each_step_needed(slipped)
       }
 
       run.record(copy step)

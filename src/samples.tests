@@ -1,7 +1,8 @@
 // What several modules' tests share.
 import json
 import ./bench { Action, Bench, Correction, Draw, Measured, Reading, Rejection, Transfer }
-import ./run { Stamp }
+import ./guide { Guide }
+import ./run { Run, Stamp }
 import ./setup {
   Flask, FlaskCount, Limit, Milliliters, Pipette, PositiveVolume, Setup, Strength, Target, Volume,
 }
@@ -138,3 +139,11 @@ pub fn correction(
 }
 
 pub fn stamp() -> Stamp { Stamp { by: "ann", at: Moment.epoch() } }
+
+pub fn expect_each_step_needed(run: Run) {
+  (guide, end) = (Guide("id", run), run.plan.outcome(run.bench))
+  standards = guide.targets.filter_map(it => it.expected?.solution)
+  for made in guide.steps.filter_map(it => it.expected?.solution) {
+    expect standards.any(it => it == made or end.ancestors(it).has(made))
+  }
+}
