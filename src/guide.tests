@@ -4,10 +4,10 @@ import ./planner
 import ./random_setups { feasible_setup, pick }
 import ./record { Record }
 import ./samples {
-  bench_from, bulb, bulbs_for, by_bulbs, dilution, expect_each_step_needed, flasks_of, lead,
-  lead_for, one_bulb, overfill, reading, rejection, stamp, target_of, tenfold,
+  bench_from, bulb, bulbs_for, by_bulbs, correction, dilution, expect_each_step_needed, flasks_of,
+  lead, lead_for, one_bulb, overfill, reading, rejection, stamp, target_of, tenfold,
 }
-import ./setup { Concentration, Limit, Pipette, Setup, Strength, Target }
+import ./setup { Concentration, FlaskCount, Limit, Pipette, Setup, Strength, Target }
 
 test "an instruction names each pipette once" {
   (bulk, rest) =
@@ -440,4 +440,24 @@ test "nothing is made for a target that an overfill has put out of reach" {
   run.record(dilution(4, 3, 20, 25, filled_ml: 25.125))
   expect Guide("id", run).targets[1].progress is :planned
   expect_each_step_needed(run)
+}
+
+// Ten mg/L is wanted, and both bulbs are at hand. The last entry's fill is corrected to 100 mL.
+fn corrected_run(entries: [Action], flasks: FlaskCount) -> Run {
+  var run = Run("Lead", Setup { ..bulbs_for([10], flasks), target_tolerance_percent: 2 }, stamp())
+  for entry in entries { run.record(entry) }
+  run.record(:correct(correction(entries.size, [10])), entries)
+  run
+}
+
+test "a standard whose fill is corrected isn't poured away and made again" {
+  entries = [dilution(1, stock, 10, 100), dilution(2, 1, 10, 100, filled_ml: 105)]
+  run = corrected_run(entries, flasks: 2)
+  expect outlook(run) == (0, [:awaiting_reading]) and Guide("id", run).targets[0].solution == 2
+}
+
+test "nor is an intermediate made again" {
+  run = corrected_run([dilution(1, stock, 10, 100, filled_ml: 105)], flasks: 8)
+  expect run.plan.steps == [dilution(2, 1, 10, 100)]
+  expect target_figures(run) == ["planned 2: 10 ± 0.5292%"]
 }
