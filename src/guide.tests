@@ -1,5 +1,5 @@
 import random
-import ./bench { Correction, Discard, Measured, Spill }
+import ./bench { Bench, Correction, Discard, Measured, Spill }
 import ./planner
 import ./random_setups { feasible_setup, pick }
 import ./record { Record }
@@ -244,6 +244,43 @@ fn typed_afresh(setup: Setup, actions: [Action]) -> Run? {
   run
 }
 
+// The targets missed, the confirmed and the unread standards lost, and the transfers.
+fn trouble_with(plan: Plan, bench: Bench) -> (Int, Int, Int, Int) {
+  (now, end) = (assess(bench), plan.outcome(bench))
+  var confirmed = 0, unread = 0
+  for at, standard in now.standards {
+    number = standard else continue
+    if end.solutions[number].left_ml >= bench.setup.targets[at].volume_ml { continue }
+    if bench.solutions[number].reading is none { unread += 1 } else { confirmed += 1 }
+  }
+
+  missed = assess(end).standards.count(it => it is none)
+  (missed, confirmed, unread, end.solutions.size - bench.solutions.size)
+}
+
+fn expect_as_good_as_fresh(run: Run) {
+  expect trouble_with(run.plan, run.bench) <= trouble_with(planner.plan(run.bench), run.bench)
+}
+
+test "whichever fill is mistyped and corrected, the steps are as good as fresh ones" (seed: Int) {
+  set_time_limit(120s)
+  setup = feasible_setup(seed, has_limits: seed % 4 == 0) else return
+  var run = Run("Lead", setup, stamp()), recorded = List<Action>()
+  for step in copy run.plan.steps {
+    if step is :transfer(made) {
+      typo = Transfer { ..made, filled_ml: made.flask_ml + made.flask_ml.div(20, :floor) }
+      fix = Correction { ..correction(made.solution, [10], made.flask_ml), draws: made.draws }
+      var mistyped = copy run
+      mistyped.record(:transfer(typo))
+      mistyped.record(:correct(fix), recorded + [:transfer(typo)])
+      expect_as_good_as_fresh(mistyped)
+    }
+
+    run.record(step)
+    recorded.push(step)
+  }
+}
+
 test "a run with corrections has the record of one that was typed right at first" (seed: Int) {
   set_time_limit(120s)
   setup = feasible_setup(seed, has_limits: seed % 4 == 0) else return
@@ -270,6 +307,7 @@ test "a run with corrections has the record of one that was typed right at first
 
     expect twin is some(it) and Record(run, []) == Record(it, [])
     expect_sound_guide(run)
+    expect_as_good_as_fresh(run)
     recorded.push(:correct(fix))
     right = retyped
   }
