@@ -2,7 +2,6 @@
 
 ## Open questions
 - Should a correction be accepted if a later entry contradicts it? It's refused for now, since those amounts couldn't have been typed at first. So a fill of 105 can't become 100.5 once a spill has left 102 mL, and a spill can't be corrected.
-- Should a correction spare a standard that hasn't been read? The ticket keeps today's rules for the steps, which only spare confirmed ones. So if they were to pour the mistyped solution away for its flask, they still may until it has passed a reading.
 
 ## Rules that must always hold
 1. No step draws more than is left in the flask that it draws from, or more than the receiving flask holds.
@@ -21,6 +20,7 @@
 14. A record shows every correction of each solution, in order, with the amounts that it replaced.
 15. Every unrejected solution in doubt is a listed suspect, or comes from a listed suspect that's itself in doubt.
 16. Every transfer that the guide asks for makes a standard that it expects, or an ancestor of one. Steps that an earlier release saved are exempt until the run's next entry.
+17. After a correction, the steps are never worse than a fresh plan for the corrected bench.
 
 ## Other rules
 - Anyone can sign up and found a laboratory. A manager can appoint any account by its name, without asking its owner, and so can tell which names exist.
@@ -43,7 +43,8 @@
 - A plan uses at most two pipette settings in a transfer, and at most 8 new transfers for a target. It favors few steps, low uncertainty and small flasks, and pours a solution away only when it needs the flask.
 - The steps are planned again when they can't be taken or would draw from a solution in doubt, and after an unplanned transfer. Otherwise they stay, unless a fresh plan is better, or is as good and a transfer has just become needless, or a solution has just fallen into doubt or been cleared. So a step may ask for a flask to be poured out and rinsed that's already empty.
 - A needless transfer is dropped, with any rinse that only served it, and the later solutions are numbered again. That never costs a target.
-- The better plan is the one that misses fewer targets, and then the one that spares the confirmed standards. So a confirmed standard is only used up if planning around it would miss more targets.
+- The better plan is the one that misses fewer targets, and then the one that spares more of the confirmed standards. Only after a correction, it's next the one that spares more of the unread standards, and then the one with fewer transfers.
+- A confirmed standard is only used up if planning around it would miss more targets.
 - A target is `no_plan_found` whenever the steps would leave it without a standard, even if it has one now.
 - A reading is a strength, in the stock's unit. It can't be withdrawn, and is accepted for a solution that's been poured away.
 - A solution's latest reading is the one that counts. A passing one vouches for its ancestors. A parent is suspected if two of its branches have failed and nothing from it has passed.

@@ -84,6 +84,9 @@ pub fn Run.record(edit self, action: Action, earlier: [Action] = []) {
     @plan.missed.size <= fresh.missed.size
   }
 
+  // After a correction, it's no worse in any way that counts.
+  claim if succeeds and action is :correct(_) { @is_as_good_as_fresh(@plan) }
+
   // And the guide shows the whole of that plan.
   claim if succeeds { @room().holds(@plan.steps) }
 
@@ -198,6 +201,7 @@ fn in_doubt(assessed: Assessment) -> List<Size> {
 fn Run.next_plan(self, done: Action, doubted: [Size]) -> Plan {
   claim result.works_on(@bench) and result.wastes_nothing(@bench) and @room().holds(result.steps)
   claim if planner.plan(@bench, @room()) returns fresh { result.missed.size <= fresh.missed.size }
+  claim if done is :correct(_) { @is_as_good_as_fresh(result) }
   claim if @rest_of_plan(done) returns some(rest)
       and assess(@bench) returns now
       and not draws_from_doubt(rest, now) {
@@ -213,12 +217,21 @@ fn Run.next_plan(self, done: Action, doubted: [Size]) -> Plan {
 
   // The technician may have read ahead, so steps don't change without a reason.
   is_upset = kept != remaining or in_doubt(assessed) != doubted
-  flaws = Flaws(kept, @bench, assessed)
+  flaws = Flaws(kept, @bench, assessed).counted_after(done)
   if flaws == Flaws {} and not is_upset { return kept }
 
   fresh = planner.plan(@bench, @room())
-  fresh_flaws = Flaws(fresh, @bench, assessed)
+  fresh_flaws = Flaws(fresh, @bench, assessed).counted_after(done)
   if fresh_flaws < flaws or (fresh_flaws == flaws and is_upset) { fresh } else { kept }
+}
+
+spec fn Run.is_as_good_as_fresh(self, plan: Plan) -> Bool {
+  if planner.plan(@bench, @room()) returns fresh
+      and assess(@bench) returns assessed
+      and Flaws(plan, @bench, assessed) returns flaws
+      and Flaws(fresh, @bench, assessed) returns fresh_flaws {
+    flaws <= fresh_flaws
+  }
 }
 
 fn draws_from_doubt(plan: Plan, assessed: Assessment) -> Bool {
@@ -228,25 +241,41 @@ fn draws_from_doubt(plan: Plan, assessed: Assessment) -> Bool {
 
 // What's wrong with a plan, worst first. Having to confirm a target again is better than missing
 // another.
-data Flaws { misses: Int = 0, uses_up_standard: Bool = false }
+data Flaws {
+  misses: Size = 0,
+  confirmed_used_up: Size = 0,
+  unread_used_up: Size = 0,
+  transfers: Size = 0,
+}
+
 Flaws is Ordered
 
 fn Flaws.new(plan: Plan, bench: Bench, assessed: Assessment) -> Flaws {
   claim result.misses == plan.missed.size
 
+  used_up = standards_used_up(plan, bench, assessed)
   Flaws {
     misses: plan.missed.size,
-    uses_up_standard: uses_up_confirmed_standard(plan, bench, assessed),
+    confirmed_used_up: used_up.count(number => assessed.verdicts[number] is :passed),
+    unread_used_up: used_up.count(number => assessed.verdicts[number] is :unread),
+    transfers: plan.steps.count(step => step is :transfer(_)),
   }
 }
 
-// A passing reading can make a standard of a solution that the plan took for a spare.
-fn uses_up_confirmed_standard(plan: Plan, bench: Bench, assessed: Assessment) -> Bool {
-  any at, standard in assessed.standards {
-    standard is some(number)
-      and assessed.verdicts[number] is :passed
-      and left_after(plan, bench, number) < bench.setup.targets[at].volume_ml
+// The lesser flaws are only a reason to change steps that may have been planned for a typo.
+fn Flaws.counted_after(self, done: Action) -> Flaws {
+  if done is :correct(_) { self } else { Flaws { ..self, unread_used_up: 0, transfers: 0 } }
+}
+
+// A reading or a correction can make a standard of a solution that the plan took for a spare.
+fn standards_used_up(plan: Plan, bench: Bench, assessed: Assessment) -> List<Size> {
+  var used_up = List<Size>()
+  for at, standard in assessed.standards {
+    number = standard else continue
+    if left_after(plan, bench, number) < bench.setup.targets[at].volume_ml { used_up.push(number) }
   }
+
+  used_up
 }
 
 fn left_after(plan: Plan, bench: Bench, number: Size) -> Milliliters {

@@ -64,7 +64,7 @@ test "a solution isn't remade once a second reading clears it" {
   expect run.plan.steps == []
 }
 
-test "a correction leaves the steps alone, unless they would no longer do" {
+test "a correction leaves the steps alone, unless fresh ones are better" {
   var run = after_steps(1)
   earlier: List<Action> = [start(lead()).plan.steps[0], :correct(correction(1, [10], 50.1))]
   run.record(earlier[1], earlier[..1])
@@ -76,12 +76,12 @@ test "a correction leaves the steps alone, unless they would no longer do" {
   expect assess(run.bench).standards.all(standard => standard is not none)
 }
 
-test "a corrected solution's flask is spared once it has passed a reading" {
+test "a corrected solution's flask is spared before it has been read" {
   var run = start(bulbs_for([100], flasks: 1))
   run.record(by_bulbs(1, stock, [5]))
-  remaking = copy run.plan
+  expect run.plan.steps[0] is :discard(_)
   run.record(:correct(correction(1, [10])), [by_bulbs(1, stock, [5])])
-  expect run.plan == remaking
+  expect run.plan.steps == []
   run.record(reading(1, 100))
   expect run.plan.steps == []
 }
