@@ -499,3 +499,14 @@ test "nor is an intermediate made again" {
   expect run.plan.steps == [dilution(2, 1, 10, 100)]
   expect target_figures(run) == ["planned 2: 10 ± 0.5292%"]
 }
+
+test "a dilution that takes many fillings is planned without a limit" {
+  run = run_for([target_of(250)])
+  expect run.plan.steps == [dilution(1, stock, 50, 100), dilution(2, 1, 50, 100)]
+  expect target_figures(run) == ["planned 2: 250 ± 0.5292%"]
+}
+
+test "so it is beside a target whose limit takes a second pipette" {
+  run = run_for([target_of(250), target_of(1, limit: 0.6)], [bulb("spare 10", 10, 0.02)])
+  expect outlook(run).1 == [:planned, :planned]
+}
