@@ -103,6 +103,20 @@ test "limits that the usual plan meets cost no target" (seed: Int) {
   if limited.missed == usual.missed { expect limited.steps == usual.steps }
 }
 
+test "limits that ask for nothing gain no target" {
+  set_time_limit(120s)
+  for seed in 0..100 {
+    var rng = random.new(seed), setup = crowded_setup(edit rng)
+    if seed % 3 == 0 { setup.targets[0].max_uncertainty_percent = 0.6 }
+    usual = plan(Bench(setup))
+    for edit target in setup.targets {
+      if not target.has_limit() { target.max_uncertainty_percent = 99 }
+    }
+
+    expect usual.missed.size <= plan(Bench(setup)).missed.size
+  }
+}
+
 test "a limit that can't be met costs one target at most, and leaves no needless step" {
   set_time_limit(120s)
   for seed in 0..250 {
