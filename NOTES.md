@@ -54,9 +54,10 @@
 - A plan that needs a flask may take one whose solution is in doubt. Unless it's empty, that step says to follow the advice on the suspects first.
 - Any of the staff can reject a solution. It then counts as poured away, and its flask as free.
 - For a target without a limit, routes are compared as if each transfer's errors were independent, so a plan doesn't avoid using a pipette twice. Its uncertainty is reported, and doesn't stop a sign-off however large it is.
-- A plan meets each limit, even if that takes more transfers, larger volumes or another pipette. If the plan that a run would have without its limits meets them all, it's kept, unless the wider search for limits reaches all of its targets and more.
+- A plan meets each limit, even if that takes more transfers, larger volumes or another pipette. If the plan that a new run would have without its limits meets them all, they cost it none of that plan's targets.
+- A plan that would miss a target is searched for more widely, as if each target without a limit had one of 99%. So a new run misses no more targets than it would with those limits.
 - A target with a limit counts the same as one without, when there's too little stock or glassware for both.
-- To meet a limit, a plan may put a standard's strength anywhere within the target's tolerance.
+- To reach a target or meet a limit, a plan may put a standard's strength anywhere within the target's tolerance.
 - A slip that would put a standard over its limit has the steps reworked at once. One that the limits can bear changes no more than it would without them.
 - Being over a limit only stops a solution from being that target's standard. It can be recorded, its readings count, and a plan may draw from it or pour it away.
 - A limit is compared with the exact uncertainty, and one that's equal to it is within it. The figure that's shown is a float, so in a tie its last digit may be over.

@@ -105,6 +105,18 @@ pub fn assess(bench: Bench) -> Assessment {
   Assessment { strengths, verdicts, diagnosis: found, standards }
 }
 
+// The standards that have passed a reading.
+pub fn Assessment.confirmed(self) -> List<Size> {
+  @standards.filter_map(it => it).filter(number => @verdicts[number] is :passed)
+}
+
+// As if only these solutions were standards, so that a plan may use up the others.
+pub fn Assessment.sparing(self, spared: [Size]) -> Assessment {
+  standards =
+    @standards.map(it => if it is some(number) and spared.has(number) { it } else { none })
+  Assessment { ..self, standards }
+}
+
 spec fn are_strengths_of(bench: Bench, strengths: [Fraction]) -> Bool {
   strengths.size == bench.solutions.size and every number, calculated in strengths {
     calculated.numerator.value() == strength.numerator(bench, number)

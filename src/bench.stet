@@ -3,7 +3,7 @@
 import json { Json }
 import server/store
 import ./bench_rules { allows, ancestry, comes_from, is_possible, leads_to }
-import ./setup { Concentration, Milliliters, Name, PositiveVolume, Setup, Volume }
+import ./setup { Concentration, Milliliters, Name, PositiveVolume, Setup, Targets, Volume }
 
 // Solutions are numbered in the order that they're made, after the stock.
 pub const stock = 0
@@ -97,7 +97,9 @@ pub fn Bench.new(take setup: Setup) -> Bench {
   Bench { setup, solutions: [bottle] }
 }
 
-pub fn Bench.without_limits(self) -> Bench { Bench { ..self, setup: @setup.without_limits() } }
+pub fn Bench.with_targets(self, targets: Targets) -> Bench {
+  Bench { ..self, setup: Setup { ..@setup, targets } }
+}
 
 pub fn Transfer.drawn_ml(self) -> Milliliters {
   claim result == @draws.sum(draw => draw.volume_ml) and result > 0

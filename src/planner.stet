@@ -188,56 +188,83 @@ pub fn plan(bench: Bench, room: Room = Room {}) -> Plan {
   if bench.solutions.size > room.last_solution { return rehearse_planned(bench, []) }
 
   assessed = assess(bench)
-  if bench.setup.has_limits() {
-    plan_with_limits(bench, assessed, room)
-  } else {
-    search(bench, assessed, room).trimmed(bench, room)
-  }
-}
+  standards = assessed.standards.filter_map(it => it)
+  if assessed.confirmed().is_empty() { return search(bench, assessed, [standards, []], room) }
 
-// The search isn't exhaustive, and limits lead it another way. So they could cost a target even if
-// they're loose, unless the plan without them is tried too.
-fn plan_with_limits(bench: Bench, assessed: Assessment, room: Room) -> Plan {
-  claim result.works_on(bench) and result.wastes_nothing(bench) and room.holds(result.steps)
-
-  // Only the search that heeds the limits can tell whether a confirmed standard has to be used up.
-  has_confirmed =
-    assessed.standards.any(it => it is some(number) and assessed.verdicts[number] is :passed)
-  free = bench.without_limits()
-  unlimited = if has_confirmed {
-    plan_around(free, assessed, room)
-  } else {
-    search(free, assessed, room)
-  }
-
-  usual = rehearse_planned(bench, unlimited.steps)
-  if usual.missed.is_empty() { return usual.trimmed(bench, room) }
-
-  // The search's floats take a near miss for a tie, which only the rehearsal shows.
-  heeding = search(bench, assessed, room).trimmed(bench, room)
-  gain = usual.missed.size - heeding.missed.size
-  is_better = if has_confirmed {
-    gain > 0
-  } else if usual.missed == unlimited.missed {
-    // The limits have cost nothing so far, so no target is traded for others.
-    gain > 0 and heeding.missed.all(at => usual.missed.has(at))
-  } else {
-    gain >= 0
-  }
-
-  if is_better { heeding } else { usual.trimmed(bench, room) }
-}
-
-fn search(bench: Bench, assessed: Assessment, room: Room) -> Plan {
-  claim result.works_on(bench) and room.holds(result.steps)
-
-  sparing = plan_around(bench, assessed, room)
-  if sparing.missed.is_empty() or assessed.standards.all(it => it is none) { return sparing }
+  sparing = search(bench, assessed, [standards], room)
+  if sparing.missed.is_empty() { return sparing }
 
   // A standard may hold the flask or the liquid that another target needs, and can be made again.
-  no_standards = List<Size?>.filled(assessed.standards.size, none)
-  remaking = plan_around(bench, Assessment { ..assessed, standards: no_standards }, room)
+  remaking = search(bench, assessed, [[]], room)
   if remaking.missed.size < sparing.missed.size { remaking } else { sparing }
+}
+
+// A plan, and what its search would have given a run without limits, if it ignored them.
+data Finding { plan: Plan, unlimited: Plan? }
+
+// Searches in each way until it misses no target. Each choice is some standards to spare.
+fn search(bench: Bench, assessed: Assessment, take choices: List<List<Size>>, room: Room) -> Plan {
+  claim result.works_on(bench) and result.wastes_nothing(bench) and room.holds(result.steps)
+
+  free = bench.setup.without_limits()
+  choices.dedup()
+  var findings = List<Finding>()
+  for way in ways_to_search(bench) {
+    for spared in choices {
+      steps = plan_around(bench.with_targets(way.targets), assessed.sparing(spared), room).steps
+      found = settle(bench, steps, room)
+      if found.missed.is_empty() { return found }
+
+      unlimited: Plan? = if way == free or way == free.with_loose_limits() {
+        settle(bench.with_targets(free.targets), steps, room)
+      } else {
+        none
+      }
+
+      findings.push(Finding { plan: found, unlimited })
+    }
+  }
+
+  settle(bench, best_of(findings, bench, assessed).steps, room)
+}
+
+// A search without limits is the quickest. Limits make it try more, and lead it another way, so
+// even ones that ask for nothing can gain a target or lose one.
+fn ways_to_search(bench: Bench) -> List<Setup> {
+  free = bench.setup.without_limits()
+  var ways = List<Setup>()
+  for way in [free, bench.setup, bench.setup.with_loose_limits()] { ways.push_unique(way) }
+
+  // A new run tries all that it would without its limits, so that they cost it no target.
+  if bench.solutions.size == 1 { ways.push_unique(free.with_loose_limits()) }
+  ways
+}
+
+fn best_of(findings: [Finding], bench: Bench, assessed: Assessment) -> Plan {
+  plans = findings.map(it => it.plan)
+
+  // Passing a plan over could have a confirmed standard used up for no gain.
+  if not assessed.confirmed().is_empty() { return fewest_missed(plans) }
+
+  // If the limits have cost nothing so far, no target is traded for others.
+  usual = fewest_missed(findings.filter_map(it => it.unlimited))
+  if rehearse_planned(bench, usual.steps).missed == usual.missed {
+    return fewest_missed([usual] + plans.filter(it => it.missed.all(at => usual.missed.has(at))))
+  }
+
+  heeding = findings.filter(it => it.unlimited is none).map(it => it.plan)
+  fewest_missed(heeding + plans)
+}
+
+// The first wins a tie.
+fn fewest_missed(plans: [Plan]) -> Plan {
+  plans.min_by(it => it.missed.size) else panic("the quickest search is always made")
+}
+
+fn settle(bench: Bench, steps: [Action], room: Room) -> Plan {
+  claim result.works_on(bench) and result.wastes_nothing(bench) and room.holds(result.steps)
+
+  rehearse_planned(bench, steps).within(bench, room).trimmed(bench, room)
 }
 
 // Spares the standards that `assessed` names, and plans the other targets.

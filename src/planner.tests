@@ -93,14 +93,24 @@ fn with_limits_met_by(usual: Plan, take setup: Setup) -> Setup {
   setup
 }
 
+fn one_search(bench: Bench) -> Plan { plan_around(bench, assess(bench)).trimmed(bench, Room {}) }
+
 test "limits that the usual plan meets cost no target" (seed: Int) {
   set_time_limit(120s)
   var rng = random.new(seed)
   setup = crowded_setup(edit rng)
   usual = plan(Bench(setup))
-  limited = plan(Bench(with_limits_met_by(usual, setup)))
+  bench = Bench(with_limits_met_by(usual, setup))
+  limited = plan(bench)
   expect limited.missed.all(at => usual.missed.has(at))
-  if limited.missed == usual.missed { expect limited.steps == usual.steps }
+
+  // If the quick search falls short, a run's own limits are tried before loose ones.
+  heeding = one_search(bench)
+  if heeding.missed.is_empty() and not one_search(Bench(setup)).missed.is_empty() {
+    expect limited.steps == heeding.steps
+  } else if limited.missed == usual.missed {
+    expect limited.steps == usual.steps
+  }
 }
 
 test "limits that ask for nothing gain no target" {

@@ -119,6 +119,16 @@ pub fn Setup.without_limits(self) -> Setup {
   }
 }
 
+// Gives each target that has no limit one that asks for next to nothing.
+pub fn Setup.with_loose_limits(self) -> Setup {
+  Setup {
+    ..self,
+    targets: @targets.map(target => {
+      Target { ..target, max_uncertainty_percent: target.max_uncertainty_percent else 99 }
+    }),
+  }
+}
+
 // No solution is more certain than its stock, so such a limit could never be met.
 pub fn Setup.has_limit_below_stock(self) -> Bool {
   @targets.any(
