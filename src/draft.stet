@@ -16,16 +16,36 @@ pub data Vessel {
   flask: Size?,           // the flask that pouring it away would free, unless it's a standard
 }
 
-pub fn Vessel.diluted(self, setup: Setup, dilution: Dilution) -> Vessel {
-  flask = setup.flasks[dilution.flask]
-  Vessel {
-    strength: @strength * F64(dilution.aliquot.volume_ml) / F64(flask.size_ml),
-    variance: @variance
-      + dilution.aliquot.variance(setup.pipettes)
-      + strength.relative_variance(F64(flask.tolerance_ml), F64(flask.size_ml)),
-    spare_ml: flask.size_ml,
-    flask: dilution.flask,
+// What an aliquot draws from a vessel, whichever flask it goes into.
+pub data Portion { solute: F64, variance: F64 }
+
+pub fn Vessel.portion(self, setup: Setup, measured: Aliquot) -> Portion {
+  Portion {
+    solute: @strength * F64(measured.volume_ml),
+    variance: @variance + measured.variance(setup.pipettes),
   }
+}
+
+// Filling a flask to its mark, whatever was put in it.
+pub type Fill { flask: Size, size_ml: Milliliters, volume: F64, variance: F64 }
+
+pub fn Fill.new(setup: Setup, flask: Size) -> Fill {
+  (size_ml, tolerance_ml) = (setup.flasks[flask].size_ml, setup.flasks[flask].tolerance_ml)
+  variance = strength.relative_variance(F64(tolerance_ml), F64(size_ml))
+  Fill { flask, size_ml, volume: F64(size_ml), variance }
+}
+
+pub fn Portion.diluted(self, fill: Fill) -> Vessel {
+  Vessel {
+    strength: @solute / fill.volume,
+    variance: @variance + fill.variance,
+    spare_ml: fill.size_ml,
+    flask: fill.flask,
+  }
+}
+
+pub fn Vessel.diluted(self, setup: Setup, dilution: Dilution) -> Vessel {
+  @portion(setup, dilution.aliquot).diluted(Fill(setup, dilution.flask))
 }
 
 pub type Draft {

@@ -8,7 +8,7 @@
 // The cheapest way into a band may leave too little to spare, so it follows the most certain too.
 import ./aliquot { Aliquot, Need }
 import ./bench { stock }
-import ./draft { Dilution, Draft, Vessel }
+import ./draft { Dilution, Draft, Fill, Portion, Vessel }
 import ./setup { Milliliters, Setup, Target }
 import ./strength
 
@@ -50,19 +50,35 @@ pub data Goal {
 // A solution that a route leads to. Each pipette's `shares` are only tracked under a limit.
 data Stop { route: Route, vessel: Vessel, shares: List<F64>? = none }
 
-fn Stop.diluted(self, setup: Setup, dilution: Dilution) -> Vessel {
-  var vessel = @vessel.diluted(setup, dilution)
-  if @shares is some(shares) {
-    vessel.variance += dilution.aliquot.repeat_variance(setup.pipettes, shares)
-  }
+// An aliquot from a stop, and the route's cost so far. It's worked out once for all of the flasks.
+data Drawn { aliquot: Aliquot, portion: Portion, repeat_variance: F64, cost: F64 }
 
+fn Stop.draw(self, setup: Setup, measured: Aliquot) -> Drawn {
+  Drawn {
+    aliquot: measured,
+    portion: @vessel.portion(setup, measured),
+    repeat_variance: @shares.map(shares => measured.repeat_variance(setup.pipettes, shares)) else 0,
+    cost: @cost_after(measured.volume_ml, measured.draw_count),
+  }
+}
+
+fn Stop.cost_after(self, volume_ml: Milliliters, draw_count: Int) -> F64 {
+  @route.cost
+    + transfer_cost
+    + extra_draw_cost * F64(draw_count - 1)
+    + whole_source_cost * F64(volume_ml) / F64(@vessel.spare_ml)
+}
+
+fn Drawn.diluted(self, fill: Fill) -> Vessel {
+  var vessel = @portion.diluted(fill)
+  vessel.variance += @repeat_variance
   vessel
 }
 
-fn Stop.extended(self, setup: Setup, dilution: Dilution, cost: F64) -> Stop {
+fn Stop.extended(self, setup: Setup, dilution: Dilution, vessel: Vessel, cost: F64) -> Stop {
   Stop {
     route: @route.extended(dilution, cost),
-    vessel: @diluted(setup, dilution),
+    vessel,
     shares: @shares.map(shares => dilution.aliquot.added_to(setup.pipettes, shares)),
   }
 }
@@ -72,7 +88,9 @@ type Search {
   draft: read Draft,
   goal: read Goal,
   handy: List<Aliquot>,
-  filling_costs: List<F64>,  // by flask
+  fills: List<Fill>,         // by flask
+  filling_costs: List<F64>,  // the same
+  span: F64,                 // the logarithm of the whole dilution, from the stock to the target
   max_variance: F64,
   slots: List<Stop?>,        // two for each band
   finest: List<List<Stop>>,  // by slot, most certain first
@@ -97,7 +115,21 @@ pub fn search(setup: Setup, draft: Draft, goal: Goal) -> List<Route> {
     limit => strength.variance_of(limit) * (1 + rounding)
   ) else F64.infinity()
   finest = List<List<Stop>>.filled(slots.size, [])
-  var it = Search { setup, draft, goal, handy, filling_costs, max_variance, slots, finest }
+  fills = List.filled_by(setup.flasks.size, at => Fill(setup, at))
+  span = (draft.vessels[stock].strength / F64(goal.target.strength)).ln()
+  var it = Search {
+    setup,
+    draft,
+    goal,
+    handy,
+    fills,
+    filling_costs,
+    span,
+    max_variance,
+    slots,
+    finest,
+  }
+
   for source in 0..draft.vessels.size {
     start = it.start_at(source)
     if start.vessel.spare_ml == 0 or start.vessel.variance > max_variance { continue }
@@ -153,17 +185,30 @@ fn Search.finish_from(edit self, stop: Stop) {
     }
 
     need = @need(stop.vessel, flask.size_ml) else continue
+    if not @would_keep(@least_cost(stop, need, at)) { continue }
+
     var best: (Dilution, F64)? = none
     @each_meeting(need, measured => {
-      dilution = Dilution { aliquot: measured, flask: at }
-      vessel = stop.diluted(setup, dilution)
+      drawn = stop.draw(setup, measured)
+      vessel = drawn.diluted(@fills[at])
       if vessel.variance > @max_variance { return }
-      cost = @cost_after(stop, dilution) + @standard_cost(vessel)
-      if cost < (best?.1 else F64.infinity()) { best = (dilution, cost) }
+      cost = drawn.cost + @filling_costs[at] + @standard_cost(vessel)
+      if cost < (best?.1 else F64.infinity()) {
+        best = (Dilution { aliquot: measured, flask: at }, cost)
+      }
     })
 
     if best is some((dilution, cost)) { @keep(stop.route.extended(dilution, cost)) }
   }
+}
+
+// No aliquot that meets the need makes a standard for less, since none is more certain than its
+// source.
+fn Search.least_cost(self, stop: Stop, need: Need, flask: Size) -> F64 {
+  largest = @setup.pipettes.max_by(it => it.max_ml) else panic("a setup has a pipette")
+  stop.cost_after(need.low_ml, need.low_ml.units.ceil_div(largest.max_ml.units))
+    + @filling_costs[flask]
+    + (@error_cost(strength.expanded_percent(stop.vessel.variance)) + @goal.flask_costs[flask])
 }
 
 fn Search.each_meeting(self, need: Need, offer: fn(Aliquot)) {
@@ -199,17 +244,18 @@ fn Search.go_on_from(edit self, stop: Stop) {
   if not @would_keep(@outlook(stop.route.cost + transfer_cost, stop.vessel)) { return }
 
   setup = @setup
+  choices = @handy.map(measured => stop.draw(setup, measured))
   for at, flask in setup.flasks {
     if not @draft.has_flask_for(stop.vessel, at) { continue }
-    for choice in 0..@handy.size {
-      dilution = Dilution { aliquot: @handy[choice], flask: at }
-      if dilution.aliquot.volume_ml > min(stop.vessel.spare_ml, flask.size_ml) { continue }
-      vessel = stop.diluted(setup, dilution)
+    for drawn in choices {
+      if drawn.aliquot.volume_ml > min(stop.vessel.spare_ml, flask.size_ml) { continue }
+      vessel = drawn.diluted(@fills[at])
       if vessel.variance > @max_variance { continue }
       slot = @slot_for(vessel, at) else continue
-      cost = @cost_after(stop, dilution)
+      dilution = Dilution { aliquot: drawn.aliquot, flask: at }
+      cost = drawn.cost + @filling_costs[at]
       if @goal.target.has_limit() and @is_among_finest(slot, vessel) {
-        @keep_among_finest(slot, stop.extended(setup, dilution, cost))
+        @keep_among_finest(slot, stop.extended(setup, dilution, vessel, cost))
       }
 
       if @slots[slot] is some(rival)
@@ -217,7 +263,7 @@ fn Search.go_on_from(edit self, stop: Stop) {
         continue
       }
 
-      @slots[slot] = stop.extended(setup, dilution, cost)
+      @slots[slot] = stop.extended(setup, dilution, vessel, cost)
     }
   }
 }
@@ -242,19 +288,11 @@ fn Search.slot_for(self, vessel: Vessel, flask: Size) -> Size? {
   if vessel.strength <= bottom { return none }
 
   bands = @slots.size / 2
-  depth = (top / vessel.strength).ln() / (top / bottom).ln()
+  depth = (top / vessel.strength).ln() / @span
   is_in_the_way =
     @draft.usable_flasks[flask] == 1 and @setup.flasks[flask].size_ml >= @goal.target.volume_ml
 
   2 * (depth * F64(bands)).to_int_clamped(0, bands - 1) + if is_in_the_way { 1 } else { 0 }
-}
-
-fn Search.cost_after(self, stop: Stop, dilution: Dilution) -> F64 {
-  stop.route.cost
-    + transfer_cost
-    + extra_draw_cost * F64(dilution.aliquot.draw_count - 1)
-    + whole_source_cost * F64(dilution.aliquot.volume_ml) / F64(stop.vessel.spare_ml)
-    + @filling_costs[dilution.flask]
 }
 
 // The least that a route can cost in the end, if it goes through this vessel.
