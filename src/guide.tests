@@ -7,7 +7,9 @@ import ./samples {
   bench_from, bulb, bulbs_for, by_bulbs, correction, dilution, expect_each_step_needed, flasks_of,
   lead, lead_for, one_bulb, overfill, reading, rejection, stamp, target_of, tenfold,
 }
-import ./setup { Concentration, FlaskCount, Limit, Pipette, Setup, Strength, Target }
+import ./setup {
+  Concentration, FlaskCount, Limit, Pipette, PositiveVolume, Setup, Strength, Target,
+}
 
 test "an instruction names each pipette once" {
   (bulk, rest) =
@@ -509,4 +511,34 @@ test "a dilution that takes many fillings is planned without a limit" {
 test "so it is beside a target whose limit takes a second pipette" {
   run = run_for([target_of(250), target_of(1, limit: 0.6)], [bulb("spare 10", 10, 0.02)])
   expect outlook(run).1 == [:planned, :planned]
+}
+
+fn expect_confirmed_and_kept(run: Run, target: Size, solution: Size) {
+  targets = Guide("id", run).targets
+  expect targets.all(it => it.progress is not :no_plan_found)
+  expect targets[target].progress is :confirmed and targets[target].solution == solution
+  expect targets[target].expected?.solution == solution
+}
+
+test "an unread standard is given up before a confirmed one" {
+  var setup = one_bulb([target_of(10), Target { strength: 100, volume_ml: 25 }, target_of(200)])
+  setup.pipettes = [bulb("5 mL", 5, 0.015)]
+  setup.flasks = [flasks_of(2, 50), flasks_of(4, 25)]
+  var run = Run("Lead", setup, stamp())
+  entries = [dilution(1, stock, 5, 50), dilution(2, 1, 5, 50, filled_ml: 52.5)]
+  for entry in entries { run.record(entry) }
+  run.record(:correct(correction(2, [5], 50)), entries)
+  run.record(reading(2, 10))
+  expect_confirmed_and_kept(run, target: 0, solution: 2)
+}
+
+test "a confirmed standard is kept if the wider search can plan around it" {
+  wanted: List<(Strength, PositiveVolume)> = [(0.5, 100), (100, 25), (1, 50), (25, 50)]
+  targets = wanted.map(((strength, volume_ml)) => Target { strength, volume_ml })
+  var setup = one_bulb(targets, [bulb("20 mL", 20, 0.03)])
+  setup.stock.volume_ml = 25
+  setup.flasks = [flasks_of(6, 250), flasks_of(2, 100), flasks_of(1, 25)]
+  var run = Run("Lead", setup, stamp())
+  for entry in [dilution(1, stock, 10, 100), reading(1, 100)] { run.record(entry) }
+  expect_confirmed_and_kept(run, target: 1, solution: 1)
 }
