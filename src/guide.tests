@@ -1,7 +1,7 @@
 import random
 import ./bench { Bench, Correction, Discard, Measured, Spill }
 import ./planner
-import ./random_setups { feasible_setup, pick }
+import ./random_setups { cramped_setup, feasible_setup, pick }
 import ./record { Record }
 import ./samples {
   bench_from, bulb, bulbs_for, by_bulbs, correction, dilution, expect_each_step_needed, flasks_of,
@@ -98,13 +98,16 @@ test "the guide lists no more steps than the run has entries left" {
   expect outlook(run) == (0, [:awaiting_reading, :no_plan_found])
 }
 
+fn passing_reading(run: Run, solution: Size) -> Action {
+  exact = assess(run.bench).strengths[solution].to_float()
+  reading(solution, Concentration.from_float(exact, :half_even) else panic("it fits"))
+}
+
 // A technician mostly follows the guide, but may do anything. The run may refuse some of it.
 fn random_entry(edit rng: random.Rng, run: Run) -> Action {
   solutions = run.bench.solutions
   solution = rng.below(solutions.size)
-  exact = assess(run.bench).strengths[solution].to_float()
-  true_reading =
-    reading(solution, Concentration.from_float(exact, :half_even) else panic("it fits"))
+  true_reading = passing_reading(run, solution)
   next = run.plan.steps.first() else true_reading
 
   // Losing the stock ends most runs, so that's rare.
@@ -541,4 +544,36 @@ test "a confirmed standard is kept if the wider search can plan around it" {
   var run = Run("Lead", setup, stamp())
   for entry in [dilution(1, stock, 10, 100), reading(1, 100)] { run.record(entry) }
   expect_confirmed_and_kept(run, target: 1, solution: 1)
+}
+
+// For each confirmed standard that's used up, sparing it along with those that are kept misses
+// more, even with limits of 99%.
+fn expect_only_needed_losses(run: Run) {
+  confirmed = Guide("id", run).targets.filter(it => it.progress is :confirmed)
+  kept = confirmed.filter(it => it.expected?.solution == it.solution).filter_map(it => it.solution)
+  loose = run.bench.setup.targets.map(it => Target { ..it, max_uncertainty_percent: 99 })
+  assessed = assess(run.bench)
+  for lost in assessed.confirmed().filter(it => not kept.has(it)) {
+    for bench in [run.bench, run.bench.with_targets(loose)] {
+      sparing = planner.plan_around(bench, assessed.sparing(kept + [lost]))
+      expect sparing.missed.size > run.plan.missed.size
+    }
+  }
+}
+
+// The search isn't exhaustive, so this uses fixed seeds, to notice if it gets worse.
+test "with few flasks, no confirmed standard is used up that could be planned around" {
+  set_time_limit(120s)
+  for seed in 0..60 {
+    var rng = random.new(seed), run = Run("Lead", cramped_setup(edit rng), stamp())
+
+    // The technician leaves one target until last, and reads most of the other standards.
+    others = run.bench.with_targets(run.bench.setup.targets[1..])
+    for step in planner.plan(others).steps { run.record(step) }
+    for standard in assess(run.bench).standards.filter_map(it => it) {
+      if rng.below(4) == 0 { continue }
+      run.record(passing_reading(run, standard))
+      expect_only_needed_losses(run)
+    }
+  }
 }

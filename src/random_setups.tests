@@ -1,7 +1,7 @@
 // Realistic setups for the tests that draw their input.
 import random
 import ./bench { Bench, Draw, Transfer, stock }
-import ./samples { lead }
+import ./samples { bulbs_for, flasks_of, lead }
 import ./setup {
   Concentration, Flask, Limit, Milliliters, Percentage, Pipette, PositiveVolume, Setup, Strength,
   Target,
@@ -93,6 +93,17 @@ pub fn crowded_setup(edit rng: random.Rng) -> Setup {
     Target { strength: wanted, volume_ml: pick(edit rng, volumes) }
   })
 
+  setup
+}
+
+// So few flasks that a standard often holds one which another target needs.
+pub fn cramped_setup(edit rng: random.Rng) -> Setup {
+  var strengths: List<Strength> = [400, 200, 100, 50, 20, 10, 5, 2, 1]
+  rng.shuffle(edit strengths)
+  sizes: List<PositiveVolume> = [25, 50]
+  var setup = bulbs_for(strengths.first_items(3 + rng.below(2)))
+  setup.flasks = sizes.map(size_ml => flasks_of(2, size_ml))
+  for at, edit target in setup.targets { target.volume_ml = sizes[at % 2] }
   setup
 }
 
