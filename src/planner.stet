@@ -6,7 +6,7 @@ import ./bench { Action, Bench }
 import ./bench_rules { allows, comes_from }
 import ./draft { Draft }
 import ./route { Goal, Route }
-import ./setup { Setup, Target }
+import ./setup { Milliliters, Setup, Target }
 import ./trim
 
 // Far more than any route should cost.
@@ -116,6 +116,27 @@ pub fn Plan.outcome(self, take bench: Bench) -> Bench {
   bench
 }
 
+// The standards on the bench that would be poured away, or left short of their targets' volumes.
+pub fn Plan.standards_used_up(self, bench: Bench, assessed: Assessment) -> List<Size> {
+  var used_up = List<Size>()
+  for at, standard in assessed.standards {
+    number = standard else continue
+    if @left_after(bench, number) < bench.setup.targets[at].volume_ml { used_up.push(number) }
+  }
+
+  used_up
+}
+
+fn Plan.left_after(self, bench: Bench, number: Size) -> Milliliters {
+  var left_ml: Milliliters = bench.solutions[number].left_ml
+  for step in @steps {
+    if step is :discard(discard) and discard.solution == number { return 0 }
+    if step is :transfer(transfer) and transfer.source == number { left_ml -= transfer.drawn_ml() }
+  }
+
+  left_ml
+}
+
 // Returns as much of the plan as fits. If it has to be cut short, it stops as soon as it has
 // reached the most targets that it can, so that nothing is made or poured away for a step that's
 // left out.
@@ -189,21 +210,47 @@ pub fn plan(bench: Bench, room: Room = Room {}) -> Plan {
 
   assessed = assess(bench)
   standards = assessed.standards.filter_map(it => it)
-  if assessed.confirmed().is_empty() { return search(bench, assessed, [standards, []], room) }
-
-  sparing = search(bench, assessed, [standards], room)
-  if sparing.missed.is_empty() { return sparing }
+  confirmed = assessed.confirmed()
 
   // A standard may hold the flask or the liquid that another target needs, and can be made again.
+  // The unread ones go first.
+  sparing = search(bench, assessed, [standards, confirmed], room)
+  if sparing.missed.is_empty() or confirmed.is_empty() { return sparing }
   remaking = search(bench, assessed, [[]], room)
-  if remaking.missed.size < sparing.missed.size { remaking } else { sparing }
+  if remaking.missed.size >= sparing.missed.size { return sparing }
+  spare_more(remaking, bench, assessed, room)
+}
+
+// Having to use up one confirmed standard is no reason to use up the rest.
+fn spare_more(take best: Plan, bench: Bench, assessed: Assessment, room: Room) -> Plan {
+  proved require best.works_on(bench), best.wastes_nothing(bench), room.holds(best.steps)
+  claim result.works_on(bench) and result.wastes_nothing(bench) and room.holds(result.steps)
+
+  confirmed = assessed.confirmed()
+  for standard in confirmed {
+    lost = best.standards_used_up(bench, assessed)
+    spared = confirmed.filter(it => it == standard or not lost.has(it))
+
+    // Sparing them all has been tried.
+    if not lost.has(standard) or spared == confirmed { continue }
+    other = search(bench, assessed, [spared], room, may_miss: best.missed.size)
+    if other.missed.size <= best.missed.size { best = other }
+  }
+
+  best
 }
 
 // A plan, and what its search would have given a run without limits, if it ignored them.
 data Finding { plan: Plan, unlimited: Plan? }
 
-// Searches in each way until it misses no target. Each choice is some standards to spare.
-fn search(bench: Bench, assessed: Assessment, take choices: List<List<Size>>, room: Room) -> Plan {
+// Searches in each way until it misses few enough targets. Each choice is some standards to spare.
+fn search(
+  bench: Bench,
+  assessed: Assessment,
+  take choices: List<List<Size>>,
+  room: Room,
+  may_miss: Size = 0,
+) -> Plan {
   claim result.works_on(bench) and result.wastes_nothing(bench) and room.holds(result.steps)
 
   free = bench.setup.without_limits()
@@ -213,7 +260,7 @@ fn search(bench: Bench, assessed: Assessment, take choices: List<List<Size>>, ro
     for spared in choices {
       steps = plan_around(bench.with_targets(way.targets), assessed.sparing(spared), room).steps
       found = settle(bench, steps, room)
-      if found.missed.is_empty() { return found }
+      if found.missed.size <= may_miss { return found }
 
       unlimited: Plan? = if way == free or way == free.with_loose_limits() {
         settle(bench.with_targets(free.targets), steps, room)

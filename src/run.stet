@@ -7,7 +7,7 @@ import ./history
 import ./history_rules
 import ./planner { Plan, Room }
 import ./record { Record }
-import ./setup { Milliliters, Name, Setup, keeps_targets_apart }
+import ./setup { Name, Setup, keeps_targets_apart }
 import ./state { Entry }
 
 pub const max_transfers = 200
@@ -253,7 +253,8 @@ Flaws is Ordered
 fn Flaws.new(plan: Plan, bench: Bench, assessed: Assessment) -> Flaws {
   claim result.misses == plan.missed.size
 
-  used_up = standards_used_up(plan, bench, assessed)
+  // A reading or a correction can make a standard of a solution that the plan took for a spare.
+  used_up = plan.standards_used_up(bench, assessed)
   Flaws {
     misses: plan.missed.size,
     confirmed_used_up: used_up.count(number => assessed.verdicts[number] is :passed),
@@ -265,27 +266,6 @@ fn Flaws.new(plan: Plan, bench: Bench, assessed: Assessment) -> Flaws {
 // The lesser flaws are only a reason to change steps that may have been planned for a typo.
 fn Flaws.counted_after(self, done: Action) -> Flaws {
   if done is :correct(_) { self } else { Flaws { ..self, unread_used_up: 0, transfers: 0 } }
-}
-
-// A reading or a correction can make a standard of a solution that the plan took for a spare.
-fn standards_used_up(plan: Plan, bench: Bench, assessed: Assessment) -> List<Size> {
-  var used_up = List<Size>()
-  for at, standard in assessed.standards {
-    number = standard else continue
-    if left_after(plan, bench, number) < bench.setup.targets[at].volume_ml { used_up.push(number) }
-  }
-
-  used_up
-}
-
-fn left_after(plan: Plan, bench: Bench, number: Size) -> Milliliters {
-  var left_ml: Milliliters = bench.solutions[number].left_ml
-  for step in plan.steps {
-    if step is :discard(discard) and discard.solution == number { return 0 }
-    if step is :transfer(transfer) and transfer.source == number { left_ml -= transfer.drawn_ml() }
-  }
-
-  left_ml
 }
 
 // Returns what's left of the plan after `done`, if its steps can still be taken.
