@@ -1,7 +1,7 @@
 # Notes
 
 ## Open questions
-- Should a correction be accepted if a later entry contradicts it? It's refused for now, since those amounts couldn't have been typed at first. So a fill of 105 can't become 100.5 once a spill has left 102 mL, and a spill can't be corrected.
+None.
 
 ## Rules that must always hold
 1. No step draws more than is left in the flask that it draws from, or more than the receiving flask holds.
@@ -36,7 +36,8 @@
 - A flask may be overfilled by up to a tenth. More is taken for a typing mistake.
 - A correction's amounts are judged as of when the transfer was made. So it's accepted even if the solution or its source has since been poured away.
 - A spill or a discard says what was left, so correcting an earlier transfer doesn't change that.
-- A correction is refused if a later entry couldn't then have been recorded, with that entry's code. That's `not_enough_left` for a draw or a spill, or `no_free_flask` if a flask was used again that would no longer have been empty.
+- A correction is refused if a later entry couldn't then have been recorded, with that entry's code. That's `not_enough_left` for a draw or a spill, or `no_free_flask` if a flask was used again that would no longer have been empty. The message names the first such entry, and says that the solution can be rejected instead. A transfer is named by its own entry, even if its amounts come from a later correction.
+- A spill can't be corrected.
 - Correcting the stock gets `not_a_transfer`, even if it's been rejected.
 - A run takes one entry at a time. One that waits 20 seconds for its turn gets 429 `busy`, and isn't recorded.
 - A plan sets a pipette to its minimum plus whole steps. A recorded draw can be any volume in its range.

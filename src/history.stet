@@ -6,6 +6,9 @@ import ./history_rules { allows, amended, as_meant, if_typed_right, leads_to }
 import ./planner { after_steps }
 import ./setup { Setup }
 
+// With a correction's amounts, this later entry would have been refused. The first entry is 1.
+pub data Contradiction { entry: Size, refusal: Refusal }
+
 // Any other action can be given an empty history, so that its entries needn't be read.
 pub fn is_needed_for(action: Action) -> Bool { action is :correct(_) }
 
@@ -54,7 +57,23 @@ fn corrected(bench: Bench, correction: Correction, earlier: [Action]) -> Bench {
   if replayed != bench { panic("a bench follows from its history") }
   proof history_rules.amending_only_corrects(bench.setup, actions, correction)
   amend(edit actions, correction)
-  replay(bench.setup, actions)
+  replay(bench.setup, actions) catch refused {
+    if actions[refused.at] is :transfer(made) and made.solution == correction.solution {
+      fail refused.refusal
+    }
+
+    fail Contradiction { entry: entry_numbers(earlier)[refused.at], refusal: refused.refusal }
+  }
+}
+
+// Returns the number of each entry that `retyped` keeps.
+fn entry_numbers(recorded: [Action]) -> List<Size> {
+  var numbers = List<Size>()
+  for at, action in recorded {
+    if action is not :correct(_) { numbers.push(at + 1) }
+  }
+
+  numbers
 }
 
 // Returns the actions with no corrections, and with each transfer's latest amounts.
@@ -83,6 +102,8 @@ fn amend(edit actions: List<Action>, correction: Correction) {
   }
 }
 
+data Refused { at: Size, refusal: Refusal }
+
 fn replay(setup: Setup, actions: [Action]) -> Bench {
   claim succeeds == (after_steps(Bench(setup), actions) is not none)
   claim if succeeds {
@@ -99,7 +120,7 @@ fn replay(setup: Setup, actions: [Action]) -> Bench {
       planner.each_step_is_allowed(Bench(setup), actions, done)
     }
 
-    bench.apply(action)
+    bench.apply(action) catch refusal { fail Refused { at: done, refusal } }
   }
 
   bench

@@ -44,11 +44,21 @@ test "a draw is judged by what its source had at the time" {
 
 test "a correction can't leave too little for a later draw or spill" {
   expect left_after(two_steps(), correction(1, [5], 10)) == [95, 0, 100]
-  expect left_after(two_steps(), correction(1, [5], 9.9999)) fails :not_enough_left
-  expect left_after(two_steps() + [spill(1, 89)], correction(1, [10], 98)) fails :not_enough_left
+  expect left_after(two_steps(), correction(1, [5], 9.9999)) fails Contradiction {
+    entry: 2,
+    refusal: :not_enough_left,
+  }
+
+  expect left_after(two_steps() + [spill(1, 89)], correction(1, [10], 98)) fails Contradiction {
+    entry: 3,
+    refusal: :not_enough_left,
+  }
 
   siblings = [spill(stock, 20), by_bulbs(1, stock, [10]), by_bulbs(2, stock, [10]), rejection(2)]
-  expect left_after(siblings, correction(1, [10, 5])) fails :not_enough_left
+  expect left_after(siblings, correction(1, [10, 5])) fails Contradiction {
+    entry: 3,
+    refusal: :not_enough_left,
+  }
 }
 
 test "a correction can't leave liquid in a flask that was used again" {
@@ -58,7 +68,12 @@ test "a correction can't leave liquid in a flask that was used again" {
     emptied + [by_bulbs(3, 2, [10]), discard(3)],
     correction(2, [5]),
     flasks: 2,
-  ) fails :no_free_flask
+  ) fails Contradiction { entry: 4, refusal: :no_free_flask }
+}
+
+test "the first entry in the way is named, and earlier corrections count as entries" {
+  earlier = two_steps() + [:correct(correction(1, [10], 105)), spill(1, 94), spill(1, 93)]
+  expect left_after(earlier, correction(1, [10])) fails Contradiction { entry: 4, .. }
 }
 
 test "corrected amounts have to fit the glassware" {

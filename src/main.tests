@@ -335,12 +335,8 @@ fn enter(person: TestClient, run: Str, entry: Str) -> Guide {
   json.decode<Guide>(reply.body)
 }
 
-// Returns a manager, a technician, and a run with two tenfold steps. The first is typed like this.
-fn mistyped_run(
-  draws: Str = bulb_10,
-  fill: Str = "100",
-  limit: Limit? = none,
-) -> (TestClient, TestClient, Text) {
+// Returns a manager, a technician, and a new run for 10 mg/L.
+fn run_with_bulbs(limit: Limit? = none) -> (TestClient, TestClient, Text) {
   ann = sign_up("ann")
   lab = found_lab(ann, "Water")
   tom = hire(ann, lab, "tom")
@@ -349,7 +345,16 @@ fn mistyped_run(
     pipettes: [bulb("bulb 10", 10, 0.02), bulb("bulb 5", 5, 0.015)],
   }
 
-  run = "{lab}/runs/{ann.post("{lab}/runs", new_run("Lead", setup)).text_at("id")}"
+  (ann, tom, "{lab}/runs/{ann.post("{lab}/runs", new_run("Lead", setup)).text_at("id")}")
+}
+
+// The same after two tenfold steps. The first is typed like this.
+fn mistyped_run(
+  draws: Str = bulb_10,
+  fill: Str = "100",
+  limit: Limit? = none,
+) -> (TestClient, TestClient, Text) {
+  (ann, tom, run) = run_with_bulbs(limit)
   for entry in [transfer_json(1, 0, draws, fill), transfer_json(2, 1)] {
     _ = enter(tom, run, entry)
   }
@@ -485,6 +490,24 @@ test "a refused correction changes nothing" with scenarios {
 
     _ = enter(tom, run, json.encode(rejection(2)))
     expect refusal_of(tom, run, correction_json(2)) == "409 rejected_solution"
+  })
+}
+
+test "a correction that a later entry contradicts is told which, and what to do" with scenarios {
+  with_server(() => {
+    (_, tom, run) = run_with_bulbs()
+    spill = `{"action":"spill","solution":1,"left_ml":102}`
+    for entry in [transfer_json(1, 0, fill: "105"), json.encode(reading(1, 99)), spill] {
+      _ = enter(tom, run, entry)
+    }
+
+    (guide, record) = (tom.get(run).body, tom.get("{run}/record").body)
+    reply = tom.post("{run}/entries", correction_json(1, fill: "100.5"))
+    expect reply.status() == 409 and reply.text_at("error") == "not_enough_left"
+    expect reply.text_at("message")
+      == "Those amounts don't agree with entry 3. You can reject the solution instead."
+    expect tom.get("{run}/entries").int_at("entries.size") == 3
+    expect tom.get(run).body == guide and tom.get("{run}/record").body == record
   })
 }
 

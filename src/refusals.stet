@@ -2,6 +2,7 @@
 // and 409 if it doesn't fit the bench as it is now.
 import error { Error, Sentence }
 import ./bench { Refusal }
+import ./history { Contradiction }
 import ./run { RunRefusal }
 
 pub fn from_run(refusal: RunRefusal) -> Error {
@@ -34,6 +35,14 @@ pub fn from_bench(refusal: Refusal) -> Error {
     :no_free_flask => error.conflict("Every flask of that size is in use.", code)
     :not_enough_left => error.conflict("That's more than is left of the solution.", code)
   }
+}
+
+// A correction only changes volumes, so a later entry can only lack liquid or a flask.
+pub fn from_history(found: Contradiction) -> Error {
+  error.conflict(
+    "Those amounts don't agree with entry {found.entry}. You can reject the solution instead.",
+    code: "{found.refusal}",
+  )
 }
 
 pub fn busy() -> Error {

@@ -11,7 +11,7 @@ import ./access { Viewer }
 import ./accounts
 import ./bench { Action, Refusal }
 import ./guide { Guide }
-import ./history
+import ./history { Contradiction }
 import ./old_record
 import ./paging
 import ./prepared { PreparedEntry, PreparedRun }
@@ -133,6 +133,7 @@ pub fn prepare_entry(
     prepared = PreparedEntry(seen, action, earlier) catch failure {
       return Outcome.refused(match failure {
         Refusal(refusal) => refusals.from_bench(refusal)
+        Contradiction(found) => refusals.from_history(found)
         RunRefusal(refusal) => refusals.from_run(refusal)
       })
     }
