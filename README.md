@@ -58,7 +58,7 @@ Solutions are numbered as they're made, and the stock is 0. Each step in the gui
 | `reject` | `reason` | It was wrongly made, and so was everything made from it. |
 | `correct` | `draws`, `filled_ml`, `reason` | Its transfer was mistyped, and these are the real amounts. |
 
-**Corrections.** After one, the solutions are as if those amounts had been typed at first, including their volumes and the verdicts on earlier readings. The latest correction counts. It's refused, with the usual code, if the transfer or a later entry couldn't then have been recorded. The stock gets 422 `not_a_transfer`. In the record, `made_by` has the corrected amounts, and each solution lists its `corrections`, oldest first, with the `entry` number, the `reason`, who `recorded` it when, and what it `was` before. A record that was signed before there were corrections has no such lists. The list of entries still has the transfer as it was typed.
+**Corrections.** After one, the solutions are as if those amounts had been typed at first, including their volumes and the verdicts on earlier readings. The latest correction counts. It's refused, with the usual code, if the transfer or a later entry couldn't then have been recorded. For a later entry, the `message` gives its number. The steps only stay if a fresh plan would be no better. The stock gets 422 `not_a_transfer`. In the record, `made_by` has the corrected amounts, and each solution lists its `corrections`, oldest first, with the `entry` number, the `reason`, who `recorded` it when, and what it `was` before. A record that was signed before there were corrections has no such lists. The list of entries still has the transfer as it was typed.
 
 **Readings.** Each solution in the record lists all of its `readings`, oldest first, with the `entry` number, the `strength`, the `verdict`, and who `recorded` it when. Its own `reading` and `verdict` are the latest, which is the one that counts.
 
@@ -99,6 +99,10 @@ The proofs are about calls that return, so they don't rule out a panic, which fa
 - Once its steps have been recorded as written, with nothing else, the record has the very figures and standards that it expected.
 - `too_uncertain` lists, in order, just the solutions that could be the standard but for the limit.
 - After an entry, it misses no more targets than a fresh plan would in the room that's left. Whether a fresh plan misses any that could be made is only tested.
+- After a correction, its steps are no worse than a fresh plan's, by the targets missed, then the confirmed and the unread standards used up, and then the transfers. That the last three are counted rightly is only tested.
+- After an entry, each of its transfers makes a solution that's a standard once the steps are done, or an ancestor of one. The same goes for the plan that's saved with a new run.
+
+**Proved of the suspects.** Every unrejected solution in doubt is a suspect, or comes from a suspect that's itself in doubt. That the guide lists those same suspects is only tested.
 
 **Proved of every route that saves,** including any that's added later. All but the last are also checked on each write.
 - Only managers start and sign runs, and only staff add to them. A role comes from founding a laboratory, or from another manager.
@@ -111,6 +115,7 @@ The proofs are about calls that return, so they don't rule out a panic, which fa
 
 **Checked at run time:**
 - Each plan is rehearsed on a copy of the bench, which is how it's known to work. What's proved is that this is never skipped, and not that the search is right.
+- Dropping a plan's needless steps misses no more targets.
 - Before a correction, the run's entries lead to its bench as it is now.
 - Cancelling a fraction leaves no remainder, which is how it's known to keep its value.
 - The limits on laboratories, staff and runs.
@@ -118,11 +123,12 @@ The proofs are about calls that return, so they don't rule out a panic, which fa
 **Only tested:**
 - That a route saves the action that was sent, stores the record that was signed, and replies with the right guide, record or error code.
 - That an entry or a sign-off is saved with its sender's name.
-- That the planner finds a plan, draws from nothing in doubt, and spares confirmed standards. One test takes random runs through 40 mixed entries, and follows the guide to its end after each. [REVIEWS.md](REVIEWS.md) has a case where a confirmed standard is poured away needlessly.
-- That any volume which one pipette can measure is found, that tenfold series survive a mistyped reading, and that a slip leaves no needless step. REVIEWS.md has a slip that does leave some.
+- That the planner finds a plan, draws from nothing in doubt, and spares confirmed standards. One test takes random runs through 40 mixed entries, and follows the guide to its end after each. Another has few flasks, and tries planning around each confirmed standard that's used up.
+- That any volume which one pipette can measure is found, that tenfold series survive a mistyped reading, and that a needless transfer's rinse is dropped with it.
+- That a new run misses no more targets than it would with a limit of 99% on each that has none.
 - That plans meet limits which are known to be feasible, and are reworked after a slip that a limit can't bear. That limits cost a new run no target if its plan without them would meet them, and that one which can't be met costs no more than one.
 - That a plan which doesn't fit stops as soon as it has reached the most targets that it can.
-- That the steps are kept or reworked after a correction as after any other entry, and that a run which an earlier release saved can be corrected.
+- That the steps stay after a correction if fresh ones are no better, that a refused correction names the right entry, and that a run which an earlier release saved can be corrected.
 - The guide's wording, including its warning before a solution in doubt is poured away.
 - The other kinds of `progress`, which solutions are named as suspects, and when a shared parent is in doubt.
 - The uncertainties that are shown, their budgets, and the approximate strengths. One test compares the uncertainties on random benches with what each faulty pipette or fill would do.
@@ -130,4 +136,4 @@ The proofs are about calls that return, so they don't rule out a panic, which fa
 - What outsiders can learn from the other routes, simultaneous requests, and recovery from crashes.
 - That whoever can sign up can be appointed.
 
-The planner doesn't try every chain of dilutions. So its plan may not be the best, and `no_plan_found` doesn't show that a target or its limit is impossible. It can also, rarely, fail to find its way back to a plan that it had before a mistyped reading or amount. The largest setup takes it about a tenth of a second, and a second or so with 200 solutions on the bench. With tight limits on every target, it takes from half a second to three, and about five with 200 solutions. The compiler checks that planning is never done inside a change to the store, where it would hold up every write. [slow/crowd.stet](slow/crowd.stet) times that. A correction also reads all of its run's entries and carries them out again, which takes under a tenth of a second in the largest run.
+The planner doesn't try every chain of dilutions. So its plan may not be the best, and `no_plan_found` doesn't show that a target or its limit is impossible. It can also, rarely, fail to find its way back to a plan that it had before a mistyped reading or amount. The largest setup takes it under a tenth of a second. If a target would be missed, it searches in several more ways, at each entry. That takes from a tenth of a second to a second and a half, and up to about five seconds with 200 solutions on the bench. The compiler checks that planning is never done inside a change to the store, where it would hold up every write. [slow/crowd.stet](slow/crowd.stet) times that. A correction also reads all of its run's entries and carries them out again, which takes under a tenth of a second in the largest run.
