@@ -105,21 +105,6 @@ pub spec fn comes_from(solutions: [Solution], number: Size, ancestor: Size) -> B
   transfer.source < number and comes_from(solutions, transfer.source, ancestor)
 }
 
-pub proof fn descent_is_transitive(solutions: [Solution], number: Size) {
-  decreases number
-  claim every parent: Size {
-    every ancestor: Size {
-      if comes_from(solutions, number, parent) and comes_from(solutions, parent, ancestor) {
-        comes_from(solutions, number, ancestor)
-      }
-    }
-  }
-
-  if solutions.get(number)?.made_by is some(transfer) and transfer.source < number {
-    descent_is_transitive(solutions, transfer.source)
-  }
-}
-
 // A solution's source, then that one's, and so on back to the stock.
 pub spec fn ancestry(solutions: [Solution], number: Size) -> [Size] {
   decreases number

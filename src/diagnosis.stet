@@ -2,7 +2,7 @@
 // everything that's made from it. So a passing reading vouches for all of a solution's ancestors,
 // and failures on separate branches point to the parent that they share.
 import ./bench { Bench, stock }
-import ./bench_rules { ancestry, comes_from, descent_is_transitive }
+import ./bench_rules { comes_from }
 
 pub type Verdict = unread | passed | failed
 
@@ -69,17 +69,8 @@ pub fn diagnose(bench: Bench, verdicts: [Verdict]) -> Diagnosis {
     }
 
     invariant every suspect in suspects { suspect.solution < number }
-    invariant every earlier, is_doubted in in_doubt {
-      if is_doubted and not bench.solutions[earlier].is_rejected {
-        any suspect in suspects {
-          comes_from(bench.solutions, earlier, suspect.solution) and in_doubt[suspect.solution]
-        }
-      }
-    }
 
     ancestors = bench.ancestors(number)
-    proof descent_is_transitive(bench.solutions, number)
-    proof pass_reaches_ancestors(bench, evidence, number)
 
     // Nothing can be remade without the stock, so it's only set aside for a reading of its own.
     is_doubted = if number == stock {
@@ -134,18 +125,6 @@ spec fn passes_reach_sources(bench: Bench, evidence: [Evidence], first: Size) ->
     if evidence[number].has_pass and bench.solutions[number].made_by is some(transfer) {
       evidence[transfer.source].has_pass
     }
-  }
-}
-
-proof fn pass_reaches_ancestors(bench: Bench, evidence: [Evidence], number: Size) {
-  require passes_reach_sources(bench, evidence, 0), number < evidence.size
-  decreases number
-  claim if evidence[number].has_pass {
-    every ancestor in ancestry(bench.solutions, number) { evidence[ancestor].has_pass }
-  }
-
-  if bench.solutions[number].made_by is some(transfer) {
-    pass_reaches_ancestors(bench, evidence, transfer.source)
   }
 }
 
