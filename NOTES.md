@@ -46,6 +46,7 @@ None.
 - A needless transfer is dropped, with any rinse that only served it, and the later solutions are numbered again. That never costs a target.
 - The better plan is the one that misses fewer targets, and then the one that spares more of the confirmed standards. Only after a correction, it's next the one that spares more of the unread standards, and then the one with fewer transfers.
 - A confirmed standard is only used up if planning around it would miss more targets, even by giving up unread standards or searching more widely. If some have to go, that's asked of each in turn, in the targets' order.
+- An unread standard is used up if that lets the quick search reach every target, even if the wider search could have spared it.
 - A target is `no_plan_found` whenever the steps would leave it without a standard, even if it has one now.
 - A reading is a strength, in the stock's unit. It can't be withdrawn, and is accepted for a solution that's been poured away.
 - A solution's latest reading is the one that counts. A passing one vouches for its ancestors. A parent is suspected if two of its branches have failed and nothing from it has passed.

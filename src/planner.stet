@@ -308,6 +308,7 @@ fn fewest_missed(plans: [Plan]) -> Plan {
   plans.min_by(it => it.missed.size) else panic("the quickest search is always made")
 }
 
+// Makes a plan for this bench from steps that may have been found under other limits.
 fn settle(bench: Bench, steps: [Action], room: Room) -> Plan {
   claim result.works_on(bench) and result.wastes_nothing(bench) and room.holds(result.steps)
 
