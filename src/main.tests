@@ -148,6 +148,19 @@ fn follow_plan(person: TestClient, run: Str) {
   }
 }
 
+test "a run with a target that can't be made still takes entries" with scenarios {
+  set_time_limit(120s)
+  with_server(() => {
+    ann = sign_up("ann")
+    runs = "{found_lab(ann, "Water")}/runs"
+    var setup = lead()
+    setup.targets[2].volume_ml = 600
+    run = "{runs}/{ann.post(runs, new_run("Lead", setup)).text_at("id")}"
+    reply = ann.post("{run}/entries", next_step(ann, run))
+    expect reply.status() == 201 and reply.text_at("targets.2.progress") == "no_plan_found"
+  })
+}
+
 test "failed readings lead to a shared parent, and rejecting it has its family remade"
     with scenarios {
   with_server(() => {
@@ -707,5 +720,6 @@ test "an outsider can't tell that an entry has been recorded" with scenarios {
 }
 
 test "no sequence of requests breaks a rule" (seed: request_search.Seed) with scenarios {
+  set_time_limit(5m)
   request_search.run(with_server, seed, set_up_customer)
 }

@@ -22,10 +22,14 @@ import ./setup { Name, Setup }
 import ./state { database, Entry, State, history_in }
 
 pub fn add_routes(edit router: http.Router<Text>) {
-  router.write("POST /labs/:lab/runs", create)
+  // Only a few requests at once may run past their limit, so a busy server would fail the others.
+  router.with(http.Options { cpu: 10s }, planning => {
+    planning.write("POST /labs/:lab/runs", create)
+    planning.write("POST /labs/:lab/runs/:id/entries", add_entry)
+  })
+
   router.read("GET /labs/:lab/runs", list)
   router.read("GET /labs/:lab/runs/:id", show_guide)
-  router.write("POST /labs/:lab/runs/:id/entries", add_entry)
   router.read("GET /labs/:lab/runs/:id/entries", list_entries)
   router.read("GET /labs/:lab/runs/:id/record", show_record)
   router.write("POST /labs/:lab/runs/:id/sign-off", sign_off)
