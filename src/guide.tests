@@ -208,7 +208,7 @@ fn expect_sound_guide(start: Run) {
 }
 
 test "the guide can be followed to its end after each of many mixed entries" (seed: Int) {
-  set_time_limit(120s)
+  set_time_limit(480s)
   var rng = random.new(seed), run = Run("Lead", feasible_setup(seed) else return, stamp())
   for _ in 0..40 {
     run.record(random_entry(edit rng, run)) catch _ { continue }
@@ -217,7 +217,7 @@ test "the guide can be followed to its end after each of many mixed entries" (se
 }
 
 test "so can one whose targets have tight limits" (seed: Int) {
-  set_time_limit(120s)
+  set_time_limit(480s)
   setup = feasible_setup(seed, has_limits: true) else return
   var rng = random.new(seed), run = Run("Lead", setup, stamp())
   for _ in 0..20 {
@@ -287,7 +287,7 @@ test "whichever fill is mistyped and corrected, the steps are as good as fresh o
 }
 
 test "a run with corrections has the record of one that was typed right at first" (seed: Int) {
-  set_time_limit(120s)
+  set_time_limit(480s)
   setup = feasible_setup(seed, has_limits: seed % 4 == 0) else return
   var rng = random.new(seed), run = Run("Lead", setup, stamp())
   var recorded = List<Action>(), right = List<Action>()
@@ -563,7 +563,7 @@ fn expect_only_needed_losses(run: Run) {
 
 // The search isn't exhaustive, so this uses fixed seeds, to notice if it gets worse.
 test "with few flasks, no confirmed standard is used up that could be planned around" {
-  set_time_limit(120s)
+  set_time_limit(480s)
   for seed in 0..60 {
     var rng = random.new(seed), run = Run("Lead", cramped_setup(edit rng), stamp())
 

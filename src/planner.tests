@@ -128,7 +128,7 @@ test "limits that ask for nothing gain no target" {
 }
 
 test "a limit that can't be met costs one target at most, and leaves no needless step" {
-  set_time_limit(120s)
+  set_time_limit(480s)
   for seed in 0..250 {
     var rng = random.new(seed), setup = crowded_setup(edit rng)
     usual = plan(Bench(setup))

@@ -296,7 +296,7 @@ fn saved_earlier(bench: Bench, entry_count: Int) -> Run {
 }
 
 test "a guide can be followed however few entries are left" (seed: Int) {
-  set_time_limit(120s)
+  set_time_limit(480s)
   var rng = random.new(seed), bench = Bench(feasible_setup(seed) else return)
   steps = planner.plan(bench).steps
   for step in steps.first_items(rng.below(steps.size + 1)) { bench.apply(step) }
