@@ -2,8 +2,9 @@
 import ./assessment { assess }
 import ./bench { Action, Bench }
 import ./fraction { Fraction }
-import ./planner { Plan }
+import ./plan { Plan }
 import ./record { Record }
+import ./replay { after_steps }
 import ./run { Run }
 import ./state { Entry }
 import ./strength
@@ -32,8 +33,7 @@ pub fn Forecast.new(bench: Bench, plan: Plan) -> Forecast {
   claim result.steps.size == plan.steps.size and result.standards.size == bench.setup.targets.size
   claim every later: Run {
     every entries: List<Entry> {
-      if planner.after_steps(bench, plan.steps) == later.bench
-          and Record(later, entries) returns record {
+      if after_steps(bench, plan.steps) == later.bench and Record(later, entries) returns record {
         (every at, step in plan.steps { comes_true(result.steps[at], made_by(step), record) })
           and every at, shown in result.standards {
             comes_true(shown, record.standards[at].solution, record)

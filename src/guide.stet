@@ -4,8 +4,9 @@ import ./assessment { Assessment, assess }
 import ./bench { Action, Draw, Transfer, stock }
 import ./diagnosis { Cause }
 import ./forecast { Expected, Forecast, comes_true, made_by }
-import ./planner { Plan }
+import ./plan { Plan }
 import ./record { Record }
+import ./replay { after_steps }
 import ./run { Run, Stamp }
 import ./setup { Limit, Milliliters, PositiveVolume, Strength }
 import ./state { Entry }
@@ -56,7 +57,7 @@ pub fn Guide.new(id: Str, run: Run) -> Guide {
   // It warns of just the targets that will have no standard once its steps are done.
   claim result.targets.size == run.bench.setup.targets.size
   claim if run.plan.works_on(run.bench)
-      and planner.after_steps(run.bench, shown_steps) is some(end)
+      and after_steps(run.bench, shown_steps) is some(end)
       and assess(end) returns reached {
     every at, standard in reached.standards {
       if result.targets.get(at) is some(shown) {
@@ -72,7 +73,7 @@ pub fn Guide.new(id: Str, run: Run) -> Guide {
   // Once its steps are recorded, the record has the figures and the standards that it expected.
   claim every later: Run {
     every entries: List<Entry> {
-      if planner.after_steps(run.bench, shown_steps) == later.bench
+      if after_steps(run.bench, shown_steps) == later.bench
           and Record(later, entries) returns record {
         (every step in result.steps { comes_true(step.expected, made_by(step.entry), record) })
           and every at, shown in result.targets {
@@ -84,7 +85,7 @@ pub fn Guide.new(id: Str, run: Run) -> Guide {
 
   // And each target that it didn't warn of then has a standard within its limit.
   claim if run.plan.works_on(run.bench)
-      and planner.after_steps(run.bench, shown_steps) is some(end)
+      and after_steps(run.bench, shown_steps) is some(end)
       and assess(end) returns reached {
     every at, target in run.bench.setup.targets {
       if result.targets[at].progress is not :no_plan_found {

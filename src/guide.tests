@@ -1,15 +1,13 @@
 import random
-import ./bench { Bench, Correction, Discard, Measured, Spill }
+import ./bench { Bench, Correction, Discard, Spill }
 import ./planner
 import ./random_setups { cramped_setup, feasible_setup, pick }
-import ./record { Record }
 import ./samples {
   bench_from, bulb, bulbs_for, by_bulbs, correction, dilution, expect_each_step_needed, flasks_of,
   lead, lead_for, one_bulb, overfill, reading, rejection, stamp, target_of, tenfold,
 }
-import ./setup {
-  Concentration, FlaskCount, Limit, Pipette, PositiveVolume, Setup, Strength, Target,
-}
+import ./search
+import ./setup { Concentration, FlaskCount, Pipette, Setup, Target }
 
 test "an instruction names each pipette once" {
   (bulk, rest) =
@@ -202,7 +200,7 @@ fn expect_sound_guide(start: Run) {
   } {
     expect kept_its_steps
   } else {
-    sparing = planner.plan_around(start.bench, assess(start.bench))
+    sparing = search.plan_around(start.bench, assess(start.bench))
     expect sparing.missed.size > start.plan.missed.size
   }
 }
@@ -555,7 +553,7 @@ fn expect_only_needed_losses(run: Run) {
   assessed = assess(run.bench)
   for lost in assessed.confirmed().filter(it => not kept.has(it)) {
     for bench in [run.bench, run.bench.with_targets(loose)] {
-      sparing = planner.plan_around(bench, assessed.sparing(kept + [lost]))
+      sparing = search.plan_around(bench, assessed.sparing(kept + [lost]))
       expect sparing.missed.size > run.plan.missed.size
     }
   }

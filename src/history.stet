@@ -3,7 +3,7 @@
 import ./bench { Action, Bench, Correction, Refusal, stock }
 import ./bench_rules { is_possible }
 import ./history_rules { allows, amended, as_meant, if_typed_right, leads_to }
-import ./planner { after_steps }
+import ./replay { after_steps }
 import ./setup { Setup }
 
 // With a correction's amounts, this later entry would have been refused. The first entry is 1.
@@ -117,7 +117,7 @@ fn replay(setup: Setup, actions: [Action]) -> Bench {
     prove if after_steps(Bench(setup), actions) is not none {
       bench_rules.allows(bench, action)
     } by {
-      planner.each_step_is_allowed(Bench(setup), actions, done)
+      replay.each_step_is_allowed(Bench(setup), actions, done)
     }
 
     bench.apply(action) catch refusal { fail Refused { at: done, refusal } }

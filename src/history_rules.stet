@@ -2,7 +2,7 @@
 // none of the code in history.stet.
 import ./bench { Action, Bench, Correction, Solution, Transfer, stock }
 import ./bench_rules { comes_from, is_usable }
-import ./planner { after_steps }
+import ./replay { after_steps }
 import ./setup { Setup }
 
 // The bench that these actions would have left if the right amounts had been typed at first, or

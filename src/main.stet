@@ -12,9 +12,9 @@ import server/saved_state
 import ./access
 import ./accounts
 import ./labs
-import ./planner
 import ./privacy
 import ./runs
+import ./search
 import ./state { database }
 
 // A laboratory's rows can only be read for its staff, or by the store's rules. That takes this
@@ -27,7 +27,7 @@ claim never uses private_rows.read_as except [
 
 // Planning is slow, and every writer waits for a change. These two plan by `request.compute`, which
 // a change can't call.
-claim never uses planner.plan_around except [runs.prepare_run, runs.prepare_entry]
+claim never uses search.plan_around except [runs.prepare_run, runs.prepare_entry]
 
 fn add_routes(edit router: http.Router<Text>) {
   accounts.add_routes(edit router)

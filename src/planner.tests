@@ -3,7 +3,7 @@ import ./bench { Draw, Spill, Transfer, stock }
 import ./forecast { Forecast }
 import ./random_setups { crowded_setup, feasible_setup, limit_above, pick }
 import ./samples { bench_from, bulb, lead, lead_for, one_bulb, reading, rejection, target_of }
-import ./setup { Concentration, Flask, Milliliters, Pipette, PositiveVolume }
+import ./setup { Flask, Milliliters, Target }
 
 fn transfers(planned: Plan) -> List<Transfer> {
   planned.steps.filter_map(step => if step is :transfer(transfer) { transfer } else { none })
@@ -93,7 +93,9 @@ fn with_limits_met_by(usual: Plan, take setup: Setup) -> Setup {
   setup
 }
 
-fn one_search(bench: Bench) -> Plan { plan_around(bench, assess(bench)).trimmed(bench, Room {}) }
+fn one_search(bench: Bench) -> Plan {
+  search.plan_around(bench, assess(bench)).trimmed(bench, Room {})
+}
 
 test "limits that the usual plan meets cost no target" (seed: Int) {
   set_time_limit(120s)

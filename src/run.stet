@@ -5,8 +5,10 @@ import ./bench { Action, Bench }
 import ./bench_rules { allows, is_possible }
 import ./history
 import ./history_rules
-import ./planner { Plan, Room }
+import ./plan { Plan, Room, rehearse }
+import ./planner
 import ./record { Record }
+import ./replay { after_steps }
 import ./setup { Name, Setup, keeps_targets_apart }
 import ./state { Entry }
 
@@ -121,7 +123,7 @@ spec fn is_within_limits(bench: Bench, entry_count: Int, action: Action) -> Bool
 pub spec fn Run.would_record(self, steps: [Action]) -> Bool {
   every at, step in steps {
     @signed is none
-      and planner.after_steps(@bench, steps[..at]) is some(reached)
+      and after_steps(@bench, steps[..at]) is some(reached)
       and is_within_limits(reached, @entry_count + at, step)
       and allows(reached, step)
   }
@@ -184,7 +186,7 @@ pub fn Run.plan_that_fits(self) -> Plan {
 }
 
 proof fn steps_in_room_are_recorded(run: Run, steps: [Action]) {
-  require planner.after_steps(run.bench, steps) is not none, run.room().holds(steps)
+  require after_steps(run.bench, steps) is not none, run.room().holds(steps)
   claim run.would_record(steps)
 }
 
@@ -277,7 +279,7 @@ fn Run.rest_of_plan(self, done: Action) -> Plan? {
     return none
   }
 
-  rest = planner.rehearse(@bench, steps) catch _ { return none }
+  rest = rehearse(@bench, steps) catch _ { return none }
   rest.within(@bench, @room())
 }
 

@@ -12,7 +12,7 @@ fn start(setup: Setup) -> Run { Run("Lead", setup, stamp()) }
 
 // The sample's plan makes 200 mg/L as solution 1, and from that 10 (2), then 2 (3), and from that
 // both 0.2 (4) and 0.1 (5).
-fn after_steps(count: Size) -> Run {
+fn lead_run_after(count: Size) -> Run {
   var run = start(lead())
   for _ in 0..count { run.record(copy run.plan.steps[0]) }
   run
@@ -39,11 +39,11 @@ test "harmless slips and passing readings leave the steps alone" {
   overfill_next(edit run, 50.1)
   run.record(:spill(Spill { solution: 1, left_ml: 10 }))
   run.record(reading(1, 199))
-  expect run.plan == after_steps(1).plan
+  expect run.plan == lead_run_after(1).plan
 }
 
 test "the steps are reworked after a slip that matters" {
-  var run = after_steps(3)
+  var run = lead_run_after(3)
   match each(0..5) {
     0 => overfill_next(edit run, 103)
     1 => run.record(:spill(Spill { solution: 3, left_ml: 2 }))
@@ -57,7 +57,7 @@ test "the steps are reworked after a slip that matters" {
 }
 
 test "a solution isn't remade once a second reading clears it" {
-  var run = after_steps(5)
+  var run = lead_run_after(5)
   run.record(reading(4, 0.3))
   expect run.plan.steps.size == 1
   run.record(reading(4, 0.2))
@@ -65,13 +65,13 @@ test "a solution isn't remade once a second reading clears it" {
 }
 
 test "a correction leaves the steps alone, unless fresh ones are better" {
-  var run = after_steps(1)
+  var run = lead_run_after(1)
   earlier: List<Action> = [start(lead()).plan.steps[0], :correct(correction(1, [10], 50.1))]
   run.record(earlier[1], earlier[..1])
-  expect run.plan == after_steps(1).plan
+  expect run.plan == lead_run_after(1).plan
 
   run.record(:correct(correction(1, [10], 55)), earlier)
-  expect run.plan != after_steps(1).plan
+  expect run.plan != lead_run_after(1).plan
   finish(edit run)
   expect assess(run.bench).standards.all(standard => standard is not none)
 }
@@ -206,7 +206,7 @@ test "nor does one in a plan that's better than any fresh one" {
   ]
   for source in 3..11 { steps.push(by_bulbs(source + 1, source, [10])) }
 
-  var run = Run { ..start(setup), plan: planner.rehearse(Bench(setup), steps) }
+  var run = Run { ..start(setup), plan: rehearse(Bench(setup), steps) }
   expect run.plan.missed == []
   overfill_next(edit run, 100.5)
   expect run.plan.missed == [0]
@@ -214,13 +214,13 @@ test "nor does one in a plan that's better than any fresh one" {
 }
 
 fn confirmed() -> Run {
-  var run = after_steps(5)
+  var run = lead_run_after(5)
   for entry in [reading(2, 10.1), reading(4, 0.2), reading(5, 0.098)] { run.record(entry) }
   run
 }
 
 test "a run can't be signed off until every standard has been read" {
-  var run = after_steps(each(0, 5))
+  var run = lead_run_after(each(0, 5))
   expect run.sign_off(stamp()) fails :not_confirmed
 }
 
@@ -258,7 +258,7 @@ test "targets that one solution could both meet are refused" {
 }
 
 test "a full run takes only rejections" {
-  var run = Run { ..after_steps(1), entry_count: max_entries }
+  var run = Run { ..lead_run_after(1), entry_count: max_entries }
   expect run.record(reading(1, 100)) fails :run_is_full
   expect run.record(:correct(correction(1, [10], 50))) fails :run_is_full
   run.record(rejection(1))
@@ -354,6 +354,6 @@ test "nothing is made or poured away for a step that there's no room for" {
 test "a signed run lists no steps" {
   var run = confirmed()
   run.sign_off(stamp())
-  plan = planner.rehearse(run.bench, [:discard(Discard { solution: 1 })])
+  plan = rehearse(run.bench, [:discard(Discard { solution: 1 })])
   expect Guide("id", Run { ..run, plan }).steps == []
 }

@@ -1,8 +1,7 @@
 import random
 import ./bench { Discard, Spill, stock }
 import ./random_setups { random_bench }
-import ./samples { bench_from, branching_series, bulbs_for, lead, tenfold }
-import ./setup { Pipette }
+import ./samples { bench_from, branching_series, bulbs_for, tenfold }
 
 fn uncertainties(bench: Bench) -> List<Text> {
   variances(bench).map(variance => expanded_percent(variance).to_fixed(3))

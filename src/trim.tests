@@ -1,6 +1,7 @@
 import random
 import ./assessment { assess }
 import ./bench { stock }
+import ./plan { rehearse }
 import ./planner
 import ./random_setups { crowded_setup }
 import ./samples { bulbs_for, by_bulbs }
@@ -32,6 +33,6 @@ test "any of a plan's standards can be made without the others" (seed: Int) {
   for step in whole.steps[..done] { bench.apply(step) }
 
   chosen = standards.filter_map(it => if rng.below(3) > 0 { it } else { none })
-  trimmed = planner.rehearse(bench, steps_for(bench, whole.steps[done..], chosen))
+  trimmed = rehearse(bench, steps_for(bench, whole.steps[done..], chosen))
   for at in trimmed.missed { expect not chosen.any(number => standards[at] == number) }
 }
