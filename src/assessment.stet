@@ -105,9 +105,20 @@ pub fn assess(bench: Bench) -> Assessment {
   Assessment { strengths, verdicts, diagnosis: found, standards }
 }
 
-// The standards that have passed a reading.
+// Returns the standard of the target at this position, if it has passed a reading.
+pub fn Assessment.confirmed_standard(self, target: Size) -> Size? {
+  number = try @standards[target]
+  if @verdicts[number] is :passed { number } else { none }
+}
+
+// The confirmed standards, in the targets' order.
 pub fn Assessment.confirmed(self) -> List<Size> {
-  @standards.filter_map(it => it).filter(number => @verdicts[number] is :passed)
+  List.filled_by(@standards.size, target => @confirmed_standard(target)).filter_map(it => it)
+}
+
+// The other standards, since a solution whose reading failed is never one.
+pub fn Assessment.unread(self) -> List<Size> {
+  @standards.filter_map(it => it).filter(number => @verdicts[number] is :unread)
 }
 
 // As if only these solutions were standards, so that a plan may use up the others.

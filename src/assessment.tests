@@ -44,6 +44,14 @@ test "a solution that has passed is preferred to one that hasn't been read" {
   expect first_standard(bench) == 3
 }
 
+test "a standard is confirmed by its own reading, and is unread until then" {
+  var bench = bench_from([stock, 1, 2, 3])
+  bench.apply(reading(4, 0.1))
+  assessed = assess(bench)
+  expect [0, 1, 2].map(target => assessed.confirmed_standard(target)) == [none, none, 4]
+  expect assessed.confirmed() == [4] and assessed.unread() == [2]
+}
+
 test "a solution that's over the limit isn't the standard, even if it alone has passed" {
   var bench = Bench(one_bulb([target_of(100, limit: 0.5), target_of(10)]))
   for action in [overfill(), reading(1, 100), by_bulbs(2, stock, [10]), by_bulbs(3, 1, [10])] {

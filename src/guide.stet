@@ -135,11 +135,8 @@ pub fn Guide.new(id: Str, run: Run) -> Guide {
 fn progress(plan: Plan, assessed: Assessment, target: Size) -> Progress {
   // A standard that's on the bench now may be used up to make others.
   if plan.missed.has(target) { return :no_plan_found }
-  match assessed.standards[target] {
-    some(number) if assessed.verdicts[number] is :passed => :confirmed
-    some(_) => :awaiting_reading
-    none => :planned
-  }
+  if assessed.confirmed_standard(target) is not none { return :confirmed }
+  if assessed.standards[target] is none { :planned } else { :awaiting_reading }
 }
 
 // `salvageable` is the solutions that are in doubt and aren't empty, which a reading might clear.

@@ -149,9 +149,8 @@ pub fn Run.sign_off(edit self, take stamp: Stamp) {
 
   if @signed is not none { fail RunRefusal.signed_off }
   assessed = assess(@bench)
-  for standard in assessed.standards {
-    number = standard else fail RunRefusal.not_confirmed
-    if assessed.verdicts[number] is not :passed { fail RunRefusal.not_confirmed }
+  for target in 0..@bench.setup.targets.size {
+    if assessed.confirmed_standard(target) is none { fail RunRefusal.not_confirmed }
   }
 
   @signed = stamp
@@ -259,8 +258,8 @@ fn Flaws.new(plan: Plan, bench: Bench, assessed: Assessment) -> Flaws {
   used_up = plan.standards_used_up(bench, assessed)
   Flaws {
     misses: plan.missed.size,
-    confirmed_used_up: used_up.count(number => assessed.verdicts[number] is :passed),
-    unread_used_up: used_up.count(number => assessed.verdicts[number] is :unread),
+    confirmed_used_up: assessed.confirmed().count(number => used_up.has(number)),
+    unread_used_up: assessed.unread().count(number => used_up.has(number)),
     transfers: plan.steps.count(step => step is :transfer(_)),
   }
 }
