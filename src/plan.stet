@@ -1,11 +1,11 @@
 // A plan, and what it achieves. A search only proposes steps: they're rehearsed here on a copy of
 // the bench, under the same rules and exact arithmetic as recorded work.
 import server/store
-import ./assessment { Assessment, assess }
+import ./assessment { assess }
 import ./bench { Action, Bench }
 import ./bench_rules { comes_from }
+import ./ranking { misses_fewer }
 import ./replay { after_steps }
-import ./setup { Milliliters }
 import ./trim
 
 // Only `rehearse` makes one.
@@ -61,6 +61,11 @@ pub spec fn Plan.wastes_nothing(self, bench: Bench) -> Bool {
   }
 }
 
+// What every plan in a guide has to be, however it ranks against others.
+pub spec fn Plan.is_fit_to_follow(self, bench: Bench, room: Room) -> Bool {
+  @works_on(bench) and @wastes_nothing(bench) and room.holds(@steps)
+}
+
 // Fails with the bench's refusal if one of the steps can't be taken.
 pub fn rehearse(take bench: Bench, take steps: List<Action>) -> Plan {
   claim if succeeds { result.steps == old steps and result.works_on(old bench) }
@@ -92,27 +97,6 @@ pub fn Plan.outcome(self, take bench: Bench) -> Bench {
   bench
 }
 
-// The standards on the bench that would be poured away, or left short of their targets' volumes.
-pub fn Plan.standards_used_up(self, bench: Bench, assessed: Assessment) -> List<Size> {
-  var used_up = List<Size>()
-  for at, standard in assessed.standards {
-    number = standard else continue
-    if @left_after(bench, number) < bench.setup.targets[at].volume_ml { used_up.push(number) }
-  }
-
-  used_up
-}
-
-fn Plan.left_after(self, bench: Bench, number: Size) -> Milliliters {
-  var left_ml: Milliliters = bench.solutions[number].left_ml
-  for step in @steps {
-    if step is :discard(discard) and discard.solution == number { return 0 }
-    if step is :transfer(transfer) and transfer.source == number { left_ml -= transfer.drawn_ml() }
-  }
-
-  left_ml
-}
-
 // Returns as much of the plan as fits. If it has to be cut short, it stops as soon as it has
 // reached the most targets that it can, so that nothing is made or poured away for a step that's
 // left out.
@@ -136,7 +120,7 @@ pub fn Plan.within(self, bench: Bench, room: Room) -> Plan {
   var best = rehearse_planned(bench, [])
   for count in 1..=fitting {
     longer = rehearse_planned(bench, @steps[..count])
-    if longer.missed.size < best.missed.size { best = longer }
+    if misses_fewer(longer, best) { best = longer }
   }
 
   best
@@ -158,7 +142,7 @@ pub fn Plan.trimmed(self, bench: Bench, room: Room) -> Plan {
 
     steps = trim.steps_for(copy bench, best.steps, standards.filter_map(it => it))
     shorter = rehearse_planned(bench, steps).within(bench, room)
-    if shorter.missed.size > best.missed.size { panic("every standard is still made") }
+    if misses_fewer(best, shorter) { panic("every standard is still made") }
     best = shorter
   }
 }

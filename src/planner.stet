@@ -2,13 +2,14 @@
 import ./assessment { Assessment, assess }
 import ./bench { Action, Bench }
 import ./plan { Plan, Room, rehearse_planned }
+import ./ranking { fewest_missed, misses_fewer, standards_used_up }
 import ./search
 import ./setup { Setup }
 
 // Reaches as many targets as it finds a way to. It keeps the standards that are on the bench,
 // unless that would miss more.
 pub fn plan(bench: Bench, room: Room = Room {}) -> Plan {
-  claim result.works_on(bench) and result.wastes_nothing(bench) and room.holds(result.steps)
+  claim result.is_fit_to_follow(bench, room)
 
   // A run that has had all of its transfers still takes readings, which needn't wait for a search.
   if bench.solutions.size > room.last_solution { return rehearse_planned(bench, []) }
@@ -22,24 +23,24 @@ pub fn plan(bench: Bench, room: Room = Room {}) -> Plan {
   sparing = search(bench, assessed, [standards, confirmed], room)
   if sparing.missed.is_empty() or confirmed.is_empty() { return sparing }
   remaking = search(bench, assessed, [[]], room)
-  if remaking.missed.size >= sparing.missed.size { return sparing }
+  if not misses_fewer(remaking, sparing) { return sparing }
   spare_more(remaking, bench, assessed, room)
 }
 
 // Having to use up one confirmed standard is no reason to use up the rest.
 fn spare_more(take best: Plan, bench: Bench, assessed: Assessment, room: Room) -> Plan {
-  proved require best.works_on(bench), best.wastes_nothing(bench), room.holds(best.steps)
-  claim result.works_on(bench) and result.wastes_nothing(bench) and room.holds(result.steps)
+  proved require best.is_fit_to_follow(bench, room)
+  claim result.is_fit_to_follow(bench, room)
 
   confirmed = assessed.confirmed()
   for standard in confirmed {
-    lost = best.standards_used_up(bench, assessed)
+    lost = standards_used_up(best, bench, assessed)
     spared = confirmed.filter(it => it == standard or not lost.has(it))
 
     // Sparing them all has been tried.
     if not lost.has(standard) or spared == confirmed { continue }
     other = search(bench, assessed, [spared], room, may_miss: best.missed.size)
-    if other.missed.size <= best.missed.size { best = other }
+    if not misses_fewer(best, other) { best = other }
   }
 
   best
@@ -56,7 +57,7 @@ fn search(
   room: Room,
   may_miss: Size = 0,
 ) -> Plan {
-  claim result.works_on(bench) and result.wastes_nothing(bench) and room.holds(result.steps)
+  claim result.is_fit_to_follow(bench, room)
 
   free = bench.setup.without_limits()
   choices.dedup()
@@ -109,14 +110,9 @@ fn best_of(findings: [Finding], bench: Bench, assessed: Assessment) -> Plan {
   fewest_missed(heeding + plans)
 }
 
-// The first wins a tie.
-fn fewest_missed(plans: [Plan]) -> Plan {
-  plans.min_by(it => it.missed.size) else panic("the quickest search is always made")
-}
-
 // Makes a plan for this bench from steps that may have been found under other limits.
 fn settle(bench: Bench, steps: [Action], room: Room) -> Plan {
-  claim result.works_on(bench) and result.wastes_nothing(bench) and room.holds(result.steps)
+  claim result.is_fit_to_follow(bench, room)
 
   rehearse_planned(bench, steps).within(bench, room).trimmed(bench, room)
 }

@@ -7,6 +7,7 @@ import ./history
 import ./history_rules
 import ./plan { Plan, Room, rehearse }
 import ./planner
+import ./ranking { Flaws }
 import ./record { Record }
 import ./replay { after_steps }
 import ./setup { Name, Setup, keeps_targets_apart }
@@ -200,7 +201,7 @@ fn in_doubt(assessed: Assessment) -> List<Size> {
 
 // `doubted` is the solutions that were in doubt before `done`.
 fn Run.next_plan(self, done: Action, doubted: [Size]) -> Plan {
-  claim result.works_on(@bench) and result.wastes_nothing(@bench) and @room().holds(result.steps)
+  claim result.is_fit_to_follow(@bench, @room())
   claim if planner.plan(@bench, @room()) returns fresh { result.missed.size <= fresh.missed.size }
   claim if done is :correct(_) { @is_as_good_as_fresh(result) }
   claim if @rest_of_plan(done) returns some(rest)
@@ -238,35 +239,6 @@ spec fn Run.is_as_good_as_fresh(self, plan: Plan) -> Bool {
 fn draws_from_doubt(plan: Plan, assessed: Assessment) -> Bool {
   doubted = in_doubt(assessed)
   plan.steps.any(step => step is :transfer(transfer) and doubted.has(transfer.source))
-}
-
-// What's wrong with a plan, worst first. Having to confirm a target again is better than missing
-// another.
-data Flaws {
-  misses: Size = 0,
-  confirmed_used_up: Size = 0,
-  unread_used_up: Size = 0,
-  transfers: Size = 0,
-}
-
-Flaws is Ordered
-
-fn Flaws.new(plan: Plan, bench: Bench, assessed: Assessment) -> Flaws {
-  claim result.misses == plan.missed.size
-
-  // A reading or a correction can make a standard of a solution that the plan took for a spare.
-  used_up = plan.standards_used_up(bench, assessed)
-  Flaws {
-    misses: plan.missed.size,
-    confirmed_used_up: assessed.confirmed().count(number => used_up.has(number)),
-    unread_used_up: assessed.unread().count(number => used_up.has(number)),
-    transfers: plan.steps.count(step => step is :transfer(_)),
-  }
-}
-
-// The lesser flaws are only a reason to change steps that may have been planned for a typo.
-fn Flaws.counted_after(self, done: Action) -> Flaws {
-  if done is :correct(_) { self } else { Flaws { ..self, unread_used_up: 0, transfers: 0 } }
 }
 
 // Returns what's left of the plan after `done`, if its steps can still be taken.

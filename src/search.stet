@@ -4,6 +4,7 @@ import ./assessment { Assessment }
 import ./bench { Action, Bench }
 import ./draft { Draft }
 import ./plan { Plan, Room, rehearse_planned }
+import ./ranking { misses_fewer }
 import ./route { Goal, Route }
 import ./setup { Setup, Target }
 
@@ -35,7 +36,7 @@ pub fn plan_around(bench: Bench, assessed: Assessment, room: Room = Room {}) -> 
 
   // But if flasks are few, the weakest has to be made while there are some for its intermediates.
   upward = plan_in_order(bench, start, wanted.reversed(), room)
-  if upward.missed.size < downward.missed.size { upward } else { downward }
+  if misses_fewer(upward, downward) { upward } else { downward }
 }
 
 fn plan_in_order(bench: Bench, start: Draft, wanted: [Target], room: Room) -> Plan {
