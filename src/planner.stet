@@ -2,9 +2,9 @@
 import ./assessment { Assessment, assess }
 import ./bench { Action, Bench }
 import ./plan { Plan, Room, rehearse_planned }
-import ./ranking { fewest_missed, misses_fewer, standards_used_up }
+import ./ranking { fewest_missed, misses_fewer, reaches_all_targets_of, standards_used_up }
 import ./search
-import ./setup { Setup }
+import ./way { Way, ways_to_search }
 
 // Reaches as many targets as it finds a way to. It keeps the standards that are on the bench,
 // unless that would miss more.
@@ -15,14 +15,14 @@ pub fn plan(bench: Bench, room: Room = Room {}) -> Plan {
   if bench.solutions.size > room.last_solution { return rehearse_planned(bench, []) }
 
   assessed = assess(bench)
-  standards = assessed.standards.filter_map(it => it)
   confirmed = assessed.confirmed()
 
   // A standard may hold the flask or the liquid that another target needs, and can be made again.
   // The unread ones go first.
-  sparing = search(bench, assessed, [standards, confirmed], room)
+  sparing =
+    search_for(Aim { spared: confirmed, spared_at_first: assessed.unread() }, bench, assessed, room)
   if sparing.missed.is_empty() or confirmed.is_empty() { return sparing }
-  remaking = search(bench, assessed, [[]], room)
+  remaking = search_for(Aim { spared: [] }, bench, assessed, room)
   if not misses_fewer(remaking, sparing) { return sparing }
   spare_more(remaking, bench, assessed, room)
 }
@@ -39,75 +39,69 @@ fn spare_more(take best: Plan, bench: Bench, assessed: Assessment, room: Room) -
 
     // Sparing them all has been tried.
     if not lost.has(standard) or spared == confirmed { continue }
-    other = search(bench, assessed, [spared], room, may_miss: best.missed.size)
+    other = search_for(Aim { spared, may_miss: best.missed.size }, bench, assessed, room)
     if not misses_fewer(best, other) { best = other }
   }
 
   best
 }
 
-// A plan, and what its search would have given a run without limits, if it ignored them.
-data Finding { plan: Plan, unlimited: Plan? }
+// What a plan is asked to do. Standards are given by their solutions' numbers.
+data Aim {
+  spared: List<Size>,
+  spared_at_first: List<Size> = [],  // given up before a slower way is tried
+  may_miss: Size = 0,                // a plan that misses no more targets than this ends the search
+}
 
-// Searches in each way until it misses few enough targets. Each choice is some standards to spare.
-fn search(
-  bench: Bench,
-  assessed: Assessment,
-  take choices: List<List<Size>>,
-  room: Room,
-  may_miss: Size = 0,
-) -> Plan {
+// `steps` is as the search gave them, and `plan` is what they come to on the real bench.
+data Finding { way: Way, steps: List<Action>, plan: Plan }
+
+// Searches in each way until one meets the aim. If none does, it returns the best plan.
+fn search_for(aim: Aim, bench: Bench, assessed: Assessment, room: Room) -> Plan {
   claim result.is_fit_to_follow(bench, room)
 
-  free = bench.setup.without_limits()
-  choices.dedup()
+  var to_spare: List<List<Size>> = [aim.spared + aim.spared_at_first]
+  if not aim.spared_at_first.is_empty() { to_spare.push(aim.spared) }
+
   var findings = List<Finding>()
   for way in ways_to_search(bench) {
-    for spared in choices {
-      steps =
-        search.plan_around(bench.with_targets(way.targets), assessed.sparing(spared), room).steps
+    for spared in to_spare {
+      steps = search.plan_around(way.view_of(bench), assessed.sparing(spared), room).steps
       found = settle(bench, steps, room)
-      if found.missed.size <= may_miss { return found }
-
-      unlimited: Plan? = if way == free or way == free.with_loose_limits() {
-        settle(bench.with_targets(free.targets), steps, room)
-      } else {
-        none
-      }
-
-      findings.push(Finding { plan: found, unlimited })
+      if found.missed.size <= aim.may_miss { return found }
+      findings.push(Finding { way, steps, plan: found })
     }
   }
 
-  settle(bench, best_of(findings, bench, assessed).steps, room)
+  settle(bench, best_of(findings, bench, assessed, room).steps, room)
 }
 
-// A search without limits is the quickest. Limits make it try more, and lead it another way, so
-// even ones that ask for nothing can gain a target or lose one.
-fn ways_to_search(bench: Bench) -> List<Setup> {
-  free = bench.setup.without_limits()
-  var ways = List<Setup>()
-  for way in [free, bench.setup, bench.setup.with_loose_limits()] { ways.push_unique(way) }
-
-  // A new run tries all that it would without its limits, so that they cost it no target.
-  if bench.solutions.size == 1 { ways.push_unique(free.with_loose_limits()) }
-  ways
-}
-
-fn best_of(findings: [Finding], bench: Bench, assessed: Assessment) -> Plan {
+// Chooses among plans that all miss a target.
+fn best_of(findings: [Finding], bench: Bench, assessed: Assessment, room: Room) -> Plan {
   plans = findings.map(it => it.plan)
 
   // Passing a plan over could have a confirmed standard used up for no gain.
   if not assessed.confirmed().is_empty() { return fewest_missed(plans) }
 
-  // If the limits have cost nothing so far, no target is traded for others.
-  usual = fewest_missed(findings.filter_map(it => it.unlimited))
-  if rehearse_planned(bench, usual.steps).missed == usual.missed {
-    return fewest_missed([usual] + plans.filter(it => it.missed.all(at => usual.missed.has(at))))
+  // If the limits cost this plan nothing, it only gives way to one with all of its targets and
+  // more.
+  without_limits = best_without_limits(findings, bench, room)
+  meets_limits = rehearse_planned(bench, without_limits.steps).missed == without_limits.missed
+  if meets_limits {
+    rivals = plans.filter(it => reaches_all_targets_of(it, without_limits))
+    return fewest_missed([without_limits] + rivals)
   }
 
-  heeding = findings.filter(it => it.unlimited is none).map(it => it.plan)
-  fewest_missed(heeding + plans)
+  // Otherwise a plan that was searched for under the limits wins a tie.
+  under_limits = findings.filter(it => it.way.heeds_limits).map(it => it.plan)
+  fewest_missed(under_limits + plans)
+}
+
+// Returns the plan that these searches would have given the run if it had no limits.
+fn best_without_limits(findings: [Finding], bench: Bench, room: Room) -> Plan {
+  bench_without_limits = Way.quick.view_of(bench)
+  ignoring_limits = findings.filter(it => not it.way.heeds_limits)
+  fewest_missed(ignoring_limits.map(it => settle(bench_without_limits, it.steps, room)))
 }
 
 // Makes a plan for this bench from steps that may have been found under other limits.

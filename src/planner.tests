@@ -3,7 +3,7 @@ import ./bench { Draw, Spill, Transfer, stock }
 import ./forecast { Forecast }
 import ./random_setups { crowded_setup, feasible_setup, limit_above, pick }
 import ./samples { bench_from, bulb, lead, lead_for, one_bulb, reading, rejection, target_of }
-import ./setup { Flask, Milliliters, Target }
+import ./setup { Flask, Milliliters, Setup, Target }
 
 fn transfers(planned: Plan) -> List<Transfer> {
   planned.steps.filter_map(step => if step is :transfer(transfer) { transfer } else { none })

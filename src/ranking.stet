@@ -37,6 +37,10 @@ pub fn Flaws.counted_after(self, done: Action) -> Flaws {
 // which standards to spare, and weighs its own transfers.
 pub fn misses_fewer(plan: Plan, other: Plan) -> Bool { plan.missed.size < other.missed.size }
 
+pub fn reaches_all_targets_of(plan: Plan, other: Plan) -> Bool {
+  plan.missed.all(target => other.missed.has(target))
+}
+
 // The first wins a tie.
 pub fn fewest_missed(plans: [Plan]) -> Plan {
   require not plans.is_empty()

@@ -112,23 +112,6 @@ pub fn Setup.has_overlapping_targets(self) -> Bool {
 
 pub fn Setup.has_limits(self) -> Bool { @targets.any(target => target.has_limit()) }
 
-pub fn Setup.without_limits(self) -> Setup {
-  Setup {
-    ..self,
-    targets: @targets.map(target => Target { ..target, max_uncertainty_percent: none }),
-  }
-}
-
-// Gives each target that has no limit one that asks for next to nothing.
-pub fn Setup.with_loose_limits(self) -> Setup {
-  Setup {
-    ..self,
-    targets: @targets.map(target => {
-      Target { ..target, max_uncertainty_percent: target.max_uncertainty_percent else 99 }
-    }),
-  }
-}
-
 // No solution is more certain than its stock, so such a limit could never be met.
 pub fn Setup.has_limit_below_stock(self) -> Bool {
   @targets.any(
