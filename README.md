@@ -91,7 +91,7 @@ The proofs are about calls that return, so they don't rule out a panic, which fa
 - Once its text has been stored, that's what a request for it finds.
 - Each strength is the exact fraction that follows from those amounts. That it's in its *lowest* terms is only tested.
 - An unsigned run can be signed off exactly when every target has enough of a solution that isn't rejected, is within tolerance and within any limit on its uncertainty, passed its latest reading, and has no ancestor whose latest reading failed. The standard that the record names is then such a solution, and isn't in doubt. No solution is the standard for two targets.
-- No standard is over its target's limit, by the formula above in exact fractions, as [src/uncertainty.stet](src/uncertainty.stet) states it. That the figure which is shown agrees with that is only tested.
+- No standard is over its target's limit, by the formula above in exact fractions, as [src/limit_check.stet](src/limit_check.stet) states it. That the figure which is shown agrees with that is only tested.
 
 **Proved of the guide,** up to where it's turned into JSON. A plan that another version saved is taken on trust until the run's next entry. A solution in doubt is never a standard, and it's only tested that an unread one isn't doubted without cause.
 - Each step's `entry` can be recorded, if they're taken in order, even near a run's limits. That its `instruction` gives the same amounts is only tested.

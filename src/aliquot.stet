@@ -1,7 +1,7 @@
 // How to measure out a volume with the pipettes at hand.
 import ./bench { Draw, max_draws }
 import ./setup { Milliliters, Pipette, PositiveVolume }
-import ./strength
+import ./uncertainty
 
 // Equal fillings of one pipette, which is given by its position in the setup.
 data Fillings { pipette: Size, setting_ml: Milliliters, times: Size }
@@ -59,7 +59,7 @@ fn Fillings.tolerance_ml(self, pipettes: [Pipette]) -> F64 {
 }
 
 fn Fillings.variance(self, pipettes: [Pipette], total_ml: Milliliters) -> F64 {
-  strength.relative_variance(@tolerance_ml(pipettes), F64(total_ml))
+  uncertainty.relative_variance(@tolerance_ml(pipettes), F64(total_ml))
 }
 
 fn Fillings.overlap(self, pipettes: [Pipette], shares: [F64]) -> F64 {

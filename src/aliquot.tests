@@ -35,7 +35,7 @@ test "a pipette that's used at two settings repeats its error" {
   [aliquot] = meeting(setup.pipettes, 1.502, 0) else panic("only the P1000 can measure that")
   draws = aliquot.draws(setup.pipettes)
   expect draws.map(draw => Milliliters(draw.volume_ml)) == [0.752, 0.75]
-  expect aliquot.variance(setup.pipettes) == strength.pipetting_variance(setup, draws)
+  expect aliquot.variance(setup.pipettes) == uncertainty.pipetting_variance(setup, draws)
 }
 
 test "nothing is offered below every range, or beyond ten draws" {

@@ -4,9 +4,9 @@ import ./bench { Bench, Measured }
 import ./bench_rules { comes_from }
 import ./diagnosis { Diagnosis, Verdict }
 import ./fraction { Fraction }
+import ./limit_check { ExactUncertainties, is_within_limit }
 import ./setup { Target }
 import ./strength
-import ./uncertainty { Uncertainties, is_within_limit }
 
 pub data Assessment {
   strengths: List<Fraction>,
@@ -98,7 +98,7 @@ pub fn assess(bench: Bench) -> Assessment {
     has_clean_line(bench, number) != diagnosis.inherits_failure(bench, verdicts, number)
   }
 
-  uncertainties = Uncertainties(bench)
+  uncertainties = ExactUncertainties(bench)
   standards = bench.setup.targets.map(
     target => standard_for(bench, target, strengths, uncertainties, verdicts, found.in_doubt)
   )
@@ -140,7 +140,7 @@ fn standard_for(
   bench: Bench,
   target: Target,
   strengths: [Fraction],
-  uncertainties: Uncertainties,
+  uncertainties: ExactUncertainties,
   verdicts: [Verdict],
   in_doubt: [Bool],
 ) -> Size? {
@@ -195,7 +195,7 @@ pub fn Assessment.too_uncertain(self, bench: Bench) -> List<List<Size>> {
   claim result.size == bench.setup.targets.size
   claim every at, listed in result { @are_too_uncertain(bench, bench.setup.targets[at], listed) }
 
-  uncertainties = Uncertainties(bench)
+  uncertainties = ExactUncertainties(bench)
   bench.setup.targets.map(target => @too_uncertain_for(bench, target, uncertainties))
 }
 
@@ -203,7 +203,7 @@ fn Assessment.too_uncertain_for(
   self,
   bench: Bench,
   target: Target,
-  uncertainties: Uncertainties,
+  uncertainties: ExactUncertainties,
 ) -> List<Size> {
   proved require are_strengths_of(bench, @strengths)
   proved require uncertainties.are_of(bench), bench.setup.targets.has(target)

@@ -4,7 +4,7 @@ import ./aliquot { Aliquot }
 import ./assessment { Assessment }
 import ./bench { Action, Bench, Discard, Transfer }
 import ./setup { Milliliters, Setup, Target }
-import ./strength { Errors }
+import ./uncertainty { Errors }
 
 // Flasks are given by their position in the setup.
 pub data Dilution { aliquot: Aliquot, flask: Size }
@@ -31,7 +31,7 @@ pub type Fill { flask: Size, size_ml: Milliliters, volume: F64, variance: F64 }
 
 pub fn Fill.new(setup: Setup, flask: Size) -> Fill {
   (size_ml, tolerance_ml) = (setup.flasks[flask].size_ml, setup.flasks[flask].tolerance_ml)
-  variance = strength.relative_variance(F64(tolerance_ml), F64(size_ml))
+  variance = uncertainty.relative_variance(F64(tolerance_ml), F64(size_ml))
   Fill { flask, size_ml, volume: F64(size_ml), variance }
 }
 
@@ -59,10 +59,10 @@ pub type Draft {
 pub fn Draft.new(bench: Bench, assessed: Assessment) -> Draft {
   flasks = bench.setup.flasks
   counts = flasks.map(flask => Int(flask.count))
-  variances = strength.rough_variances(bench)
+  variances = uncertainty.rough_variances(bench)
   var draft = Draft {
     vessels: [],
-    errors: strength.errors(bench),
+    errors: uncertainty.errors(bench),
     clean_flasks: counts,
     usable_flasks: counts,
   }

@@ -7,7 +7,7 @@ import ./record { Record }
 import ./replay { after_steps }
 import ./run { Run }
 import ./state { Entry }
-import ./strength
+import ./uncertainty
 
 pub data Expected {
   solution: Size,
@@ -44,7 +44,7 @@ pub fn Forecast.new(bench: Bench, plan: Plan) -> Forecast {
 
   end = plan.outcome(bench)
   assessed = assess(end)
-  variances = strength.variances(end)
+  variances = uncertainty.variances(end)
   Forecast {
     steps: plan.steps.map(step => expected(made_by(step), assessed.strengths, variances)),
     standards: assessed.standards.map(it => expected(it, assessed.strengths, variances)),
@@ -61,6 +61,6 @@ fn expected(number: Size?, strengths: [Fraction], variances: [F64]) -> Expected?
     solution,
     exact_strength: strengths[solution].lowest_terms(),
     approximate_strength: strengths[solution].to_float(),
-    uncertainty_percent: strength.expanded_percent(variances[solution]),
+    uncertainty_percent: uncertainty.expanded_percent(variances[solution]),
   }
 }

@@ -4,13 +4,13 @@ import ./assessment { Assessment, assess }
 import ./bench { Action, Draw, Transfer, stock }
 import ./diagnosis { Cause }
 import ./forecast { Expected, Forecast, comes_true, made_by }
+import ./limit_check { is_within_limit }
 import ./plan { Plan }
 import ./record { Record }
 import ./replay { after_steps }
 import ./run { Run, Stamp }
 import ./setup { Limit, Milliliters, PositiveVolume, Strength }
 import ./state { Entry }
-import ./uncertainty { is_within_limit }
 
 pub data Guide {
   id: Text,

@@ -7,6 +7,7 @@ import ./setup {
   Target,
 }
 import ./strength
+import ./uncertainty
 
 pub fn pick<T: Copy>(edit rng: random.Rng, choices: [T]) -> T { choices[rng.below(choices.size)] }
 
@@ -62,14 +63,14 @@ pub fn feasible_setup(seed: Int, has_limits: Bool = false) -> Setup? {
     bench.apply(:transfer(transfer)) catch _ { continue }
   }
 
-  variances = strength.variances(bench)
+  variances = uncertainty.variances(bench)
   var targets = List<Target>()
   for number, exact in strength.exact(bench) {
     volume_ml = bench.solutions[number].left_ml.div(1 + rng.below(2), :floor)
     wanted = Concentration.from_float(exact.to_float(), :half_even) else continue
     if number == stock or volume_ml == 0 or wanted < 0.000001 or rng.below(2) == 0 { continue }
     limit = if has_limits and rng.below(5) > 0 {
-      limit_above(strength.expanded_percent(variances[number]))
+      limit_above(uncertainty.expanded_percent(variances[number]))
     } else {
       none
     }

@@ -8,7 +8,8 @@ import ./fraction { Fraction }
 import ./run { Run, Stamp }
 import ./setup { PositiveVolume, Setup, Strength, Volume }
 import ./state { Entry }
-import ./strength { Errors, expanded_percent }
+import ./uncertainty { Errors, expanded_percent }
+import ./strength
 
 pub data Record {
   name: Text,
@@ -130,7 +131,7 @@ pub fn Record.new(run: Run, entries: [Entry]) -> Record {
       and identical(shown.approximate_strength, assess(run.bench).strengths[number].to_float())
       and identical(
         shown.uncertainty_percent,
-        expanded_percent(strength.variances(run.bench)[number]),
+        expanded_percent(uncertainty.variances(run.bench)[number]),
       )
       and shown.left_ml == solution.left_ml
       and shown.reading == solution.reading
@@ -147,8 +148,8 @@ pub fn Record.new(run: Run, entries: [Entry]) -> Record {
 
   bench = run.bench
   assessed = assess(bench)
-  variances = strength.variances(bench)
-  errors = strength.errors(bench)
+  variances = uncertainty.variances(bench)
+  errors = uncertainty.errors(bench)
   used = pipettes_used(bench)
   solutions = bench.numbers().map(number => {
     solution = bench.solutions[number]
@@ -174,7 +175,7 @@ pub fn Record.new(run: Run, entries: [Entry]) -> Record {
     created: run.created,
     signed: run.signed,
     setup: bench.setup,
-    coverage_factor: strength.coverage_factor,
+    coverage_factor: uncertainty.coverage_factor,
     standards: List.filled_by(bench.setup.targets.size, at => {
       Standard { target: bench.setup.targets[at].strength, solution: assessed.standards[at] }
     }),
@@ -185,10 +186,10 @@ pub fn Record.new(run: Run, entries: [Entry]) -> Record {
 fn Budget.new(setup: Setup, errors: Errors, used: [Size]) -> Budget {
   Budget {
     stock_percent: F64(setup.stock.uncertainty_percent),
-    fills_percent: expanded_percent(errors.fills),
+    fills_percent: expanded_percent(errors.fills_only_variance),
     pipettes: used.map(at => PipettePart {
       pipette: setup.pipettes[at].name,
-      percent: expanded_percent(strength.share_variance(errors.shares[at])),
+      percent: expanded_percent(uncertainty.share_variance(errors.shares[at])),
     }),
   }
 }

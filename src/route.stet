@@ -10,7 +10,7 @@ import ./aliquot { Aliquot, Need }
 import ./bench { stock }
 import ./draft { Dilution, Draft, Fill, Portion, Vessel }
 import ./setup { Milliliters, Setup, Target }
-import ./strength
+import ./uncertainty
 
 // Costs are counted in transfers. A standard costs as much as one more if its uncertainty, or its
 // distance from the target, takes up the whole tolerance.
@@ -112,7 +112,7 @@ pub fn search(setup: Setup, draft: Draft, goal: Goal) -> List<Route> {
   })
 
   max_variance = goal.target.max_uncertainty_percent.map(
-    limit => strength.variance_of(limit) * (1 + rounding)
+    limit => uncertainty.variance_of(limit) * (1 + rounding)
   ) else F64.infinity()
   finest = List<List<Stop>>.filled(slots.size, [])
   fills = List.filled_by(setup.flasks.size, at => Fill(setup, at))
@@ -163,7 +163,7 @@ fn Search.start_at(self, source: Size) -> Stop {
   if not @goal.target.has_limit() { return Stop { route, vessel } }
 
   errors = @draft.errors[source]
-  Stop { route, vessel: Vessel { ..vessel, variance: errors.total() }, shares: errors.shares }
+  Stop { route, vessel: Vessel { ..vessel, variance: errors.variance() }, shares: errors.shares }
 }
 
 // Offers a solution as it is, if it already meets the target.
@@ -208,7 +208,7 @@ fn Search.least_cost(self, stop: Stop, need: Need, flask: Size) -> F64 {
   largest = @setup.pipettes.max_by(it => it.max_ml) else panic("a setup has a pipette")
   stop.cost_after(need.low_ml, need.low_ml.units.ceil_div(largest.max_ml.units))
     + @filling_costs[flask]
-    + (@error_cost(strength.expanded_percent(stop.vessel.variance)) + @goal.flask_costs[flask])
+    + (@error_cost(uncertainty.expanded_percent(stop.vessel.variance)) + @goal.flask_costs[flask])
 }
 
 fn Search.each_meeting(self, need: Need, offer: fn(Aliquot)) {
@@ -297,11 +297,11 @@ fn Search.slot_for(self, vessel: Vessel, flask: Size) -> Size? {
 
 // The least that a route can cost in the end, if it goes through this vessel.
 fn Search.outlook(self, cost: F64, vessel: Vessel) -> F64 {
-  cost + transfer_cost + @error_cost(strength.expanded_percent(vessel.variance))
+  cost + transfer_cost + @error_cost(uncertainty.expanded_percent(vessel.variance))
 }
 
 fn Search.standard_cost(self, vessel: Vessel) -> F64 {
-  @error_cost(strength.expanded_percent(vessel.variance))
+  @error_cost(uncertainty.expanded_percent(vessel.variance))
     + @error_cost(@deviation_percent(vessel))
     + (vessel.flask.map(flask => @goal.flask_costs[flask]) else 0)
 }

@@ -1,57 +1,71 @@
 import random
-import ./bench { Draw, stock }
+import ./bench { stock }
 import ./random_setups { random_bench }
-import ./samples { bulb, by_bulbs, one_bulb, target_of }
-import ./setup { Flask }
+import ./samples { bench_from, branching_series, bulbs_for, tenfold }
 
-// Makes the same solutions for a target that has this limit.
-fn is_allowed(made: Bench, number: Size, limit: Limit) -> Bool {
-  target = target_of(1, limit)
-  var bench = Bench(Setup { ..made.setup, targets: [target] })
-  for solution in made.solutions { bench.apply(:transfer(solution.made_by else continue)) }
-  Uncertainties(bench).allow(bench, number, target)
+fn uncertainties(bench: Bench) -> List<Text> {
+  variances(bench).map(variance => expanded_percent(variance).to_fixed(3))
 }
 
-test "a limit is compared with the uncertainty that the record shows" (seed: Int) {
+// These figures were worked out apart from this code.
+test "uncertainty grows with each dilution" {
+  expect uncertainties(bench_from([stock, 1])) == ["0.200", "0.327", "0.529"]
+}
+
+test "filling past the mark adds uncertainty" {
+  var bench = bench_from([])
+  bench.apply(:transfer(Transfer { ..tenfold(bench, stock), filled_ml: 101 }))
+  expect uncertainties(bench)[1] == "1.294"
+}
+
+test "one pipette's errors add up, and different pipettes' are independent" {
+  var bench = bench_from([])
+  (ten, five) = (Draw { pipette: "10 mL", volume_ml: 10 }, Draw { pipette: "5 mL", volume_ml: 5 })
+  bench.apply(:transfer(Transfer { ..tenfold(bench, stock), draws: [ten, five, ten] }))
+  expect uncertainties(bench)[1] == "0.304"
+}
+
+test "a pipette's error repeats throughout a solution's ancestry" {
+  var bench = Bench(bulbs_for([1]))
+  for transfer in branching_series() { bench.apply(transfer) }
+  expect variances(bench).map(variance => expanded_percent(variance).to_fixed(4))
+    == ["0.2000", "0.3266", "0.5292", "0.7483", "0.4899", "0.6524"]
+}
+
+// One thing that can be wrong. A pipette is the same one, wherever it's used.
+type Fault = pipette(Pipette) | fill(solution: Size)
+
+// The part of the stock's strength that a solution really has, if the fault is this part of its
+// tolerance.
+fn dilution_with(bench: Bench, number: Size, fault: Fault, part: F64) -> F64 {
+  made = bench.solutions[number].made_by else return 1
+  var drawn_ml = F64(made.drawn_ml()), filled_ml = F64(made.filled_ml)
+  match fault {
+    :pipette(pipette) => for draw in made.draws {
+      if draw.pipette == pipette.name { drawn_ml += part * F64(pipette.tolerance_ml) }
+    }
+    :fill(solution) => if solution == number {
+      flask = bench.setup.flask(made.flask_ml) else panic("it was accepted")
+      filled_ml += part * (F64(flask.tolerance_ml) + (filled_ml - F64(flask.size_ml)).abs())
+    }
+  }
+
+  dilution_with(bench, made.source, fault, part) * drawn_ml / filled_ml
+}
+
+test "an uncertainty is what each fault in the glassware would do to the strength" (seed: Int) {
   var rng = random.new(seed)
   bench = random_bench(edit rng)
-  for number, variance in strength.variances(bench) {
-    percent = strength.expanded_percent(variance)
-    above = Percentage.from_float(percent + 1e-9, :ceiling) else panic("it fits")
-    below = Percentage.from_float(percent - 1e-9, :floor) else panic("it fits")
-    if above < 100 { expect is_allowed(bench, number, above) }
-    if below < 100 { expect not is_allowed(bench, number, below) }
+  faults =
+    bench.setup.pipettes.map(it => Fault.pipette(it)) + bench.numbers().map(it => Fault.fill(it))
+
+  for number, variance in variances(bench) {
+    from_glassware = faults.sum(fault => {
+      ratio = dilution_with(bench, number, fault, 1e-4) / dilution_with(bench, number, fault, -1e-4)
+      (ratio.ln() / 2e-4).powi(2) / 3
+    })
+
+    // The stock's 0.2% is two standard uncertainties.
+    expect (variance / (0.001.powi(2) + from_glassware) - 1).abs() < 1e-6
   }
-}
-
-test "an uncertainty that's equal to its limit is within it" {
-  var setup = one_bulb([target_of(100)])
-  setup.pipettes[0].tolerance_ml = 0.024
-  setup.flasks[0].tolerance_ml = 0.18
-  var bench = Bench(setup)
-  bench.apply(by_bulbs(1, stock, [10]))
-  expect is_allowed(bench, stock, 0.2) and not is_allowed(bench, stock, 0.199)
-  expect is_allowed(bench, 1, 0.4) and not is_allowed(bench, 1, 0.399)
-}
-
-test "an uncertainty is over its limit even by less than a float can show" {
-  var setup = Setup {
-    ..one_bulb([target_of(0.1)]),
-    pipettes: [bulb("perfect", 10, 0)],
-    flasks: [Flask { size_ml: 100_000, count: 1, tolerance_ml: 0.0001 }],
-  }
-
-  setup.stock.uncertainty_percent = 50
-  var bench = Bench(setup)
-  draws: List<Draw> = [Draw { pipette: "perfect", volume_ml: 10 }]
-  bench.apply(:transfer(Transfer {
-    solution: 1,
-    source: stock,
-    draws,
-    flask_ml: 100_000,
-    filled_ml: 100_000,
-  }))
-
-  expect strength.expanded_percent(strength.variances(bench)[1]) == 50
-  expect not is_allowed(bench, 1, 50)
 }
