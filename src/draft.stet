@@ -11,23 +11,14 @@ pub data Dilution { aliquot: Aliquot, flask: Size }
 
 pub data Vessel {
   strength: F64,
-  variance: F64,
   spare_ml: Milliliters,  // what may still be drawn from it
   flask: Size?,           // the flask that pouring it away would free, unless it's a standard
 }
 
-// What an aliquot draws from a vessel, whichever flask it goes into.
-pub data Portion { solute: F64, variance: F64 }
-
-pub fn Vessel.portion(self, setup: Setup, measured: Aliquot) -> Portion {
-  Portion {
-    solute: @strength * F64(measured.volume_ml),
-    variance: @variance + measured.variance(setup.pipettes),
-  }
-}
+pub fn Vessel.solute_in(self, volume_ml: Milliliters) -> F64 { @strength * F64(volume_ml) }
 
 // Filling a flask to its mark, whatever was put in it.
-pub type Fill { flask: Size, size_ml: Milliliters, volume: F64, variance: F64 }
+pub type Fill { flask: Size, size_ml: Milliliters, volume: F64, pub readonly variance: F64 }
 
 pub fn Fill.new(setup: Setup, flask: Size) -> Fill {
   (size_ml, tolerance_ml) = (setup.flasks[flask].size_ml, setup.flasks[flask].tolerance_ml)
@@ -35,23 +26,15 @@ pub fn Fill.new(setup: Setup, flask: Size) -> Fill {
   Fill { flask, size_ml, volume: F64(size_ml), variance }
 }
 
-pub fn Portion.diluted(self, fill: Fill) -> Vessel {
-  Vessel {
-    strength: @solute / fill.volume,
-    variance: @variance + fill.variance,
-    spare_ml: fill.size_ml,
-    flask: fill.flask,
-  }
-}
-
-pub fn Vessel.diluted(self, setup: Setup, dilution: Dilution) -> Vessel {
-  @portion(setup, dilution.aliquot).diluted(Fill(setup, dilution.flask))
+pub fn Fill.vessel_with(self, solute: F64) -> Vessel {
+  Vessel { strength: solute / @volume, spare_ml: @size_ml, flask: @flask }
 }
 
 pub type Draft {
   pub readonly steps: List<Action> = [],
-  pub readonly vessels: List<Vessel>,  // by solution
-  pub readonly errors: List<Errors>,   // the same, by the record's formula
+  pub readonly vessels: List<Vessel>,       // by solution
+  pub readonly rough_variances: List<F64>,  // the same, for targets without a limit
+  pub readonly errors: List<Errors>,        // the same, for targets with one
   pub readonly clean_flasks: List<Int>,
   pub readonly usable_flasks: List<Int>,  // those that are clean, or that could be rinsed
 }
@@ -59,9 +42,9 @@ pub type Draft {
 pub fn Draft.new(bench: Bench, assessed: Assessment) -> Draft {
   flasks = bench.setup.flasks
   counts = flasks.map(flask => Int(flask.count))
-  variances = uncertainty.rough_variances(bench)
   var draft = Draft {
     vessels: [],
+    rough_variances: uncertainty.rough_variances(bench),
     errors: uncertainty.errors(bench),
     clean_flasks: counts,
     usable_flasks: counts,
@@ -73,7 +56,6 @@ pub fn Draft.new(bench: Bench, assessed: Assessment) -> Draft {
     is_trusted = not solution.is_rejected and not assessed.diagnosis.in_doubt[number]
     draft.vessels.push(Vessel {
       strength: assessed.strengths[number].to_float(),
-      variance: variances[number],
       spare_ml: if is_trusted { solution.left_ml } else { 0 },
       flask,
     })
@@ -104,13 +86,16 @@ pub fn Draft.dilute(edit self, setup: Setup, source: Size, dilution: Dilution) -
   @clean_flasks[dilution.flask] -= 1
 
   solution = @vessels.size
-  @vessels.push(@vessels[source].diluted(setup, dilution))
+  fill = Fill(setup, dilution.flask)
+  @vessels.push(fill.vessel_with(@vessels[source].solute_in(dilution.aliquot.volume_ml)))
   @vessels[source].spare_ml -= dilution.aliquot.volume_ml
   if @vessels[source].spare_ml == 0 { @empty(source) }
 
   flask_ml = setup.flasks[dilution.flask].size_ml
   draws = dilution.aliquot.draws(setup.pipettes)
   transfer = Transfer { solution, source, draws, flask_ml, filled_ml: flask_ml }
+  pipetting = dilution.aliquot.variance(setup.pipettes)
+  @rough_variances.push(@rough_variances[source] + pipetting + fill.variance)
   @errors.push(@errors[source].after(setup, transfer))
   @steps.push(:transfer(transfer))
   solution
@@ -121,7 +106,7 @@ fn Draft.rinse_one(edit self, flask: Size, source: Size) {
   var candidates = List<(Size, F64)>()
   for number, vessel in @vessels {
     if vessel.flask == flask and number != source {
-      candidates.push((number, vessel.strength * F64(vessel.spare_ml)))
+      candidates.push((number, vessel.solute_in(vessel.spare_ml)))
     }
   }
 

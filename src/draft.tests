@@ -26,6 +26,8 @@ test "a draft's picture matches the bench after its steps" {
   _ = draft.dilute(lead(), stock, tenfold())
   for step in draft.steps { bench.apply(step) }
   expect draft.vessels == draft_of(bench).vessels
+  expect draft.rough_variances == draft_of(bench).rough_variances
+  expect draft.errors == draft_of(bench).errors
 }
 
 test "with no clean flask, the poorest solution is poured away, but not the source or a standard" {

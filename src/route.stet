@@ -8,7 +8,7 @@
 // The cheapest way into a band may leave too little to spare, so it follows the most certain too.
 import ./aliquot { Aliquot, Need }
 import ./bench { stock }
-import ./draft { Dilution, Draft, Fill, Portion, Vessel }
+import ./draft { Dilution, Draft, Fill, Vessel }
 import ./setup { Milliliters, Setup, Target }
 import ./uncertainty
 
@@ -47,17 +47,43 @@ pub data Goal {
   takes_care: Bool = false,
 }
 
-// A solution that a route leads to. Each pipette's `shares` are only tracked under a limit.
-data Stop { route: Route, vessel: Vessel, shares: List<F64>? = none }
+// How a search works out variances. The rough formula takes each transfer to be independent. The
+// full one is the record's, in which a pipette repeats its error, so it needs the shares so far.
+type Formula = rough | full(shares: List<F64>)
+
+// What an aliquot adds by using a pipette again.
+fn Formula.repeat_variance(self, setup: Setup, measured: Aliquot) -> F64 {
+  match self {
+    :rough => 0
+    :full(shares) => measured.repeat_variance(setup.pipettes, shares)
+  }
+}
+
+fn Formula.after(self, setup: Setup, measured: Aliquot) -> Formula {
+  match self {
+    :rough => :rough
+    :full(shares) => :full(measured.added_to(setup.pipettes, shares))
+  }
+}
+
+// A solution that a route leads to, and its variance by that formula.
+data Stop { route: Route, vessel: Vessel, formula: Formula, variance: F64 }
 
 // An aliquot from a stop, and the route's cost so far. It's worked out once for all of the flasks.
-data Drawn { aliquot: Aliquot, portion: Portion, repeat_variance: F64, cost: F64 }
+data Drawn {
+  aliquot: Aliquot,
+  solute: F64,
+  independent_variance: F64,  // the source's and the aliquot's own
+  repeat_variance: F64,
+  cost: F64,
+}
 
 fn Stop.draw(self, setup: Setup, measured: Aliquot) -> Drawn {
   Drawn {
     aliquot: measured,
-    portion: @vessel.portion(setup, measured),
-    repeat_variance: @shares.map(shares => measured.repeat_variance(setup.pipettes, shares)) else 0,
+    solute: @vessel.solute_in(measured.volume_ml),
+    independent_variance: @variance + measured.variance(setup.pipettes),
+    repeat_variance: @formula.repeat_variance(setup, measured),
     cost: @cost_after(measured.volume_ml, measured.draw_count),
   }
 }
@@ -69,18 +95,9 @@ fn Stop.cost_after(self, volume_ml: Milliliters, draw_count: Int) -> F64 {
     + whole_source_cost * F64(volume_ml) / F64(@vessel.spare_ml)
 }
 
-fn Drawn.diluted(self, fill: Fill) -> Vessel {
-  var vessel = @portion.diluted(fill)
-  vessel.variance += @repeat_variance
-  vessel
-}
-
-fn Stop.extended(self, setup: Setup, dilution: Dilution, vessel: Vessel, cost: F64) -> Stop {
-  Stop {
-    route: @route.extended(dilution, cost),
-    vessel,
-    shares: @shares.map(shares => dilution.aliquot.added_to(setup.pipettes, shares)),
-  }
+// The order of this sum can decide a tie between routes.
+fn Drawn.variance_after(self, fill: Fill) -> F64 {
+  @independent_variance + fill.variance + @repeat_variance
 }
 
 type Search {
@@ -132,7 +149,7 @@ pub fn search(setup: Setup, draft: Draft, goal: Goal) -> List<Route> {
 
   for source in 0..draft.vessels.size {
     start = it.start_at(source)
-    if start.vessel.spare_ml == 0 or start.vessel.variance > max_variance { continue }
+    if start.vessel.spare_ml == 0 or start.variance > max_variance { continue }
     it.adopt(start)
     it.finish_from(start)
     it.go_on_from(start)
@@ -160,23 +177,36 @@ fn band_count(setup: Setup) -> Size {
 
 fn Search.start_at(self, source: Size) -> Stop {
   (route, vessel) = (Route { source }, @draft.vessels[source])
-  if not @goal.target.has_limit() { return Stop { route, vessel } }
+  if not @goal.target.has_limit() {
+    return Stop { route, vessel, formula: :rough, variance: @draft.rough_variances[source] }
+  }
 
   errors = @draft.errors[source]
-  Stop { route, vessel: Vessel { ..vessel, variance: errors.variance() }, shares: errors.shares }
+  Stop { route, vessel, formula: :full(errors.shares), variance: errors.variance() }
+}
+
+// Returns what's made by filling this flask with what was drawn from `stop`.
+fn Search.next_stop(self, stop: Stop, drawn: Drawn, flask: Size) -> Stop {
+  cost = drawn.cost + @filling_costs[flask]
+  Stop {
+    route: stop.route.extended(Dilution { aliquot: drawn.aliquot, flask }, cost),
+    vessel: @fills[flask].vessel_with(drawn.solute),
+    formula: stop.formula.after(@setup, drawn.aliquot),
+    variance: drawn.variance_after(@fills[flask]),
+  }
 }
 
 // Offers a solution as it is, if it already meets the target.
 fn Search.adopt(edit self, stop: Stop) {
   is_near = @deviation_percent(stop.vessel) <= F64(@setup.target_tolerance_percent) + 100 * rounding
   if is_near and stop.vessel.spare_ml >= @goal.target.volume_ml {
-    @keep(Route { ..stop.route, cost: @standard_cost(stop.vessel) })
+    @keep(Route { ..stop.route, cost: @standard_cost(stop.vessel, stop.variance) })
   }
 }
 
 // Offers each way to reach the target with one more transfer.
 fn Search.finish_from(edit self, stop: Stop) {
-  if not @would_keep(@outlook(stop.route.cost, stop.vessel)) { return }
+  if not @would_keep(@outlook(stop.route.cost, stop.variance)) { return }
 
   setup = @setup
   for at, flask in setup.flasks {
@@ -190,9 +220,10 @@ fn Search.finish_from(edit self, stop: Stop) {
     var best: (Dilution, F64)? = none
     @each_meeting(need, measured => {
       drawn = stop.draw(setup, measured)
-      vessel = drawn.diluted(@fills[at])
-      if vessel.variance > @max_variance { return }
-      cost = drawn.cost + @filling_costs[at] + @standard_cost(vessel)
+      variance = drawn.variance_after(@fills[at])
+      if variance > @max_variance { return }
+      vessel = @fills[at].vessel_with(drawn.solute)
+      cost = drawn.cost + @filling_costs[at] + @standard_cost(vessel, variance)
       if cost < (best?.1 else F64.infinity()) {
         best = (Dilution { aliquot: measured, flask: at }, cost)
       }
@@ -208,7 +239,7 @@ fn Search.least_cost(self, stop: Stop, need: Need, flask: Size) -> F64 {
   largest = @setup.pipettes.max_by(it => it.max_ml) else panic("a setup has a pipette")
   stop.cost_after(need.low_ml, need.low_ml.units.ceil_div(largest.max_ml.units))
     + @filling_costs[flask]
-    + (@error_cost(uncertainty.expanded_percent(stop.vessel.variance)) + @goal.flask_costs[flask])
+    + (@error_cost(uncertainty.expanded_percent(stop.variance)) + @goal.flask_costs[flask])
 }
 
 fn Search.each_meeting(self, need: Need, offer: fn(Aliquot)) {
@@ -241,7 +272,7 @@ fn milliliters(amount: F64, way: Round) -> Milliliters {
 // Tries each handy dilution as an intermediate.
 fn Search.go_on_from(edit self, stop: Stop) {
   if stop.route.dilutions.size + 2 > max_dilutions { return }
-  if not @would_keep(@outlook(stop.route.cost + transfer_cost, stop.vessel)) { return }
+  if not @would_keep(@outlook(stop.route.cost + transfer_cost, stop.variance)) { return }
 
   setup = @setup
   choices = @handy.map(measured => stop.draw(setup, measured))
@@ -249,35 +280,34 @@ fn Search.go_on_from(edit self, stop: Stop) {
     if not @draft.has_flask_for(stop.vessel, at) { continue }
     for drawn in choices {
       if drawn.aliquot.volume_ml > min(stop.vessel.spare_ml, flask.size_ml) { continue }
-      vessel = drawn.diluted(@fills[at])
-      if vessel.variance > @max_variance { continue }
-      slot = @slot_for(vessel, at) else continue
-      dilution = Dilution { aliquot: drawn.aliquot, flask: at }
+      variance = drawn.variance_after(@fills[at])
+      if variance > @max_variance { continue }
+      slot = @slot_for(@fills[at].vessel_with(drawn.solute), at) else continue
       cost = drawn.cost + @filling_costs[at]
-      if @goal.target.has_limit() and @is_among_finest(slot, vessel) {
-        @keep_among_finest(slot, stop.extended(setup, dilution, vessel, cost))
+      if @goal.target.has_limit() and @is_among_finest(slot, variance) {
+        @keep_among_finest(slot, @next_stop(stop, drawn, at))
       }
 
       if @slots[slot] is some(rival)
-          and @outlook(rival.route.cost, rival.vessel) <= @outlook(cost, vessel) {
+          and @outlook(rival.route.cost, rival.variance) <= @outlook(cost, variance) {
         continue
       }
 
-      @slots[slot] = stop.extended(setup, dilution, vessel, cost)
+      @slots[slot] = @next_stop(stop, drawn, at)
     }
   }
 }
 
 // The same dilutions in another order give the same variance, and one of them is enough.
-fn Search.is_among_finest(self, slot: Size, vessel: Vessel) -> Bool {
+fn Search.is_among_finest(self, slot: Size, variance: F64) -> Bool {
   rivals = @finest[slot]
-  (rivals.size < finest_per_slot or vessel.variance < rivals[rivals.size - 1].vessel.variance)
-    and rivals.all(it => (it.vessel.variance - vessel.variance).abs() > rounding * vessel.variance)
+  (rivals.size < finest_per_slot or variance < rivals[rivals.size - 1].variance)
+    and rivals.all(it => (it.variance - variance).abs() > rounding * variance)
 }
 
 fn Search.keep_among_finest(edit self, slot: Size, take stop: Stop) {
   edit rivals = @finest[slot]
-  rivals.insert(rivals.partition_point(it => it.vessel.variance <= stop.vessel.variance), stop)
+  rivals.insert(rivals.partition_point(it => it.variance <= stop.variance), stop)
   rivals.truncate(finest_per_slot)
 }
 
@@ -295,13 +325,13 @@ fn Search.slot_for(self, vessel: Vessel, flask: Size) -> Size? {
   2 * (depth * F64(bands)).to_int_clamped(0, bands - 1) + if is_in_the_way { 1 } else { 0 }
 }
 
-// The least that a route can cost in the end, if it goes through this vessel.
-fn Search.outlook(self, cost: F64, vessel: Vessel) -> F64 {
-  cost + transfer_cost + @error_cost(uncertainty.expanded_percent(vessel.variance))
+// The least that a route can cost in the end, if it goes through a solution with this variance.
+fn Search.outlook(self, cost: F64, variance: F64) -> F64 {
+  cost + transfer_cost + @error_cost(uncertainty.expanded_percent(variance))
 }
 
-fn Search.standard_cost(self, vessel: Vessel) -> F64 {
-  @error_cost(uncertainty.expanded_percent(vessel.variance))
+fn Search.standard_cost(self, vessel: Vessel, variance: F64) -> F64 {
+  @error_cost(uncertainty.expanded_percent(variance))
     + @error_cost(@deviation_percent(vessel))
     + (vessel.flask.map(flask => @goal.flask_costs[flask]) else 0)
 }
