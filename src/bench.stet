@@ -35,18 +35,17 @@ pub data Reading { solution: Size, strength: Measured }
 
 pub data Rejection { solution: Size, reason: Name }
 
-// The amounts that should have been typed in the transfer that made `solution`.
-pub data Correction { solution: Size, draws: Draws, filled_ml: PositiveVolume, reason: Name }
-
 pub type Action =
   | transfer(Transfer)
   | spill(Spill)
   | discard(Discard)
   | reading(Reading)
   | reject(Rejection)
-  | correct(Correction)
 
 pub Action is Json { tag = :member("action") }
+
+// Corrections were once actions too. No saved plan has one, since it couldn't have been rehearsed.
+pub Action is store.Row { removed = ["correct"] }
 
 pub type Refusal =
   | unknown_solution
@@ -150,7 +149,6 @@ pub fn Bench.apply(edit self, action: Action) {
       @solutions[reading.solution].reading = reading.strength
     }
     :reject(rejection) => @reject(rejection.solution)
-    :correct(_) => panic("a correction goes through history.apply")
   }
 }
 

@@ -15,7 +15,6 @@ pub spec fn allows(bench: Bench, action: Action) -> Bool {
     :discard(discard) => is_usable(bench, discard.solution)
     :reading(reading) => is_usable(bench, reading.solution)
     :reject(rejection) => is_usable(bench, rejection.solution)
-    :correct(_) => false  // It takes the run's history.
   }
 }
 

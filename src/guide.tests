@@ -1,10 +1,12 @@
 import random
-import ./bench { Bench, Correction, Discard, Spill }
+import ./bench { Bench, Discard, Spill }
+import ./change { Correction, EntryAction }
 import ./planner
 import ./random_setups { cramped_setup, feasible_setup, pick }
 import ./samples {
-  bench_from, bulb, bulbs_for, by_bulbs, correction, dilution, expect_each_step_needed, flasks_of,
-  lead, lead_for, one_bulb, overfill, reading, rejection, stamp, target_of, tenfold,
+  bench_from, bulb, bulbs_for, by_bulbs, correction, dilution, entered, expect_each_step_needed,
+  flasks_of, lead, lead_for, one_bulb, overfill, reading, record_all, rejection, stamp, target_of,
+  tenfold,
 }
 import ./search
 import ./setup { Concentration, FlaskCount, Pipette, Setup, Target }
@@ -22,8 +24,8 @@ test "an instruction names each pipette once" {
 
 test "each target shows how far it has got" {
   var run = Run("Lead", lead_for([2000, 200, 100, 50]), stamp())
-  for _ in 0..2 { run.record(copy run.plan.steps[0]) }
-  run.record(reading(1, 200))
+  for _ in 0..2 { run.record(:act(run.plan.steps[0])) }
+  run.record(:act(reading(1, 200)))
   expect Guide("id", run).targets.map(target => (target.progress, target.solution))
     == [(:no_plan_found, none), (:confirmed, 1), (:awaiting_reading, 2), (:planned, none)]
 }
@@ -35,31 +37,28 @@ test "a target isn't shown as confirmed if the steps use its standard up for goo
   setup.targets[0].volume_ml = 100
 
   var run = Run("Lead", setup, stamp())
-  run.record(:transfer(tenfold(run.bench, stock)))
-  run.record(reading(1, 100))
+  run.record(:act(:transfer(tenfold(run.bench, stock))))
+  run.record(:act(reading(1, 100)))
   expect Guide("id", run).targets.map(it => it.progress) == [:no_plan_found, :planned, :planned]
 }
 
 test "a suspect is only to be poured away if it's still in doubt after its advice" {
   var run = Run("Lead", bulbs_for([100], flasks: 1), stamp())
-  for entry in [by_bulbs(1, stock, [10]), reading(1, 80)] { run.record(entry) }
+  record_all(edit run, [by_bulbs(1, stock, [10]), reading(1, 80)])
   expect Guide("id", run).steps[0] == Step {
     instruction: "Solution 1 is in doubt. Follow the advice on the suspects first. "
       + "If it's still in doubt, pour it away, and rinse its flask.",
     entry: :discard(Discard { solution: 1 }),
   }
 
-  run.record(reading(1, 100))
+  run.record(:act(reading(1, 100)))
   expect Guide("id", run).steps == [] and Guide("id", run).targets[0].progress is :confirmed
 }
 
 test "an empty flask is just rinsed, even if what it held is in doubt" {
   var run = Run("Lead", bulbs_for([10, 100], flasks: 2), stamp())
-  for entry in [by_bulbs(1, stock, [10]), by_bulbs(2, 1, [10]), reading(1, 80)] {
-    run.record(entry)
-  }
-
-  run.record(:spill(Spill { solution: 1, left_ml: 0 }))
+  record_all(edit run, [by_bulbs(1, stock, [10]), by_bulbs(2, 1, [10]), reading(1, 80)])
+  run.record(:act(:spill(Spill { solution: 1, left_ml: 0 })))
   discards = Guide("id", run).steps.filter(step => step.entry is :discard(_))
   expect discards.map(step => step.instruction.cut('.').0)
     == ["Pour away solution 1, and rinse its flask", "Solution 2 is in doubt"]
@@ -77,8 +76,8 @@ test "the guide lists no more transfers than the run has room for" {
 
   var run = Run("Lead", setup, stamp())
   for solution in 1..=200 {
-    run.record(by_bulbs(solution, stock, [5]))
-    run.record(:discard(Discard { solution }))
+    run.record(:act(by_bulbs(solution, stock, [5])))
+    run.record(:act(:discard(Discard { solution })))
     match solution {
       199 => expect outlook(run) == (1, [:planned, :no_plan_found])
       200 => expect outlook(run) == (0, [:no_plan_found, :no_plan_found])
@@ -90,9 +89,9 @@ test "the guide lists no more transfers than the run has room for" {
 test "the guide lists no more steps than the run has entries left" {
   set_time_limit(120s)
   var run = Run("Lead", bulbs_for([100, 10]), stamp())
-  for _ in 0..1999 { run.record(reading(stock, 1000)) }
+  for _ in 0..1999 { run.record(:act(reading(stock, 1000))) }
   expect outlook(run) == (1, [:planned, :no_plan_found])
-  run.record(Guide("id", run).steps[0].entry)
+  run.record(:act(Guide("id", run).steps[0].entry))
   expect outlook(run) == (0, [:awaiting_reading, :no_plan_found])
 }
 
@@ -177,7 +176,7 @@ fn expect_sound_guide(start: Run) {
   for done, step in guide.steps {
     if step.entry is :transfer(transfer) { expect_sensible(run, transfer) }
     expect_fair_warning(run, step)
-    expect run.record(step.entry) succeeds
+    expect run.record(:act(step.entry)) succeeds
     if Guide("id", run).steps != guide.steps[done + 1..]
         and run.plan.missed.size >= start.plan.missed.size {
       kept_its_steps = false
@@ -209,7 +208,7 @@ test "the guide can be followed to its end after each of many mixed entries" (se
   set_time_limit(480s)
   var rng = random.new(seed), run = Run("Lead", feasible_setup(seed) else return, stamp())
   for _ in 0..40 {
-    run.record(random_entry(edit rng, run)) catch _ { continue }
+    run.record(:act(random_entry(edit rng, run))) catch _ { continue }
     expect_sound_guide(run)
   }
 }
@@ -219,7 +218,7 @@ test "so can one whose targets have tight limits" (seed: Int) {
   setup = feasible_setup(seed, has_limits: true) else return
   var rng = random.new(seed), run = Run("Lead", setup, stamp())
   for _ in 0..20 {
-    run.record(random_entry(edit rng, run)) catch _ { continue }
+    run.record(:act(random_entry(edit rng, run))) catch _ { continue }
     expect_sound_guide(run)
   }
 }
@@ -241,7 +240,7 @@ fn random_correction(edit rng: random.Rng, run: Run) -> Correction? {
 fn typed_afresh(setup: Setup, actions: [Action]) -> Run? {
   var run = Run("Lead", setup, stamp())
   for action in actions {
-    run.record(action) catch _ { return none }
+    run.record(:act(action)) catch _ { return none }
   }
 
   run
@@ -274,12 +273,12 @@ test "whichever fill is mistyped and corrected, the steps are as good as fresh o
       typo = Transfer { ..made, filled_ml: made.flask_ml + made.flask_ml.div(20, :floor) }
       fix = Correction { ..correction(made.solution, [10], made.flask_ml), draws: made.draws }
       var mistyped = copy run
-      mistyped.record(:transfer(typo))
-      mistyped.record(:correct(fix), recorded + [:transfer(typo)])
+      mistyped.record(:act(:transfer(typo)))
+      mistyped.record(:correct(fix, entered(recorded + [:transfer(typo)])))
       expect_as_good_as_fresh(mistyped)
     }
 
-    run.record(step)
+    run.record(:act(step))
     recorded.push(step)
   }
 }
@@ -288,11 +287,11 @@ test "a run with corrections has the record of one that was typed right at first
   set_time_limit(480s)
   setup = feasible_setup(seed, has_limits: seed % 4 == 0) else return
   var rng = random.new(seed), run = Run("Lead", setup, stamp())
-  var recorded = List<Action>(), right = List<Action>()
+  var recorded = List<EntryAction>(), right = List<Action>()
   for _ in 0..12 {
     action = random_entry(edit rng, run)
-    run.record(action) catch _ { continue }
-    recorded.push(action)
+    run.record(:act(action)) catch _ { continue }
+    recorded += entered([action])
     right.push(action)
 
     fix = random_correction(edit rng, run) else continue
@@ -303,7 +302,7 @@ test "a run with corrections has the record of one that was typed right at first
     })
 
     twin = typed_afresh(setup, retyped)
-    run.record(:correct(fix), recorded) catch _ {
+    run.record(:correct(fix, recorded)) catch _ {
       expect twin is none or run.bench.solutions[fix.solution].is_rejected
       continue
     }
@@ -330,12 +329,12 @@ test "whatever is drawn by mistake, each solution in the steps is a source or a 
       for volume_ml in [pipette.min_ml, pipette.max_ml] {
         var slipped = copy run
         draws: List<Draw> = [Draw { pipette: pipette.name, volume_ml }]
-        slipped.record(:transfer(Transfer { ..planned, draws }))
+        slipped.record(:act(:transfer(Transfer { ..planned, draws })))
         expect_each_step_needed(slipped)
       }
     }
 
-    run.record(:transfer(copy planned))
+    run.record(:act(:transfer(copy planned)))
   }
 }
 
@@ -355,7 +354,7 @@ fn run_for(targets: [Target], others: List<Pipette> = []) -> Run {
 }
 
 fn follow_steps(edit run: Run) {
-  for step in Guide("id", run).steps { run.record(step.entry) }
+  for step in Guide("id", run).steps { run.record(:act(step.entry)) }
 }
 
 test "the guide shows what each step will make, and each target's standard" {
@@ -371,7 +370,7 @@ test "a standard that's to be used up isn't the one that its target expects" {
   var setup = one_bulb([Target { strength: 100, volume_ml: 100 }, target_of(1)])
   setup.flasks[0].count = 2
   var run = Run("Lead", setup, stamp())
-  run.record(by_bulbs(1, stock, [10]))
+  run.record(:act(by_bulbs(1, stock, [10])))
   expect Guide("id", run).targets[0].solution == 1
   expect target_figures(run) == ["awaiting_reading 4: 100 ± 0.3266%", "planned 3: 1 ± 0.7483%"]
   expect step_figures(run)
@@ -406,7 +405,7 @@ test "a second pipette is used so that the first one's error doesn't repeat" {
 test "an overfilled intermediate is only used if the limit can bear it" {
   limit: Limit = each(1, 0.6)
   var run = run_for([target_of(10, limit)])
-  run.record(overfill())
+  run.record(:act(overfill()))
   expect Guide("id", run).targets[0].too_uncertain == []
   if limit == 1 {
     expect run.plan.steps == [by_bulbs(2, 1, [10])]
@@ -421,13 +420,13 @@ test "a solution that's too uncertain may be drawn from, or poured away" {
   var setup = one_bulb([target_of(100, limit: 0.5), target_of(10)])
   setup.stock.volume_ml = 10
   var short_of_stock = Run("Lead", setup, stamp())
-  short_of_stock.record(overfill())
+  short_of_stock.record(:act(overfill()))
   expect short_of_stock.plan.steps == [by_bulbs(2, 1, [10])]
 
   setup = one_bulb([target_of(100, limit: 0.5)])
   setup.flasks[0].count = 1
   var short_of_flasks = Run("Lead", setup, stamp())
-  short_of_flasks.record(overfill())
+  short_of_flasks.record(:act(overfill()))
   expect short_of_flasks.plan.steps == [:discard(Discard { solution: 1 }), by_bulbs(2, stock, [10])]
 }
 
@@ -454,18 +453,15 @@ fn suspects(run: Run) -> List<Text> {
 
 test "an old slip doesn't let the stock hide the parent that's at fault" {
   var run = run_for([target_of(10), target_of(5)], [bulb("5 mL", 5, 0.015)])
-  for entry in [by_bulbs(1, stock, [10]), reading(1, 80), rejection(1)] { run.record(entry) }
-  for entry in [by_bulbs(2, stock, [10]), by_bulbs(3, 2, [10]), by_bulbs(4, 2, [5])] {
-    run.record(entry)
-  }
-
-  run.record(reading(3, 8))
+  record_all(edit run, [by_bulbs(1, stock, [10]), reading(1, 80), rejection(1)])
+  record_all(edit run, [by_bulbs(2, stock, [10]), by_bulbs(3, 2, [10]), by_bulbs(4, 2, [5])])
+  run.record(:act(reading(3, 8)))
   expect suspects(run)
     == ["0: shared_parent, explains [1, 3], or []", "3: own_reading, explains [3], or [2, 0]"]
-  run.record(reading(4, 4))
+  run.record(:act(reading(4, 4)))
   expect suspects(run)
     == ["0: shared_parent, explains [1, 3, 4], or []", "2: shared_parent, explains [3, 4], or [0]"]
-  run.record(reading(stock, 800))
+  run.record(:act(reading(stock, 800)))
   expect suspects(run) == ["0: own_reading, explains [0, 1, 3, 4], or []"]
 }
 
@@ -473,12 +469,9 @@ test "nothing is made for a target that an overfill has put out of reach" {
   var setup = one_bulb([target_of(50), Target { strength: 10, volume_ml: 100 }])
   setup.flasks = [flasks_of(4, 50), flasks_of(3, 250), flasks_of(1, 25)]
   var run = Run("Lead", setup, stamp())
-  for entry in [dilution(1, stock, 30, 50), dilution(2, 1, 20, 25), dilution(3, 2, 20, 50)] {
-    run.record(entry)
-  }
-
-  run.record(:discard(Discard { solution: 2 }))
-  run.record(dilution(4, 3, 20, 25, filled_ml: 25.125))
+  record_all(edit run, [dilution(1, stock, 30, 50), dilution(2, 1, 20, 25), dilution(3, 2, 20, 50)])
+  run.record(:act(:discard(Discard { solution: 2 })))
+  run.record(:act(dilution(4, 3, 20, 25, filled_ml: 25.125)))
   expect Guide("id", run).targets[1].progress is :planned
   expect_each_step_needed(run)
 }
@@ -486,8 +479,8 @@ test "nothing is made for a target that an overfill has put out of reach" {
 // Ten mg/L is wanted, and both bulbs are at hand. The last entry's fill is corrected to 100 mL.
 fn corrected_run(entries: [Action], flasks: FlaskCount) -> Run {
   var run = Run("Lead", Setup { ..bulbs_for([10], flasks), target_tolerance_percent: 2 }, stamp())
-  for entry in entries { run.record(entry) }
-  run.record(:correct(correction(entries.size, [10])), entries)
+  record_all(edit run, entries)
+  run.record(:correct(correction(entries.size, [10]), entered(entries)))
   run
 }
 
@@ -527,9 +520,9 @@ test "an unread standard is given up before a confirmed one" {
   setup.flasks = [flasks_of(2, 50), flasks_of(4, 25)]
   var run = Run("Lead", setup, stamp())
   entries = [dilution(1, stock, 5, 50), dilution(2, 1, 5, 50, filled_ml: 52.5)]
-  for entry in entries { run.record(entry) }
-  run.record(:correct(correction(2, [5], 50)), entries)
-  run.record(reading(2, 10))
+  record_all(edit run, entries)
+  run.record(:correct(correction(2, [5], 50), entered(entries)))
+  run.record(:act(reading(2, 10)))
   expect_confirmed_and_kept(run, target: 0, solution: 2)
 }
 
@@ -540,7 +533,7 @@ test "a confirmed standard is kept if the wider search can plan around it" {
   setup.stock.volume_ml = 25
   setup.flasks = [flasks_of(6, 250), flasks_of(2, 100), flasks_of(1, 25)]
   var run = Run("Lead", setup, stamp())
-  for entry in [dilution(1, stock, 10, 100), reading(1, 100)] { run.record(entry) }
+  record_all(edit run, [dilution(1, stock, 10, 100), reading(1, 100)])
   expect_confirmed_and_kept(run, target: 1, solution: 1)
 }
 
@@ -567,10 +560,10 @@ test "with few flasks, no confirmed standard is used up that could be planned ar
 
     // The technician leaves one target until last, and reads most of the other standards.
     others = run.bench.with_targets(run.bench.setup.targets[1..])
-    for step in planner.plan(others).steps { run.record(step) }
+    record_all(edit run, planner.plan(others).steps)
     for standard in assess(run.bench).standards.filter_map(it => it) {
       if rng.below(4) == 0 { continue }
-      run.record(passing_reading(run, standard))
+      run.record(:act(passing_reading(run, standard)))
       expect_only_needed_losses(run)
     }
   }

@@ -1,12 +1,16 @@
 import sim
 import tasks
 import ./bench { Discard, Spill }
-import ./samples { bulbs_for, by_bulbs, correction, reading, rejection }
+import ./samples { bulbs_for, by_bulbs, correction, entered, reading, rejection }
 import ./setup { FlaskCount, Volume }
 
 fn left_after(earlier: [Action], fix: Correction, flasks: FlaskCount = 6) -> List<Volume> {
+  left_after_entries(entered(earlier) + [:correct(fix)], flasks)
+}
+
+fn left_after_entries(entries: [EntryAction], flasks: FlaskCount = 6) -> List<Volume> {
   var bench = Bench(bulbs_for([10], flasks))
-  for at, action in earlier + [:correct(fix)] { apply(edit bench, action, earlier[..at]) }
+  for at, entry in entries { apply(edit bench, Change(entry, () => copy entries[..at])) }
   bench.solutions.map(it => it.left_ml)
 }
 
@@ -22,9 +26,10 @@ test "a correction changes what's left of the solution and of its source" {
 }
 
 test "the latest correction of each solution counts" {
-  earlier = two_steps() + [:correct(correction(1, [5], 105)), :correct(correction(2, [5], 99))]
-  expect left_after(earlier, correction(1, [10, 10], 101)) == [80, 96, 99]
-  expect left_after(earlier, correction(1, [5], 105)) == [95, 100, 99]
+  earlier =
+    entered(two_steps()) + [:correct(correction(1, [5], 105)), :correct(correction(2, [5], 99))]
+  expect left_after_entries(earlier + [:correct(correction(1, [10, 10], 101))]) == [80, 96, 99]
+  expect left_after_entries(earlier + [:correct(correction(1, [5], 105))]) == [95, 100, 99]
 }
 
 test "what a later spill or discard left stays as it was" {
@@ -72,8 +77,9 @@ test "a correction can't leave liquid in a flask that was used again" {
 }
 
 test "the first entry in the way is named, and earlier corrections count as entries" {
-  earlier = two_steps() + [:correct(correction(1, [10], 105)), spill(1, 94), spill(1, 93)]
-  expect left_after(earlier, correction(1, [10])) fails Contradiction { entry: 4, .. }
+  earlier = entered(two_steps()) + [:correct(correction(1, [10], 105))]
+  entries = earlier + entered([spill(1, 94), spill(1, 93)]) + [:correct(correction(1, [10]))]
+  expect left_after_entries(entries) fails Contradiction { entry: 4, .. }
 }
 
 test "corrected amounts have to fit the glassware" {
@@ -90,8 +96,8 @@ test "only a transfer that isn't rejected can be corrected" {
 
 test "a history with something missing isn't trusted" {
   sim.allow_panics(1)
-  bench = replay(bulbs_for([10]), two_steps() + [reading(2, 0)])
+  bench = replay(bulbs_for([10]), retyped(entered(two_steps() + [reading(2, 0)])))
   expect tasks.isolated(
-    () => corrected(bench, correction(1, [10]), two_steps())
+    () => corrected(bench, correction(1, [10]), entered(two_steps()))
   ) fails tasks.StopReport { .. }
 }

@@ -1,20 +1,42 @@
 // Which corrections a bench accepts, and what each does to it. These are only for claims, and call
 // none of the code in history.stet.
-import ./bench { Action, Bench, Correction, Solution, Transfer, stock }
+import ./bench { Action, Bench, Solution, Transfer, stock }
 import ./bench_rules { comes_from, is_usable }
+import ./change { Change, Correction, EntryAction }
 import ./replay { after_steps }
 import ./setup { Setup }
 
 // The bench that these actions would have left if the right amounts had been typed at first, or
 // none if it would have refused one of them.
-pub spec fn if_typed_right(setup: Setup, recorded: [Action]) -> Bench? {
+pub spec fn if_typed_right(setup: Setup, recorded: [EntryAction]) -> Bench? {
   after_steps(Bench(setup), as_meant(recorded))
 }
 
-pub spec fn as_meant(recorded: [Action]) -> [Action] {
+pub spec fn as_meant(recorded: [EntryAction]) -> [Action] {
   last = recorded.last() else return []
   earlier = as_meant(recorded[..recorded.size - 1])
-  if last is :correct(correction) { amended(earlier, correction) } else { earlier + [last] }
+  if last is :correct(correction) { return amended(earlier, correction) }
+  if bench_action(last) is some(action) { earlier + [action] } else { earlier }
+}
+
+// What an entry says was done at the bench.
+pub spec fn bench_action(entered: EntryAction) -> Action? {
+  match entered {
+    :transfer(it) => Action.transfer(it)
+    :spill(it) => Action.spill(it)
+    :discard(it) => Action.discard(it)
+    :reading(it) => Action.reading(it)
+    :reject(it) => Action.reject(it)
+    :correct(_) => none
+  }
+}
+
+// This is the change that `entered` asks of a run which has the `recorded` entries.
+pub spec fn stands_for(entered: EntryAction, recorded: [EntryAction], change: Change) -> Bool {
+  match change {
+    :act(action) => bench_action(entered) == action
+    :correct(correction, earlier) => entered == :correct(correction) and earlier == recorded
+  }
 }
 
 pub spec fn amended(actions: [Action], correction: Correction) -> [Action] {
@@ -28,16 +50,37 @@ spec fn put_right(made: Transfer, correction: Correction) -> Transfer {
   Transfer { ..made, draws: correction.draws, filled_ml: correction.filled_ml }
 }
 
-pub spec fn allows(bench: Bench, action: Action, earlier: [Action]) -> Bool {
-  :correct(correction) = action else return bench_rules.allows(bench, action)
-  correction.solution != stock
-    and is_usable(bench, correction.solution)
-    and if_typed_right(bench.setup, earlier + [action]) is not none
+pub spec fn allows(bench: Bench, change: Change) -> Bool {
+  match change {
+    :act(action) => bench_rules.allows(bench, action)
+    :correct(correction, earlier) => allows_correction(bench, correction, earlier)
+  }
 }
 
-pub spec fn leads_to(before: Bench, action: Action, earlier: [Action], after: Bench) -> Bool {
-  :correct(correction) = action else return bench_rules.leads_to(before, action, after)
-  if_typed_right(before.setup, earlier + [action]) == after
+pub spec fn allows_correction(
+  bench: Bench,
+  correction: Correction,
+  earlier: [EntryAction],
+) -> Bool {
+  correction.solution != stock
+    and is_usable(bench, correction.solution)
+    and if_typed_right(bench.setup, earlier + [:correct(correction)]) is not none
+}
+
+pub spec fn leads_to(before: Bench, change: Change, after: Bench) -> Bool {
+  match change {
+    :act(action) => bench_rules.leads_to(before, action, after)
+    :correct(correction, earlier) => correction_leads_to(before, correction, earlier, after)
+  }
+}
+
+pub spec fn correction_leads_to(
+  before: Bench,
+  correction: Correction,
+  earlier: [EntryAction],
+  after: Bench,
+) -> Bool {
+  if_typed_right(before.setup, earlier + [:correct(correction)]) == after
     and only_corrects(before, correction, after)
 }
 

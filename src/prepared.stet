@@ -1,6 +1,6 @@
 // Runs that are worked out before a change begins. A proof about the change doesn't see where they
 // came from, so their types carry what it needs to know.
-import ./bench { Action }
+import ./change { Change }
 import ./run { Run, Stamp }
 import ./setup { Name, Setup }
 
@@ -17,23 +17,19 @@ pub fn PreparedRun.result(self) -> Run {
   @run
 }
 
-pub type PreparedEntry { before: Run, action: Action, earlier: List<Action>, after: Run }
-  claim @after.follows(@before, @action, @earlier)
+pub type PreparedEntry { before: Run, change: Change, after: Run }
+  claim @after.follows(@before, @change)
 
-// Fails if the run refuses the action.
-pub fn PreparedEntry.new(
-  take before: Run,
-  take action: Action,
-  take earlier: List<Action>,
-) -> PreparedEntry {
+// Fails if the run refuses the change.
+pub fn PreparedEntry.new(take before: Run, take change: Change) -> PreparedEntry {
   var after = copy before
-  after.record(action, earlier)
-  PreparedEntry { before, action, earlier, after }
+  after.record(change)
+  PreparedEntry { before, change, after }
 }
 
 // Returns the run after the entry, or none if it has changed since the entry was prepared.
-pub fn PreparedEntry.result_for(self, current: Run, action: Action, earlier: [Action]) -> Run? {
-  claim if result is some(run) { run.follows(current, action, earlier) }
+pub fn PreparedEntry.result_for(self, current: Run, change: Change) -> Run? {
+  claim if result is some(run) { run.follows(current, change) }
 
-  if current == @before and action == @action and earlier == @earlier { @after } else { none }
+  if current == @before and change == @change { @after } else { none }
 }

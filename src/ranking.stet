@@ -1,6 +1,7 @@
 // What makes one plan better than another.
 import ./assessment { Assessment }
-import ./bench { Action, Bench }
+import ./bench { Bench }
+import ./change { Change }
 import ./plan { Plan }
 import ./setup { Milliliters }
 
@@ -29,8 +30,8 @@ pub fn Flaws.new(plan: Plan, bench: Bench, assessed: Assessment) -> Flaws {
 }
 
 // The lesser flaws are only a reason to change steps that may have been planned for a typo.
-pub fn Flaws.counted_after(self, done: Action) -> Flaws {
-  if done is :correct(_) { self } else { Flaws { ..self, unread_used_up: 0, transfers: 0 } }
+pub fn Flaws.counted_after(self, done: Change) -> Flaws {
+  if done is :correct(_, _) { self } else { Flaws { ..self, unread_used_up: 0, transfers: 0 } }
 }
 
 // Compares just the worst flaw. That's enough while a plan is being made, since each search is told

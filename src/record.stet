@@ -8,8 +8,8 @@ import ./fraction { Fraction }
 import ./run { Run, Stamp }
 import ./setup { PositiveVolume, Setup, Strength, Volume }
 import ./state { Entry }
-import ./uncertainty { Errors, expanded_percent }
 import ./strength
+import ./uncertainty { Errors, expanded_percent }
 
 pub data Record {
   name: Text,

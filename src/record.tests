@@ -1,12 +1,14 @@
 import random
 import ./bench { stock }
 import ./random_setups { random_bench }
-import ./samples { branching_series, bulbs_for, lead, reading, rejection, stamp, tenfold }
+import ./samples {
+  branching_series, bulbs_for, lead, reading, record_all, rejection, stamp, tenfold,
+}
 
 test "the record follows the amounts that were really used" {
   var run = Run("Lead", lead(), stamp())
-  run.record(:transfer(tenfold(run.bench, stock)))
-  run.record(:transfer(Transfer { ..tenfold(run.bench, 1), filled_ml: 100.5 }))
+  run.record(:act(:transfer(tenfold(run.bench, stock))))
+  run.record(:act(:transfer(Transfer { ..tenfold(run.bench, 1), filled_ml: 100.5 })))
   record = Record(run, [])
   expect record.standards.map(standard => standard.solution) == [2, none, none]
 
@@ -18,9 +20,9 @@ test "the record follows the amounts that were really used" {
 
 test "solutions that are rejected or in doubt stay in the record" {
   var run = Run("Lead", lead(), stamp())
-  for source in [stock, 1, stock, 3] { run.record(:transfer(tenfold(run.bench, source))) }
-  run.record(rejection(1))
-  run.record(reading(3, 120))
+  for source in [stock, 1, stock, 3] { run.record(:act(:transfer(tenfold(run.bench, source)))) }
+  run.record(:act(rejection(1)))
+  run.record(:act(reading(3, 120)))
   expect Record(run, []).solutions.map(solution => solution.standing)
     == [:trusted, :rejected, :rejected, :in_doubt, :in_doubt]
 }
@@ -33,7 +35,7 @@ fn budget_of(record: Record, number: Size) -> (Text, Text, List<Text>) {
 
 test "a budget has the pipettes in a solution's ancestry, in the setup's order" {
   var run = Run("Lead", bulbs_for([1]), stamp())
-  for transfer in branching_series() { run.record(transfer) }
+  record_all(edit run, branching_series())
   record = Record(run, [])
   expect budget_of(record, stock) == ("0.2000", "0.0000", [])
   expect budget_of(record, 3) == ("0.2000", "0.2000", ["10 mL: 0.6928"])
@@ -44,7 +46,7 @@ test "a pipette with no tolerance is still in the budget" {
   var setup = bulbs_for([100])
   setup.pipettes[1].tolerance_ml = 0
   var run = Run("Lead", setup, stamp())
-  run.record(:transfer(tenfold(run.bench, stock)))
+  run.record(:act(:transfer(tenfold(run.bench, stock))))
   expect budget_of(Record(run, []), 1) == ("0.2000", "0.1155", ["10 mL: 0.0000"])
 }
 
@@ -52,7 +54,7 @@ test "the squares in a budget add up to that of the uncertainty" (seed: Int) {
   var rng = random.new(seed)
   bench = random_bench(edit rng)
   var run = Run("Lead", bench.setup, stamp())
-  for solution in bench.solutions { run.record(:transfer(solution.made_by else continue)) }
+  for solution in bench.solutions { run.record(:act(:transfer(solution.made_by else continue))) }
 
   for shown in Record(run, []).solutions {
     Budget { stock_percent, fills_percent, pipettes } = shown.budget

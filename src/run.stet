@@ -3,6 +3,7 @@ import server/store
 import ./assessment { Assessment, assess }
 import ./bench { Action, Bench }
 import ./bench_rules { allows, is_possible }
+import ./change { Change }
 import ./history
 import ./history_rules
 import ./plan { Plan, Room, rehearse }
@@ -73,14 +74,13 @@ pub spec fn Run.is_new(self) -> Bool {
 }
 
 // Takes what was really done, whether or not it was planned, and reworks the plan if need be.
-// A correction needs all of the run's `earlier` actions.
-pub fn Run.record(edit self, action: Action, earlier: [Action] = []) {
+pub fn Run.record(edit self, change: Change) {
   claim succeeds
     == ((old @signed) is none
-      and is_within_limits(old @bench, old @entry_count, action)
-      and history_rules.allows(old @bench, action, earlier))
+      and is_within_limits(old @bench, old @entry_count, change)
+      and history_rules.allows(old @bench, change))
   claim if fails { identical(self, old self) }
-  claim if succeeds { @follows(old self, action, earlier) }
+  claim if succeeds { @follows(old self, change) }
 
   // The guide never gives up on more targets than planning afresh would.
   claim if succeeds and planner.plan(@bench, @room()) returns fresh {
@@ -88,23 +88,23 @@ pub fn Run.record(edit self, action: Action, earlier: [Action] = []) {
   }
 
   // After a correction, it's no worse in any way that counts.
-  claim if succeeds and action is :correct(_) { @is_as_good_as_fresh(@plan) }
+  claim if succeeds and change is :correct(_, _) { @is_as_good_as_fresh(@plan) }
 
   // And the guide shows the whole of that plan.
   claim if succeeds { @room().holds(@plan.steps) }
 
   if @signed is not none { fail RunRefusal.signed_off }
-  if not @has_room_for(action) { fail RunRefusal.run_is_full }
+  if not @has_room_for(change) { fail RunRefusal.run_is_full }
   doubted = in_doubt(assess(@bench))
-  history.apply(edit @bench, action, earlier)
+  history.apply(edit @bench, change)
   @entry_count += 1
-  @plan = @next_plan(action, doubted)
+  @plan = @next_plan(change, doubted)
 }
 
 // This is `was` with the action carried out and counted, and with a plan for what's left.
-pub spec fn Run.follows(self, was: Run, action: Action, earlier: [Action]) -> Bool {
-  history.after(was.bench, action, earlier) == @bench
-    and history_rules.leads_to(was.bench, action, earlier, @bench)
+pub spec fn Run.follows(self, was: Run, change: Change) -> Bool {
+  history.after(was.bench, change) == @bench
+    and history_rules.leads_to(was.bench, change, @bench)
     and @entry_count == was.entry_count + 1
     and @plan.works_on(@bench)
     and @plan.wastes_nothing(@bench)
@@ -115,9 +115,10 @@ pub spec fn Run.follows(self, was: Run, action: Action, earlier: [Action]) -> Bo
     and (@is_sound() or not was.is_sound())
 }
 
-spec fn is_within_limits(bench: Bench, entry_count: Int, action: Action) -> Bool {
+spec fn is_within_limits(bench: Bench, entry_count: Int, change: Change) -> Bool {
   transfers = bench.solutions.size - 1
-  action is :reject(_) or (entry_count < 2000 and (transfers < 200 or action is not :transfer(_)))
+  change is :act(:reject(_))
+    or (entry_count < 2000 and (transfers < 200 or change is not :act(:transfer(_))))
 }
 
 // Each step meets the condition under which `record` succeeds, once those before it are recorded.
@@ -125,7 +126,7 @@ pub spec fn Run.would_record(self, steps: [Action]) -> Bool {
   every at, step in steps {
     @signed is none
       and after_steps(@bench, steps[..at]) is some(reached)
-      and is_within_limits(reached, @entry_count + at, step)
+      and is_within_limits(reached, @entry_count + at, :act(step))
       and allows(reached, step)
   }
 }
@@ -158,10 +159,10 @@ pub fn Run.sign_off(edit self, take stamp: Stamp) {
 }
 
 // There's always room to reject a solution, which can only happen once to each.
-fn Run.has_room_for(self, action: Action) -> Bool {
-  match action {
-    :reject(_) => true
-    :transfer(_) if @bench.solutions.size > max_transfers => false
+fn Run.has_room_for(self, change: Change) -> Bool {
+  match change {
+    :act(:reject(_)) => true
+    :act(:transfer(_)) if @bench.solutions.size > max_transfers => false
     else => @entry_count < max_entries
   }
 }
@@ -200,10 +201,10 @@ fn in_doubt(assessed: Assessment) -> List<Size> {
 }
 
 // `doubted` is the solutions that were in doubt before `done`.
-fn Run.next_plan(self, done: Action, doubted: [Size]) -> Plan {
+fn Run.next_plan(self, done: Change, doubted: [Size]) -> Plan {
   claim result.is_fit_to_follow(@bench, @room())
   claim if planner.plan(@bench, @room()) returns fresh { result.missed.size <= fresh.missed.size }
-  claim if done is :correct(_) { @is_as_good_as_fresh(result) }
+  claim if done is :correct(_, _) { @is_as_good_as_fresh(result) }
   claim if @rest_of_plan(done) returns some(rest)
       and assess(@bench) returns now
       and not draws_from_doubt(rest, now) {
@@ -242,11 +243,11 @@ fn draws_from_doubt(plan: Plan, assessed: Assessment) -> Bool {
 }
 
 // Returns what's left of the plan after `done`, if its steps can still be taken.
-fn Run.rest_of_plan(self, done: Action) -> Plan? {
+fn Run.rest_of_plan(self, done: Change) -> Plan? {
   var steps = copy @plan.steps
   if steps.first() is some(next) and carries_out(done, next) {
     _ = steps.remove(0)
-  } else if done is :transfer(_) {
+  } else if done is :act(:transfer(_)) {
     return none
   }
 
@@ -255,10 +256,11 @@ fn Run.rest_of_plan(self, done: Action) -> Plan? {
 }
 
 // A transfer carries out its step even if the amounts were off.
-fn carries_out(done: Action, step: Action) -> Bool {
-  match (done, step) {
+fn carries_out(done: Change, step: Action) -> Bool {
+  :act(action) = done else return false
+  match (action, step) {
     (:transfer(made), :transfer(planned)) =>
       made.source == planned.source and made.flask_ml == planned.flask_ml
-    else => done == step
+    else => action == step
   }
 }

@@ -3,8 +3,8 @@ import ./bench { Discard, Draw, Spill, Transfer, stock }
 import ./guide { Guide }
 import ./random_setups { feasible_setup }
 import ./samples {
-  bulbs_for, by_bulbs, correction, expect_each_step_needed, lead, lead_for, one_bulb, reading,
-  rejection, stamp, target_of, tenfold,
+  bulbs_for, by_bulbs, correction, entered, expect_each_step_needed, lead, lead_for, one_bulb,
+  reading, record_all, rejection, stamp, target_of, tenfold,
 }
 import ./setup { Concentration, Flask, FlaskCount, PositiveVolume, Strength, Target }
 
@@ -14,18 +14,18 @@ fn start(setup: Setup) -> Run { Run("Lead", setup, stamp()) }
 // both 0.2 (4) and 0.1 (5).
 fn lead_run_after(count: Size) -> Run {
   var run = start(lead())
-  for _ in 0..count { run.record(copy run.plan.steps[0]) }
+  for _ in 0..count { run.record(:act(run.plan.steps[0])) }
   run
 }
 
 fn finish(edit run: Run) {
-  for step in copy run.plan.steps { run.record(step) }
+  for step in copy run.plan.steps { run.record(:act(step)) }
   expect run.plan.steps == []
 }
 
 fn overfill_next(edit run: Run, filled_ml: PositiveVolume) {
   :transfer(planned) = copy run.plan.steps[0] else panic("the sample needs no rinsing")
-  run.record(:transfer(Transfer { ..planned, filled_ml }))
+  run.record(:act(:transfer(Transfer { ..planned, filled_ml })))
 }
 
 test "following the plan makes every standard" {
@@ -37,8 +37,8 @@ test "following the plan makes every standard" {
 test "harmless slips and passing readings leave the steps alone" {
   var run = start(lead())
   overfill_next(edit run, 50.1)
-  run.record(:spill(Spill { solution: 1, left_ml: 10 }))
-  run.record(reading(1, 199))
+  run.record(:act(:spill(Spill { solution: 1, left_ml: 10 })))
+  run.record(:act(reading(1, 199)))
   expect run.plan == lead_run_after(1).plan
 }
 
@@ -46,10 +46,10 @@ test "the steps are reworked after a slip that matters" {
   var run = lead_run_after(3)
   match each(0..5) {
     0 => overfill_next(edit run, 103)
-    1 => run.record(:spill(Spill { solution: 3, left_ml: 2 }))
-    2 => run.record(:spill(Spill { solution: 2, left_ml: 59 }))
-    3 => run.record(reading(3, 2.5))
-    else => run.record(rejection(1))
+    1 => run.record(:act(:spill(Spill { solution: 3, left_ml: 2 })))
+    2 => run.record(:act(:spill(Spill { solution: 2, left_ml: 59 })))
+    3 => run.record(:act(reading(3, 2.5)))
+    else => run.record(:act(rejection(1)))
   }
 
   finish(edit run)
@@ -58,19 +58,19 @@ test "the steps are reworked after a slip that matters" {
 
 test "a solution isn't remade once a second reading clears it" {
   var run = lead_run_after(5)
-  run.record(reading(4, 0.3))
+  run.record(:act(reading(4, 0.3)))
   expect run.plan.steps.size == 1
-  run.record(reading(4, 0.2))
+  run.record(:act(reading(4, 0.2)))
   expect run.plan.steps == []
 }
 
 test "a correction leaves the steps alone, unless fresh ones are better" {
   var run = lead_run_after(1)
-  earlier: List<Action> = [start(lead()).plan.steps[0], :correct(correction(1, [10], 50.1))]
-  run.record(earlier[1], earlier[..1])
+  (earlier, slight) = (entered(start(lead()).plan.steps[..1]), correction(1, [10], 50.1))
+  run.record(:correct(slight, earlier))
   expect run.plan == lead_run_after(1).plan
 
-  run.record(:correct(correction(1, [10], 55)), earlier)
+  run.record(:correct(correction(1, [10], 55), earlier + [:correct(slight)]))
   expect run.plan != lead_run_after(1).plan
   finish(edit run)
   expect assess(run.bench).standards.all(standard => standard is not none)
@@ -78,17 +78,17 @@ test "a correction leaves the steps alone, unless fresh ones are better" {
 
 test "a corrected solution's flask is spared before it has been read" {
   var run = start(bulbs_for([100], flasks: 1))
-  run.record(by_bulbs(1, stock, [5]))
+  run.record(:act(by_bulbs(1, stock, [5])))
   expect run.plan.steps[0] is :discard(_)
-  run.record(:correct(correction(1, [10])), [by_bulbs(1, stock, [5])])
+  run.record(:correct(correction(1, [10]), entered([by_bulbs(1, stock, [5])])))
   expect run.plan.steps == []
-  run.record(reading(1, 100))
+  run.record(:act(reading(1, 100)))
   expect run.plan.steps == []
 }
 
 test "a transfer that wasn't planned counts toward the targets" {
   var run = start(lead_for([200, 100]))
-  run.record(:transfer(tenfold(run.bench, stock)))
+  run.record(:act(:transfer(tenfold(run.bench, stock))))
   finish(edit run)
   expect assess(run.bench).standards == [2, 1]
 }
@@ -97,7 +97,11 @@ test "a slip that hits the target leaves nothing more to make" {
   // The first step is meant to make an intermediate in a 50 mL flask.
   var run = start(Setup { ..lead(), targets: [Target { strength: 2, volume_ml: 20 }] })
   :transfer(planned) = copy run.plan.steps[0] else panic("the sample needs no rinsing")
-  run.record(:transfer(Transfer { ..planned, draws: [Draw { pipette: "P1000", volume_ml: 0.1 }] }))
+  run.record(:act(:transfer(Transfer {
+    ..planned,
+    draws: [Draw { pipette: "P1000", volume_ml: 0.1 }],
+  })))
+
   expect assess(run.bench).standards == [1] and run.plan.steps == []
 }
 
@@ -105,25 +109,25 @@ test "the steps stop counting on a spare solution once its reading makes it the 
   // With two flasks the spare is to be poured away, and with three it's to be drawn from.
   flasks = each(2, 3)
   var run = start(tenfold_only(flasks, [100, if flasks == 2 { 200 } else { 10 }]))
-  for _ in 0..2 { run.record(:transfer(tenfold(run.bench, stock))) }
-  run.record(reading(2, 100))
+  for _ in 0..2 { run.record(:act(:transfer(tenfold(run.bench, stock)))) }
+  run.record(:act(reading(2, 100)))
   finish(edit run)
   expect assess(run.bench).standards == [2, 3]
 }
 
 test "a confirmed standard is still used up if another target can't be made otherwise" {
   var run = start(tenfold_only(2, [100, 1]))
-  run.record(copy run.plan.steps[0])
-  run.record(reading(1, 100))
+  run.record(:act(run.plan.steps[0]))
+  run.record(:act(reading(1, 100)))
   finish(edit run)
   expect assess(run.bench).standards == [4, 3]
 }
 
 test "a mistyped reading that's put right doesn't cost a target" {
   var run = start(tenfold_only(2, [100, 1]))
-  run.record(copy run.plan.steps[0])
-  run.record(reading(1, 10))
-  run.record(reading(1, 100))
+  run.record(:act(run.plan.steps[0]))
+  run.record(:act(reading(1, 10)))
+  run.record(:act(reading(1, 100)))
   expect run.plan.missed == []
 }
 
@@ -133,14 +137,16 @@ test "at any step, mistyping any solution's reading and putting it right costs n
   var run = start(tenfold_only(each(2, 3, 4), strengths.filter(_ => each(true, false)) + [0.01]))
   missed = run.plan.missed.size
   while run.plan.steps.first() is some(step) {
-    run.record(copy step)
+    run.record(:act(step))
     for number, exact in assess(run.bench).strengths {
       var mistyped = copy run
-      mistyped.record(reading(number, 0))
+      mistyped.record(:act(reading(number, 0)))
       mistyped.record(
-        reading(
-          number,
-          Concentration.from_float(exact.to_float(), :half_even) else panic("it fits"),
+        :act(
+          reading(
+            number,
+            Concentration.from_float(exact.to_float(), :half_even) else panic("it fits"),
+          )
         )
       )
       expect mistyped.plan.missed.size <= missed
@@ -164,7 +170,7 @@ test "a target that was missed is planned once a way to it turns up" {
   setup.stock.volume_ml = 5
   var run = start(setup)
   expect run.plan.missed == [0]
-  run.record(copy run.plan.steps[0])
+  run.record(:act(run.plan.steps[0]))
   expect run.plan.missed == []
 }
 
@@ -189,7 +195,7 @@ test "after an overfill, no step makes a standard that would be over its limit" 
         expect_each_step_needed(slipped)
       }
 
-      run.record(copy step)
+      run.record(:act(step))
     }
   }
 }
@@ -215,7 +221,7 @@ test "nor does one in a plan that's better than any fresh one" {
 
 fn confirmed() -> Run {
   var run = lead_run_after(5)
-  for entry in [reading(2, 10.1), reading(4, 0.2), reading(5, 0.098)] { run.record(entry) }
+  record_all(edit run, [reading(2, 10.1), reading(4, 0.2), reading(5, 0.098)])
   run
 }
 
@@ -227,7 +233,9 @@ test "a run can't be signed off until every standard has been read" {
 test "a standard that's lost after its reading stops the sign-off" {
   var run = confirmed()
   run.record(
-    each(rejection(1), reading(3, 3), reading(5, 0.2), :spill(Spill { solution: 4, left_ml: 59 }))
+    :act(
+      each(rejection(1), reading(3, 3), reading(5, 0.2), :spill(Spill { solution: 4, left_ml: 59 }))
+    )
   )
   expect run.sign_off(stamp()) fails :not_confirmed
 }
@@ -238,7 +246,7 @@ test "a standard that's exactly at its limit is planned and signed off" {
   setup.flasks[0].tolerance_ml = 0.18
   var run = start(setup)
   finish(edit run)
-  run.record(reading(1, 100))
+  run.record(:act(reading(1, 100)))
   expect run.sign_off(stamp()) succeeds
   expect Record(run, []).solutions[1].uncertainty_percent == 0.4
 
@@ -249,7 +257,7 @@ test "a standard that's exactly at its limit is planned and signed off" {
 test "a signed run takes nothing more" {
   var run = confirmed()
   run.sign_off(stamp())
-  expect run.record(rejection(1)) fails :signed_off
+  expect run.record(:act(rejection(1))) fails :signed_off
   expect run.sign_off(stamp()) fails :signed_off
 }
 
@@ -259,9 +267,10 @@ test "targets that one solution could both meet are refused" {
 
 test "a full run takes only rejections" {
   var run = Run { ..lead_run_after(1), entry_count: max_entries }
-  expect run.record(reading(1, 100)) fails :run_is_full
-  expect run.record(:correct(correction(1, [10], 50))) fails :run_is_full
-  run.record(rejection(1))
+  expect run.record(:act(reading(1, 100))) fails :run_is_full
+  earlier = entered(start(lead()).plan.steps[..1])
+  expect run.record(:correct(correction(1, [10], 50), earlier)) fails :run_is_full
+  run.record(:act(rejection(1)))
 }
 
 test "a run has a limited number of transfers" {
@@ -269,8 +278,8 @@ test "a run has a limited number of transfers" {
   var bench = Bench(Setup { ..lead(), flasks: [flask] })
   for source in 0..max_transfers - 1 { bench.apply(:transfer(tenfold(bench, source))) }
   var run = Run { ..start(lead()), bench, plan: planner.plan(bench) }
-  run.record(:transfer(tenfold(run.bench, stock)))
-  expect run.record(:transfer(tenfold(run.bench, stock))) fails :run_is_full
+  run.record(:act(:transfer(tenfold(run.bench, stock))))
+  expect run.record(:act(:transfer(tenfold(run.bench, stock)))) fails :run_is_full
 }
 
 // Every step is recorded, and the steps reach just the targets that they promise. If they're only
@@ -284,7 +293,7 @@ fn expect_guide_fits(start: Run) {
       expect assess(run.bench).standards.count(it => it is not none) < promised.count(it => it)
     }
 
-    expect run.record(step.entry) succeeds
+    expect run.record(:act(step.entry)) succeeds
   }
 
   expect assess(run.bench).standards.map(it => it is not none) == promised
@@ -306,7 +315,7 @@ test "a guide can be followed however few entries are left" (seed: Int) {
   for left in -1..=steps.size + 1 {
     var run = saved_earlier(bench, max_entries - left)
     expect_guide_fits(run)
-    run.record(slip) catch _ { continue }
+    run.record(:act(slip)) catch _ { continue }
     expect_guide_fits(run)
   }
 }
@@ -326,7 +335,7 @@ test "a guide can be followed however few transfers are left" {
 
     var run = saved_earlier(bench, 2 * solution)
     expect_guide_fits(run)
-    run.record(:discard(Discard { solution }))
+    run.record(:act(:discard(Discard { solution })))
     expect_guide_fits(run)
     bench = run.bench
   }
@@ -335,13 +344,13 @@ test "a guide can be followed however few transfers are left" {
 test "nothing is made or poured away for a step that there's no room for" {
   // With two flasks, the weaker target takes the confirmed standard's, which is then made again.
   var run = start(tenfold_only(2, [100, 1]))
-  run.record(:transfer(tenfold(run.bench, stock)))
-  run.record(reading(1, 100))
+  run.record(:act(:transfer(tenfold(run.bench, stock))))
+  run.record(:act(reading(1, 100)))
   whole = run.plan.steps.size
 
   left = each(0..=whole)
   run = Run { ..run, entry_count: max_entries - left - 1 }
-  run.record(reading(1, 100))
+  run.record(:act(reading(1, 100)))
   guide = Guide("id", run)
   if left == whole {
     expect guide.steps.size == whole and guide.targets[1].progress is :planned

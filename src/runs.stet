@@ -9,9 +9,11 @@ import server/slots
 import server/verbs { Verbs }
 import ./access { Viewer }
 import ./accounts
-import ./bench { Action, Refusal }
+import ./bench { Refusal }
+import ./change { Change, EntryAction }
 import ./guide { Guide }
 import ./history { Contradiction }
+import ./history_rules { stands_for }
 import ./old_record
 import ./paging
 import ./prepared { PreparedEntry, PreparedRun }
@@ -83,20 +85,24 @@ fn add_entry(
   request: Request,
   lab: Str,
   id: Str,
-  action: Action,
+  action: EntryAction,
 ) -> Response {
   // A run takes one entry at a time, so that none overtakes another that's being planned. Only its
   // staff can wait for a turn.
   database.read(request, state => { _ = access.viewer_for(state, caller, lab) })
   response = slots.run_when_free("run {lab} {id}", () => 1, 20s, () => {
-    (seen, earlier) = database.read(request, state => {
-      with_history(state, access.viewer_for(state, caller, lab), lab, id, action)
+    (seen, change) = database.read(request, state => {
+      viewer = access.viewer_for(state, caller, lab)
+      run = viewer.open(state.runs.get((lab, id)))
+      asked = change_for(state, viewer, lab, id, run, action)
+      (run, asked)
     })
 
-    outcome = prepare_entry(request, seen, action, earlier)
+    outcome = prepare_entry(request, seen, change)
     database.write(request, caller, (state, tx) => {
-      (current, logged) = with_history(state, access.writer_for(state, tx, lab), lab, id, action)
-      run = outcome.result_for(current, action, logged)
+      writer = access.writer_for(state, tx, lab)
+      current = writer.open(state.runs.get((lab, id)))
+      run = outcome.result_for(current, change_for(state, writer, lab, id, current, action))
       state.add_entry(lab, id, current.entry_count, Entry { action, recorded: stamp(tx) })
       state.runs.put((lab, id), Private(lab, run))
       Created(Guide(id, run)).respond()
@@ -106,35 +112,26 @@ fn add_entry(
   response else fail refusals.busy()
 }
 
-// Returns the run, and its actions so far if they're needed to record this one.
-fn with_history(
+// Returns the change that this action asks of the run.
+fn change_for(
   state: State,
   viewer: Viewer,
   lab: Str,
   id: Str,
-  action: Action,
-) -> (Run, List<Action>) {
-  claim if succeeds {
-    result.1 == history_in(state.entries, lab, id, result.0.entry_count, action)
-  }
+  run: Run,
+  action: EntryAction,
+) -> Change {
+  claim stands_for(action, history_in(state.entries, lab, id, run.entry_count), result)
 
-  run = viewer.open(state.runs.get((lab, id)))
-  if not history.is_needed_for(action) { return (run, []) }
-  earlier = entries_of(state, viewer, lab, id, run).map(entry => entry.action)
-  (run, earlier)
+  Change(action, () => entries_of(state, viewer, lab, id, run).map(entry => entry.action))
 }
 
 // A refusal is left to the change, which first looks for a stored response to a retried request.
 pub type Outcome = accepted(PreparedEntry) | refused(error.Error)
 
-pub fn prepare_entry(
-  request: Request,
-  seen: Run,
-  action: Action,
-  earlier: List<Action>,
-) -> Outcome {
+pub fn prepare_entry(request: Request, seen: Run, change: Change) -> Outcome {
   request.compute(() => {
-    prepared = PreparedEntry(seen, action, earlier) catch failure {
+    prepared = PreparedEntry(seen, change) catch failure {
       return Outcome.refused(match failure {
         Refusal(refusal) => refusals.from_bench(refusal)
         Contradiction(found) => refusals.from_history(found)
@@ -147,17 +144,17 @@ pub fn prepare_entry(
 }
 
 // A sign-off doesn't wait for a turn, so it may have come since the entry was prepared.
-fn Outcome.result_for(self, current: Run, action: Action, earlier: [Action]) -> Run {
-  claim if succeeds { result.follows(current, action, earlier) }
+fn Outcome.result_for(self, current: Run, change: Change) -> Run {
+  claim if succeeds { result.follows(current, change) }
 
   if current.signed is not none { fail refusals.from_run(:signed_off) }
   match self {
-    :accepted(prepared) => prepared.result_for(current, action, earlier) else fail refusals.busy()
+    :accepted(prepared) => prepared.result_for(current, change) else fail refusals.busy()
     :refused(refusal) => fail refusal
   }
 }
 
-data EntryView { number: Int, recorded: Stamp, entry: Action }
+data EntryView { number: Int, recorded: Stamp, entry: EntryAction }
 data EntriesView is Json { entries: List<EntryView>, next: Text? }
 
 fn list_entries(

@@ -1,6 +1,7 @@
 // What several modules' tests share.
 import json
-import ./bench { Action, Bench, Correction, Draw, Measured, Reading, Rejection, Transfer }
+import ./bench { Action, Bench, Draw, Measured, Reading, Rejection, Transfer }
+import ./change { Correction, EntryAction }
 import ./guide { Guide }
 import ./run { Run, Stamp }
 import ./setup {
@@ -138,7 +139,18 @@ pub fn correction(
   Correction { solution, draws: bulb_draws(volumes_ml), filled_ml, reason: "mistyped" }
 }
 
+// Returns the entries that a client would make by sending these actions.
+pub fn entered(actions: [Action]) -> List<EntryAction> {
+  actions.map(action => {
+    json.try_decode<EntryAction>(json.encode(action)) else panic("any action can be sent")
+  })
+}
+
 pub fn stamp() -> Stamp { Stamp { by: "ann", at: Moment.epoch() } }
+
+pub fn record_all(edit run: Run, actions: [Action]) {
+  for action in actions { run.record(:act(action)) }
+}
 
 pub fn expect_each_step_needed(run: Run) {
   (guide, end) = (Guide("id", run), run.plan.outcome(run.bench))

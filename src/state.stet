@@ -2,8 +2,10 @@
 import server/private_rows { Private }
 import server/saved_state { Tx }
 import server/store
-import ./bench { Action, Bench }
+import ./bench { Bench }
+import ./change { Change, EntryAction }
 import ./history
+import ./history_rules { stands_for }
 import ./run { Run, Stamp }
 
 pub data Lab { name: Text, founder: Text }
@@ -22,7 +24,7 @@ pub StaffIndexes is store.Indexes<(Text, Text), Role> {
   fn add_keys(edit self, key: (Text, Text), _role: Role) { @member.add(key.1) }
 }
 
-pub data Entry { action: Action, recorded: Stamp }
+pub data Entry { action: EntryAction, recorded: Stamp }
 
 // The owner of each private row is its laboratory.
 pub type State {
@@ -53,27 +55,24 @@ fn is_signed(stored: Private<Run>?) -> Bool { contents(stored)?.signed is not no
 
 fn entry_count(stored: Private<Run>?) -> Int { contents(stored)?.entry_count else 0 }
 
-// A run's first `count` actions, if they're needed to carry out the `next`.
+// A run's first `count` actions.
 pub spec fn history_in(
   entries: store.Table<(Text, Text, Int), Private<Entry>>,
   lab: Str,
   id: Str,
   count: Int,
-  next: Action,
-) -> [Action] {
+) -> [EntryAction] {
   opaque
 
-  if not history.is_needed_for(next) { return [] }
   range_list(0, count).filter_map(at => {
     row = try entries.row((lab, id, at + 1))
     row.read(private_rows.read_as(row.owner))?.action
   })
 }
 
-fn State.history_for(self, lab: Str, id: Str, count: Int, next: Action) -> List<Action> {
-  claim result == history_in(@entries, lab, id, count, next)
+fn State.history_of(self, lab: Str, id: Str, count: Int) -> List<EntryAction> {
+  claim result == history_in(@entries, lab, id, count)
 
-  if not history.is_needed_for(next) { return [] }
   List.filled_by(count, at => {
     contents(@entries.get((lab, id, at + 1)))?.action else panic("no entry is ever removed")
   })
@@ -82,8 +81,7 @@ fn State.history_for(self, lab: Str, id: Str, count: Int, next: Action) -> List<
 // Adds an entry to a run that has `count` of them.
 pub fn State.add_entry(edit self, lab: Str, id: Str, count: Int, entry: Entry) {
   // An entry leaves its own history alone.
-  claim history_in(@entries, lab, id, count, entry.action)
-    == history_in(old @entries, lab, id, count, entry.action)
+  claim history_in(@entries, lab, id, count) == history_in(old @entries, lab, id, count)
 
   @entries.insert((lab, id, count + 1), Private(lab, entry))
 }
@@ -101,8 +99,8 @@ fn State.explains(self, lab: Str, id: Str, was: Run?, now: Run) -> Bool {
     invariant if last == replayed { bench == start } else if is_one_step { bench == now.bench }
 
     entry = contents(@entries.get((lab, id, last + 1))) else return false
-    earlier = @history_for(lab, id, last, entry.action)
-    bench = history.after(bench, entry.action, earlier) else return false
+    change = Change(entry.action, () => @history_of(lab, id, last))
+    bench = history.after(bench, change) else return false
   }
 
   now.entry_count >= replayed and now.bench == bench
@@ -110,8 +108,10 @@ fn State.explains(self, lab: Str, id: Str, was: Run?, now: Run) -> Bool {
 
 spec fn State.last_entry_leads_to(self, lab: Str, id: Str, start: Bench, now: Run) -> Bool {
   latest = contents(@entries.row((lab, id, now.entry_count))) else return false
-  earlier = history_in(@entries, lab, id, now.entry_count - 1, latest.action)
-  earlier.size <= Size.max_items() and history.after(start, latest.action, earlier) == now.bench
+  earlier = history_in(@entries, lab, id, now.entry_count - 1)
+  any change: Change {
+    stands_for(latest.action, earlier, change) and history.after(start, change) == now.bench
+  }
 }
 
 spec fn State.has_sound_runs(self) -> Bool {

@@ -1,7 +1,8 @@
 // These tests break each rule in `State.rules` on purpose. The routes never do, so nothing else
 // would notice if a rule were weakened or removed.
-import ./bench { Spill }
-import ./samples { by_bulbs, correction, lead_for, reading, rejection, stamp }
+import ./bench { Action, Spill }
+import ./change { Correction }
+import ./samples { by_bulbs, correction, entered, lead_for, reading, record_all, rejection, stamp }
 import ./setup { Name }
 
 // Names the first rule that `user_id` would break by this edit, or returns "". Ann manages a
@@ -40,15 +41,19 @@ fn new_run(name: Name = "Lead") -> Run {
 // The run after its first entry, and then these.
 fn open_run(later: [Action] = []) -> Run {
   var run = new_run()
-  run.record(reading(0, 1000))
-  for action in later { run.record(action) }
+  run.record(:act(reading(0, 1000)))
+  record_all(edit run, later)
   run
 }
 
 // Saves the open run, and entries that follow its first.
-fn save(edit state: State, run: Run, logged: [Action]) {
+fn save(edit state: State, run: Run, logged: [Action], then: Correction? = none) {
   state.runs.put(("lab", "run"), Private("lab", run))
   for at, action in logged { state.entries.put(("lab", "run", at + 2), entry(action)) }
+  if then is some(fix) {
+    last = Entry { action: :correct(fix), recorded: stamp() }
+    state.entries.put(("lab", "run", logged.size + 2), Private("lab", last))
+  }
 }
 
 fn reject_stock(edit state: State) { save(edit state, open_run([rejection(0)]), [rejection(0)]) }
@@ -59,7 +64,9 @@ fn signed_run() -> Private<Run> {
   Private("lab", run)
 }
 
-fn entry(action: Action) -> Private<Entry> { Private("lab", Entry { action, recorded: stamp() }) }
+fn entry(action: Action) -> Private<Entry> {
+  Private("lab", Entry { action: entered([action])[0], recorded: stamp() })
+}
 
 test "a laboratory is never replaced" {
   expect not is_allowed("bo", state => add_lab(edit state, "lab", "bo"))
@@ -121,7 +128,7 @@ test "only staff add entries, and only to their own runs" {
 test "a run keeps its name, and who started it when" {
   var run =
     each(new_run("Changed"), Run("Lead", new_run().bench.setup, Stamp { ..stamp(), by: "tom" }))
-  run.record(reading(0, 1000))
+  run.record(:act(reading(0, 1000)))
   expect broken_rule("ann", state => save(edit state, run, []))
     .contains("a run keeps its name, and who started it when")
 }
@@ -141,23 +148,23 @@ test "a run's bench changes only as its new entries say" {
 }
 
 test "a correction changes the bench only as its entry and the earlier ones say" {
-  (made, fix) = (by_bulbs(1, 0, [10]), Action.correct(correction(1, [10], 105)))
+  (made, fix) = (by_bulbs(1, 0, [10]), correction(1, [10], 105))
   var run = open_run([made])
-  run.record(fix, [reading(0, 1000), made])
-  expect is_allowed("tom", state => save(edit state, run, [made, fix]))
-  expect is_unexplained(state => save(edit state, run, [made, :correct(correction(1, [10], 104))]))
+  run.record(:correct(fix, entered([reading(0, 1000), made])))
+  expect is_allowed("tom", state => save(edit state, run, [made], then: fix))
+  expect is_unexplained(state => save(edit state, run, [made], then: correction(1, [10], 104)))
 
   // This spill leaves no trace on the bench, until the fill is corrected.
   spill: Action = :spill(Spill { solution: 1, left_ml: 100 })
   run = open_run([made, spill])
-  run.record(fix, [reading(0, 1000), made])
-  expect is_unexplained(state => save(edit state, run, [made, spill, fix]))
+  run.record(:correct(fix, entered([reading(0, 1000), made])))
+  expect is_unexplained(state => save(edit state, run, [made, spill], then: fix))
 }
 
 test "a run can't go back, or swap its past for another" {
   var other_past = new_run(), other_setup = Run("Lead", lead_for([1000]), stamp())
-  other_past.record(reading(0, 999))
-  other_setup.record(reading(0, 1000))
+  other_past.record(:act(reading(0, 999)))
+  other_setup.record(:act(reading(0, 1000)))
   run = each(new_run(), other_past, other_setup)
   expect is_unexplained(state => save(edit state, run, []))
 }

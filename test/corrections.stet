@@ -2,7 +2,8 @@
 // takes the same settings as run.stet.
 import exec
 import json { Json }
-import /src/bench { Action, Correction, Draw }
+import /src/bench { Draw }
+import /src/change { Correction, EntryAction }
 import /src/setup { Name, Setup, Target }
 import ./run { Created, largest_setup, record_chain, sign_up, start }
 
@@ -21,7 +22,8 @@ fn main() {
   reason: Name = "a".repeat(200)
   for done in 0..1799 {
     fix = Correction { solution: done % 200 + 1, draws, filled_ml: 100, reason }
-    _ = api.post_json<Created>("/labs/{lab}/runs/{run}/entries", json.encode(Action.correct(fix)))
+    entry = json.encode(EntryAction.correct(fix))
+    _ = api.post_json<Created>("/labs/{lab}/runs/{run}/entries", entry)
   }
 
   // With those amounts, nothing was ever diluted.
