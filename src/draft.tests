@@ -1,6 +1,6 @@
 import ./assessment { assess }
 import ./bench { stock }
-import ./samples { bench_from, lead, reading }
+import ./samples { bench_from, discard, lead, reading }
 
 // The position of the sample's six 100 mL flasks.
 const large = 1
@@ -34,5 +34,5 @@ test "with no clean flask, the poorest solution is poured away, but not the sour
   // Solution 2 is the standard of 10 mg/L, 3 has 1 mg/L, and 4 is a second one of 10.
   var draft = draft_of(bench_from([stock, 1, 2, 1, stock, stock]))
   expect draft.dilute(lead(), 3, tenfold()) == 7
-  expect draft.steps[0] == :discard(Discard { solution: 4 })
+  expect draft.steps[0] == discard(4)
 }

@@ -1,12 +1,12 @@
 import random
-import ./bench { Bench, Discard, Spill }
+import ./bench { Bench }
 import ./change { Correction, EntryAction }
 import ./planner
 import ./random_setups { cramped_setup, feasible_setup, pick }
 import ./samples {
-  bench_from, bulb, bulbs_for, by_bulbs, correction, dilution, entered, expect_each_step_needed,
-  flasks_of, lead, lead_for, one_bulb, overfill, reading, record_all, rejection, stamp, target_of,
-  tenfold,
+  bulb, bulb_10, bulb_5, correction, discard, entered, expect_each_step_needed, flasks_of,
+  follow_guide, lead, lead_for, p1000, reading, record_all, rejection, run_for, setup_for, spill,
+  target_of, transfer, two_bulb_setup, with_draws,
 }
 import ./search
 import ./setup { Concentration, FlaskCount, Pipette, Setup, Target }
@@ -14,16 +14,14 @@ import ./setup { Concentration, FlaskCount, Pipette, Setup, Target }
 test "an instruction names each pipette once" {
   (bulk, rest) =
     (Draw { pipette: "10 mL", volume_ml: 10 }, Draw { pipette: "P1000", volume_ml: 0.37 })
-  transfer = Transfer { ..tenfold(bench_from([]), stock), draws: [bulk, bulk, rest] }
-  expect instruction(:transfer(transfer), [])
+  expect instruction(with_draws(transfer(1, stock), [bulk, bulk, rest]), [])
     == "From the stock, pipette 2 × 10 mL (10 mL) and 0.37 mL (P1000) into a clean 100 mL flask. "
       + "Fill it to the mark, mix, and label it solution 1."
-  expect instruction(:discard(Discard { solution: 3 }), [])
-    == "Pour away solution 3, and rinse its flask."
+  expect instruction(discard(3), []) == "Pour away solution 3, and rinse its flask."
 }
 
 test "each target shows how far it has got" {
-  var run = Run("Lead", lead_for([2000, 200, 100, 50]), stamp())
+  var run = run_for(lead_for([2000, 200, 100, 50]))
   for _ in 0..2 { run.record(:act(run.plan.steps[0])) }
   run.record(:act(reading(1, 200)))
   expect Guide("id", run).targets.map(target => (target.progress, target.solution))
@@ -32,23 +30,23 @@ test "each target shows how far it has got" {
 
 test "a target isn't shown as confirmed if the steps use its standard up for good" {
   // All of the stock goes into solution 1, and the two weaker targets have to be drawn from it.
-  var setup = Setup { ..lead_for([100, 10, 1]), pipettes: [lead().pipettes[2]] }
+  var setup = Setup { ..lead_for([100, 10, 1]), pipettes: [bulb_10] }
   setup.stock.volume_ml = 10
   setup.targets[0].volume_ml = 100
 
-  var run = Run("Lead", setup, stamp())
-  run.record(:act(:transfer(tenfold(run.bench, stock))))
+  var run = run_for(setup)
+  run.record(:act(transfer(1, stock)))
   run.record(:act(reading(1, 100)))
   expect Guide("id", run).targets.map(it => it.progress) == [:no_plan_found, :planned, :planned]
 }
 
 test "a suspect is only to be poured away if it's still in doubt after its advice" {
-  var run = Run("Lead", bulbs_for([100], flasks: 1), stamp())
-  record_all(edit run, [by_bulbs(1, stock, [10]), reading(1, 80)])
+  var run = run_for(two_bulb_setup([100], flasks: 1))
+  record_all(edit run, [transfer(1, stock), reading(1, 80)])
   expect Guide("id", run).steps[0] == Step {
     instruction: "Solution 1 is in doubt. Follow the advice on the suspects first. "
       + "If it's still in doubt, pour it away, and rinse its flask.",
-    entry: :discard(Discard { solution: 1 }),
+    entry: discard(1),
   }
 
   run.record(:act(reading(1, 100)))
@@ -56,9 +54,9 @@ test "a suspect is only to be poured away if it's still in doubt after its advic
 }
 
 test "an empty flask is just rinsed, even if what it held is in doubt" {
-  var run = Run("Lead", bulbs_for([10, 100], flasks: 2), stamp())
-  record_all(edit run, [by_bulbs(1, stock, [10]), by_bulbs(2, 1, [10]), reading(1, 80)])
-  run.record(:act(:spill(Spill { solution: 1, left_ml: 0 })))
+  var run = run_for(two_bulb_setup([10, 100], flasks: 2))
+  record_all(edit run, [transfer(1, stock), transfer(2, 1), reading(1, 80)])
+  run.record(:act(spill(1, 0)))
   discards = Guide("id", run).steps.filter(step => step.entry is :discard(_))
   expect discards.map(step => step.instruction.cut('.').0)
     == ["Pour away solution 1, and rinse its flask", "Solution 2 is in doubt"]
@@ -71,13 +69,13 @@ fn outlook(run: Run) -> (Size, List<Progress>) {
 
 test "the guide lists no more transfers than the run has room for" {
   set_time_limit(120s)
-  var setup = bulbs_for([100, 10])
+  var setup = two_bulb_setup([100, 10])
   setup.stock.volume_ml = 2000
 
-  var run = Run("Lead", setup, stamp())
+  var run = run_for(setup)
   for solution in 1..=200 {
-    run.record(:act(by_bulbs(solution, stock, [5])))
-    run.record(:act(:discard(Discard { solution })))
+    run.record(:act(transfer(solution, stock, [bulb_5])))
+    run.record(:act(discard(solution)))
     match solution {
       199 => expect outlook(run) == (1, [:planned, :no_plan_found])
       200 => expect outlook(run) == (0, [:no_plan_found, :no_plan_found])
@@ -88,7 +86,7 @@ test "the guide lists no more transfers than the run has room for" {
 
 test "the guide lists no more steps than the run has entries left" {
   set_time_limit(120s)
-  var run = Run("Lead", bulbs_for([100, 10]), stamp())
+  var run = run_for(two_bulb_setup([100, 10]))
   for _ in 0..1999 { run.record(:act(reading(stock, 1000))) }
   expect outlook(run) == (1, [:planned, :no_plan_found])
   run.record(:act(Guide("id", run).steps[0].entry))
@@ -111,11 +109,8 @@ fn random_entry(edit rng: random.Rng, run: Run) -> Action {
   if solution == stock and rng.below(8) > 0 { return next }
   match rng.below(16) {
     0 => rejection(solution)
-    1 => :discard(Discard { solution })
-    2 => :spill(Spill {
-      solution,
-      left_ml: solutions[solution].left_ml.div(1 + rng.below(4), :floor),
-    })
+    1 => discard(solution)
+    2 => spill(solution, solutions[solution].left_ml.div(1 + rng.below(4), :floor))
     3 => reading(solution, 0)
     4..=6 => true_reading
     7 | 8 if solutions[solution].made_by is some(again) =>
@@ -206,7 +201,7 @@ fn expect_sound_guide(start: Run) {
 
 test "the guide can be followed to its end after each of many mixed entries" (seed: Int) {
   set_time_limit(480s)
-  var rng = random.new(seed), run = Run("Lead", feasible_setup(seed) else return, stamp())
+  var rng = random.new(seed), run = run_for(feasible_setup(seed) else return)
   for _ in 0..40 {
     run.record(:act(random_entry(edit rng, run))) catch _ { continue }
     expect_sound_guide(run)
@@ -216,7 +211,7 @@ test "the guide can be followed to its end after each of many mixed entries" (se
 test "so can one whose targets have tight limits" (seed: Int) {
   set_time_limit(480s)
   setup = feasible_setup(seed, has_limits: true) else return
-  var rng = random.new(seed), run = Run("Lead", setup, stamp())
+  var rng = random.new(seed), run = run_for(setup)
   for _ in 0..20 {
     run.record(:act(random_entry(edit rng, run))) catch _ { continue }
     expect_sound_guide(run)
@@ -238,7 +233,7 @@ fn random_correction(edit rng: random.Rng, run: Run) -> Correction? {
 
 // Returns a new run with these entries, or none if it refuses one.
 fn typed_afresh(setup: Setup, actions: [Action]) -> Run? {
-  var run = Run("Lead", setup, stamp())
+  var run = run_for(setup)
   for action in actions {
     run.record(:act(action)) catch _ { return none }
   }
@@ -267,11 +262,11 @@ fn expect_as_good_as_fresh(run: Run) {
 test "whichever fill is mistyped and corrected, the steps are as good as fresh ones" (seed: Int) {
   set_time_limit(120s)
   setup = feasible_setup(seed, has_limits: seed % 4 == 0) else return
-  var run = Run("Lead", setup, stamp()), recorded = List<Action>()
+  var run = run_for(setup), recorded = List<Action>()
   for step in copy run.plan.steps {
     if step is :transfer(made) {
       typo = Transfer { ..made, filled_ml: made.flask_ml + made.flask_ml.div(20, :floor) }
-      fix = Correction { ..correction(made.solution, [10], made.flask_ml), draws: made.draws }
+      fix = Correction { ..correction(made.solution, [bulb_10], made.flask_ml), draws: made.draws }
       var mistyped = copy run
       mistyped.record(:act(:transfer(typo)))
       mistyped.record(:correct(fix, entered(recorded + [:transfer(typo)])))
@@ -286,7 +281,7 @@ test "whichever fill is mistyped and corrected, the steps are as good as fresh o
 test "a run with corrections has the record of one that was typed right at first" (seed: Int) {
   set_time_limit(480s)
   setup = feasible_setup(seed, has_limits: seed % 4 == 0) else return
-  var rng = random.new(seed), run = Run("Lead", setup, stamp())
+  var rng = random.new(seed), run = run_for(setup)
   var recorded = List<EntryAction>(), right = List<Action>()
   for _ in 0..12 {
     action = random_entry(edit rng, run)
@@ -318,11 +313,10 @@ test "a run with corrections has the record of one that was typed right at first
 test "whatever is drawn by mistake, each solution in the steps is a source or a standard" {
   set_time_limit(120s)
   strengths: List<Strength> = [each(200, 20, 2), each(10, 1, 0.2)]
-  var run = Run(
-    "Lead",
-    Setup { ..lead(), targets: strengths.map(strength => Target { strength, volume_ml: 20 }) },
-    stamp(),
-  )
+  var run = run_for(Setup {
+    ..lead(),
+    targets: strengths.map(strength => Target { strength, volume_ml: 20 }),
+  })
 
   while run.plan.steps.first() is some(:transfer(planned)) {
     for pipette in lead().pipettes {
@@ -349,28 +343,19 @@ fn target_figures(run: Run) -> List<Text> {
   Guide("id", run).targets.map(it => Text("{it.progress} {figures(it.expected)}"))
 }
 
-fn run_for(targets: [Target], others: List<Pipette> = []) -> Run {
-  Run("Lead", one_bulb(targets, others), stamp())
-}
-
-fn follow_steps(edit run: Run) {
-  for step in Guide("id", run).steps { run.record(:act(step.entry)) }
-}
-
 test "the guide shows what each step will make, and each target's standard" {
-  var run = run_for([target_of(1)])
+  var run = run_for(setup_for([target_of(1)]))
   expect Guide("id", run).targets[0].too_uncertain == []
   expect step_figures(run) == ["1: 100 ± 0.3266%", "2: 10 ± 0.5292%", "3: 1 ± 0.7483%"]
   expect target_figures(run) == ["planned 3: 1 ± 0.7483%"]
-  follow_steps(edit run)
+  follow_guide(edit run)
   expect target_figures(run) == ["awaiting_reading 3: 1 ± 0.7483%"]
 }
 
 test "a standard that's to be used up isn't the one that its target expects" {
-  var setup = one_bulb([Target { strength: 100, volume_ml: 100 }, target_of(1)])
-  setup.flasks[0].count = 2
-  var run = Run("Lead", setup, stamp())
-  run.record(:act(by_bulbs(1, stock, [10])))
+  var setup = setup_for([Target { strength: 100, volume_ml: 100 }, target_of(1)], flasks: 2)
+  var run = run_for(setup)
+  run.record(:act(transfer(1, stock)))
   expect Guide("id", run).targets[0].solution == 1
   expect target_figures(run) == ["awaiting_reading 4: 100 ± 0.3266%", "planned 3: 1 ± 0.7483%"]
   expect step_figures(run)
@@ -378,65 +363,64 @@ test "a standard that's to be used up isn't the one that its target expects" {
 }
 
 test "a limit is met even if that takes more transfers" {
-  p1000 = lead().pipettes[0]
-  expect step_figures(run_for([target_of(10)], [p1000])) == ["1: 10 ± 0.9522%"]
-  run = run_for([target_of(10, limit: 0.6)], [p1000])
+  expect step_figures(run_for(setup_for([target_of(10)], [bulb_10, p1000]))) == ["1: 10 ± 0.9522%"]
+  run = run_for(setup_for([target_of(10, limit: 0.6)], [bulb_10, p1000]))
   expect outlook(run).0 == 2 and target_figures(run) == ["planned 2: 10 ± 0.5292%"]
 }
 
 test "nothing is made for a limit that can't be met, and the other targets are still planned" {
-  (p1000, strict) = (lead().pipettes[0], target_of(10, limit: 0.3))
-  alone = run_for([strict], [p1000])
+  strict = target_of(10, limit: 0.3)
+  alone = run_for(setup_for([strict], [bulb_10, p1000]))
   expect outlook(alone).0 == 0 and target_figures(alone) == ["no_plan_found none"]
-  expect outlook(run_for([strict, target_of(100)], [p1000])) == (1, [:no_plan_found, :planned])
+  expect outlook(run_for(setup_for([strict, target_of(100)], [bulb_10, p1000])))
+    == (1, [:no_plan_found, :planned])
 }
 
 test "a second pipette is used so that the first one's error doesn't repeat" {
   strict = target_of(10, limit: 0.45)
-  expect outlook(run_for([strict])) == (0, [:no_plan_found])
+  expect outlook(run_for(setup_for([strict]))) == (0, [:no_plan_found])
 
-  var run = run_for([strict], [bulb("spare 10", 10, 0.02)])
+  var run = run_for(setup_for([strict], [bulb_10, bulb("spare 10", 10, 0.02)]))
   expect outlook(run).0 == 2 and target_figures(run) == ["planned 2: 10 ± 0.4163%"]
-  follow_steps(edit run)
+  follow_guide(edit run)
   draws = run.bench.solutions.filter_map(it => it.made_by).flat_map(it => it.draws)
   expect draws.map(it => Text(it.pipette)).sorted() == ["10 mL", "spare 10"]
 }
 
 test "an overfilled intermediate is only used if the limit can bear it" {
   limit: Limit = each(1, 0.6)
-  var run = run_for([target_of(10, limit)])
-  run.record(:act(overfill()))
+  var run = run_for(setup_for([target_of(10, limit)]))
+  run.record(:act(transfer(1, stock, filled_ml: 100.5)))
   expect Guide("id", run).targets[0].too_uncertain == []
   if limit == 1 {
-    expect run.plan.steps == [by_bulbs(2, 1, [10])]
+    expect run.plan.steps == [transfer(2, 1)]
     expect target_figures(run) == ["planned 2: 2000/201 ± 0.8613%"]
   } else {
-    expect run.plan.steps == [by_bulbs(2, stock, [10]), by_bulbs(3, 2, [10])]
+    expect run.plan.steps == [transfer(2, stock), transfer(3, 2)]
     expect target_figures(run) == ["planned 3: 10 ± 0.5292%"]
   }
 }
 
 test "a solution that's too uncertain may be drawn from, or poured away" {
-  var setup = one_bulb([target_of(100, limit: 0.5), target_of(10)])
+  var setup = setup_for([target_of(100, limit: 0.5), target_of(10)])
   setup.stock.volume_ml = 10
-  var short_of_stock = Run("Lead", setup, stamp())
-  short_of_stock.record(:act(overfill()))
-  expect short_of_stock.plan.steps == [by_bulbs(2, 1, [10])]
+  var short_of_stock = run_for(setup)
+  short_of_stock.record(:act(transfer(1, stock, filled_ml: 100.5)))
+  expect short_of_stock.plan.steps == [transfer(2, 1)]
 
-  setup = one_bulb([target_of(100, limit: 0.5)])
-  setup.flasks[0].count = 1
-  var short_of_flasks = Run("Lead", setup, stamp())
-  short_of_flasks.record(:act(overfill()))
-  expect short_of_flasks.plan.steps == [:discard(Discard { solution: 1 }), by_bulbs(2, stock, [10])]
+  setup = setup_for([target_of(100, limit: 0.5)], flasks: 1)
+  var short_of_flasks = run_for(setup)
+  short_of_flasks.record(:act(transfer(1, stock, filled_ml: 100.5)))
+  expect short_of_flasks.plan.steps == [discard(1), transfer(2, stock)]
 }
 
 test "a long series is planned within its limits" {
   strengths: List<Strength> = [1, 0.5, 0.1, 0.05, 0.01]
-  others: List<Pipette> = [lead().pipettes[0], bulb("5 mL", 5, 0.015), bulb("2 mL", 2, 0.01)]
-  unlimited = target_figures(run_for(strengths.map(it => target_of(it)), others))
+  pipettes: List<Pipette> = [bulb_10, p1000, bulb_5, bulb("2 mL", 2, 0.01)]
+  unlimited = target_figures(run_for(setup_for(strengths.map(it => target_of(it)), pipettes)))
   expect unlimited[1].ends_with("1.0198%") and unlimited[3].ends_with("0.9452%")
 
-  run = run_for(strengths.map(it => target_of(it, limit: 0.9)), others)
+  run = run_for(setup_for(strengths.map(it => target_of(it, limit: 0.9)), pipettes))
   for target in Guide("id", run).targets {
     expect target.progress is :planned
     expect target.expected is some(it) and it.uncertainty_percent <= 0.9
@@ -452,9 +436,9 @@ fn suspects(run: Run) -> List<Text> {
 }
 
 test "an old slip doesn't let the stock hide the parent that's at fault" {
-  var run = run_for([target_of(10), target_of(5)], [bulb("5 mL", 5, 0.015)])
-  record_all(edit run, [by_bulbs(1, stock, [10]), reading(1, 80), rejection(1)])
-  record_all(edit run, [by_bulbs(2, stock, [10]), by_bulbs(3, 2, [10]), by_bulbs(4, 2, [5])])
+  var run = run_for(setup_for([target_of(10), target_of(5)], [bulb_10, bulb_5]))
+  record_all(edit run, [transfer(1, stock), reading(1, 80), rejection(1)])
+  record_all(edit run, [transfer(2, stock), transfer(3, 2), transfer(4, 2, [bulb_5])])
   run.record(:act(reading(3, 8)))
   expect suspects(run)
     == ["0: shared_parent, explains [1, 3], or []", "3: own_reading, explains [3], or [2, 0]"]
@@ -466,44 +450,51 @@ test "an old slip doesn't let the stock hide the parent that's at fault" {
 }
 
 test "nothing is made for a target that an overfill has put out of reach" {
-  var setup = one_bulb([target_of(50), Target { strength: 10, volume_ml: 100 }])
+  var setup = setup_for([target_of(50), Target { strength: 10, volume_ml: 100 }])
   setup.flasks = [flasks_of(4, 50), flasks_of(3, 250), flasks_of(1, 25)]
-  var run = Run("Lead", setup, stamp())
-  record_all(edit run, [dilution(1, stock, 30, 50), dilution(2, 1, 20, 25), dilution(3, 2, 20, 50)])
-  run.record(:act(:discard(Discard { solution: 2 })))
-  run.record(:act(dilution(4, 3, 20, 25, filled_ml: 25.125)))
+  var run = run_for(setup)
+  record_all(edit run, [
+    transfer(1, stock, [bulb_10, bulb_10, bulb_10], flask_ml: 50),
+    transfer(2, 1, [bulb_10, bulb_10], flask_ml: 25),
+    transfer(3, 2, [bulb_10, bulb_10], flask_ml: 50),
+  ])
+  run.record(:act(discard(2)))
+  run.record(:act(transfer(4, 3, [bulb_10, bulb_10], flask_ml: 25, filled_ml: 25.125)))
   expect Guide("id", run).targets[1].progress is :planned
   expect_each_step_needed(run)
 }
 
 // Ten mg/L is wanted, and both bulbs are at hand. The last entry's fill is corrected to 100 mL.
 fn corrected_run(entries: [Action], flasks: FlaskCount) -> Run {
-  var run = Run("Lead", Setup { ..bulbs_for([10], flasks), target_tolerance_percent: 2 }, stamp())
+  var run = run_for(setup_for([target_of(10)], [bulb_5, bulb_10], flasks))
   record_all(edit run, entries)
-  run.record(:correct(correction(entries.size, [10]), entered(entries)))
+  run.record(:correct(correction(entries.size, [bulb_10]), entered(entries)))
   run
 }
 
 test "a standard whose fill is corrected isn't poured away and made again" {
-  entries = [dilution(1, stock, 10, 100), dilution(2, 1, 10, 100, filled_ml: 105)]
+  entries = [transfer(1, stock), transfer(2, 1, filled_ml: 105)]
   run = corrected_run(entries, flasks: 2)
   expect outlook(run) == (0, [:awaiting_reading]) and Guide("id", run).targets[0].solution == 2
 }
 
 test "nor is an intermediate made again" {
-  run = corrected_run([dilution(1, stock, 10, 100, filled_ml: 105)], flasks: 8)
-  expect run.plan.steps == [dilution(2, 1, 10, 100)]
+  run = corrected_run([transfer(1, stock, filled_ml: 105)], flasks: 8)
+  expect run.plan.steps == [transfer(2, 1)]
   expect target_figures(run) == ["planned 2: 10 ± 0.5292%"]
 }
 
 test "a dilution that takes many fillings is planned without a limit" {
-  run = run_for([target_of(250)])
-  expect run.plan.steps == [dilution(1, stock, 50, 100), dilution(2, 1, 50, 100)]
+  run = run_for(setup_for([target_of(250)]))
+  expect run.plan.steps
+    == [transfer(1, stock, List.filled(5, bulb_10)), transfer(2, 1, List.filled(5, bulb_10))]
   expect target_figures(run) == ["planned 2: 250 ± 0.5292%"]
 }
 
 test "so it is beside a target whose limit takes a second pipette" {
-  run = run_for([target_of(250), target_of(1, limit: 0.6)], [bulb("spare 10", 10, 0.02)])
+  run = run_for(
+    setup_for([target_of(250), target_of(1, limit: 0.6)], [bulb_10, bulb("spare 10", 10, 0.02)])
+  )
   expect outlook(run).1 == [:planned, :planned]
 }
 
@@ -515,13 +506,16 @@ fn expect_confirmed_and_kept(run: Run, target: Size, solution: Size) {
 }
 
 test "an unread standard is given up before a confirmed one" {
-  var setup = one_bulb([target_of(10), Target { strength: 100, volume_ml: 25 }, target_of(200)])
-  setup.pipettes = [bulb("5 mL", 5, 0.015)]
+  var setup =
+    setup_for([target_of(10), Target { strength: 100, volume_ml: 25 }, target_of(200)], [bulb_5])
   setup.flasks = [flasks_of(2, 50), flasks_of(4, 25)]
-  var run = Run("Lead", setup, stamp())
-  entries = [dilution(1, stock, 5, 50), dilution(2, 1, 5, 50, filled_ml: 52.5)]
+  var run = run_for(setup)
+  entries = [
+    transfer(1, stock, [bulb_5], flask_ml: 50),
+    transfer(2, 1, [bulb_5], flask_ml: 50, filled_ml: 52.5),
+  ]
   record_all(edit run, entries)
-  run.record(:correct(correction(2, [5], 50), entered(entries)))
+  run.record(:correct(correction(2, [bulb_5], 50), entered(entries)))
   run.record(:act(reading(2, 10)))
   expect_confirmed_and_kept(run, target: 0, solution: 2)
 }
@@ -529,11 +523,11 @@ test "an unread standard is given up before a confirmed one" {
 test "a confirmed standard is kept if the wider search can plan around it" {
   wanted: List<(Strength, PositiveVolume)> = [(0.5, 100), (100, 25), (1, 50), (25, 50)]
   targets = wanted.map(((strength, volume_ml)) => Target { strength, volume_ml })
-  var setup = one_bulb(targets, [bulb("20 mL", 20, 0.03)])
+  var setup = setup_for(targets, [bulb_10, bulb("20 mL", 20, 0.03)])
   setup.stock.volume_ml = 25
   setup.flasks = [flasks_of(6, 250), flasks_of(2, 100), flasks_of(1, 25)]
-  var run = Run("Lead", setup, stamp())
-  record_all(edit run, [dilution(1, stock, 10, 100), reading(1, 100)])
+  var run = run_for(setup)
+  record_all(edit run, [transfer(1, stock), reading(1, 100)])
   expect_confirmed_and_kept(run, target: 1, solution: 1)
 }
 
@@ -556,7 +550,7 @@ fn expect_only_needed_losses(run: Run) {
 test "with few flasks, no confirmed standard is used up that could be planned around" {
   set_time_limit(480s)
   for seed in 0..60 {
-    var rng = random.new(seed), run = Run("Lead", cramped_setup(edit rng), stamp())
+    var rng = random.new(seed), run = run_for(cramped_setup(edit rng))
 
     // The technician leaves one target until last, and reads most of the other standards.
     others = run.bench.with_targets(run.bench.setup.targets[1..])

@@ -1,7 +1,9 @@
 import sim
 import tasks
-import ./bench { Discard, Spill }
-import ./samples { bulbs_for, by_bulbs, correction, entered, reading, rejection }
+import ./samples {
+  bulb, bulb_10, bulb_5, correction, discard, entered, reading, rejection, spill, transfer,
+  two_bulb_setup,
+}
 import ./setup { FlaskCount, Volume }
 
 fn left_after(earlier: [Action], fix: Correction, flasks: FlaskCount = 6) -> List<Volume> {
@@ -9,31 +11,28 @@ fn left_after(earlier: [Action], fix: Correction, flasks: FlaskCount = 6) -> Lis
 }
 
 fn left_after_entries(entries: [EntryAction], flasks: FlaskCount = 6) -> List<Volume> {
-  var bench = Bench(bulbs_for([10], flasks))
+  var bench = Bench(two_bulb_setup([10], flasks))
   for at, entry in entries { apply(edit bench, Change(entry, () => copy entries[..at])) }
   bench.solutions.map(it => it.left_ml)
 }
 
-fn spill(solution: Size, left_ml: Volume) -> Action { :spill(Spill { solution, left_ml }) }
-
-fn discard(solution: Size) -> Action { :discard(Discard { solution }) }
-
-fn two_steps() -> List<Action> { [by_bulbs(1, stock, [10]), by_bulbs(2, 1, [10])] }
+fn two_steps() -> List<Action> { [transfer(1, stock), transfer(2, 1)] }
 
 test "a correction changes what's left of the solution and of its source" {
-  expect left_after(two_steps(), correction(1, [5], 100.5)) == [95, 90.5, 100]
-  expect left_after(two_steps(), correction(2, [10, 5], 99)) == [90, 85, 99]
+  expect left_after(two_steps(), correction(1, [bulb_5], 100.5)) == [95, 90.5, 100]
+  expect left_after(two_steps(), correction(2, [bulb_10, bulb_5], 99)) == [90, 85, 99]
 }
 
 test "the latest correction of each solution counts" {
-  earlier =
-    entered(two_steps()) + [:correct(correction(1, [5], 105)), :correct(correction(2, [5], 99))]
-  expect left_after_entries(earlier + [:correct(correction(1, [10, 10], 101))]) == [80, 96, 99]
-  expect left_after_entries(earlier + [:correct(correction(1, [5], 105))]) == [95, 100, 99]
+  earlier = entered(two_steps())
+    + [:correct(correction(1, [bulb_5], 105)), :correct(correction(2, [bulb_5], 99))]
+  expect left_after_entries(earlier + [:correct(correction(1, [bulb_10, bulb_10], 101))])
+    == [80, 96, 99]
+  expect left_after_entries(earlier + [:correct(correction(1, [bulb_5], 105))]) == [95, 100, 99]
 }
 
 test "what a later spill or discard left stays as it was" {
-  fix = correction(1, [10, 5], 105)
+  fix = correction(1, [bulb_10, bulb_5], 105)
   expect left_after(two_steps() + [spill(stock, 2), spill(1, 40)], fix) == [2, 40, 100]
   expect left_after(two_steps() + [discard(stock), discard(1)], fix) == [0, 0, 100]
 
@@ -42,62 +41,65 @@ test "what a later spill or discard left stays as it was" {
 }
 
 test "a draw is judged by what its source had at the time" {
-  earlier = [spill(stock, 15), by_bulbs(1, stock, [10])]
-  expect left_after(earlier, correction(1, [10, 5])) == [0, 100]
-  expect left_after(earlier, correction(1, [10, 10])) fails :not_enough_left
+  earlier = [spill(stock, 15), transfer(1, stock)]
+  expect left_after(earlier, correction(1, [bulb_10, bulb_5])) == [0, 100]
+  expect left_after(earlier, correction(1, [bulb_10, bulb_10])) fails :not_enough_left
 }
 
 test "a correction can't leave too little for a later draw or spill" {
-  expect left_after(two_steps(), correction(1, [5], 10)) == [95, 0, 100]
-  expect left_after(two_steps(), correction(1, [5], 9.9999)) fails Contradiction {
+  expect left_after(two_steps(), correction(1, [bulb_5], 10)) == [95, 0, 100]
+  expect left_after(two_steps(), correction(1, [bulb_5], 9.9999)) fails Contradiction {
     entry: 2,
     refusal: :not_enough_left,
   }
 
-  expect left_after(two_steps() + [spill(1, 89)], correction(1, [10], 98)) fails Contradiction {
-    entry: 3,
-    refusal: :not_enough_left,
-  }
+  expect left_after(
+    two_steps() + [spill(1, 89)],
+    correction(1, [bulb_10], 98),
+  ) fails Contradiction { entry: 3, refusal: :not_enough_left }
 
-  siblings = [spill(stock, 20), by_bulbs(1, stock, [10]), by_bulbs(2, stock, [10]), rejection(2)]
-  expect left_after(siblings, correction(1, [10, 5])) fails Contradiction {
+  siblings = [spill(stock, 20), transfer(1, stock), transfer(2, stock), rejection(2)]
+  expect left_after(siblings, correction(1, [bulb_10, bulb_5])) fails Contradiction {
     entry: 3,
     refusal: :not_enough_left,
   }
 }
 
 test "a correction can't leave liquid in a flask that was used again" {
-  emptied: List<Action> = [by_bulbs(1, stock, [10]), spill(1, 10), by_bulbs(2, 1, [10])]
-  expect left_after(emptied, correction(2, [5]), flasks: 2) == [90, 5, 100]
+  emptied: List<Action> = [transfer(1, stock), spill(1, 10), transfer(2, 1)]
+  expect left_after(emptied, correction(2, [bulb_5]), flasks: 2) == [90, 5, 100]
   expect left_after(
-    emptied + [by_bulbs(3, 2, [10]), discard(3)],
-    correction(2, [5]),
+    emptied + [transfer(3, 2), discard(3)],
+    correction(2, [bulb_5]),
     flasks: 2,
   ) fails Contradiction { entry: 4, refusal: :no_free_flask }
 }
 
 test "the first entry in the way is named, and earlier corrections count as entries" {
-  earlier = entered(two_steps()) + [:correct(correction(1, [10], 105))]
-  entries = earlier + entered([spill(1, 94), spill(1, 93)]) + [:correct(correction(1, [10]))]
+  earlier = entered(two_steps()) + [:correct(correction(1, [bulb_10], 105))]
+  entries = earlier + entered([spill(1, 94), spill(1, 93)]) + [:correct(correction(1, [bulb_10]))]
   expect left_after_entries(entries) fails Contradiction { entry: 4, .. }
 }
 
 test "corrected amounts have to fit the glassware" {
-  expect left_after(two_steps(), correction(1, [7])) fails :unknown_pipette
-  expect left_after(two_steps(), correction(2, [10], each(9.9999, 110.0001))) fails :impossible_fill
+  expect left_after(two_steps(), correction(1, [bulb("7 mL", 7, 0.02)])) fails :unknown_pipette
+  expect left_after(
+    two_steps(),
+    correction(2, [bulb_10], each(9.9999, 110.0001)),
+  ) fails :impossible_fill
 }
 
 test "only a transfer that isn't rejected can be corrected" {
   earlier = two_steps() + [rejection(each(stock, 1))]
-  expect left_after(earlier, correction(stock, [10])) fails :not_a_transfer
-  expect left_after(earlier, correction(2, [10])) fails :rejected_solution
-  expect left_after(earlier, correction(3, [10])) fails :unknown_solution
+  expect left_after(earlier, correction(stock, [bulb_10])) fails :not_a_transfer
+  expect left_after(earlier, correction(2, [bulb_10])) fails :rejected_solution
+  expect left_after(earlier, correction(3, [bulb_10])) fails :unknown_solution
 }
 
 test "a history with something missing isn't trusted" {
   sim.allow_panics(1)
-  bench = replay(bulbs_for([10]), retyped(entered(two_steps() + [reading(2, 0)])))
+  bench = replay(two_bulb_setup([10]), retyped(entered(two_steps() + [reading(2, 0)])))
   expect tasks.isolated(
-    () => corrected(bench, correction(1, [10]), entered(two_steps()))
+    () => corrected(bench, correction(1, [bulb_10]), entered(two_steps()))
   ) fails tasks.StopReport { .. }
 }

@@ -1,7 +1,7 @@
 import random
-import ./bench { Draw, stock }
+import ./bench { stock }
 import ./random_setups { random_bench }
-import ./samples { bulb, by_bulbs, one_bulb, target_of }
+import ./samples { bulb, setup_for, target_of, transfer }
 import ./setup { Flask }
 
 // Makes the same solutions for a target that has this limit.
@@ -25,33 +25,24 @@ test "a limit is compared with the uncertainty that the record shows" (seed: Int
 }
 
 test "an uncertainty that's equal to its limit is within it" {
-  var setup = one_bulb([target_of(100)])
-  setup.pipettes[0].tolerance_ml = 0.024
+  var setup = setup_for([target_of(100)], [bulb("10 mL", 10, 0.024)])
   setup.flasks[0].tolerance_ml = 0.18
   var bench = Bench(setup)
-  bench.apply(by_bulbs(1, stock, [10]))
+  bench.apply(transfer(1, stock))
   expect is_allowed(bench, stock, 0.2) and not is_allowed(bench, stock, 0.199)
   expect is_allowed(bench, 1, 0.4) and not is_allowed(bench, 1, 0.399)
 }
 
 test "an uncertainty is over its limit even by less than a float can show" {
   var setup = Setup {
-    ..one_bulb([target_of(0.1)]),
+    ..setup_for([target_of(0.1)]),
     pipettes: [bulb("perfect", 10, 0)],
     flasks: [Flask { size_ml: 100_000, count: 1, tolerance_ml: 0.0001 }],
   }
 
   setup.stock.uncertainty_percent = 50
   var bench = Bench(setup)
-  draws: List<Draw> = [Draw { pipette: "perfect", volume_ml: 10 }]
-  bench.apply(:transfer(Transfer {
-    solution: 1,
-    source: stock,
-    draws,
-    flask_ml: 100_000,
-    filled_ml: 100_000,
-  }))
-
+  bench.apply(transfer(1, stock, setup.pipettes, flask_ml: 100_000))
   expect uncertainty.expanded_percent(uncertainty.variances(bench)[1]) == 50
   expect not is_allowed(bench, 1, 50)
 }

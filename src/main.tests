@@ -5,11 +5,12 @@ import server/access_test { Customer }
 import server/request_search
 import server/scenarios { TestClient, anonymous, as_user, kill, power_loss, start }
 import server/two_worlds
+import ./bench { stock }
 import ./guide { Guide }
 import ./record { Record }
 import ./samples {
-  branching_series, bulb, bulbs_for, lead, lead_for, one_bulb, overfill, reading, rejection,
-  target_of,
+  branching_series, bulb, lead, lead_for, reading, rejection, setup_for, target_of, transfer,
+  two_bulb_setup,
 }
 import ./setup { Limit, Setup, Target }
 
@@ -117,14 +118,14 @@ test "a limit is repeated in the guide and the record, unless it makes no sense"
   with_server(() => {
     ann = sign_up("ann")
     runs = "{found_lab(ann, "Water")}/runs"
-    body = new_run("Lead", one_bulb([target_of(1000, limit: 7.777)]))
+    body = new_run("Lead", setup_for([target_of(1000, limit: 7.777)]))
     for limit in ["0", "-1", "100", "0.2005"] {
       expect ann.post(runs, body.replace("7.777", limit)).status() == 400
     }
 
     too_low = ann.post(runs, body.replace("7.777", "0.199"))
     expect too_low.status() == 422 and too_low.text_at("error") == "limit_below_stock"
-    both = one_bulb([target_of(10, limit: 0.199), target_of(10)])
+    both = setup_for([target_of(10, limit: 0.199), target_of(10)])
     expect ann.post(runs, new_run("Lead", both)).text_at("error") == "overlapping_targets"
 
     guide = ann.post(runs, body.replace("7.777", "0.2"))
@@ -220,9 +221,9 @@ test "a standard that's over its limit has to be made again before a sign-off" w
   with_server(() => {
     ann = sign_up("ann")
     runs = "{found_lab(ann, "Water")}/runs"
-    setup = one_bulb([target_of(100, limit: 0.5)])
+    setup = setup_for([target_of(100, limit: 0.5)])
     run = "{runs}/{ann.post(runs, new_run("Lead", setup)).text_at("id")}"
-    for entry in [overfill(), reading(1, 100)] {
+    for entry in [transfer(1, stock, filled_ml: 100.5), reading(1, 100)] {
       expect ann.post("{run}/entries", json.encode(entry)).status() == 201
     }
 
@@ -288,7 +289,7 @@ test "a record shows the failed readings of a standard that then passed" with sc
     ann = sign_up("ann")
     lab = found_lab(ann, "Water")
     tom = hire(ann, lab, "tom")
-    run = "{lab}/runs/{ann.post("{lab}/runs", new_run("Lead", bulbs_for([1]))).text_at("id")}"
+    run = "{lab}/runs/{ann.post("{lab}/runs", new_run("Lead", two_bulb_setup([1]))).text_at("id")}"
     for at, entry in branching_series() + [reading(3, 0.7), reading(3, 1.2), reading(3, 1.01)] {
       expect [ann, tom][at % 2].post("{run}/entries", json.encode(entry)).status() == 201
     }
@@ -326,19 +327,19 @@ test "an impossible step is refused with its reason, and leaves no trace" with s
   })
 }
 
-const bulb_10: Str = `[{"pipette":"bulb 10","volume_ml":10.0000}]`
-const bulb_5: Str = `[{"pipette":"bulb 5","volume_ml":5.0000}]`
+const draw_of_10: Str = `[{"pipette":"bulb 10","volume_ml":10.0000}]`
+const draw_of_5: Str = `[{"pipette":"bulb 5","volume_ml":5.0000}]`
 
 fn entry_with_amounts(fields: Str, solution: Int, draws: Str, fill: Str) -> Text {
   "\{{fields},\"solution\":{solution},\"draws\":{draws},\"filled_ml\":{fill}}"
 }
 
-fn transfer_json(solution: Int, source: Int, draws: Str = bulb_10, fill: Str = "100") -> Text {
+fn transfer_json(solution: Int, source: Int, draws: Str = draw_of_10, fill: Str = "100") -> Text {
   fields = "\"action\":\"transfer\",\"source\":{source},\"flask_ml\":100"
   entry_with_amounts(fields, solution, draws, fill)
 }
 
-fn correction_json(solution: Int, draws: Str = bulb_10, fill: Str = "100") -> Text {
+fn correction_json(solution: Int, draws: Str = draw_of_10, fill: Str = "100") -> Text {
   entry_with_amounts(`"action":"correct","reason":"mistyped"`, solution, draws, fill)
 }
 
@@ -354,7 +355,7 @@ fn run_with_bulbs(limit: Limit? = none) -> (TestClient, TestClient, Text) {
   lab = found_lab(ann, "Water")
   tom = hire(ann, lab, "tom")
   setup = Setup {
-    ..one_bulb([target_of(10, limit)]),
+    ..setup_for([target_of(10, limit)]),
     pipettes: [bulb("bulb 10", 10, 0.02), bulb("bulb 5", 5, 0.015)],
   }
 
@@ -363,7 +364,7 @@ fn run_with_bulbs(limit: Limit? = none) -> (TestClient, TestClient, Text) {
 
 // The same after two tenfold steps. The first is typed like this.
 fn mistyped_run(
-  draws: Str = bulb_10,
+  draws: Str = draw_of_10,
   fill: Str = "100",
   limit: Limit? = none,
 ) -> (TestClient, TestClient, Text) {
@@ -387,7 +388,7 @@ fn figures(record: Record, solution: Size) -> Text {
 // Returns how a record shows this entry, if it replaced one filling of bulb 10 and this fill.
 fn shown_correction(log: scenarios.Reply, entry: Int, fill: Str) -> Text {
   recorded = log.json_at("entries.{entry - 1}.recorded")
-  was = "\{\"draws\":{bulb_10},\"filled_ml\":{fill}}"
+  was = "\{\"draws\":{draw_of_10},\"filled_ml\":{fill}}"
   "\{\"entry\":{entry},\"reason\":\"mistyped\",\"recorded\":{recorded},\"was\":{was}}"
 }
 
@@ -431,7 +432,7 @@ test "a technician corrects a mistyped fill, and nothing has to be made again" w
 
 test "correcting a draw clears the solution whose reading it made fail" with scenarios {
   with_server(() => {
-    (_, tom, run) = mistyped_run(draws: bulb_5)
+    (_, tom, run) = mistyped_run(draws: draw_of_5)
     expect enter(tom, run, json.encode(reading(2, 10))).suspects.map(it => it.solution) == [2]
 
     guide = enter(tom, run, correction_json(1))
@@ -463,7 +464,7 @@ test "correcting a draw changes its source's volume, and not its sibling" with s
   with_server(() => {
     (_, tom, run) = mistyped_run()
     _ = enter(tom, run, transfer_json(3, 1))
-    target = enter(tom, run, correction_json(2, bulb_5)).targets[0]
+    target = enter(tom, run, correction_json(2, draw_of_5)).targets[0]
     expect target.progress is :awaiting_reading and target.solution == 3
 
     record = record_of(tom, run)
@@ -482,10 +483,10 @@ test "a refused correction changes nothing" with scenarios {
   with_server(() => {
     (_, tom, run) = mistyped_run()
     (guide, record) = (tom.get(run).body, tom.get("{run}/record").body)
-    nine = bulb_10.replace("10.0000", "9")
+    nine = draw_of_10.replace("10.0000", "9")
     expect refusal_of(tom, run, correction_json(1, nine)) == "422 outside_pipette_range"
     expect refusal_of(tom, run, correction_json(1, fill: "110.1")) == "422 impossible_fill"
-    expect refusal_of(tom, run, correction_json(1, bulb_5, fill: "9")) == "409 not_enough_left"
+    expect refusal_of(tom, run, correction_json(1, draw_of_5, fill: "9")) == "409 not_enough_left"
     expect refusal_of(tom, run, correction_json(0)) == "422 not_a_transfer"
     expect refusal_of(tom, run, correction_json(3)) == "409 unknown_solution"
     for fields in [
@@ -494,7 +495,7 @@ test "a refused correction changes nothing" with scenarios {
       `,"reason":"a","source":0`,
       `,"reason":"a","flask_ml":100`,
     ] {
-      entry = entry_with_amounts(`"action":"correct"` + fields, 1, bulb_10, "100")
+      entry = entry_with_amounts(`"action":"correct"` + fields, 1, draw_of_10, "100")
       expect tom.post("{run}/entries", entry).status() == 400
     }
 

@@ -1,12 +1,15 @@
 import random
-import ./bench { Draw, Spill, Transfer, stock }
+import ./bench { Draw, Transfer, stock }
 import ./forecast { Forecast }
 import ./random_setups { crowded_setup, feasible_setup, limit_above, pick }
-import ./samples { bench_from, bulb, lead, lead_for, one_bulb, reading, rejection, target_of }
+import ./samples {
+  bench_from, bulb, bulb_10, lead, lead_for, p1000, reading, rejection, setup_for, spill, target_of,
+  transfer, with_draws,
+}
 import ./setup { Flask, Milliliters, Setup, Target }
 
 fn transfers(planned: Plan) -> List<Transfer> {
-  planned.steps.filter_map(step => if step is :transfer(transfer) { transfer } else { none })
+  planned.steps.filter_map(step => if step is :transfer(made) { made } else { none })
 }
 
 test "weak targets share an intermediate" {
@@ -23,10 +26,10 @@ test "a target that can't be made is named, and the others are still planned" {
 
 test "an overfilled solution is less certain, but is used at its real strength if need be" {
   var bench = Bench(lead_for([10]))
-  bench.apply(:transfer(Transfer { ..samples.tenfold(bench, stock), filled_ml: 105 }))
+  bench.apply(transfer(1, stock, filled_ml: 105))
   expect transfers(plan(bench)).all(it => it.source != 1)
 
-  bench.apply(:spill(Spill { solution: stock, left_ml: 0 }))
+  bench.apply(spill(stock, 0))
   [step] = transfers(plan(bench)) else panic("one step is enough")
   expect step.source == 1 and step.drawn_ml() == 10.5
 }
@@ -40,14 +43,14 @@ test "nothing is drawn from a solution that's in doubt or rejected" {
 
 test "a spill of the stock is worked around" {
   var bench = Bench(lead())
-  bench.apply(:spill(Spill { solution: stock, left_ml: 1 }))
+  bench.apply(spill(stock, 1))
   expect plan(bench).missed == []
 }
 
 test "with only as many flasks as targets, the weakest is made first, and flasks are rinsed" {
   setup = Setup {
     ..lead(),
-    pipettes: [lead().pipettes[2]],
+    pipettes: [bulb_10],
     flasks: [Flask { size_ml: 100, count: 2, tolerance_ml: 0.1 }],
     targets: [Target { strength: 100, volume_ml: 100 }, Target { strength: 1, volume_ml: 100 }],
   }
@@ -59,9 +62,7 @@ test "with only as many flasks as targets, the weakest is made first, and flasks
 test "a solution that's too weak for a float doesn't stop the search" {
   var bench = Bench(Setup { ..lead(), flasks: [Flask { ..lead().flasks[1], count: 200 }] })
   draws: List<Draw> = [Draw { pipette: "P1000", volume_ml: 0.1 }]
-  for source in 0..120 {
-    bench.apply(:transfer(Transfer { ..samples.tenfold(bench, source), draws }))
-  }
+  for source in 0..120 { bench.apply(with_draws(transfer(source + 1, source), draws)) }
 
   expect plan(bench).missed == []
 }
@@ -149,7 +150,7 @@ test "a limit that can't be met costs one target at most, and leaves no needless
 
 test "nothing is made for a limit that it would miss by less than a float can show" {
   var setup = Setup {
-    ..one_bulb([target_of(0.1, limit: 50)]),
+    ..setup_for([target_of(0.1, limit: 50)]),
     pipettes: [bulb("perfect", 10, 0)],
     flasks: [Flask { size_ml: 100_000, count: 1, tolerance_ml: 0 }],
   }
@@ -163,10 +164,10 @@ test "nothing is made for a limit that it would miss by less than a float can sh
 
 test "with limits too, a confirmed standard is used up if sparing it would miss more" {
   whole_flask = Target { ..target_of(100, limit: 1), volume_ml: 100 }
-  var setup = one_bulb([whole_flask, target_of(10, limit: 1), target_of(1, limit: 1)])
+  var setup = setup_for([whole_flask, target_of(10, limit: 1), target_of(1, limit: 1)])
   setup.stock.volume_ml = 10
   var bench = Bench(setup)
-  bench.apply(:transfer(samples.tenfold(bench, stock)))
+  bench.apply(transfer(1, stock))
   bench.apply(reading(1, 100))
   expect plan(bench).missed == [0]
 }
@@ -178,20 +179,19 @@ fn volumes(setup: Setup) -> List<(Milliliters, Milliliters)> {
 }
 
 test "a limit is met by a larger flask" {
-  var setup = one_bulb([target_of(100)])
+  var setup = setup_for([target_of(100)])
   setup.flasks.push(Flask { size_ml: 1000, count: 1, tolerance_ml: 0.4 })
   expect volumes(setup) == [(10, 100)]
   expect volumes(Setup { ..setup, targets: [target_of(100, limit: 0.31)] }) == [(100, 1000)]
 }
 
 test "a limit is met by sharing a transfer evenly between two pipettes" {
-  expect volumes(one_bulb([target_of(600, limit: 0.283)], [bulb("spare 10", 10, 0.02)]))
+  expect volumes(setup_for([target_of(600, limit: 0.283)], [bulb_10, bulb("spare 10", 10, 0.02)]))
     == [(60, 100)]
 }
 
 test "a limit is met by drawing as much as the target's tolerance allows" {
-  var setup = Setup { ..one_bulb([target_of(5, limit: 1.83)]), pipettes: [lead().pipettes[0]] }
-  setup.flasks[0].count = 1
+  setup = setup_for([target_of(5, limit: 1.83)], [p1000], flasks: 1)
   expect volumes(setup) == [(0.51, 100)]
 }
 
@@ -204,11 +204,7 @@ test "a plan can be made after any slip, and loses no standard" (seed: Int) {
 
   solution = rng.below(bench.solutions.size)
   left_ml = bench.solutions[solution].left_ml.div(1 + rng.below(40), :floor)
-  slips: List<Action> = [
-    :spill(Spill { solution, left_ml }),
-    reading(solution, 0),
-    rejection(solution),
-  ]
+  slips: List<Action> = [spill(solution, left_ml), reading(solution, 0), rejection(solution)]
   bench.apply(pick(edit rng, slips))
 
   standards = assess(bench).standards

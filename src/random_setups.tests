@@ -1,7 +1,7 @@
 // Realistic setups for the tests that draw their input.
 import random
 import ./bench { Bench, Draw, Transfer, stock }
-import ./samples { bulbs_for, flasks_of, lead }
+import ./samples { flasks_of, lead, p1000, two_bulb_setup }
 import ./setup {
   Concentration, Flask, Limit, Milliliters, Percentage, Pipette, PositiveVolume, Setup, Strength,
   Target,
@@ -26,7 +26,7 @@ fn random_setup(edit rng: random.Rng) -> Setup {
     })
   }
 
-  if rng.below(3) == 0 { pipettes.push(setup.pipettes[0]) }
+  if rng.below(3) == 0 { pipettes.push(p1000) }
   sizes: List<PositiveVolume> = [10, 25, 50, 100, 200, 250, 500, 1000]
   for _ in 0..=rng.below(5) {
     size_ml = pick(edit rng, sizes)
@@ -102,7 +102,7 @@ pub fn cramped_setup(edit rng: random.Rng) -> Setup {
   var strengths: List<Strength> = [400, 200, 100, 50, 20, 10, 5, 2, 1]
   rng.shuffle(edit strengths)
   sizes: List<PositiveVolume> = [25, 50]
-  var setup = bulbs_for(strengths.first_items(3 + rng.below(2)))
+  var setup = two_bulb_setup(strengths.first_items(3 + rng.below(2)))
   setup.flasks = sizes.map(size_ml => flasks_of(2, size_ml))
   for at, edit target in setup.targets { target.volume_ml = sizes[at % 2] }
   setup

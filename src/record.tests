@@ -2,13 +2,14 @@ import random
 import ./bench { stock }
 import ./random_setups { random_bench }
 import ./samples {
-  branching_series, bulbs_for, lead, reading, record_all, rejection, stamp, tenfold,
+  branching_series, bulb, bulb_5, lead, reading, record_all, rejection, run_for, transfer,
+  two_bulb_setup,
 }
 
 test "the record follows the amounts that were really used" {
-  var run = Run("Lead", lead(), stamp())
-  run.record(:act(:transfer(tenfold(run.bench, stock))))
-  run.record(:act(:transfer(Transfer { ..tenfold(run.bench, 1), filled_ml: 100.5 })))
+  var run = run_for(lead())
+  run.record(:act(transfer(1, stock)))
+  run.record(:act(transfer(2, 1, filled_ml: 100.5)))
   record = Record(run, [])
   expect record.standards.map(standard => standard.solution) == [2, none, none]
 
@@ -19,8 +20,8 @@ test "the record follows the amounts that were really used" {
 }
 
 test "solutions that are rejected or in doubt stay in the record" {
-  var run = Run("Lead", lead(), stamp())
-  for source in [stock, 1, stock, 3] { run.record(:act(:transfer(tenfold(run.bench, source)))) }
+  var run = run_for(lead())
+  for at, source in [stock, 1, stock, 3] { run.record(:act(transfer(at + 1, source))) }
   run.record(:act(rejection(1)))
   run.record(:act(reading(3, 120)))
   expect Record(run, []).solutions.map(solution => solution.standing)
@@ -34,7 +35,7 @@ fn budget_of(record: Record, number: Size) -> (Text, Text, List<Text>) {
 }
 
 test "a budget has the pipettes in a solution's ancestry, in the setup's order" {
-  var run = Run("Lead", bulbs_for([1]), stamp())
+  var run = run_for(two_bulb_setup([1]))
   record_all(edit run, branching_series())
   record = Record(run, [])
   expect budget_of(record, stock) == ("0.2000", "0.0000", [])
@@ -43,17 +44,16 @@ test "a budget has the pipettes in a solution's ancestry, in the setup's order" 
 }
 
 test "a pipette with no tolerance is still in the budget" {
-  var setup = bulbs_for([100])
-  setup.pipettes[1].tolerance_ml = 0
-  var run = Run("Lead", setup, stamp())
-  run.record(:act(:transfer(tenfold(run.bench, stock))))
+  setup = Setup { ..two_bulb_setup([100]), pipettes: [bulb_5, bulb("10 mL", 10, 0)] }
+  var run = run_for(setup)
+  run.record(:act(transfer(1, stock)))
   expect budget_of(Record(run, []), 1) == ("0.2000", "0.1155", ["10 mL: 0.0000"])
 }
 
 test "the squares in a budget add up to that of the uncertainty" (seed: Int) {
   var rng = random.new(seed)
   bench = random_bench(edit rng)
-  var run = Run("Lead", bench.setup, stamp())
+  var run = run_for(bench.setup)
   for solution in bench.solutions { run.record(:act(:transfer(solution.made_by else continue))) }
 
   for shown in Record(run, []).solutions {

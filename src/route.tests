@@ -1,6 +1,6 @@
 import ./assessment { assess }
 import ./bench { Bench }
-import ./samples { lead, lead_for }
+import ./samples { bulb_10, flasks_of, lead, lead_for }
 import ./setup { Flask, Pipette, Strength }
 
 // Returns the best route to the first target, as each volume that's drawn and its flask's size.
@@ -61,9 +61,9 @@ test "there's no route to a target that's stronger than the stock" {
 }
 
 test "a route has at most eight dilutions" {
-  (pipette, flask) = (lead().pipettes[2], lead().flasks[1])
-  expect best(Setup { ..lead_for([0.00001]), pipettes: [pipette], flasks: [flask] })?.size == 8
-  expect best(Setup { ..lead_for([0.000001]), pipettes: [pipette], flasks: [flask] }) is none
+  flask = flasks_of(6, 100)
+  expect best(Setup { ..lead_for([0.00001]), pipettes: [bulb_10], flasks: [flask] })?.size == 8
+  expect best(Setup { ..lead_for([0.000001]), pipettes: [bulb_10], flasks: [flask] }) is none
 }
 
 test "a liter of solvent isn't spent on a little more precision" {

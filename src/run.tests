@@ -1,26 +1,20 @@
 import random
-import ./bench { Discard, Draw, Spill, Transfer, stock }
+import ./bench { Draw, Transfer, stock }
 import ./guide { Guide }
 import ./random_setups { feasible_setup }
 import ./samples {
-  bulbs_for, by_bulbs, correction, entered, expect_each_step_needed, lead, lead_for, one_bulb,
-  reading, record_all, rejection, stamp, target_of, tenfold,
+  bulb, bulb_10, bulb_5, correction, discard, entered, expect_each_step_needed, follow_guide, lead,
+  lead_for, reading, record_all, rejection, run_for, setup_for, spill, stamp, target_of, transfer,
+  two_bulb_setup,
 }
 import ./setup { Concentration, Flask, FlaskCount, PositiveVolume, Strength, Target }
-
-fn start(setup: Setup) -> Run { Run("Lead", setup, stamp()) }
 
 // The sample's plan makes 200 mg/L as solution 1, and from that 10 (2), then 2 (3), and from that
 // both 0.2 (4) and 0.1 (5).
 fn lead_run_after(count: Size) -> Run {
-  var run = start(lead())
+  var run = run_for(lead())
   for _ in 0..count { run.record(:act(run.plan.steps[0])) }
   run
-}
-
-fn finish(edit run: Run) {
-  for step in copy run.plan.steps { run.record(:act(step)) }
-  expect run.plan.steps == []
 }
 
 fn overfill_next(edit run: Run, filled_ml: PositiveVolume) {
@@ -29,15 +23,15 @@ fn overfill_next(edit run: Run, filled_ml: PositiveVolume) {
 }
 
 test "following the plan makes every standard" {
-  var run = start(lead())
-  finish(edit run)
+  var run = run_for(lead())
+  follow_guide(edit run)
   expect assess(run.bench).standards == [2, 4, 5] and run.entry_count == 5
 }
 
 test "harmless slips and passing readings leave the steps alone" {
-  var run = start(lead())
+  var run = run_for(lead())
   overfill_next(edit run, 50.1)
-  run.record(:act(:spill(Spill { solution: 1, left_ml: 10 })))
+  run.record(:act(spill(1, 10)))
   run.record(:act(reading(1, 199)))
   expect run.plan == lead_run_after(1).plan
 }
@@ -46,13 +40,13 @@ test "the steps are reworked after a slip that matters" {
   var run = lead_run_after(3)
   match each(0..5) {
     0 => overfill_next(edit run, 103)
-    1 => run.record(:act(:spill(Spill { solution: 3, left_ml: 2 })))
-    2 => run.record(:act(:spill(Spill { solution: 2, left_ml: 59 })))
+    1 => run.record(:act(spill(3, 2)))
+    2 => run.record(:act(spill(2, 59)))
     3 => run.record(:act(reading(3, 2.5)))
     else => run.record(:act(rejection(1)))
   }
 
-  finish(edit run)
+  follow_guide(edit run)
   expect assess(run.bench).standards.all(standard => standard is not none)
 }
 
@@ -66,36 +60,36 @@ test "a solution isn't remade once a second reading clears it" {
 
 test "a correction leaves the steps alone, unless fresh ones are better" {
   var run = lead_run_after(1)
-  (earlier, slight) = (entered(start(lead()).plan.steps[..1]), correction(1, [10], 50.1))
+  (earlier, slight) = (entered(run_for(lead()).plan.steps[..1]), correction(1, [bulb_10], 50.1))
   run.record(:correct(slight, earlier))
   expect run.plan == lead_run_after(1).plan
 
-  run.record(:correct(correction(1, [10], 55), earlier + [:correct(slight)]))
+  run.record(:correct(correction(1, [bulb_10], 55), earlier + [:correct(slight)]))
   expect run.plan != lead_run_after(1).plan
-  finish(edit run)
+  follow_guide(edit run)
   expect assess(run.bench).standards.all(standard => standard is not none)
 }
 
 test "a corrected solution's flask is spared before it has been read" {
-  var run = start(bulbs_for([100], flasks: 1))
-  run.record(:act(by_bulbs(1, stock, [5])))
+  var run = run_for(two_bulb_setup([100], flasks: 1))
+  run.record(:act(transfer(1, stock, [bulb_5])))
   expect run.plan.steps[0] is :discard(_)
-  run.record(:correct(correction(1, [10]), entered([by_bulbs(1, stock, [5])])))
+  run.record(:correct(correction(1, [bulb_10]), entered([transfer(1, stock, [bulb_5])])))
   expect run.plan.steps == []
   run.record(:act(reading(1, 100)))
   expect run.plan.steps == []
 }
 
 test "a transfer that wasn't planned counts toward the targets" {
-  var run = start(lead_for([200, 100]))
-  run.record(:act(:transfer(tenfold(run.bench, stock))))
-  finish(edit run)
+  var run = run_for(lead_for([200, 100]))
+  run.record(:act(transfer(1, stock)))
+  follow_guide(edit run)
   expect assess(run.bench).standards == [2, 1]
 }
 
 test "a slip that hits the target leaves nothing more to make" {
   // The first step is meant to make an intermediate in a 50 mL flask.
-  var run = start(Setup { ..lead(), targets: [Target { strength: 2, volume_ml: 20 }] })
+  var run = run_for(Setup { ..lead(), targets: [Target { strength: 2, volume_ml: 20 }] })
   :transfer(planned) = copy run.plan.steps[0] else panic("the sample needs no rinsing")
   run.record(:act(:transfer(Transfer {
     ..planned,
@@ -108,23 +102,23 @@ test "a slip that hits the target leaves nothing more to make" {
 test "the steps stop counting on a spare solution once its reading makes it the standard" {
   // With two flasks the spare is to be poured away, and with three it's to be drawn from.
   flasks = each(2, 3)
-  var run = start(tenfold_only(flasks, [100, if flasks == 2 { 200 } else { 10 }]))
-  for _ in 0..2 { run.record(:act(:transfer(tenfold(run.bench, stock)))) }
+  var run = run_for(whole_flask_setup([100, if flasks == 2 { 200 } else { 10 }], flasks))
+  record_all(edit run, [transfer(1, stock), transfer(2, stock)])
   run.record(:act(reading(2, 100)))
-  finish(edit run)
+  follow_guide(edit run)
   expect assess(run.bench).standards == [2, 3]
 }
 
 test "a confirmed standard is still used up if another target can't be made otherwise" {
-  var run = start(tenfold_only(2, [100, 1]))
+  var run = run_for(whole_flask_setup([100, 1], flasks: 2))
   run.record(:act(run.plan.steps[0]))
   run.record(:act(reading(1, 100)))
-  finish(edit run)
+  follow_guide(edit run)
   expect assess(run.bench).standards == [4, 3]
 }
 
 test "a mistyped reading that's put right doesn't cost a target" {
-  var run = start(tenfold_only(2, [100, 1]))
+  var run = run_for(whole_flask_setup([100, 1], flasks: 2))
   run.record(:act(run.plan.steps[0]))
   run.record(:act(reading(1, 10)))
   run.record(:act(reading(1, 100)))
@@ -134,7 +128,9 @@ test "a mistyped reading that's put right doesn't cost a target" {
 test "at any step, mistyping any solution's reading and putting it right costs no target" {
   set_time_limit(120s)
   strengths = List<Strength>.filled_by(4, at => Concentration(0.1) * 10.pow(at))
-  var run = start(tenfold_only(each(2, 3, 4), strengths.filter(_ => each(true, false)) + [0.01]))
+  var run = run_for(
+    whole_flask_setup(strengths.filter(_ => each(true, false)) + [0.01], flasks: each(2, 3, 4))
+  )
   missed = run.plan.missed.size
   while run.plan.steps.first() is some(step) {
     run.record(:act(step))
@@ -157,7 +153,7 @@ test "at any step, mistyping any solution's reading and putting it right costs n
 test "a target that was missed is planned once a way to it turns up" {
   var setup = Setup {
     ..lead(),
-    pipettes: lead().pipettes[1..],
+    pipettes: [bulb_5, bulb_10],
     flasks: [
       Flask { size_ml: 1000, count: 1, tolerance_ml: 0.4 },
       Flask { size_ml: 25, count: 3, tolerance_ml: 0.04 },
@@ -168,26 +164,22 @@ test "a target that was missed is planned once a way to it turns up" {
 
   // The search only finds the weaker target once the first intermediate is on the bench.
   setup.stock.volume_ml = 5
-  var run = start(setup)
+  var run = run_for(setup)
   expect run.plan.missed == [0]
   run.record(:act(run.plan.steps[0]))
   expect run.plan.missed == []
 }
 
-// One 10 mL pipette, some 100 mL flasks, and targets that each need a whole flask.
-fn tenfold_only(flasks: FlaskCount, strengths: [Strength]) -> Setup {
-  Setup {
-    ..lead(),
-    pipettes: [lead().pipettes[2]],
-    flasks: [Flask { size_ml: 100, count: flasks, tolerance_ml: 0.1 }],
-    targets: strengths.map(strength => Target { strength, volume_ml: 100 }),
-  }
+// It has 50 mL of stock and a target tolerance of 1%, and each target needs a whole flask.
+fn whole_flask_setup(strengths: [Strength], flasks: FlaskCount) -> Setup {
+  targets = strengths.map(strength => Target { strength, volume_ml: 100 })
+  Setup { ..setup_for(targets, flasks: flasks), stock: lead().stock, target_tolerance_percent: 1 }
 }
 
 test "after an overfill, no step makes a standard that would be over its limit" {
   set_time_limit(120s)
   for seed in 0..100 {
-    var run = start(feasible_setup(seed, has_limits: true) else continue)
+    var run = run_for(feasible_setup(seed, has_limits: true) else continue)
     while run.plan.steps.first() is some(step) {
       if step is :transfer(planned) {
         var slipped = copy run
@@ -202,21 +194,17 @@ test "after an overfill, no step makes a standard that would be over its limit" 
 
 test "nor does one in a plan that's better than any fresh one" {
   // The weak target takes more dilutions than the search tries, and the stock is all used at once.
-  var setup = one_bulb([target_of(20, limit: 0.6), target_of(0.0000001)])
+  var setup = setup_for([target_of(20, limit: 0.6), target_of(0.0000001)])
   setup.stock.volume_ml = 10
   setup.flasks[0].count = 11
-  var steps: List<Action> = [
-    by_bulbs(1, stock, [10]),
-    by_bulbs(2, 1, [10, 10]),
-    by_bulbs(3, 1, [10]),
-  ]
-  for source in 3..11 { steps.push(by_bulbs(source + 1, source, [10])) }
+  var steps: List<Action> = [transfer(1, stock), transfer(2, 1, [bulb_10, bulb_10]), transfer(3, 1)]
+  for source in 3..11 { steps.push(transfer(source + 1, source)) }
 
-  var run = Run { ..start(setup), plan: rehearse(Bench(setup), steps) }
+  var run = Run { ..run_for(setup), plan: rehearse(Bench(setup), steps) }
   expect run.plan.missed == []
   overfill_next(edit run, 100.5)
   expect run.plan.missed == [0]
-  expect run.plan.steps == List.filled_by(9, at => by_bulbs(at + 2, at + 1, [10]))
+  expect run.plan.steps == List.filled_by(9, at => transfer(at + 2, at + 1))
 }
 
 fn confirmed() -> Run {
@@ -232,25 +220,20 @@ test "a run can't be signed off until every standard has been read" {
 
 test "a standard that's lost after its reading stops the sign-off" {
   var run = confirmed()
-  run.record(
-    :act(
-      each(rejection(1), reading(3, 3), reading(5, 0.2), :spill(Spill { solution: 4, left_ml: 59 }))
-    )
-  )
+  run.record(:act(each(rejection(1), reading(3, 3), reading(5, 0.2), spill(4, 59))))
   expect run.sign_off(stamp()) fails :not_confirmed
 }
 
 test "a standard that's exactly at its limit is planned and signed off" {
-  var setup = one_bulb([target_of(100, limit: 0.4)])
-  setup.pipettes[0].tolerance_ml = 0.024
+  var setup = setup_for([target_of(100, limit: 0.4)], [bulb("10 mL", 10, 0.024)])
   setup.flasks[0].tolerance_ml = 0.18
-  var run = start(setup)
-  finish(edit run)
+  var run = run_for(setup)
+  follow_guide(edit run)
   run.record(:act(reading(1, 100)))
   expect run.sign_off(stamp()) succeeds
   expect Record(run, []).solutions[1].uncertainty_percent == 0.4
 
-  stricter = start(Setup { ..setup, targets: [target_of(100, limit: 0.399)] })
+  stricter = run_for(Setup { ..setup, targets: [target_of(100, limit: 0.399)] })
   expect stricter.plan.missed == [0] and stricter.plan.steps == []
 }
 
@@ -262,24 +245,24 @@ test "a signed run takes nothing more" {
 }
 
 test "targets that one solution could both meet are refused" {
-  expect start(lead_for([10, 10.1])) fails :overlapping_targets
+  expect run_for(lead_for([10, 10.1])) fails :overlapping_targets
 }
 
 test "a full run takes only rejections" {
   var run = Run { ..lead_run_after(1), entry_count: max_entries }
   expect run.record(:act(reading(1, 100))) fails :run_is_full
-  earlier = entered(start(lead()).plan.steps[..1])
-  expect run.record(:correct(correction(1, [10], 50), earlier)) fails :run_is_full
+  earlier = entered(run_for(lead()).plan.steps[..1])
+  expect run.record(:correct(correction(1, [bulb_10], 50), earlier)) fails :run_is_full
   run.record(:act(rejection(1)))
 }
 
 test "a run has a limited number of transfers" {
   flask = Flask { size_ml: 100, count: 1000, tolerance_ml: 0.1 }
   var bench = Bench(Setup { ..lead(), flasks: [flask] })
-  for source in 0..max_transfers - 1 { bench.apply(:transfer(tenfold(bench, source))) }
-  var run = Run { ..start(lead()), bench, plan: planner.plan(bench) }
-  run.record(:act(:transfer(tenfold(run.bench, stock))))
-  expect run.record(:act(:transfer(tenfold(run.bench, stock)))) fails :run_is_full
+  for source in 0..max_transfers - 1 { bench.apply(transfer(source + 1, source)) }
+  var run = Run { ..run_for(lead()), bench, plan: planner.plan(bench) }
+  run.record(:act(transfer(max_transfers, stock)))
+  expect run.record(:act(transfer(max_transfers + 1, stock))) fails :run_is_full
 }
 
 // Every step is recorded, and the steps reach just the targets that they promise. If they're only
@@ -310,7 +293,7 @@ test "a guide can be followed however few entries are left" (seed: Int) {
   steps = planner.plan(bench).steps
   for step in steps.first_items(rng.below(steps.size + 1)) { bench.apply(step) }
   solution = rng.below(bench.solutions.size)
-  slip = [reading(solution, 0), rejection(solution), :discard(Discard { solution })][rng.below(3)]
+  slip = [reading(solution, 0), rejection(solution), discard(solution)][rng.below(3)]
 
   for left in -1..=steps.size + 1 {
     var run = saved_earlier(bench, max_entries - left)
@@ -322,20 +305,20 @@ test "a guide can be followed however few entries are left" (seed: Int) {
 
 test "a guide can be followed however few transfers are left" {
   set_time_limit(120s)
-  var setup = bulbs_for([100, 1, 0.05], flasks: each(3, 6))
+  var setup = two_bulb_setup([100, 1, 0.05], flasks: each(3, 6))
   setup.stock.volume_ml = 2000
 
   var bench = Bench(setup)
   for solution in 1..=max_transfers {
-    bench.apply(by_bulbs(solution, stock, [5]))
+    bench.apply(transfer(solution, stock, [bulb_5]))
     if solution < max_transfers - 7 {
-      bench.apply(:discard(Discard { solution }))
+      bench.apply(discard(solution))
       continue
     }
 
     var run = saved_earlier(bench, 2 * solution)
     expect_guide_fits(run)
-    run.record(:act(:discard(Discard { solution })))
+    run.record(:act(discard(solution)))
     expect_guide_fits(run)
     bench = run.bench
   }
@@ -343,8 +326,8 @@ test "a guide can be followed however few transfers are left" {
 
 test "nothing is made or poured away for a step that there's no room for" {
   // With two flasks, the weaker target takes the confirmed standard's, which is then made again.
-  var run = start(tenfold_only(2, [100, 1]))
-  run.record(:act(:transfer(tenfold(run.bench, stock))))
+  var run = run_for(whole_flask_setup([100, 1], flasks: 2))
+  run.record(:act(transfer(1, stock)))
   run.record(:act(reading(1, 100)))
   whole = run.plan.steps.size
 
@@ -363,6 +346,6 @@ test "nothing is made or poured away for a step that there's no room for" {
 test "a signed run lists no steps" {
   var run = confirmed()
   run.sign_off(stamp())
-  plan = rehearse(run.bench, [:discard(Discard { solution: 1 })])
+  plan = rehearse(run.bench, [discard(1)])
   expect Guide("id", Run { ..run, plan }).steps == []
 }

@@ -1,11 +1,11 @@
 // What several modules' tests share.
 import json
-import ./bench { Action, Bench, Draw, Measured, Reading, Rejection, Transfer }
+import ./bench { Action, Bench, Discard, Draw, Measured, Reading, Rejection, Spill, Transfer }
 import ./change { Correction, EntryAction }
 import ./guide { Guide }
 import ./run { Run, Stamp }
 import ./setup {
-  Flask, FlaskCount, Limit, Milliliters, Pipette, PositiveVolume, Setup, Strength, Target, Volume,
+  Flask, FlaskCount, Limit, Pipette, PositiveVolume, Setup, Stock, Strength, Target, Volume,
 }
 
 pub const lead_json = """
@@ -39,91 +39,78 @@ pub fn lead_for(strengths: [Strength]) -> Setup {
   Setup { ..lead(), targets: strengths.map(strength => Target { strength, volume_ml: 60 }) }
 }
 
-// Just the two fixed pipettes and some 100 mL flasks, with 100 mL of stock.
-pub fn bulbs_for(strengths: [Strength], flasks: FlaskCount = 6) -> Setup {
-  var setup = Setup {
-    ..lead(),
-    pipettes: lead().pipettes[1..],
-    flasks: [Flask { size_ml: 100, count: flasks, tolerance_ml: 0.1 }],
-    targets: strengths.map(strength => Target { strength, volume_ml: 50 }),
-  }
-
-  setup.stock.volume_ml = 100
-  setup
+// The sample's pipettes.
+pub const p1000 = Pipette {
+  name: "P1000",
+  min_ml: 0.1,
+  max_ml: 1,
+  step_ml: 0.002,
+  tolerance_ml: 0.008,
 }
+
+pub const bulb_5 = bulb("5 mL", 5, 0.015)
+pub const bulb_10 = bulb("10 mL", 10, 0.02)
 
 pub fn bulb(name: Str, ml: PositiveVolume, tolerance_ml: Volume) -> Pipette {
   Pipette { name, min_ml: ml, max_ml: ml, step_ml: none, tolerance_ml }
-}
-
-pub fn target_of(strength: Strength, limit: Limit? = none) -> Target {
-  Target { strength, volume_ml: 50, max_uncertainty_percent: limit }
-}
-
-// The 10 mL bulb and any `others`, eight 100 mL flasks, and a target tolerance of 2%.
-pub fn one_bulb(targets: [Target], others: List<Pipette> = []) -> Setup {
-  Setup {
-    ..bulbs_for([1], flasks: 8),
-    pipettes: lead().pipettes[2..] + others,
-    targets,
-    target_tolerance_percent: 2,
-  }
-}
-
-fn bulb_draws(volumes_ml: [Int]) -> List<Draw> {
-  volumes_ml.map(ml => Draw { pipette: "{ml} mL", volume_ml: Milliliters(ml) })
-}
-
-// Returns the transfer that takes one filling of each of these fixed pipettes up to 100 mL.
-pub fn by_bulbs(solution: Size, source: Size, volumes_ml: [Int]) -> Action {
-  draws = bulb_draws(volumes_ml)
-  :transfer(Transfer { solution, source, draws, flask_ml: 100, filled_ml: 100 })
-}
-
-// Takes `drawn_ml` with the 10 mL bulb, or with the 5 mL one if that's all that's drawn.
-pub fn dilution(
-  solution: Size,
-  source: Size,
-  drawn_ml: Size,
-  flask_ml: PositiveVolume,
-  filled_ml: PositiveVolume? = none,
-) -> Action {
-  draws = bulb_draws(if drawn_ml == 5 { [5] } else { List.filled(drawn_ml / 10, 10) })
-  :transfer(Transfer { solution, source, draws, flask_ml, filled_ml: filled_ml else flask_ml })
 }
 
 pub fn flasks_of(count: FlaskCount, size_ml: PositiveVolume) -> Flask {
   Flask { size_ml, count, tolerance_ml: 0.1 }
 }
 
-// Solution 1, with 20000/201 mg/L and an uncertainty of 0.754%.
-pub fn overfill() -> Action {
-  :transfer(Transfer { ..tenfold(Bench(lead()), 0), filled_ml: 100.5 })
+pub fn target_of(strength: Strength, limit: Limit? = none) -> Target {
+  Target { strength, volume_ml: 50, max_uncertainty_percent: limit }
 }
 
-// Three tenfold steps, and a branch that uses both pipettes again.
-pub fn branching_series() -> List<Action> {
-  [
-    by_bulbs(1, 0, [10]),
-    by_bulbs(2, 1, [10]),
-    by_bulbs(3, 2, [10]),
-    by_bulbs(4, 1, [5]),
-    by_bulbs(5, 4, [10, 10, 5]),
-  ]
+// It has 100 mL of the sample's stock, 100 mL flasks, and a target tolerance of 2%.
+pub fn setup_for(
+  targets: [Target],
+  pipettes: List<Pipette> = [bulb_10],
+  flasks: FlaskCount = 8,
+) -> Setup {
+  Setup {
+    ..lead(),
+    stock: Stock { ..lead().stock, volume_ml: 100 },
+    pipettes,
+    flasks: [flasks_of(flasks, 100)],
+    targets,
+    target_tolerance_percent: 2,
+  }
 }
 
-// Returns the transfer that takes 10 mL of `source` up to 100 mL.
-pub fn tenfold(bench: Bench, source: Size) -> Transfer {
-  draws: List<Draw> = [Draw { pipette: "10 mL", volume_ml: 10 }]
-  Transfer { solution: bench.solutions.size, source, draws, flask_ml: 100, filled_ml: 100 }
+// The same with both bulbs, and a target tolerance of 1%.
+pub fn two_bulb_setup(strengths: [Strength], flasks: FlaskCount = 6) -> Setup {
+  targets = strengths.map(strength => target_of(strength))
+  Setup { ..setup_for(targets, [bulb_5, bulb_10], flasks), target_tolerance_percent: 1 }
 }
 
-// Returns a bench on which each of `sources` has been diluted tenfold, in turn.
-pub fn bench_from(sources: [Size]) -> Bench {
-  var bench = Bench(lead())
-  for source in sources { bench.apply(:transfer(tenfold(bench, source))) }
-  bench
+// One filling of each of these pipettes, to the top of its range.
+fn full_draws(pipettes: [Pipette]) -> List<Draw> {
+  pipettes.map(pipette => Draw { pipette: pipette.name, volume_ml: pipette.max_ml })
 }
+
+// By default it's a tenfold dilution, and its flask is filled to the mark.
+pub fn transfer(
+  solution: Size,
+  source: Size,
+  fillings: List<Pipette> = [bulb_10],
+  flask_ml: PositiveVolume = 100,
+  filled_ml: PositiveVolume? = none,
+) -> Action {
+  draws = full_draws(fillings)
+  :transfer(Transfer { solution, source, draws, flask_ml, filled_ml: filled_ml else flask_ml })
+}
+
+// For a transfer whose pipettes aren't filled to the top.
+pub fn with_draws(action: Action, draws: List<Draw>) -> Action {
+  :transfer(made) = action else panic("only a transfer has draws")
+  :transfer(Transfer { ..made, draws })
+}
+
+pub fn spill(solution: Size, left_ml: Volume) -> Action { :spill(Spill { solution, left_ml }) }
+
+pub fn discard(solution: Size) -> Action { :discard(Discard { solution }) }
 
 pub fn rejection(solution: Size) -> Action { :reject(Rejection { solution, reason: "cloudy" }) }
 
@@ -133,10 +120,28 @@ pub fn reading(solution: Size, strength: Measured) -> Action {
 
 pub fn correction(
   solution: Size,
-  volumes_ml: [Int],
+  fillings: [Pipette],
   filled_ml: PositiveVolume = 100,
 ) -> Correction {
-  Correction { solution, draws: bulb_draws(volumes_ml), filled_ml, reason: "mistyped" }
+  Correction { solution, draws: full_draws(fillings), filled_ml, reason: "mistyped" }
+}
+
+// Three tenfold steps, and a branch that uses both pipettes again.
+pub fn branching_series() -> List<Action> {
+  [
+    transfer(1, 0),
+    transfer(2, 1),
+    transfer(3, 2),
+    transfer(4, 1, [bulb_5]),
+    transfer(5, 4, [bulb_10, bulb_10, bulb_5]),
+  ]
+}
+
+// Returns a bench on which each of `sources` has been diluted tenfold, in turn.
+pub fn bench_from(sources: [Size]) -> Bench {
+  var bench = Bench(lead())
+  for at, source in sources { bench.apply(transfer(at + 1, source)) }
+  bench
 }
 
 // Returns the entries that a client would make by sending these actions.
@@ -148,8 +153,15 @@ pub fn entered(actions: [Action]) -> List<EntryAction> {
 
 pub fn stamp() -> Stamp { Stamp { by: "ann", at: Moment.epoch() } }
 
+pub fn run_for(setup: Setup) -> Run { Run("Lead", setup, stamp()) }
+
 pub fn record_all(edit run: Run, actions: [Action]) {
   for action in actions { run.record(:act(action)) }
+}
+
+pub fn follow_guide(edit run: Run) {
+  record_all(edit run, Guide("id", run).steps.map(step => step.entry))
+  expect run.plan.steps == []
 }
 
 pub fn expect_each_step_needed(run: Run) {

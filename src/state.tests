@@ -1,8 +1,11 @@
 // These tests break each rule in `State.rules` on purpose. The routes never do, so nothing else
 // would notice if a rule were weakened or removed.
-import ./bench { Action, Spill }
+import ./bench { Action }
 import ./change { Correction }
-import ./samples { by_bulbs, correction, entered, lead_for, reading, record_all, rejection, stamp }
+import ./samples {
+  bulb_10, correction, entered, lead_for, reading, record_all, rejection, run_for, spill, stamp,
+  transfer,
+}
 import ./setup { Name }
 
 // Names the first rule that `user_id` would break by this edit, or returns "". Ann manages a
@@ -138,7 +141,7 @@ fn is_unexplained(make_edit: fn(edit State)) -> Bool {
 }
 
 test "a run's bench changes only as its new entries say" {
-  spill: Action = :spill(Spill { solution: 0, left_ml: 70 })
+  spill: Action = spill(0, 70)
   both = open_run([spill, rejection(0)])
   expect is_allowed("tom", state => save(edit state, both, [spill, rejection(0)]))
   expect is_unexplained(state => save(edit state, both, []))
@@ -148,21 +151,21 @@ test "a run's bench changes only as its new entries say" {
 }
 
 test "a correction changes the bench only as its entry and the earlier ones say" {
-  (made, fix) = (by_bulbs(1, 0, [10]), correction(1, [10], 105))
+  (made, fix) = (transfer(1, 0), correction(1, [bulb_10], 105))
   var run = open_run([made])
   run.record(:correct(fix, entered([reading(0, 1000), made])))
   expect is_allowed("tom", state => save(edit state, run, [made], then: fix))
-  expect is_unexplained(state => save(edit state, run, [made], then: correction(1, [10], 104)))
+  expect is_unexplained(state => save(edit state, run, [made], then: correction(1, [bulb_10], 104)))
 
   // This spill leaves no trace on the bench, until the fill is corrected.
-  spill: Action = :spill(Spill { solution: 1, left_ml: 100 })
+  spill: Action = spill(1, 100)
   run = open_run([made, spill])
   run.record(:correct(fix, entered([reading(0, 1000), made])))
   expect is_unexplained(state => save(edit state, run, [made, spill], then: fix))
 }
 
 test "a run can't go back, or swap its past for another" {
-  var other_past = new_run(), other_setup = Run("Lead", lead_for([1000]), stamp())
+  var other_past = new_run(), other_setup = run_for(lead_for([1000]))
   other_past.record(:act(reading(0, 999)))
   other_setup.record(:act(reading(0, 1000)))
   run = each(new_run(), other_past, other_setup)

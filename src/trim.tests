@@ -4,24 +4,23 @@ import ./bench { stock }
 import ./plan { rehearse }
 import ./planner
 import ./random_setups { crowded_setup }
-import ./samples { bulbs_for, by_bulbs }
+import ./samples { bulb_5, discard, transfer, two_bulb_setup }
 
 test "what's left is numbered again, and rinses a flask only if it needs one" {
-  bench = Bench(bulbs_for([1], flasks: 2))
+  bench = Bench(two_bulb_setup([1], flasks: 2))
   steps: List<Action> = [
-    by_bulbs(1, stock, [5]),
-    by_bulbs(2, stock, [10]),
-    :discard(Discard { solution: 1 }),
-    by_bulbs(3, 2, [10]),
-    :discard(Discard { solution: 2 }),
-    by_bulbs(4, 3, [10]),
+    transfer(1, stock, [bulb_5]),
+    transfer(2, stock),
+    discard(1),
+    transfer(3, 2),
+    discard(2),
+    transfer(4, 3),
   ]
 
-  first_two: List<Action> = [by_bulbs(1, stock, [10]), by_bulbs(2, 1, [10])]
+  first_two: List<Action> = [transfer(1, stock), transfer(2, 1)]
   expect steps_for(bench, steps, []) == []
   expect steps_for(bench, steps, [3]) == first_two
-  expect steps_for(bench, steps, [4])
-    == first_two + [:discard(Discard { solution: 1 }), by_bulbs(3, 2, [10])]
+  expect steps_for(bench, steps, [4]) == first_two + [discard(1), transfer(3, 2)]
 }
 
 test "any of a plan's standards can be made without the others" (seed: Int) {

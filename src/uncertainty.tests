@@ -1,7 +1,7 @@
 import random
 import ./bench { stock }
 import ./random_setups { random_bench }
-import ./samples { bench_from, branching_series, bulbs_for, tenfold }
+import ./samples { bench_from, branching_series, bulb_10, bulb_5, transfer, two_bulb_setup }
 
 fn uncertainties(bench: Bench) -> List<Text> {
   variances(bench).map(variance => expanded_percent(variance).to_fixed(3))
@@ -14,20 +14,19 @@ test "uncertainty grows with each dilution" {
 
 test "filling past the mark adds uncertainty" {
   var bench = bench_from([])
-  bench.apply(:transfer(Transfer { ..tenfold(bench, stock), filled_ml: 101 }))
+  bench.apply(transfer(1, stock, filled_ml: 101))
   expect uncertainties(bench)[1] == "1.294"
 }
 
 test "one pipette's errors add up, and different pipettes' are independent" {
   var bench = bench_from([])
-  (ten, five) = (Draw { pipette: "10 mL", volume_ml: 10 }, Draw { pipette: "5 mL", volume_ml: 5 })
-  bench.apply(:transfer(Transfer { ..tenfold(bench, stock), draws: [ten, five, ten] }))
+  bench.apply(transfer(1, stock, [bulb_10, bulb_5, bulb_10]))
   expect uncertainties(bench)[1] == "0.304"
 }
 
 test "a pipette's error repeats throughout a solution's ancestry" {
-  var bench = Bench(bulbs_for([1]))
-  for transfer in branching_series() { bench.apply(transfer) }
+  var bench = Bench(two_bulb_setup([1]))
+  for action in branching_series() { bench.apply(action) }
   expect variances(bench).map(variance => expanded_percent(variance).to_fixed(4))
     == ["0.2000", "0.3266", "0.5292", "0.7483", "0.4899", "0.6524"]
 }

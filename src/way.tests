@@ -1,12 +1,12 @@
 import ./bench { stock }
-import ./samples { by_bulbs, one_bulb, target_of }
+import ./samples { setup_for, target_of, transfer }
 
 test "whatever the limits, each different search is made once, in order" {
   limits: List<Limit?> = [none, 0.6, 99]
-  var bench = Bench(one_bulb([target_of(100, each(limits)), target_of(10, each(limits))]))
+  var bench = Bench(setup_for([target_of(100, each(limits)), target_of(10, each(limits))]))
   var wanted: List<Way> = [:quick, :under_limits, :wide_under_limits]
   is_new = each(true, false)
-  if is_new { wanted.push(:wide) } else { bench.apply(by_bulbs(1, stock, [10])) }
+  if is_new { wanted.push(:wide) } else { bench.apply(transfer(1, stock)) }
 
   var different = List<Bench>()
   for way in wanted { different.push_unique(way.view_of(bench)) }
