@@ -12,7 +12,7 @@ import ./samples {
   branching_series, bulb, lead, lead_for, reading, rejection, setup_for, target_of, transfer,
   two_bulb_setup,
 }
-import ./setup { Limit, Setup, Target }
+import ./setup { Limit, Pipette, Setup, Target }
 
 fn with_server(scenario: fn()) { scenarios.run(main, scenario) }
 
@@ -87,8 +87,8 @@ fn new_run(name: Str, setup: Setup) -> Text {
 }
 
 // Returns the new run's path.
-fn start_run(manager: TestClient, lab: Str, name: Str = "Lead") -> Text {
-  reply = manager.post("{lab}/runs", new_run(name, lead()))
+fn start_run(manager: TestClient, lab: Str, setup: Setup, name: Str = "Lead") -> Text {
+  reply = manager.post("{lab}/runs", new_run(name, setup))
   expect reply.status() == 201
   "{lab}/runs/{reply.text_at("id")}"
 }
@@ -103,11 +103,11 @@ test "a manager starts a run, and a technician gets its steps" with scenarios {
     overlapping = ann.post("{lab}/runs", new_run("Lead", lead_for([10, 10])))
     expect overlapping.status() == 422 and overlapping.text_at("error") == "overlapping_targets"
 
-    guide = tom.get(start_run(ann, lab))
+    guide = tom.get(start_run(ann, lab, lead()))
     expect guide.text_at("targets.0.progress") == "planned" and guide.int_at("steps.size") == 5
     expect guide.text_at("steps.0.instruction").starts_with("From the stock, pipette 10 mL")
 
-    _ = start_run(ann, lab, "Newer")
+    _ = start_run(ann, lab, lead(), "Newer")
     page = tom.get("{lab}/runs?limit=1")
     expect page.text_at("runs.0.name") == "Newer" and page.text_at("runs.0.created.by") == "ann"
     expect tom.get("{lab}/runs?from={page.text_at("next")}").text_at("runs.0.name") == "Lead"
@@ -153,10 +153,9 @@ test "a run with a target that can't be made still takes entries" with scenarios
   set_time_limit(120s)
   with_server(() => {
     ann = sign_up("ann")
-    runs = "{found_lab(ann, "Water")}/runs"
     var setup = lead()
     setup.targets[2].volume_ml = 600
-    run = "{runs}/{ann.post(runs, new_run("Lead", setup)).text_at("id")}"
+    run = start_run(ann, found_lab(ann, "Water"), setup)
     reply = ann.post("{run}/entries", next_step(ann, run))
     expect reply.status() == 201 and reply.text_at("targets.2.progress") == "no_plan_found"
   })
@@ -167,7 +166,7 @@ test "failed readings lead to a shared parent, and rejecting it has its family r
   with_server(() => {
     ann = sign_up("ann")
     lab = found_lab(ann, "Water")
-    (tom, run) = (hire(ann, lab, "tom"), start_run(ann, lab))
+    (tom, run) = (hire(ann, lab, "tom"), start_run(ann, lab, lead()))
     follow_plan(tom, run)
     for entry in [reading(2, 10.1), reading(4, 0.24), reading(5, 0.12)] {
       expect tom.post("{run}/entries", json.encode(entry)).status() == 201
@@ -199,7 +198,7 @@ test "a manager signs a run off once its standards have passed" with scenarios {
   with_server(() => {
     ann = sign_up("ann")
     lab = found_lab(ann, "Water")
-    (tom, run) = (hire(ann, lab, "tom"), start_run(ann, lab))
+    (tom, run) = (hire(ann, lab, "tom"), start_run(ann, lab, lead()))
     follow_plan(tom, run)
     for entry in [reading(2, 10), reading(4, 0.2), reading(5, 0.1)] {
       expect ann.post("{run}/sign-off", "").text_at("error") == "not_confirmed"
@@ -220,9 +219,8 @@ test "a manager signs a run off once its standards have passed" with scenarios {
 test "a standard that's over its limit has to be made again before a sign-off" with scenarios {
   with_server(() => {
     ann = sign_up("ann")
-    runs = "{found_lab(ann, "Water")}/runs"
     setup = setup_for([target_of(100, limit: 0.5)])
-    run = "{runs}/{ann.post(runs, new_run("Lead", setup)).text_at("id")}"
+    run = start_run(ann, found_lab(ann, "Water"), setup)
     for entry in [transfer(1, stock, filled_ml: 100.5), reading(1, 100)] {
       expect ann.post("{run}/entries", json.encode(entry)).status() == 201
     }
@@ -266,7 +264,7 @@ test "each kind of entry reaches the signed record as it was sent" with scenario
     ann = sign_up("ann")
     lab = found_lab(ann, "Water")
     setup = Setup { ..lead(), targets: [Target { strength: 10, volume_ml: 40 }] }
-    run = "{lab}/runs/{ann.post("{lab}/runs", new_run("Lead", setup)).text_at("id")}"
+    run = start_run(ann, lab, setup)
     for entry in entries { expect ann.post("{run}/entries", entry).status() == 201 }
 
     record = json.decode<Record>(ann.post("{run}/sign-off", "").body)
@@ -289,7 +287,7 @@ test "a record shows the failed readings of a standard that then passed" with sc
     ann = sign_up("ann")
     lab = found_lab(ann, "Water")
     tom = hire(ann, lab, "tom")
-    run = "{lab}/runs/{ann.post("{lab}/runs", new_run("Lead", two_bulb_setup([1]))).text_at("id")}"
+    run = start_run(ann, lab, two_bulb_setup([1]))
     for at, entry in branching_series() + [reading(3, 0.7), reading(3, 1.2), reading(3, 1.01)] {
       expect [ann, tom][at % 2].post("{run}/entries", json.encode(entry)).status() == 201
     }
@@ -319,7 +317,7 @@ test "a record shows the failed readings of a standard that then passed" with sc
 test "an impossible step is refused with its reason, and leaves no trace" with scenarios {
   with_server(() => {
     ann = sign_up("ann")
-    run = start_run(ann, found_lab(ann, "Water"))
+    run = start_run(ann, found_lab(ann, "Water"), lead())
     before = ann.get(run).body
     reply = ann.post("{run}/entries", next_step(ann, run).replace("10 mL", "P1000"))
     expect reply.status() == 422 and reply.text_at("error") == "outside_pipette_range"
@@ -327,6 +325,7 @@ test "an impossible step is refused with its reason, and leaves no trace" with s
   })
 }
 
+const named_bulbs: List<Pipette> = [bulb("bulb 10", 10, 0.02), bulb("bulb 5", 5, 0.015)]
 const draw_of_10: Str = `[{"pipette":"bulb 10","volume_ml":10.0000}]`
 const draw_of_5: Str = `[{"pipette":"bulb 5","volume_ml":5.0000}]`
 
@@ -354,12 +353,8 @@ fn run_with_bulbs(limit: Limit? = none) -> (TestClient, TestClient, Text) {
   ann = sign_up("ann")
   lab = found_lab(ann, "Water")
   tom = hire(ann, lab, "tom")
-  setup = Setup {
-    ..setup_for([target_of(10, limit)]),
-    pipettes: [bulb("bulb 10", 10, 0.02), bulb("bulb 5", 5, 0.015)],
-  }
-
-  (ann, tom, "{lab}/runs/{ann.post("{lab}/runs", new_run("Lead", setup)).text_at("id")}")
+  setup = setup_for([target_of(10, limit)], named_bulbs)
+  (ann, tom, start_run(ann, lab, setup))
 }
 
 // The same after two tenfold steps. The first is typed like this.
@@ -562,7 +557,7 @@ test "when several people record the same step at once, it counts once" with sce
     ann = sign_up("ann")
     lab = found_lab(ann, "Water")
     people = [ann, hire(ann, lab, "tom"), hire(ann, lab, "uma")]
-    run = start_run(ann, lab)
+    run = start_run(ann, lab, lead())
     step = next_step(ann, run)
     simulate(only: [], () => {
       statuses = tasks.map_index(3, at => people[at].post("{run}/entries", step).status())
@@ -576,7 +571,7 @@ test "when several people record the same step at once, it counts once" with sce
 test "different entries that are sent at once are all recorded" with scenarios {
   with_server(() => {
     ann = sign_up("ann")
-    run = start_run(ann, found_lab(ann, "Water"))
+    run = start_run(ann, found_lab(ann, "Water"), lead())
     follow_plan(ann, run)
     entries = [reading(2, 10), reading(4, 0.3), reading(5, 0.1)]
     simulate(only: [], () => {
@@ -595,7 +590,7 @@ test "different entries that are sent at once are all recorded" with scenarios {
 test "a rejection isn't lost to a transfer that's recorded at the same time" with scenarios {
   with_server(() => {
     ann = sign_up("ann")
-    run = start_run(ann, found_lab(ann, "Water"))
+    run = start_run(ann, found_lab(ann, "Water"), lead())
     expect ann.post("{run}/entries", next_step(ann, run)).status() == 201
     entries: List<Text> = [next_step(ann, run), json.encode(rejection(1))]
     statuses = simulate(only: [], () => {
@@ -615,7 +610,7 @@ test "a rejection isn't lost to a transfer that's recorded at the same time" wit
 test "an acknowledged step survives a crash, and a retried one counts once" with scenarios {
   with_server(() => {
     ann = sign_up("ann")
-    run = start_run(ann, found_lab(ann, "Water"))
+    run = start_run(ann, found_lab(ann, "Water"), lead())
     step = next_step(ann, run)
     retrying = ann.with_header("idempotency-key", "first-step")
     reply = simulate(() => retrying.post("{run}/entries", step))
@@ -635,7 +630,7 @@ test "an acknowledged step survives a crash, and a retried one counts once" with
 fn confirmed_run(manager: TestClient, lab: Str, name: Str) -> Text {
   var setup = lead_for([1000])
   setup.stock.volume_ml = 100
-  run = "{lab}/runs/{manager.post("{lab}/runs", new_run(name, setup)).text_at("id")}"
+  run = start_run(manager, lab, setup, name)
   expect manager.post("{run}/entries", json.encode(reading(0, 1000))).status() == 201
   run
 }
@@ -662,7 +657,7 @@ fn set_up_customer(name: Str) -> Customer {
   (manager, spare) = (sign_up(name), log_in(name))
   lab = found_lab(manager, "{name}'s laboratory")
   (technician, leaver) = (hire(manager, lab, "{name}-tech"), hire(manager, lab, "{name}-leaver"))
-  run = start_run(manager, lab, "{name}'s run")
+  run = start_run(manager, lab, lead(), "{name}'s run")
   expect technician.post("{run}/entries", next_step(technician, run)).status() == 201
   signed = confirmed_run(manager, lab, "{name}'s signed run")
   expect manager.post("{signed}/sign-off", "").status() == 200
