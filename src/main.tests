@@ -5,12 +5,12 @@ import server/access_test { Customer }
 import server/request_search
 import server/scenarios { TestClient, anonymous, as_user, kill, power_loss, start }
 import server/two_worlds
-import ./bench { stock }
-import ./guide { Guide }
+import ./bench { Action, stock }
+import ./guide { Guide, SuspectView }
 import ./record { Record }
 import ./samples {
-  branching_series, bulb, lead, lead_for, reading, rejection, setup_for, target_of, transfer,
-  two_bulb_setup,
+  branching_series, bulb, discard, flasks_of, lead, lead_for, reading, rejection, setup_for,
+  target_of, transfer, two_bulb_setup,
 }
 import ./setup { Limit, Pipette, Setup, Target }
 
@@ -333,8 +333,14 @@ fn entry_with_amounts(fields: Str, solution: Int, draws: Str, fill: Str) -> Text
   "\{{fields},\"solution\":{solution},\"draws\":{draws},\"filled_ml\":{fill}}"
 }
 
-fn transfer_json(solution: Int, source: Int, draws: Str = draw_of_10, fill: Str = "100") -> Text {
-  fields = "\"action\":\"transfer\",\"source\":{source},\"flask_ml\":100"
+fn transfer_json(
+  solution: Int,
+  source: Int,
+  draws: Str = draw_of_10,
+  fill: Str = "100",
+  flask: Int = 100,
+) -> Text {
+  fields = "\"action\":\"transfer\",\"source\":{source},\"flask_ml\":{flask}"
   entry_with_amounts(fields, solution, draws, fill)
 }
 
@@ -358,7 +364,7 @@ fn run_with_bulbs(limit: Limit? = none) -> (TestClient, TestClient, Text) {
 }
 
 // The same after two tenfold steps. The first is typed like this.
-fn mistyped_run(
+fn run_after_two_steps(
   draws: Str = draw_of_10,
   fill: Str = "100",
   limit: Limit? = none,
@@ -389,7 +395,7 @@ fn shown_correction(log: scenarios.Reply, entry: Int, fill: Str) -> Text {
 
 test "a technician corrects a mistyped fill, and nothing has to be made again" with scenarios {
   with_server(() => {
-    (ann, tom, run) = mistyped_run(fill: "105")
+    (ann, tom, run) = run_after_two_steps(fill: "105")
     expect record_of(tom, run).solutions[2].exact_strength == "200/21"
     expect tom.get(run).text_at("targets.0.progress") == "planned"
 
@@ -427,7 +433,7 @@ test "a technician corrects a mistyped fill, and nothing has to be made again" w
 
 test "correcting a draw clears the solution whose reading it made fail" with scenarios {
   with_server(() => {
-    (_, tom, run) = mistyped_run(draws: draw_of_5)
+    (_, tom, run) = run_after_two_steps(draws: draw_of_5)
     expect enter(tom, run, json.encode(reading(2, 10))).suspects.map(it => it.solution) == [2]
 
     guide = enter(tom, run, correction_json(1))
@@ -443,7 +449,7 @@ test "correcting a draw clears the solution whose reading it made fail" with sce
 
 test "a correction can put a confirmed standard over its limit" with scenarios {
   with_server(() => {
-    (ann, tom, run) = mistyped_run(limit: 0.6)
+    (ann, tom, run) = run_after_two_steps(limit: 0.6)
     expect enter(tom, run, json.encode(reading(2, 10))).targets[0].progress is :confirmed
 
     guide = enter(tom, run, correction_json(1, fill: "100.5"))
@@ -457,7 +463,7 @@ test "a correction can put a confirmed standard over its limit" with scenarios {
 
 test "correcting a draw changes its source's volume, and not its sibling" with scenarios {
   with_server(() => {
-    (_, tom, run) = mistyped_run()
+    (_, tom, run) = run_after_two_steps()
     _ = enter(tom, run, transfer_json(3, 1))
     target = enter(tom, run, correction_json(2, draw_of_5)).targets[0]
     expect target.progress is :awaiting_reading and target.solution == 3
@@ -476,7 +482,7 @@ fn refusal_of(person: TestClient, run: Str, entry: Str) -> Text {
 
 test "a refused correction changes nothing" with scenarios {
   with_server(() => {
-    (_, tom, run) = mistyped_run()
+    (_, tom, run) = run_after_two_steps()
     (guide, record) = (tom.get(run).body, tom.get("{run}/record").body)
     nine = draw_of_10.replace("10.0000", "9")
     expect refusal_of(tom, run, correction_json(1, nine)) == "422 outside_pipette_range"
@@ -520,9 +526,135 @@ test "a correction that a later entry contradicts is told which, and what to do"
   })
 }
 
+test "a later transfer that contradicts a correction is named by its own entry, even if corrected"
+    with scenarios {
+  with_server(() => {
+    (_, tom, run) = run_with_bulbs()
+    for entry in [transfer_json(1, 0), transfer_json(2, 1, draw_of_5), correction_json(2)] {
+      _ = enter(tom, run, entry)
+    }
+
+    reply = tom.post("{run}/entries", correction_json(1, draw_of_5, fill: "9"))
+    expect reply.status() == 409 and reply.text_at("error") == "not_enough_left"
+    expect reply.text_at("message")
+      == "Those amounts don't agree with entry 2. You can reject the solution instead."
+  })
+}
+
+test "a failed parent with a passing child stops the sign-off until it's read again"
+    with scenarios {
+  with_server(() => {
+    (ann, tom, run) = run_after_two_steps()
+    _ = enter(tom, run, json.encode(reading(2, 10)))
+    doubting = enter(tom, run, json.encode(reading(1, 80)))
+    advice = "Its reading failed, but something made from it passed. Read both again."
+    expect doubting.suspects == [
+      SuspectView { solution: 1, cause: :contradicted, advice, explains: [1], not_ruled_out: [] },
+    ]
+    expect record_of(tom, run).solutions.map(it => it.standing) == [:trusted, :in_doubt, :in_doubt]
+    expect doubting.targets[0].progress is :planned and doubting.targets[0].expected?.solution == 4
+    early = ann.post("{run}/sign-off", "")
+    expect early.status() == 409 and early.text_at("error") == "not_confirmed"
+
+    cleared = enter(tom, run, json.encode(reading(1, 100)))
+    expect cleared.suspects == [] and cleared.steps == []
+    expect cleared.targets[0].progress is :confirmed and cleared.targets[0].solution == 2
+    expect ann.post("{run}/sign-off", "").status() == 200
+  })
+}
+
+test "a reading below zero of a solution that was poured away puts its child in doubt"
+    with scenarios {
+  with_server(() => {
+    (_, tom, run) = run_after_two_steps()
+    _ = enter(tom, run, json.encode(discard(1)))
+    guide = enter(tom, run, json.encode(reading(1, -0.5)))
+    expect guide.suspects.map(it => (it.solution, it.cause)) == [(1, :own_reading)]
+    expect guide.suspects[0].explains == [1] and guide.suspects[0].not_ruled_out == [stock]
+    expect record_of(tom, run).solutions[2].standing is :in_doubt
+    expect guide.steps.map(step => step.entry)
+      == json.decode<List<Action>>("[{transfer_json(3, 0)},{transfer_json(4, 3)}]")
+  })
+}
+
+test "a flask that's filled a little short of its mark can still be the standard" with scenarios {
+  with_server(() => {
+    ann = sign_up("ann")
+    run = start_run(ann, found_lab(ann, "Water"), setup_for([target_of(100)], named_bulbs))
+    guide = enter(ann, run, transfer_json(1, 0, fill: "99"))
+    expect figures(record_of(ann, run), 1) == "10000/99 ± 1.3189%, 99 mL"
+    expect guide.targets[0].progress is :awaiting_reading and guide.targets[0].solution == 1
+    expect guide.steps == []
+  })
+}
+
+test "a transfer that doesn't fit the glassware or the bench is told why" with scenarios {
+  with_server(() => {
+    ann = sign_up("ann")
+    var setup = setup_for([target_of(10)], named_bulbs)
+    setup.flasks = [flasks_of(1, 100), flasks_of(1, 25)]
+    run = start_run(ann, found_lab(ann, "Water"), setup)
+
+    other_pipette = transfer_json(1, 0, `[{"pipette":"bulb 20","volume_ml":20}]`)
+    expect refusal_of(ann, run, other_pipette) == "422 unknown_pipette"
+    expect refusal_of(ann, run, transfer_json(1, 0, fill: "50", flask: 50)) == "422 unknown_flask"
+    ten = `{"pipette":"bulb 10","volume_ml":10}`
+    thirty = "[{ten},{ten},{ten}]"
+    expect refusal_of(ann, run, transfer_json(1, 0, thirty, fill: "25", flask: 25))
+      == "422 flask_too_small"
+    expect refusal_of(ann, run, transfer_json(2, 0)) == "409 wrong_number"
+    _ = enter(ann, run, transfer_json(1, 0))
+    expect refusal_of(ann, run, transfer_json(2, 0)) == "409 no_free_flask"
+    expect ann.get("{run}/entries").int_at("entries.size") == 1
+  })
+}
+
+test "entries are listed in pages of 1 to 200" with scenarios {
+  with_server(() => {
+    (_, tom, run) = run_after_two_steps()
+    _ = enter(tom, run, json.encode(reading(2, 10)))
+    first = tom.get("{run}/entries?limit=2")
+    expect first.int_at("entries.size") == 2
+    expect first.int_at("entries.0.number") == 1 and first.int_at("entries.1.number") == 2
+
+    last = tom.get("{run}/entries?limit=2&from={first.text_at("next")}")
+    expect last.int_at("entries.size") == 1 and last.int_at("entries.0.number") == 3
+    expect not last.body.contains(`"next"`)
+    expect [200, 0, 201].map(limit => tom.get("{run}/entries?limit={limit}").status())
+      == [200, 400, 400]
+  })
+}
+
+test "a promoted technician can dismiss the founder and sign, and the record names both"
+    with scenarios {
+  with_server(() => {
+    ann = sign_up("ann")
+    lab = found_lab(ann, "Water")
+    run = start_run(ann, lab, setup_for([target_of(10)], named_bulbs))
+    for entry in [transfer_json(1, 0), transfer_json(2, 1), json.encode(reading(2, 10))] {
+      _ = enter(ann, run, entry)
+    }
+
+    tom = hire(ann, lab, "tom")
+    early = tom.post("{run}/sign-off", "")
+    expect early.status() == 403 and early.text_at("error") == "managers_only"
+
+    expect ann.put("{lab}/staff/tom", `{"role":"manager"}`).status() == 204
+    _ = sign_up("uma")
+    expect tom.delete("{lab}/staff/uma").status() == 404
+    expect tom.delete("{lab}/staff/ann").status() == 204
+    expect ann.get(run).status() == 404
+
+    signed = tom.post("{run}/sign-off", "")
+    expect signed.status() == 200 and signed.text_at("signed.by") == "tom"
+    expect signed.text_at("created.by") == "ann"
+    expect signed.text_at("solutions.2.readings.0.recorded.by") == "ann"
+  })
+}
+
 test "a correction and a transfer that are recorded at the same time both count" with scenarios {
   with_server(() => {
-    (ann, tom, run) = mistyped_run(fill: "105")
+    (ann, tom, run) = run_after_two_steps(fill: "105")
     entries = [correction_json(1, fill: "100.5"), transfer_json(3, 1)]
     simulate(only: [], () => {
       _ = tasks.map_index(2, at => enter([ann, tom][at], run, entries[at]))
@@ -536,7 +668,7 @@ test "a correction and a transfer that are recorded at the same time both count"
 
 test "of two corrections at the same time, the later one replaces the other" with scenarios {
   with_server(() => {
-    (ann, tom, run) = mistyped_run(fill: "105")
+    (ann, tom, run) = run_after_two_steps(fill: "105")
     entries = [correction_json(1, fill: "101"), correction_json(1, fill: "102")]
     simulate(only: [], () => {
       _ = tasks.map_index(2, at => enter([ann, tom][at], run, entries[at]))
