@@ -1,15 +1,17 @@
 import random
-import ./bench { Bench }
-import ./change { Correction, EntryAction }
 import ./planner
-import ./random_setups { cramped_setup, feasible_setup, pick }
+import ./random_setups { cramped_setup }
+import ./sample_runs {
+  expect_each_step_needed, follow_guide, outlook, passing_reading, record_all, run_for,
+  step_figures, target_figures,
+}
 import ./samples {
-  bulb, bulb_10, bulb_5, correction, discard, entered, expect_each_step_needed, flasks_of,
-  follow_guide, lead, lead_for, p1000, reading, record_all, rejection, run_for, setup_for, spill,
-  target_of, transfer, two_bulb_setup, with_draws,
+  bulb, bulb_10, bulb_5, correction, discard, entered, flasks_of, lead, lead_for, p1000, reading,
+  rejection, setup_for, spill, target_of, transfer, two_bulb_setup, with_draws,
 }
 import ./search
-import ./setup { Concentration, FlaskCount, Pipette, Setup, Target }
+import ./setup { Pipette, Setup, Target }
+import ./technician { expect_sound_guide }
 
 test "an instruction names each pipette once" {
   (bulk, rest) =
@@ -62,11 +64,6 @@ test "an empty flask is just rinsed, even if what it held is in doubt" {
     == ["Pour away solution 1, and rinse its flask", "Solution 2 is in doubt"]
 }
 
-fn outlook(run: Run) -> (Size, List<Progress>) {
-  guide = Guide("id", run)
-  (guide.steps.size, guide.targets.map(target => target.progress))
-}
-
 test "the guide lists no more transfers than the run has room for" {
   set_time_limit(120s)
   var setup = two_bulb_setup([100, 10])
@@ -93,223 +90,6 @@ test "the guide lists no more steps than the run has entries left" {
   expect outlook(run) == (0, [:awaiting_reading, :no_plan_found])
 }
 
-fn passing_reading(run: Run, solution: Size) -> Action {
-  exact = assess(run.bench).strengths[solution].to_float()
-  reading(solution, Concentration.from_float(exact, :half_even) else panic("it fits"))
-}
-
-// A technician mostly follows the guide, but may do anything. The run may refuse some of it.
-fn random_entry(edit rng: random.Rng, run: Run) -> Action {
-  solutions = run.bench.solutions
-  solution = rng.below(solutions.size)
-  true_reading = passing_reading(run, solution)
-  next = run.plan.steps.first() else true_reading
-
-  // Losing the stock ends most runs, so that's rare.
-  if solution == stock and rng.below(8) > 0 { return next }
-  match rng.below(16) {
-    0 => rejection(solution)
-    1 => discard(solution)
-    2 => spill(solution, solutions[solution].left_ml.div(1 + rng.below(4), :floor))
-    3 => reading(solution, 0)
-    4..=6 => true_reading
-    7 | 8 if solutions[solution].made_by is some(again) =>
-      :transfer(Transfer { ..again, solution: solutions.size })
-    9 | 10 if next is :transfer(planned) => {
-      extra_ml = planned.flask_ml.div(500, :floor) * pick(edit rng, [-1, 1, 10, 50])
-      :transfer(Transfer { ..planned, filled_ml: planned.flask_ml + extra_ml })
-    }
-    11 if next is :transfer(planned) =>
-      :transfer(Transfer { ..planned, draws: List.filled(1 + rng.below(3), planned.draws[0]) })
-    12 if not run.plan.steps.is_empty() => pick(edit rng, run.plan.steps)
-    else => next
-  }
-}
-
-// A run would accept more than this, but a plan shouldn't ask for it.
-fn expect_sensible(run: Run, transfer: Transfer) {
-  expect not assess(run.bench).diagnosis.in_doubt[transfer.source]
-  expect transfer.filled_ml == transfer.flask_ml
-  expect Set.of(transfer.draws.map(draw => Text(draw.pipette))).size <= 2
-}
-
-// `run` is as it stands when the step comes to be taken.
-fn expect_fair_warning(run: Run, step: Step) {
-  :discard(discard) = step.entry else return
-  could_be_saved = assess(run.bench).diagnosis.in_doubt[discard.solution]
-    and run.bench.solutions[discard.solution].left_ml > 0
-
-  expect step.instruction.starts_with("Solution {discard.solution} is in doubt.") == could_be_saved
-  expect step.instruction.starts_with("Pour away") != could_be_saved
-  if could_be_saved { expect not Guide("id", run).suspects.is_empty() }
-}
-
-fn as_recorded(record: Record, number: Size?) -> Expected? {
-  shown = record.solutions[try number]
-  Expected {
-    solution: shown.solution,
-    exact_strength: shown.exact_strength,
-    approximate_strength: shown.approximate_strength,
-    uncertainty_percent: shown.uncertainty_percent,
-  }
-}
-
-fn expect_as_forecast(guide: Guide, record: Record) {
-  expect guide.targets.map(it => it.expected)
-    == record.standards.map(it => as_recorded(record, it.solution))
-  for step in guide.steps {
-    made: Size? = if step.entry is :transfer(it) { it.solution } else { none }
-    expect step.expected == as_recorded(record, made)
-  }
-}
-
-// Follows the guide to its end, on a copy of the run.
-fn expect_sound_guide(start: Run) {
-  expect_each_step_needed(start)
-  guide = Guide("id", start)
-  var run = copy start, kept_its_steps = true
-  for done, step in guide.steps {
-    if step.entry is :transfer(transfer) { expect_sensible(run, transfer) }
-    expect_fair_warning(run, step)
-    expect run.record(:act(step.entry)) succeeds
-    if Guide("id", run).steps != guide.steps[done + 1..]
-        and run.plan.missed.size >= start.plan.missed.size {
-      kept_its_steps = false
-    }
-  }
-
-  expect_as_forecast(guide, Record(run, []))
-  reached = Guide("id", run).targets
-  for at, promised in guide.targets {
-    expect (reached[at].solution is none) == (promised.progress is :no_plan_found)
-    if promised.expected is some(standard) and promised.max_uncertainty_percent is some(limit) {
-      expect standard.uncertainty_percent <= F64(limit) * (1 + 1e-14)
-    }
-  }
-
-  // A solution that's too uncertain may be used up, but not a confirmed standard.
-  if every at, target in guide.targets {
-    target.progress is not :confirmed
-      or TargetView { ..reached[at], too_uncertain: target.too_uncertain } == target
-  } {
-    expect kept_its_steps
-  } else {
-    sparing = search.plan_around(start.bench, assess(start.bench))
-    expect sparing.missed.size > start.plan.missed.size
-  }
-}
-
-test "the guide can be followed to its end after each of many mixed entries" (seed: Int) {
-  set_time_limit(480s)
-  var rng = random.new(seed), run = run_for(feasible_setup(seed) else return)
-  for _ in 0..40 {
-    run.record(:act(random_entry(edit rng, run))) catch _ { continue }
-    expect_sound_guide(run)
-  }
-}
-
-test "so can one whose targets have tight limits" (seed: Int) {
-  set_time_limit(480s)
-  setup = feasible_setup(seed, has_limits: true) else return
-  var rng = random.new(seed), run = run_for(setup)
-  for _ in 0..20 {
-    run.record(:act(random_entry(edit rng, run))) catch _ { continue }
-    expect_sound_guide(run)
-  }
-}
-
-fn random_correction(edit rng: random.Rng, run: Run) -> Correction? {
-  made = try pick(edit rng, run.bench.solutions).made_by
-  pipette = pick(edit rng, run.bench.setup.pipettes)
-  other = List.filled(1 + rng.below(2), Draw { pipette: pipette.name, volume_ml: pipette.max_ml })
-  extra_ml = made.flask_ml.div(500, :floor) * pick(edit rng, [-400, -1, 0, 0, 1, 50, 51])
-  Correction {
-    solution: made.solution,
-    draws: if rng.below(2) == 0 { other } else { made.draws },
-    filled_ml: made.flask_ml + extra_ml,
-    reason: "mistyped",
-  }
-}
-
-// Returns a new run with these entries, or none if it refuses one.
-fn typed_afresh(setup: Setup, actions: [Action]) -> Run? {
-  var run = run_for(setup)
-  for action in actions {
-    run.record(:act(action)) catch _ { return none }
-  }
-
-  run
-}
-
-// The targets missed, the confirmed and the unread standards lost, and the transfers.
-fn trouble_with(plan: Plan, bench: Bench) -> (Int, Int, Int, Int) {
-  (now, end) = (assess(bench), plan.outcome(bench))
-  var confirmed = 0, unread = 0
-  for at, standard in now.standards {
-    number = standard else continue
-    if end.solutions[number].left_ml >= bench.setup.targets[at].volume_ml { continue }
-    if bench.solutions[number].reading is none { unread += 1 } else { confirmed += 1 }
-  }
-
-  missed = assess(end).standards.count(it => it is none)
-  (missed, confirmed, unread, end.solutions.size - bench.solutions.size)
-}
-
-fn expect_as_good_as_fresh(run: Run) {
-  expect trouble_with(run.plan, run.bench) <= trouble_with(planner.plan(run.bench), run.bench)
-}
-
-test "whichever fill is mistyped and corrected, the steps are as good as fresh ones" (seed: Int) {
-  set_time_limit(120s)
-  setup = feasible_setup(seed, has_limits: seed % 4 == 0) else return
-  var run = run_for(setup), recorded = List<Action>()
-  for step in copy run.plan.steps {
-    if step is :transfer(made) {
-      typo = Transfer { ..made, filled_ml: made.flask_ml + made.flask_ml.div(20, :floor) }
-      fix = Correction { ..correction(made.solution, [bulb_10], made.flask_ml), draws: made.draws }
-      var mistyped = copy run
-      mistyped.record(:act(:transfer(typo)))
-      mistyped.record(:correct(fix, entered(recorded + [:transfer(typo)])))
-      expect_as_good_as_fresh(mistyped)
-    }
-
-    run.record(:act(step))
-    recorded.push(step)
-  }
-}
-
-test "a run with corrections has the record of one that was typed right at first" (seed: Int) {
-  set_time_limit(480s)
-  setup = feasible_setup(seed, has_limits: seed % 4 == 0) else return
-  var rng = random.new(seed), run = run_for(setup)
-  var recorded = List<EntryAction>(), right = List<Action>()
-  for _ in 0..12 {
-    action = random_entry(edit rng, run)
-    run.record(:act(action)) catch _ { continue }
-    recorded += entered([action])
-    right.push(action)
-
-    fix = random_correction(edit rng, run) else continue
-    retyped = right.map(it => match it {
-      :transfer(made) if made.solution == fix.solution =>
-        Action.transfer(Transfer { ..made, draws: fix.draws, filled_ml: fix.filled_ml })
-      else => it
-    })
-
-    twin = typed_afresh(setup, retyped)
-    run.record(:correct(fix, recorded)) catch _ {
-      expect twin is none or run.bench.solutions[fix.solution].is_rejected
-      continue
-    }
-
-    expect twin is some(it) and Record(run, []) == Record(it, [])
-    expect_sound_guide(run)
-    expect_as_good_as_fresh(run)
-    recorded.push(:correct(fix))
-    right = retyped
-  }
-}
-
 test "whatever is drawn by mistake, each solution in the steps is a source or a standard" {
   set_time_limit(120s)
   strengths: List<Strength> = [each(200, 20, 2), each(10, 1, 0.2)]
@@ -330,17 +110,6 @@ test "whatever is drawn by mistake, each solution in the steps is a source or a 
 
     run.record(:act(:transfer(copy planned)))
   }
-}
-
-fn figures(expected: Expected?) -> Text {
-  it = expected else return "none"
-  "{it.solution}: {it.exact_strength} ± {it.uncertainty_percent.to_fixed(4)}%"
-}
-
-fn step_figures(run: Run) -> List<Text> { Guide("id", run).steps.map(it => figures(it.expected)) }
-
-fn target_figures(run: Run) -> List<Text> {
-  Guide("id", run).targets.map(it => Text("{it.progress} {figures(it.expected)}"))
 }
 
 test "the guide shows what each step will make, and each target's standard" {
@@ -462,26 +231,6 @@ test "nothing is made for a target that an overfill has put out of reach" {
   run.record(:act(transfer(4, 3, [bulb_10, bulb_10], flask_ml: 25, filled_ml: 25.125)))
   expect Guide("id", run).targets[1].progress is :planned
   expect_each_step_needed(run)
-}
-
-// Ten mg/L is wanted, and both bulbs are at hand. The last entry's fill is corrected to 100 mL.
-fn corrected_run(entries: [Action], flasks: FlaskCount) -> Run {
-  var run = run_for(setup_for([target_of(10)], [bulb_5, bulb_10], flasks))
-  record_all(edit run, entries)
-  run.record(:correct(correction(entries.size, [bulb_10]), entered(entries)))
-  run
-}
-
-test "a standard whose fill is corrected isn't poured away and made again" {
-  entries = [transfer(1, stock), transfer(2, 1, filled_ml: 105)]
-  run = corrected_run(entries, flasks: 2)
-  expect outlook(run) == (0, [:awaiting_reading]) and Guide("id", run).targets[0].solution == 2
-}
-
-test "nor is an intermediate made again" {
-  run = corrected_run([transfer(1, stock, filled_ml: 105)], flasks: 8)
-  expect run.plan.steps == [transfer(2, 1)]
-  expect target_figures(run) == ["planned 2: 10 ± 0.5292%"]
 }
 
 test "a dilution that takes many fillings is planned without a limit" {

@@ -1,9 +1,9 @@
 import random
 import ./bench { stock }
 import ./random_setups { random_bench }
+import ./sample_runs { record_all, run_for }
 import ./samples {
-  branching_series, bulb, bulb_5, lead, reading, record_all, rejection, run_for, transfer,
-  two_bulb_setup,
+  branching_series, bulb, bulb_5, lead, reading, rejection, transfer, two_bulb_setup,
 }
 
 test "the record follows the amounts that were really used" {

@@ -2,20 +2,14 @@ import random
 import ./bench { Draw, Transfer, stock }
 import ./guide { Guide }
 import ./random_setups { feasible_setup }
+import ./sample_runs {
+  expect_each_step_needed, follow_guide, lead_run_after, record_all, run_for, stamp,
+}
 import ./samples {
-  bulb, bulb_10, bulb_5, correction, discard, entered, expect_each_step_needed, follow_guide, lead,
-  lead_for, reading, record_all, rejection, run_for, setup_for, spill, stamp, target_of, transfer,
-  two_bulb_setup,
+  bulb, bulb_10, bulb_5, correction, discard, entered, lead, lead_for, reading, rejection,
+  setup_for, spill, target_of, transfer, two_bulb_setup,
 }
 import ./setup { Concentration, Flask, FlaskCount, PositiveVolume, Strength, Target }
-
-// The sample's plan makes 200 mg/L as solution 1, and from that 10 (2), then 2 (3), and from that
-// both 0.2 (4) and 0.1 (5).
-fn lead_run_after(count: Size) -> Run {
-  var run = run_for(lead())
-  for _ in 0..count { run.record(:act(run.plan.steps[0])) }
-  run
-}
 
 fn overfill_next(edit run: Run, filled_ml: PositiveVolume) {
   :transfer(planned) = copy run.plan.steps[0] else panic("the sample needs no rinsing")
@@ -55,28 +49,6 @@ test "a solution isn't remade once a second reading clears it" {
   run.record(:act(reading(4, 0.3)))
   expect run.plan.steps.size == 1
   run.record(:act(reading(4, 0.2)))
-  expect run.plan.steps == []
-}
-
-test "a correction leaves the steps alone, unless fresh ones are better" {
-  var run = lead_run_after(1)
-  (earlier, slight) = (entered(run_for(lead()).plan.steps[..1]), correction(1, [bulb_10], 50.1))
-  run.record(:correct(slight, earlier))
-  expect run.plan == lead_run_after(1).plan
-
-  run.record(:correct(correction(1, [bulb_10], 55), earlier + [:correct(slight)]))
-  expect run.plan != lead_run_after(1).plan
-  follow_guide(edit run)
-  expect assess(run.bench).standards.all(standard => standard is not none)
-}
-
-test "a corrected solution's flask is spared before it has been read" {
-  var run = run_for(two_bulb_setup([100], flasks: 1))
-  run.record(:act(transfer(1, stock, [bulb_5])))
-  expect run.plan.steps[0] is :discard(_)
-  run.record(:correct(correction(1, [bulb_10]), entered([transfer(1, stock, [bulb_5])])))
-  expect run.plan.steps == []
-  run.record(:act(reading(1, 100)))
   expect run.plan.steps == []
 }
 

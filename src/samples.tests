@@ -1,9 +1,7 @@
-// What several modules' tests share.
+// The setups, actions and benches that several modules' tests share.
 import json
 import ./bench { Action, Bench, Discard, Draw, Measured, Reading, Rejection, Spill, Transfer }
 import ./change { Correction, EntryAction }
-import ./guide { Guide }
-import ./run { Run, Stamp }
 import ./setup {
   Flask, FlaskCount, Limit, Pipette, PositiveVolume, Setup, Stock, Strength, Target, Volume,
 }
@@ -149,25 +147,4 @@ pub fn entered(actions: [Action]) -> List<EntryAction> {
   actions.map(action => {
     json.try_decode<EntryAction>(json.encode(action)) else panic("any action can be sent")
   })
-}
-
-pub fn stamp() -> Stamp { Stamp { by: "ann", at: Moment.epoch() } }
-
-pub fn run_for(setup: Setup) -> Run { Run("Lead", setup, stamp()) }
-
-pub fn record_all(edit run: Run, actions: [Action]) {
-  for action in actions { run.record(:act(action)) }
-}
-
-pub fn follow_guide(edit run: Run) {
-  record_all(edit run, Guide("id", run).steps.map(step => step.entry))
-  expect run.plan.steps == []
-}
-
-pub fn expect_each_step_needed(run: Run) {
-  (guide, end) = (Guide("id", run), run.plan.outcome(run.bench))
-  standards = guide.targets.filter_map(it => it.expected?.solution)
-  for made in guide.steps.filter_map(it => it.expected?.solution) {
-    expect standards.any(it => it == made or end.ancestors(it).has(made))
-  }
 }

@@ -2,10 +2,8 @@
 // would notice if a rule were weakened or removed.
 import ./bench { Action }
 import ./change { Correction }
-import ./samples {
-  bulb_10, correction, entered, lead_for, reading, record_all, rejection, run_for, spill, stamp,
-  transfer,
-}
+import ./sample_runs { record_all, run_for, stamp }
+import ./samples { bulb_10, correction, entered, lead_for, reading, rejection, spill, transfer }
 import ./setup { Name }
 
 // Names the first rule that `user_id` would break by this edit, or returns "". Ann manages a
