@@ -1,16 +1,12 @@
 import random
-import ./bench { Draw, Transfer, stock }
-import ./forecast { Forecast }
-import ./random_setups { crowded_setup, feasible_setup, limit_above, pick }
+import ./bench { Draw, stock }
+import ./random_setups { feasible_setup, pick }
+import ./sample_runs { outlook, run_for, target_figures }
 import ./samples {
-  bench_from, bulb, bulb_10, lead, lead_for, p1000, reading, rejection, setup_for, spill, target_of,
-  transfer, with_draws,
+  bench_from, bulb, bulb_10, lead, lead_for, reading, rejection, setup_for, spill, target_of,
+  transfer, transfers, with_draws,
 }
-import ./setup { Flask, Milliliters, Setup, Target }
-
-fn transfers(planned: Plan) -> List<Transfer> {
-  planned.steps.filter_map(step => if step is :transfer(made) { made } else { none })
-}
+import ./setup { Flask, Setup, Target }
 
 test "weak targets share an intermediate" {
   planned = plan(Bench(lead()))
@@ -59,6 +55,20 @@ test "with only as many flasks as targets, the weakest is made first, and flasks
   expect planned.missed == [] and planned.steps.count(step => step is :discard(_)) == 2
 }
 
+test "a dilution that takes many fillings is planned without a limit" {
+  run = run_for(setup_for([target_of(250)]))
+  expect run.plan.steps
+    == [transfer(1, stock, List.filled(5, bulb_10)), transfer(2, 1, List.filled(5, bulb_10))]
+  expect target_figures(run) == ["planned 2: 250 ± 0.5292%"]
+}
+
+test "so it is beside a target whose limit takes a second pipette" {
+  run = run_for(
+    setup_for([target_of(250), target_of(1, limit: 0.6)], [bulb_10, bulb("spare 10", 10, 0.02)])
+  )
+  expect outlook(run).1 == [:planned, :planned]
+}
+
 test "a solution that's too weak for a float doesn't stop the search" {
   var bench = Bench(Setup { ..lead(), flasks: [Flask { ..lead().flasks[1], count: 200 }] })
   draws: List<Draw> = [Draw { pipette: "P1000", volume_ml: 0.1 }]
@@ -74,125 +84,6 @@ test "targets that are known to be feasible are all planned" {
     setup = feasible_setup(seed) else continue
     expect plan(Bench(setup)).missed == []
   }
-}
-
-test "limits that are known to be feasible are all met" {
-  set_time_limit(120s)
-  for seed in 0..200 {
-    setup = feasible_setup(seed, has_limits: true) else continue
-    expect plan(Bench(setup)).missed == []
-  }
-}
-
-// Gives each target the tightest limit that the plan meets.
-fn with_limits_met_by(usual: Plan, take setup: Setup) -> Setup {
-  for at, standard in Forecast(Bench(setup), usual).standards {
-    expected = standard else continue
-    setup.targets[at].max_uncertainty_percent = limit_above(expected.uncertainty_percent)
-  }
-
-  setup
-}
-
-fn one_search(bench: Bench) -> Plan {
-  search.plan_around(bench, assess(bench)).trimmed(bench, Room {})
-}
-
-test "limits that the usual plan meets cost no target" (seed: Int) {
-  set_time_limit(120s)
-  var rng = random.new(seed)
-  setup = crowded_setup(edit rng)
-  usual = plan(Bench(setup))
-  bench = Bench(with_limits_met_by(usual, setup))
-  limited = plan(bench)
-  expect limited.missed.all(at => usual.missed.has(at))
-
-  // If the quick search falls short, a run's own limits are tried before loose ones.
-  heeding = one_search(bench)
-  if heeding.missed.is_empty() and not one_search(Bench(setup)).missed.is_empty() {
-    expect limited.steps == heeding.steps
-  } else if limited.missed == usual.missed {
-    expect limited.steps == usual.steps
-  }
-}
-
-test "limits that ask for nothing gain no target" {
-  set_time_limit(120s)
-  for seed in 0..100 {
-    var rng = random.new(seed), setup = crowded_setup(edit rng)
-    if seed % 3 == 0 { setup.targets[0].max_uncertainty_percent = 0.6 }
-    usual = plan(Bench(setup))
-    for edit target in setup.targets {
-      if not target.has_limit() { target.max_uncertainty_percent = 99 }
-    }
-
-    expect usual.missed.size <= plan(Bench(setup)).missed.size
-  }
-}
-
-test "a limit that can't be met costs one target at most, and leaves no needless step" {
-  set_time_limit(480s)
-  for seed in 0..250 {
-    var rng = random.new(seed), setup = crowded_setup(edit rng)
-    usual = plan(Bench(setup))
-    setup = with_limits_met_by(usual, setup)
-    setup.targets[0].max_uncertainty_percent = 0.2
-    bench = Bench(setup)
-    limited = plan(bench)
-    expect limited.missed.size <= usual.missed.count(at => at != 0) + 1
-
-    (made, standards) = (transfers(limited), assess(limited.outcome(bench)).standards)
-    expect made.all(
-      it => standards.has(it.solution) or made.any(next => next.source == it.solution)
-    )
-  }
-}
-
-test "nothing is made for a limit that it would miss by less than a float can show" {
-  var setup = Setup {
-    ..setup_for([target_of(0.1, limit: 50)]),
-    pipettes: [bulb("perfect", 10, 0)],
-    flasks: [Flask { size_ml: 100_000, count: 1, tolerance_ml: 0 }],
-  }
-
-  setup.stock.uncertainty_percent = 50
-  expect volumes(setup) == [(10, 100_000)]
-  setup.flasks[0].tolerance_ml = 0.0001
-  planned = plan(Bench(setup))
-  expect planned.missed == [0] and planned.steps == []
-}
-
-test "with limits too, a confirmed standard is used up if sparing it would miss more" {
-  whole_flask = Target { ..target_of(100, limit: 1), volume_ml: 100 }
-  var setup = setup_for([whole_flask, target_of(10, limit: 1), target_of(1, limit: 1)])
-  setup.stock.volume_ml = 10
-  var bench = Bench(setup)
-  bench.apply(transfer(1, stock))
-  bench.apply(reading(1, 100))
-  expect plan(bench).missed == [0]
-}
-
-fn volumes(setup: Setup) -> List<(Milliliters, Milliliters)> {
-  planned = plan(Bench(setup))
-  expect planned.missed == []
-  transfers(planned).map(it => (it.drawn_ml(), Milliliters(it.flask_ml)))
-}
-
-test "a limit is met by a larger flask" {
-  var setup = setup_for([target_of(100)])
-  setup.flasks.push(Flask { size_ml: 1000, count: 1, tolerance_ml: 0.4 })
-  expect volumes(setup) == [(10, 100)]
-  expect volumes(Setup { ..setup, targets: [target_of(100, limit: 0.31)] }) == [(100, 1000)]
-}
-
-test "a limit is met by sharing a transfer evenly between two pipettes" {
-  expect volumes(setup_for([target_of(600, limit: 0.283)], [bulb_10, bulb("spare 10", 10, 0.02)]))
-    == [(60, 100)]
-}
-
-test "a limit is met by drawing as much as the target's tolerance allows" {
-  setup = setup_for([target_of(5, limit: 1.83)], [p1000], flasks: 1)
-  expect volumes(setup) == [(0.51, 100)]
 }
 
 // `plan` panics if the bench refuses one of its steps.

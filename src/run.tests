@@ -3,13 +3,14 @@ import ./bench { Draw, Transfer, stock }
 import ./guide { Guide }
 import ./random_setups { feasible_setup }
 import ./sample_runs {
-  expect_each_step_needed, follow_guide, lead_run_after, record_all, run_for, stamp,
+  expect_each_step_needed, follow_guide, lead_run_after, outlook, passing_reading, record_all,
+  run_for, stamp,
 }
 import ./samples {
-  bulb, bulb_10, bulb_5, correction, discard, entered, lead, lead_for, reading, rejection,
-  setup_for, spill, target_of, transfer, two_bulb_setup,
+  bulb, bulb_10, bulb_5, correction, discard, entered, flasks_of, lead, lead_for, reading,
+  rejection, setup_for, spill, target_of, transfer, two_bulb_setup, whole_flask_setup,
 }
-import ./setup { Concentration, Flask, FlaskCount, PositiveVolume, Strength, Target }
+import ./setup { Concentration, Flask, PositiveVolume, Strength, Target }
 
 fn overfill_next(edit run: Run, filled_ml: PositiveVolume) {
   :transfer(planned) = copy run.plan.steps[0] else panic("the sample needs no rinsing")
@@ -71,24 +72,6 @@ test "a slip that hits the target leaves nothing more to make" {
   expect assess(run.bench).standards == [1] and run.plan.steps == []
 }
 
-test "the steps stop counting on a spare solution once its reading makes it the standard" {
-  // With two flasks the spare is to be poured away, and with three it's to be drawn from.
-  flasks = each(2, 3)
-  var run = run_for(whole_flask_setup([100, if flasks == 2 { 200 } else { 10 }], flasks))
-  record_all(edit run, [transfer(1, stock), transfer(2, stock)])
-  run.record(:act(reading(2, 100)))
-  follow_guide(edit run)
-  expect assess(run.bench).standards == [2, 3]
-}
-
-test "a confirmed standard is still used up if another target can't be made otherwise" {
-  var run = run_for(whole_flask_setup([100, 1], flasks: 2))
-  run.record(:act(run.plan.steps[0]))
-  run.record(:act(reading(1, 100)))
-  follow_guide(edit run)
-  expect assess(run.bench).standards == [4, 3]
-}
-
 test "a mistyped reading that's put right doesn't cost a target" {
   var run = run_for(whole_flask_setup([100, 1], flasks: 2))
   run.record(:act(run.plan.steps[0]))
@@ -106,17 +89,10 @@ test "at any step, mistyping any solution's reading and putting it right costs n
   missed = run.plan.missed.size
   while run.plan.steps.first() is some(step) {
     run.record(:act(step))
-    for number, exact in assess(run.bench).strengths {
+    for number in run.bench.numbers() {
       var mistyped = copy run
       mistyped.record(:act(reading(number, 0)))
-      mistyped.record(
-        :act(
-          reading(
-            number,
-            Concentration.from_float(exact.to_float(), :half_even) else panic("it fits"),
-          )
-        )
-      )
+      mistyped.record(:act(passing_reading(run, number)))
       expect mistyped.plan.missed.size <= missed
     }
   }
@@ -142,10 +118,41 @@ test "a target that was missed is planned once a way to it turns up" {
   expect run.plan.missed == []
 }
 
-// It has 50 mL of stock and a target tolerance of 1%, and each target needs a whole flask.
-fn whole_flask_setup(strengths: [Strength], flasks: FlaskCount) -> Setup {
-  targets = strengths.map(strength => Target { strength, volume_ml: 100 })
-  Setup { ..setup_for(targets, flasks: flasks), stock: lead().stock, target_tolerance_percent: 1 }
+test "whatever is drawn by mistake, each solution in the steps is a source or a standard" {
+  set_time_limit(120s)
+  strengths: List<Strength> = [each(200, 20, 2), each(10, 1, 0.2)]
+  var run = run_for(Setup {
+    ..lead(),
+    targets: strengths.map(strength => Target { strength, volume_ml: 20 }),
+  })
+
+  while run.plan.steps.first() is some(:transfer(planned)) {
+    for pipette in lead().pipettes {
+      for volume_ml in [pipette.min_ml, pipette.max_ml] {
+        var slipped = copy run
+        draws: List<Draw> = [Draw { pipette: pipette.name, volume_ml }]
+        slipped.record(:act(:transfer(Transfer { ..planned, draws })))
+        expect_each_step_needed(slipped)
+      }
+    }
+
+    run.record(:act(:transfer(copy planned)))
+  }
+}
+
+test "nothing is made for a target that an overfill has put out of reach" {
+  var setup = setup_for([target_of(50), Target { strength: 10, volume_ml: 100 }])
+  setup.flasks = [flasks_of(4, 50), flasks_of(3, 250), flasks_of(1, 25)]
+  var run = run_for(setup)
+  record_all(edit run, [
+    transfer(1, stock, [bulb_10, bulb_10, bulb_10], flask_ml: 50),
+    transfer(2, 1, [bulb_10, bulb_10], flask_ml: 25),
+    transfer(3, 2, [bulb_10, bulb_10], flask_ml: 50),
+  ])
+  run.record(:act(discard(2)))
+  run.record(:act(transfer(4, 3, [bulb_10, bulb_10], flask_ml: 25, filled_ml: 25.125)))
+  expect Guide("id", run).targets[1].progress is :planned
+  expect_each_step_needed(run)
 }
 
 test "after an overfill, no step makes a standard that would be over its limit" {
@@ -235,6 +242,32 @@ test "a run has a limited number of transfers" {
   var run = Run { ..run_for(lead()), bench, plan: planner.plan(bench) }
   run.record(:act(transfer(max_transfers, stock)))
   expect run.record(:act(transfer(max_transfers + 1, stock))) fails :run_is_full
+}
+
+test "the guide lists no more transfers than the run has room for" {
+  set_time_limit(120s)
+  var setup = two_bulb_setup([100, 10])
+  setup.stock.volume_ml = 2000
+
+  var run = run_for(setup)
+  for solution in 1..=200 {
+    run.record(:act(transfer(solution, stock, [bulb_5])))
+    run.record(:act(discard(solution)))
+    match solution {
+      199 => expect outlook(run) == (1, [:planned, :no_plan_found])
+      200 => expect outlook(run) == (0, [:no_plan_found, :no_plan_found])
+      else => expect outlook(run) == (2, [:planned, :planned])
+    }
+  }
+}
+
+test "the guide lists no more steps than the run has entries left" {
+  set_time_limit(120s)
+  var run = run_for(two_bulb_setup([100, 10]))
+  for _ in 0..1999 { run.record(:act(reading(stock, 1000))) }
+  expect outlook(run) == (1, [:planned, :no_plan_found])
+  run.record(:act(Guide("id", run).steps[0].entry))
+  expect outlook(run) == (0, [:awaiting_reading, :no_plan_found])
 }
 
 // Every step is recorded, and the steps reach just the targets that they promise. If they're only

@@ -2,6 +2,7 @@
 import json
 import ./bench { Action, Bench, Discard, Draw, Measured, Reading, Rejection, Spill, Transfer }
 import ./change { Correction, EntryAction }
+import ./plan { Plan }
 import ./setup {
   Flask, FlaskCount, Limit, Pipette, PositiveVolume, Setup, Stock, Strength, Target, Volume,
 }
@@ -83,6 +84,12 @@ pub fn two_bulb_setup(strengths: [Strength], flasks: FlaskCount = 6) -> Setup {
   Setup { ..setup_for(targets, [bulb_5, bulb_10], flasks), target_tolerance_percent: 1 }
 }
 
+// It has 50 mL of stock and a target tolerance of 1%, and each target needs a whole flask.
+pub fn whole_flask_setup(strengths: [Strength], flasks: FlaskCount) -> Setup {
+  targets = strengths.map(strength => Target { strength, volume_ml: 100 })
+  Setup { ..setup_for(targets, flasks: flasks), stock: lead().stock, target_tolerance_percent: 1 }
+}
+
 // One filling of each of these pipettes, to the top of its range.
 fn full_draws(pipettes: [Pipette]) -> List<Draw> {
   pipettes.map(pipette => Draw { pipette: pipette.name, volume_ml: pipette.max_ml })
@@ -147,4 +154,8 @@ pub fn entered(actions: [Action]) -> List<EntryAction> {
   actions.map(action => {
     json.try_decode<EntryAction>(json.encode(action)) else panic("any action can be sent")
   })
+}
+
+pub fn transfers(planned: Plan) -> List<Transfer> {
+  planned.steps.filter_map(step => if step is :transfer(made) { made } else { none })
 }
