@@ -53,7 +53,7 @@ test "a standard whose fill is corrected isn't poured away and made again" {
   expect outlook(run) == (0, [:awaiting_reading]) and Guide("id", run).targets[0].solution == 2
 }
 
-test "nor is an intermediate made again" {
+test "an intermediate whose fill is corrected isn't made again" {
   run = corrected_run([transfer(1, stock, filled_ml: 105)], flasks: 8)
   expect run.plan.steps == [transfer(2, 1)]
   expect target_figures(run) == ["planned 2: 10 ± 0.5292%"]

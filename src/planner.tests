@@ -62,7 +62,7 @@ test "a dilution that takes many fillings is planned without a limit" {
   expect target_figures(run) == ["planned 2: 250 ± 0.5292%"]
 }
 
-test "so it is beside a target whose limit takes a second pipette" {
+test "a dilution of many fillings is planned beside a target whose limit takes a second pipette" {
   run = run_for(
     setup_for([target_of(250), target_of(1, limit: 0.6)], [bulb_10, bulb("spare 10", 10, 0.02)])
   )

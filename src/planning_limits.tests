@@ -120,8 +120,8 @@ test "a solution that's too uncertain may be drawn from, or poured away" {
 }
 
 // Gives each target the tightest limit that the plan meets.
-fn with_limits_met_by(usual: Plan, take setup: Setup) -> Setup {
-  for at, standard in Forecast(Bench(setup), usual).standards {
+fn with_limits_met_by(unlimited: Plan, take setup: Setup) -> Setup {
+  for at, standard in Forecast(Bench(setup), unlimited).standards {
     expected = standard else continue
     setup.targets[at].max_uncertainty_percent = limit_above(expected.uncertainty_percent)
   }
@@ -133,21 +133,21 @@ fn one_search(bench: Bench) -> Plan {
   search.plan_around(bench, assess(bench)).trimmed(bench, Room {})
 }
 
-test "limits that the usual plan meets cost no target" (seed: Int) {
+test "limits cost a new run no target if its plan without them meets them" (seed: Int) {
   set_time_limit(120s)
   var rng = random.new(seed)
   setup = crowded_setup(edit rng)
-  usual = planner.plan(Bench(setup))
-  bench = Bench(with_limits_met_by(usual, setup))
+  unlimited = planner.plan(Bench(setup))
+  bench = Bench(with_limits_met_by(unlimited, setup))
   limited = planner.plan(bench)
-  expect limited.missed.all(at => usual.missed.has(at))
+  expect limited.missed.all(at => unlimited.missed.has(at))
 
   // If the quick search falls short, a run's own limits are tried before loose ones.
   heeding = one_search(bench)
   if heeding.missed.is_empty() and not one_search(Bench(setup)).missed.is_empty() {
     expect limited.steps == heeding.steps
-  } else if limited.missed == usual.missed {
-    expect limited.steps == usual.steps
+  } else if limited.missed == unlimited.missed {
+    expect limited.steps == unlimited.steps
   }
 }
 
@@ -156,12 +156,12 @@ test "limits that ask for nothing gain no target" {
   for seed in 0..100 {
     var rng = random.new(seed), setup = crowded_setup(edit rng)
     if seed % 3 == 0 { setup.targets[0].max_uncertainty_percent = 0.6 }
-    usual = planner.plan(Bench(setup))
+    unlimited = planner.plan(Bench(setup))
     for edit target in setup.targets {
       if not target.has_limit() { target.max_uncertainty_percent = 99 }
     }
 
-    expect usual.missed.size <= planner.plan(Bench(setup)).missed.size
+    expect unlimited.missed.size <= planner.plan(Bench(setup)).missed.size
   }
 }
 
@@ -169,12 +169,12 @@ test "a limit that can't be met costs one target at most, and leaves no needless
   set_time_limit(480s)
   for seed in 0..250 {
     var rng = random.new(seed), setup = crowded_setup(edit rng)
-    usual = planner.plan(Bench(setup))
-    setup = with_limits_met_by(usual, setup)
+    unlimited = planner.plan(Bench(setup))
+    setup = with_limits_met_by(unlimited, setup)
     setup.targets[0].max_uncertainty_percent = 0.2
     bench = Bench(setup)
     limited = planner.plan(bench)
-    expect limited.missed.size <= usual.missed.count(at => at != 0) + 1
+    expect limited.missed.size <= unlimited.missed.count(at => at != 0) + 1
 
     (made, standards) = (transfers(limited), assess(limited.outcome(bench)).standards)
     expect made.all(

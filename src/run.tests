@@ -140,7 +140,7 @@ test "whatever is drawn by mistake, each solution in the steps is a source or a 
   }
 }
 
-test "nothing is made for a target that an overfill has put out of reach" {
+test "after a late overfill, both targets are still planned, and each step is needed" {
   var setup = setup_for([target_of(50), Target { strength: 10, volume_ml: 100 }])
   setup.flasks = [flasks_of(4, 50), flasks_of(3, 250), flasks_of(1, 25)]
   var run = run_for(setup)
@@ -151,11 +151,11 @@ test "nothing is made for a target that an overfill has put out of reach" {
   ])
   run.record(:act(discard(2)))
   run.record(:act(transfer(4, 3, [bulb_10, bulb_10], flask_ml: 25, filled_ml: 25.125)))
-  expect Guide("id", run).targets[1].progress is :planned
+  expect outlook(run).1 == [:planned, :planned]
   expect_each_step_needed(run)
 }
 
-test "after an overfill, no step makes a standard that would be over its limit" {
+test "whichever step is overfilled in a run with limits, each step that is left is needed" {
   set_time_limit(120s)
   for seed in 0..100 {
     var run = run_for(feasible_setup(seed, has_limits: true) else continue)
@@ -171,7 +171,7 @@ test "after an overfill, no step makes a standard that would be over its limit" 
   }
 }
 
-test "nor does one in a plan that's better than any fresh one" {
+test "a plan that's kept drops the step whose standard an overfill would put over its limit" {
   // The weak target takes more dilutions than the search tries, and the stock is all used at once.
   var setup = setup_for([target_of(20, limit: 0.6), target_of(0.0000001)])
   setup.stock.volume_ml = 10

@@ -57,7 +57,7 @@ test "the steps stop counting on a spare solution once its reading makes it the 
   expect assess(run.bench).standards == [2, 3]
 }
 
-test "a confirmed standard is still used up if another target can't be made otherwise" {
+test "a confirmed standard is used up if another target can't be made otherwise" {
   var run = run_for(whole_flask_setup([100, 1], flasks: 2))
   run.record(:act(run.plan.steps[0]))
   run.record(:act(reading(1, 100)))
@@ -65,7 +65,7 @@ test "a confirmed standard is still used up if another target can't be made othe
   expect assess(run.bench).standards == [4, 3]
 }
 
-test "with limits too, a confirmed standard is used up if sparing it would miss more" {
+test "a confirmed standard with a limit is used up if sparing it would miss more targets" {
   whole_flask = Target { ..target_of(100, limit: 1), volume_ml: 100 }
   var setup = setup_for([whole_flask, target_of(10, limit: 1), target_of(1, limit: 1)])
   setup.stock.volume_ml = 10

@@ -121,7 +121,7 @@ test "the guide can be followed to its end after each of many mixed entries" (se
   }
 }
 
-test "so can one whose targets have tight limits" (seed: Int) {
+test "a guide with tight limits can be followed to its end after each mixed entry" (seed: Int) {
   set_time_limit(480s)
   setup = feasible_setup(seed, has_limits: true) else return
   var rng = random.new(seed), run = run_for(setup)
