@@ -72,6 +72,18 @@ Solutions are numbered as they're made, and the stock is 0. Each step in the gui
 
 **The budget.** Each solution in the record has a `budget`, with `stock_percent`, `fills_percent`, and a `percent` for each of the `pipettes` in its ancestry. Each is the uncertainty that its part would give alone, so their squares add up to that of `uncertainty_percent`. A record that was signed before there were budgets has none.
 
+## Known limits
+- The planner doesn't try every chain of dilutions. So its plan may not be the best, and `no_plan_found` doesn't show that a target or its limit is impossible.
+- A target that can't be made can, rarely, cost one that can.
+- The planner can, rarely, fail to find its way back to a plan that it had before a mistyped reading or amount.
+- A step can still pour a solution away after another flask has come free.
+- A true correction is refused if a later entry contradicts it. The run can still be signed unless someone rejects the solution.
+- A mistyped spill can't be put right, and one of the stock can end a run.
+- A sign-off signs the record as it is then, even if it was corrected after the manager read it.
+- One passing reading of its family clears a parent, however many of its other children fail.
+- Any manager can appoint anyone without asking, even to a laboratory with the same name as theirs, and they can't leave it themselves.
+- No route changes or resets a password.
+
 ## How it's checked
 The proofs are about calls that return, so they don't rule out a panic, which fails one request and saves nothing. They take the store's library on trust. They say when an entry is refused, but not with which code.
 
@@ -136,4 +148,4 @@ The proofs are about calls that return, so they don't rule out a panic, which fa
 - What outsiders can learn from the other routes, simultaneous requests, and recovery from crashes.
 - That whoever can sign up can be appointed.
 
-The planner doesn't try every chain of dilutions. So its plan may not be the best, and `no_plan_found` doesn't show that a target or its limit is impossible. It can also, rarely, fail to find its way back to a plan that it had before a mistyped reading or amount. The largest setup takes it under a tenth of a second. If a target would be missed, it searches in several more ways, at each entry. That takes from a tenth of a second to a second and a half, and up to about five seconds with 200 solutions on the bench. The compiler checks that planning is never done inside a change to the store, where it would hold up every write. [slow/crowd.stet](slow/crowd.stet) times that. A correction also reads all of its run's entries and carries them out again, which takes under a tenth of a second in the largest run.
+The largest setup takes the planner under a tenth of a second. If a target would be missed, it searches in several more ways, at each entry. That takes from a tenth of a second to a second and a half, and up to about five seconds with 200 solutions on the bench. The compiler checks that planning is never done inside a change to the store, where it would hold up every write. [slow/crowd.stet](slow/crowd.stet) times that. A correction also reads all of its run's entries and carries them out again, which takes under a tenth of a second in the largest run.
