@@ -59,7 +59,7 @@ None.
 - A plan comes first from a quick search, which ignores the limits. One that would miss a target is searched for under the limits, and then more widely, as if each target without a limit had one of 99%. So a new run misses no more targets than it would with those limits.
 - If the plan that a run would have without its limits meets them all, it's kept. There are three exceptions, and none costs a new run any of that plan's targets.
   - If the quick search misses a target, a plan that's found under the limits is taken instead when it reaches every target, or all of that plan's targets and more.
-  - Once a standard is confirmed, such a plan is taken whenever it misses fewer targets, even if they're other ones, and it wins a tie with the wider search.
+  - Once a standard is confirmed, such a plan is also taken if it misses fewer targets, even other ones, or if it misses no more and spares a confirmed standard. It then wins a tie with the wider search too.
   - Once a transfer has been recorded, the wider search is only made under the limits, so a plan that it would have found without them can be lost.
 - A plan spares the standards on the bench, unless that would miss more targets. An unread standard is used up if that lets the quick search reach every target, even if the wider search could have spared it. A confirmed standard is only used up if planning around it would miss more targets, even by giving up unread standards or searching more widely. If some have to go, that's asked of each in turn, in the targets' order.
 - The steps are planned again when they can't be taken or would draw from a solution in doubt, and after an unplanned transfer. Otherwise any needless transfer is dropped, with any rinse that only served it, and the later solutions are numbered again, which never costs a target. The rest stay unless a fresh plan is better, as it may be once a slip would put a standard off its target or over its limit. A fresh plan that's only as good replaces them if a transfer has just become needless, or a solution has just fallen into doubt or been cleared. So a step may ask for a flask to be poured out and rinsed that's already empty.
