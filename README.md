@@ -130,7 +130,7 @@ The proofs are about calls that return, so they don't rule out a panic, which fa
 - No standard is over its target's limit, by the formula above in exact fractions, as [src/limit_check.stet](src/limit_check.stet) states it. That the figure which is shown agrees with that is only tested.
 
 **The guide** is proved up to where it's turned into JSON. A solution in doubt is never a standard, and it's only tested that an unread one isn't doubted without cause.
-- Each step's `entry` can be recorded, if they're taken in order, even near a run's limits. That its `instruction` gives the same amounts is only tested.
+- Each step's `entry` can be recorded, if they're taken in order, even near a run's limits. It's only tested that its JSON is read back as the same action, and that its `instruction` gives the same amounts.
 - It shows `no_plan_found` for just the targets that its steps would leave without a standard. Each of the others then has one within its limit.
 - Once its steps have been recorded as written, with nothing else, the record has the very figures and standards that it expected.
 - `too_uncertain` lists, in order, just the solutions that could be the standard but for the limit.
