@@ -125,6 +125,7 @@ pub proof fn amending_only_corrects(setup: Setup, actions: [Action], correction:
       comes_from(was.solutions, number, rejection.solution)
         == comes_from(now.solutions, number, rejection.solution)
     } by {
+      // A correction changes no source, so a rejection reaches the same solutions.
       descent_follows_sources(was.solutions, now.solutions, number, rejection.solution)
     }
   }
